@@ -1,0 +1,50 @@
+// Meshes for the tests to share.
+import math { pi, tau }
+import vectors { vec3 }
+import ./geometry { Point, Triangle }
+
+pub fn point(x: F64, y: F64, z: F64) -> Point { vec3(x, y, z) }
+
+pub fn quad(a: Point, b: Point, c: Point, d: Point) -> List<Triangle> {
+  [Triangle { a, b, c }, Triangle { a, b: c, c: d }]
+}
+
+// The first two triangles are the bottom.
+pub fn box(low: Point, high: Point) -> List<Triangle> {
+  corners = List.filled_by(
+    8,
+    n => point(
+      if n & 1 == 0 { low.x } else { high.x },
+      if n & 2 == 0 { low.y } else { high.y },
+      if n & 4 == 0 { low.z } else { high.z },
+    ),
+  )
+  faces = [(0, 2, 3, 1), (4, 5, 7, 6), (0, 1, 5, 4), (2, 6, 7, 3), (0, 4, 6, 2), (1, 3, 7, 5)]
+  faces.flat_map(((a, b, c, d)) => quad(corners[a], corners[b], corners[c], corners[d]))
+}
+
+pub fn cube(low: F64, high: F64) -> List<Triangle> {
+  box(point(low, low, low), point(high, high, high))
+}
+
+// Has 4 * rings * rings triangles, of which some at the poles have no area.
+pub fn sphere(center: Point, radius: F64, rings: Int) -> List<Triangle> {
+  var triangles = List<Triangle>()
+  for ring in 0..rings {
+    for slice in 0..2 * rings {
+      corners = [(0, 0), (1, 0), (1, 1), (0, 1)].map(((down, around)) => {
+        tilt = pi * F64(ring + down) / F64(rings)
+        turn = tau * F64((slice + around) % (2 * rings)) / F64(2 * rings)
+        center + point(tilt.sin() * turn.cos(), tilt.sin() * turn.sin(), tilt.cos()) * radius
+      })
+
+      triangles.append(quad(corners[0], corners[1], corners[2], corners[3]))
+    }
+  }
+
+  triangles
+}
+
+pub fn inside_out(triangles: [Triangle]) -> List<Triangle> {
+  triangles.map(triangle => Triangle { a: triangle.a, b: triangle.c, c: triangle.b })
+}
