@@ -1,5 +1,5 @@
 // Points, triangles and bounding boxes. Lengths are in millimeters.
-import vectors { Vec3 }
+import vectors { Vec3, vec3 }
 
 pub type Point = Vec3<F64>
 
@@ -27,4 +27,15 @@ pub fn Bounds.around(triangles: [Triangle]) -> Bounds {
   }
 
   all
+}
+
+// Reads three numbers, each of which has to fit in an STL file.
+pub fn parse_point(words: [[u8]]) -> Point? {
+  [x, y, z] = words else return none
+  point = vec3(try x.to_float(), try y.to_float(), try z.to_float())
+  if fits_single_precision(point) { point } else { none }
+}
+
+pub fn fits_single_precision(point: Point) -> Bool {
+  [point.x, point.y, point.z].all(n => F32(n).is_finite())
 }

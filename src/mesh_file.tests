@@ -1,0 +1,71 @@
+import ./shapes { point, quad }
+
+const corner = Triangle {
+  a: point(0.0, 0.0, 0.0),
+  b: point(1.5, 0.0, 0.0),
+  c: point(0.0, -2.0, 0.0),
+}
+
+const text_stl = """
+  solid corner
+    facet normal 0 0 0
+      outer loop
+        vertex 0 0 0
+        vertex 1.5e+00 0 0
+        vertex 0 -2 0
+      endloop
+    endfacet
+  endsolid corner
+
+  """
+
+const obj_vertices = "v 0 0 0\nv 1.5 0 0\nv 0 -2 0\n"
+
+fn binary_stl(last: F32) -> List<u8> {
+  var bytes = "solid, though it's binary".pad_end(80).into_bytes()
+  bytes.put_le32(1)
+  for n in [F32(9), 9.0, 9.0, 0.0, 0.0, 0.0, 1.5, 0.0, 0.0, 0.0, -2.0, last] {
+    bytes.put_le32(n.bits())
+  }
+
+  bytes.put_le16(0)
+  bytes
+}
+
+test "each format gives the same triangle" {
+  expect parse(binary_stl(0.0)) == [corner]
+  expect parse(text_stl) == [corner]
+  expect parse(obj_vertices + "f 1 2 3") == [corner]
+}
+
+test "a text STL may have capitals, CR LF and several solids" {
+  expect parse(text_stl.upper_ascii().replace("\n", "\r\n") + text_stl) == [corner, corner]
+}
+
+test "an OBJ may have polygons, colors, textures, comments and relative corners" {
+  text = "\u{feff}v 0 0 0 1 0 0\r\nv 1 0 0 # red\nv 1 1 0\nv 0 1 0\nvt 0 0\no plate\nf 1/1 2//1 \\\n -2/1/1 -1\n"
+  expect parse(text)
+    == quad(point(0.0, 0.0, 0.0), point(1.0, 0.0, 0.0), point(1.0, 1.0, 0.0), point(0.0, 1.0, 0.0))
+}
+
+test "a damaged binary STL is refused" {
+  expect parse(binary_stl(0.0)[..133]) fails :wrong_size
+  expect parse(binary_stl(0.0) + [0]) fails :wrong_size
+  expect parse(binary_stl(each(F32.nan(), F32.infinity()))) fails :bad_triangle(1)
+}
+
+test "a damaged text STL is refused" {
+  expect parse(text_stl.replace("endsolid corner", "")) fails :cut_short
+  expect parse(text_stl.replace("-2", "two")) fails :bad_vertex(6)
+  expect parse(text_stl.replace("vertex 0 0 0", "")) fails :bad_face(8)
+}
+
+test "an OBJ's face needs three vertices that exist" {
+  face =
+    each("f", "f 1 2", "f 1 2 4", "f 0 1 2", "f 1 2 -4", "f 1 2 x", "f 1 2 -9223372036854775808")
+  expect parse(obj_vertices + face) fails :bad_face(4)
+  expect parse(obj_vertices + "f 1 2 3 \\") fails :cut_short
+}
+
+expect parse(each("v 1 2", "v 1 2 nan", "v 1 2 1e39")) fails :bad_vertex(1)
+expect parse(each("", "ply\n", "solid\nendsolid")) fails :no_triangles

@@ -1,0 +1,63 @@
+// STL files. The order of a triangle's corners says which way it faces, so normals aren't read.
+import vectors { vec3 }
+import ./geometry { Point, Triangle, fits_single_precision, parse_point }
+import ./mesh_file { Damage }
+
+const title_bytes = 80
+const header_bytes = title_bytes + 4
+const point_bytes = 12
+const triangle_bytes = 4 * point_bytes + 2  // A normal, three corners and two spare bytes.
+
+pub fn has_binary_size(contents: [u8]) -> Bool {
+  contents.le32(title_bytes) is some(count)
+    and contents.size == header_bytes + Int(count) * triangle_bytes
+}
+
+fn load_point(contents: [u8], at: Int) -> Point {
+  require 0 <= at <= contents.size - point_bytes
+
+  vec3(
+    F32.from_bits(contents.load_le32(at)),
+    F32.from_bits(contents.load_le32(at + 4)),
+    F32.from_bits(contents.load_le32(at + 8)),
+  ).to_f64()
+}
+
+pub fn parse_binary(contents: [u8]) -> List<Triangle> {
+  if not has_binary_size(contents) { fail Damage.wrong_size }
+  var triangles = List<Triangle>()
+  for at in header_bytes..contents.size by triangle_bytes {
+    triangle = Triangle {
+      a: load_point(contents, at + point_bytes),
+      b: load_point(contents, at + 2 * point_bytes),
+      c: load_point(contents, at + 3 * point_bytes),
+    }
+
+    if not triangle.corners().all(fits_single_precision) {
+      fail Damage.bad_triangle(triangles.size + 1)
+    }
+
+    triangles.push(triangle)
+  }
+
+  triangles
+}
+
+pub fn parse_text(text: [u8]) -> List<Triangle> {
+  var triangles = List<Triangle>(), corners = List<Point>(), is_ended = false
+  for index, line in text.split('\n') {
+    words = line.words().list()
+    keyword = words.first() else continue
+    is_ended = keyword.equals_no_case_ascii("endsolid")
+    if keyword.equals_no_case_ascii("vertex") {
+      corners.push(parse_point(words[1..]) else fail Damage.bad_vertex(index + 1))
+    } else if keyword.equals_no_case_ascii("endfacet") {
+      [a, b, c] = corners else fail Damage.bad_face(index + 1)
+      triangles.push(Triangle { a, b, c })
+      corners.clear()
+    }
+  }
+
+  if not is_ended or not corners.is_empty() { fail Damage.cut_short }
+  triangles
+}
