@@ -1,0 +1,59 @@
+// Places a lattice of cubic cells around a model, and says where each cell is sampled.
+import vectors { Axis, vec3 }
+import ./geometry { Bounds, Point }
+import ./lattice { Cell, Lattice, Side, max_cells }
+
+// Each sample is a hair off its cell's center, by a different amount on each axis. Otherwise a face
+// at a round coordinate could pass through a whole layer of samples, and leave them all undecided.
+const sample_offset: Point = vec3(0.500_618, 0.500_414, 0.500_732)
+
+// Cells meet at whole multiples of their size, so adding a part never moves the others' cells.
+pub data Grid {
+  lattice: Lattice,
+  cell_size: F64,
+  start: [Int; 3],  // The lowest corner, in cells from the origin.
+}
+
+pub type Unfit = too_many_cells | beyond_precision
+
+pub fn Grid.around(bounds: Bounds, cell_size: F64) -> Grid {
+  require cell_size > 0.0
+
+  var start = [0; 3], sides: [Side; 3] = [1; 3], count = 1
+  for axis in 0..3 {
+    // The extra cell at each end is the lattice's margin.
+    low = (bounds.low.component(axis) / cell_size).floor() - 1.0
+    high = (bounds.high.component(axis) / cell_size).floor() + 2.0
+    if high - low < 3.0 { fail Unfit.beyond_precision }
+    sides[axis] = (high - low).to_int(1, max_cells) else fail Unfit.too_many_cells
+    start[axis] = low.to_int() else fail Unfit.beyond_precision
+    count *= sides[axis]
+    if count > max_cells { fail Unfit.too_many_cells }
+  }
+
+  grid = Grid { lattice: Lattice { sides }, cell_size, start }
+  if not grid.fits_single_precision() { fail Unfit.beyond_precision }
+  grid
+}
+
+// An STL file holds F32s, and a mesh wouldn't be sound if two planes were rounded to the same one.
+fn Grid.fits_single_precision(self) -> Bool {
+  for axis in 0..3 {
+    for place in 0..@lattice.sides[axis] {
+      width = F32(@plane(axis, place + 1)) - F32(@plane(axis, place))
+      if not (width > 0.0 and width.is_finite()) { return false }
+    }
+  }
+
+  true
+}
+
+fn Grid.plane(self, axis: Axis, place: Int) -> F64 { F64(@start[axis] + place) * @cell_size }
+
+// The cell's lowest corner.
+pub fn Grid.corner(self, cell: Cell) -> Point {
+  vec3(@plane(0, cell[0]), @plane(1, cell[1]), @plane(2, cell[2]))
+}
+
+// The point whose winding number decides the cell.
+pub fn Grid.sample(self, cell: Cell) -> Point { @corner(cell) + sample_offset * @cell_size }
