@@ -1,5 +1,5 @@
 // Points, triangles and bounding boxes. Lengths are in millimeters.
-import vectors { Vec3, vec3 }
+import vectors { Axis, Vec3, vec3 }
 
 pub type Point = Vec3<F64>
 
@@ -7,6 +7,16 @@ pub type Point = Vec3<F64>
 pub data Triangle { a: Point, b: Point, c: Point }
 
 pub fn Triangle.corners(self) -> [Point; 3] { [@a, @b, @c] }
+
+pub fn Triangle.middle(self) -> Point { (@a + @b + @c) / 3.0 }
+
+// The edge across from each corner.
+pub fn Triangle.opposite_edges(self) -> [Point; 3] { [@c - @b, @a - @c, @b - @a] }
+
+pub fn Triangle.longest_edge(self) -> F64 {
+  [first, second, third] = @opposite_edges()
+  max(first.length(), max(second.length(), third.length()))
+}
 
 // Points outward, and is as long as twice the triangle's area.
 pub fn Triangle.normal(self) -> Point { (@b - @a).cross(@c - @a) }
@@ -21,12 +31,22 @@ pub fn Bounds.around(triangles: [Triangle]) -> Bounds {
   require triangles.size > 0
 
   var all = triangles[0].bounds()
-  for triangle in triangles {
-    bounds = triangle.bounds()
-    all = Bounds { low: all.low.min(bounds.low), high: all.high.max(bounds.high) }
-  }
-
+  for triangle in triangles { all = all.union(triangle.bounds()) }
   all
+}
+
+pub fn Bounds.at(point: Point) -> Bounds { Bounds { low: point, high: point } }
+
+pub fn Bounds.union(self, other: Bounds) -> Bounds {
+  Bounds { low: @low.min(other.low), high: @high.max(other.high) }
+}
+
+pub fn Bounds.center(self) -> Point { (@low + @high) / 2.0 }
+pub fn Bounds.diagonal(self) -> F64 { (@high - @low).length() }
+
+pub fn Bounds.longest_axis(self) -> Axis {
+  span = @high - @low
+  if span.x >= span.y and span.x >= span.z { 0 } else if span.y >= span.z { 1 } else { 2 }
 }
 
 // Reads three numbers, each of which has to fit in an STL file.
