@@ -44,6 +44,14 @@ pub fn Bounds.union(self, other: Bounds) -> Bounds {
 pub fn Bounds.center(self) -> Point { (@low + @high) / 2.0 }
 pub fn Bounds.diagonal(self) -> F64 { (@high - @low).length() }
 
+// The square of the shortest distance between the two boxes.
+pub fn Bounds.gap_squared(self, other: Bounds) -> F64 {
+  (below, above) = (@low - other.high, other.low - @high)
+
+  // Adding a number's magnitude doubles it or cancels it, and is quicker than `max`.
+  (below + below.abs() + (above + above.abs())).length_squared() / 4.0
+}
+
 pub fn Bounds.longest_axis(self) -> Axis {
   span = @high - @low
   if span.x >= span.y and span.x >= span.z { 0 } else if span.y >= span.z { 1 } else { 2 }

@@ -21,8 +21,8 @@ pub type Slot = u8 where it < max_corners
 pub data Facet {
   slots: [Slot; 3],
   opposite_squared: [F32; 3],  // The squared length of the edge across from each corner.
-  normal: Vec3<F32>,
-  height: F32,  // The normal's dot product with any corner.
+  rise_at_center: F32,         // The rise is 12 times the volume between the triangle and a point.
+  rise_slope: Vec3<F32>,
 }
 
 pub type Group = [Facet; group_size]
@@ -130,15 +130,15 @@ fn facet_of(triangle: Triangle, edit corners: List<Point>, center: Point, scale:
     slots[i] = try Slot.of(at)
   }
 
-  normal = triangle.normal() * (scale * scale)
+  rise_slope = triangle.normal() * (-2.0 * scale * scale)
   Facet {
     slots,
     opposite_squared: arrays.map(
       triangle.opposite_edges(),
       edge => F32((edge * scale).length_squared()),
     ),
-    normal: normal.to_f32(),
-    height: F32(normal.dot((triangle.a - center) * scale)),
+    rise_at_center: F32(rise_slope.dot((center - triangle.a) * scale)),
+    rise_slope: rise_slope.to_f32(),
   }
 }
 

@@ -1,0 +1,137 @@
+// The kernel for a block of points against a tile of distant triangles, in single precision. Nearly
+// all of the program's time is spent here.
+//
+// Half of a triangle's solid angle is the angle of the complex number (run, rise). Multiplying such
+// numbers adds their angles, so a whole group needs just one division and one arctangent.
+import ./block { Block, Layers, lanes, side }
+import ./tiles { Facet, Group, Tile, group_size, max_corners }
+
+// A triangle's solid angle is off by less than this times its area over its squared distance. The
+// roundings are estimated to reach a third of this at worst.
+pub const relative_error = 6e-5
+
+// The distance from each of a tile's corners to each of a block's points.
+pub type Distances = [Layers<F32>; max_corners]
+
+pub fn blank_distances() -> Distances { [[[F32(0); lanes]; side]; max_corners] }
+
+// A block, in a tile's coordinates.
+data Points { xs: [F32; lanes], ys: [F32; lanes], zs: [F32; side] }
+
+inline fn Points.new(block: Block, tile: Tile) -> Points {
+  var xs = [F32(0); lanes], ys = [F32(0); lanes], zs = [F32(0); side]
+  for lane in 0..lanes {
+    xs[lane] = F32((block.xs[lane % side] - tile.center.x) * tile.scale)
+    ys[lane] = F32((block.ys[lane / side] - tile.center.y) * tile.scale)
+  }
+
+  for layer in 0..side {
+    zs[layer] = F32((block.zs[layer] - tile.center.z) * tile.scale)
+  }
+
+  Points { xs, ys, zs }
+}
+
+// A square root made of multiplications: a guess at its reciprocal from the bits, and two
+// corrections. The first has Kadlec's constants, and the second is a step of third order.
+inline fn multiplied_root(square: F32) -> F32 {
+  guess = F32.from_bits(0x5f1f_fff9 -% (square.bits() >> 1))
+  reciprocal = guess * (square * guess * guess).mul_add(-0.703_952_253, 1.681_914_09)
+  root = square * reciprocal
+  miss = (-root).mul_add(reciprocal, 1.0)
+  (root * miss).mul_add(miss.mul_add(0.375, 0.5), root)
+}
+
+// The arctangent's series, with its last terms adjusted for angles of up to a quarter.
+inline fn small_angle(tangent: F32) -> F32 {
+  square = tangent * tangent
+  tangent * square.mul_add(square.mul_add(0.1879, -0.333_095), 1.0)
+}
+
+inline fn measure(edit distances: Distances, points: Points, tile: Tile) {
+  for slot, corner in tile.corners {
+    var level = [F32(0); lanes]
+    for lane in 0..lanes {
+      (x, y) = (points.xs[lane] - corner.x, points.ys[lane] - corner.y)
+      level[lane] = x.mul_add(x, y * y)
+    }
+
+    for layer in 0..side {
+      z = points.zs[layer] - corner.z
+      for lane in 0..lanes {
+        // The processor's divider is slow, so its multipliers find half of the roots meanwhile.
+        square = z.mul_add(z, level[lane])
+        distances[slot][layer][lane] = if layer % 2 == 0 {
+          square.sqrt()
+        } else {
+          multiplied_root(square)
+        }
+      }
+    }
+  }
+}
+
+// Twice the plain version's `run`, from the distances to the corners, by the law of cosines.
+inline fn run_of(facet: Facet, a: F32, b: F32, c: F32) -> F32 {
+  edges = facet.opposite_squared
+  product = (a + b) * (b + c) * (c + a)
+  (-a).mul_add(edges[0], (-b).mul_add(edges[1], (-c).mul_add(edges[2], product)))
+}
+
+inline fn add_group(edit sums: Layers<F32>, group: Group, points: Points, distances: Distances) {
+  var runs = [[F32(0); lanes]; side], rises = [[F32(0); lanes]; side]
+  for member in 0..group_size {
+    facet = group[member]
+    [a, b, c] = facet.slots
+    slope = facet.rise_slope
+    var level = [F32(0); lanes]
+    for lane in 0..lanes {
+      level[lane] =
+        slope.x.mul_add(points.xs[lane], slope.y.mul_add(points.ys[lane], facet.rise_at_center))
+    }
+
+    for layer in 0..side {
+      for lane in 0..lanes {
+        run = run_of(
+          facet,
+          distances[a][layer][lane],
+          distances[b][layer][lane],
+          distances[c][layer][lane],
+        )
+        rise = slope.z.mul_add(points.zs[layer], level[lane])
+        (x, y) = (runs[layer][lane], rises[layer][lane])
+        runs[layer][lane] = if member == 0 { run } else { x.mul_add(run, -(y * rise)) }
+        rises[layer][lane] = if member == 0 { rise } else { x.mul_add(rise, y * run) }
+      }
+    }
+  }
+
+  for layer in 0..side {
+    for lane in 0..lanes {
+      sums[layer][lane] += small_angle(rises[layer][lane] / runs[layer][lane])
+    }
+  }
+}
+
+// Adds half of each triangle's solid angle to each point's total. `near_groups` has a bit for each
+// group to leave out, and the block has to be beyond the reach of all the others. `distances` is
+// scratch space.
+pub simd fn add_half_angles(
+  edit totals: Layers<F64>,
+  block: Block,
+  tile: Tile,
+  near_groups: u64,
+  edit distances: Distances,
+) {
+  points = Points(block, tile)
+  measure(edit distances, points, tile)
+
+  var sums = [[F32(0); lanes]; side]
+  for index, group in tile.groups {
+    if (near_groups >> index) & 1 == 0 { add_group(edit sums, group, points, distances) }
+  }
+
+  for layer in 0..side {
+    for lane in 0..lanes { totals[layer][lane] += F64(sums[layer][lane]) }
+  }
+}
