@@ -13,7 +13,7 @@ pub const relative_error = 6e-5
 // The distance from each of a tile's corners to each of a block's points.
 pub type Distances = [Layers<F32>; max_corners]
 
-pub fn blank_distances() -> Distances { [[[F32(0); lanes]; side]; max_corners] }
+pub inline fn blank_distances() -> Distances { [[[F32(0); lanes]; side]; max_corners] }
 
 // A block, in a tile's coordinates.
 data Points { xs: [F32; lanes], ys: [F32; lanes], zs: [F32; side] }
@@ -49,6 +49,8 @@ inline fn small_angle(tangent: F32) -> F32 {
 }
 
 inline fn measure(edit distances: Distances, points: Points, tile: Tile) {
+  require tile.corners.size <= max_corners
+
   for slot, corner in tile.corners {
     var level = [F32(0); lanes]
     for lane in 0..lanes {
@@ -71,19 +73,18 @@ inline fn measure(edit distances: Distances, points: Points, tile: Tile) {
   }
 }
 
-// Twice the plain version's `run`, from the distances to the corners, by the law of cosines.
-inline fn run_of(facet: Facet, a: F32, b: F32, c: F32) -> F32 {
-  edges = facet.opposite_squared
-  product = (a + b) * (b + c) * (c + a)
-  (-a).mul_add(edges[0], (-b).mul_add(edges[1], (-c).mul_add(edges[2], product)))
-}
-
 inline fn add_group(edit sums: Layers<F32>, group: Group, points: Points, distances: Distances) {
   var runs = [[F32(0); lanes]; side], rises = [[F32(0); lanes]; side]
   for member in 0..group_size {
     facet = group[member]
-    [a, b, c] = facet.slots
+    [slot_a, slot_b, slot_c] = facet.slots
     slope = facet.rise_slope
+
+    // Making these rows here spreads each number across the lanes once, and not once a layer.
+    across_a = [facet.opposite_squared[0]; lanes]
+    across_b = [facet.opposite_squared[1]; lanes]
+    across_c = [facet.opposite_squared[2]; lanes]
+    slope_z = [slope.z; lanes]
     var level = [F32(0); lanes]
     for lane in 0..lanes {
       level[lane] =
@@ -92,13 +93,17 @@ inline fn add_group(edit sums: Layers<F32>, group: Group, points: Points, distan
 
     for layer in 0..side {
       for lane in 0..lanes {
-        run = run_of(
-          facet,
-          distances[a][layer][lane],
-          distances[b][layer][lane],
-          distances[c][layer][lane],
-        )
-        rise = slope.z.mul_add(points.zs[layer], level[lane])
+        a = distances[slot_a][layer][lane]
+        b = distances[slot_b][layer][lane]
+        c = distances[slot_c][layer][lane]
+
+        // These are twice the plain version's. The law of cosines does away with its dot products.
+        var run = (a + b) * (b + c) * (c + a)
+        run = (-a).mul_add(across_a[lane], run)
+        run = (-b).mul_add(across_b[lane], run)
+        run = (-c).mul_add(across_c[lane], run)
+        rise = slope_z[lane].mul_add(points.zs[layer], level[lane])
+
         (x, y) = (runs[layer][lane], rises[layer][lane])
         runs[layer][lane] = if member == 0 { run } else { x.mul_add(run, -(y * rise)) }
         rises[layer][lane] = if member == 0 { rise } else { x.mul_add(rise, y * run) }
@@ -115,8 +120,8 @@ inline fn add_group(edit sums: Layers<F32>, group: Group, points: Points, distan
 
 // Adds half of each triangle's solid angle to each point's total. `near_groups` has a bit for each
 // group to leave out, and the block has to be beyond the reach of all the others. `distances` is
-// scratch space.
-pub simd fn add_half_angles(
+// scratch space. Call this from the `simd fn` that declares it, which aligns it for vectors.
+pub inline fn add_half_angles(
   edit totals: Layers<F64>,
   block: Block,
   tile: Tile,

@@ -16,7 +16,7 @@ fn exposure_from(viewpoints: Bounds, patch: Patch) -> F64? {
 }
 
 // Uses single precision wherever it can, and returns a limit on the error in a winding number.
-fn add_quickly(edit totals: Layers<F64>, block: Block, tiles: [Tile]) -> F64 {
+simd fn add_quickly(edit totals: Layers<F64>, block: Block, tiles: [Tile]) -> F64 {
   viewpoints = block.bounds()
   var distances = far.blank_distances(), total_exposure = 0.0
   for tile in tiles {
