@@ -57,3 +57,8 @@ pub fn Grid.corner(self, cell: Cell) -> Point {
 
 // The point whose winding number decides the cell.
 pub fn Grid.sample(self, cell: Cell) -> Point { @corner(cell) + sample_offset * @cell_size }
+
+pub fn Grid.bounds(self) -> Bounds {
+  [x, y, z] = @lattice.sides
+  Bounds { low: @corner([0, 0, 0]), high: @corner([x, y, z]) }
+}

@@ -1,0 +1,59 @@
+import random
+import ./geometry { Bounds }
+import ./shapes { box, cube, inside_out, point, sphere }
+
+fn grid_for(triangles: [Triangle]) -> Grid { Grid.around(Bounds.around(triangles), 1.0) }
+fn field_of(triangles: [Triangle]) -> Field { sample(triangles, grid_for(triangles)) }
+fn how_many(flags: [Bool]) -> Int { flags.count(flag => flag) }
+
+test "overlapping boxes give their union, though one has a hole" {
+  field = field_of(cube(0.0, 4.0) + cube(2.0, 7.0)[1..])
+  expect how_many(field.is_solid) == 64 + 125 - 8
+  expect how_many(field.is_uncertain) == 0 and how_many(field.is_inside_out) == 0
+}
+
+test "boxes that meet in the middle of a layer of cells leave no crack and no doubt" {
+  field = field_of(
+    box(point(0.5, 0.5, 0.5), point(3.5, 3.5, 2.5))
+      + box(point(0.5, 0.5, 2.5), point(3.5, 3.5, 4.5))
+  )
+  expect how_many(field.is_solid) == 3 * 3 * 4 and how_many(field.is_uncertain) == 0
+}
+
+test "an inside-out box is solid, and is marked" {
+  field = field_of(inside_out(cube(0.0, 3.0)))
+  expect how_many(field.is_solid) == 27 and field.is_inside_out == field.is_solid
+}
+
+test "the cells across a hole's mouth are uncertain" {
+  field = field_of(box(point(0.0, 0.0, 0.5), point(3.0, 3.0, 3.0))[2..])
+  expect how_many(field.is_uncertain) == 9
+}
+
+test "the margin stays empty, though stacked open surfaces wind around it" {
+  cup = copy cube(0.0, 5.0)[2..]
+  triangles = cup + cup + cup
+  grid = grid_for(triangles)
+  expect plain.is_inside(triangles, grid.sample([3, 3, 0]))
+  expect not field_of(triangles).is_solid[grid.lattice.index([3, 3, 0])]
+}
+
+test "outside the band, leaky spheres match the plain version" (seed: u64) {
+  var rng = random.new(seed), triangles = List<Triangle>()
+  for _ in 0..2 {
+    part = sphere(point(rng.float() * 4.0, rng.float(), rng.float()), 0.3 + rng.float() * 1.3, 3)
+    triangles.append(if rng.chance(0.2) { inside_out(part) } else { part })
+  }
+
+  for _ in 0..rng.below(30) { _ = triangles.swap_remove(rng.below(triangles.size)) }
+  expect field_of(triangles).compare_with_plain(triangles, grid_for(triangles)).outside_band == 0
+}
+
+test "the comparison notices wrong cells, in the band and outside it" {
+  triangles = cube(0.0, 2.0)
+  grid = grid_for(triangles)
+  var field = field_of(triangles)
+  for cell in [[1, 1, 1], [2, 1, 1], [2, 2, 2]] { field.is_solid[grid.lattice.index(cell)] = false }
+  field.is_uncertain[grid.lattice.index([1, 1, 1])] = true
+  expect field.compare_with_plain(triangles, grid) == Differences { in_band: 1, outside_band: 2 }
+}
