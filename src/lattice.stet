@@ -23,6 +23,11 @@ pub fn Lattice.cell(self, index: Int) -> Cell {
   [index % @sides[0], row % @sides[1], row / @sides[1]]
 }
 
+// What a move to each of the six cells that share a face adds to a cell's number.
+pub fn Lattice.face_steps(self) -> [Int; 6] {
+  [-@stride(0), @stride(0), -@stride(1), @stride(1), -@stride(2), @stride(2)]
+}
+
 // The outermost cells are a margin that's never solid. So a solid cell always has neighbors, and a
 // step from it never wraps around to another row.
 pub fn Lattice.is_within_margin(self, cell: Cell) -> Bool {
