@@ -1,0 +1,36 @@
+// How large a set of cells is, and where.
+import ./lattice { Cell, Lattice }
+import ./regions { Regions }
+
+// `low` and `high` are the first and last cells of the box around the set.
+pub data Extent { cells: Int = 0, low: Cell = [0, 0, 0], high: Cell = [0, 0, 0] }
+
+fn Extent.including(self, cell: Cell) -> Extent {
+  claim result.cells == @cells + 1
+
+  if @cells == 0 { return Extent { cells: 1, low: cell, high: cell } }
+  Extent {
+    cells: @cells + 1,
+    low: [min(@low[0], cell[0]), min(@low[1], cell[1]), min(@low[2], cell[2])],
+    high: [max(@high[0], cell[0]), max(@high[1], cell[1]), max(@high[2], cell[2])],
+  }
+}
+
+pub fn of_each(found: Regions, lattice: Lattice) -> List<Extent> {
+  claim result.size == found.count
+  claim every i, extent in result { extent.cells == found.labels.count(label => label == i + 1) }
+
+  var extents = List.filled(found.count, Extent {})
+  for index, number in found.labels {
+    invariant extents.size == found.count
+    invariant every i, extent in extents {
+      extent.cells == found.labels[..index].count(label => label == i + 1)
+    }
+
+    if number != 0 {
+      extents[number - 1] = extents[number - 1].including(lattice.cell(index))
+    }
+  }
+
+  extents
+}

@@ -1,0 +1,25 @@
+import ./lattice { Cell }
+import ./solids { marked }
+
+const space = Lattice { sides: [6, 5, 7] }
+
+fn pieces_of(cells: [Cell]) -> Pieces { find(marked(space, cell => cells.has(cell)), space) }
+
+test "cells that only share an edge or a corner are separate pieces" {
+  expect pieces_of([[1, 1, 1], [2, 2, 1], [3, 3, 2]]).list.size == 3
+}
+
+test "pieces are listed from the bottom up, and the largest is the main one" {
+  found = pieces_of([[4, 3, 1], [2, 1, 3], [2, 2, 3], [1, 2, 3], [1, 2, 4]])
+  expect found.list == [
+    Extent { cells: 1, low: [4, 3, 1], high: [4, 3, 1] },
+    Extent { cells: 4, low: [1, 1, 3], high: [2, 2, 4] },
+  ]
+  expect found.main() == 2
+}
+
+test "the lower of two equal pieces is the main one" {
+  expect pieces_of([[1, 1, 1], [1, 1, 3]]).main() == 1
+}
+
+expect pieces_of([]).main() is none
