@@ -1,4 +1,4 @@
-import ./shapes { point, quad }
+import ./shapes { cube, point, quad }
 
 const corner = Triangle {
   a: point(0.0, 0.0, 0.0),
@@ -69,3 +69,11 @@ test "an OBJ's face needs three vertices that exist" {
 
 expect parse(each("v 1 2", "v 1 2 nan", "v 1 2 1e39")) fails :bad_vertex(1)
 expect parse(each("", "ply\n", "solid\nendsolid")) fails :no_triangles
+
+test "a binary STL that we write has unit normals, and reads back the same" {
+  triangles = cube(-1.5, 2.0)
+  var bytes = stl.header(12)
+  for triangle in triangles { bytes.extend(stl.encode(triangle)) }
+  expect parse(bytes) == triangles
+  expect [84, 88, 92].map(at => F32.from_bits(bytes.load_le32(at))) == [0.0, 0.0, -1.0]
+}

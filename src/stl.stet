@@ -61,3 +61,21 @@ pub fn parse_text(text: [u8]) -> List<Triangle> {
   if not is_ended or not corners.is_empty() { fail Damage.cut_short }
   triangles
 }
+
+// The start of a binary file, which `count` triangles have to follow.
+pub fn header(count: u32) -> List<u8> {
+  var bytes = "onesolid, in millimeters".pad_end(title_bytes).into_bytes()
+  bytes.put_le32(count)
+  bytes
+}
+
+pub fn encode(triangle: Triangle) -> [u8; triangle_bytes] {
+  var bytes = [u8(0); triangle_bytes]
+  for i, point in [triangle.normal().normalize_or_zero(), triangle.a, triangle.b, triangle.c] {
+    for axis in 0..3 {
+      bytes.store_le32(i * point_bytes + 4 * axis, F32(point.component(axis)).bits())
+    }
+  }
+
+  bytes
+}
