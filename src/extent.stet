@@ -34,3 +34,12 @@ pub fn of_each(found: Regions, lattice: Lattice) -> List<Extent> {
 
   extents
 }
+
+pub fn of_marked(is_marked: [Bool], lattice: Lattice) -> Extent {
+  var all = Extent {}
+  for index in 0..is_marked.size {
+    if is_marked[index] { all = all.including(lattice.cell(index)) }
+  }
+
+  all
+}
