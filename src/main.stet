@@ -6,7 +6,7 @@ import ./field
 import ./geometry { Bounds, Triangle }
 import ./grid { Grid }
 import ./mesh_file
-import ./pieces
+import ./pieces { Permission, Pieces }
 import ./report
 import ./stl
 import ./surface
@@ -16,13 +16,15 @@ type Length = F64 where it > 0.0 and it.is_finite(), "has to be more than 0"
 
 // Joins overlapping, leaky meshes into one closed solid, and reports what may not print.
 data Options {
-  inputs: Inputs,      // STL or OBJ files, in millimeters
-  out: cli.File?,      // write the solid to this file, as binary STL
-  cell: Length = 0.2,  // the size of a cell
+  inputs: Inputs,         // STL or OBJ files, in millimeters
+  out: cli.File?,         // write the solid to this file, as binary STL
+  cell: Length = 0.2,     // the size of a cell
+  remove: List<Int>,      // leave out the floating piece with this number
+  remove_floating: Bool,  // leave out every piece but the largest
 }
 
 Options is cli.Cli {
-  inputs as "MESH", out as "-o --out FILE", cell as "--cell MM"
+  inputs as "MESH", out as "-o --out FILE", cell as "--cell MM", remove as "--remove PIECE"
 }
 
 table Trouble | exit_code: u8 {
@@ -91,7 +93,40 @@ fn save(out: Path, is_solid: [Bool], grid: Grid) {
   print("Wrote: {Int(count).with_commas()} triangles\n")
 }
 
+// Lists the pieces, and returns the cells that go into the mesh.
+fn choose_cells(found: Pieces, options: Options, grid: Grid) -> List<Bool> {
+  main_piece = found.main() else fail Trouble.bad_model.saying(
+    "no cell is solid: the model is flat, or thinner than --cell"
+  )
+
+  // A wrong number probably comes from a report on another model, so the others can't be trusted.
+  for number in options.remove {
+    if number == main_piece or not 1 <= number <= found.list.size {
+      print(report.piece_list(found, Permission {}, grid))
+      fail Trouble.bad_request.saying("--remove {number} doesn't name a floating piece")
+    }
+  }
+
+  permission = Permission { all_floating: options.remove_floating, named: options.remove }
+  print(report.piece_list(found, permission, grid))
+  found.kept_cells(permission)
+}
+
 fn run(options: Options) {
+  // Every solid cell is saved, unless the command line said that its piece may go, and no other is.
+  claim before save(_, saved, _) {
+    last field.sample returned decided
+      and last pieces.find returned listed
+      and saved.size == decided.is_solid.size
+      and saved.size == listed.numbers.size
+      and every cell, number in listed.numbers {
+        saved[cell] == decided.is_solid[cell]
+          or (not saved[cell] and (options.remove_floating or options.remove.has(number)))
+      }
+  }
+
+  claim never uses files except [files.read, save]
+
   triangles = read_inputs(options)
   protect_inputs(options)
   grid = grid_around(triangles, options.cell)
@@ -101,12 +136,8 @@ fn run(options: Options) {
   print(report.sampling(sampled, grid))
 
   found = pieces.find(sampled.is_solid, grid.lattice)
-  print(report.piece_list(found, grid))
-  if found.list.is_empty() {
-    fail Trouble.bad_model.saying("no cell is solid: the model is flat, or thinner than --cell")
-  }
-
-  if options.out is some(out) { save(out.path(), sampled.is_solid, grid) }
+  kept = choose_cells(found, options, grid)
+  if options.out is some(out) { save(out.path(), kept, grid) }
 }
 
 fn main() -> u8 {

@@ -49,13 +49,32 @@ test "parts are joined into one mesh, and a floating one is reported and kept" w
     In the band: 0 cells
     Pieces: 2
       1. main: 29 cells, 29 mm3, from (0, 0, 0) to (5, 3, 3)
-      2. floating: 2 cells, 2 mm3, from (0, 0, 4) to (1, 2, 5)
+      2. floating, kept: 2 cells, 2 mm3, from (0, 0, 4) to (1, 2, 5)
     Wrote: 144 triangles
 
     """
   with_tool(() => {
     expect run_command("body arm gem --cell 1 -o out") == CommandResult { stdout: expected }
     expect volume_of("out") == 31.0
+  })
+}
+
+test "a floating piece is removed by permission, and is still listed" with scenarios {
+  with_tool(() => {
+    outcome = run_command("body arm gem --cell 1 -o out {each("--remove 2", "--remove-floating")}")
+    expect outcome.stdout.contains("2. floating, removed: 2 cells")
+    expect volume_of("out") == 29.0
+  })
+}
+
+test "nothing is written if --remove names anything but a floating piece" with scenarios {
+  number = each(-1, 0, 1, 3)
+  with_tool(() => {
+    expect_refusal(
+      "body gem --cell 1 -o out --remove 2 --remove {number}",
+      2,
+      "--remove {number} doesn't name a floating piece",
+    )
   })
 }
 

@@ -31,3 +31,34 @@ pub fn Pieces.main(self) -> Int? {
 
   (try @list.find_max_by(piece => piece.cells)) + 1
 }
+
+// Which floating pieces the sculptor has said may go.
+pub data Permission { all_floating: Bool = false, named: List<Int> = [] }
+
+pub fn Permission.removes(self, number: Int, main: Int?) -> Bool {
+  number != main and (@all_floating or @named.has(number))
+}
+
+// Says of each cell whether it goes into the mesh.
+pub fn Pieces.kept_cells(self, permission: Permission) -> List<Bool> {
+  claim result.size == @numbers.size
+
+  // A cell is lost only by permission, and never from the main piece.
+  claim every cell, number in @numbers {
+    if number != 0 and not result[cell] {
+      (permission.all_floating or permission.named.has(number)) and Int(number) != @main()
+    }
+  }
+
+  // Nothing is added, and what was meant to go has gone.
+  claim every cell, number in @numbers {
+    if result[cell] {
+      number != 0
+        and (Int(number) == @main()
+          or not (permission.all_floating or permission.named.has(number)))
+    }
+  }
+
+  main = @main()
+  @numbers.map(number => number != 0 and not permission.removes(number, main))
+}

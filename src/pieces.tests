@@ -23,3 +23,13 @@ test "the lower of two equal pieces is the main one" {
 }
 
 expect pieces_of([]).main() is none
+
+test "only the pieces that were permitted are removed" {
+  body: List<Cell> = [[1, 1, 3], [2, 1, 3]]
+  found = pieces_of(body + [[1, 1, 1], [1, 1, 5]])
+  expect found.kept_cells(Permission {}) == found.numbers.map(number => number != 0)
+  expect found.kept_cells(Permission { named: [1] })
+    == marked(space, cell => body.has(cell) or cell == [1, 1, 5])
+  expect found.kept_cells(Permission { all_floating: true })
+    == marked(space, cell => body.has(cell))
+}

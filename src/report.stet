@@ -3,7 +3,7 @@ import ./extent { Extent }
 import ./field { Field }
 import ./geometry { Point }
 import ./grid { Grid }
-import ./pieces { Pieces }
+import ./pieces { Permission, Pieces }
 
 // An F32 is what the mesh holds, and it prints 3 * 0.2 as 0.6.
 fn place(point: Point) -> Text { "({F32(point.x)}, {F32(point.y)}, {F32(point.z)})" }
@@ -31,12 +31,19 @@ pub fn sampling(sampled: Field, grid: Grid) -> Text {
     + "In the band: {describe(uncertain, grid)}\n"
 }
 
-pub fn piece_list(found: Pieces, grid: Grid) -> Text {
+pub fn piece_list(found: Pieces, permission: Permission, grid: Grid) -> Text {
   main = found.main()
   var text = "Pieces: {found.list.size}\n"
   for index, piece in found.list {
     number = index + 1
-    role = if number == main { "main" } else { "floating" }
+    role = if number == main {
+      "main"
+    } else if permission.removes(number, main) {
+      "floating, removed"
+    } else {
+      "floating, kept"
+    }
+
     text.add("  {number}. {role}: {describe(piece, grid)}\n")
   }
 
