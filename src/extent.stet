@@ -43,3 +43,8 @@ pub fn of_marked(is_marked: [Bool], lattice: Lattice) -> Extent {
 
   all
 }
+
+// Groups the marked cells by the faces that they share.
+pub fn of_connected(is_marked: [Bool], lattice: Lattice) -> List<Extent> {
+  of_each(regions.find(is_marked, lattice.face_steps()), lattice)
+}

@@ -2,9 +2,11 @@
 import cli
 import io
 import system
+import ./extent
 import ./field
 import ./geometry { Bounds, Triangle }
 import ./grid { Grid }
+import ./hollows
 import ./mesh_file
 import ./pieces { Permission, Pieces }
 import ./report
@@ -137,6 +139,10 @@ fn run(options: Options) {
 
   found = pieces.find(sampled.is_solid, grid.lattice)
   kept = choose_cells(found, options, grid)
+  print(report.findings("Sealed hollows", hollows.find(kept, grid.lattice), grid))
+  inside_out = extent.of_connected(sampled.is_inside_out, grid.lattice)
+  print(report.findings("Inside-out parts", inside_out, grid))
+
   if options.out is some(out) { save(out.path(), kept, grid) }
 }
 

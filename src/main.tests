@@ -3,7 +3,7 @@ import server/scenarios {
   CommandResult, check_all_or_nothing, check_concurrent, read_file, read_file_bytes, run_command,
   write_file,
 }
-import ./shapes { box, cube, point }
+import ./shapes { box, cube, inside_out, point }
 
 fn as_obj(triangles: [Triangle]) -> Text {
   var text = ""
@@ -50,6 +50,8 @@ test "parts are joined into one mesh, and a floating one is reported and kept" w
     Pieces: 2
       1. main: 29 cells, 29 mm3, from (0, 0, 0) to (5, 3, 3)
       2. floating, kept: 2 cells, 2 mm3, from (0, 0, 4) to (1, 2, 5)
+    Sealed hollows: 0
+    Inside-out parts: 0
     Wrote: 144 triangles
 
     """
@@ -75,6 +77,25 @@ test "nothing is written if --remove names anything but a floating piece" with s
       2,
       "--remove {number} doesn't name a floating piece",
     )
+  })
+}
+
+test "a sealed hollow is measured after the bead inside it is removed" with scenarios {
+  with_tool(() => {
+    write_file("rattle", as_obj(cube(0.0, 5.0) + inside_out(cube(1.0, 4.0)) + cube(2.0, 3.0)))
+    expect run_command("rattle --cell 1").stdout
+      .contains("Sealed hollows: 1\n  - 26 cells, 26 mm3, from (1, 1, 1) to (4, 4, 4)\n")
+    expect run_command("rattle --cell 1 --remove 2").stdout
+      .contains("Sealed hollows: 1\n  - 27 cells")
+  })
+}
+
+test "a mirrored part is kept, and reported as inside out" with scenarios {
+  with_tool(() => {
+    write_file("mirrored", as_obj(inside_out(cube(4.0, 6.0))))
+    expect run_command("body mirrored --cell 1 -o out").stdout
+      .contains("Inside-out parts: 1\n  - 8 cells")
+    expect volume_of("out") == 35.0
   })
 }
 

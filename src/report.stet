@@ -49,3 +49,9 @@ pub fn piece_list(found: Pieces, permission: Permission, grid: Grid) -> Text {
 
   text
 }
+
+pub fn findings(title: Str, found: [Extent], grid: Grid) -> Text {
+  var text = "{title}: {found.size}\n"
+  for cells in found { text.add("  - {describe(cells, grid)}\n") }
+  text
+}

@@ -1,0 +1,11 @@
+// Pockets of empty cells that resin can't drain from. Nothing drains past an edge or a corner.
+import ./extent { Extent }
+import ./lattice { Lattice }
+
+pub fn find(is_solid: [Bool], lattice: Lattice) -> List<Extent> {
+  spaces = extent.of_connected(is_solid.map(solid => not solid), lattice)
+
+  // The first space is the open air, since the first cell is in the margin. A step that wraps
+  // around to another row does no harm, as it leads from the margin to the margin.
+  copy spaces[1..]
+}
