@@ -28,6 +28,11 @@ pub fn Lattice.face_steps(self) -> [Int; 6] {
   [-@stride(0), @stride(0), -@stride(1), @stride(1), -@stride(2), @stride(2)]
 }
 
+// The same for all 27 cells that share at least a corner with a cell, including itself.
+pub fn Lattice.touching_steps(self) -> List<Int> {
+  List.filled_by(27, n => @index([n % 3 - 1, n / 3 % 3 - 1, n / 9 - 1]))
+}
+
 // The outermost cells are a margin that's never solid. So a solid cell always has neighbors, and a
 // step from it never wraps around to another row.
 pub fn Lattice.is_within_margin(self, cell: Cell) -> Bool {

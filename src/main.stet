@@ -12,21 +12,27 @@ import ./pieces { Permission, Pieces }
 import ./report
 import ./stl
 import ./surface
+import ./thin
 
 type Inputs = List<cli.File> where it.size > 0
 type Length = F64 where it > 0.0 and it.is_finite(), "has to be more than 0"
 
 // Joins overlapping, leaky meshes into one closed solid, and reports what may not print.
 data Options {
-  inputs: Inputs,         // STL or OBJ files, in millimeters
-  out: cli.File?,         // write the solid to this file, as binary STL
-  cell: Length = 0.2,     // the size of a cell
-  remove: List<Int>,      // leave out the floating piece with this number
-  remove_floating: Bool,  // leave out every piece but the largest
+  inputs: Inputs,           // STL or OBJ files, in millimeters
+  out: cli.File?,           // write the solid to this file, as binary STL
+  cell: Length = 0.2,       // the size of a cell
+  thickness: Length = 0.8,  // the least that the printer can make
+  remove: List<Int>,        // leave out the floating piece with this number
+  remove_floating: Bool,    // leave out every piece but the largest
 }
 
 Options is cli.Cli {
-  inputs as "MESH", out as "-o --out FILE", cell as "--cell MM", remove as "--remove PIECE"
+  inputs as "MESH",
+  out as "-o --out FILE",
+  cell as "--cell MM",
+  thickness as "--thickness MM",
+  remove as "--remove PIECE"
 }
 
 table Trouble | exit_code: u8 {
@@ -140,6 +146,9 @@ fn run(options: Options) {
   found = pieces.find(sampled.is_solid, grid.lattice)
   kept = choose_cells(found, options, grid)
   print(report.findings("Sealed hollows", hollows.find(kept, grid.lattice), grid))
+  width = thin.ball_width(options.thickness, options.cell, grid.lattice)
+  thin_parts = extent.of_connected(thin.find(kept, grid.lattice, width), grid.lattice)
+  print(report.findings("Parts thinner than {options.thickness} mm", thin_parts, grid))
   inside_out = extent.of_connected(sampled.is_inside_out, grid.lattice)
   print(report.findings("Inside-out parts", inside_out, grid))
 

@@ -51,6 +51,7 @@ test "parts are joined into one mesh, and a floating one is reported and kept" w
       1. main: 29 cells, 29 mm3, from (0, 0, 0) to (5, 3, 3)
       2. floating, kept: 2 cells, 2 mm3, from (0, 0, 4) to (1, 2, 5)
     Sealed hollows: 0
+    Parts thinner than 0.8 mm: 0
     Inside-out parts: 0
     Wrote: 144 triangles
 
@@ -87,6 +88,15 @@ test "a sealed hollow is measured after the bead inside it is removed" with scen
       .contains("Sealed hollows: 1\n  - 26 cells, 26 mm3, from (1, 1, 1) to (4, 4, 4)\n")
     expect run_command("rattle --cell 1 --remove 2").stdout
       .contains("Sealed hollows: 1\n  - 27 cells")
+  })
+}
+
+test "thin parts are reported, unless they were removed" with scenarios {
+  with_tool(() => {
+    command = "body gem --cell 1 --thickness 1.5"
+    expect run_command(command).stdout
+      .contains("Parts thinner than 1.5 mm: 1\n  - 2 cells, 2 mm3, from (0, 0, 4) to (1, 2, 5)\n")
+    expect run_command("{command} --remove 2").stdout.contains("Parts thinner than 1.5 mm: 0\n")
   })
 }
 
