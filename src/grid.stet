@@ -1,4 +1,5 @@
 // Places a lattice of cubic cells around a model, and says where each cell is sampled.
+import arrays
 import vectors { Axis, vec3 }
 import ./geometry { Bounds, Point }
 import ./lattice { Cell, Lattice, Side, max_cells }
@@ -61,4 +62,12 @@ pub fn Grid.sample(self, cell: Cell) -> Point { @corner(cell) + sample_offset * 
 pub fn Grid.bounds(self) -> Bounds {
   [x, y, z] = @lattice.sides
   Bounds { low: @corner([0, 0, 0]), high: @corner([x, y, z]) }
+}
+
+// The cell that holds a point of the model. One that was rounded into the margin is brought back.
+pub fn Grid.cell_at(self, point: Point) -> Cell {
+  arrays.filled_by(axis => {
+    place = (point.component(axis) / @cell_size).floor() - F64(@start[axis])
+    place.to_int_clamped(1, @lattice.sides[axis] - 2)
+  })
 }

@@ -3,11 +3,12 @@ import cli
 import io
 import system
 import ./extent
-import ./field
+import ./field { Field }
 import ./geometry { Bounds, Triangle }
 import ./grid { Grid }
 import ./hollows
 import ./mesh_file
+import ./missed
 import ./pieces { Permission, Pieces }
 import ./report
 import ./stl
@@ -101,6 +102,21 @@ fn save(out: Path, is_solid: [Bool], grid: Grid) {
   print("Wrote: {Int(count).with_commas()} triangles\n")
 }
 
+fn report_sampling(triangles: [Triangle], sampled: Field, grid: Grid) {
+  print(report.sampling(sampled, grid))
+  inside_out = extent.of_connected(sampled.is_inside_out, grid.lattice)
+  print(report.findings("Inside-out parts", inside_out, grid))
+  too_fine = missed.find(triangles, sampled.is_solid, grid)
+  print(report.findings("Missed surfaces, too thin to fill a cell", too_fine, grid))
+}
+
+fn report_printing_risks(kept: [Bool], options: Options, grid: Grid) {
+  print(report.findings("Sealed hollows", hollows.find(kept, grid.lattice), grid))
+  width = thin.ball_width(options.thickness, options.cell, grid.lattice)
+  thin_parts = extent.of_connected(thin.find(kept, grid.lattice, width), grid.lattice)
+  print(report.findings("Parts thinner than {options.thickness} mm", thin_parts, grid))
+}
+
 // Lists the pieces, and returns the cells that go into the mesh.
 fn choose_cells(found: Pieces, options: Options, grid: Grid) -> List<Bool> {
   main_piece = found.main() else fail Trouble.bad_model.saying(
@@ -141,17 +157,11 @@ fn run(options: Options) {
   print(report.plan(triangles.size, grid))
 
   sampled = field.sample(triangles, grid)
-  print(report.sampling(sampled, grid))
+  report_sampling(triangles, sampled, grid)
 
   found = pieces.find(sampled.is_solid, grid.lattice)
   kept = choose_cells(found, options, grid)
-  print(report.findings("Sealed hollows", hollows.find(kept, grid.lattice), grid))
-  width = thin.ball_width(options.thickness, options.cell, grid.lattice)
-  thin_parts = extent.of_connected(thin.find(kept, grid.lattice, width), grid.lattice)
-  print(report.findings("Parts thinner than {options.thickness} mm", thin_parts, grid))
-  inside_out = extent.of_connected(sampled.is_inside_out, grid.lattice)
-  print(report.findings("Inside-out parts", inside_out, grid))
-
+  report_printing_risks(kept, options, grid)
   if options.out is some(out) { save(out.path(), kept, grid) }
 }
 

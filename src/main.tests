@@ -47,12 +47,13 @@ test "parts are joined into one mesh, and a floating one is reported and kept" w
     Solid: 31 cells, 31 mm3, from (0, 0, 0) to (5, 3, 5)
     Band of uncertainty: winding numbers within 0.01 of 0.5 or -0.5
     In the band: 0 cells
+    Inside-out parts: 0
+    Missed surfaces, too thin to fill a cell: 0
     Pieces: 2
       1. main: 29 cells, 29 mm3, from (0, 0, 0) to (5, 3, 3)
       2. floating, kept: 2 cells, 2 mm3, from (0, 0, 4) to (1, 2, 5)
     Sealed hollows: 0
     Parts thinner than 0.8 mm: 0
-    Inside-out parts: 0
     Wrote: 144 triangles
 
     """
@@ -97,6 +98,14 @@ test "thin parts are reported, unless they were removed" with scenarios {
     expect run_command(command).stdout
       .contains("Parts thinner than 1.5 mm: 1\n  - 2 cells, 2 mm3, from (0, 0, 4) to (1, 2, 5)\n")
     expect run_command("{command} --remove 2").stdout.contains("Parts thinner than 1.5 mm: 0\n")
+  })
+}
+
+test "a speck that's too small to become a piece is reported" with scenarios {
+  with_tool(() => {
+    write_file("speck", as_obj(cube(5.1, 5.2)))
+    expect run_command("body speck --cell 1").stdout
+      .contains("to fill a cell: 1\n  - 1 cell, 1 mm3, from (5, 5, 5) to (6, 6, 6)\n")
   })
 }
 
