@@ -20,12 +20,13 @@ type Length = F64 where it > 0.0 and it.is_finite(), "has to be more than 0"
 
 // Joins overlapping, leaky meshes into one closed solid, and reports what may not print.
 data Options {
-  inputs: Inputs,           // STL or OBJ files, in millimeters
-  out: cli.File?,           // write the solid to this file, as binary STL
-  cell: Length = 0.2,       // the size of a cell
+  inputs: Inputs,  // STL or OBJ files, in millimeters
+  out: cli.File?,  // write the solid to this file, as binary STL
+  cell: Length = 0.2,  // the size of a cell
   thickness: Length = 0.8,  // the least that the printer can make
-  remove: List<Int>,        // leave out the floating piece with this number
-  remove_floating: Bool,    // leave out every piece but the largest
+  remove: List<Int>,  // leave out the floating piece with this number
+  remove_floating: Bool,  // leave out every piece but the largest
+  check: Bool,  // compare every cell with the plain version, which is about 100 times slower
 }
 
 Options is cli.Cli {
@@ -40,6 +41,7 @@ table Trouble | exit_code: u8 {
   bad_model   | 1
   bad_request | 2
   lost_output | 3
+  wrong_cells | 4
 }
 
 data Failure { trouble: Trouble, message: Text }
@@ -110,6 +112,13 @@ fn report_sampling(triangles: [Triangle], sampled: Field, grid: Grid) {
   print(report.findings("Missed surfaces, too thin to fill a cell", too_fine, grid))
 }
 
+fn report_check(differences: field.Differences) {
+  print(report.comparison(differences))
+  if differences.outside_band > 0 {
+    fail Trouble.wrong_cells.saying("the plain version disagrees outside the band, which is a bug")
+  }
+}
+
 fn report_printing_risks(kept: [Bool], options: Options, grid: Grid) {
   print(report.findings("Sealed hollows", hollows.find(kept, grid.lattice), grid))
   width = thin.ball_width(options.thickness, options.cell, grid.lattice)
@@ -158,6 +167,7 @@ fn run(options: Options) {
 
   sampled = field.sample(triangles, grid)
   report_sampling(triangles, sampled, grid)
+  if options.check { report_check(sampled.compare_with_plain(triangles, grid)) }
 
   found = pieces.find(sampled.is_solid, grid.lattice)
   kept = choose_cells(found, options, grid)

@@ -126,6 +126,22 @@ test "the cells in the band are counted and located" with scenarios {
   })
 }
 
+test "--check compares with the plain version" with scenarios {
+  with_tool(() => {
+    outcome = run_command("body arm --cell 1 --check")
+    expect outcome.exit_code == 0
+    expect outcome.stdout.contains("plain version: 0 in the band, 0 outside it\n")
+  })
+}
+
+test "only a difference outside the band fails the check" with Stdout = system.FakeStdout.new() {
+  report_check(field.Differences { in_band: 3 })
+  expect report_check(field.Differences { outside_band: 1 }) fails Failure {
+    trouble: :wrong_cells,
+    ..,
+  }
+}
+
 test "an input is never overwritten" with scenarios {
   with_tool(() => {
     before = read_file("arm")

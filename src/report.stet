@@ -31,6 +31,11 @@ pub fn sampling(sampled: Field, grid: Grid) -> Text {
     + "In the band: {describe(uncertain, grid)}\n"
 }
 
+pub fn comparison(differences: field.Differences) -> Text {
+  "Cells that differ from the plain version: {differences.in_band.with_commas()} in the band, "
+    + "{differences.outside_band.with_commas()} outside it\n"
+}
+
 pub fn piece_list(found: Pieces, permission: Permission, grid: Grid) -> Text {
   main = found.main()
   var text = "Pieces: {found.list.size}\n"
