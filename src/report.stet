@@ -55,8 +55,12 @@ pub fn piece_list(found: Pieces, permission: Permission, grid: Grid) -> Text {
   text
 }
 
+// The largest come first, since a crevice between two parts can leave many of a single cell.
 pub fn findings(title: Str, found: [Extent], grid: Grid) -> Text {
   var text = "{title}: {found.size}\n"
-  for cells in found { text.add("  - {describe(cells, grid)}\n") }
+  for cells in found.sorted_by(finding => -finding.cells) {
+    text.add("  - {describe(cells, grid)}\n")
+  }
+
   text
 }

@@ -1,0 +1,58 @@
+#!/usr/bin/env python3
+"""Runs the built program on the demo knight, and checks the mesh with none of its code."""
+import collections
+import os
+import pathlib
+import re
+import struct
+import subprocess
+import sys
+
+DEMO = pathlib.Path(__file__).resolve().parent.parent / "demo" / "knight.py"
+
+
+def solidify(detail, *options):
+    with open("knight.obj", "w") as model:
+        subprocess.run([sys.executable, DEMO, str(detail)], stdout=model, check=True)
+    return subprocess.check_output([os.environ["PROGRAM"], "knight.obj", *options], text=True)
+
+
+def number_after(label, report):
+    return int(re.search(label + r" ([\d,]+)", report)[1].replace(",", ""))
+
+
+def enclosed_volume(path):
+    """Checks that the mesh is closed, and returns its volume."""
+    contents = pathlib.Path(path).read_bytes()
+    assert len(contents) == 84 + 50 * struct.unpack_from("<I", contents, 80)[0]
+    edges, volume = collections.Counter(), 0
+    for record in struct.iter_unpack("<12fH", contents[84:]):
+        a, b, c = record[3:6], record[6:9], record[9:12]
+        edges.update([(a, b), (b, c), (c, a)])
+        volume += sum(a[i] * (b[i - 2] * c[i - 1] - b[i - 1] * c[i - 2]) for i in range(3)) / 6
+    assert all(edges[end, start] == count for (start, end), count in edges.items()), "it leaks"
+    return volume
+
+
+# Each fault that the demo plants is found, and the floating plume stays.
+report = solidify(12, "-o", "knight.stl")
+for finding in [
+    r"Inside-out parts: 1\n",
+    r"too thin to fill a cell: 1\n.*from \(-9.6, -3, 28.6\)",  # The pennant.
+    r"Pieces: 2\n.*\n  2. floating, kept: .*from \(-0.6, -1.6, 29\)",  # The plume.
+    r"Sealed hollows: \d+\n.*from \(-1.8, -1.6, 16.8\) to \(1.8, 1, 21.2\)",  # In the chest.
+    r"thinner than 0.8 mm: 2\n(.*from \(-6.8, -3, .*\n){2}",  # The lance, on each side of the hand.
+]:
+    assert re.search(finding, report), (finding, report)
+assert round(enclosed_volume("knight.stl") / 0.2**3) == number_after("Solid:", report)
+
+# The real vector instructions agree with the plain version, and only the main piece is left.
+report = solidify(12, "--cell", "1", "--check", "--remove-floating", "-o", "coarse.stl")
+assert "in the band, 0 outside it" in report, report
+assert "floating, removed" in report, report
+assert round(enclosed_volume("coarse.stl")) == number_after("main:", report)
+
+# A sculptor's model has hundreds of thousands of triangles.
+report = solidify(64, "--cell", "1", "-o", "dense.stl")
+assert number_after("Triangles:", report) > 400_000
+assert round(enclosed_volume("dense.stl")) == number_after("Solid:", report)
