@@ -48,3 +48,16 @@ pub fn of_marked(is_marked: [Bool], lattice: Lattice) -> Extent {
 pub fn of_connected(is_marked: [Bool], lattice: Lattice) -> List<Extent> {
   of_each(regions.find(is_marked, lattice.face_steps()), lattice)
 }
+
+// Groups the marked cells that share so much as a corner, as those along a slanted rim do.
+pub fn of_touching(is_marked: [Bool], lattice: Lattice) -> List<Extent> {
+  of_each(regions.find(is_marked, lattice.touching_steps()), lattice)
+}
+
+test "a diagonal line of cells is touching, but isn't connected" {
+  space = Lattice { sides: [5, 5, 5] }
+  var line = List.filled(space.count(), false)
+  for n in 1..4 { line[space.index([n, n, n])] = true }
+  expect of_touching(line, space) == [Extent { cells: 3, low: [1, 1, 1], high: [3, 3, 3] }]
+  expect of_connected(line, space).size == 3
+}

@@ -3,7 +3,6 @@
 import ./extent { Extent }
 import ./geometry { Point, Triangle }
 import ./grid { Grid }
-import ./regions
 
 // Groups the cells that the surface passes through, and that touch no solid cell.
 pub fn find(triangles: [Triangle], is_solid: [Bool], grid: Grid) -> List<Extent> {
@@ -16,7 +15,7 @@ pub fn find(triangles: [Triangle], is_solid: [Bool], grid: Grid) -> List<Extent>
     })
   }
 
-  extent.of_each(regions.find(is_missed, steps), grid.lattice)
+  extent.of_touching(is_missed, grid.lattice)
 }
 
 // Covers the triangle with columns of points that stand on its longest edge, so a sliver needs few.
