@@ -11,3 +11,16 @@
 4. The mesh that I get is closed, faces outward, and encloses exactly the solid cells that were kept.
 5. I'm told of every floating piece, sealed hollow and part that's too thin to print.
 6. My input files are never changed, and a run that fails never leaves half a mesh.
+
+## Other rules
+- Cells meet at whole multiples of `--cell`. Each is sampled under a thousandth of a cell off its center, so that a face at a round coordinate doesn't pass through a layer of samples.
+- Only cells that touch the model's bounding box can be solid, even if stacked open surfaces wind around points beyond it.
+- A cell in the band is still decided, by which side of the threshold its number falls on.
+- Pieces are numbered from the bottom up (by z, then y, then x). Of two equally large pieces, the first is the main one.
+- `--remove` with the main piece's number, or one that isn't listed, is refused, and nothing is written.
+- Hollows and thin parts describe what's left after removals. The lines above them describe the model before.
+- Hollows are never filled, and thin parts are never thickened. Findings don't change the exit code.
+- `--thickness` is rounded up to whole cells. A slanted wall is measured to about a cell.
+- A very sharp tip is listed as missed surface. So may be the notch of a concave OBJ face, though the solid is right there.
+- A file's format is told from its contents. Stored normals are ignored, and an OBJ face may only name vertices that come before it. A file with no triangles is refused.
+- A grid is refused if it has over 2^31 cells, or if an STL's 32-bit numbers couldn't tell its planes apart.

@@ -20,13 +20,13 @@ type Length = F64 where it > 0.0 and it.is_finite(), "has to be more than 0"
 
 // Joins overlapping, leaky meshes into one closed solid, and reports what may not print.
 data Options {
-  inputs: Inputs,  // STL or OBJ files, in millimeters
-  out: cli.File?,  // write the solid to this file, as binary STL
-  cell: Length = 0.2,  // the size of a cell
+  inputs: Inputs,           // STL or OBJ files, in millimeters
+  out: cli.File?,           // write the solid to this file, as binary STL
+  cell: Length = 0.2,       // the size of a cell
   thickness: Length = 0.8,  // the least that the printer can make
-  remove: List<Int>,  // leave out the floating piece with this number
-  remove_floating: Bool,  // leave out every piece but the largest
-  check: Bool,  // compare every cell with the plain version, which is about 100 times slower
+  remove: List<Int>,        // leave out the floating piece with this number
+  remove_floating: Bool,    // leave out every piece but the largest
+  check: Bool,              // compare every cell with the plain version, which is far slower
 }
 
 Options is cli.Cli {

@@ -1,5 +1,8 @@
 #!/usr/bin/env python3
-"""Runs the built program on the demo knight, and checks the mesh with none of its code."""
+"""Runs the built program on the demo knight, and checks the mesh with none of its code.
+
+It takes seconds on an optimized build, and minutes on a development build, which has no vectors.
+"""
 import collections
 import os
 import pathlib
