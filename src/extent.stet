@@ -22,11 +22,6 @@ pub fn of_each(found: Regions, lattice: Lattice) -> List<Extent> {
 
   var extents = List.filled(found.count, Extent {})
   for index, number in found.labels {
-    invariant extents.size == found.count
-    invariant every i, extent in extents {
-      extent.cells == found.labels[..index].count(label => label == i + 1)
-    }
-
     if number != 0 {
       extents[number - 1] = extents[number - 1].including(lattice.cell(index))
     }

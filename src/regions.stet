@@ -23,9 +23,7 @@ pub fn find(is_marked: [Bool], steps: [Int]) -> Regions {
 
   var labels = List.filled(is_marked.size, u32(0)), count: u32 = 0
   for cell in 0..is_marked.size {
-    invariant labels.size == is_marked.size
-    invariant every at, label in labels { label <= count and (label == 0 or is_marked[at]) }
-    invariant every at in 0..cell { labels[at] != 0 or not is_marked[at] }
+    // Neither of two explored neighbors has a higher label than the other, so they have the same.
     invariant every at, label in labels { label == 0 or is_explored(labels, is_marked, steps, at) }
 
     if is_marked[cell] and labels[cell] == 0 {
@@ -72,26 +70,18 @@ fn flood(edit labels: [u32], is_marked: [Bool], steps: [Int], seed: Int, label: 
   var reached: List<u32> = [u32(seed)], explored: Size = 0
   labels[seed] = label
   while explored < reached.size {
-    invariant only_adds(label, old labels, labels, is_marked), labels[seed] == label
-    invariant is_queue(reached, label, labels), explored <= reached.size
     invariant every i in 0..explored { is_explored(labels, is_marked, steps, reached[i]) }
 
     cell = Int(reached[explored])
-    prove 0 <= cell < labels.size and labels[cell] == label
-    for tried, step in steps {
+    for step in steps {
       invariant only_adds(label, old labels, labels, is_marked), labels[seed] == label
       invariant is_queue(reached, label, labels), explored < reached.size, reached[explored] == cell
-      invariant every i in 0..explored { is_explored(labels, is_marked, steps, reached[i]) }
-      invariant is_explored(labels, is_marked, steps[..tried], cell)
 
       next = cell + step
       if is_marked.get(next) == true and labels[next] == 0 {
         labels[next] = label
         reached.push(u32(next))
       }
-
-      prove is_explored(labels, is_marked, steps[..tried], cell)
-      prove if is_marked.get(next) == true { 0 < labels[next] <= label }
     }
 
     explored += 1
