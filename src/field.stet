@@ -1,8 +1,7 @@
 // Decides every cell of a grid by its winding number, a block at a time, on all cores.
-import arrays
 import parallel
 import ./block { Block, Layers, lanes, side }
-import ./geometry { Point, Triangle }
+import ./geometry { Triangle }
 import ./grid { Grid }
 import ./lattice { Cell, Lattice }
 import ./plain
@@ -25,7 +24,11 @@ data Verdicts { solid: u64 = 0, uncertain: u64 = 0, inside_out: u64 = 0 }
 
 pub fn sample(triangles: [Triangle], grid: Grid) -> Field {
   cells = grid.lattice
-  blocks = Lattice { sides: arrays.map(cells.sides, count => (count - 2).ceil_div(side)) }
+  [x, y, z] = cells.sides
+  blocks = Lattice {
+    sides: [(x - 2).ceil_div(side), (y - 2).ceil_div(side), (z - 2).ceil_div(side)],
+  }
+
   packed = tiles.pack(triangles, grid.bounds())
   verdicts = parallel.filled_by(blocks.count(), index => {
     judge(winding.numbers(block_at(grid, blocks.cell(index)), packed, tolerance))
@@ -40,17 +43,18 @@ pub fn sample(triangles: [Triangle], grid: Grid) -> Field {
 
 // Blocks begin after the margin. One that would run past the last cell repeats that cell's point.
 fn block_at(grid: Grid, place: Cell) -> Block {
-  diagonal: [Point; side] = arrays.filled_by(step => {
-    grid.sample(
-      arrays.filled_by(axis => min(1 + place[axis] * side + step, grid.lattice.sides[axis] - 2))
-    )
-  })
+  var points = Block { xs: [0.0; side], ys: [0.0; side], zs: [0.0; side] }
+  for step in 0..side {
+    var cell = [0; 3]
+    for axis in 0..3 {
+      cell[axis] = min(1 + place[axis] * side + step, grid.lattice.sides[axis] - 2)
+    }
 
-  Block {
-    xs: arrays.map(diagonal, point => point.x),
-    ys: arrays.map(diagonal, point => point.y),
-    zs: arrays.map(diagonal, point => point.z),
+    point = grid.sample(cell)
+    (points.xs[step], points.ys[step], points.zs[step]) = (point.x, point.y, point.z)
   }
+
+  points
 }
 
 fn judge(numbers: Layers<F64>) -> Verdicts {

@@ -1,5 +1,4 @@
 // Places a lattice of cubic cells around a model, and says where each cell is sampled.
-import arrays
 import vectors { Axis, vec3 }
 import ./geometry { Bounds, Point }
 import ./lattice { Cell, Lattice, Side, max_cells }
@@ -66,8 +65,11 @@ pub fn Grid.bounds(self) -> Bounds {
 
 // The cell that holds a point of the model. One that was rounded into the margin is brought back.
 pub fn Grid.cell_at(self, point: Point) -> Cell {
-  arrays.filled_by(axis => {
+  var cell = [0; 3]
+  for axis in 0..3 {
     place = (point.component(axis) / @cell_size).floor() - F64(@start[axis])
-    place.to_int_clamped(1, @lattice.sides[axis] - 2)
-  })
+    cell[axis] = place.to_int_clamped(1, @lattice.sides[axis] - 2)
+  }
+
+  cell
 }

@@ -3,7 +3,6 @@
 // A winding number jumps by 1 at the surface, so there the last bit of `rise` or `run` can decide a
 // cell. They're worked out by the same operations as in the plain version, in the same order, so
 // the two agree even on a face, an edge or a corner. Don't fuse or reorder them.
-import arrays
 import math { pi }
 import vectors { vec3 }
 import ./block { Block, Layers, lanes, side }
@@ -12,7 +11,13 @@ import ./geometry { Triangle }
 const tan_of_eighth_pi = 0.414_213_562_373_095
 
 // The arctangent's series, 1 - 1/3 + 1/5 and so on. Up to tan(pi / 8), it's off by under 2e-11.
-const series: [F64; 12] = arrays.filled_by(n => F64(1 - n % 2 * 2) / F64(2 * n + 1))
+const series = series_terms()
+
+fn series_terms() -> [F64; 12] {
+  var terms = [0.0; 12]
+  for n in 0..terms.size { terms[n] = F64(1 - n % 2 * 2) / F64(2 * n + 1) }
+  terms
+}
 
 // Like `rise.atan2(run)`, with no branches, and 0 for a triangle that's seen edge-on.
 inline fn angle(rise: F64, run: F64) -> F64 {

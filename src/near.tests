@@ -17,7 +17,7 @@ fn position(corner: Corner) -> Point { point(F64(corner.0), F64(corner.1), F64(c
 
 test "it matches the plain version, even on the triangle" (a: Corner, b: Corner, c: Corner) {
   triangles = [Triangle { a: position(a), b: position(b), c: position(c) }]
-  places = arrays.map([0, 1, 2, 3], n => F64(n) * 0.1)
+  places = [0.0, 0.1, 2.0 * 0.1, F64(3) * 0.1]
   block = Block { xs: places, ys: places, zs: places }
   var totals = [[0.0; lanes]; side]
   add_half_angles(edit totals, block, triangles)

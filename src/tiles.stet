@@ -1,7 +1,6 @@
 // Packs triangles into tiles for the single-precision kernel. A tile's triangles are close
 // together, so they share most of their corners, and the kernel finds each corner's distance only
 // once.
-import arrays
 import vectors { Vec3 }
 import ./geometry { Bounds, Point, Triangle }
 
@@ -130,13 +129,15 @@ fn facet_of(triangle: Triangle, edit corners: List<Point>, center: Point, scale:
     slots[i] = try Slot.of(at)
   }
 
+  var opposite_squared = [F32(0); 3]
+  for i, edge in triangle.opposite_edges() {
+    opposite_squared[i] = F32((edge * scale).length_squared())
+  }
+
   rise_slope = triangle.normal() * (-2.0 * scale * scale)
   Facet {
     slots,
-    opposite_squared: arrays.map(
-      triangle.opposite_edges(),
-      edge => F32((edge * scale).length_squared()),
-    ),
+    opposite_squared,
     rise_at_center: F32(rise_slope.dot((center - triangle.a) * scale)),
     rise_slope: rise_slope.to_f32(),
   }

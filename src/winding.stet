@@ -1,6 +1,5 @@
 // Winding numbers for a block of points. Every triangle is added at every point, by one of two
 // kernels.
-import arrays
 import math { pi }
 import ./block { Block, Layers, lanes, side }
 import ./far
@@ -49,5 +48,9 @@ pub fn numbers(block: Block, tiles: [Tile], tolerance: F64) -> Layers<F64> {
     for tile in tiles { near.add_half_angles(edit totals, block, tile.triangles) }
   }
 
-  arrays.map(totals, layer => arrays.map(layer, half_angles => half_angles / (2.0 * pi)))
+  for edit layer in totals {
+    for edit total in layer { total /= 2.0 * pi }
+  }
+
+  totals
 }

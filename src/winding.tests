@@ -3,13 +3,12 @@ import ./geometry { Point, Triangle }
 import ./plain
 import ./shapes { point, sphere }
 
+fn spaced(first: F64, step: F64) -> [F64; side] {
+  [first, first + step, first + 2.0 * step, first + 3.0 * step]
+}
+
 fn block_at(low: Point, step: F64) -> Block {
-  steps = [0.0, step, 2.0 * step, 3.0 * step]
-  Block {
-    xs: arrays.map(steps, n => low.x + n),
-    ys: arrays.map(steps, n => low.y + n),
-    zs: arrays.map(steps, n => low.z + n),
-  }
+  Block { xs: spaced(low.x, step), ys: spaced(low.y, step), zs: spaced(low.z, step) }
 }
 
 fn pack_for(block: Block, triangles: [Triangle]) -> List<Tile> {
