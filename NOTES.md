@@ -1,8 +1,7 @@
 # Notes
 
 ## Open questions about the spec
-- Is a speck that's smaller than a cell a "detached piece"? It may hold no sample point, and then it isn't in the solid. We take a piece to be made of cells, and report such a speck as missed surface. The other reading would refuse to write the solid until the sculptor agreed.
-- Is a part whose triangles face inward, such as a mirrored limb, solid? We say yes, and warn, since otherwise it would vanish without permission. Where it overlaps an ordinary part the two cancel, which is also how a sculptor makes a hollow on purpose.
+None.
 
 ## Rules that must always hold
 1. A cell is solid exactly when the plain version says so, unless it's in the band of uncertainty, and the report states that band and counts its cells.
@@ -16,6 +15,8 @@
 - Cells meet at whole multiples of `--cell`. Each is sampled under a thousandth of a cell off its center, so that a face at a round coordinate doesn't pass through a layer of samples.
 - Only cells that touch the model's bounding box can be solid, even if stacked open surfaces wind around points beyond it.
 - A cell in the band is still decided, by which side of the threshold its number falls on.
+- A speck that fills no cell is missed surface, and not a piece, so leaving it out needs no permission.
+- An inside-out part is solid, is warned of, and cancels an ordinary part where they overlap.
 - Pieces are numbered from the bottom up (by z, then y, then x). Of two equally large pieces, the first is the main one.
 - `--remove` with the main piece's number, or one that isn't listed, is refused, and nothing is written.
 - Hollows and thin parts describe what's left after removals. The lines above them describe the model before.

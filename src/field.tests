@@ -25,6 +25,11 @@ test "an inside-out box is solid, and is marked" {
   expect how_many(field.is_solid) == 27 and field.is_inside_out == field.is_solid
 }
 
+test "an inside-out box cancels an ordinary one just where they overlap" {
+  field = field_of(cube(0.0, 4.0) + inside_out(cube(2.0, 5.0)))
+  expect how_many(field.is_solid) == (64 - 8) + (27 - 8) and how_many(field.is_inside_out) == 27 - 8
+}
+
 test "the cells across a hole's mouth are uncertain" {
   field = field_of(box(point(0.0, 0.0, 0.5), point(3.0, 3.0, 3.0))[2..])
   expect how_many(field.is_uncertain) == 9
