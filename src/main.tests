@@ -101,6 +101,97 @@ test "thin parts are reported, unless they were removed" with scenarios {
   })
 }
 
+fn cuboid(low: [F64; 3], high: [F64; 3]) -> List<Triangle> {
+  box(point(low[0], low[1], low[2]), point(high[0], high[1], high[2]))
+}
+
+// The body is 0.4 mm above the base.
+const base_and_body =
+  cuboid([0.0, 0.0, 0.0], [12.0, 4.0, 2.0]) + cuboid([0.0, 0.0, 2.4], [12.0, 4.0, 5.0])
+
+const ankle = cuboid([2.0, 2.0, 1.0], [2.2, 2.2, 3.0])
+const staff = cuboid([9.0, 1.0, 1.0], [11.0, 3.0, 3.0])
+
+// Checks the whole report on a model of one piece, whose only faults are thin parts.
+fn expect_report(
+  model: [Triangle],
+  sides: Str,
+  solid: Str,
+  thin_parts: [Str],
+  cell: F64 = 0.2,
+  thickness: F64 = 0.8,
+) {
+  expected = """
+    Triangles: {model.size}
+    Grid: {sides} cells of {cell} mm
+    Solid: {solid}
+    Band of uncertainty: winding numbers within 0.01 of 0.5 or -0.5
+    In the band: 0 cells
+    Inside-out parts: 0
+    Missed surfaces, too thin to fill a cell: 0
+    Pieces: 1
+      1. main: {solid}
+    Sealed hollows: 0
+    Parts thinner than {thickness} mm: {thin_parts.size}
+    {thin_parts.map(part => "  - {part}\n").join("")}
+    """
+  with_tool(() => {
+    write_file("model", as_obj(model))
+    expect run_command("model --cell {cell} --thickness {thickness}")
+      == CommandResult { stdout: expected }
+  })
+}
+
+test "a short, thin ankle is listed, with or without a staff on the base" with scenarios {
+  has_staff = each(true, false)
+  size = if has_staff { "27,802 cells, 222.416 mm3" } else { "27,602 cells, 220.816 mm3" }
+  expect_report(
+    if has_staff { base_and_body + ankle + staff } else { base_and_body + ankle },
+    "61 x 21 x 26",
+    "{size}, from (0, 0, 0) to (12, 4, 5)",
+    ["2 cells, 0.016 mm3, from (2, 2, 2) to (2.2, 2.2, 2.4)"],
+  )
+}
+
+test "a low, thin web is listed despite a staff" with scenarios {
+  expect_report(
+    base_and_body + cuboid([1.0, 2.0, 1.0], [5.0, 2.2, 3.0]) + staff,
+    "61 x 21 x 26",
+    "27,840 cells, 222.72 mm3, from (0, 0, 0) to (12, 4, 5)",
+    ["40 cells, 0.32 mm3, from (1, 2, 2) to (5, 2.2, 2.4)"],
+  )
+}
+
+test "a thick ankle, a staff and a rivet aren't listed" with scenarios {
+  thick_ankle = cuboid([2.0, 1.4, 1.0], [3.2, 2.6, 3.0])
+  rivet = cuboid([6.0, 2.0, 4.0], [6.4, 2.4, 5.4])
+  expect_report(
+    base_and_body + thick_ankle + staff + rivet,
+    "61 x 21 x 28",
+    "27,880 cells, 223.04 mm3, from (0, 0, 0) to (12, 4, 5.4)",
+    [],
+  )
+}
+
+test "a pin and a strap are both listed, though a grip joins the same two parts" with scenarios {
+  left = cuboid([-5.0, 0.0, 0.0], [-1.0, 6.0, 24.0])
+  right = cuboid([0.0, 0.0, 0.0], [4.0, 6.0, 24.0])
+  grip = cuboid([-2.0, 1.0, 19.0], [1.0, 5.0, 23.0])
+  pin = cuboid([-2.0, 3.0, 2.0], [1.0, 3.5, 2.5])
+  strap = cuboid([-2.0, 2.0, 9.0], [1.0, 4.0, 9.5])
+  expect_report(
+    left + right + grip + pin + strap,
+    "19 x 13 x 49",
+    "9,354 cells, 1169.25 mm3, from (-5, 0, 0) to (4, 6, 24)",
+    [
+      "8 cells, 1 mm3, from (-1, 2, 9) to (0, 4, 9.5)",
+      "2 cells, 0.25 mm3, from (-1, 3, 2) to (0, 3.5, 2.5)",
+    ],
+    cell: 0.5,
+    thickness: 1.5,
+  )
+}
+
 test "a speck that's too small to become a piece is reported" with scenarios {
   with_tool(() => {
     write_file("speck", as_obj(cube(5.1, 5.2)))

@@ -30,6 +30,45 @@ test "two thick parts that barely touch have a thin neck" {
   expect found.cells > 0 and is_in_box([5, 5, 5], found.low, found.high)
 }
 
+// Whether a cell is within an upright cylinder.
+fn is_in_column(cell: Cell, x: F64, y: F64, diameter: F64) -> Bool {
+  (F64(cell[0]) - x).hypot(F64(cell[1]) - y) < diameter / 2.0
+}
+
+fn thin_parts(is_solid: [Bool], lattice: Lattice, width: Int) -> List<extent.Extent> {
+  extent.of_touching(find(is_solid, lattice, width), lattice)
+}
+
+test "a staff on the base changes nothing about two round ankles" {
+  room = Lattice { sides: [36, 11, 19] }
+  figure = marked(room, cell => {
+    not 6 <= cell[2] <= 12 or [4.5, 10.5].any(x => is_in_column(cell, x, 5.5, 2.2))
+  })
+
+  with_staff = marked(room, cell => figure[room.index(cell)] or is_in_column(cell, 30.0, 5.0, 7.0))
+  expect thin_parts(figure, room, 4).size == 2
+  expect thin_parts(with_staff, room, 4) == thin_parts(figure, room, 4)
+}
+
+test "a narrow web in a closed frame is thin along its middle" {
+  room = Lattice { sides: [122, 30, 12] }
+  frame = marked(room, cell => cell[2] == 5 or not is_in_box(cell, [11, 11, 1], [110, 18, 10]))
+  found = thin_parts(frame, room, 4)
+  expect found.size == 1
+  expect is_in_box(found[0].low, [11, 14, 5], [23, 14, 5])
+  expect is_in_box(found[0].high, [98, 15, 5], [110, 15, 5])
+}
+
+test "the skin over a round bore is thin along its length" {
+  room = Lattice { sides: [22, 16, 102] }
+  x = each(10.0, 10.5)
+  block = marked(room, cell => not (6 <= cell[2] <= 95 and is_in_column(cell, x, 10.5, 6.0)))
+  found = thin_parts(block, room, 4)
+  expect found.size == 1
+  expect is_in_box(found[0].low, [8, 13, 6], [10, 14, 18])
+  expect is_in_box(found[0].high, [10, 14, 83], [13, 14, 95])
+}
+
 test "a thin cloak isn't excused by the body beside it" {
   expect thin_cells([([1, 1, 1], [8, 8, 8]), ([10, 1, 1], [10, 8, 8])], 4).cells == 64
 }
