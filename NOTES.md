@@ -10,6 +10,8 @@ None.
 4. The mesh that I get is closed, faces outward, and encloses exactly the solid cells that were kept.
 5. I'm told of every floating piece, sealed hollow and part that's too thin to print.
 6. My input files are never changed, and a run that fails never leaves half a mesh.
+7. I'm told of a neck or wall that's too thin to print, however short it is, even if the model also holds together somewhere else. A thick join more than three times `--thickness` away never hides it.
+8. Adding a thick part far from a thin place never takes that place off the report.
 
 ## Other rules
 - Cells meet at whole multiples of `--cell`. Each is sampled under a thousandth of a cell off its center, so that a face at a round coordinate doesn't pass through a layer of samples.

@@ -1,4 +1,5 @@
 import random
+import vectors { vec3 }
 import ./extent
 import ./lattice { Cell }
 import ./solids { is_in_box, marked }
@@ -69,6 +70,83 @@ test "the skin over a round bore is thin along its length" {
   expect is_in_box(found[0].high, [10, 14, 83], [13, 14, 95])
 }
 
+// One of the 48 ways to turn or mirror a lattice, since ties are broken by the cells' order.
+data Pose { axes: [Int; 3], is_flipped: [Bool; 3] }
+
+fn Pose.drawn(edit rng: random.Rng) -> Pose {
+  var axes = [0, 1, 2]
+  rng.shuffle(edit axes)
+  Pose { axes, is_flipped: [rng.chance(0.5), rng.chance(0.5), rng.chance(0.5)] }
+}
+
+// The thin cells of these boxes in this pose, each turned back to where it was in `room`.
+fn Pose.thin_cells(self, boxes: [(Cell, Cell)], room: Lattice, width: Int) -> List<Cell> {
+  posed = Lattice { sides: [room.sides[@axes[0]], room.sides[@axes[1]], room.sides[@axes[2]]] }
+  unposed = List.filled_by(posed.count(), index => {
+    var cell = [0; 3]
+    for n, place in posed.cell(index) {
+      cell[@axes[n]] = if @is_flipped[n] { posed.sides[n] - 1 - place } else { place }
+    }
+
+    cell
+  })
+
+  is_solid = unposed.map(cell => boxes.any(((low, high)) => is_in_box(cell, low, high)))
+  var found = List<Cell>()
+  for index, is_thin in find(is_solid, posed, width) {
+    if is_thin { found.push(unposed[index]) }
+  }
+
+  found
+}
+
+// Two slabs that the ball just fits in, at the bottom and the top of the room.
+fn floor_and_roof(room: Lattice, width: Int) -> List<(Cell, Cell)> {
+  [x, y, z] = room.sides
+  [([1, 1, 1], [x - 2, y - 2, width]), ([1, 1, z - 1 - width], [x - 2, y - 2, z - 2])]
+}
+
+test "any neck or wall is found, and a join over three thicknesses away changes nothing" (
+  seed: u64,
+) {
+  var rng = random.new(seed)
+  (pose, width) = (Pose.drawn(edit rng), rng.between(2, 5))
+  var sides = [rng.between(1, width - 1), rng.between(1, 2 * width)]
+  rng.shuffle(edit sides)
+  top = 2 * width + rng.between(1, 3 * width)
+
+  // The thickness may be barely more than `width - 1` cells, since it's rounded up.
+  staff_x = sides[0] + 1 + 3 * (width - 1) + rng.between(1, 2)
+  room = Lattice { sides: [staff_x + width + 1, 2 * width + 2, top + 2] }
+  figure = floor_and_roof(room, width) + [([1, 1, 1], [sides[0], sides[1], top])]
+  staff = ([staff_x, 1, 1], [staff_x + width - 1, rng.between(width, 2 * width), top])
+
+  found = pose.thin_cells(figure + [staff], room, width)
+  expect found.any(cell => is_in_box(cell, [1, 1, width + 1], [sides[0], sides[1], top - width]))
+  expect found == pose.thin_cells(figure, room, width)
+}
+
+test "whatever is thin stays so when a thick part is added far away" (seed: u64) {
+  var rng = random.new(seed)
+  (pose, width) = (Pose.drawn(edit rng), rng.between(2, 4))
+  top = 2 * width + rng.between(1, 2 * width)
+  room = Lattice { sides: [9 * width + 2, top + 2, top + 2] }
+  var clutter = floor_and_roof(room, width)
+  for _ in 0..rng.between(1, 8) {
+    var low = [0; 3], high = [0; 3]
+    for axis, longest in [width, width, top] {
+      low[axis] = rng.between(1, top)
+      high[axis] = min(low[axis] + rng.below(longest), top)
+    }
+
+    clutter.push((low, high))
+  }
+
+  far_part = ([8 * width + 1, 1, 1], [9 * width, top, top])
+  after = pose.thin_cells(clutter + [far_part], room, width)
+  expect pose.thin_cells(clutter, room, width).filter(cell => not after.has(cell)) == []
+}
+
 test "a thin cloak isn't excused by the body beside it" {
   expect thin_cells([([1, 1, 1], [8, 8, 8]), ([10, 1, 1], [10, 8, 8])], 4).cells == 64
 }
@@ -76,6 +154,29 @@ test "a thin cloak isn't excused by the body beside it" {
 test "the steps on a round surface aren't thin" {
   is_solid = marked(space, cell => cell.sum(place => (place - 6).pow(2)) <= 27)
   expect not find(is_solid, space, each(1..=8)).has(true)
+}
+
+test "a thick ring with rivets isn't thin, at any tilt" (seed: u64) {
+  var rng = random.new(seed)
+  room = Lattice { sides: [27, 27, 27] }
+  width = rng.between(2, 5)
+  middle = vec3(rng.float(), rng.float(), rng.float()) + vec3(12.5, 12.5, 12.5)
+  axis = vec3(rng.normal(), rng.normal(), rng.normal())
+  (radius, tube) = (3.0 + 4.0 * rng.float(), F64(width) / 2.0 + 1.0 + rng.float())
+  ring = marked(room, cell => {
+    offset = vec3(F64(cell[0]), F64(cell[1]), F64(cell[2])) - middle
+    (offset.cross(axis).length() / axis.length() - radius).hypot(offset.dot(axis) / axis.length())
+      < tube
+  })
+
+  riveted = marked(room, cell => {
+    index = room.index(cell)
+    ring[index]
+      or (cell.all(place => place % 3 == 0)
+        and room.face_steps().count(step => ring[index + step]) == 1)
+  })
+
+  expect not find(riveted, room, width).has(true)
 }
 
 test "a slanted wall is measured straight through" {
