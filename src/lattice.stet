@@ -9,6 +9,11 @@ pub type Cell = [Int; 3]
 pub type Side = Int where 1 <= it <= max_cells
 pub data Lattice { sides: [Side; 3] }
 
+// In a straight line, in cells.
+pub fn distance(a: Cell, b: Cell) -> F64 {
+  F64((a[0] - b[0]).pow(2) + (a[1] - b[1]).pow(2) + (a[2] - b[2]).pow(2)).sqrt()
+}
+
 pub fn Lattice.count(self) -> Int { @sides[0] * @sides[1] * @sides[2] }
 
 // How much one step along an axis adds to a cell's number.
