@@ -1,10 +1,17 @@
 // Finds what's too thin to print, by rolling a ball of the least thickness around inside the solid.
-// A core is a connected set of places where the ball fits. A cell is thin if:
+// A cell is thin if:
 // - it's more than the ball's width from all that the ball can touch. That allowance spares corners
 //   and rivets, which no ball fits into, and which print well.
-// - it's in a neck between two cores, however short that neck is.
-import ./lattice { Lattice }
-import ./regions
+// - it's in the middle of a neck or a wall, however short. There the ball that's nearest to one
+//   cell would have to go a long way around to be nearest to the next.
+import parallel
+import ./lattice { Lattice, distance }
+import ./rolling
+
+// A thick join hides a neck if the ball can roll from one side to the other by that join, and jump
+// straight back, in this many of its widths. Any more would take in joins three widths away, and
+// any fewer would list more of the creases where round parts meet.
+const longest_round_trip = 6
 
 // The ball's width in cells, rounded up. No ball fits that's as wide as the lattice, so any wider
 // one is as good as that.
@@ -15,17 +22,55 @@ pub fn ball_width(thickness: F64, cell_size: F64, lattice: Lattice) -> Int {
 }
 
 pub fn find(is_solid: [Bool], lattice: Lattice, width: Int) -> List<Bool> {
-  var cores = regions.find(ball_centers(is_solid, lattice, width), lattice.touching_steps()).labels
-  if width % 2 == 0 { surround_corners(edit cores, lattice) }
-  radius = (width - 1) / 2
-  steps = lattice.face_steps()
-  grow(edit cores, is_solid, steps, radius + width)
+  balls = Balls.inside(is_solid, lattice, width)
+  var is_thin = List.filled_by(is_solid.size, cell => is_solid[cell] and balls.nearest[cell] == 0)
+  for seam in parallel.filter(balls.seams(), seam => not balls.has_near_join(seam)) {
+    for cell in seam { is_thin[cell] = true }
+  }
 
-  List.filled_by(is_solid.size, cell => {
-    is_solid[cell]
-      and (cores[cell] == 0
-        or steps.any(step => cores[cell + step] != 0 and cores[cell + step] != cores[cell]))
-  })
+  is_thin
+}
+
+// All the places where the ball fits.
+type Balls {
+  lattice: Lattice,
+  width: Int,
+  is_center: List<Bool>,
+  nearest: List<u32>,  // For each cell, the center of its nearest ball, or 0 if none is near.
+}
+
+// Two neighboring cells whose nearest balls are more than one move apart.
+type Seam = [u32; 2]
+
+fn Balls.inside(is_solid: [Bool], lattice: Lattice, width: Int) -> Balls {
+  is_center = ball_centers(is_solid, lattice, width)
+  var nearest = List.filled_by(is_center.size, cell => u32(if is_center[cell] { cell } else { 0 }))
+  if width % 2 == 0 { surround_corners(edit nearest, lattice) }
+  radius = (width - 1) / 2
+  grow(edit nearest, is_solid, lattice.face_steps(), radius + width)
+  Balls { lattice, width, is_center, nearest }
+}
+
+fn Balls.seams(self) -> List<Seam> {
+  moves = @lattice.touching_steps()
+  var seams = List<Seam>()
+  for cell, ball in @nearest {
+    if ball == 0 { continue }
+    for axis in 0..3 {
+      next = cell + @lattice.stride(axis)
+      if @nearest[next] != 0 and not moves.has(Int(@nearest[next]) - Int(ball)) {
+        seams.push([u32(cell), u32(next)])
+      }
+    }
+  }
+
+  seams
+}
+
+fn Balls.has_near_join(self, seam: Seam) -> Bool {
+  (from, to) = (@nearest[seam[0]], @nearest[seam[1]])
+  way_back = distance(@lattice.cell(from), @lattice.cell(to))
+  rolling.can_roll(@is_center, @lattice, from, to, F64(longest_round_trip * @width) - way_back)
 }
 
 // Marks where the ball fits. One of odd width is centered on the cell, and one of even width on the
@@ -56,29 +101,29 @@ simd fn look_along(to_air: [u32], stride: Int, width: Int, clear: u32) -> List<u
 }
 
 // Gives the label of each cell's highest corner to all eight cells around that corner.
-fn surround_corners(edit cores: [u32], lattice: Lattice) {
+fn surround_corners(edit labels: [u32], lattice: Lattice) {
   for axis in 0..3 {
     stride = lattice.stride(axis)
-    for cell in reverse stride..cores.size {
-      if cores[cell] == 0 { cores[cell] = cores[cell - stride] }
+    for cell in reverse stride..labels.size {
+      if labels[cell] == 0 { labels[cell] = labels[cell - stride] }
     }
   }
 }
 
 // Spreads each label through the solid, one step in each round. It never crosses empty cells, so a
 // thick body doesn't excuse a thin cloak that hangs beside it.
-fn grow(edit cores: [u32], is_solid: [Bool], steps: [Int], rounds: Int) {
+fn grow(edit labels: [u32], is_solid: [Bool], steps: [Int], rounds: Int) {
   var front = List<u32>()
-  for cell, core in cores {
-    if core != 0 { front.push(u32(cell)) }
+  for cell, label in labels {
+    if label != 0 { front.push(u32(cell)) }
   }
 
   for _ in 0..rounds {
     for cell in replace(edit front, []) {
       for step in steps {
         next = Int(cell) + step
-        if is_solid[next] and cores[next] == 0 {
-          cores[next] = cores[cell]
+        if is_solid[next] and labels[next] == 0 {
+          labels[next] = labels[cell]
           front.push(u32(next))
         }
       }
