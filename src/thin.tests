@@ -70,6 +70,15 @@ test "the skin over a round bore is thin along its length" {
   expect is_in_box(found[0].high, [10, 14, 83], [13, 14, 95])
 }
 
+test "the skin over a bore is thin even at a slant, where its cells only meet at an edge" {
+  room = Lattice { sides: [24, 24, 42] }
+  block = marked(room, cell => {
+    cell[0] + cell[1] <= 25 and not (6 <= cell[2] <= 35 and is_in_column(cell, 10.0, 10.0, 6.0))
+  })
+
+  expect thin_parts(block, room, 4).size == 1
+}
+
 // One of the 48 ways to turn or mirror a lattice, since ties are broken by the cells' order.
 data Pose { axes: [Int; 3], is_flipped: [Bool; 3] }
 
