@@ -135,6 +135,23 @@ test "any neck or wall is found, and a join over three thicknesses away changes 
   expect found == pose.thin_cells(figure, room, width)
 }
 
+test "a wall one cell thick is found at any slant, despite a distant join" (seed: u64) {
+  var rng = random.new(seed)
+  room = Lattice { sides: [44, 44, 8] }
+  width = rng.between(4, 5)
+  slant = F64(15 * rng.below(24)).to_radians()
+  (x, y, length) = (21.0 + rng.float(), 21.0 + rng.float(), 2.0 + 6.0 * rng.float())
+  is_solid = marked(room, cell => {
+    across = (F64(cell[0]) - x) * slant.cos() + (F64(cell[1]) - y) * slant.sin()
+    along = (F64(cell[1]) - y) * slant.cos() - (F64(cell[0]) - x) * slant.sin()
+    along.abs() > length / 2.0 or across.abs() <= 0.5 or across > 0.5 + F64(3 * width)
+  })
+
+  is_thin = find(is_solid, room, width)
+  expect marked(room, cell => is_thin[room.index(cell)] and is_in_column(cell, x, y, length + 1.0))
+    .has(true)
+}
+
 test "whatever is thin stays so when a thick part is added far away" (seed: u64) {
   var rng = random.new(seed)
   (pose, width) = (Pose.drawn(edit rng), rng.between(2, 4))
