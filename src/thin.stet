@@ -6,6 +6,7 @@
 //   cell would have to go a long way around to be nearest to the next.
 import parallel
 import ./lattice { Lattice, distance }
+import ./regions
 import ./rolling
 
 // A thick join hides a neck if the ball can roll from one side to the other by that join, and jump
@@ -24,11 +25,20 @@ pub fn ball_width(thickness: F64, cell_size: F64, lattice: Lattice) -> Int {
 pub fn find(is_solid: [Bool], lattice: Lattice, width: Int) -> List<Bool> {
   balls = Balls.inside(is_solid, lattice, width)
   var is_thin = List.filled_by(is_solid.size, cell => is_solid[cell] and balls.nearest[cell] == 0)
-  for seam in parallel.filter(balls.seams(), seam => not balls.has_near_join(seam)) {
+  necks = balls.without_near_join(balls.face_seams())
+  pinches = balls.without_near_join(balls.pinched_seams(is_solid))
+  for seam in necks + within_one_piece(pinches, is_solid, lattice) {
     for cell in seam { is_thin[cell] = true }
   }
 
   is_thin
+}
+
+// Two pieces that only touch have no neck between them, and one is already listed as floating.
+fn within_one_piece(seams: [Seam], is_solid: [Bool], lattice: Lattice) -> List<Seam> {
+  if seams.is_empty() { return [] }
+  pieces = regions.find(is_solid, lattice.face_steps())
+  seams.filter(seam => pieces.labels[seam[0]] == pieces.labels[seam[1]])
 }
 
 // All the places where the ball fits.
@@ -51,14 +61,35 @@ fn Balls.inside(is_solid: [Bool], lattice: Lattice, width: Int) -> Balls {
   Balls { lattice, width, is_center, nearest }
 }
 
-fn Balls.seams(self) -> List<Seam> {
+fn Balls.is_seam(self, cell: Int, next: Int, moves: [Int]) -> Bool {
+  (from, to) = (Int(@nearest[cell]), Int(@nearest[next]))
+  from != 0 and to != 0 and not moves.has(to - from)
+}
+
+fn Balls.face_seams(self) -> List<Seam> {
+  moves = @lattice.touching_steps()
+  var seams = List<Seam>()
+  for axis in 0..3 {
+    stride = @lattice.stride(axis)
+    for cell in stride..@nearest.size {
+      if @is_seam(cell - stride, cell, moves) { seams.push([u32(cell - stride), u32(cell)]) }
+    }
+  }
+
+  seams
+}
+
+// Seams whose cells meet only at an edge or a corner, as those of a thin, slanted wall may. One has
+// to stick out of its ball, or else they're just the steps of two round parts that brush each
+// other.
+fn Balls.pinched_seams(self, is_solid: [Bool]) -> List<Seam> {
   moves = @lattice.touching_steps()
   var seams = List<Seam>()
   for cell, ball in @nearest {
-    if ball == 0 { continue }
-    for axis in 0..3 {
-      next = cell + @lattice.stride(axis)
-      if @nearest[next] != 0 and not moves.has(Int(@nearest[next]) - Int(ball)) {
+    if ball == 0 or @is_in_nearest(cell) { continue }
+    for step in moves {
+      next = cell + step
+      if @is_seam(cell, next, moves) and is_pinch(cell, next, is_solid, @lattice) {
         seams.push([u32(cell), u32(next)])
       }
     }
@@ -67,10 +98,30 @@ fn Balls.seams(self) -> List<Seam> {
   seams
 }
 
-fn Balls.has_near_join(self, seam: Seam) -> Bool {
-  (from, to) = (@nearest[seam[0]], @nearest[seam[1]])
-  way_back = distance(@lattice.cell(from), @lattice.cell(to))
-  rolling.can_roll(@is_center, @lattice, from, to, F64(longest_round_trip * @width) - way_back)
+fn Balls.is_in_nearest(self, cell: Int) -> Bool {
+  if @is_center[cell] { return true }
+
+  // As in `ball_centers`, this is in half cells.
+  (place, center) = (@lattice.cell(cell), @lattice.cell(@nearest[cell]))
+  to_corner = 1 - @width % 2
+  [0, 1, 2].sum(axis => (2 * (place[axis] - center[axis]) - to_corner).pow(2)) <= @width.pow(2)
+}
+
+fn Balls.without_near_join(self, seams: [Seam]) -> List<Seam> {
+  parallel.filter(seams, seam => {
+    (from, to) = (@nearest[seam[0]], @nearest[seam[1]])
+    limit = F64(longest_round_trip * @width) - distance(@lattice.cell(from), @lattice.cell(to))
+    not rolling.can_roll(@is_center, @lattice, from, to, limit)
+  })
+}
+
+// Whether two touching cells are the only solid ones in the box around them, and share no face.
+fn is_pinch(a: Int, b: Int, is_solid: [Bool], lattice: Lattice) -> Bool {
+  (from, to) = (lattice.cell(a), lattice.cell(b))
+  [0, 1, 2].all(axis => {
+    step = (to[axis] - from[axis]) * lattice.stride(axis)
+    step == 0 or not (is_solid[a + step] or is_solid[b - step])
+  })
 }
 
 // Marks where the ball fits. One of odd width is centered on the cell, and one of even width on the

@@ -79,6 +79,30 @@ test "the skin over a bore is thin even at a slant, where its cells only meet at
   expect thin_parts(block, room, 4).size == 1
 }
 
+test "two pieces that only share an edge have no neck" {
+  expect thin_cells([([1, 1, 1], [5, 5, 5]), ([6, 6, 1], [10, 10, 5])], each(1..=5)).cells == 0
+}
+
+test "two thick steps that brush each other aren't a neck" {
+  steps = [([1, 1, 1], [20, 4, 4]), ([1, 5, 5], [20, 8, 8]), ([1, 1, 1], [3, 8, 8])]
+  expect thin_cells(steps, 2).cells == 0
+}
+
+test "a join hides a short neck from five cells away, but not from six" {
+  gap = each(0..=12)
+  figure = floor_and_roof(Lattice { sides: [24, 14, 12] }, 4) + [([4, 6, 1], [4, 6, 10])]
+  found = thin_cells(figure + [([5 + gap, 1, 1], [22, 12, 10])], 4)
+  expect found.cells == if gap <= 5 { 0 } else { 2 }
+}
+
+test "a neck of no length is found, despite a distant join" {
+  width = each(2..=4)
+  touching: List<(Cell, Cell)> = [([1, 1, 1], [5, 6, 5]), ([1, 6, 6], [5, 12, 10])]
+  arms: List<(Cell, Cell)> = [([1, 1, 1], [22, 4, 4]), ([1, 9, 7], [22, 12, 10])]
+  found = thin_cells(touching + arms + [([19, 1, 1], [22, 12, 10])], width)
+  expect found.cells > 0 and found == thin_cells(touching + arms, width)
+}
+
 // One of the 48 ways to turn or mirror a lattice, since ties are broken by the cells' order.
 data Pose { axes: [Int; 3], is_flipped: [Bool; 3] }
 
