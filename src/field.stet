@@ -4,6 +4,7 @@ import ./block { Block, Layers, lanes, side }
 import ./geometry { Triangle }
 import ./grid { Grid }
 import ./lattice { Cell, Lattice }
+import ./mesh { Mesh }
 import ./plain
 import ./tiles
 import ./winding
@@ -22,14 +23,14 @@ pub data Field { is_solid: List<Bool>, is_uncertain: List<Bool>, is_inside_out: 
 // Each has a bit for each of a block's points.
 data Verdicts { solid: u64 = 0, uncertain: u64 = 0, inside_out: u64 = 0 }
 
-pub fn sample(triangles: [Triangle], grid: Grid) -> Field {
+pub fn sample(mesh: Mesh, grid: Grid) -> Field {
   cells = grid.lattice
   [x, y, z] = cells.sides
   blocks = Lattice {
     sides: [(x - 2).ceil_div(side), (y - 2).ceil_div(side), (z - 2).ceil_div(side)],
   }
 
-  packed = tiles.pack(triangles, grid.bounds())
+  packed = tiles.pack(mesh.triangles(), grid.bounds())
   verdicts = parallel.filled_by(blocks.count(), index => {
     judge(winding.numbers(block_at(grid, blocks.cell(index)), packed, tolerance))
   })

@@ -1,9 +1,9 @@
 import random
 import ./geometry { Bounds }
-import ./shapes { box, cube, inside_out, point, sphere }
+import ./shapes { box, cube, inside_out, mesh_of, point, sphere }
 
 fn grid_for(triangles: [Triangle]) -> Grid { Grid.around(Bounds.around(triangles), 1.0) }
-fn field_of(triangles: [Triangle]) -> Field { sample(triangles, grid_for(triangles)) }
+fn field_of(triangles: [Triangle]) -> Field { sample(mesh_of(triangles), grid_for(triangles)) }
 fn how_many(flags: [Bool]) -> Int { flags.count(flag => flag) }
 
 test "overlapping boxes give their union, though one has a hole" {

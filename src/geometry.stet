@@ -41,6 +41,10 @@ pub fn Bounds.union(self, other: Bounds) -> Bounds {
   Bounds { low: @low.min(other.low), high: @high.max(other.high) }
 }
 
+pub fn Bounds.has(self, point: Point) -> Bool {
+  @low.x <= point.x <= @high.x and @low.y <= point.y <= @high.y and @low.z <= point.z <= @high.z
+}
+
 pub fn Bounds.center(self) -> Point { (@low + @high) / 2.0 }
 pub fn Bounds.diagonal(self) -> F64 { (@high - @low).length() }
 

@@ -4,9 +4,9 @@ import io
 import system
 import ./extent
 import ./field { Field }
-import ./geometry { Bounds, Triangle }
 import ./grid { Grid }
 import ./hollows
+import ./mesh { Mesh }
 import ./mesh_file
 import ./missed
 import ./pieces { Permission, Pieces }
@@ -52,18 +52,16 @@ fn print(text: Str) {
   io.write_stdout(text) catch e { fail Trouble.lost_output.saying("the report was lost: {e}") }
 }
 
-fn read_inputs(options: Options) -> List<Triangle> {
-  var triangles = List<Triangle>()
+fn read_inputs(options: Options) -> Mesh {
+  var mesh = Mesh {}
   for input in options.inputs {
     contents = io.read(input.path()) catch e { fail Trouble.bad_request.saying("{e}") }
-    part = mesh_file.parse(contents) catch damage {
+    mesh_file.add_to(edit mesh, contents) catch damage {
       fail Trouble.bad_model.saying("\"{input.text()}\": {damage.message()}")
     }
-
-    triangles.append(part)
   }
 
-  triangles
+  mesh
 }
 
 fn protect_inputs(options: Options) {
@@ -79,8 +77,8 @@ fn protect_inputs(options: Options) {
   }
 }
 
-fn grid_around(triangles: [Triangle], cell_size: Length) -> Grid {
-  Grid.around(Bounds.around(triangles), cell_size) catch unfit {
+fn grid_around(mesh: Mesh, cell_size: Length) -> Grid {
+  Grid.around(mesh.bounds(), cell_size) catch unfit {
     fail Trouble.bad_request.saying(match unfit {
       :too_many_cells => "that would take over 2 billion cells, so choose a larger --cell"
       :beyond_precision => "an STL file can't hold cells of this size so far from the origin"
@@ -104,11 +102,11 @@ fn save(out: Path, is_solid: [Bool], grid: Grid) {
   print("Wrote: {Int(count).with_commas()} triangles\n")
 }
 
-fn report_sampling(triangles: [Triangle], sampled: Field, grid: Grid) {
+fn report_sampling(mesh: Mesh, sampled: Field, grid: Grid) {
   print(report.sampling(sampled, grid))
   inside_out = extent.of_connected(sampled.is_inside_out, grid.lattice)
   print(report.findings("Inside-out parts", inside_out, grid))
-  too_fine = missed.find(triangles, sampled.is_solid, grid)
+  too_fine = missed.find(mesh, sampled.is_solid, grid)
   print(report.findings("Missed surfaces, too thin to fill a cell", too_fine, grid))
 }
 
@@ -160,14 +158,16 @@ fn run(options: Options) {
 
   claim never uses files except [files.read, save]
 
-  triangles = read_inputs(options)
+  mesh = read_inputs(options)
   protect_inputs(options)
-  grid = grid_around(triangles, options.cell)
-  print(report.plan(triangles.size, grid))
+  grid = grid_around(mesh, options.cell)
+  print(report.plan(mesh.faces.size, grid))
 
-  sampled = field.sample(triangles, grid)
-  report_sampling(triangles, sampled, grid)
-  if options.check { report_check(sampled.compare_with_plain(triangles, grid)) }
+  sampled = field.sample(mesh, grid)
+  report_sampling(mesh, sampled, grid)
+  if options.check {
+    report_check(sampled.compare_with_plain(mesh.triangles(), grid))
+  }
 
   found = pieces.find(sampled.is_solid, grid.lattice)
   kept = choose_cells(found, options, grid)

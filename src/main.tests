@@ -3,6 +3,7 @@ import server/scenarios {
   CommandResult, check_all_or_nothing, check_concurrent, read_file, read_file_bytes, run_command,
   write_file,
 }
+import ./geometry { Triangle }
 import ./shapes { box, cube, inside_out, point }
 
 fn as_obj(triangles: [Triangle]) -> Text {
@@ -28,9 +29,10 @@ fn with_tool(scene: fn()) {
 // The volume that a saved mesh encloses, by the divergence theorem.
 fn volume_of(name: Str) -> F64 {
   contents = read_file_bytes(name) else panic("no mesh was saved")
-  triangles = mesh_file.parse(contents) catch _ { panic("the saved mesh is damaged") }
+  var saved = Mesh {}
+  mesh_file.add_to(edit saved, contents) catch _ { panic("the saved mesh is damaged") }
   var total = 0.0
-  for triangle in triangles { total += triangle.a.dot(triangle.b.cross(triangle.c)) }
+  for triangle in saved.triangles() { total += triangle.a.dot(triangle.b.cross(triangle.c)) }
   total / 6.0
 }
 

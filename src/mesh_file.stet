@@ -1,5 +1,5 @@
 // Reads the triangles of a mesh file, in whichever format its contents show it to be.
-import ./geometry { Triangle }
+import ./mesh { Mesh }
 import ./obj
 import ./stl
 
@@ -22,20 +22,21 @@ pub fn Damage.message(self) -> Text {
   }
 }
 
-pub fn parse(contents: [u8]) -> List<Triangle> {
-  claim if succeeds { result.size > 0 }
+// Adds the file's triangles to the mesh.
+pub fn add_to(edit mesh: Mesh, contents: [u8]) {
+  claim if succeeds { mesh.faces.size > old mesh.faces.size }
 
+  earlier = mesh.faces.size
   text = contents.strip_prefix("\u{feff}") else contents
 
   // A binary file's header may begin with "solid" too, so its size is asked first.
-  triangles = if stl.has_binary_size(contents) or contents.has(0) {
-    stl.parse_binary(contents)
+  if stl.has_binary_size(contents) or contents.has(0) {
+    stl.add_binary(edit mesh, contents)
   } else if text.words().first() is some(word) and word.equals_no_case_ascii("solid") {
-    stl.parse_text(text)
+    stl.add_text(edit mesh, text)
   } else {
-    obj.parse(text)
+    obj.add_to(edit mesh, text)
   }
 
-  if triangles.is_empty() { fail Damage.no_triangles }
-  triangles
+  if mesh.faces.size <= earlier { fail Damage.no_triangles }
 }

@@ -1,4 +1,11 @@
+import ./geometry { Triangle }
 import ./shapes { cube, point, quad }
+
+fn parse(contents: [u8]) -> List<Triangle> {
+  var mesh = Mesh {}
+  add_to(edit mesh, contents)
+  mesh.triangles()
+}
 
 const corner = Triangle {
   a: point(0.0, 0.0, 0.0),
@@ -65,6 +72,15 @@ test "an OBJ's face needs three vertices that exist" {
     each("f", "f 1 2", "f 1 2 4", "f 0 1 2", "f 1 2 -4", "f 1 2 x", "f 1 2 -9223372036854775808")
   expect parse(obj_vertices + face) fails :bad_face(4)
   expect parse(obj_vertices + "f 1 2 3 \\") fails :cut_short
+}
+
+test "an OBJ's faces can't name the vertices of an earlier file" {
+  var mesh = Mesh {}
+  add_to(edit mesh, "v 7 7 7\nv 8 7 7\nv 7 8 7\nf 1 2 3")
+  add_to(edit mesh, obj_vertices + "f 1 2 -1")
+  expect mesh.triangle(1) == corner
+  expect add_to(edit mesh, obj_vertices + each("f 1 2 -4", "f 0 1 2")) fails :bad_face(4)
+  expect add_to(edit mesh, obj_vertices) fails :no_triangles
 }
 
 expect parse(each("v 1 2", "v 1 2 nan", "v 1 2 1e39")) fails :bad_vertex(1)

@@ -3,13 +3,14 @@
 import ./extent { Extent }
 import ./geometry { Point, Triangle }
 import ./grid { Grid }
+import ./mesh { Mesh }
 
 // Groups the cells that the surface passes through, and that touch no solid cell.
-pub fn find(triangles: [Triangle], is_solid: [Bool], grid: Grid) -> List<Extent> {
+pub fn find(mesh: Mesh, is_solid: [Bool], grid: Grid) -> List<Extent> {
   steps = grid.lattice.touching_steps()
   var is_missed = List.filled(is_solid.size, false)
-  for triangle in triangles {
-    each_point(triangle, grid.cell_size / 2.0, point => {
+  for index in 0..mesh.faces.size {
+    each_point(mesh.triangle(index), grid.cell_size / 2.0, point => {
       cell = grid.lattice.index(grid.cell_at(point))
       is_missed[cell] = not steps.any(step => is_solid[cell + step])
     })

@@ -1,10 +1,11 @@
 import ./field
 import ./geometry { Bounds }
-import ./shapes { box, cube, point, sphere }
+import ./shapes { box, cube, mesh_of, point, sphere }
 
 fn missed_in(triangles: [Triangle]) -> List<Extent> {
   space = Grid.around(Bounds.around(triangles), 1.0)
-  find(triangles, field.sample(triangles, space).is_solid, space)
+  mesh = mesh_of(triangles)
+  find(mesh, field.sample(mesh, space).is_solid, space)
 }
 
 test "nothing is missed of thick parts" {

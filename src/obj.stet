@@ -1,15 +1,19 @@
 // Wavefront OBJ files. Only vertices and faces matter to a solid, so other lines are passed over.
-import ./geometry { Point, Triangle, parse_point }
+import ./geometry { parse_point }
+import ./mesh { Mesh }
 import ./mesh_file { Damage }
 
-// Looks up a corner such as `7`, `7/2/5` or `-1`, which counts back from the latest vertex.
-fn find_corner(vertices: [Point], word: [u8]) -> Point? {
+// Looks up a corner such as `7`, `7/2/5` or `-1`, which counts back from the latest vertex. The
+// file's vertices so far are the mesh's corners from `first` up to `end`.
+fn find_corner(word: [u8], first: Size, end: Size) -> u32? {
   number = try word.cut('/').0.to_int()
-  vertices.get(if number < 0 { vertices.size + number } else { number - 1 })
+  if number == 0 or not first - end <= number <= end - first { return none }
+  u32(if number < 0 { end + number } else { first + number - 1 })
 }
 
-pub fn parse(text: [u8]) -> List<Triangle> {
-  var vertices = List<Point>(), triangles = List<Triangle>(), words = List<[u8]>()
+pub fn add_to(edit mesh: Mesh, text: [u8]) {
+  first = mesh.corners.size
+  var words = List<[u8]>()
   for index, line in text.split('\n') {
     for word in line.cut('#').0.words() { words.push(word) }
     if words.last() is some(last) and last == "\\".bytes {
@@ -20,17 +24,18 @@ pub fn parse(text: [u8]) -> List<Triangle> {
     match words {
       ["v", ..] => {
         // A weight or a color may follow the position.
-        vertices.push(parse_point(words[1..].first_items(3)) else fail Damage.bad_vertex(index + 1))
+        mesh.corners.push(
+          parse_point(words[1..].first_items(3)) else fail Damage.bad_vertex(index + 1)
+        )
       }
       ["f", ..] => {
-        corners =
-          words[1..].map(word => find_corner(vertices, word) else fail Damage.bad_face(index + 1))
+        corners = words[1..].map(
+          word => find_corner(word, first, mesh.corners.size) else fail Damage.bad_face(index + 1)
+        )
         if corners.size < 3 { fail Damage.bad_face(index + 1) }
 
         // Where a fan spills out of a concave face, its triangles face both ways and cancel.
-        for i in 2..corners.size {
-          triangles.push(Triangle { a: corners[0], b: corners[i - 1], c: corners[i] })
-        }
+        for i in 2..corners.size { mesh.faces.push([corners[0], corners[i - 1], corners[i]]) }
       }
       else => {}
     }
@@ -39,5 +44,4 @@ pub fn parse(text: [u8]) -> List<Triangle> {
   }
 
   if not words.is_empty() { fail Damage.cut_short }
-  triangles
 }

@@ -2,6 +2,7 @@
 import math { pi, tau }
 import vectors { vec3 }
 import ./geometry { Point, Triangle }
+import ./mesh { Mesh, Recent }
 
 pub fn point(x: F64, y: F64, z: F64) -> Point { vec3(x, y, z) }
 
@@ -47,4 +48,10 @@ pub fn sphere(center: Point, radius: F64, rings: Int) -> List<Triangle> {
 
 pub fn inside_out(triangles: [Triangle]) -> List<Triangle> {
   triangles.map(triangle => Triangle { a: triangle.a, b: triangle.c, c: triangle.b })
+}
+
+pub fn mesh_of(triangles: [Triangle]) -> Mesh {
+  var mesh = Mesh {}, recent = Recent()
+  for triangle in triangles { mesh.add(triangle, edit recent) }
+  mesh
 }

@@ -1,6 +1,7 @@
 // STL files. The order of a triangle's corners says which way it faces, so normals aren't read.
 import vectors { vec3 }
 import ./geometry { Point, Triangle, fits_single_precision, parse_point }
+import ./mesh { Mesh, Recent }
 import ./mesh_file { Damage }
 
 const title_bytes = 80
@@ -23,9 +24,9 @@ fn load_point(contents: [u8], at: Int) -> Point {
   ).to_f64()
 }
 
-pub fn parse_binary(contents: [u8]) -> List<Triangle> {
+pub fn add_binary(edit mesh: Mesh, contents: [u8]) {
   if not has_binary_size(contents) { fail Damage.wrong_size }
-  var triangles = List<Triangle>()
+  var recent = Recent()
   for at in header_bytes..contents.size by triangle_bytes {
     triangle = Triangle {
       a: load_point(contents, at + point_bytes),
@@ -34,17 +35,15 @@ pub fn parse_binary(contents: [u8]) -> List<Triangle> {
     }
 
     if not triangle.corners().all(fits_single_precision) {
-      fail Damage.bad_triangle(triangles.size + 1)
+      fail Damage.bad_triangle((at - header_bytes) / triangle_bytes + 1)
     }
 
-    triangles.push(triangle)
+    mesh.add(triangle, edit recent)
   }
-
-  triangles
 }
 
-pub fn parse_text(text: [u8]) -> List<Triangle> {
-  var triangles = List<Triangle>(), corners = List<Point>(), is_ended = false
+pub fn add_text(edit mesh: Mesh, text: [u8]) {
+  var recent = Recent(), corners = List<Point>(), is_ended = false
   for index, line in text.split('\n') {
     words = line.words().list()
     keyword = words.first() else continue
@@ -53,13 +52,12 @@ pub fn parse_text(text: [u8]) -> List<Triangle> {
       corners.push(parse_point(words[1..]) else fail Damage.bad_vertex(index + 1))
     } else if keyword.equals_no_case_ascii("endfacet") {
       [a, b, c] = corners else fail Damage.bad_face(index + 1)
-      triangles.push(Triangle { a, b, c })
+      mesh.add(Triangle { a, b, c }, edit recent)
       corners.clear()
     }
   }
 
   if not is_ended or not corners.is_empty() { fail Damage.cut_short }
-  triangles
 }
 
 // The start of a binary file, which `count` triangles have to follow.

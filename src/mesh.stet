@@ -1,0 +1,53 @@
+// The sculptor's triangles. They share their corners, which takes a third of the memory.
+import ./geometry { Bounds, Point, Triangle }
+
+pub data Mesh { corners: List<Point> = [], faces: List<[u32; 3]> = [] }
+
+pub fn Mesh.triangle(self, index: Int) -> Triangle {
+  [a, b, c] = @faces[index]
+  Triangle { a: @corners[a], b: @corners[b], c: @corners[c] }
+}
+
+pub fn Mesh.triangles(self) -> List<Triangle> {
+  List.filled_by(@faces.size, index => @triangle(index))
+}
+
+// A corner that no face uses doesn't count.
+pub fn Mesh.bounds(self) -> Bounds {
+  require @faces.size > 0
+
+  var is_used = List.filled(@corners.size, false), all = @triangle(0).bounds()
+  for face in @faces {
+    for corner in face { is_used[corner] = true }
+  }
+
+  for index, corner in @corners {
+    if is_used[index] and not all.has(corner) { all = all.union(Bounds.at(corner)) }
+  }
+
+  all
+}
+
+const slot_bits = 12
+
+// Where some recent corners are, by their hashes. One that's been forgotten is just stored again.
+pub type Recent { slots: [u32; 1 << slot_bits] }
+
+pub fn Recent.new() -> Recent { Recent { slots: [0; 1 << slot_bits] } }
+
+// For formats in which each triangle spells out its own corners.
+pub fn Mesh.add(edit self, triangle: Triangle, edit recent: Recent) {
+  var face = [u32(0); 3]
+  for i, corner in triangle.corners() {
+    mixed = corner.x.bits() ^ corner.y.bits().rotate_left(21) ^ corner.z.bits().rotate_left(42)
+    edit slot = recent.slots[Int((mixed *% 0x9e37_79b9_7f4a_7c15) >> (64 - slot_bits))]
+    if slot >= @corners.size or @corners[slot] != corner {
+      slot = u32(@corners.size)
+      @corners.push(corner)
+    }
+
+    face[i] = slot
+  }
+
+  @faces.push(face)
+}
