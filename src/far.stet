@@ -1,9 +1,8 @@
-// The kernel for a block of points against a tile of distant triangles, in single precision. Nearly
-// all of the program's time is spent here.
+// The kernel for a block of points against a tile of distant triangles, in single precision.
 //
 // Half of a triangle's solid angle is the angle of the complex number (run, rise). Multiplying such
 // numbers adds their angles, so a whole group needs just one division and one arctangent.
-import ./block { Block, Layers, lanes, side }
+import ./block { Block, Layers, lanes, layers }
 import ./tiles { Facet, Group, Tile, group_size, max_corners }
 
 // A triangle's solid angle is off by less than this times its area over its squared distance. The
@@ -13,20 +12,19 @@ pub const relative_error = 6e-5
 // The distance from each of a tile's corners to each of a block's points.
 pub type Distances = [Layers<F32>; max_corners]
 
-pub inline fn blank_distances() -> Distances { [[[F32(0); lanes]; side]; max_corners] }
+pub inline fn blank_distances() -> Distances { [[[F32(0); lanes]; layers]; max_corners] }
 
 // A block, in a tile's coordinates.
-data Points { xs: [F32; lanes], ys: [F32; lanes], zs: [F32; side] }
+data Points { xs: Layers<F32>, ys: Layers<F32>, zs: Layers<F32> }
 
 inline fn Points.new(block: Block, tile: Tile) -> Points {
-  var xs = [F32(0); lanes], ys = [F32(0); lanes], zs = [F32(0); side]
-  for lane in 0..lanes {
-    xs[lane] = F32((block.xs[lane % side] - tile.center.x) * tile.scale)
-    ys[lane] = F32((block.ys[lane / side] - tile.center.y) * tile.scale)
-  }
-
-  for layer in 0..side {
-    zs[layer] = F32((block.zs[layer] - tile.center.z) * tile.scale)
+  var xs = [[F32(0); lanes]; layers], ys = [[F32(0); lanes]; layers], zs = [[F32(0); lanes]; layers]
+  for layer in 0..layers {
+    for lane in 0..lanes {
+      xs[layer][lane] = F32((block.xs[layer][lane] - tile.center.x) * tile.scale)
+      ys[layer][lane] = F32((block.ys[layer][lane] - tile.center.y) * tile.scale)
+      zs[layer][lane] = F32((block.zs[layer][lane] - tile.center.z) * tile.scale)
+    }
   }
 
   Points { xs, ys, zs }
@@ -52,17 +50,14 @@ inline fn measure(edit distances: Distances, points: Points, tile: Tile) {
   require tile.corners.size <= max_corners
 
   for slot, corner in tile.corners {
-    var level = [F32(0); lanes]
-    for lane in 0..lanes {
-      (x, y) = (points.xs[lane] - corner.x, points.ys[lane] - corner.y)
-      level[lane] = x.mul_add(x, y * y)
-    }
-
-    for layer in 0..side {
-      z = points.zs[layer] - corner.z
+    for layer in 0..layers {
       for lane in 0..lanes {
+        x = points.xs[layer][lane] - corner.x
+        y = points.ys[layer][lane] - corner.y
+        z = points.zs[layer][lane] - corner.z
+
         // The processor's divider is slow, so its multipliers find half of the roots meanwhile.
-        square = z.mul_add(z, level[lane])
+        square = z.mul_add(z, x.mul_add(x, y * y))
         distances[slot][layer][lane] = if layer % 2 == 0 {
           square.sqrt()
         } else {
@@ -74,7 +69,7 @@ inline fn measure(edit distances: Distances, points: Points, tile: Tile) {
 }
 
 inline fn add_group(edit sums: Layers<F32>, group: Group, points: Points, distances: Distances) {
-  var runs = [[F32(0); lanes]; side], rises = [[F32(0); lanes]; side]
+  var runs = [[F32(0); lanes]; layers], rises = [[F32(0); lanes]; layers]
   for member in 0..group_size {
     facet = group[member]
     [slot_a, slot_b, slot_c] = facet.slots
@@ -84,14 +79,9 @@ inline fn add_group(edit sums: Layers<F32>, group: Group, points: Points, distan
     across_a = [facet.opposite_squared[0]; lanes]
     across_b = [facet.opposite_squared[1]; lanes]
     across_c = [facet.opposite_squared[2]; lanes]
-    slope_z = [slope.z; lanes]
-    var level = [F32(0); lanes]
-    for lane in 0..lanes {
-      level[lane] =
-        slope.x.mul_add(points.xs[lane], slope.y.mul_add(points.ys[lane], facet.rise_at_center))
-    }
-
-    for layer in 0..side {
+    (slope_x, slope_y, slope_z) = ([slope.x; lanes], [slope.y; lanes], [slope.z; lanes])
+    rise_at_center = [facet.rise_at_center; lanes]
+    for layer in 0..layers {
       for lane in 0..lanes {
         a = distances[slot_a][layer][lane]
         b = distances[slot_b][layer][lane]
@@ -102,7 +92,9 @@ inline fn add_group(edit sums: Layers<F32>, group: Group, points: Points, distan
         run = (-a).mul_add(across_a[lane], run)
         run = (-b).mul_add(across_b[lane], run)
         run = (-c).mul_add(across_c[lane], run)
-        rise = slope_z[lane].mul_add(points.zs[layer], level[lane])
+        var rise = slope_y[lane].mul_add(points.ys[layer][lane], rise_at_center[lane])
+        rise = slope_x[lane].mul_add(points.xs[layer][lane], rise)
+        rise = slope_z[lane].mul_add(points.zs[layer][lane], rise)
 
         (x, y) = (runs[layer][lane], rises[layer][lane])
         runs[layer][lane] = if member == 0 { run } else { x.mul_add(run, -(y * rise)) }
@@ -111,7 +103,7 @@ inline fn add_group(edit sums: Layers<F32>, group: Group, points: Points, distan
     }
   }
 
-  for layer in 0..side {
+  for layer in 0..layers {
     for lane in 0..lanes {
       sums[layer][lane] += small_angle(rises[layer][lane] / runs[layer][lane])
     }
@@ -131,12 +123,12 @@ pub inline fn add_half_angles(
   points = Points(block, tile)
   measure(edit distances, points, tile)
 
-  var sums = [[F32(0); lanes]; side]
+  var sums = [[F32(0); lanes]; layers]
   for index, group in tile.groups {
     if (near_groups >> index) & 1 == 0 { add_group(edit sums, group, points, distances) }
   }
 
-  for layer in 0..side {
+  for layer in 0..layers {
     for lane in 0..lanes { totals[layer][lane] += F64(sums[layer][lane]) }
   }
 }

@@ -1,12 +1,10 @@
-// Decides every cell of a grid by its winding number, a block at a time, on all cores.
+// Decides every cell of a grid by its winding number, on all cores.
 import parallel
-import ./block { Block, Layers, lanes, side }
+import ./arrangement
 import ./geometry { Triangle }
 import ./grid { Grid }
-import ./lattice { Cell, Lattice }
 import ./mesh { Mesh }
 import ./plain
-import ./tiles
 import ./winding
 
 // A cell is solid if the magnitude of its winding number reaches this.
@@ -20,73 +18,30 @@ const tolerance = 0.9 * band
 
 pub data Field { is_solid: List<Bool>, is_uncertain: List<Bool>, is_inside_out: List<Bool> }
 
-// Each has a bit for each of a block's points.
-data Verdicts { solid: u64 = 0, uncertain: u64 = 0, inside_out: u64 = 0 }
+// Each cell that's being measured takes 50 bytes.
+const cells_at_once = 1 << 16
 
 pub fn sample(mesh: Mesh, grid: Grid) -> Field {
-  cells = grid.lattice
-  [x, y, z] = cells.sides
-  blocks = Lattice {
-    sides: [(x - 2).ceil_div(side), (y - 2).ceil_div(side), (z - 2).ceil_div(side)],
+  blank = List.filled(grid.lattice.count(), false)
+  var field = Field { is_solid: blank, is_uncertain: blank, is_inside_out: blank }
+  order = arrangement.of(mesh, grid.bounds())
+  var undecided = List<u32>()
+  for cell in 0..grid.lattice.count() {
+    if grid.lattice.is_within_margin(grid.lattice.cell(cell)) { undecided.push(u32(cell)) }
   }
 
-  packed = tiles.pack(mesh.triangles(), grid.bounds())
-  verdicts = parallel.filled_by(blocks.count(), index => {
-    judge(winding.numbers(block_at(grid, blocks.cell(index)), packed, tolerance))
-  })
-
-  Field {
-    is_solid: unpack(cells, blocks, index => verdicts[index].solid),
-    is_uncertain: unpack(cells, blocks, index => verdicts[index].uncertain),
-    is_inside_out: unpack(cells, blocks, index => verdicts[index].inside_out),
-  }
+  for cells in undecided.chunks(cells_at_once) { field.measure(cells, mesh, order, grid) }
+  field
 }
 
-// Blocks begin after the margin. One that would run past the last cell repeats that cell's point.
-fn block_at(grid: Grid, place: Cell) -> Block {
-  var points = Block { xs: [0.0; side], ys: [0.0; side], zs: [0.0; side] }
-  for step in 0..side {
-    var cell = [0; 3]
-    for axis in 0..3 {
-      cell[axis] = min(1 + place[axis] * side + step, grid.lattice.sides[axis] - 2)
-    }
-
-    point = grid.sample(cell)
-    (points.xs[step], points.ys[step], points.zs[step]) = (point.x, point.y, point.z)
+fn Field.measure(edit self, cells: [u32], mesh: Mesh, order: [u32], grid: Grid) {
+  points = cells.map(cell => grid.sample(grid.lattice.cell(cell)))
+  for n, number in winding.numbers(points, mesh, order, grid.bounds(), tolerance) {
+    if not number.is_finite() { panic("the kernels keep their numbers in range") }
+    @is_solid[cells[n]] = number.abs() >= threshold
+    @is_uncertain[cells[n]] = number.abs().is_near(threshold, band)
+    @is_inside_out[cells[n]] = number <= -threshold
   }
-
-  points
-}
-
-fn judge(numbers: Layers<F64>) -> Verdicts {
-  var verdicts = Verdicts {}
-  for layer in 0..side {
-    for lane, number in numbers[layer] {
-      if not number.is_finite() { panic("the kernels keep their numbers in range") }
-      bit = u64(1) << (layer * lanes + lane)
-      if number.abs() >= threshold { verdicts.solid |= bit }
-      if number.abs().is_near(threshold, band) { verdicts.uncertain |= bit }
-      if number <= -threshold { verdicts.inside_out |= bit }
-    }
-  }
-
-  verdicts
-}
-
-// Spreads each block's bits over its cells.
-fn unpack(cells: Lattice, blocks: Lattice, bits_of: fn(Int) -> u64) -> List<Bool> {
-  var flags = List.filled(cells.count(), false)
-  for z in 0..cells.sides[2] - 2 {
-    for y in 0..cells.sides[1] - 2 {
-      for x in 0..cells.sides[0] - 2 {
-        bits = bits_of(blocks.index([x / side, y / side, z / side]))
-        bit = z % side * lanes + y % side * side + x % side
-        flags[cells.index([x + 1, y + 1, z + 1])] = (bits >> bit) & 1 == 1
-      }
-    }
-  }
-
-  flags
 }
 
 // How many cells the plain version decides otherwise.

@@ -1,5 +1,5 @@
 // Points, triangles and bounding boxes. Lengths are in millimeters.
-import vectors { Axis, Vec3, vec3 }
+import vectors { Vec3, vec3 }
 
 pub type Point = Vec3<F64>
 
@@ -48,17 +48,12 @@ pub fn Bounds.has(self, point: Point) -> Bool {
 pub fn Bounds.center(self) -> Point { (@low + @high) / 2.0 }
 pub fn Bounds.diagonal(self) -> F64 { (@high - @low).length() }
 
-// The square of the shortest distance between the two boxes.
-pub fn Bounds.gap_squared(self, other: Bounds) -> F64 {
-  (below, above) = (@low - other.high, other.low - @high)
+// The square of the shortest distance from the box to the point.
+pub inline fn Bounds.gap_squared(self, point: Point) -> F64 {
+  (below, above) = (@low - point, point - @high)
 
   // Adding a number's magnitude doubles it or cancels it, and is quicker than `max`.
   (below + below.abs() + (above + above.abs())).length_squared() / 4.0
-}
-
-pub fn Bounds.longest_axis(self) -> Axis {
-  span = @high - @low
-  if span.x >= span.y and span.x >= span.z { 0 } else if span.y >= span.z { 1 } else { 2 }
 }
 
 // Reads three numbers, each of which has to fit in an STL file.

@@ -4,8 +4,7 @@
 // cell. They're worked out by the same operations as in the plain version, in the same order, so
 // the two agree even on a face, an edge or a corner. Don't fuse or reorder them.
 import math { pi }
-import vectors { vec3 }
-import ./block { Block, Layers, lanes, side }
+import ./block { Block, Layers, lanes, layers }
 import ./geometry { Triangle }
 
 const tan_of_eighth_pi = 0.414_213_562_373_095
@@ -41,22 +40,19 @@ inline fn angle(rise: F64, run: F64) -> F64 {
 
 // Adds half of each triangle's solid angle to each point's total.
 pub simd fn add_half_angles(edit totals: Layers<F64>, block: Block, triangles: [Triangle]) {
-  var xs = [0.0; lanes], ys = [0.0; lanes]
-  for lane in 0..lanes {
-    xs[lane] = block.xs[lane % side]
-    ys[lane] = block.ys[lane / side]
-  }
-
   for triangle in triangles {
     normal = triangle.normal()
-    for layer in 0..side {
+    for layer in 0..layers {
+      var angles = [0.0; lanes]
       for lane in 0..lanes {
-        point = vec3(xs[lane], ys[lane], block.zs[layer])
+        point = block.point(layer, lane)
         (a, b, c) = (triangle.a - point, triangle.b - point, triangle.c - point)
         (to_a, to_b, to_c) = (a.length(), b.length(), c.length())
         run = to_a * to_b * to_c + a.dot(b) * to_c + b.dot(c) * to_a + c.dot(a) * to_b
-        totals[layer][lane] += angle(normal.dot(a), run)
+        angles[lane] = angle(normal.dot(a), run)
       }
+
+      for lane in 0..lanes { totals[layer][lane] += angles[lane] }
     }
   }
 }

@@ -18,10 +18,10 @@ fn position(corner: Corner) -> Point { point(F64(corner.0), F64(corner.1), F64(c
 test "it matches the plain version, even on the triangle" (a: Corner, b: Corner, c: Corner) {
   triangles = [Triangle { a: position(a), b: position(b), c: position(c) }]
   places = [0.0, 0.1, 2.0 * 0.1, F64(3) * 0.1]
-  block = Block { xs: places, ys: places, zs: places }
-  var totals = [[0.0; lanes]; side]
+  block = Block.of(n => point(places[n % 4], places[n / 4 % 4], places[n / 16]))
+  var totals = [[0.0; lanes]; layers]
   add_half_angles(edit totals, block, triangles)
-  for layer in 0..side {
+  for layer in 0..layers {
     for lane in 0..lanes {
       expected = plain.winding_number(triangles, block.point(layer, lane))
       expect (totals[layer][lane] / (2.0 * pi)).is_near(expected, 1e-11)

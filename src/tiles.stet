@@ -7,7 +7,7 @@ import ./geometry { Bounds, Point, Triangle }
 // A tile's table of distances has to stay in the processor's first cache.
 pub const max_corners = 96
 pub const group_size = 4
-const max_triangles = 256
+pub const max_triangles = 256
 
 // A tile's lengths are scaled to put the farthest point this far away, and no point is nearer than
 // `min_reach`. The kernel multiplies twelve distances, and these keep that in an F32's range.
@@ -45,9 +45,9 @@ pub fn Tile.triangles_of(self, group: Int) -> [Triangle] {
   @triangles[group * group_size..].first_items(group_size)
 }
 
-// `space` has to hold the triangles, and every point that the tiles will be seen from.
-pub fn pack(take triangles: List<Triangle>, space: Bounds) -> List<Tile> {
-  arrange(edit triangles)
+// The triangles should have been arranged. `space` has to hold them, and every point that the tiles
+// will be seen from.
+pub fn pack(triangles: [Triangle], space: Bounds) -> List<Tile> {
   var tiles = List<Tile>()
   if triangles.size > 0 {
     add_tiles(edit tiles, triangles, max_distance / space.diagonal())
@@ -58,19 +58,6 @@ pub fn pack(take triangles: List<Triangle>, space: Bounds) -> List<Tile> {
 
 // Where to cut a run of triangles in two, without cutting a group.
 fn halfway(count: Size) -> Size { (count / 2).round_up(group_size) }
-
-// Orders the triangles as a k-d tree would, so that each half of each half is compact.
-fn arrange(edit triangles: [Triangle]) {
-  if triangles.size <= group_size { return }
-  var middles = Bounds.at(triangles[0].middle())
-  for triangle in triangles { middles = middles.union(Bounds.at(triangle.middle())) }
-
-  axis = middles.longest_axis()
-  triangles.sort_by(triangle => triangle.middle().component(axis))
-  half = halfway(triangles.size)
-  arrange(edit triangles[..half])
-  arrange(edit triangles[half..])
-}
 
 fn add_tiles(edit tiles: List<Tile>, triangles: [Triangle], scale: F64) {
   if tile_of(triangles, scale) is some(tile) {

@@ -1,6 +1,10 @@
-import ./shapes { cube, point, sphere }
+import ./arrangement
+import ./shapes { cube, mesh_of, point, sphere }
 
-fn packed(triangles: [Triangle]) -> List<Tile> { pack(triangles, Bounds.around(triangles)) }
+fn packed(triangles: [Triangle]) -> List<Tile> {
+  space = Bounds.around(triangles)
+  pack(arrangement.of(mesh_of(triangles), space).map(face => triangles[face]), space)
+}
 
 test "every triangle is in exactly one group" {
   triangles = copy sphere(point(0.0, 0.0, 0.0), 1.0, 10)[..each(1, 4, 5, 131, 400)]

@@ -1,56 +1,115 @@
-// Winding numbers for a block of points. Every triangle is added at every point, by one of two
-// kernels.
+// Precise winding numbers. Every triangle is added at every point, by one of two kernels.
 import math { pi }
-import ./block { Block, Layers, lanes, side }
+import parallel
+import ./block { Block, Layers, block_size, lanes, layers }
 import ./far
-import ./geometry { Bounds }
+import ./geometry { Bounds, Point }
+import ./mesh { Mesh }
 import ./near
 import ./tiles { Patch, Tile }
 
-// The most that the patch's solid angles can add up to, whichever way they face, from any point in
-// `viewpoints`. It's none if those are too near for single precision.
-fn exposure_from(viewpoints: Bounds, patch: Patch) -> F64? {
-  gap_squared = patch.bounds.gap_squared(viewpoints)
-  if gap_squared >= patch.reach * patch.reach { patch.area / gap_squared } else { none }
+// Tiles take five times the mesh's memory, so only this many faces are packed at a time.
+const faces_at_once = 8192
+
+// What a block has seen so far. A point's exposure is the most that the solid angles which were
+// added in single precision can come to, whichever way they face.
+data Tally {
+  half_angles: Layers<F64> = [[0.0; lanes]; layers],
+  exposures: Layers<F64> = [[0.0; lanes]; layers],
 }
 
-// Uses single precision wherever it can, and returns a limit on the error in a winding number.
-simd fn add_quickly(edit totals: Layers<F64>, block: Block, tiles: [Tile]) -> F64 {
-  viewpoints = block.bounds()
-  var distances = far.blank_distances(), total_exposure = 0.0
+// Returns false, and adds nothing, if any of the points is too near for single precision.
+inline fn Tally.expose(edit self, block: Block, patch: Patch) -> Bool {
+  var gaps_squared = [[0.0; lanes]; layers], too_near = 0
+  for layer in 0..layers {
+    for lane in 0..lanes {
+      gaps_squared[layer][lane] = patch.bounds.gap_squared(block.point(layer, lane))
+      too_near += Int(gaps_squared[layer][lane] < patch.reach * patch.reach)
+    }
+  }
+
+  if too_near > 0 { return false }
+  for layer in 0..layers {
+    for lane in 0..lanes {
+      @exposures[layer][lane] += patch.area / gaps_squared[layer][lane]
+    }
+  }
+
+  true
+}
+
+// Uses single precision wherever it can.
+simd fn Tally.add_quickly(edit self, block: Block, tiles: [Tile]) {
+  var distances = far.blank_distances()
   for tile in tiles {
     var near_groups: u64 = 0
-    if exposure_from(viewpoints, tile.patch) is some(exposure) {
-      total_exposure += exposure
-    } else {
+    if not @expose(block, tile.patch) {
       for group, patch in tile.group_patches {
-        if exposure_from(viewpoints, patch) is some(exposure) {
-          total_exposure += exposure
-        } else {
+        if not @expose(block, patch) {
           near_groups |= u64(1) << group
-          near.add_half_angles(edit totals, block, tile.triangles_of(group))
+          near.add_half_angles(edit @half_angles, block, tile.triangles_of(group))
         }
       }
     }
 
-    far.add_half_angles(edit totals, block, tile, near_groups, edit distances)
+    far.add_half_angles(edit @half_angles, block, tile, near_groups, edit distances)
   }
-
-  far.relative_error * total_exposure / (4.0 * pi)
 }
 
-// Each is within `tolerance` of the plain version's.
-pub fn numbers(block: Block, tiles: [Tile], tolerance: F64) -> Layers<F64> {
-  var totals = [[0.0; lanes]; side]
-  if add_quickly(edit totals, block, tiles) > tolerance {
-    // It takes dozens of surfaces on top of each other to get here.
-    totals = [[0.0; lanes]; side]
-    for tile in tiles { near.add_half_angles(edit totals, block, tile.triangles) }
+// A limit on the error in each of the block's winding numbers.
+fn Tally.error_limit(self) -> F64 {
+  var most = 0.0
+  for layer in @exposures {
+    for exposure in layer { most = max(most, exposure) }
   }
 
-  for edit layer in totals {
-    for edit total in layer { total /= 2.0 * pi }
+  far.relative_error * most / (4.0 * pi)
+}
+
+// A block that would run past the last point repeats it.
+fn block_of(points: [Point], number: Int) -> Block {
+  Block.of(n => points[min(number * block_size + n, points.size - 1)])
+}
+
+fn tally_blocks(points: [Point], mesh: Mesh, order: [u32], space: Bounds) -> List<Tally> {
+  var tallies = List.filled(points.size.ceil_div(block_size), Tally {})
+  for faces in order.chunks(faces_at_once) {
+    packed = parallel.filled_by(faces.size.ceil_div(tiles.max_triangles), n => {
+      run = faces[n * tiles.max_triangles..].first_items(tiles.max_triangles)
+      tiles.pack(run.map(face => mesh.triangle(face)), space)
+    })
+
+    var all = List<Tile>()
+    for part in take packed { all.append(part) }
+    tallies.parallel_each((number, edit tally) => tally.add_quickly(block_of(points, number), all))
   }
 
-  totals
+  tallies
+}
+
+// Each is within `tolerance` of the plain version's. `order` is the mesh's arrangement, and `space`
+// has to hold the mesh and the points.
+pub fn numbers(
+  points: [Point],
+  mesh: Mesh,
+  order: [u32],
+  space: Bounds,
+  tolerance: F64,
+) -> List<F64> {
+  var tallies = tally_blocks(points, mesh, order, space)
+  tallies.parallel_each((number, edit tally) => {
+    if tally.error_limit() > tolerance {
+      // It takes dozens of surfaces on top of each other to get here.
+      tally = Tally {}
+      block = block_of(points, number)
+      for face in order {
+        near.add_half_angles(edit tally.half_angles, block, [mesh.triangle(face)])
+      }
+    }
+  })
+
+  List.filled_by(
+    points.size,
+    n => tallies[n / block_size].half_angles[n / lanes % layers][n % lanes] / (2.0 * pi),
+  )
 }

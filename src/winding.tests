@@ -1,40 +1,45 @@
 import random
-import ./geometry { Point, Triangle }
+import ./arrangement
+import ./geometry { Triangle }
 import ./plain
-import ./shapes { point, sphere }
+import ./shapes { mesh_of, point, sphere }
 
-fn spaced(first: F64, step: F64) -> [F64; side] {
-  [first, first + step, first + 2.0 * step, first + 3.0 * step]
+fn block_at(low: Point, step: F64) -> List<Point> {
+  List.filled_by(64, n => low + point(F64(n % 4), F64(n / 4 % 4), F64(n / 16)) * step)
 }
 
-fn block_at(low: Point, step: F64) -> Block {
-  Block { xs: spaced(low.x, step), ys: spaced(low.y, step), zs: spaced(low.z, step) }
+fn space_for(block: [Point], triangles: [Triangle]) -> Bounds {
+  var space = Bounds.around(triangles)
+  for place in block { space = space.union(Bounds.at(place)) }
+  space
 }
 
-fn pack_for(block: Block, triangles: [Triangle]) -> List<Tile> {
-  tiles.pack(triangles, Bounds.around(triangles).union(block.bounds()))
+fn pack_for(block: [Point], triangles: [Triangle]) -> List<Tile> {
+  tiles.pack(triangles, space_for(block, triangles))
 }
 
-fn expect_plain_numbers(block: Block, triangles: [Triangle], allowed: F64, tolerance: F64 = 0.01) {
-  found = numbers(block, pack_for(block, triangles), tolerance)
-  for layer in 0..side {
-    for lane in 0..lanes {
-      expect found[layer][lane].is_near(
-        plain.winding_number(triangles, block.point(layer, lane)),
-        allowed,
-      )
-    }
+fn expect_plain_numbers(
+  block: [Point],
+  triangles: [Triangle],
+  allowed: F64,
+  tolerance: F64 = 0.01,
+) {
+  (mesh, space) = (mesh_of(triangles), space_for(block, triangles))
+  found = numbers(block, mesh, arrangement.of(mesh, space), space, tolerance)
+  expect found.size == block.size
+  for n, place in block {
+    expect found[n].is_near(plain.winding_number(triangles, place), allowed)
   }
 }
 
-fn error_limit(block: Block, triangles: [Triangle]) -> F64 {
-  var totals = [[0.0; lanes]; side]
-  add_quickly(edit totals, block, pack_for(block, triangles))
+fn error_limit(block: [Point], triangles: [Triangle]) -> F64 {
+  (mesh, space) = (mesh_of(triangles), space_for(block, triangles))
+  tally_blocks(block, mesh, arrangement.of(mesh, space), space)[0].error_limit()
 }
 
 // The limit is meant to be generous, so this allows only a quarter of it, and double precision's
 // own error.
-fn expect_within_limit(block: Block, triangles: [Triangle]) {
+fn expect_within_limit(block: [Point], triangles: [Triangle]) {
   expect_plain_numbers(block, triangles, error_limit(block, triangles) / 4.0 + 1e-10)
 }
 
@@ -79,4 +84,11 @@ test "a block whose error might be too large is done again in double precision" 
   block = block_at(point(1.0, 2.0, 3.0), 0.2)
   expect error_limit(block, triangles) > 1e-10
   expect_plain_numbers(block, triangles, 1e-10, tolerance: 1e-10)
+}
+
+test "scattered points that don't fill their blocks see all of a mesh that's packed in parts" {
+  var rng = random.new(1)
+  triangles = copy sphere(point(0.0, 0.0, 0.0), 1.5, 47)[300..]
+  expect triangles.size > faces_at_once
+  expect_plain_numbers(List.filled_by(70, _ => scatter(edit rng)), triangles, 1e-5)
 }
