@@ -1,8 +1,13 @@
-// Decides every cell of a grid by its winding number, on all cores.
+// Decides every cell of a grid by its winding number, on all cores. Every cell is estimated, and
+// those that the estimate leaves in doubt are measured precisely.
 import parallel
 import ./arrangement
+import ./brick { Brick, largest_side }
+import ./bundles
+import ./estimate { Model }
 import ./geometry { Triangle }
 import ./grid { Grid }
+import ./lattice { Lattice }
 import ./mesh { Mesh }
 import ./plain
 import ./winding
@@ -21,20 +26,94 @@ pub data Field { is_solid: List<Bool>, is_uncertain: List<Bool>, is_inside_out: 
 // Each cell that's being measured takes 50 bytes.
 const cells_at_once = 1 << 16
 
+const bricks_at_once = 512
+
+// For a row of a brick's cells along x, each has a bit for each cell.
+data Verdicts { solid: u16 = 0, inside_out: u16 = 0, in_doubt: u16 = 0 }
+
 pub fn sample(mesh: Mesh, grid: Grid) -> Field {
+  order = arrangement.of(mesh, grid.bounds())
+  packed = bundles.pack(mesh, order, grid)
+  model = Model { mesh, order, bundles: packed, grid }
   blank = List.filled(grid.lattice.count(), false)
   var field = Field { is_solid: blank, is_uncertain: blank, is_inside_out: blank }
-  order = arrangement.of(mesh, grid.bounds())
-  var undecided = List<u32>()
-  for cell in 0..grid.lattice.count() {
-    if grid.lattice.is_within_margin(grid.lattice.cell(cell)) { undecided.push(u32(cell)) }
+  var in_doubt = List<u32>()
+  count = bricks_in(grid.lattice).count()
+  for first in 0..count by bricks_at_once {
+    batch =
+      List.filled_by(min(count - first, bricks_at_once), n => brick_at(grid.lattice, first + n))
+    for n, rows in parallel.map(batch, points => judge(points, model)) {
+      field.record(batch[n], rows, grid.lattice, edit in_doubt)
+      if in_doubt.size >= cells_at_once {
+        field.measure(replace(edit in_doubt, []), mesh, order, grid)
+      }
+    }
   }
 
-  for cells in undecided.chunks(cells_at_once) { field.measure(cells, mesh, order, grid) }
+  field.measure(in_doubt, mesh, order, grid)
   field
 }
 
+// Bricks cover all but the margin.
+fn bricks_in(cells: Lattice) -> Lattice {
+  var bricks = cells
+  for edit side in bricks.sides { side = (side - 2).ceil_div(largest_side) }
+  bricks
+}
+
+fn brick_at(cells: Lattice, number: Int) -> Brick {
+  var points = Brick { low: [0; 3], sizes: [0; 3], side: largest_side }
+  for axis, place in bricks_in(cells).cell(number) {
+    points.low[axis] = 1 + place * largest_side
+    points.sizes[axis] = min(cells.sides[axis] - 1 - points.low[axis], largest_side)
+  }
+
+  points
+}
+
+// The rows are by z and then y.
+fn judge(points: Brick, model: Model) -> [Verdicts; largest_side * largest_side] {
+  found = estimate.of(points, model)
+  var rows = [Verdicts {}; largest_side * largest_side]
+  for z in 0..points.sizes[2] {
+    for y in 0..points.sizes[1] {
+      edit row = rows[z * largest_side + y]
+      for x in 0..points.sizes[0] {
+        slot = brick.slot_step(x, y, z)
+        (number, bit) = (found.numbers[slot], u16(1) << x)
+        if (number.abs() - threshold).abs() > band + found.error_limits[slot] {
+          if number.abs() >= threshold { row.solid |= bit }
+          if number <= -threshold { row.inside_out |= bit }
+        } else {
+          row.in_doubt |= bit
+        }
+      }
+    }
+  }
+
+  rows
+}
+
+fn Field.record(
+  edit self,
+  points: Brick,
+  rows: [Verdicts],
+  cells: Lattice,
+  edit in_doubt: List<u32>,
+) {
+  for n, row in rows {
+    if row.solid | row.in_doubt == 0 { continue }
+    first = cells.index(points.low) + cells.index([0, n % largest_side, n / largest_side])
+    for x in 0..largest_side {
+      if row.solid >> x & 1 == 1 { @is_solid[first + x] = true }
+      if row.inside_out >> x & 1 == 1 { @is_inside_out[first + x] = true }
+      if row.in_doubt >> x & 1 == 1 { in_doubt.push(u32(first + x)) }
+    }
+  }
+}
+
 fn Field.measure(edit self, cells: [u32], mesh: Mesh, order: [u32], grid: Grid) {
+  if cells.is_empty() { return }
   points = cells.map(cell => grid.sample(grid.lattice.cell(cell)))
   for n, number in winding.numbers(points, mesh, order, grid.bounds(), tolerance) {
     if not number.is_finite() { panic("the kernels keep their numbers in range") }

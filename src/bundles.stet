@@ -1,0 +1,94 @@
+// Tiles of 64 triangles for the estimating kernels, with a triangle in each lane. Lengths are in
+// cells, as in brick.stet.
+//
+// From a distance, a triangle adds `rise / distance^3` to a point's winding number, where the
+// distance is to its middle, and the rise is the dot product of its area and the way to there.
+import math { pi }
+import parallel
+import vectors { Vec3, vec3 }
+import ./geometry { Bounds, Point, Triangle }
+import ./grid { Grid }
+import ./mesh { Mesh }
+
+pub const bundle_size = 64
+
+// A number from -1 to 1 for each triangle, in units of 1 / `whole`. Spare lanes hold 0.
+pub type Fractions = [i16; bundle_size]
+pub const whole = 32_767.0
+
+pub data Bundle {
+  offsets: [Fractions; 3],  // From `center` to each triangle's middle, as a part of `spread`.
+  areas: [Fractions; 3],  // Each area over 4 pi, pointing outward, as a part of `area_scale`.
+  radii: Fractions,  // From each middle to the farthest corner, as a part of `largest_radius`.
+  count: Int,
+  center: Point,
+  spread: Vec3<F32>,
+  area_scale: Vec3<F32>,
+  largest_radius: F32,
+}
+
+// Bundle n has the faces at `order[n * bundle_size..]`.
+pub fn pack(mesh: Mesh, order: [u32], grid: Grid) -> List<Bundle> {
+  origin = grid.sample([0, 0, 0])
+  parallel.filled_by(order.size.ceil_div(bundle_size), number => {
+    Bundle(order[number * bundle_size..].first_items(bundle_size).map(face => {
+      Triangle { a, b, c } = mesh.triangle(face)
+      Triangle {
+        a: (a - origin) / grid.cell_size,
+        b: (b - origin) / grid.cell_size,
+        c: (c - origin) / grid.cell_size,
+      }
+    }))
+  })
+}
+
+fn area_of(triangle: Triangle) -> Point { triangle.normal() * (1.0 / (8.0 * pi)) }
+
+fn radius_of(triangle: Triangle) -> F64 {
+  var most = 0.0
+  for corner in triangle.corners() {
+    most = max(most, (corner - triangle.middle()).length_squared())
+  }
+
+  most.sqrt()
+}
+
+fn fraction(part: F64, all: F64) -> i16 {
+  if all == 0.0 { return 0 }
+  i16((part / all * whole + 0.5).floor().to_int() else panic("a part is within its whole"))
+}
+
+fn Bundle.new(triangles: [Triangle]) -> Bundle {
+  (middles, areas, radii) =
+    (triangles.map(triangle => triangle.middle()), triangles.map(area_of), triangles.map(radius_of))
+  var around = Bounds.at(middles[0]), spread = vec3(0.0, 0.0, 0.0), area_scale = vec3(0.0, 0.0, 0.0)
+  for middle in middles { around = around.union(Bounds.at(middle)) }
+  center = around.center()
+  for middle in [around.low, around.high] { spread = spread.max((middle - center).abs()) }
+  for area in areas { area_scale = area_scale.max(area.abs()) }
+  var largest_radius = 0.0
+  for radius in radii { largest_radius = max(largest_radius, radius) }
+
+  blank = [i16(0); bundle_size]
+  var bundle = Bundle {
+    offsets: [blank; 3],
+    areas: [blank; 3],
+    radii: blank,
+    count: triangles.size,
+    center,
+    spread: spread.to_f32(),
+    area_scale: area_scale.to_f32(),
+    largest_radius: F32(largest_radius),
+  }
+
+  for lane in 0..triangles.size {
+    bundle.radii[lane] = fraction(radii[lane], largest_radius)
+    for axis in 0..3 {
+      bundle.offsets[axis][lane] =
+        fraction((middles[lane] - center).component(axis), spread.component(axis))
+      bundle.areas[axis][lane] = fraction(areas[lane].component(axis), area_scale.component(axis))
+    }
+  }
+
+  bundle
+}
