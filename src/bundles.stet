@@ -25,6 +25,17 @@ pub data Bundle {
   spread: Vec3<F32>,
   area_scale: Vec3<F32>,
   largest_radius: F32,
+  // The rest sum up the triangles, for the byte kernel's units and its limits on error.
+  largest_area: F32 = 0.0,
+  reach: Vec3<F32> = vec3(0.0, 0.0, 0.0),  // From `center` to the farthest corner along each axis.
+  total_areas: Vec3<F32> = vec3(0.0, 0.0, 0.0),  // The magnitudes of the areas along each axis.
+  total_rise: F32 = 0.0,  // The magnitudes of the rises at `center`.
+  // A move by (x, y, z) adds no more to those than the root of a quadratic, by the Cauchy-Schwarz
+  // inequality. These are its factors of xx, yy and zz, and of xy, yz and zx.
+  tilt_squares: Vec3<F32> = vec3(0.0, 0.0, 0.0),
+  tilt_products: Vec3<F32> = vec3(0.0, 0.0, 0.0),
+  // Measuring from the middles is off by less than this over the fourth power of the distance.
+  coarseness: F32 = 0.0,
 }
 
 // Bundle n has the faces at `order[n * bundle_size..]`.
@@ -90,5 +101,37 @@ fn Bundle.new(triangles: [Triangle]) -> Bundle {
     }
   }
 
+  bundle.sum_up(triangles)
   bundle
+}
+
+fn Bundle.sum_up(edit self, triangles: [Triangle]) {
+  zero = vec3(0.0, 0.0, 0.0)
+  var reach = zero, total_areas = zero, squares = zero, products = zero
+  var largest_area = 0.0, total_area = 0.0, total_rise = 0.0, coarseness = 0.0
+  for triangle in triangles {
+    (middle, area) = (triangle.middle(), area_of(triangle))
+    size = area.length()
+    if size == 0.0 { continue }
+    largest_area = max(largest_area, size)
+    total_area += size
+    total_areas += area.abs()
+    total_rise += area.dot(middle - @center).abs()
+    squares += area.times(area) * (1.0 / size)
+    products += area.times(vec3(area.y, area.z, area.x)) * (2.0 / size)
+    for corner in triangle.corners() {
+      reach = reach.max((corner - @center).abs())
+
+      // Taylor's remainder is 3 times the mean squared distance from the middle, which is a twelfth
+      // of the sum of these.
+      coarseness += size * (corner - middle).length_squared() / 4.0
+    }
+  }
+
+  (@largest_area, @total_rise, @coarseness) = (F32(largest_area), F32(total_rise), F32(coarseness))
+  (@reach, @total_areas) = (reach.to_f32(), total_areas.to_f32())
+
+  // The extra keeps the quadratic from being rounded to below 0.
+  @tilt_squares = (squares.map(square => square + 1e-5 * total_area) * total_area).to_f32()
+  @tilt_products = (products * total_area).to_f32()
 }

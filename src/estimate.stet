@@ -4,14 +4,17 @@ import math { pi }
 import ./block { Block, lanes, layers }
 import ./brick { Brick, Sums, largest_side, smallest_side }
 import ./bundles { Bundle, bundle_size }
+import ./byte_kernel { Batch }
+import ./choice
 import ./float_kernel
 import ./geometry { Triangle }
 import ./grid { Grid }
 import ./mesh { Mesh }
 import ./near
+import ./view { Viewpoints }
 
 // The error to aim for. With more, the estimate is quicker, but more points have to be done again.
-const budget = 0.3
+const budget = 0.4
 
 // `order` is the mesh's arrangement, which the bundles were cut from.
 pub data Model { mesh: read Mesh, order: [u32], bundles: [Bundle], grid: Grid }
@@ -22,9 +25,11 @@ const slots = largest_side * largest_side * largest_side
 pub data Estimates { numbers: [F32; slots], error_limits: [F32; slots] }
 
 pub simd fn of(points: Brick, model: Model) -> Estimates {
-  var sums = [[F32(0); 16]; slots], error_limits = [F32(0); slots]
+  // Declaring these in a `simd fn` aligns them for vectors.
+  var sums = [[F32(0); 16]; slots], batch = byte_kernel.blank_batch()
+  var error_limits = [F32(0); slots]
   everything = List.filled_by(model.bundles.size, number => u32(number))
-  add(edit sums, edit error_limits, points, model, everything, 0.0)
+  add(edit sums, edit error_limits, edit batch, points, model, everything, 0.0)
 
   var numbers = [F32(0); slots]
   for slot, parts in sums[..] {
@@ -36,25 +41,56 @@ pub simd fn of(points: Brick, model: Model) -> Estimates {
   Estimates { numbers, error_limits }
 }
 
-// Adds the bundles that are `pending`, to sums that may already be off by `spent`.
+// Adds the bundles that are `pending`, to sums that may already be off by `spent`. A smaller brick
+// takes longer for each point but has less error, so it gets the bundles that are too near for a
+// larger.
 fn add(
   edit sums: Sums,
   edit error_limits: [F32],
+  edit batch: Batch,
   points: Brick,
   model: Model,
   pending: [u32],
   spent: F32,
 ) {
+  from = Viewpoints(points)
+  chosen = choice.make(
+    from,
+    model.bundles,
+    pending,
+    budget - spent,
+    if points.side == smallest_side { 0.2 } else { 0.4 },
+  )
+  var laid = 0
+  for n, offer in chosen.offers {
+    byte_kernel.lay(edit batch, laid, model.bundles[offer.bundle], offer.view, points, from)
+    laid += 1
+    if laid == byte_kernel.batch_size
+        or chosen.offers.get(n + 1)?.view.unit_rank != offer.view.unit_rank {
+      byte_kernel.add(edit sums, points, batch, laid, view.unit_size(offer.view.unit_rank))
+      laid = 0
+    }
+  }
+
   if points.side > smallest_side {
     for number in 0..8 {
       part = points.eighth(number) else continue
-      add(edit sums, edit error_limits, part, model, pending, spent)
+      add(
+        edit sums,
+        edit error_limits,
+        edit batch,
+        part,
+        model,
+        chosen.rest,
+        spent + chosen.errors[number],
+      )
     }
 
     return
   }
 
-  error = spent + add_nearby(edit sums, points, model, pending, budget - spent)
+  var error = spent + choice.largest(chosen.errors)
+  error += add_nearby(edit sums, points, model, chosen.rest, budget - error)
   start = brick.slot(points.low)
   for column in 0..smallest_side * smallest_side {
     at = start + brick.slot_step(column % smallest_side, column / smallest_side, 0)
@@ -67,7 +103,7 @@ fn add(
 fn add_nearby(edit sums: Sums, points: Brick, model: Model, pending: [u32], room: F32) -> F32 {
   var error = F32(0), nearest = List<Triangle>()
   for number in pending {
-    (added, left_out) = float_kernel.add(edit sums, points, model.bundles[number], room / 100.0)
+    (added, left_out) = float_kernel.add(edit sums, points, model.bundles[number], room * 0.0015)
     error += added
     var rest = left_out
     while rest != 0 {
