@@ -42,14 +42,8 @@ pub data Bundle {
 pub fn pack(mesh: Mesh, order: [u32], grid: Grid) -> List<Bundle> {
   origin = grid.sample([0, 0, 0])
   parallel.filled_by(order.size.ceil_div(bundle_size), number => {
-    Bundle(order[number * bundle_size..].first_items(bundle_size).map(face => {
-      Triangle { a, b, c } = mesh.triangle(face)
-      Triangle {
-        a: (a - origin) / grid.cell_size,
-        b: (b - origin) / grid.cell_size,
-        c: (c - origin) / grid.cell_size,
-      }
-    }))
+    faces = order[number * bundle_size..].first_items(bundle_size)
+    Bundle(faces.map(face => mesh.triangle(face).relative_to(origin, 1.0 / grid.cell_size)))
   })
 }
 
@@ -112,6 +106,7 @@ fn Bundle.sum_up(edit self, triangles: [Triangle]) {
   for triangle in triangles {
     (middle, area) = (triangle.middle(), area_of(triangle))
     size = area.length()
+    for corner in triangle.corners() { reach = reach.max((corner - @center).abs()) }
     if size == 0.0 { continue }
     largest_area = max(largest_area, size)
     total_area += size
@@ -120,8 +115,6 @@ fn Bundle.sum_up(edit self, triangles: [Triangle]) {
     squares += area.times(area) * (1.0 / size)
     products += area.times(vec3(area.y, area.z, area.x)) * (2.0 / size)
     for corner in triangle.corners() {
-      reach = reach.max((corner - @center).abs())
-
       // Taylor's remainder is 3 times the mean squared distance from the middle, which is a twelfth
       // of the sum of these.
       coarseness += size * (corner - middle).length_squared() / 4.0

@@ -1,20 +1,21 @@
 // A first sum of every triangle at every point of a brick, in as little precision as will do. It
 // comes with a limit on its error, so it settles all the points that aren't near the threshold.
 import math { pi }
-import ./block { Block, lanes, layers }
+import ./angle_kernel { Facet }
 import ./brick { Brick, Sums, largest_side, smallest_side }
 import ./bundles { Bundle, bundle_size }
 import ./byte_kernel { Batch }
 import ./choice
 import ./float_kernel
-import ./geometry { Triangle }
 import ./grid { Grid }
 import ./mesh { Mesh }
-import ./near
 import ./view { Viewpoints }
 
 // The error to aim for. With more, the estimate is quicker, but more points have to be done again.
 const budget = 0.4
+
+// How much of what the byte kernel left of that may go to one triangle in the float kernel.
+const share_for_a_triangle = 0.001
 
 // `order` is the mesh's arrangement, which the bundles were cut from.
 pub data Model { mesh: read Mesh, order: [u32], bundles: [Bundle], grid: Grid }
@@ -89,47 +90,61 @@ fn add(
     return
   }
 
-  var error = spent + choice.largest(chosen.errors)
-  error += add_nearby(edit sums, points, model, chosen.rest, budget - error)
-  start = brick.slot(points.low)
-  for column in 0..smallest_side * smallest_side {
-    at = start + brick.slot_step(column % smallest_side, column / smallest_side, 0)
-    error_limits[at..at + smallest_side].fill(error)
-  }
+  add_nearby(
+    edit sums,
+    edit error_limits,
+    points,
+    model,
+    chosen.rest,
+    spent + choice.largest(chosen.errors),
+  )
 }
 
-// Adds bundles to a smallest brick, and returns a limit on their error, which should be near
-// `room`.
-fn add_nearby(edit sums: Sums, points: Brick, model: Model, pending: [u32], room: F32) -> F32 {
-  var error = F32(0), nearest = List<Triangle>()
+// Finishes a smallest brick, whose other bundles are too near for bytes.
+fn add_nearby(
+  edit sums: Sums,
+  edit error_limits: [F32],
+  points: Brick,
+  model: Model,
+  pending: [u32],
+  spent: F32,
+) {
+  (origin, scale) = (model.grid.sample(points.low), 1.0 / model.grid.cell_size)
+  allowed = (budget - spent) * share_for_a_triangle
+  var error = spent, nearest = List<Facet>()
   for number in pending {
-    (added, left_out) = float_kernel.add(edit sums, points, model.bundles[number], room * 0.0015)
+    (added, left_out) = float_kernel.add(edit sums, points, model.bundles[number], allowed)
     error += added
     var rest = left_out
-    while rest != 0 {
-      nearest.push(
-        model.mesh.triangle(model.order[Int(number) * bundle_size + rest.trailing_zeros()])
-      )
+    for _ in 0..left_out.count_ones() {
+      face = model.order[Int(number) * bundle_size + rest.trailing_zeros()]
+      nearest.push(Facet(model.mesh.triangle(face).relative_to(origin, scale)))
       rest &= rest - 1
+    }
+
+    if nearest.size > angle_kernel.most_facets - bundle_size {
+      add_angles(edit sums, edit error_limits, points, nearest, 0.0)
+      nearest.clear()
     }
   }
 
-  if nearest.size > 0 { add_precisely(edit sums, points, nearest, model.grid) }
-  error + F32(nearest.size) * 1e-6  // The sums round even those.
+  add_angles(edit sums, edit error_limits, points, nearest, error)
 }
 
-fn add_precisely(edit sums: Sums, points: Brick, triangles: [Triangle], grid: Grid) {
-  [x, y, z] = points.low
-  var half_angles = [[0.0; lanes]; layers]
-  near.add_half_angles(
-    edit half_angles,
-    Block.of(n => grid.sample([x + n % 4, y + n / 4 % 4, z + n / 16])),
-    triangles,
-  )
-  start = brick.slot(points.low)
-  for layer in 0..layers {
-    for lane, angle in half_angles[layer] {
-      sums[start + brick.slot_step(lane % 4, lane / 4, layer)][0] += F32(angle * (0.5 / pi))
+// `error` is added to every point's limit too.
+simd fn add_angles(
+  edit sums: Sums,
+  edit error_limits: [F32],
+  points: Brick,
+  facets: [Facet],
+  error: F32,
+) {
+  (found, start) = (angle_kernel.sum(facets), brick.slot(points.low))
+  for lane in 0..smallest_side * smallest_side {
+    column = start + brick.slot_step(lane % smallest_side, lane / smallest_side, 0)
+    for layer in 0..smallest_side {
+      sums[column + layer][0] += found.totals[layer][lane] * F32(0.5 / pi)
+      error_limits[column + layer] += found.error_limits[layer][lane] * F32(0.5 / pi) + error
     }
   }
 }

@@ -1,6 +1,6 @@
 import random
 import ./arrangement
-import ./geometry { Point }
+import ./geometry { Point, Triangle }
 import ./lattice { Lattice }
 import ./plain
 import ./shapes { mesh_of, point, sphere }

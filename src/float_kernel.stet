@@ -3,6 +3,7 @@
 import vectors { Vec3, vec3 }
 import ./brick { Brick, Sums, smallest_side }
 import ./bundles { Bundle, whole }
+import ./view { larger }
 
 const lanes = 16
 type Row = [F32; lanes]
@@ -17,10 +18,9 @@ inline fn falloff(distance_squared: F32) -> F32 {
   guess * square * (distance_squared * square).mul_add(-2.65093, 3.52280)
 }
 
-// A limit on the error of one triangle's estimate, anywhere that's at least `gap` from its middle.
+// A limit on the error of one triangle's estimate, anywhere that's at least `clearance` from it.
 // Its parts are for the triangle's extent, for the bundle's rounding and for `falloff`.
-inline fn error_at(gap: F32, area: F32, radius: F32, misplaced: F32, area_error: F32) -> F32 {
-  clearance = gap - radius - misplaced
+inline fn error_at(clearance: F32, area: F32, radius: F32, misplaced: F32, area_error: F32) -> F32 {
   inverse = 1.0 / clearance
   share = (0.75 * radius * radius * inverse + 2.0 * misplaced) * inverse + relative_error
   error = ((area + area_error) * share + area_error) * inverse * inverse
@@ -34,6 +34,7 @@ pub simd fn add(edit sums: Sums, points: Brick, bundle: Bundle, allowed: F32) ->
   (length_unit, area_unit) = (bundle.spread / whole, bundle.area_scale / whole)
   radius_unit = bundle.largest_radius / whole
   (misplaced, area_error) = (length_unit.length() + 1e-6, area_unit.length())
+  to_surface = (away.abs() - half - bundle.reach).map(beyond => larger(beyond, 0.0)).length()
 
   var errors = [F32(0); lanes], left_out: u64 = 0
   for first in 0..bundle.count by lanes {
@@ -55,7 +56,13 @@ pub simd fn add(edit sums: Sums, points: Brick, bundle: Bundle, allowed: F32) ->
     for k in 0..lanes {
       area = vec3(areas[0][k], areas[1][k], areas[2][k]).length()
       radius = (F32(radii[k]) + 1.0) * radius_unit
-      limits[k] = error_at(gaps[k].sqrt(), area, radius, misplaced, area_error)
+      limits[k] = error_at(
+        larger(gaps[k].sqrt() - radius, to_surface) - misplaced,
+        area,
+        radius,
+        misplaced,
+        area_error,
+      )
     }
 
     for k in 0..lanes {

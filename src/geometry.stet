@@ -21,6 +21,10 @@ pub fn Triangle.longest_edge(self) -> F64 {
 // Points outward, and is as long as twice the triangle's area.
 pub fn Triangle.normal(self) -> Point { (@b - @a).cross(@c - @a) }
 
+pub inline fn Triangle.relative_to(self, origin: Point, scale: F64) -> Triangle {
+  Triangle { a: (@a - origin) * scale, b: (@b - origin) * scale, c: (@c - origin) * scale }
+}
+
 pub fn Triangle.bounds(self) -> Bounds {
   Bounds { low: @a.min(@b).min(@c), high: @a.max(@b).max(@c) }
 }
