@@ -1,58 +1,64 @@
 // How large a set of cells is, and where.
 import ./lattice { Cell, Lattice }
+import ./marks { Marks, Run }
 import ./regions { Regions }
 
 // `low` and `high` are the first and last cells of the box around the set.
 pub data Extent { cells: Int = 0, low: Cell = [0, 0, 0], high: Cell = [0, 0, 0] }
 
-fn Extent.including(self, cell: Cell) -> Extent {
-  claim result.cells == @cells + 1
+// The box is only right for a run that keeps to one row, as any within the margin does.
+fn Extent.including(self, run: Run, lattice: Lattice) -> Extent {
+  claim result.cells == @cells + (Int(run.end) - run.start)
 
-  if @cells == 0 { return Extent { cells: 1, low: cell, high: cell } }
-  Extent {
-    cells: @cells + 1,
-    low: [min(@low[0], cell[0]), min(@low[1], cell[1]), min(@low[2], cell[2])],
-    high: [max(@high[0], cell[0]), max(@high[1], cell[1]), max(@high[2], cell[2])],
+  length = Int(run.end) - run.start
+  [x, y, z] = lattice.cell(run.start)
+  if @cells == 0 {
+    return Extent { cells: length, low: [x, y, z], high: [x + length - 1, y, z] }
   }
+
+  Extent {
+    cells: @cells + length,
+    low: [min(@low[0], x), min(@low[1], y), min(@low[2], z)],
+    high: [max(@high[0], x + length - 1), max(@high[1], y), max(@high[2], z)],
+  }
+}
+
+pub spec fn counts_cells(extents: [Extent], labels: [u32]) -> Bool {
+  every i, extent in extents { extent.cells == labels.count(label => label == i + 1) }
 }
 
 pub fn of_each(found: Regions, lattice: Lattice) -> List<Extent> {
   claim result.size == found.count
-  claim every i, extent in result { extent.cells == found.labels.count(label => label == i + 1) }
+  tested claim counts_cells(result, found.cell_labels())
 
   var extents = List.filled(found.count, Extent {})
   for index, number in found.labels {
-    if number != 0 {
-      extents[number - 1] = extents[number - 1].including(lattice.cell(index))
-    }
+    extents[number - 1] = extents[number - 1].including(found.runs[index], lattice)
   }
 
   extents
 }
 
-pub fn of_marked(is_marked: [Bool], lattice: Lattice) -> Extent {
+pub fn of_marked(is_marked: Marks, lattice: Lattice) -> Extent {
   var all = Extent {}
-  for index in 0..is_marked.size {
-    if is_marked[index] { all = all.including(lattice.cell(index)) }
-  }
-
+  is_marked.each_run(run => { all = all.including(run, lattice) })
   all
 }
 
 // Groups the marked cells by the faces that they share.
-pub fn of_connected(is_marked: [Bool], lattice: Lattice) -> List<Extent> {
+pub fn of_connected(is_marked: Marks, lattice: Lattice) -> List<Extent> {
   of_each(regions.find(is_marked, lattice.face_steps()), lattice)
 }
 
 // Groups the marked cells that share so much as a corner, as those along a slanted rim do.
-pub fn of_touching(is_marked: [Bool], lattice: Lattice) -> List<Extent> {
+pub fn of_touching(is_marked: Marks, lattice: Lattice) -> List<Extent> {
   of_each(regions.find(is_marked, lattice.touching_steps()), lattice)
 }
 
 test "a diagonal line of cells is touching, but isn't connected" {
   space = Lattice { sides: [5, 5, 5] }
-  var line = List.filled(space.count(), false)
-  for n in 1..4 { line[space.index([n, n, n])] = true }
+  var line = Marks(space.count())
+  for n in 1..4 { line.add(space.index([n, n, n])) }
   expect of_touching(line, space) == [Extent { cells: 3, low: [1, 1, 1], high: [3, 3, 3] }]
   expect of_connected(line, space).size == 3
 }

@@ -8,6 +8,7 @@ import ./estimate { Model }
 import ./geometry { Triangle }
 import ./grid { Grid }
 import ./lattice { Lattice }
+import ./marks { Marks, each_bit }
 import ./mesh { Mesh }
 import ./plain
 import ./winding
@@ -21,7 +22,7 @@ pub const band = 0.01
 // Single precision may use this much of the band. Double precision needs far less than the rest.
 const tolerance = 0.9 * band
 
-pub data Field { is_solid: List<Bool>, is_uncertain: List<Bool>, is_inside_out: List<Bool> }
+pub data Field { is_solid: Marks, is_uncertain: Marks, is_inside_out: Marks }
 
 // Each cell that's being measured takes 50 bytes.
 const cells_at_once = 1 << 16
@@ -35,7 +36,7 @@ pub fn sample(mesh: Mesh, grid: Grid) -> Field {
   order = arrangement.of(mesh, grid.bounds())
   packed = bundles.pack(mesh, order, grid)
   model = Model { mesh, order, bundles: packed, grid }
-  blank = List.filled(grid.lattice.count(), false)
+  blank = Marks(grid.lattice.count())
   var field = Field { is_solid: blank, is_uncertain: blank, is_inside_out: blank }
   var in_doubt = List<u32>()
   count = bricks_in(grid.lattice).count()
@@ -104,11 +105,9 @@ fn Field.record(
   for n, row in rows {
     if row.solid | row.in_doubt == 0 { continue }
     first = cells.index(points.low) + cells.index([0, n % largest_side, n / largest_side])
-    for x in 0..largest_side {
-      if row.solid >> x & 1 == 1 { @is_solid[first + x] = true }
-      if row.inside_out >> x & 1 == 1 { @is_inside_out[first + x] = true }
-      if row.in_doubt >> x & 1 == 1 { in_doubt.push(u32(first + x)) }
-    }
+    each_bit(row.solid, first, cell => @is_solid.add(cell))
+    each_bit(row.inside_out, first, cell => @is_inside_out.add(cell))
+    each_bit(row.in_doubt, first, cell => in_doubt.push(u32(cell)))
   }
 }
 
@@ -117,9 +116,9 @@ fn Field.measure(edit self, cells: [u32], mesh: Mesh, order: [u32], grid: Grid) 
   points = cells.map(cell => grid.sample(grid.lattice.cell(cell)))
   for n, number in winding.numbers(points, mesh, order, grid.bounds(), tolerance) {
     if not number.is_finite() { panic("the kernels keep their numbers in range") }
-    @is_solid[cells[n]] = number.abs() >= threshold
-    @is_uncertain[cells[n]] = number.abs().is_near(threshold, band)
-    @is_inside_out[cells[n]] = number <= -threshold
+    if number.abs() >= threshold { @is_solid.add(cells[n]) }
+    if number.abs().is_near(threshold, band) { @is_uncertain.add(cells[n]) }
+    if number <= -threshold { @is_inside_out.add(cells[n]) }
   }
 }
 
@@ -134,8 +133,8 @@ pub fn Field.compare_with_plain(self, triangles: [Triangle], grid: Grid) -> Diff
 
   var differences = Differences {}
   for index, is_solid in expected {
-    if is_solid == @is_solid[index] { continue }
-    if @is_uncertain[index] { differences.in_band += 1 } else { differences.outside_band += 1 }
+    if is_solid == @is_solid.has(index) { continue }
+    if @is_uncertain.has(index) { differences.in_band += 1 } else { differences.outside_band += 1 }
   }
 
   differences

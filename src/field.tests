@@ -4,7 +4,7 @@ import ./shapes { box, cube, inside_out, mesh_of, point, sphere }
 
 fn grid_for(triangles: [Triangle]) -> Grid { Grid.around(Bounds.around(triangles), 1.0) }
 fn field_of(triangles: [Triangle]) -> Field { sample(mesh_of(triangles), grid_for(triangles)) }
-fn how_many(flags: [Bool]) -> Int { flags.count(flag => flag) }
+fn how_many(cells: Marks) -> Int { cells.flags().count(flag => flag) }
 
 test "overlapping boxes give their union, though one has a hole" {
   field = field_of(cube(0.0, 4.0) + cube(2.0, 7.0)[1..])
@@ -40,7 +40,7 @@ test "the margin stays empty, though stacked open surfaces wind around it" {
   triangles = cup + cup + cup
   grid = grid_for(triangles)
   expect plain.is_inside(triangles, grid.sample([3, 3, 0]))
-  expect not field_of(triangles).is_solid[grid.lattice.index([3, 3, 0])]
+  expect not field_of(triangles).is_solid.has(grid.lattice.index([3, 3, 0]))
 }
 
 test "outside the band, leaky spheres match the plain version" (seed: u64) {
@@ -58,7 +58,9 @@ test "the comparison notices wrong cells, in the band and outside it" {
   triangles = cube(0.0, 2.0)
   grid = grid_for(triangles)
   var field = field_of(triangles)
-  for cell in [[1, 1, 1], [2, 1, 1], [2, 2, 2]] { field.is_solid[grid.lattice.index(cell)] = false }
-  field.is_uncertain[grid.lattice.index([1, 1, 1])] = true
+  var is_solid = field.is_solid.flags()
+  for cell in [[1, 1, 1], [2, 1, 1], [2, 2, 2]] { is_solid[grid.lattice.index(cell)] = false }
+  field.is_solid = Marks.of(is_solid)
+  field.is_uncertain.add(grid.lattice.index([1, 1, 1]))
   expect field.compare_with_plain(triangles, grid) == Differences { in_band: 1, outside_band: 2 }
 }

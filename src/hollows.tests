@@ -4,7 +4,7 @@ import ./solids { marked, reachable, speckled }
 const space = Lattice { sides: [6, 7, 6] }
 
 fn hollows_without(cells: [Cell]) -> List<Extent> {
-  find(marked(space, cell => not cells.has(cell)), space)
+  find(Marks.of(marked(space, cell => not cells.has(cell))), space)
 }
 
 test "a pocket is sealed until a drain reaches one of its faces" {
@@ -18,5 +18,5 @@ test "the hollows hold every empty cell that the open air can't reach" (seed: u6
   is_solid = speckled(space, seed)
   is_empty = is_solid.map(solid => not solid)
   sealed = is_empty.count(empty => empty) - reachable(space, is_empty, space.count() - 1).size
-  expect find(is_solid, space).sum(hollow => hollow.cells) == sealed
+  expect find(Marks.of(is_solid), space).sum(hollow => hollow.cells) == sealed
 }

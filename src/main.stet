@@ -6,6 +6,7 @@ import ./extent
 import ./field { Field }
 import ./grid { Grid }
 import ./hollows
+import ./marks { Marks }
 import ./mesh { Mesh }
 import ./mesh_file
 import ./missed
@@ -86,8 +87,8 @@ fn grid_around(mesh: Mesh, cell_size: Length) -> Grid {
   }
 }
 
-fn save(out: Path, is_solid: [Bool], grid: Grid) {
-  faces = surface.faces(is_solid, grid.lattice)
+fn save(out: Path, is_solid: Marks, grid: Grid) {
+  faces = surface.faces(is_solid.flags(), grid.lattice)
   count =
     u32.of(2 * faces.size) else fail Trouble.lost_output.saying("the mesh is too large for STL")
   io.save_with(out, add => {
@@ -117,15 +118,16 @@ fn report_check(differences: field.Differences) {
   }
 }
 
-fn report_printing_risks(kept: [Bool], options: Options, grid: Grid) {
+fn report_printing_risks(kept: Marks, options: Options, grid: Grid) {
   print(report.findings("Sealed hollows", hollows.find(kept, grid.lattice), grid))
   width = thin.ball_width(options.thickness, options.cell, grid.lattice)
-  thin_parts = extent.of_touching(thin.find(kept, grid.lattice, width), grid.lattice)
+  thin_parts =
+    extent.of_touching(Marks.of(thin.find(kept.flags(), grid.lattice, width)), grid.lattice)
   print(report.findings("Parts thinner than {options.thickness} mm", thin_parts, grid))
 }
 
 // Lists the pieces, and returns the cells that go into the mesh.
-fn choose_cells(found: Pieces, options: Options, grid: Grid) -> List<Bool> {
+fn choose_cells(found: Pieces, options: Options, grid: Grid) -> Marks {
   main_piece = found.main() else fail Trouble.bad_model.saying(
     "no cell is solid: the model is flat, or thinner than --cell"
   )
@@ -145,14 +147,14 @@ fn choose_cells(found: Pieces, options: Options, grid: Grid) -> List<Bool> {
 
 fn run(options: Options) {
   // Every solid cell is saved, unless the command line said that its piece may go, and no other is.
-  claim before save(_, saved, _) {
+  tested claim before save(_, saved, _) {
     last field.sample returned decided
       and last pieces.find returned listed
       and saved.size == decided.is_solid.size
-      and saved.size == listed.numbers.size
-      and every cell, number in listed.numbers {
-        saved[cell] == decided.is_solid[cell]
-          or (not saved[cell] and (options.remove_floating or options.remove.has(number)))
+      and saved.size == listed.regions.size
+      and every cell, number in listed.numbers() {
+        saved.has(cell) == decided.is_solid.has(cell)
+          or (not saved.has(cell) and (options.remove_floating or options.remove.has(number)))
       }
   }
 

@@ -1,22 +1,44 @@
 // Finds surface that left no solid behind, such as a blade or a speck that lies between the sample
 // points, or a flat sheet. Without this, the very thinnest parts would vanish unreported.
+import parallel
 import ./extent { Extent }
 import ./geometry { Point, Triangle }
 import ./grid { Grid }
+import ./marks { Marks }
 import ./mesh { Mesh }
 
+const faces_for_a_core = 256
+
 // Groups the cells that the surface passes through, and that touch no solid cell.
-pub fn find(mesh: Mesh, is_solid: [Bool], grid: Grid) -> List<Extent> {
-  steps = grid.lattice.touching_steps()
-  var is_missed = List.filled(is_solid.size, false)
-  for index in 0..mesh.faces.size {
-    each_point(mesh.triangle(index), grid.cell_size / 2.0, point => {
-      cell = grid.lattice.index(grid.cell_at(point))
-      is_missed[cell] = not steps.any(step => is_solid[cell + step])
-    })
+pub fn find(mesh: Mesh, is_solid: Marks, grid: Grid) -> List<Extent> {
+  cells = grid.lattice
+  touches_solid =
+    widened(widened(widened(is_solid, cells.stride(0)), cells.stride(1)), cells.stride(2))
+  found = parallel.filled_by(mesh.faces.size.ceil_div(faces_for_a_core), part => {
+    var missed = Set<u32>()
+    for face in part * faces_for_a_core..min((part + 1) * faces_for_a_core, mesh.faces.size) {
+      each_point(mesh.triangle(face), grid.cell_size / 2.0, point => {
+        cell = cells.index(grid.cell_at(point))
+        if not touches_solid.has(cell) { missed.add(u32(cell)) }
+      })
+    }
+
+    missed.keys()
+  })
+
+  var is_missed = Marks(is_solid.size)
+  for part in found {
+    for cell in part { is_missed.add(cell) }
   }
 
-  extent.of_touching(is_missed, grid.lattice)
+  extent.of_touching(is_missed, cells)
+}
+
+fn widened(cells: Marks, step: Int) -> Marks {
+  Marks.by_words(
+    cells.size,
+    first => cells.word_from(first - step) | cells.word_from(first) | cells.word_from(first + step),
+  )
 }
 
 // Covers the triangle with columns of points that stand on its longest edge, so a sliver needs few.

@@ -1,25 +1,30 @@
 // The separate pieces of the solid. Cells hold together only where they share a face.
 import ./extent { Extent }
 import ./lattice { Lattice }
-import ./regions
+import ./marks { Marks }
+import ./regions { Regions }
 
-// Piece n is `list[n - 1]`. `numbers` has each cell's piece, or 0 for an empty cell.
-pub type Pieces { pub readonly numbers: List<u32>, pub readonly list: List<Extent> }
-  claim every number in @numbers { number <= @list.size }
+// Piece n is `list[n - 1]`, and region n.
+pub type Pieces { pub readonly regions: Regions, pub readonly list: List<Extent> }
+  claim @regions.count == @list.size
 
-pub fn find(is_solid: [Bool], lattice: Lattice) -> Pieces {
+// Each cell's piece, or 0 for an empty cell.
+pub spec fn Pieces.numbers(self) -> List<u32> { @regions.cell_labels() }
+
+pub fn find(is_solid: Marks, lattice: Lattice) -> Pieces {
   // Every solid cell belongs to exactly one listed piece, and no other cell belongs to any.
-  claim result.numbers.size == is_solid.size
-  claim every cell, number in result.numbers { is_solid[cell] == (1 <= number <= result.list.size) }
-  claim every i, piece in result.list {
-    piece.cells == result.numbers.count(number => number == i + 1)
+  tested claim result.regions.size == is_solid.size
+  tested claim every cell, number in result.numbers() {
+    is_solid.has(cell) == (1 <= number <= result.list.size)
   }
 
+  tested claim extent.counts_cells(result.list, result.numbers())
+
   // Nothing that's attached is listed as a separate piece.
-  claim regions.joins_neighbors(result.numbers, lattice.face_steps())
+  tested claim regions.joins_neighbors(result.numbers(), lattice.face_steps())
 
   found = regions.find(is_solid, lattice.face_steps())
-  Pieces { list: extent.of_each(found, lattice), numbers: found.labels }
+  Pieces { list: extent.of_each(found, lattice), regions: found }
 }
 
 // The number of the largest piece, or of the first if there's a tie. All the others are floating.
@@ -39,20 +44,20 @@ pub fn Permission.removes(self, number: Int, main: Int?) -> Bool {
   number != main and (@all_floating or @named.has(number))
 }
 
-// Says of each cell whether it goes into the mesh.
-pub fn Pieces.kept_cells(self, permission: Permission) -> List<Bool> {
-  claim result.size == @numbers.size
+// Marks the cells that go into the mesh.
+pub fn Pieces.kept_cells(self, permission: Permission) -> Marks {
+  tested claim result.size == @regions.size
 
   // A cell is lost only by permission, and never from the main piece.
-  claim every cell, number in @numbers {
-    if number != 0 and not result[cell] {
+  tested claim every cell, number in @numbers() {
+    if number != 0 and not result.has(cell) {
       (permission.all_floating or permission.named.has(number)) and Int(number) != @main()
     }
   }
 
   // Nothing is added, and what was meant to go has gone.
-  claim every cell, number in @numbers {
-    if result[cell] {
+  tested claim every cell, number in @numbers() {
+    if result.has(cell) {
       number != 0
         and (Int(number) == @main()
           or not (permission.all_floating or permission.named.has(number)))
@@ -60,5 +65,10 @@ pub fn Pieces.kept_cells(self, permission: Permission) -> List<Bool> {
   }
 
   main = @main()
-  @numbers.map(number => number != 0 and not permission.removes(number, main))
+  var kept = Marks(@regions.size)
+  for index, run in @regions.runs {
+    if not permission.removes(@regions.labels[index], main) { kept.add_run(run) }
+  }
+
+  kept
 }

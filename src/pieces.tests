@@ -3,7 +3,9 @@ import ./solids { marked }
 
 const space = Lattice { sides: [6, 5, 7] }
 
-fn pieces_of(cells: [Cell]) -> Pieces { find(marked(space, cell => cells.has(cell)), space) }
+fn pieces_of(cells: [Cell]) -> Pieces {
+  find(Marks.of(marked(space, cell => cells.has(cell))), space)
+}
 
 test "cells that only share an edge or a corner are separate pieces" {
   expect pieces_of([[1, 1, 1], [2, 2, 1], [3, 3, 2]]).list.size == 3
@@ -27,9 +29,10 @@ expect pieces_of([]).main() is none
 test "only the pieces that were permitted are removed" {
   body: List<Cell> = [[1, 1, 3], [2, 1, 3]]
   found = pieces_of(body + [[1, 1, 1], [1, 1, 5]])
-  expect found.kept_cells(Permission {}) == found.numbers.map(number => number != 0)
-  expect found.kept_cells(Permission { named: [1] })
+  expect found.kept_cells(Permission {}).flags()
+    == List.filled_by(space.count(), cell => found.regions.label_of(cell) != 0)
+  expect found.kept_cells(Permission { named: [1] }).flags()
     == marked(space, cell => body.has(cell) or cell == [1, 1, 5])
-  expect found.kept_cells(Permission { all_floating: true })
+  expect found.kept_cells(Permission { all_floating: true }).flags()
     == marked(space, cell => body.has(cell))
 }

@@ -1,89 +1,88 @@
-// Groups marked cells into connected regions, such as pieces, hollows or thin parts.
+// Groups marked cells into connected regions, such as pieces, hollows or thin parts. It works on
+// runs of cells, of which there are far fewer.
+import ./marks { Marks, Run }
 
-// Regions are numbered from 1, in the order of their first cells. A cell in none is labeled 0.
-pub type Regions { pub readonly labels: List<u32>, pub readonly count: u32 }
-  claim every label in @labels { label <= @count }
+// Regions are numbered from 1, in the order of their first cells. `labels` has each run's region.
+pub type Regions {
+  pub readonly size: Size,  // The lattice's count of cells.
+  pub readonly runs: List<Run>,
+  pub readonly labels: List<u32>,
+  pub readonly count: u32,
+}
+  tested claim @labels.size == @runs.size, every label in @labels { 1 <= label <= @count }
+  tested claim every i, run in @runs {
+    run.start < run.end <= @size and (i == 0 or @runs[i - 1].end < run.start)
+  }
+
+// It's 0 for a cell that's in no region.
+pub fn Regions.label_of(self, cell: Int) -> u32 {
+  at = @runs.partition_point(run => run.end <= cell)
+  if at < @runs.size and @runs[at].start <= cell { @labels[at] } else { 0 }
+}
+
+pub spec fn Regions.cell_labels(self) -> List<u32> {
+  List.filled_by(@size, cell => @label_of(cell))
+}
 
 // Two marked cells are in the same region if a step leads from each to the other.
 pub spec fn joins_neighbors(labels: [u32], steps: [Int]) -> Bool {
-  every a in 0..labels.size {
-    every b in 0..labels.size {
-      if labels[a] != 0 and labels[b] != 0 and steps.has(b - a) and steps.has(a - b) {
-        labels[a] == labels[b]
+  every cell, label in labels {
+    label == 0 or every step in steps {
+      if 0 <= cell + step < labels.size and labels[cell + step] != 0 {
+        labels[cell + step] == label or not steps.has(-step)
       }
     }
   }
 }
 
 // `steps` has what each move to a neighbor adds to a cell's number, and the opposite of each.
-pub fn find(is_marked: [Bool], steps: [Int]) -> Regions {
-  claim result.labels.size == is_marked.size
-  claim every cell, label in result.labels { (label != 0) == is_marked[cell] }
-  claim joins_neighbors(result.labels, steps)
+pub fn find(is_marked: Marks, steps: [Int]) -> Regions {
+  require steps.has(1)
+  tested claim every cell, label in result.cell_labels() { (label != 0) == is_marked.has(cell) }
 
-  var labels = List.filled(is_marked.size, u32(0)), count: u32 = 0
-  for cell in 0..is_marked.size {
-    // Neither of two explored neighbors has a higher label than the other, so they have the same.
-    invariant every at, label in labels { label == 0 or is_explored(labels, is_marked, steps, at) }
+  tested claim joins_neighbors(result.cell_labels(), steps)
 
-    if is_marked[cell] and labels[cell] == 0 {
-      count += 1
-      flood(edit labels, is_marked, steps, cell, count)
-    }
+  var runs = List<Run>()
+  is_marked.each_run(run => runs.push(run))
+
+  // Each run leads to an earlier one of its region, or to itself if it's the first.
+  var leads = List.filled_by(runs.size, run => u32(run))
+  for step in steps {
+    if step > 1 { join_neighbors(edit leads, runs, step) }
   }
 
-  Regions { labels, count }
+  // Labels take the place of leads, and a run's lead has its label by the time that it's needed.
+  var count: u32 = 0
+  for run in 0..leads.size {
+    if leads[run] == run { count += 1 }
+    leads[run] = if leads[run] == run { count } else { leads[leads[run]] }
+  }
+
+  Regions { size: is_marked.size, runs, labels: leads, count }
 }
 
-// Each of the cell's marked neighbors was reached by its flood or an earlier one.
-spec fn is_explored(labels: [u32], is_marked: [Bool], steps: [Int], cell: Int) -> Bool {
-  0 <= cell < labels.size and labels.size == is_marked.size and every step in steps {
-    if 0 <= cell + step < labels.size and is_marked[cell + step] {
-      0 < labels[cell + step] <= labels[cell]
+// Joins each run to those that it overlaps when it's moved by `step`.
+fn join_neighbors(edit leads: [u32], runs: [Run], step: Int) {
+  var moved = 0, other = 0
+  while moved < runs.size and other < runs.size {
+    (start, end) = (runs[moved].start + step, runs[moved].end + step)
+    if start < runs[other].end and runs[other].start < end {
+      (a, b) = (first_of(edit leads, moved), first_of(edit leads, other))
+      leads[max(a, b)] = u32(min(a, b))
     }
+
+    if end < runs[other].end { moved += 1 } else { other += 1 }
   }
 }
 
-// The only change is that some marked cells without a label have been given this one.
-spec fn only_adds(label: u32, before: [u32], after: [u32], is_marked: [Bool]) -> Bool {
-  before.size == after.size == is_marked.size and every cell in 0..after.size {
-    after[cell] == before[cell] or (is_marked[cell] and before[cell] == 0 and after[cell] == label)
-  }
-}
-
-// `reached` lists just the cells with this label.
-spec fn is_queue(reached: [u32], label: u32, labels: [u32]) -> Bool {
-  (every cell in reached { cell < labels.size and labels[cell] == label })
-    and every cell in 0..labels.size {
-      labels[cell] != label or any i in 0..reached.size { reached[i] == cell }
-    }
-}
-
-fn flood(edit labels: [u32], is_marked: [Bool], steps: [Int], seed: Int, label: u32) {
-  proved require labels.size == is_marked.size, 0 <= seed < labels.size
-  proved require is_marked[seed], labels[seed] == 0, every earlier in labels { earlier < label }
-  claim only_adds(label, old labels, labels, is_marked), labels[seed] == label
-  claim every at in 0..labels.size {
-    labels[at] != label or is_explored(labels, is_marked, steps, at)
+// Follows the leads, and halves the way for next time.
+fn first_of(edit leads: [u32], run: Int) -> Int {
+  var at = run
+  while leads[at] < at {
+    lead = Int(leads[at])
+    leads[at] = leads[lead]
+    at = lead
   }
 
-  var reached: List<u32> = [u32(seed)], explored: Size = 0
-  labels[seed] = label
-  while explored < reached.size {
-    invariant every i in 0..explored { is_explored(labels, is_marked, steps, reached[i]) }
-
-    cell = Int(reached[explored])
-    for step in steps {
-      invariant only_adds(label, old labels, labels, is_marked), labels[seed] == label
-      invariant is_queue(reached, label, labels), explored < reached.size, reached[explored] == cell
-
-      next = cell + step
-      if is_marked.get(next) == true and labels[next] == 0 {
-        labels[next] = label
-        reached.push(u32(next))
-      }
-    }
-
-    explored += 1
-  }
+  at
 }

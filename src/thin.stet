@@ -6,6 +6,7 @@
 //   cell would have to go a long way around to be nearest to the next.
 import parallel
 import ./lattice { Lattice, distance }
+import ./marks { Marks }
 import ./regions
 import ./rolling
 
@@ -37,8 +38,8 @@ pub fn find(is_solid: [Bool], lattice: Lattice, width: Int) -> List<Bool> {
 // Two pieces that only touch have no neck between them, and one is already listed as floating.
 fn within_one_piece(seams: [Seam], is_solid: [Bool], lattice: Lattice) -> List<Seam> {
   if seams.is_empty() { return [] }
-  pieces = regions.find(is_solid, lattice.face_steps())
-  seams.filter(seam => pieces.labels[seam[0]] == pieces.labels[seam[1]])
+  pieces = regions.find(Marks.of(is_solid), lattice.face_steps())
+  seams.filter(seam => pieces.label_of(seam[0]) == pieces.label_of(seam[1]))
 }
 
 // All the places where the ball fits.

@@ -8,7 +8,7 @@ const space = Lattice { sides: [24, 14, 13] }
 
 fn thin_cells(boxes: [(Cell, Cell)], width: Int) -> extent.Extent {
   is_solid = marked(space, cell => boxes.any(((low, high)) => is_in_box(cell, low, high)))
-  extent.of_marked(find(is_solid, space, width), space)
+  extent.of_marked(Marks.of(find(is_solid, space, width)), space)
 }
 
 test "a wall is thin exactly when it has too few cells, whichever way it faces" {
@@ -37,7 +37,7 @@ fn is_in_column(cell: Cell, x: F64, y: F64, diameter: F64) -> Bool {
 }
 
 fn thin_parts(is_solid: [Bool], lattice: Lattice, width: Int) -> List<extent.Extent> {
-  extent.of_touching(find(is_solid, lattice, width), lattice)
+  extent.of_touching(Marks.of(find(is_solid, lattice, width)), lattice)
 }
 
 test "a staff on the base changes nothing about two round ankles" {

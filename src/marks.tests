@@ -1,0 +1,33 @@
+// Stretches of these lengths are marked and unmarked in turn.
+fn striped(lengths: [u8]) -> List<Bool> {
+  var flags = List<Bool>()
+  for n, length in lengths.first_items(8) { flags.grow_by(length, n % 2 == 0) }
+  flags
+}
+
+test "the runs are apart, and hold just the marked cells" (lengths: List<u8>) {
+  flags = striped(lengths)
+  var rebuilt = Marks(flags.size), last_end = -1
+  Marks.of(flags).each_run(run => {
+    expect run.start > last_end
+    last_end = run.end
+    rebuilt.add_run(run)
+  })
+
+  expect rebuilt.flags() == flags
+  expect rebuilt.opposite() == Marks.of(flags.map(flag => not flag))
+}
+
+test "a run may end with the last word" {
+  var runs = List<Run>()
+  Marks(128).opposite().each_run(run => runs.push(run))
+  expect runs == [Run { start: 0, end: 128 }]
+}
+
+test "a word can begin anywhere, even beyond the lattice" (lengths: List<u8>, first: i8) {
+  flags = striped(lengths)
+  word = Marks.of(flags).word_from(first)
+  for bit in 0..64 {
+    expect ((word >> bit) & 1 == 1) == (flags.get(Int(first) + bit) == true)
+  }
+}
