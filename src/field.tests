@@ -58,9 +58,7 @@ test "the comparison notices wrong cells, in the band and outside it" {
   triangles = cube(0.0, 2.0)
   grid = grid_for(triangles)
   var field = field_of(triangles)
-  var is_solid = field.is_solid.flags()
-  for cell in [[1, 1, 1], [2, 1, 1], [2, 2, 2]] { is_solid[grid.lattice.index(cell)] = false }
-  field.is_solid = Marks.of(is_solid)
+  for cell in [[1, 1, 1], [2, 1, 1], [2, 2, 2]] { field.is_solid.remove(grid.lattice.index(cell)) }
   field.is_uncertain.add(grid.lattice.index([1, 1, 1]))
   expect field.compare_with_plain(triangles, grid) == Differences { in_band: 1, outside_band: 2 }
 }

@@ -121,8 +121,7 @@ fn report_check(differences: field.Differences) {
 fn report_printing_risks(kept: Marks, options: Options, grid: Grid) {
   print(report.findings("Sealed hollows", hollows.find(kept, grid.lattice), grid))
   width = thin.ball_width(options.thickness, options.cell, grid.lattice)
-  thin_parts =
-    extent.of_touching(Marks.of(thin.find(kept.flags(), grid.lattice, width)), grid.lattice)
+  thin_parts = extent.of_touching(thin.find(kept, grid.lattice, width), grid.lattice)
   print(report.findings("Parts thinner than {options.thickness} mm", thin_parts, grid))
 }
 

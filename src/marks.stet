@@ -39,6 +39,30 @@ pub inline fn Marks.add(edit self, cell: Int) {
   @words[cell >> 6] |= u64(1) << (cell & 63)
 }
 
+pub inline fn Marks.remove(edit self, cell: Int) { @words[cell >> 6] &= ~(u64(1) << (cell & 63)) }
+
+// Keeps only the cells from which every one of the steps leads to a cell of `other`.
+pub fn Marks.retain_beside(edit self, other: Marks, steps: [Int]) {
+  @words.parallel_chunks(4096, (start, edit words) => {
+    for n, edit word in words {
+      for step in steps {
+        if word == 0 { break }
+        word &= other.word_from(64 * (start + n) + step)
+      }
+    }
+  })
+}
+
+// Removes the first and last cells of each run.
+pub fn Marks.trim_runs(edit self) {
+  var earlier: u64 = 0
+  for n in 0..@words.size {
+    word = @words[n]
+    @words[n] = word & @word_from(64 * n + 1) & ((word <<% 1) | (earlier >> 63))
+    earlier = word
+  }
+}
+
 pub fn Marks.add_run(edit self, run: Run) {
   require run.start < run.end <= @size
 

@@ -1,5 +1,6 @@
 // How far a ball has to roll inside the solid, to get from one place where it fits to another.
 import ./lattice { Cell, Lattice, distance }
+import ./marks { Marks }
 
 // The ball has rolled this far to get to `at`, and can't reach its goal in under `least_total`.
 data Route { at: Int, rolled: F64, least_total: F64 }
@@ -8,7 +9,7 @@ fn is_shorter(a: Route, b: Route) -> Bool { a.least_total < b.least_total }
 
 // `is_center` marks where the ball fits, and the ball moves between such cells that touch. This is
 // an A* search that keeps only what it visits, since it runs many times in a large lattice.
-pub fn can_roll(is_center: [Bool], lattice: Lattice, from: Int, to: Int, limit: F64) -> Bool {
+pub fn can_roll(is_center: Marks, lattice: Lattice, from: Int, to: Int, limit: F64) -> Bool {
   (moves, faces, goal) = (lattice.touching_steps(), lattice.face_steps(), lattice.cell(to))
   var shortest = Map.of_pairs([(from, 0.0)]), routes = Heap<Route>()
   routes.push(Route { at: from, rolled: 0.0, least_total: 0.0 }, is_shorter)
@@ -18,10 +19,10 @@ pub fn can_roll(is_center: [Bool], lattice: Lattice, from: Int, to: Int, limit: 
     here = lattice.cell(route.at)
     for step in moves {
       next = route.at + step
-      if not is_center[next] { continue }
+      if not is_center.has(next) { continue }
 
       // The ball keeps to the solid's surface, so the search covers an area and not a volume.
-      if faces.all(face => is_center[next + face]) { continue }
+      if faces.all(face => is_center.has(next + face)) { continue }
       there = lattice.cell(next)
       rolled = route.rolled + distance(here, there)
       edit best = shortest.get_or_insert(next, F64.infinity())

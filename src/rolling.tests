@@ -5,16 +5,18 @@ test "the ball rolls around the end of a slit, and cuts its corners" {
   room = Lattice { sides: [8, 5, 3] }
   hairpin = marked(room, cell => cell[1] != 2 or cell[0] == 6)
   (from, to) = (room.index([1, 1, 1]), room.index([1, 3, 1]))
-  expect can_roll(hairpin, room, from, to, 10.83)  // That's 8 straight moves and 2 diagonal ones.
-  expect not can_roll(hairpin, room, from, to, 10.82)
+
+  // That's 8 straight moves and 2 diagonal ones.
+  expect can_roll(Marks.of(hairpin), room, from, to, 10.83)
+  expect not can_roll(Marks.of(hairpin), room, from, to, 10.82)
 }
 
 test "the ball goes around a block's middle, and not through it" {
   room = Lattice { sides: [5, 5, 5] }
   block = marked(room, _ => true)
   (from, to) = (room.index([1, 2, 2]), room.index([3, 2, 2]))
-  expect can_roll(block, room, from, to, 2.83)
-  expect not can_roll(block, room, from, to, 2.82)
+  expect can_roll(Marks.of(block), room, from, to, 2.83)
+  expect not can_roll(Marks.of(block), room, from, to, 2.82)
 }
 
 // A slow model, which shortens routes among these cells until none can be shortened.
@@ -43,6 +45,6 @@ test "the ball can roll just as far as the shortest route allows" (seed: u64) {
   places = List.filled_by(room.count(), index => index).filter(index => is_center[index])
   if places.is_empty() { return }
   (start, limit) = (rng.below(places.size), 8.0 * rng.float())
-  expect places.map(to => can_roll(is_center, room, places[start], to, limit))
+  expect places.map(to => can_roll(Marks.of(is_center), room, places[start], to, limit))
     == lengths_from(start, places.map(index => room.cell(index))).map(length => length <= limit)
 }

@@ -2,13 +2,18 @@ import random
 import vectors { vec3 }
 import ./extent
 import ./lattice { Cell }
+import ./plain_thin
 import ./solids { is_in_box, marked }
 
 const space = Lattice { sides: [24, 14, 13] }
 
+fn thin_flags(is_solid: [Bool], lattice: Lattice, width: Int) -> List<Bool> {
+  find(Marks.of(is_solid), lattice, width).flags()
+}
+
 fn thin_cells(boxes: [(Cell, Cell)], width: Int) -> extent.Extent {
   is_solid = marked(space, cell => boxes.any(((low, high)) => is_in_box(cell, low, high)))
-  extent.of_marked(Marks.of(find(is_solid, space, width)), space)
+  extent.of_marked(find(Marks.of(is_solid), space, width), space)
 }
 
 test "a wall is thin exactly when it has too few cells, whichever way it faces" {
@@ -37,7 +42,7 @@ fn is_in_column(cell: Cell, x: F64, y: F64, diameter: F64) -> Bool {
 }
 
 fn thin_parts(is_solid: [Bool], lattice: Lattice, width: Int) -> List<extent.Extent> {
-  extent.of_touching(Marks.of(find(is_solid, lattice, width)), lattice)
+  extent.of_touching(find(Marks.of(is_solid), lattice, width), lattice)
 }
 
 test "a staff on the base changes nothing about two round ankles" {
@@ -126,7 +131,7 @@ fn Pose.thin_cells(self, boxes: [(Cell, Cell)], room: Lattice, width: Int) -> Li
 
   is_solid = unposed.map(cell => boxes.any(((low, high)) => is_in_box(cell, low, high)))
   var found = List<Cell>()
-  for index, is_thin in find(is_solid, posed, width) {
+  for index, is_thin in thin_flags(is_solid, posed, width) {
     if is_thin { found.push(unposed[index]) }
   }
 
@@ -171,7 +176,7 @@ test "a wall one cell thick is found at any slant, despite a distant join" (seed
     along.abs() > length / 2.0 or across.abs() <= 0.5 or across > 0.5 + F64(3 * width)
   })
 
-  is_thin = find(is_solid, room, width)
+  is_thin = thin_flags(is_solid, room, width)
   expect marked(room, cell => is_thin[room.index(cell)] and is_in_column(cell, x, y, length + 1.0))
     .has(true)
 }
@@ -203,7 +208,7 @@ test "a thin cloak isn't excused by the body beside it" {
 
 test "the steps on a round surface aren't thin" {
   is_solid = marked(space, cell => cell.sum(place => (place - 6).pow(2)) <= 27)
-  expect not find(is_solid, space, each(1..=8)).has(true)
+  expect not thin_flags(is_solid, space, each(1..=8)).has(true)
 }
 
 test "a thick ring with rivets isn't thin, at any tilt" (seed: u64) {
@@ -226,12 +231,12 @@ test "a thick ring with rivets isn't thin, at any tilt" (seed: u64) {
         and room.face_steps().count(step => ring[index + step]) == 1)
   })
 
-  expect not find(riveted, room, width).has(true)
+  expect not thin_flags(riveted, room, width).has(true)
 }
 
 test "a slanted wall is measured straight through" {
   wall = marked(space, cell => 0 <= cell[0] - cell[1] < 4)  // It's 2.8 cells thick.
-  expect find(wall, space, 4) == wall
+  expect thin_flags(wall, space, 4) == wall
 }
 
 test "the ball fits just where all the cells within its radius are solid" (seed: u64) {
@@ -250,11 +255,28 @@ test "the ball fits just where all the cells within its radius are solid" (seed:
     (x * x + y * y + z * z).sqrt() > F64(width) / 2.0
   }))
 
-  expect ball_centers(is_solid, small, width) == expected
+  expect balls.centers(Marks.of(is_solid), small, width).flags() == expected
 }
 
 test "a thickness is rounded up to whole cells" {
   expect [0.07, 0.071, 1e-30].map(thickness => ball_width(thickness, 0.01, space)) == [7, 8, 1]
   everything = marked(space, _ => true)
-  expect find(everything, space, ball_width(1e300, 0.01, space)) == everything
+  expect thin_flags(everything, space, ball_width(1e300, 0.01, space)) == everything
+}
+
+test "lumps, bores and crumbs have the same thin cells as in the plain version" (seed: u64) {
+  var rng = random.new(seed)
+  room = Lattice { sides: [rng.between(3, 30), rng.between(3, 18), rng.between(3, 14)] }
+  lumps = List.filled_by(
+    rng.between(2, 12),
+    _ => (room.cell(rng.below(room.count())), 1.5 + 4.0 * rng.float()),
+  )
+  (are_bores, crumbs) = (rng.chance(0.5), [0.0, 0.02, 0.2][rng.below(3)])
+  is_solid = marked(room, cell => {
+    (lumps.any(((center, radius)) => distance(cell, center) < radius) != are_bores)
+      != rng.chance(crumbs)
+  })
+
+  width = ball_width(F64(rng.between(1, 7)), 1.0, room)
+  expect thin_flags(is_solid, room, width) == plain_thin.find(is_solid, room, width)
 }
