@@ -88,14 +88,11 @@ fn grid_around(mesh: Mesh, cell_size: Length) -> Grid {
 }
 
 fn save(out: Path, is_solid: Marks, grid: Grid) {
-  faces = surface.faces(is_solid.flags(), grid.lattice)
-  count =
-    u32.of(2 * faces.size) else fail Trouble.lost_output.saying("the mesh is too large for STL")
+  count = u32.of(surface.triangle_count(is_solid, grid.lattice))
+    else fail Trouble.lost_output.saying("the mesh is too large for STL")
   io.save_with(out, add => {
     add(stl.header(count))
-    for face in faces {
-      for triangle in face.triangles(grid) { add(stl.encode(triangle)) }
-    }
+    surface.write(is_solid, grid, add)
   }) catch e {
     fail Trouble.lost_output.saying("{e}")
   }

@@ -86,10 +86,16 @@ test "an OBJ's faces can't name the vertices of an earlier file" {
 expect parse(each("v 1 2", "v 1 2 nan", "v 1 2 1e39")) fails :bad_vertex(1)
 expect parse(each("", "ply\n", "solid\nendsolid")) fails :no_triangles
 
-test "a binary STL that we write has unit normals, and reads back the same" {
+test "a binary STL that we write has its normals, and reads back the same" {
   triangles = cube(-1.5, 2.0)
   var bytes = stl.header(12)
-  for triangle in triangles { bytes.extend(stl.encode(triangle)) }
+  for triangle in triangles {
+    points = [triangle.normal().normalize_or_zero(), triangle.a, triangle.b, triangle.c].map(
+      place => [F32(place.x), F32(place.y), F32(place.z)]
+    )
+    bytes.extend(stl.encode(points[0], points[1], points[2], points[3]))
+  }
+
   expect parse(bytes) == triangles
   expect [84, 88, 92].map(at => F32.from_bits(bytes.load_le32(at))) == [0.0, 0.0, -1.0]
 }

@@ -67,11 +67,13 @@ pub fn header(count: u32) -> List<u8> {
   bytes
 }
 
-pub fn encode(triangle: Triangle) -> [u8; triangle_bytes] {
+pub type Triple = [F32; 3]
+
+pub inline fn encode(normal: Triple, a: Triple, b: Triple, c: Triple) -> [u8; triangle_bytes] {
   var bytes = [u8(0); triangle_bytes]
-  for i, point in [triangle.normal().normalize_or_zero(), triangle.a, triangle.b, triangle.c] {
+  for i, point in [normal, a, b, c] {
     for axis in 0..3 {
-      bytes.store_le32(i * point_bytes + 4 * axis, F32(point.component(axis)).bits())
+      bytes.store_le32(i * point_bytes + 4 * axis, point[axis].bits())
     }
   }
 
