@@ -5,11 +5,11 @@ import ./geometry { Bounds }
 import ./mesh { Mesh }
 
 // A run of faces is cut at a multiple of the largest of these that's shorter than it.
-const units = [256, 64, 4]
+const units = [128, 64, 4]
 
 // A triangle's size is a fourth coordinate: about the width of a bundle of such triangles.
 const size_axis = 3
-const size_weight = 4.0
+const size_weight = 6.0
 
 type Axis = Int where 0 <= it <= size_axis
 data Entry { place: [u16; 4], face: u32 }

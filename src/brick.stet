@@ -13,6 +13,14 @@ pub data Brick { low: Cell, sizes: [Int; 3], side: Int }
 // For each point of a largest brick, 16 partial sums of its winding number.
 pub type Sums = [[F32; 16]; largest_side * largest_side * largest_side]
 
+// Adds by halves, so that the additions don't all wait for each other.
+pub inline fn total(parts: [F32; 16]) -> F32 {
+  var eight = [F32(0); 8], four = [F32(0); 4]
+  for k in 0..8 { eight[k] = parts[k] + parts[k + 8] }
+  for k in 0..4 { four[k] = eight[k] + eight[k + 4] }
+  (four[0] + four[2]) + (four[1] + four[3])
+}
+
 // Where a cell's sums are. The largest bricks begin just after the lattice's margin.
 pub fn slot(cell: Cell) -> Int {
   [x, y, z] = cell

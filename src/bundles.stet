@@ -38,13 +38,37 @@ pub data Bundle {
   coarseness: F32 = 0.0,
 }
 
+// Asks for what the byte kernel will read. A large model's bundles don't fit in a core's own cache.
+pub inline fn Bundle.prefetch(self) {
+  for lane in [0, bundle_size / 2] {
+    for axis in 0..3 {
+      @offsets[axis].prefetch(lane)
+      @areas[axis].prefetch(lane)
+    }
+  }
+}
+
 // Bundle n has the faces at `order[n * bundle_size..]`.
 pub fn pack(mesh: Mesh, order: [u32], grid: Grid) -> List<Bundle> {
   origin = grid.sample([0, 0, 0])
   parallel.filled_by(order.size.ceil_div(bundle_size), number => {
     faces = order[number * bundle_size..].first_items(bundle_size)
-    Bundle(faces.map(face => mesh.triangle(face).relative_to(origin, 1.0 / grid.cell_size)))
+    Bundle(
+      faces.map(
+        face => shrunk_if_flat(mesh.triangle(face)).relative_to(origin, 1.0 / grid.cell_size)
+      )
+    )
   })
+}
+
+// A triangle with no area adds nothing anywhere, however long it is, as at the middle of a fan.
+fn shrunk_if_flat(triangle: Triangle) -> Triangle {
+  middle = triangle.middle()
+  if triangle.normal() == vec3(0.0, 0.0, 0.0) {
+    Triangle { a: middle, b: middle, c: middle }
+  } else {
+    triangle
+  }
 }
 
 fn area_of(triangle: Triangle) -> Point { triangle.normal() * (1.0 / (8.0 * pi)) }

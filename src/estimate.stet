@@ -9,13 +9,14 @@ import ./choice
 import ./float_kernel
 import ./grid { Grid }
 import ./mesh { Mesh }
-import ./view { Viewpoints }
+import ./view { Viewpoints, larger }
 
 // The error to aim for. With more, the estimate is quicker, but more points have to be done again.
-const budget = 0.4
+const budget = 0.42
 
-// How much of what the byte kernel left of that may go to one triangle in the float kernel.
-const share_for_a_triangle = 0.001
+// In the float kernel, the bundles share what's left of that. One triangle may have this much of
+// its bundle's share, since most need far less.
+const share_for_a_triangle = 0.08
 
 // `order` is the mesh's arrangement, which the bundles were cut from.
 pub data Model { mesh: read Mesh, order: [u32], bundles: [Bundle], grid: Grid }
@@ -33,12 +34,7 @@ pub simd fn of(points: Brick, model: Model) -> Estimates {
   add(edit sums, edit error_limits, edit batch, points, model, everything, 0.0)
 
   var numbers = [F32(0); slots]
-  for slot, parts in sums[..] {
-    var total = F32(0)
-    for part in parts { total += part }
-    numbers[slot] = total
-  }
-
+  for slot, parts in sums[..] { numbers[slot] = brick.total(parts) }
   Estimates { numbers, error_limits }
 }
 
@@ -64,6 +60,7 @@ fn add(
   )
   var laid = 0
   for n, offer in chosen.offers {
+    if chosen.offers.get(n + 1) is some(next) { model.bundles[next.bundle].prefetch() }
     byte_kernel.lay(edit batch, laid, model.bundles[offer.bundle], offer.view, points, from)
     laid += 1
     if laid == byte_kernel.batch_size
@@ -101,7 +98,7 @@ fn add(
 }
 
 // Finishes a smallest brick, whose other bundles are too near for bytes.
-fn add_nearby(
+simd fn add_nearby(
   edit sums: Sums,
   edit error_limits: [F32],
   points: Brick,
@@ -110,9 +107,9 @@ fn add_nearby(
   spent: F32,
 ) {
   (origin, scale) = (model.grid.sample(points.low), 1.0 / model.grid.cell_size)
-  allowed = (budget - spent) * share_for_a_triangle
   var error = spent, nearest = List<Facet>()
-  for number in pending {
+  for done, number in pending {
+    allowed = larger(budget - error, 0.0) / F32(pending.size - done + 2) * share_for_a_triangle
     (added, left_out) = float_kernel.add(edit sums, points, model.bundles[number], allowed)
     error += added
     var rest = left_out

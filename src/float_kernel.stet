@@ -31,8 +31,8 @@ inline fn error_at(clearance: F32, area: F32, radius: F32, misplaced: F32, area_
 // its error might be over `allowed`.
 pub simd fn add(edit sums: Sums, points: Brick, bundle: Bundle, allowed: F32) -> (F32, u64) {
   (away, half) = ((bundle.center - points.center()).to_f32(), points.half_span())
-  (length_unit, area_unit) = (bundle.spread / whole, bundle.area_scale / whole)
-  radius_unit = bundle.largest_radius / whole
+  (length_unit, area_unit) = (bundle.spread * (1.0 / whole), bundle.area_scale * (1.0 / whole))
+  radius_unit = bundle.largest_radius * (1.0 / whole)
   (misplaced, area_error) = (length_unit.length() + 1e-6, area_unit.length())
   to_surface = (away.abs() - half - bundle.reach).map(beyond => larger(beyond, 0.0)).length()
 
@@ -86,9 +86,7 @@ pub simd fn add(edit sums: Sums, points: Brick, bundle: Bundle, allowed: F32) ->
     add_lanes(edit sums, points, ways, areas)
   }
 
-  var error = F32(0)
-  for part in errors { error += part }
-  (error, left_out & (u64.max_value() >> (64 - bundle.count)))
+  (brick.total(errors), left_out & (u64.max_value() >> (64 - bundle.count)))
 }
 
 // `ways` lead from the brick's first point to the triangles' middles.

@@ -7,7 +7,7 @@ import ./geometry { Bounds, Point, Triangle }
 // A tile's table of distances has to stay in the processor's first cache.
 pub const max_corners = 96
 pub const group_size = 4
-pub const max_triangles = 256
+const max_triangles = 256
 
 // A tile's lengths are scaled to put the farthest point this far away, and no point is nearer than
 // `min_reach`. The kernel multiplies twelve distances, and these keep that in an F32's range.

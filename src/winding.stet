@@ -11,6 +11,9 @@ import ./tiles { Patch, Tile }
 // Tiles take five times the mesh's memory, so only this many faces are packed at a time.
 const faces_at_once = 8192
 
+// Any more seldom fit, for their corners.
+const faces_for_a_tile = 128
+
 // What a block has seen so far. A point's exposure is the most that the solid angles which were
 // added in single precision can come to, whichever way they face.
 data Tally {
@@ -74,8 +77,8 @@ fn block_of(points: [Point], number: Int) -> Block {
 fn tally_blocks(points: [Point], mesh: Mesh, order: [u32], space: Bounds) -> List<Tally> {
   var tallies = List.filled(points.size.ceil_div(block_size), Tally {})
   for faces in order.chunks(faces_at_once) {
-    packed = parallel.filled_by(faces.size.ceil_div(tiles.max_triangles), n => {
-      run = faces[n * tiles.max_triangles..].first_items(tiles.max_triangles)
+    packed = parallel.filled_by(faces.size.ceil_div(faces_for_a_tile), n => {
+      run = faces[n * faces_for_a_tile..].first_items(faces_for_a_tile)
       tiles.pack(run.map(face => mesh.triangle(face)), space)
     })
 
