@@ -20,6 +20,9 @@ fn Entry.key(self, axis: Axis) -> u64 { u64(@place[axis]) << 32 | u64(@face) }
 // `space` has to hold the mesh.
 pub fn of(mesh: Mesh, space: Bounds) -> List<u32> {
   scale = 65_535.0 / space.diagonal()
+
+  // The program's peak of memory is lower if this is made before the entries.
+  var order = List.filled(mesh.faces.size, u32(0))
   var entries = parallel.filled_by(mesh.faces.size, face => {
     triangle = mesh.triangle(face)
     middle = triangle.middle() - space.low
@@ -33,7 +36,8 @@ pub fn of(mesh: Mesh, space: Bounds) -> List<u32> {
   })
 
   arrange(edit entries)
-  entries.map(entry => entry.face)
+  for n, entry in entries { order[n] = entry.face }
+  order
 }
 
 fn arrange(edit entries: [Entry]) {

@@ -62,3 +62,29 @@ test "the comparison notices wrong cells, in the band and outside it" {
   field.is_uncertain.add(grid.lattice.index([1, 1, 1]))
   expect field.compare_with_plain(triangles, grid) == Differences { in_band: 1, outside_band: 2 }
 }
+
+// Unlike `compare_with_plain`, this also notices a cell that should have been in the band.
+fn expect_plain_verdicts(triangles: [Triangle]) {
+  (grid, field) = (grid_for(triangles), field_of(triangles))
+  for index in 0..grid.lattice.count() {
+    cell = grid.lattice.cell(index)
+    if not grid.lattice.is_within_margin(cell) { continue }
+    number = plain.winding_number(triangles, grid.sample(cell))
+    if [0.49, 0.5, 0.51].any(edge => number.abs().is_near(edge, 1e-5)) { continue }
+    expect field.is_solid.has(index) == (number.abs() >= 0.5)
+    expect field.is_inside_out.has(index) == (number <= -0.5)
+    expect field.is_uncertain.has(index) == (0.49 <= number.abs() <= 0.51)
+  }
+}
+
+test "bowls and leaky beads across several bricks get the plain version's verdicts" (seed: u64) {
+  var rng = random.new(seed), triangles = List<Triangle>(), room = [22.0, 4.0, 2.0]
+  rng.shuffle(edit room)
+  for _ in 0..3 {
+    center = point(rng.float() * room[0], rng.float() * room[1], rng.float() * room[2])
+    part = copy sphere(center, 0.3 + rng.float() * 2.0, 4)[rng.below(40)..]
+    triangles.append(if rng.chance(0.3) { inside_out(part) } else { part })
+  }
+
+  expect_plain_verdicts(triangles)
+}

@@ -55,7 +55,19 @@ assert "in the band, 0 outside it" in report, report
 assert "floating, removed" in report, report
 assert round(enclosed_volume("coarse.stl")) == number_after("main:", report)
 
+# With finer cells and triangles, most of the sums are made in bytes.
+report = solidify(16, "--cell", "0.6", "--check")
+assert "in the band, 0 outside it" in report, report
+
 # A sculptor's model has hundreds of thousands of triangles.
 report = solidify(64, "--cell", "1", "-o", "dense.stl")
 assert number_after("Triangles:", report) > 400_000
 assert round(enclosed_volume("dense.stl")) == number_after("Solid:", report)
+
+# A wide, shallow cup leaves more cells in doubt than are measured at once, in over 512 bricks.
+pathlib.Path("cup.obj").write_text(
+    "".join(f"v {x} {y} {z}\n" for z in (0.5, 3) for y in (0, 400) for x in (0, 400))
+    + "f 5 6 8 7\nf 1 2 6 5\nf 3 7 8 4\nf 1 5 7 3\nf 2 4 8 6\n")
+report = subprocess.check_output([os.environ["PROGRAM"], "cup.obj", "--cell", "1"], text=True)
+assert number_after("In the band:", report) == 448_668, report  # By the mouth's solid angle.
+assert number_after("Solid:", report) == 400 * 400 * 3, report
