@@ -3,7 +3,7 @@
 
 // The bits past `size` are 0.
 pub type Marks { pub readonly size: Size, pub readonly words: List<u64> }
-  tested claim @words.size == @size.ceil_div(64)
+  claim @words.size == @size.ceil_div(64)
   tested claim @size % 64 == 0 or (@words.last() is some(last) and last >> (@size % 64) == 0)
 
 // The cells from `start` up to `end`.

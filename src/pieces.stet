@@ -13,7 +13,7 @@ pub spec fn Pieces.numbers(self) -> List<u32> { @regions.cell_labels() }
 
 pub fn find(is_solid: Marks, lattice: Lattice) -> Pieces {
   // Every solid cell belongs to exactly one listed piece, and no other cell belongs to any.
-  tested claim result.regions.size == is_solid.size
+  claim result.regions.size == is_solid.size
   tested claim every cell, number in result.numbers() {
     is_solid.has(cell) == (1 <= number <= result.list.size)
   }
@@ -46,7 +46,7 @@ pub fn Permission.removes(self, number: Int, main: Int?) -> Bool {
 
 // Marks the cells that go into the mesh.
 pub fn Pieces.kept_cells(self, permission: Permission) -> Marks {
-  tested claim result.size == @regions.size
+  claim result.size == @regions.size
 
   // A cell is lost only by permission, and never from the main piece.
   tested claim every cell, number in @numbers() {

@@ -1,5 +1,6 @@
 import ./lattice { Cell }
-import ./solids { marked }
+import ./plain_regions
+import ./solids { marked, speckled }
 
 const space = Lattice { sides: [6, 5, 7] }
 
@@ -35,4 +36,21 @@ test "only the pieces that were permitted are removed" {
     == marked(space, cell => body.has(cell) or cell == [1, 1, 5])
   expect found.kept_cells(Permission { all_floating: true }).flags()
     == marked(space, cell => body.has(cell))
+}
+
+test "each piece of a sponge is counted, and only goes by permission" (
+  seed: u64,
+  all_floating: Bool,
+  drawn: List<u8>,
+) {
+  is_solid = speckled(space, seed)
+  numbers = plain_regions.labels(is_solid, space.face_steps())
+  found = find(Marks.of(is_solid), space)
+  expect found.list.map(piece => piece.cells)
+    == List.filled_by(numbers.max() else 0, n => Int(numbers.count(number => number == n + 1)))
+
+  named = drawn.map(number => Int(number % 8))
+  expect found.kept_cells(Permission { all_floating, named }).flags() == numbers.map(number => {
+    number != 0 and (Int(number) == found.main() or not (all_floating or named.has(number)))
+  })
 }
