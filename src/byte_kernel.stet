@@ -220,6 +220,10 @@ pub simd fn lay(
 }
 
 pub fn add(edit sums: Sums, points: Brick, batch: Batch, count: Int, unit: F32) {
+  // So the remainders in `add_columns` change nothing. Said there, it would have its loops
+  // unrolled.
+  require count <= batch_size, points.sizes[1] <= largest_side
+
   if points.sizes[2] > 4 {
     add_columns<2, 8>(edit sums, points, batch, count, unit)
   } else {
@@ -270,7 +274,7 @@ simd fn add_columns<wide, high>(
   for low in 0..points.sizes[2] by high {
     for left in 0..points.sizes[0] by wide {
       for row in 0..points.sizes[1] {
-        y = row % largest_side  // This gives it a range without having the loop unrolled.
+        y = row % largest_side
         if low + high > largest_side or left + wide > largest_side { panic("a brick is no larger") }
         var totals = [[i32(0); 16]; 16]
         for number in 0..count {

@@ -22,8 +22,7 @@ pub inline fn largest(errors: Eighths) -> F32 {
 pub data Choice { offers: List<Offer>, errors: Eighths, rest: List<u32> }
 
 // Every bundle takes the same time, so this chooses those with the least error, as far as there's
-// room.
-// For each one that's left, it saves `reserve` times the largest error that it took.
+// room. For each one that's left, it saves `reserve` times the largest error that it took.
 pub simd fn make(
   from: Viewpoints,
   all: [Bundle],

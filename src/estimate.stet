@@ -51,13 +51,8 @@ fn add(
   spent: F32,
 ) {
   from = Viewpoints(points)
-  chosen = choice.make(
-    from,
-    model.bundles,
-    pending,
-    budget - spent,
-    if points.side == smallest_side { 0.2 } else { 0.4 },
-  )
+  reserve: F32 = if points.side == smallest_side { 0.2 } else { 0.4 }  // Both were found by timing.
+  chosen = choice.make(from, model.bundles, pending, budget - spent, reserve)
   var laid = 0
   for n, offer in chosen.offers {
     if chosen.offers.get(n + 1) is some(next) { model.bundles[next.bundle].prefetch() }

@@ -20,6 +20,7 @@ pub inline fn Marks.by_words(size: Size, word_from: fn(Int) -> u64) -> Marks {
   Marks { size, words }
 }
 
+// This and `flags` let tests compare with the plain versions, which have a Bool for each cell.
 pub fn Marks.of(flags: [Bool]) -> Marks {
   var marks = Marks(flags.size)
   for cell, flag in flags {
