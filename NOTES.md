@@ -1,7 +1,7 @@
 # Notes
 
 ## Open questions about the spec
-None.
+- Must every triangle really be summed at every sample point? SPEC.md names that as the method, so I kept it, and only lowered the precision of each term. Time therefore grows with triangles times cells. If only the answers matter, merging distant triangles, or counting crossings and summing only the rims of holes, should be many times faster.
 
 ## Rules that must always hold
 1. A cell is solid exactly when the plain version says so, unless it's in the band of uncertainty, and the report states that band and counts its cells.
