@@ -41,7 +41,7 @@ pub fn of_each(found: Regions, lattice: Lattice) -> List<Extent> {
 
 pub fn of_marked(is_marked: Marks, lattice: Lattice) -> Extent {
   var all = Extent {}
-  is_marked.each_run(run => { all = all.including(run, lattice) })
+  for run in is_marked.runs() { all = all.including(run, lattice) }
   all
 }
 

@@ -8,20 +8,18 @@ fn striped(lengths: [u8]) -> List<Bool> {
 test "the runs are apart, and hold just the marked cells" (lengths: List<u8>) {
   flags = striped(lengths)
   var rebuilt = Marks(flags.size), last_end = -1
-  Marks.of(flags).each_run(run => {
+  for run in Marks.of(flags).runs() {
     expect run.start > last_end
     last_end = run.end
     rebuilt.add_run(run)
-  })
+  }
 
   expect rebuilt.flags() == flags
   expect rebuilt.opposite() == Marks.of(flags.map(flag => not flag))
 }
 
 test "a run may end with the last word" {
-  var runs = List<Run>()
-  Marks(128).opposite().each_run(run => runs.push(run))
-  expect runs == [Run { start: 0, end: 128 }]
+  expect Marks(128).opposite().runs() == [Run { start: 0, end: 128 }]
 }
 
 test "a word can begin anywhere, even beyond the lattice" (lengths: List<u8>, first: i8) {

@@ -42,8 +42,7 @@ pub fn find(is_marked: Marks, steps: [Int]) -> Regions {
 
   tested claim joins_neighbors(result.cell_labels(), steps)
 
-  var runs = List<Run>()
-  is_marked.each_run(run => runs.push(run))
+  runs = is_marked.runs()
 
   // Each run leads to an earlier one of its region, or to itself if it's the first.
   var leads = List.filled_by(runs.size, run => u32(run))
