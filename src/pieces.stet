@@ -1,5 +1,6 @@
 // The separate pieces of the solid. Cells hold together only where they share a face.
 import ./extent { Extent }
+import ./graph { Graph }
 import ./lattice { Lattice }
 import ./marks { Marks }
 import ./regions { Regions }
@@ -20,8 +21,8 @@ pub fn find(is_solid: Marks, lattice: Lattice) -> Pieces {
 
   tested claim extent.counts_cells(result.list, result.numbers())
 
-  // Nothing that's attached is listed as a separate piece.
-  tested claim regions.joins_neighbors(result.numbers(), lattice.face_steps())
+  // Each piece holds together, and nothing that's attached is listed as a separate piece.
+  claim result.regions.are_those_of(Graph { cells: is_solid, steps: lattice.face_steps() })
 
   found = regions.find(is_solid, lattice.face_steps())
   Pieces { list: extent.of_each(found, lattice), regions: found }

@@ -1,5 +1,9 @@
 // Groups marked cells into connected regions, such as pieces, hollows or thin parts. It works on
 // runs of cells, of which there are far fewer.
+part proofs/regions
+
+import ./forest { Forest }
+import ./graph { Graph }
 import ./marks { Marks, Run }
 
 // Regions are numbered from 1, in the order of their first cells. `labels` has each run's region.
@@ -9,13 +13,26 @@ pub type Regions {
   pub readonly labels: List<u32>,
   pub readonly count: u32,
 }
-  tested claim @labels.size == @runs.size, every label in @labels { 1 <= label <= @count }
-  tested claim every i, run in @runs {
-    run.start < run.end <= @size and (i == 0 or @runs[i - 1].end < run.start)
-  }
+  claim @labels.size == @runs.size, every label in @labels { 1 <= label <= @count }
+  claim marks.are_apart(@runs), every run in @runs { run.end <= @size }
 
 // It's 0 for a cell that's in no region.
+pub spec fn Regions.label(self, cell: Int) -> Int {
+  opaque
+
+  claim 0 <= result <= @count, (result != 0) == marks.cover(@runs, cell)
+
+  if @runs.find_where(run => run.start <= cell < run.end) is some(at) { @labels[at] } else { 0 }
+}
+
+pub proof fn Regions.labels_run(self, at: Int) {
+  require 0 <= at < @runs.size
+  claim every cell in Int(@runs[at].start)..Int(@runs[at].end) { @label(cell) == @labels[at] }
+}
+
 pub fn Regions.label_of(self, cell: Int) -> u32 {
+  claim result == @label(cell)
+
   at = @runs.partition_point(run => run.end <= cell)
   if at < @runs.size and @runs[at].start <= cell { @labels[at] } else { 0 }
 }
@@ -24,64 +41,87 @@ pub spec fn Regions.cell_labels(self) -> List<u32> {
   List.filled_by(@size, cell => @label_of(cell))
 }
 
-// Two marked cells are in the same region if a step leads from each to the other.
-pub spec fn joins_neighbors(labels: [u32], steps: [Int]) -> Bool {
-  every cell, label in labels {
-    label == 0 or every step in steps {
-      if 0 <= cell + step < labels.size and labels[cell + step] != 0 {
-        labels[cell + step] == label or not steps.has(-step)
+pub spec fn Regions.has_cell_in(self, number: Int) -> Bool {
+  any cell in 0..@size { @label(cell) == number }
+}
+
+// Just the marked cells have labels, and two have the same one exactly if they're connected.
+pub spec fn Regions.are_those_of(self, graph: Graph) -> Bool {
+  @size == graph.cells.size
+    and (every cell in 0..@size { (@label(cell) != 0) == graph.cells.contains(cell) })
+    and (every a in 0..@size {
+      every b in 0..@size {
+        if graph.cells.contains(a) { (@label(a) == @label(b)) == graph.connects(a, b) }
       }
-    }
-  }
+    })
 }
 
 // `steps` has what each move to a neighbor adds to a cell's number, and the opposite of each.
 pub fn find(is_marked: Marks, steps: [Int]) -> Regions {
   require steps.has(1)
-  tested claim every cell, label in result.cell_labels() { (label != 0) == is_marked.has(cell) }
+  claim result.are_those_of(Graph { cells: is_marked, steps })
+  claim every number in 1..Int(result.count) + 1 { result.has_cell_in(number) }
+  claim if is_marked.contains(0) { result.label(0) == 1 }
 
-  tested claim joins_neighbors(result.cell_labels(), steps)
-
+  spec graph = Graph { cells: is_marked, steps }
   runs = is_marked.runs()
-
-  // Each run leads to an earlier one of its region, or to itself if it's the first.
-  var leads = List.filled_by(runs.size, run => u32(run))
-  for step in steps {
-    if step > 1 { join_neighbors(edit leads, runs, step) }
+  var groups = Forest(runs.size)
+  prove every run in runs { graph.connects(run.start, run.start) } by {
+    graph.connects_itself(run.start)
   }
 
-  // Labels take the place of leads, and a run's lead has its label by the time that it's needed.
-  var count: u32 = 0
-  for run in 0..leads.size {
-    if leads[run] == run { count += 1 }
-    leads[run] = if leads[run] == run { count } else { leads[leads[run]] }
+  prove are_runs_of(runs, graph)
+  for done, step in steps {
+    invariant groups.size() == runs.size and holds_together(groups, runs, graph)
+    invariant every n in 0..done {
+      if steps[n] > 1 { joins_all(groups, runs, steps[n]) }
+    }
+
+    if step > 1 { join_neighbors(edit groups, runs, step, proof_only(graph)) }
   }
 
-  Regions { size: is_marked.size, runs, labels: leads, count }
+  spec joined = groups
+  (labels, count) = groups.into_labels()
+  found = Regions { size: is_marked.size, runs, labels, count }
+  proof found.match_graph(joined, graph)
+  prove every at, run in found.runs {
+    found.label(run.start) == found.labels[at] and found.has_cell_in(found.labels[at])
+  } by {
+    found.labels_run(at)
+  }
+
+  found
 }
 
 // Joins each run to those that it overlaps when it's moved by `step`.
-fn join_neighbors(edit leads: [u32], runs: [Run], step: Int) {
+fn join_neighbors(edit groups: Forest, runs: [Run], step: Int, graph: ProofOnly<Graph>) {
+  proved require groups.size() == runs.size,
+    are_runs_of(runs, graph),
+    step > 0,
+    graph.steps.has(step)
+  proved require holds_together(groups, runs, graph)
+  claim groups.keeps_joined(old groups),
+    holds_together(groups, runs, graph),
+    joins_all(groups, runs, step)
+
   var moved = 0, other = 0
   while moved < runs.size and other < runs.size {
+    invariant 0 <= moved and 0 <= other
+    invariant groups.keeps_joined(old groups) and holds_together(groups, runs, graph)
+    invariant every i in 0..runs.size {
+      every j in 0..runs.size {
+        if (i < moved or j < other) and meet(runs[i], step, runs[j]) {
+          groups.first(i) == groups.first(j)
+        }
+      }
+    }
+
     (start, end) = (runs[moved].start + step, runs[moved].end + step)
     if start < runs[other].end and runs[other].start < end {
-      (a, b) = (first_of(edit leads, moved), first_of(edit leads, other))
-      leads[max(a, b)] = u32(min(a, b))
+      proof meeting_connects(groups, runs, graph, moved, step, other)
+      groups.join(moved, other)
     }
 
     if end < runs[other].end { moved += 1 } else { other += 1 }
   }
-}
-
-// Follows the leads, and halves the way for next time.
-fn first_of(edit leads: [u32], run: Int) -> Int {
-  var at = run
-  while leads[at] < at {
-    lead = Int(leads[at])
-    leads[at] = leads[lead]
-    at = lead
-  }
-
-  at
 }
