@@ -23,20 +23,44 @@ fn Extent.including(self, run: Run, lattice: Lattice) -> Extent {
   }
 }
 
-pub spec fn counts_cells(extents: [Extent], labels: [u32]) -> Bool {
-  every i, extent in extents { extent.cells == labels.count(label => label == i + 1) }
+pub spec fn counts_cells(extents: [Extent], found: Regions) -> Bool {
+  extents.size == found.count
+    and every i, extent in extents { extent.cells == found.cells_in(i + 1, found.size) }
 }
 
 pub fn of_each(found: Regions, lattice: Lattice) -> List<Extent> {
-  claim result.size == found.count
-  tested claim counts_cells(result, found.cell_labels())
+  claim counts_cells(result, found)
 
   var extents = List.filled(found.count, Extent {})
+  spec var done = 0
   for index, number in found.labels {
-    extents[number - 1] = extents[number - 1].including(found.runs[index], lattice)
+    invariant done == if index == 0 { 0 } else { Int(found.runs[index - 1].end) }
+    invariant every i, extent in extents { extent.cells == found.cells_in(i + 1, done) }
+
+    run = found.runs[index]
+    proof {
+      found.labels_run(index)
+      counts_stretch(found, done, run.start, 0)
+      counts_stretch(found, run.start, run.end, number)
+    }
+
+    extents[number - 1] = extents[number - 1].including(run, lattice)
+    spec done = run.end
   }
 
+  proof counts_stretch(found, done, found.size, 0)
   extents
+}
+
+proof fn counts_stretch(found: Regions, from: Int, to: Int, label: Int) {
+  require 0 <= from <= to, every cell in from..to { found.label(cell) == label }
+  decreases to - from
+  claim every number in 1..Int(found.count) + 1 {
+    found.cells_in(number, to)
+      == found.cells_in(number, from) + if number == label { to - from } else { 0 }
+  }
+
+  if from < to { counts_stretch(found, from, to - 1, label) }
 }
 
 pub fn of_marked(is_marked: Marks, lattice: Lattice) -> Extent {

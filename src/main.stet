@@ -143,14 +143,15 @@ fn choose_cells(found: Pieces, options: Options, grid: Grid) -> Marks {
 
 fn run(options: Options) {
   // Every solid cell is saved, unless the command line said that its piece may go, and no other is.
-  tested claim before save(_, saved, _) {
+  claim before save(_, saved, _) {
     last field.sample returned decided
       and last pieces.find returned listed
       and saved.size == decided.is_solid.size
       and saved.size == listed.regions.size
-      and every cell, number in listed.numbers() {
-        saved.has(cell) == decided.is_solid.has(cell)
-          or (not saved.has(cell) and (options.remove_floating or options.remove.has(number)))
+      and every cell in 0..saved.size {
+        saved.contains(cell) == decided.is_solid.contains(cell)
+          or (not saved.contains(cell)
+            and (options.remove_floating or options.remove.has(listed.number(cell))))
       }
   }
 

@@ -7,19 +7,20 @@ import ./regions { Regions }
 
 // Piece n is `list[n - 1]`, and region n.
 pub type Pieces { pub readonly regions: Regions, pub readonly list: List<Extent> }
-  claim @regions.count == @list.size
+  // Each piece is listed with the count of its cells.
+  claim extent.counts_cells(@list, @regions)
 
-// Each cell's piece, or 0 for an empty cell.
-pub spec fn Pieces.numbers(self) -> List<u32> { @regions.cell_labels() }
+// A cell's piece, or 0 for an empty cell.
+pub spec fn Pieces.number(self, cell: Int) -> Int { @regions.label(cell) }
 
 pub fn find(is_solid: Marks, lattice: Lattice) -> Pieces {
   // Every solid cell belongs to exactly one listed piece, and no other cell belongs to any.
-  claim result.regions.size == is_solid.size
-  tested claim every cell, number in result.numbers() {
-    is_solid.has(cell) == (1 <= number <= result.list.size)
+  claim every cell in 0..is_solid.size {
+    is_solid.contains(cell) == (1 <= result.number(cell) <= result.list.size)
   }
 
-  tested claim extent.counts_cells(result.list, result.numbers())
+  // No listed piece is empty.
+  claim every number in 1..result.list.size + 1 { result.regions.has_cell_in(number) }
 
   // Each piece holds together, and nothing that's attached is listed as a separate piece.
   claim result.regions.are_those_of(Graph { cells: is_solid, steps: lattice.face_steps() })
@@ -50,24 +51,32 @@ pub fn Pieces.kept_cells(self, permission: Permission) -> Marks {
   claim result.size == @regions.size
 
   // A cell is lost only by permission, and never from the main piece.
-  tested claim every cell, number in @numbers() {
-    if number != 0 and not result.has(cell) {
-      (permission.all_floating or permission.named.has(number)) and Int(number) != @main()
+  claim every cell in 0..@regions.size {
+    number = @number(cell)
+    if number != 0 and not result.contains(cell) {
+      (permission.all_floating or permission.named.has(number)) and number != @main()
     }
   }
 
   // Nothing is added, and what was meant to go has gone.
-  tested claim every cell, number in @numbers() {
-    if result.has(cell) {
+  claim every cell in 0..@regions.size {
+    number = @number(cell)
+    if result.contains(cell) {
       number != 0
-        and (Int(number) == @main()
-          or not (permission.all_floating or permission.named.has(number)))
+        and (number == @main() or not (permission.all_floating or permission.named.has(number)))
     }
   }
 
   main = @main()
   var kept = Marks(@regions.size)
   for index, run in @regions.runs {
+    invariant kept.size == @regions.size and every cell in 0..kept.size {
+      kept.contains(cell)
+        == ((any i in 0..index { @regions.runs[i].start <= cell < @regions.runs[i].end })
+          and not permission.removes(@number(cell), main))
+    }
+
+    proof @regions.labels_run(index)
     if not permission.removes(@regions.labels[index], main) { kept.add_run(run) }
   }
 

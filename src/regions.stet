@@ -37,8 +37,9 @@ pub fn Regions.label_of(self, cell: Int) -> u32 {
   if at < @runs.size and @runs[at].start <= cell { @labels[at] } else { 0 }
 }
 
-pub spec fn Regions.cell_labels(self) -> List<u32> {
-  List.filled_by(@size, cell => @label_of(cell))
+// How many of the cells before `end` have this label.
+pub spec fn Regions.cells_in(self, number: Int, end: Int) -> Int {
+  range_list(0, end).count(cell => @label(cell) == number)
 }
 
 pub spec fn Regions.has_cell_in(self, number: Int) -> Bool {
