@@ -1,5 +1,9 @@
 // A box of cells, numbered along x, then y, then z. Each list about cells is in that order.
+part proofs/lattice
+
 import vectors { Axis }
+import ./graph { Graph }
+import ./marks { Marks }
 
 // This lets a u32 number the cells, and the regions that they form.
 pub const max_cells = 1 << 31
@@ -24,6 +28,8 @@ pub fn Lattice.index(self, cell: Cell) -> Int {
 }
 
 pub fn Lattice.cell(self, index: Int) -> Cell {
+  claim every axis in 0..3 { result[axis] == @place(index, axis) }
+
   row = index / @sides[0]
   [index % @sides[0], row % @sides[1], row / @sides[1]]
 }
@@ -42,6 +48,56 @@ pub fn Lattice.touching_steps(self) -> List<Int> {
 // step from it never wraps around to another row.
 pub fn Lattice.is_within_margin(self, cell: Cell) -> Bool {
   0 < cell[0] < @sides[0] - 1 and 0 < cell[1] < @sides[1] - 1 and 0 < cell[2] < @sides[2] - 1
+}
+
+pub spec fn Lattice.size(self) -> Int { @sides[0] * @sides[1] * @sides[2] }
+
+// Where the cell with this number is, along one axis.
+pub spec fn Lattice.place(self, cell: Int, axis: Int) -> Int {
+  opaque
+
+  row = cell / @sides[0]
+  if axis == 0 { cell % @sides[0] } else if axis == 1 { row % @sides[1] } else { row / @sides[1] }
+}
+
+// Whether the cell is within the margin.
+pub spec fn Lattice.is_inner(self, cell: Int) -> Bool {
+  cell >= 0
+    and 0 < @place(cell, 0) < @sides[0] - 1
+    and 0 < @place(cell, 1) < @sides[1] - 1
+    and 0 < @place(cell, 2) < @sides[2] - 1
+}
+
+// The marks are for this lattice, and none is in its margin.
+pub spec fn Lattice.surrounds(self, cells: Marks) -> Bool {
+  cells.size == @size() and every cell in 0..cells.size {
+    if cells.contains(cell) { @is_inner(cell) }
+  }
+}
+
+pub spec fn Lattice.share_face(self, a: Int, b: Int) -> Bool {
+  (@place(a, 0) - @place(b, 0)).abs()
+      + (@place(a, 1) - @place(b, 1)).abs()
+      + (@place(a, 2) - @place(b, 2)).abs()
+    == 1
+}
+
+// The marked cells, as neighbors across their faces.
+pub spec fn Lattice.by_faces(self, cells: Marks) -> Graph { Graph { cells, steps: @face_steps() } }
+
+// The neighbors of a cell within the margin are just the cells that share a face with it.
+pub proof fn Lattice.neighbors_share_faces(self, cells: Marks, a: Int, b: Int) {
+  require @is_inner(a), cells.contains(a), cells.contains(b)
+  claim @by_faces(cells).are_neighbors(a, b) == @share_face(a, b)
+
+  @numbers_places(a)
+  @numbers_places(b)
+  @moves(a, 1, 0, 0)
+  @moves(a, -1, 0, 0)
+  @moves(a, 0, 1, 0)
+  @moves(a, 0, -1, 0)
+  @moves(a, 0, 0, 1)
+  @moves(a, 0, 0, -1)
 }
 
 test "a cell's number leads back to the cell" {

@@ -161,8 +161,12 @@ pub inline fn each_bit(word: u64, first: Int, visit: fn(Int)) {
   }
 }
 
+pub spec fn Marks.is_opposite_of(self, other: Marks) -> Bool {
+  @size == other.size and every cell in 0..@size { @contains(cell) != other.contains(cell) }
+}
+
 pub fn Marks.opposite(self) -> Marks {
-  claim result.size == @size, every cell in 0..@size { result.contains(cell) != @contains(cell) }
+  claim result.is_opposite_of(self)
 
   Marks.by_words(@size, first => ~@words[first / 64])
 }

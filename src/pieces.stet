@@ -1,6 +1,5 @@
 // The separate pieces of the solid. Cells hold together only where they share a face.
 import ./extent { Extent }
-import ./graph { Graph }
 import ./lattice { Lattice }
 import ./marks { Marks }
 import ./regions { Regions }
@@ -23,7 +22,7 @@ pub fn find(is_solid: Marks, lattice: Lattice) -> Pieces {
   claim every number in 1..result.list.size + 1 { result.regions.has_cell_in(number) }
 
   // Each piece holds together, and nothing that's attached is listed as a separate piece.
-  claim result.regions.are_those_of(Graph { cells: is_solid, steps: lattice.face_steps() })
+  claim result.regions.are_those_of(lattice.by_faces(is_solid))
 
   found = regions.find(is_solid, lattice.face_steps())
   Pieces { list: extent.of_each(found, lattice), regions: found }
