@@ -1,4 +1,6 @@
 // How large a set of cells is, and where.
+part proofs/extent
+
 import ./lattice { Cell, Lattice }
 import ./marks { Marks, Run }
 import ./regions { Regions }
@@ -9,6 +11,7 @@ pub data Extent { cells: Int = 0, low: Cell = [0, 0, 0], high: Cell = [0, 0, 0] 
 // The box is only right for a run that keeps to one row, as any within the margin does.
 fn Extent.including(self, run: Run, lattice: Lattice) -> Extent {
   claim result.cells == @cells + (Int(run.end) - run.start)
+  claim result.is_grown(self, run, lattice)
 
   length = Int(run.end) - run.start
   [x, y, z] = lattice.cell(run.start)
@@ -28,44 +31,93 @@ pub spec fn counts_cells(extents: [Extent], found: Regions) -> Bool {
     and every i, extent in extents { extent.cells == found.cells_in(i + 1, found.size) }
 }
 
+// Along the axis, the region's cells before `end` reach from `low` to `high`, and no further.
+spec fn spans(
+  low: Int,
+  high: Int,
+  found: Regions,
+  number: Int,
+  end: Int,
+  lattice: Lattice,
+  axis: Int,
+) -> Bool {
+  (every cell in 0..end {
+    if found.label(cell) == number { low <= lattice.place(cell, axis) <= high }
+  })
+    and (any cell in 0..end {
+      found.label(cell) == number and lattice.place(cell, axis) == low
+    })
+    and any cell in 0..end {
+      found.label(cell) == number and lattice.place(cell, axis) == high
+    }
+}
+
+// It has the smallest box that holds the region.
+pub spec fn Extent.is_around(self, found: Regions, number: Int, lattice: Lattice) -> Bool {
+  every axis in 0..3 {
+    spans(@low[axis], @high[axis], found, number, found.size, lattice, axis)
+  }
+}
+
 pub fn of_each(found: Regions, lattice: Lattice) -> List<Extent> {
   claim counts_cells(result, found)
+  claim every i, extent in result {
+    if found.has_cell_in(i + 1) and found.is_inner(i + 1, lattice) {
+      extent.is_around(found, i + 1, lattice)
+    }
+  }
 
   var extents = List.filled(found.count, Extent {})
   spec var done = 0
   for index, number in found.labels {
     invariant done == if index == 0 { 0 } else { Int(found.runs[index - 1].end) }
     invariant every i, extent in extents { extent.cells == found.cells_in(i + 1, done) }
+    invariant every i, extent in extents { extent.spans_before(found, i + 1, done, lattice) }
 
     run = found.runs[index]
+    grown = extents[number - 1].including(run, lattice)
     proof {
       found.labels_run(index)
       counts_stretch(found, done, run.start, 0)
       counts_stretch(found, run.start, run.end, number)
+      passes_over(extents[number - 1], found, number, done, run.start, lattice)
+      takes_in(extents[number - 1], grown, found, number, run, lattice)
+      prove every i, extent in extents {
+        if i + 1 != number { extent.spans_before(found, i + 1, run.end, lattice) }
+      } by {
+        passes_over(extent, found, i + 1, done, run.end, lattice)
+      }
     }
 
-    extents[number - 1] = extents[number - 1].including(run, lattice)
+    extents[number - 1] = grown
     spec done = run.end
   }
 
   proof counts_stretch(found, done, found.size, 0)
+  prove every i, extent in extents { extent.spans_before(found, i + 1, found.size, lattice) } by {
+    passes_over(extent, found, i + 1, done, found.size, lattice)
+  }
+
   extents
 }
 
-proof fn counts_stretch(found: Regions, from: Int, to: Int, label: Int) {
-  require 0 <= from <= to, every cell in from..to { found.label(cell) == label }
-  decreases to - from
-  claim every number in 1..Int(found.count) + 1 {
-    found.cells_in(number, to)
-      == found.cells_in(number, from) + if number == label { to - from } else { 0 }
+pub fn of_marked(is_marked: Marks, lattice: Lattice) -> Extent {
+  claim result.cells == is_marked.count_before(is_marked.size)
+
+  runs = is_marked.runs()
+  var all = Extent {}
+  spec var done = 0
+  for index, run in runs {
+    invariant done == if index == 0 { 0 } else { Int(runs[index - 1].end) }
+    invariant all.cells == is_marked.count_before(done)
+
+    proof counts_marked(is_marked, done, run.start, false)
+    proof counts_marked(is_marked, run.start, run.end, true)
+    all = all.including(run, lattice)
+    spec done = run.end
   }
 
-  if from < to { counts_stretch(found, from, to - 1, label) }
-}
-
-pub fn of_marked(is_marked: Marks, lattice: Lattice) -> Extent {
-  var all = Extent {}
-  for run in is_marked.runs() { all = all.including(run, lattice) }
+  proof counts_marked(is_marked, done, is_marked.size, false)
   all
 }
 

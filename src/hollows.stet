@@ -12,7 +12,7 @@ pub spec fn drains(cell: Int, is_empty: Marks, lattice: Lattice) -> Bool {
 }
 
 // The empty cells fall into connected spaces, of which the first is all that drains. Each of the
-// others is listed, with the count of its cells.
+// others is listed, with its box and the count of its cells.
 pub spec fn are_listed(listed: [Extent], is_solid: Marks, lattice: Lattice) -> Bool {
   opaque
 
@@ -37,7 +37,8 @@ spec fn lists_spaces(
     })
     and listed.size == spaces.count - 1
     and every i, hollow in listed {
-      spaces.has_cell_in(i + 2) and hollow.cells == spaces.cells_in(i + 2, spaces.size)
+      hollow.is_around(spaces, i + 2, lattice)
+        and hollow.cells == spaces.cells_in(i + 2, spaces.size)
     }
 }
 
@@ -52,6 +53,7 @@ pub fn find(is_solid: Marks, lattice: Lattice) -> List<Extent> {
   sealed = copy extent.of_each(spaces, lattice)[1..]
   proof if lattice.surrounds(is_solid) {
     first_space_drains(spaces, is_empty, lattice)
+    prove every number in 2..Int(spaces.count) + 1 { spaces.is_inner(number, lattice) }
     prove lists_spaces(sealed, is_solid, lattice, is_empty, spaces)
   }
 
@@ -66,6 +68,7 @@ spec fn has_margin(is_empty: Marks, lattice: Lattice) -> Bool {
 proof fn first_space_drains(spaces: Regions, is_empty: Marks, lattice: Lattice) {
   require has_margin(is_empty, lattice), spaces.are_those_of(lattice.by_faces(is_empty))
   require if is_empty.contains(0) { spaces.label(0) == 1 }
+  claim every cell in 0..is_empty.size { spaces.label(cell) == 1 or lattice.is_inner(cell) }
   claim every cell in 0..is_empty.size {
     if is_empty.contains(cell) { (spaces.label(cell) == 1) == drains(cell, is_empty, lattice) }
   }

@@ -22,6 +22,10 @@ pub spec fn Marks.contains(self, cell: Int) -> Bool {
   is_set(@words, cell)
 }
 
+pub spec fn Marks.count_before(self, end: Int) -> Int {
+  range_list(0, end).count(cell => @contains(cell))
+}
+
 // The cells from `start` up to `end`.
 pub data Run { start: u32, end: u32 }
 

@@ -24,6 +24,11 @@ pub fn find(is_solid: Marks, lattice: Lattice) -> Pieces {
   // Each piece holds together, and nothing that's attached is listed as a separate piece.
   claim result.regions.are_those_of(lattice.by_faces(is_solid))
 
+  // Each is listed with the smallest box that holds it.
+  claim if lattice.surrounds(is_solid) {
+    every i, piece in result.list { piece.is_around(result.regions, i + 1, lattice) }
+  }
+
   found = regions.find(is_solid, lattice.face_steps())
   Pieces { list: extent.of_each(found, lattice), regions: found }
 }

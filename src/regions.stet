@@ -4,6 +4,7 @@ part proofs/regions
 
 import ./forest { Forest }
 import ./graph { Graph }
+import ./lattice { Lattice }
 import ./marks { Marks, Run }
 
 // Regions are numbered from 1, in the order of their first cells. `labels` has each run's region.
@@ -44,6 +45,13 @@ pub spec fn Regions.cells_in(self, number: Int, end: Int) -> Int {
 
 pub spec fn Regions.has_cell_in(self, number: Int) -> Bool {
   any cell in 0..@size { @label(cell) == number }
+}
+
+// The region keeps within the lattice's margin.
+pub spec fn Regions.is_inner(self, number: Int, lattice: Lattice) -> Bool {
+  every cell in 0..@size {
+    if @label(cell) == number { lattice.is_inner(cell) }
+  }
 }
 
 // Just the marked cells have labels, and two have the same one exactly if they're connected.

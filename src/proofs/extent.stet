@@ -1,0 +1,106 @@
+// What one more run does to a count and to a box.
+part of extent
+
+proof fn counts_stretch(found: Regions, from: Int, to: Int, label: Int) {
+  require 0 <= from <= to, every cell in from..to { found.label(cell) == label }
+  decreases to - from
+  claim every number in 1..Int(found.count) + 1 {
+    found.cells_in(number, to)
+      == found.cells_in(number, from) + if number == label { to - from } else { 0 }
+  }
+
+  if from < to { counts_stretch(found, from, to - 1, label) }
+}
+
+proof fn counts_marked(is_marked: Marks, from: Int, to: Int, are_marked: Bool) {
+  require 0 <= from <= to, every cell in from..to { is_marked.contains(cell) == are_marked }
+  decreases to - from
+  claim is_marked.count_before(to)
+    == is_marked.count_before(from) + if are_marked { to - from } else { 0 }
+
+  if from < to { counts_marked(is_marked, from, to - 1, are_marked) }
+}
+
+proof fn keeps_to_row(lattice: Lattice, first: Int, last: Int) {
+  require 0 <= first <= last, every cell in first..last { lattice.is_inner(cell) }
+  decreases last - first
+  claim lattice.place(last, 0) == lattice.place(first, 0) + last - first
+  claim lattice.place(last, 1) == lattice.place(first, 1),
+    lattice.place(last, 2) == lattice.place(first, 2)
+
+  if first < last {
+    keeps_to_row(lattice, first, last - 1)
+    lattice.moves(last - 1, 1, 0, 0)
+  }
+}
+
+spec fn Extent.is_grown(self, was: Extent, run: Run, lattice: Lattice) -> Bool {
+  every axis in 0..3 {
+    (first, last) = (
+      lattice.place(run.start, axis),
+      lattice.place(run.start, axis) + if axis == 0 { run.end - run.start - 1 } else { 0 },
+    )
+    @low[axis] == (if was.cells == 0 { first } else { min(was.low[axis], first) })
+      and @high[axis] == if was.cells == 0 { last } else { max(was.high[axis], last) }
+  }
+}
+
+// The extent is right for the region's cells before `end`.
+spec fn Extent.spans_before(self, found: Regions, number: Int, end: Int, lattice: Lattice) -> Bool {
+  opaque
+
+  if not found.is_inner(number, lattice) { return true }
+  if @cells == 0 {
+    return every cell in 0..end { found.label(cell) != number }
+  }
+
+  @cells > 0 and every axis in 0..3 {
+    spans(@low[axis], @high[axis], found, number, end, lattice, axis)
+  }
+}
+
+proof fn passes_over(
+  box: Extent,
+  found: Regions,
+  number: Int,
+  from: Int,
+  to: Int,
+  lattice: Lattice,
+) {
+  require 0 <= from <= to, every cell in from..to { found.label(cell) != number }
+  require box.spans_before(found, number, from, lattice)
+  claim box.spans_before(found, number, to, lattice)
+}
+
+proof fn takes_in(
+  was: Extent,
+  box: Extent,
+  found: Regions,
+  number: Int,
+  run: Run,
+  lattice: Lattice,
+) {
+  require run.start < run.end <= found.size,
+    every cell in Int(run.start)..Int(run.end) { found.label(cell) == number }
+  require was.spans_before(found, number, run.start, lattice), box.is_grown(was, run, lattice)
+  require box.cells > was.cells
+  claim box.spans_before(found, number, run.end, lattice)
+
+  if not found.is_inner(number, lattice) { return }
+  keeps_to_row(lattice, run.start, run.end - 1)
+  prove every axis in 0..3 {
+    spans(box.low[axis], box.high[axis], found, number, run.end, lattice, axis)
+  } by {
+    prove every cell in Int(run.start)..Int(run.end) {
+      lattice.place(run.start, axis)
+        <= lattice.place(cell, axis)
+        <= lattice.place(run.end - 1, axis)
+    } by {
+      keeps_to_row(lattice, run.start, cell)
+    }
+
+    prove found.label(run.start) == number and found.label(run.end - 1) == number
+    prove was.cells == 0
+      or spans(was.low[axis], was.high[axis], found, number, run.start, lattice, axis)
+  }
+}
