@@ -1,14 +1,101 @@
 // A tile of up to 16 x 16 x 16 sample points, whose winding numbers are estimated together. Lengths
 // are in cells here, so a sample's coordinates are just its cell's place in the lattice.
+part proofs/brick
+
 import vectors { Vec3, vec3 }
 import ./geometry { Point }
-import ./lattice { Cell }
+import ./lattice { Cell, Lattice }
 
 pub const largest_side = 16
 pub const smallest_side = 4
 
 // `sizes` are less than `side` where the lattice ends.
 pub data Brick { low: Cell, sizes: [Int; 3], side: Int }
+
+// The largest bricks cover all but the margin.
+pub fn lattice_in(cells: Lattice) -> Lattice {
+  claim every axis in 0..3 {
+    result.sides[axis] == (cells.sides[axis] + 13) / largest_side
+  }
+
+  var bricks = cells
+  for edit side in bricks.sides { side = (side - 2).ceil_div(largest_side) }
+  bricks
+}
+
+pub fn Brick.numbered(number: Int, cells: Lattice) -> Brick {
+  claim if 0 <= number < count_in(cells) { result.is_numbered(number, cells) }
+
+  bricks = lattice_in(cells)
+  var points = Brick { low: [0; 3], sizes: [0; 3], side: largest_side }
+  for axis, place in bricks.cell(number) {
+    points.low[axis] = 1 + place * largest_side
+    points.sizes[axis] = min(cells.sides[axis] - 1 - points.low[axis], largest_side)
+  }
+
+  proof if number >= 0 { bricks.numbers_places(number) }
+  points
+}
+
+spec fn along(cells: Lattice, axis: Int) -> Int {
+  require 0 <= axis < 3
+
+  (cells.sides[axis] + 13) / largest_side
+}
+
+pub spec fn count_in(cells: Lattice) -> Int { along(cells, 0) * along(cells, 1) * along(cells, 2) }
+
+// The number of the largest brick that has the cell at these places.
+spec fn number_at(cells: Lattice, x: Int, y: Int, z: Int) -> Int {
+  (x - 1) / largest_side
+    + along(cells, 0) * ((y - 1) / largest_side + along(cells, 1) * ((z - 1) / largest_side))
+}
+
+pub spec fn number_of(cell: Int, cells: Lattice) -> Int {
+  opaque
+
+  number_at(cells, cells.place(cell, 0), cells.place(cell, 1), cells.place(cell, 2))
+}
+
+// Which of that brick's rows has the cell.
+pub spec fn row_of(cell: Int, cells: Lattice) -> Int {
+  opaque
+
+  claim if cells.is_inner(cell) { 0 <= result < largest_side * largest_side }
+
+  (cells.place(cell, 1) - 1) % largest_side
+    + (cells.place(cell, 2) - 1) % largest_side * largest_side
+}
+
+// It's one of the largest bricks of the lattice.
+pub spec fn Brick.tiles(self, cells: Lattice) -> Bool {
+  @side == largest_side and every axis in 0..3 {
+    @low[axis] % largest_side == 1
+      and @sizes[axis] > 0
+      and @sizes[axis] == min(cells.sides[axis] - 1 - @low[axis], largest_side)
+  }
+}
+
+pub spec fn Brick.is_numbered(self, number: Int, cells: Lattice) -> Bool {
+  opaque
+
+  claim if result { @tiles(cells) }
+
+  @tiles(cells) and number == number_at(cells, @low[0], @low[1], @low[2])
+}
+
+// A largest brick's rows run along x, and are numbered by z and then y.
+pub fn Brick.row_size(self, row: Int) -> Int {
+  if row % largest_side < @sizes[1] and row / largest_side < @sizes[2] { @sizes[0] } else { 0 }
+}
+
+pub spec fn Brick.row_start(self, row: Int, cells: Lattice) -> Int {
+  opaque
+
+  @low[0] + cells.sides[0] * (
+    @low[1] + row % largest_side + cells.sides[1] * (@low[2] + row / largest_side)
+  )
+}
 
 // For each point of a largest brick, 16 partial sums of its winding number.
 pub type Sums = [[F32; 16]; largest_side * largest_side * largest_side]

@@ -62,11 +62,65 @@ pub inline fn Marks.has(self, cell: Int) -> Bool {
 
 pub inline fn Marks.add(edit self, cell: Int) {
   require 0 <= cell < @size
-  claim every other in 0..@size {
-    @contains(other) == (other == cell or (old self).contains(other))
-  }
+  claim @adds(old self, cell, true)
 
   @words[cell >> 6] |= u64(1) << (cell & 63)
+}
+
+pub spec fn Marks.adds(self, was: Marks, cell: Int, is_added: Bool) -> Bool {
+  @size == was.size and every other in 0..@size {
+    @contains(other) == (was.contains(other) or is_added and other == cell)
+  }
+}
+
+pub spec fn Marks.adds_word(self, was: Marks, word: u64, first: Int) -> Bool {
+  @size == was.size and every cell in 0..@size {
+    @contains(cell) == (was.contains(cell) or has_bit(word, cell - first))
+  }
+}
+
+// Adds the cells of a word that begins with `first`.
+pub fn Marks.add_word(edit self, word: u64, first: Int) {
+  claim @adds_word(old self, word, first)
+
+  var rest = word
+  while rest != 0 {
+    invariant @size == old @size and is_within(rest, word) and every cell in 0..@size {
+      @contains(cell)
+        == ((old self).contains(cell)
+          or has_bit(word, cell - first) and not has_bit(rest, cell - first))
+    }
+
+    @add(first + masks.first_set_bit(rest))
+    rest = masks.clear_first_set_bit(rest)
+  }
+}
+
+pub spec fn lists(cells: [u32], cell: Int) -> Bool {
+  any listed in cells { listed == cell }
+}
+
+pub spec fn pushes_cells(cells: [u32], was: [u32], word: u64, first: Int) -> Bool {
+  every cell: Int {
+    lists(cells, cell) == (lists(was, cell) or has_bit(word, cell - first))
+  }
+}
+
+// The same, for a list of cells.
+pub fn push_cells(edit cells: List<u32>, word: u64, first: Int) {
+  claim pushes_cells(cells, old cells, word, first)
+
+  var rest = word
+  while rest != 0 {
+    invariant is_within(rest, word) and every cell: Int {
+      lists(cells, cell)
+        == (lists(old cells, cell)
+          or has_bit(word, cell - first) and not has_bit(rest, cell - first))
+    }
+
+    cells.push(u32(first + masks.first_set_bit(rest)))
+    rest = masks.clear_first_set_bit(rest)
+  }
 }
 
 pub inline fn Marks.remove(edit self, cell: Int) { @words[cell >> 6] &= ~(u64(1) << (cell & 63)) }

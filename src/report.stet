@@ -4,6 +4,7 @@ import ./field { Field }
 import ./geometry { Point }
 import ./grid { Grid }
 import ./pieces { Permission, Pieces }
+import ./verdict
 
 // An F32 is what the mesh holds, and it prints 3 * 0.2 as 0.6.
 fn place(point: Point) -> Text { "({F32(point.x)}, {F32(point.y)}, {F32(point.z)})" }
@@ -27,7 +28,7 @@ pub fn sampling(sampled: Field, grid: Grid) -> Text {
   solid = extent.of_marked(sampled.is_solid, grid.lattice)
   uncertain = extent.of_marked(sampled.is_uncertain, grid.lattice)
   "Solid: {describe(solid, grid)}\n"
-    + "Band of uncertainty: winding numbers within {field.band} of {field.threshold} or -{field.threshold}\n"
+    + "Band of uncertainty: winding numbers within {verdict.band} of {verdict.threshold} or -{verdict.threshold}\n"
     + "In the band: {describe(uncertain, grid)}\n"
 }
 
