@@ -17,8 +17,14 @@ data Entry { place: [u16; 4], face: u32 }
 // No two are equal, which `select` relies on to be quick.
 fn Entry.key(self, axis: Axis) -> u64 { u64(@place[axis]) << 32 | u64(@face) }
 
+pub spec fn has_each_once(order: [u32], faces: Int) -> Bool {
+  order.size == faces and every face in 0..faces { order.count(listed => listed == face) == 1 }
+}
+
 // `space` has to hold the mesh.
 pub fn of(mesh: Mesh, space: Bounds) -> List<u32> {
+  claim has_each_once(result, mesh.faces.size)
+
   scale = 65_535.0 / space.diagonal()
 
   // The program's peak of memory is lower if this is made before the entries.
@@ -35,12 +41,29 @@ pub fn of(mesh: Mesh, space: Bounds) -> List<u32> {
     Entry { place, face: u32(face) }
   })
 
+  spec unarranged = entries
   arrange(edit entries)
   for n, entry in entries { order[n] = entry.face }
+  prove order == entries.map(entry => entry.face)
+  prove every face in 0..order.size { order.count(listed => listed == face) == 1 } by {
+    counts_once(unarranged, face)
+    prove entries.count(entry => entry.face == face) == 1
+  }
+
   order
 }
 
+proof fn counts_once(entries: [Entry], face: Int) {
+  require every n, entry in entries { entry.face == n }
+  decreases entries.size
+  claim entries.count(entry => entry.face == face) == Int(0 <= face < entries.size)
+
+  if entries.size > 0 { counts_once(entries[..entries.size - 1], face) }
+}
+
 fn arrange(edit entries: [Entry]) {
+  claim is_permutation(entries, old entries)
+
   unit = units.first_where(unit => unit < entries.size) else return
   (axis, wanted) = best_cut(entries)
   cut = max(wanted.round_down(unit), unit)
@@ -78,6 +101,8 @@ fn best_cut(entries: [Entry]) -> (Axis, Int) {
 
 // Moves the `cut` lowest entries to the front, by a quickselect with no branch in its inner loop.
 fn select(edit entries: [Entry], cut: Int, axis: Axis) {
+  claim is_permutation(entries, old entries)
+
   var from = 0, to = entries.size
   while from < cut < to {
     edit part = entries[from..to]

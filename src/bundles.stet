@@ -48,8 +48,16 @@ pub inline fn Bundle.prefetch(self) {
   }
 }
 
+// Every bundle but the last is full.
+pub spec fn have_lanes_for(all: [Bundle], faces: Int) -> Bool {
+  all.size == faces.ceil_div(bundle_size)
+    and every n, bundle in all { bundle.count == min(faces - n * bundle_size, bundle_size) }
+}
+
 // Bundle n has the faces at `order[n * bundle_size..]`.
 pub fn pack(mesh: Mesh, order: [u32], grid: Grid) -> List<Bundle> {
+  claim have_lanes_for(result, order.size)
+
   origin = grid.sample([0, 0, 0])
   parallel.filled_by(order.size.ceil_div(bundle_size), number => {
     faces = order[number * bundle_size..].first_items(bundle_size)
@@ -88,6 +96,8 @@ fn fraction(part: F64, all: F64) -> i16 {
 }
 
 fn Bundle.new(triangles: [Triangle]) -> Bundle {
+  claim result.count == triangles.size
+
   (middles, areas, radii) =
     (triangles.map(triangle => triangle.middle()), triangles.map(area_of), triangles.map(radius_of))
   var around = Bounds.at(middles[0]), spread = vec3(0.0, 0.0, 0.0), area_scale = vec3(0.0, 0.0, 0.0)

@@ -21,6 +21,10 @@ pub inline fn largest(errors: Eighths) -> F32 {
 // `offers` are in the order of their units.
 pub data Choice { offers: List<Offer>, errors: Eighths, rest: List<u32> }
 
+pub spec fn Choice.times(self, bundle: u32) -> Int {
+  @offers.count(offer => offer.bundle == bundle) + @rest.count_of(bundle)
+}
+
 // Every bundle takes the same time, so this chooses those with the least error, as far as there's
 // room. For each one that's left, it saves `reserve` times the largest error that it took.
 pub simd fn make(
@@ -30,10 +34,15 @@ pub simd fn make(
   room: F32,
   reserve: F32,
 ) -> Choice {
+  // Each bundle is either taken or left, and never both.
+  claim every bundle: u32 { result.times(bundle) == pending.count_of(bundle) }
+
   var chosen = Choice { offers: [], errors: [0.0; 8], rest: [] }
   var errors_by_grade = [[F32(0); 8]; grades], counts = [u32(0); grades], first_grade = grades
   chosen.offers.reserve(pending.size)
-  for bundle in pending {
+  for done, bundle in pending {
+    invariant every other: u32 { chosen.times(other) == pending[..done].count_of(other) }
+
     if from.view(all[bundle]) is some(view) {
       errors = from.errors(all[bundle], view)
       grade = grade_of(largest(errors))
@@ -61,11 +70,24 @@ pub simd fn make(
     end += 1
   }
 
-  for offer in chosen.offers {
-    if offer.grade >= end { chosen.rest.push(offer.bundle) }
-  }
-
-  chosen.offers.retain(offer => offer.grade < end)
+  chosen.leave_grades_from(end)
   chosen.offers.sort_by_int(offer => Int(offer.view.unit_rank))
   chosen
+}
+
+inline fn Choice.leave_grades_from(edit self, end: Int) {
+  claim every bundle: u32 { @times(bundle) == (old self).times(bundle) }
+
+  for done, offer in @offers {
+    invariant every bundle: u32 {
+      @rest.count_of(bundle)
+          + @offers[..done].filter(kept => kept.grade < end).count(kept => kept.bundle == bundle)
+        == (old @rest).count_of(bundle)
+          + @offers[..done].count(any_offer => any_offer.bundle == bundle)
+    }
+
+    if offer.grade >= end { @rest.push(offer.bundle) }
+  }
+
+  @offers.retain(offer => offer.grade < end)
 }
