@@ -125,8 +125,33 @@ pub fn Brick.half_span(self) -> Vec3<F32> {
   vec3(F32(@sizes[0] - 1), F32(@sizes[1] - 1), F32(@sizes[2] - 1)) / 2.0
 }
 
+pub spec fn Brick.has(self, cell: Cell) -> Bool {
+  0 <= cell[0] - @low[0] < @sizes[0]
+    and 0 <= cell[1] - @low[1] < @sizes[1]
+    and 0 <= cell[2] - @low[2] < @sizes[2]
+}
+
+pub spec fn Brick.is_sized(self) -> Bool {
+  (@side == 4 or @side == 8 or @side == 16) and every size in @sizes { 0 < size <= @side }
+}
+
+pub spec fn Brick.eighth_with(self, cell: Cell) -> Int {
+  claim 0 <= result < 8
+
+  half = @side / 2
+  Int(cell[0] - @low[0] >= half)
+    + 2 * Int(cell[1] - @low[1] >= half)
+    + 4 * Int(cell[2] - @low[2] >= half)
+}
+
 // The number has a bit for each axis. It's none if the lattice ends before that eighth begins.
 pub fn Brick.eighth(self, number: Int) -> Brick? {
+  claim if @is_sized() and @side > smallest_side and 0 <= number < 8 {
+    (if result is some(part) { part.is_sized() }) and every cell: Cell {
+      (result is some(part) and part.has(cell)) == (@has(cell) and @eighth_with(cell) == number)
+    }
+  }
+
   var part = Brick { ..self, side: @side / 2 }
   for axis in 0..3 {
     skipped = (number >> axis & 1) * part.side

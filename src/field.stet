@@ -54,6 +54,7 @@ pub spec fn kernels_are_accurate(mesh: Mesh, grid: Grid) -> Bool {
 spec fn is_accurate(model: Model) -> Bool {
   opaque
 
+  if not model.is_whole() { return true }
   lattice = model.grid.lattice
   (every points: Brick {
     if points.tiles(lattice) and estimate.of(points, model) returns found {
@@ -113,6 +114,7 @@ pub fn sample(mesh: Mesh, grid: Grid) -> Field {
 }
 
 fn decide(model: Model) -> Field {
+  proved require model.is_whole()
   claim model.grid.lattice.surrounds(result.is_solid),
     model.grid.lattice.surrounds(result.is_uncertain)
   claim if is_accurate(model) { result.matches_plain(model.mesh, model.grid) }
@@ -146,7 +148,7 @@ fn decide(model: Model) -> Field {
 
 // The rows are by z and then y.
 fn judge(points: Brick, model: Model) -> [Verdicts; rows_in_brick] {
-  proved require points.tiles(model.grid.lattice)
+  proved require points.tiles(model.grid.lattice), model.is_whole()
   claim are_right(result, points, model)
 
   found = estimate.of(points, model)
@@ -233,7 +235,7 @@ fn precise_numbers(cells: [u32], model: Model) -> List<F64> {
 
 // Decides the cells that were left in doubt by this many bricks.
 fn Field.measure(edit self, cells: [u32], model: Model, bricks: ProofOnly<Int>) {
-  proved require @has_reached(bricks, cells, model)
+  proved require model.is_whole(), @has_reached(bricks, cells, model)
   claim @has_reached(bricks, [], model)
 
   if cells.is_empty() { return }
