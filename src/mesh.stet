@@ -1,11 +1,31 @@
 // The sculptor's triangles. They share their corners, which takes a third of the memory.
+import vectors { vec3 }
 import ./geometry { Bounds, Point, Triangle }
 
 pub data Mesh { corners: List<Point> = [], faces: List<[u32; 3]> = [] }
 
 pub fn Mesh.triangle(self, index: Int) -> Triangle {
+  claim identical(result, @triangle_at(index))
+
   [a, b, c] = @faces[index]
   Triangle { a: @corners[a], b: @corners[b], c: @corners[c] }
+}
+
+// The same for claims, in which it can't panic.
+pub spec fn Mesh.triangle_at(self, index: Int) -> Triangle {
+  opaque
+
+  [a, b, c] = if 0 <= index < @faces.size { @faces[index] } else { [0, 0, 0] }
+  origin: Point = vec3(0.0, 0.0, 0.0)
+  Triangle {
+    a: @corners.get(a) else origin,
+    b: @corners.get(b) else origin,
+    c: @corners.get(c) else origin,
+  }
+}
+
+pub spec fn Mesh.triangles_at(self, faces: [u32]) -> [Triangle] {
+  faces.map(face => @triangle_at(face))
 }
 
 pub fn Mesh.triangles(self) -> List<Triangle> {

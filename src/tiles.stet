@@ -30,24 +30,38 @@ pub type Group = [Facet; group_size]
 // their bounds.
 pub data Patch { bounds: Bounds, area: F64, reach: F64 }
 
-pub data Tile {
-  center: Point,
-  scale: F64,
-  patch: Patch,
-  corners: List<Vec3<F32>>,
-  groups: List<Group>,
+pub type Tile {
+  pub readonly center: Point,
+  pub readonly scale: F64,
+  pub readonly patch: Patch,
+  pub readonly corners: List<Vec3<F32>>,
+  pub readonly groups: List<Group>,
   // These are apart from the groups, since most points don't need them.
-  group_patches: List<Patch>,
-  triangles: List<Triangle>,
+  pub readonly group_patches: List<Patch>,
+  pub readonly triangles: List<Triangle>,
 }
+  // Each triangle is in a group, and a u64 has a bit for each group.
+  claim @groups.size == @triangles.size.ceil_div(group_size), @groups.size <= 64
+  claim @group_patches.size == @groups.size
 
 pub fn Tile.triangles_of(self, group: Int) -> [Triangle] {
+  claim identical(result, @in_groups(group, group + 1))
+
   @triangles[group * group_size..].first_items(group_size)
 }
+
+pub spec fn Tile.in_groups(self, from: Int, to: Int) -> [Triangle] {
+  if not 0 <= from <= to { return [] }
+  @triangles[min(from * group_size, @triangles.size)..min(to * group_size, @triangles.size)]
+}
+
+pub spec fn triangles_in(all: [Tile]) -> [Triangle] { all.flat_map(tile => tile.triangles) }
 
 // The triangles should have been arranged. `space` has to hold them, and every point that the tiles
 // will be seen from.
 pub fn pack(triangles: [Triangle], space: Bounds) -> List<Tile> {
+  claim identical(triangles_in(result), triangles)
+
   var tiles = List<Tile>()
   if triangles.size > 0 {
     add_tiles(edit tiles, triangles, max_distance / space.diagonal())
@@ -60,6 +74,8 @@ pub fn pack(triangles: [Triangle], space: Bounds) -> List<Tile> {
 fn halfway(count: Size) -> Size { (count / 2).round_up(group_size) }
 
 fn add_tiles(edit tiles: List<Tile>, triangles: [Triangle], scale: F64) {
+  claim identical(triangles_in(tiles), triangles_in(old tiles) + triangles)
+
   if tile_of(triangles, scale) is some(tile) {
     tiles.push(tile)
   } else {
@@ -71,6 +87,8 @@ fn add_tiles(edit tiles: List<Tile>, triangles: [Triangle], scale: F64) {
 
 // Returns none if the triangles don't fit in one tile.
 fn tile_of(triangles: [Triangle], scale: F64) -> Tile? {
+  claim if result is some(tile) { identical(tile.triangles, triangles) }
+
   if triangles.size > max_triangles { return none }
   bounds = Bounds.around(triangles)
   center = bounds.center()
@@ -79,7 +97,11 @@ fn tile_of(triangles: [Triangle], scale: F64) -> Tile? {
   least_reach = max(bounds.diagonal() / 16.0, min_reach / scale)
 
   var corners = List<Point>(), groups = List<Group>(), group_patches = List<Patch>()
-  for members in triangles.chunks(group_size) {
+  for number in 0..triangles.size.ceil_div(group_size) {
+    invariant groups.size == number and group_patches.size == number
+
+    members = triangles[number * group_size..].first_items(group_size)
+
     // A short group is filled up with triangles that have no area.
     spot = members[0].a
     var group = [try facet_of(

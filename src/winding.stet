@@ -3,7 +3,7 @@ import math { pi }
 import parallel
 import ./block { Block, Layers, block_size, lanes, layers }
 import ./far
-import ./geometry { Bounds, Point }
+import ./geometry { Bounds, Point, Triangle }
 import ./mesh { Mesh }
 import ./near
 import ./tiles { Patch, Tile }
@@ -19,6 +19,51 @@ const faces_for_a_tile = 128
 data Tally {
   half_angles: Layers<F64> = [[0.0; lanes]; layers],
   exposures: Layers<F64> = [[0.0; lanes]; layers],
+  added: ProofOnly<List<Triangle>> = proof_only([]),
+}
+
+// Since `was`, the kernels have been given just these triangles, in some order.
+spec fn Tally.adds(self, was: Tally, triangles: [Triangle]) -> Bool {
+  every triangle: Triangle {
+    @added.count_of(triangle) == was.added.count_of(triangle) + triangles.count_of(triangle)
+  }
+}
+
+inline fn Tally.add_near(edit self, block: Block, triangles: [Triangle]) {
+  claim @adds(old self, triangles)
+
+  near.add_half_angles(edit @half_angles, block, triangles)
+  @added = proof_only(@added + triangles)
+}
+
+inline fn Tally.add_far(
+  edit self,
+  block: Block,
+  tile: Tile,
+  near_groups: u64,
+  edit distances: far.Distances,
+) {
+  claim @adds(old self, far_triangles(tile, near_groups, tile.groups.size))
+
+  far.add_half_angles(edit @half_angles, block, tile, near_groups, edit distances)
+  @added = proof_only(@added + far_triangles(tile, near_groups, tile.groups.size))
+}
+
+// Those in the tile's first `count` groups, apart from the near ones.
+spec fn far_triangles(tile: Tile, near_groups: u64, count: Int) -> [Triangle] {
+  decreases count
+
+  if count <= 0 { return [] }
+  earlier = far_triangles(tile, near_groups, count - 1)
+  if has_bit(near_groups, count - 1) { earlier } else { earlier + tile.in_groups(count - 1, count) }
+}
+
+proof fn ignores_later_groups(tile: Tile, a: u64, b: u64, count: Int) {
+  require every group in 0..count { has_bit(a, group) == has_bit(b, group) }
+  decreases count
+  claim identical(far_triangles(tile, a, count), far_triangles(tile, b, count))
+
+  if count > 0 { ignores_later_groups(tile, a, b, count - 1) }
 }
 
 // Returns false, and adds nothing, if any of the points is too near for single precision.
@@ -42,21 +87,57 @@ inline fn Tally.expose(edit self, block: Block, patch: Patch) -> Bool {
 }
 
 // Uses single precision wherever it can.
-simd fn Tally.add_quickly(edit self, block: Block, tiles: [Tile]) {
+simd fn Tally.add_quickly(edit self, block: Block, all: [Tile]) {
+  claim @adds(old self, tiles.triangles_in(all))
+
   var distances = far.blank_distances()
-  for tile in tiles {
-    var near_groups: u64 = 0
-    if not @expose(block, tile.patch) {
-      for group, patch in tile.group_patches {
-        if not @expose(block, patch) {
-          near_groups |= u64(1) << group
-          near.add_half_angles(edit @half_angles, block, tile.triangles_of(group))
+  for done, tile in all {
+    invariant @adds(old self, tiles.triangles_in(all[..done]))
+
+    @add_tile(block, tile, edit distances)
+  }
+}
+
+inline fn Tally.add_tile(edit self, block: Block, tile: Tile, edit distances: far.Distances) {
+  claim @adds(old self, tile.triangles)
+
+  var near_groups: u64 = 0
+  if not @expose(block, tile.patch) {
+    for group, patch in tile.group_patches {
+      invariant every later in group..64 { not has_bit(near_groups, later) }
+      invariant every triangle: Triangle {
+        @added.count_of(triangle) + far_triangles(tile, near_groups, group).count_of(triangle)
+          == (old @added).count_of(triangle) + tile.in_groups(0, group).count_of(triangle)
+      }
+
+      prove identical(
+        tile.in_groups(0, group + 1),
+        tile.in_groups(0, group) + tile.in_groups(group, group + 1),
+      )
+      if not @expose(block, patch) {
+        spec earlier = near_groups
+        near_groups |= u64(1) << group
+        prove every k in 0..64 {
+          has_bit(near_groups, k) == (k == group or has_bit(earlier, k))
         }
+
+        proof ignores_later_groups(tile, earlier, near_groups, group)
+        @add_near(block, tile.triangles_of(group))
       }
     }
-
-    far.add_half_angles(edit @half_angles, block, tile, near_groups, edit distances)
   }
+
+  proof all_are_far(tile, tile.groups.size)
+  @add_far(block, tile, near_groups, edit distances)
+}
+
+proof fn all_are_far(tile: Tile, count: Int) {
+  require count >= 0
+  decreases count
+  claim identical(far_triangles(tile, 0, count), tile.in_groups(0, count))
+
+  zero_has_no_bits()
+  if count > 0 { all_are_far(tile, count - 1) }
 }
 
 // A limit on the error in each of the block's winding numbers.
@@ -74,18 +155,98 @@ fn block_of(points: [Point], number: Int) -> Block {
   Block.of(n => points[min(number * block_size + n, points.size - 1)])
 }
 
-fn tally_blocks(points: [Point], mesh: Mesh, order: [u32], space: Bounds) -> List<Tally> {
-  var tallies = List.filled(points.size.ceil_div(block_size), Tally {})
-  for faces in order.chunks(faces_at_once) {
-    packed = parallel.filled_by(faces.size.ceil_div(faces_for_a_tile), n => {
-      run = faces[n * faces_for_a_tile..].first_items(faces_for_a_tile)
-      tiles.pack(run.map(face => mesh.triangle(face)), space)
-    })
+fn tiles_of(mesh: Mesh, faces: [u32], space: Bounds) -> List<Tile> {
+  claim identical(tiles.triangles_in(result), mesh.triangles_at(faces))
 
-    var all = List<Tile>()
-    for part in take packed { all.append(part) }
-    tallies.parallel_each((number, edit tally) => tally.add_quickly(block_of(points, number), all))
+  packed = parallel.filled_by(faces.size.ceil_div(faces_for_a_tile), n => {
+    pack_run(mesh, faces[n * faces_for_a_tile..min((n + 1) * faces_for_a_tile, faces.size)], space)
+  })
+
+  spec parts = packed
+  var all = List<Tile>()
+  for n, part in take packed {
+    invariant identical(
+      tiles.triangles_in(all),
+      mesh.triangles_at(faces[..min(n * faces_for_a_tile, faces.size)]),
+    )
+
+    spec end = min((n + 1) * faces_for_a_tile, faces.size)
+    prove identical(
+      tiles.triangles_in(parts[n]),
+      mesh.triangles_at(faces[n * faces_for_a_tile..end]),
+    )
+    prove faces[..end] == faces[..n * faces_for_a_tile] + faces[n * faces_for_a_tile..end]
+    all.append(part)
   }
+
+  all
+}
+
+fn pack_run(mesh: Mesh, faces: [u32], space: Bounds) -> List<Tile> {
+  claim identical(tiles.triangles_in(result), mesh.triangles_at(faces))
+
+  tiles.pack(faces.map(face => mesh.triangle(face)), space)
+}
+
+fn tally_blocks(points: [Point], mesh: Mesh, order: [u32], space: Bounds) -> List<Tally> {
+  claim every tally in result { tally.adds(Tally {}, mesh.triangles_at(order)) }
+
+  var tallies = List.filled(points.size.ceil_div(block_size), Tally {}), done = 0
+  while done < order.size {
+    invariant 0 <= done <= order.size
+      and every tally in tallies { tally.adds(Tally {}, mesh.triangles_at(order[..done])) }
+
+    end = min(done + faces_at_once, order.size)
+    prove identical(
+      mesh.triangles_at(order[..end]),
+      mesh.triangles_at(order[..done]) + mesh.triangles_at(order[done..end]),
+    )
+    add_to_each(edit tallies, points, tiles_of(mesh, order[done..end], space))
+    done = end
+  }
+
+  tallies
+}
+
+fn add_to_each(edit tallies: [Tally], points: [Point], all: [Tile]) {
+  claim every n, tally in tallies { tally.adds((old tallies)[n], tiles.triangles_in(all)) }
+
+  tallies.parallel_each((number, edit tally) => tally.add_quickly(block_of(points, number), all))
+}
+
+// Uses double precision throughout.
+fn tally_slowly(block: Block, mesh: Mesh, order: [u32]) -> Tally {
+  claim result.adds(Tally {}, mesh.triangles_at(order))
+
+  var tally = Tally {}
+  for done, face in order {
+    invariant tally.adds(Tally {}, mesh.triangles_at(order[..done]))
+
+    tally.add_near(block, [mesh.triangle(face)])
+  }
+
+  tally
+}
+
+fn tally_within(
+  points: [Point],
+  mesh: Mesh,
+  order: [u32],
+  space: Bounds,
+  tolerance: F64,
+) -> List<Tally> {
+  // Every triangle is added exactly once to every block.
+  claim every tally in result { tally.adds(Tally {}, mesh.triangles_at(order)) }
+
+  var tallies = tally_blocks(points, mesh, order, space)
+  tallies.parallel_each((number, edit tally) => {
+    invariant every other in tallies { other.adds(Tally {}, mesh.triangles_at(order)) }
+
+    // It takes dozens of surfaces on top of each other to get here.
+    if tally.error_limit() > tolerance {
+      tally = tally_slowly(block_of(points, number), mesh, order)
+    }
+  })
 
   tallies
 }
@@ -99,18 +260,7 @@ pub fn numbers(
   space: Bounds,
   tolerance: F64,
 ) -> List<F64> {
-  var tallies = tally_blocks(points, mesh, order, space)
-  tallies.parallel_each((number, edit tally) => {
-    if tally.error_limit() > tolerance {
-      // It takes dozens of surfaces on top of each other to get here.
-      tally = Tally {}
-      block = block_of(points, number)
-      for face in order {
-        near.add_half_angles(edit tally.half_angles, block, [mesh.triangle(face)])
-      }
-    }
-  })
-
+  tallies = tally_within(points, mesh, order, space, tolerance)
   List.filled_by(
     points.size,
     n => tallies[n / block_size].half_angles[n / lanes % layers][n % lanes] / (2.0 * pi),
