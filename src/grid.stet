@@ -18,6 +18,7 @@ pub type Unfit = too_many_cells | beyond_precision
 
 pub fn Grid.around(bounds: Bounds, cell_size: F64) -> Grid {
   require cell_size > 0.0
+  claim if succeeds { result.keeps_planes_apart() }
 
   var start = [0; 3], sides: [Side; 3] = [1; 3], count = 1
   for axis in 0..3 {
@@ -38,10 +39,16 @@ pub fn Grid.around(bounds: Bounds, cell_size: F64) -> Grid {
 
 // An STL file holds F32s, and a mesh wouldn't be sound if two planes were rounded to the same one.
 fn Grid.fits_single_precision(self) -> Bool {
+  claim if result { @keeps_planes_apart() }
+
   for axis in 0..3 {
+    invariant every done in 0..axis { @is_in_order(done, @lattice.sides[done]) }
+
     for place in 0..@lattice.sides[axis] {
-      width = F32(@plane(axis, place + 1)) - F32(@plane(axis, place))
-      if not (width > 0.0 and width.is_finite()) { return false }
+      invariant @is_in_order(axis, place)
+
+      (low, high) = (F32(@plane(axis, place)), F32(@plane(axis, place + 1)))
+      if not (low < high and (high - low).is_finite()) { return false }
     }
   }
 
@@ -49,6 +56,23 @@ fn Grid.fits_single_precision(self) -> Bool {
 }
 
 fn Grid.plane(self, axis: Axis, place: Int) -> F64 { F64(@start[axis] + place) * @cell_size }
+
+// Where that plane is in an STL file.
+pub spec fn Grid.coordinate(self, axis: Axis, place: Int) -> F32 {
+  opaque
+
+  cells = @start[axis] + place
+  if Int.min_value() <= cells <= Int.max_value() { F32(F64(cells) * @cell_size) } else { 0.0 }
+}
+
+// No cell is flattened or turned over by that rounding.
+pub spec fn Grid.keeps_planes_apart(self) -> Bool {
+  every axis in 0..3 { @is_in_order(axis, @lattice.sides[axis]) }
+}
+
+spec fn Grid.is_in_order(self, axis: Axis, end: Int) -> Bool {
+  every place in 0..end { @coordinate(axis, place) < @coordinate(axis, place + 1) }
+}
 
 // The cell's lowest corner.
 pub fn Grid.corner(self, cell: Cell) -> Point {

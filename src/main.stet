@@ -12,7 +12,7 @@ import ./mesh_file
 import ./missed
 import ./pieces { Permission, Pieces }
 import ./report
-import ./stl
+import ./skin { Solid }
 import ./surface
 import ./thin
 
@@ -88,12 +88,17 @@ fn grid_around(mesh: Mesh, cell_size: Length) -> Grid {
 }
 
 fn save(out: Path, is_solid: Marks, grid: Grid) {
+  // With these, the mesh is closed and encloses just these cells (skin.stet).
+  proved require grid.lattice.surrounds(is_solid), grid.keeps_planes_apart()
+  claim before surface.write(cells, within, count, _) {
+    identical(cells, is_solid)
+      and identical(within, grid)
+      and count == Solid { cells, lattice: grid.lattice }.mesh().size
+  }
+
   count = u32.of(surface.triangle_count(is_solid, grid.lattice))
     else fail Trouble.lost_output.saying("the mesh is too large for STL")
-  io.save_with(out, add => {
-    add(stl.header(count))
-    surface.write(is_solid, grid, add)
-  }) catch e {
+  io.save_with(out, add => { _ = surface.write(is_solid, grid, count, add) }) catch e {
     fail Trouble.lost_output.saying("{e}")
   }
 

@@ -193,6 +193,12 @@ inline fn filled_between(word: u64, first: Int, last: Int) -> u64 {
   word | ((u64.max_value() <<% first) & (u64.max_value() >> (63 - last)))
 }
 
+pub inline fn Marks.word(self, n: Int) -> u64 {
+  claim every k in 0..64 { has_bit(result, k) == @contains(64 * n + k) }
+
+  @words[n]
+}
+
 // The bits of the 64 cells that begin with any given one. Cells beyond the lattice aren't marked.
 pub inline fn Marks.word_from(self, cell: Int) -> u64 {
   claim every k in 0..64 { has_bit(result, k) == @contains(cell + k) }

@@ -62,6 +62,8 @@ pub fn add_text(edit mesh: Mesh, text: [u8]) {
 
 // The start of a binary file, which `count` triangles have to follow.
 pub fn header(count: u32) -> List<u8> {
+  claim result.size == 84, result.le32(80) == count
+
   var bytes = "onesolid, in millimeters".pad_end(title_bytes).into_bytes()
   bytes.put_le32(count)
   bytes
@@ -69,7 +71,18 @@ pub fn header(count: u32) -> List<u8> {
 
 pub type Triple = [F32; 3]
 
+spec fn holds_point(bytes: [u8; triangle_bytes], at: Int, point: Triple) -> Bool {
+  0 <= at <= 36
+    and bytes.load_le32(at) == point[0].bits()
+    and bytes.load_le32(at + 4) == point[1].bits()
+    and bytes.load_le32(at + 8) == point[2].bits()
+}
+
 pub inline fn encode(normal: Triple, a: Triple, b: Triple, c: Triple) -> [u8; triangle_bytes] {
+  claim result.size == 50, result[48] == 0, result[49] == 0
+  claim holds_point(result, 0, normal), holds_point(result, 12, a)
+  claim holds_point(result, 24, b), holds_point(result, 36, c)
+
   var bytes = [u8(0); triangle_bytes]
   for i, point in [normal, a, b, c] {
     for axis in 0..3 {

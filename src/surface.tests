@@ -7,8 +7,9 @@ import ./solids { marked, speckled }
 const space = Grid { lattice: Lattice { sides: [5, 6, 5] }, cell_size: 0.3, start: [-2, 0, 7] }
 
 fn file_of(is_solid: [Bool], grid: Grid) -> List<u8> {
-  var bytes = stl.header(u32(triangle_count(Marks.of(is_solid), grid.lattice)))
-  write(Marks.of(is_solid), grid, piece => bytes.extend(piece))
+  var bytes = List<u8>()
+  count = u32(triangle_count(Marks.of(is_solid), grid.lattice))
+  _ = write(Marks.of(is_solid), grid, count, piece => bytes.extend(piece))
   bytes
 }
 
