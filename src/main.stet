@@ -38,6 +38,10 @@ Options is cli.Cli {
   remove as "--remove PIECE"
 }
 
+fn Options.permission(self) -> Permission {
+  Permission { all_floating: @remove_floating, named: @remove }
+}
+
 table Trouble | exit_code: u8 {
   bad_model   | 1
   bad_request | 2
@@ -50,6 +54,8 @@ data Failure { trouble: Trouble, message: Text }
 fn Trouble.saying(self, take message: Text) -> Failure { Failure { trouble: self, message } }
 
 fn print(text: Str) {
+  claim if succeeds { io.printed() == text.bytes }
+
   io.write_stdout(text) catch e { fail Trouble.lost_output.saying("the report was lost: {e}") }
 }
 
@@ -65,9 +71,20 @@ fn read_inputs(options: Options) -> Mesh {
   mesh
 }
 
+// The system has said that these aren't one file.
+spec fn are_different(input: Path, out: Path) -> Bool {
+  any io.is_same_file(first, second) returned false { first == input and second == out }
+}
+
 fn protect_inputs(options: Options) {
+  claim if succeeds and options.out is some(out) {
+    every input in options.inputs { are_different(input.path(), out.path()) }
+  }
+
   out = options.out else return
-  for input in options.inputs {
+  for done, input in options.inputs {
+    invariant every i in 0..done { are_different(options.inputs[i].path(), out.path()) }
+
     is_same = io.is_same_file(input.path(), out.path()) catch e {
       fail Trouble.bad_request.saying("{e}")
     }
@@ -96,6 +113,10 @@ fn save(out: Path, is_solid: Marks, grid: Grid) {
       and count == Solid { cells, lattice: grid.lattice }.mesh().size
   }
 
+  // That replaces the file whole, or not at all.
+  claim never uses files except [io.save_with]
+  claim before io.save_with(path, is_durable, _) { path == out and is_durable }
+
   count = u32.of(surface.triangle_count(is_solid, grid.lattice))
     else fail Trouble.lost_output.saying("the mesh is too large for STL")
   io.save_with(out, add => { _ = surface.write(is_solid, grid, count, add) }) catch e {
@@ -123,9 +144,10 @@ fn report_check(differences: field.Differences) {
 fn report_printing_risks(kept: Marks, options: Options, grid: Grid) {
   print(report.findings("Sealed hollows", hollows.find(kept, grid.lattice), grid))
   width = thin.ball_width(options.thickness, options.cell, grid.lattice)
-  thin_parts = extent.of_touching(thin.find(kept, grid.lattice, width), grid.lattice)
-  print(report.findings("Parts thinner than {options.thickness} mm", thin_parts, grid))
+  print(report.findings(thin_title(options.thickness), thin.parts(kept, grid.lattice, width), grid))
 }
+
+fn thin_title(thickness: F64) -> Text { "Parts thinner than {thickness} mm" }
 
 // Lists the pieces, and returns the cells that go into the mesh.
 fn choose_cells(found: Pieces, options: Options, grid: Grid) -> Marks {
@@ -141,9 +163,25 @@ fn choose_cells(found: Pieces, options: Options, grid: Grid) -> Marks {
     }
   }
 
-  permission = Permission { all_floating: options.remove_floating, named: options.remove }
+  permission = options.permission()
   print(report.piece_list(found, permission, grid))
   found.kept_cells(permission)
+}
+
+spec fn has_listed(found: Pieces, options: Options, grid: Grid) -> Bool {
+  any print(text) returned _ { report.lists_pieces(text, found, options.permission(), grid) }
+}
+
+spec fn has_listed_risks(kept: Marks, options: Options, grid: Grid) -> Bool {
+  grid.lattice.surrounds(kept)
+    and last hollows.find returned sealed
+    and hollows.are_listed(sealed, kept, grid.lattice)
+    and (any print(text) returned _ { report.lists_findings(text, "Sealed hollows", sealed, grid) })
+    and last thin.parts(searched, _, _) returned thin_parts
+    and identical(searched, kept)
+    and any print(text) returned _ {
+      report.lists_findings(text, thin_title(options.thickness), thin_parts, grid)
+    }
 }
 
 fn run(options: Options) {
@@ -160,7 +198,46 @@ fn run(options: Options) {
       }
   }
 
+  // The pieces are those of the solid cells.
+  claim before pieces.find(cells, lattice) {
+    last field.sample(_, space) returned decided
+      and identical(cells, decided.is_solid)
+      and lattice == space.lattice
+  }
+
+  // The list has been printed first, and the mesh has just the pieces that it doesn't call removed.
+  claim before save(_, saved, grid) {
+    last pieces.find returned listed
+      and has_listed(listed, options, grid)
+      and every cell in 0..saved.size {
+        saved.contains(cell)
+          == (listed.number(cell) != 0
+            and not listed.is_removed(listed.number(cell), options.permission()))
+      }
+  }
+
+  // Its hollows and thin parts have been printed too.
+  claim before save(_, saved, grid) { has_listed_risks(saved, options, grid) }
+
+  // A run that succeeds has printed all that, with or without a mesh, and has stated the band.
+  claim if succeeds {
+    last field.sample(_, space) returned decided
+      and (any print(text) returned _ { report.states_band(text, decided.is_uncertain) })
+      and last pieces.find returned listed
+      and has_listed(listed, options, space)
+      and last Pieces.kept_cells returned kept
+      and has_listed_risks(kept, options, space)
+  }
+
+  claim if succeeds and options.out is not none { save returned _ }
+
+  // Only --out is written, and it's none of the inputs.
   claim never uses files except [files.read, save]
+  claim before save(path, _, _) {
+    options.out is some(out)
+      and path == out.path()
+      and every input in options.inputs { are_different(input.path(), path) }
+  }
 
   mesh = read_inputs(options)
   protect_inputs(options)

@@ -50,6 +50,11 @@ pub fn Permission.removes(self, number: Int, main: Int?) -> Bool {
   number != main and (@all_floating or @named.has(number))
 }
 
+// The same rule for claims, which mustn't share a slip in `removes`.
+pub spec fn Pieces.is_removed(self, number: Int, permission: Permission) -> Bool {
+  (permission.all_floating or permission.named.has(number)) and number != @main()
+}
+
 // Marks the cells that go into the mesh.
 pub fn Pieces.kept_cells(self, permission: Permission) -> Marks {
   claim result.size == @regions.size

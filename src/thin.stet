@@ -6,6 +6,7 @@
 //   cell would have to go a long way around to be nearest to the next.
 import parallel
 import ./balls { Balls }
+import ./extent { Extent }
 import ./lattice { Lattice, distance }
 import ./marks { Marks, each_bit }
 import ./regions
@@ -22,6 +23,11 @@ pub fn ball_width(thickness: F64, cell_size: F64, lattice: Lattice) -> Int {
   // Without the allowance for rounding, 0.07 / 0.01 would come to 8 cells.
   (thickness / cell_size - 1e-9).ceil()
     .to_int_clamped(1, min(lattice.sides[0], min(lattice.sides[1], lattice.sides[2])))
+}
+
+// Thin cells that touch are one part.
+pub fn parts(is_solid: Marks, lattice: Lattice, width: Int) -> List<Extent> {
+  extent.of_touching(find(is_solid, lattice, width), lattice)
 }
 
 const cells_for_a_core = 1 << 15

@@ -1,6 +1,5 @@
 import random
 import vectors { vec3 }
-import ./extent
 import ./lattice { Cell }
 import ./plain_thin
 import ./solids { is_in_box, marked }
@@ -42,7 +41,7 @@ fn is_in_column(cell: Cell, x: F64, y: F64, diameter: F64) -> Bool {
 }
 
 fn thin_parts(is_solid: [Bool], lattice: Lattice, width: Int) -> List<extent.Extent> {
-  extent.of_touching(find(Marks.of(is_solid), lattice, width), lattice)
+  parts(Marks.of(is_solid), lattice, width)
 }
 
 test "a staff on the base changes nothing about two round ankles" {
