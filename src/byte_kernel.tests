@@ -1,12 +1,9 @@
 import math { pi }
 import random
 import ./geometry { Point, Triangle }
-import ./grid { Grid }
-import ./lattice { Lattice }
 import ./plain
-import ./shapes { mesh_of, point }
-
-const space = Grid { lattice: Lattice { sides: [1000; 3] }, cell_size: 1.0, start: [-497; 3] }
+import ./scenes { bundled, space }
+import ./shapes { point }
 
 // It's often flat or straight, as the parts of a base are.
 fn scatter(edit rng: random.Rng, shape: Point) -> Point {
@@ -36,7 +33,7 @@ test "each triangle's bytes, and their sum, are as close as the limits assume" (
     side,
   }
 
-  bundle = bundles.pack(mesh_of(triangles), List.filled_by(triangles.size, n => u32(n)), space)[0]
+  bundle = bundled(triangles)[0]
   from = Viewpoints(points)
   seen = from.view(bundle) else return
   var batch = blank_batch(), sums = [[F32(0); 16]; 4096]

@@ -92,3 +92,11 @@ test "scattered points that don't fill their blocks see all of a mesh that's pac
   expect triangles.size > faces_at_once
   expect_plain_numbers(List.filled_by(70, _ => scatter(edit rng)), triangles, 1e-5)
 }
+
+test "a block's limit is that of its most exposed point, wherever that is" {
+  triangles = sphere(point(0.0, 0.0, 0.0), 1.0, 3)
+  var block = List.filled(64, point(900.0, 0.0, 0.0))
+  block[each(0, 21, 63)] = point(9.0, 0.0, 0.0)
+  expect error_limit(block, triangles) == error_limit([point(9.0, 0.0, 0.0)], triangles)
+  expect error_limit(block, triangles) > 0.0
+}
