@@ -4,7 +4,10 @@ import server/scenarios {
   write_file,
 }
 import ./geometry { Triangle }
+import ./lattice { Cell, Lattice }
+import ./plain
 import ./shapes { box, cube, inside_out, point }
+import ./solids { reachable, speckled }
 
 fn as_obj(triangles: [Triangle]) -> Text {
   var text = ""
@@ -26,13 +29,17 @@ fn with_tool(scene: fn()) {
   scenarios.run(main, autostart: false, files: files.map(file => (file.0, file.1.bytes)), scene)
 }
 
-// The volume that a saved mesh encloses, by the divergence theorem.
-fn volume_of(name: Str) -> F64 {
+fn saved_triangles(name: Str) -> List<Triangle> {
   contents = read_file_bytes(name) else panic("no mesh was saved")
   var saved = Mesh {}
   mesh_file.add_to(edit saved, contents) catch _ { panic("the saved mesh is damaged") }
+  saved.triangles()
+}
+
+// The volume that a saved mesh encloses, by the divergence theorem.
+fn volume_of(name: Str) -> F64 {
   var total = 0.0
-  for triangle in saved.triangles() { total += triangle.a.dot(triangle.b.cross(triangle.c)) }
+  for triangle in saved_triangles(name) { total += triangle.a.dot(triangle.b.cross(triangle.c)) }
   total / 6.0
 }
 
@@ -281,4 +288,92 @@ test "whatever fails, the output is the old file or the whole new one" with scen
 
 test "two runs that write one file act as if one ran after the other" with scenarios {
   with_tool(() => check_concurrent("gem --cell 1 -o out", "arm --cell 1 -o out"))
+}
+
+test "a wall is thin just when --thickness is more than its own" with scenarios {
+  (thickness, count) = each((0.7, 0), (0.8, 0), (0.81, 1), (1.0, 1))
+  with_tool(() => {
+    write_file("wall", as_obj(cuboid([0.0, 0.0, 0.0], [2.0, 0.8, 2.0])))
+    expect run_command("wall --thickness {thickness}").stdout
+      .contains("Parts thinner than {thickness} mm: {count}\n")
+  })
+}
+
+// A plain model of a sponge's report. Its cells are 0.5 mm wide, and begin at (-1, -1, -1).
+const sponge = Lattice { sides: [5, 5, 7] }
+
+fn corner_of(cell: Cell, further: F64) -> [F64; 3] {
+  var corner = [0.0; 3]
+  for axis, place in cell { corner[axis] = (F64(place) + further) / 2.0 - 1.0 }
+  corner
+}
+
+fn groups_of(is_marked: [Bool]) -> List<Set<Int>> {
+  var groups = List<Set<Int>>()
+  for cell, is_member in is_marked {
+    if is_member and not groups.any(group => group.has(cell)) {
+      groups.push(reachable(sponge, is_marked, cell))
+    }
+  }
+
+  groups
+}
+
+fn described(group: Set<Int>) -> Text {
+  var low = [9; 3], high = [0; 3]
+  for cell in group {
+    for axis, place in sponge.cell(cell) {
+      (low[axis], high[axis]) = (min(low[axis], place), max(high[axis], place))
+    }
+  }
+
+  (from, to) = (corner_of(low, 0.0), corner_of(high, 1.0))
+  "{group.size.with_noun("cell", "cells")}, {F64(group.size) / 8.0} mm3, "
+    + "from ({from[0]}, {from[1]}, {from[2]}) to ({to[0]}, {to[1]}, {to[2]})"
+}
+
+test "a sponge's pieces, hollows and mesh are those of a plain model" (seed: u64, to_remove: u8)
+    with scenarios {
+  var is_kept = speckled(sponge, seed), model = List<Triangle>()
+  is_kept[sponge.index([1, 1, 1])] = true
+  for cell, is_solid in is_kept {
+    if is_solid {
+      model.append(cuboid(corner_of(sponge.cell(cell), -0.1), corner_of(sponge.cell(cell), 1.1)))
+    }
+  }
+
+  groups = groups_of(is_kept)
+  largest = groups.find_where(group => groups.all(other => other.size <= group.size))
+  var command = "model --cell 0.5 -o out", expected = "Pieces: {groups.size}\n"
+  for n, group in groups {
+    is_removed = n != largest and (to_remove >> (n % 8)) & 1 == 1
+    role = if n == largest {
+      "main"
+    } else if is_removed {
+      "floating, removed"
+    } else {
+      "floating, kept"
+    }
+
+    expected.add("  {n + 1}. {role}: {described(group)}\n")
+    if is_removed {
+      command.add(" --remove {n + 1}")
+      for cell in group { is_kept[cell] = false }
+    }
+  }
+
+  sealed = groups_of(is_kept.map(kept => not kept)).filter(group => not group.has(0))
+  expected.add("Sealed hollows: {sealed.size}\n")
+  for group in sealed.sorted_by(group => -group.size) { expected.add("  - {described(group)}\n") }
+
+  with_tool(() => {
+    write_file("model", as_obj(model))
+    outcome = run_command(command)
+    expect outcome.exit_code == 0 and outcome.stdout.contains("\n{expected}Parts thinner")
+    saved = saved_triangles("out")
+    for cell, kept in is_kept {
+      [x, y, z] = corner_of(sponge.cell(cell), 0.5)
+      expect plain.winding_number(saved, point(x, y, z)).is_near(F64(Int(kept)), 1e-9)
+    }
+  })
 }
