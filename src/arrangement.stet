@@ -47,7 +47,6 @@ pub fn of(mesh: Mesh, space: Bounds) -> List<u32> {
   prove order == entries.map(entry => entry.face)
   prove every face in 0..order.size { order.count(listed => listed == face) == 1 } by {
     counts_once(unarranged, face)
-    prove entries.count(entry => entry.face == face) == 1
   }
 
   order

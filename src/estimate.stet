@@ -122,7 +122,6 @@ inline fn add_distant(
 
   var laid = 0, members: ProofOnly<List<Offer>> = proof_only([])
   for n, offer in offers {
-    invariant 0 <= laid <= min(n, members.size) and identical(members[..laid], offers[n - laid..n])
     invariant laid == 0
       or n < offers.size
         and every i in n - laid..n { offers[i].view.unit_rank == offers[n].view.unit_rank }

@@ -77,10 +77,8 @@ pub fn of_each(found: Regions, lattice: Lattice) -> List<Extent> {
     run = found.runs[index]
     grown = extents[number - 1].including(run, lattice)
     proof {
-      found.labels_run(index)
       counts_stretch(found, done, run.start, 0)
       counts_stretch(found, run.start, run.end, number)
-      passes_over(extents[number - 1], found, number, done, run.start, lattice)
       takes_in(extents[number - 1], grown, found, number, run, lattice)
       prove every i, extent in extents {
         if i + 1 != number { extent.spans_before(found, i + 1, run.end, lattice) }

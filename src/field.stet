@@ -126,14 +126,13 @@ fn decide(model: Model) -> Field {
   count = brick.lattice_in(cells).count()
   proof field.starts_blank(model)
   for first in 0..count by bricks_at_once {
+    // No mark is wrong, and each cell of the earlier bricks is decided or is listed as in doubt.
     invariant field.has_reached(min(first, count), in_doubt, model)
 
     batch =
       List.filled_by(min(count - first, bricks_at_once), n => Brick.numbered(first + n, cells))
     judged = parallel.map(batch, points => judge(points, model))
     for n, rows in judged {
-      invariant field.has_reached(first + n, in_doubt, model)
-
       field.record(batch[n], rows, model, edit in_doubt, proof_only(first + n))
       if in_doubt.size >= cells_at_once {
         field.measure(replace(edit in_doubt, []), model, proof_only(first + n + 1))
@@ -154,11 +153,7 @@ fn judge(points: Brick, model: Model) -> [Verdicts; rows_in_brick] {
   found = estimate.of(points, model)
   prove if is_accurate(model) { are_within_limits(found, points, model) }
   var rows = [Verdicts {}; rows_in_brick]
-  for n in 0..rows_in_brick {
-    invariant every i in 0..n { rows[i].are_right(points, i, points.row_size(i), model) }
-
-    rows[n] = judge_row(found, points, n, proof_only(model))
-  }
+  for n in 0..rows_in_brick { rows[n] = judge_row(found, points, n, proof_only(model)) }
 
   rows
 }
@@ -169,7 +164,6 @@ inline fn judge_row(found: Estimates, points: Brick, n: Int, model: ProofOnly<Mo
   claim result.are_right(points, n, points.row_size(n), model)
 
   var row = Verdicts {}
-  proof zero_has_no_bits()
   for x in 0..points.row_size(n) {
     invariant row.are_right(points, n, x, model)
 
@@ -206,19 +200,15 @@ fn Field.record(
 
   cells = model.grid.lattice
   for n, row in rows {
-    invariant @has_reached_row(number, n, in_doubt, model)
-
     spec was = self
     spec was_in_doubt = in_doubt
     if row.solid | row.inside_out | row.in_doubt != 0 {
       first = cells.index(points.low) + cells.index([0, n % largest_side, n / largest_side])
-      prove first == points.row_start(n, cells)
       @is_solid.add_word(row.solid, first)
       @is_inside_out.add_word(row.inside_out, first)
       marks.push_cells(edit in_doubt, row.in_doubt, first)
     } else {
       prove row.solid == 0 and row.inside_out == 0 and row.in_doubt == 0
-      proof zero_has_no_bits()
     }
 
     proof @takes_row(in_doubt, was, was_in_doubt, row, points, number, n, model)
@@ -240,10 +230,7 @@ fn Field.measure(edit self, cells: [u32], model: Model, bricks: ProofOnly<Int>) 
 
   if cells.is_empty() { return }
   numbers = precise_numbers(cells, model)
-  prove if is_accurate(model) { are_precise(numbers, cells, model) }
   for n, number in numbers {
-    invariant @has_reached(bricks, cells[n..], model)
-
     spec was = self
     decided = verdict.of_precise(number)
     @add(cells[n], decided)

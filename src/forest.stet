@@ -53,9 +53,7 @@ fn Forest.find_first(edit self, item: Int) -> Int {
 
   var at = item
   while @leads[at] < at {
-    invariant every other, lead in @leads { lead <= other }
     invariant at == item or 0 <= at < item < @leads.size
-    invariant root(old @leads, at) == root(old @leads, item)
     invariant every other in 0..@leads.size { root(@leads, other) == root(old @leads, other) }
 
     lead = Int(@leads[at])
@@ -74,21 +72,7 @@ proof fn redirect(leads: [u32], at: Int, to: u32) {
   claim every item in 0..leads.size {
     root(leads.with_item_at(at, to), item)
       == if root(leads, item) == root(leads, at) { root(leads, to) } else { root(leads, item) }
-  } by {
-    redirect_item(leads, at, to, item)
   }
-}
-
-proof fn redirect_item(leads: [u32], at: Int, to: u32, item: Int) {
-  require to <= at < leads.size, root(leads, at) == at or root(leads, at) == root(leads, to)
-  require to < at or leads[at] == at
-  require 0 <= item < leads.size
-  decreases item
-  claim root(leads.with_item_at(at, to), item)
-    == if root(leads, item) == root(leads, at) { root(leads, to) } else { root(leads, item) }
-
-  lead = leads.with_item_at(at, to)[item]
-  if lead < item { redirect_item(leads, at, to, lead) }
 }
 
 // Two items have the same label exactly if they're in one group.
@@ -116,7 +100,6 @@ pub fn Forest.into_labels(take self) -> (List<u32>, u32) {
   spec groups = self
   var labels = take @leads, count: u32 = 0
   for item in 0..labels.size {
-    invariant every i in item..labels.size { labels[i] == groups.leads[i] }
     invariant groups.is_labeled_by(labels[..item]) and counts_up_to(labels[..item], count)
 
     if labels[item] == item { count += 1 }

@@ -42,8 +42,6 @@ fn Grid.fits_single_precision(self) -> Bool {
   claim if result { @keeps_planes_apart() }
 
   for axis in 0..3 {
-    invariant every done in 0..axis { @is_in_order(done, @lattice.sides[done]) }
-
     for place in 0..@lattice.sides[axis] {
       invariant @is_in_order(axis, place)
 

@@ -91,7 +91,6 @@ pub proof fn Lattice.neighbors_share_faces(self, cells: Marks, a: Int, b: Int) {
   claim @by_faces(cells).are_neighbors(a, b) == @share_face(a, b)
 
   @numbers_places(a)
-  @numbers_places(b)
   @moves(a, 1, 0, 0)
   @moves(a, -1, 0, 0)
   @moves(a, 0, 1, 0)

@@ -82,9 +82,7 @@ fn protect_inputs(options: Options) {
   }
 
   out = options.out else return
-  for done, input in options.inputs {
-    invariant every i in 0..done { are_different(options.inputs[i].path(), out.path()) }
-
+  for input in options.inputs {
     is_same = io.is_same_file(input.path(), out.path()) catch e {
       fail Trouble.bad_request.saying("{e}")
     }

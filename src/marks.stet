@@ -130,12 +130,7 @@ pub fn Marks.retain_beside(edit self, other: Marks, steps: [Int]) {
   @words.parallel_chunks(4096, (start, edit words) => {
     invariant every n in 0..@words.size { is_within(@words[n], (old @words)[n]) }
 
-    spec before = words
-    for n, edit word in words {
-      invariant every i in 0..words.size { is_within(words[i], before[i]) }
-
-      word = other.narrowed(word, 64 * (start + n), steps)
-    }
+    for n, edit word in words { word = other.narrowed(word, 64 * (start + n), steps) }
   })
 }
 
@@ -149,8 +144,6 @@ inline fn Marks.narrowed(self, word: u64, first: Int, steps: [Int]) -> u64 {
 
   var left = word
   for step in steps {
-    invariant left & ~word == 0
-
     if left == 0 { break }
     left &= @word_from(first + step)
   }
@@ -176,10 +169,6 @@ pub fn Marks.add_run(edit self, run: Run) {
 
   (first, last) = (Int(run.start), Int(run.end) - 1)
   for n in first / 64..last / 64 + 1 {
-    invariant every cell in 0..64 * @words.size {
-      is_set(@words, cell) == (first <= cell <= last and cell < 64 * n or is_set(old @words, cell))
-    }
-
     @words[n] = filled_between(@words[n], max(first - 64 * n, 0), min(last - 64 * n, 63))
   }
 }
@@ -253,6 +242,7 @@ pub fn Marks.runs(self) -> List<Run> {
 
   var runs = List<Run>(), start: u32? = none
   for n in 0..@size / 64 + 1 {
+    // Each earlier cell that's marked is in a run, or in the one that's still open.
     invariant @is_cut_up_to(64 * n, runs, start)
 
     var changes = @changes_from(64 * n)
@@ -264,9 +254,6 @@ pub fn Marks.runs(self) -> List<Run> {
       }
 
       cell = 64 * n + masks.first_set_bit(changes)
-      prove every other in done..cell {
-        not has_bit(changes, other - 64 * n) and not @changes_at(other)
-      }
 
       proof @stays_cut(done, cell, runs, start)
       if start.take() is some(begun) {
@@ -282,8 +269,6 @@ pub fn Marks.runs(self) -> List<Run> {
     prove every other in done..64 * n + 64 {
       not has_bit(changes, other - 64 * n) and not @changes_at(other)
     }
-
-    proof @stays_cut(done, 64 * n + 64, runs, start)
   }
 
   runs
@@ -295,9 +280,6 @@ inline fn Marks.changes_from(self, first: Int) -> u64 {
   claim every k in 0..64 { has_bit(result, k) == @changes_at(first + k) }
 
   (here, before) = (@word_from(first), @word_from(first - 1))
-  prove every k in 0..64 {
-    has_bit(here ^ before, k) == (has_bit(here, k) != has_bit(before, k))
-  }
 
   here ^ before
 }

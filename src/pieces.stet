@@ -85,7 +85,6 @@ pub fn Pieces.kept_cells(self, permission: Permission) -> Marks {
           and not permission.removes(@number(cell), main))
     }
 
-    proof @regions.labels_run(index)
     if not permission.removes(@regions.labels[index], main) { kept.add_run(run) }
   }
 

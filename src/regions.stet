@@ -75,17 +75,8 @@ pub fn find(is_marked: Marks, steps: [Int]) -> Regions {
   spec graph = Graph { cells: is_marked, steps }
   runs = is_marked.runs()
   var groups = Forest(runs.size)
-  prove every run in runs { graph.connects(run.start, run.start) } by {
-    graph.connects_itself(run.start)
-  }
 
-  prove are_runs_of(runs, graph)
-  for done, step in steps {
-    invariant groups.size() == runs.size and holds_together(groups, runs, graph)
-    invariant every n in 0..done {
-      if steps[n] > 1 { joins_all(groups, runs, steps[n]) }
-    }
-
+  for step in steps {
     if step > 1 { join_neighbors(edit groups, runs, step, proof_only(graph)) }
   }
 
@@ -95,8 +86,6 @@ pub fn find(is_marked: Marks, steps: [Int]) -> Regions {
   proof found.match_graph(joined, graph)
   prove every at, run in found.runs {
     found.label(run.start) == found.labels[at] and found.has_cell_in(found.labels[at])
-  } by {
-    found.labels_run(at)
   }
 
   found
@@ -115,7 +104,7 @@ fn join_neighbors(edit groups: Forest, runs: [Run], step: Int, graph: ProofOnly<
 
   var moved = 0, other = 0
   while moved < runs.size and other < runs.size {
-    invariant 0 <= moved and 0 <= other
+    // No group is split, and only connected runs are joined.
     invariant groups.keeps_joined(old groups) and holds_together(groups, runs, graph)
     invariant every i in 0..runs.size {
       every j in 0..runs.size {

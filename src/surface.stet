@@ -42,15 +42,8 @@ inline fn open_sides(is_solid: Marks, lattice: Lattice, n: Int) -> [u64; 6] {
 
   word = is_solid.word(n)
   var open = [u64(0); 6]
-  proof zero_has_no_bits()
   if word == 0 { return open }
   for side, step in lattice.face_steps() {
-    invariant every done in 0..side {
-      every k in 0..64 {
-        has_bit(open[done], k) == Solid { cells: is_solid, lattice }.is_open(64 * n + k, done)
-      }
-    }
-
     open[side] = without(word, is_solid.word_from(64 * n + step))
   }
 
@@ -71,8 +64,6 @@ pub fn triangle_count(is_solid: Marks, lattice: Lattice) -> Int {
 
   var count = 0
   for n in 0..is_solid.words.size {
-    invariant count == solid.mesh_before(64 * n).size
-
     open = open_sides(is_solid, lattice, n)
     proof counts_word(open, 64 * n, solid)
     count += 2 * open.sum(cells => cells.count_ones())
@@ -122,7 +113,6 @@ inline fn add_word(edit bytes: List<u8>, is_solid: Marks, grid: Grid, n: Size) {
 
   open = open_sides(is_solid, grid.lattice, n)
   var rest = open[0] | open[1] | open[2] | open[3] | open[4] | open[5]
-  proof has_any_side(open, 64 * n, solid)
   spec var done = 0
   while rest != 0 {
     invariant 0 <= done <= 64
@@ -138,7 +128,6 @@ inline fn add_word(edit bytes: List<u8>, is_solid: Marks, grid: Grid, n: Size) {
     spec done = bit + 1
   }
 
-  proof zero_has_no_bits()
   proof skips_bits(solid, rest, 64 * n, done, 64)
 }
 
@@ -158,7 +147,6 @@ inline fn add_cell(
   for side in 0..6 {
     invariant bytes == old bytes + encoded(solid.squares(first + bit, side), grid)
 
-    prove has_bit(open[side], bit) == solid.is_open(first + bit, side)
     if (open[side] >> bit) & 1 == 1 {
       add_square(
         edit bytes,

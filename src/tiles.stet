@@ -98,8 +98,6 @@ fn tile_of(triangles: [Triangle], scale: F64) -> Tile? {
 
   var corners = List<Point>(), groups = List<Group>(), group_patches = List<Patch>()
   for number in 0..triangles.size.ceil_div(group_size) {
-    invariant groups.size == number and group_patches.size == number
-
     members = triangles[number * group_size..].first_items(group_size)
 
     // A short group is filled up with triangles that have no area.

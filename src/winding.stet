@@ -110,16 +110,9 @@ inline fn Tally.add_tile(edit self, block: Block, tile: Tile, edit distances: fa
           == (old @added).count_of(triangle) + tile.in_groups(0, group).count_of(triangle)
       }
 
-      prove identical(
-        tile.in_groups(0, group + 1),
-        tile.in_groups(0, group) + tile.in_groups(group, group + 1),
-      )
       if not @expose(block, patch) {
         spec earlier = near_groups
         near_groups |= u64(1) << group
-        prove every k in 0..64 {
-          has_bit(near_groups, k) == (k == group or has_bit(earlier, k))
-        }
 
         proof ignores_later_groups(tile, earlier, near_groups, group)
         @add_near(block, tile.triangles_of(group))
@@ -136,7 +129,6 @@ proof fn all_are_far(tile: Tile, count: Int) {
   decreases count
   claim identical(far_triangles(tile, 0, count), tile.in_groups(0, count))
 
-  zero_has_no_bits()
   if count > 0 { all_are_far(tile, count - 1) }
 }
 
@@ -162,7 +154,6 @@ fn tiles_of(mesh: Mesh, faces: [u32], space: Bounds) -> List<Tile> {
     pack_run(mesh, faces[n * faces_for_a_tile..min((n + 1) * faces_for_a_tile, faces.size)], space)
   })
 
-  spec parts = packed
   var all = List<Tile>()
   for n, part in take packed {
     invariant identical(
@@ -170,12 +161,6 @@ fn tiles_of(mesh: Mesh, faces: [u32], space: Bounds) -> List<Tile> {
       mesh.triangles_at(faces[..min(n * faces_for_a_tile, faces.size)]),
     )
 
-    spec end = min((n + 1) * faces_for_a_tile, faces.size)
-    prove identical(
-      tiles.triangles_in(parts[n]),
-      mesh.triangles_at(faces[n * faces_for_a_tile..end]),
-    )
-    prove faces[..end] == faces[..n * faces_for_a_tile] + faces[n * faces_for_a_tile..end]
     all.append(part)
   }
 
@@ -193,9 +178,6 @@ fn tally_blocks(points: [Point], mesh: Mesh, order: [u32], space: Bounds) -> Lis
 
   var tallies = List.filled(points.size.ceil_div(block_size), Tally {}), done = 0
   while done < order.size {
-    invariant 0 <= done <= order.size
-      and every tally in tallies { tally.adds(Tally {}, mesh.triangles_at(order[..done])) }
-
     end = min(done + faces_at_once, order.size)
     prove identical(
       mesh.triangles_at(order[..end]),
@@ -219,11 +201,7 @@ fn tally_slowly(block: Block, mesh: Mesh, order: [u32]) -> Tally {
   claim result.adds(Tally {}, mesh.triangles_at(order))
 
   var tally = Tally {}
-  for done, face in order {
-    invariant tally.adds(Tally {}, mesh.triangles_at(order[..done]))
-
-    tally.add_near(block, [mesh.triangle(face)])
-  }
+  for face in order { tally.add_near(block, [mesh.triangle(face)]) }
 
   tally
 }
@@ -240,8 +218,6 @@ fn tally_within(
 
   var tallies = tally_blocks(points, mesh, order, space)
   tallies.parallel_each((number, edit tally) => {
-    invariant every other in tallies { other.adds(Tally {}, mesh.triangles_at(order)) }
-
     // It takes dozens of surfaces on top of each other to get here.
     if tally.error_limit() > tolerance {
       tally = tally_slowly(block_of(points, number), mesh, order)

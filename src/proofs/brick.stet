@@ -11,7 +11,6 @@ pub proof fn has_number(cell: Int, cells: Lattice) {
     (cells.place(cell, 1) - 1) / largest_side,
     (cells.place(cell, 2) - 1) / largest_side,
   )
-  bricks.numbers_places(number_of(cell, cells))
 }
 
 pub proof fn Brick.row_is_inner(self, row: Int, x: Int, cells: Lattice) {
@@ -42,5 +41,4 @@ pub proof fn Brick.has_in_row(self, cell: Int, cells: Lattice) {
 
   prove cells.place(cell, 1) == @low[1] + row_of(cell, cells) % largest_side
   prove cells.place(cell, 2) == @low[2] + row_of(cell, cells) / largest_side
-  cells.numbers_places(cell)
 }

@@ -28,10 +28,7 @@ proof fn keeps_to_row(lattice: Lattice, first: Int, last: Int) {
   claim lattice.place(last, 1) == lattice.place(first, 1),
     lattice.place(last, 2) == lattice.place(first, 2)
 
-  if first < last {
-    keeps_to_row(lattice, first, last - 1)
-    lattice.moves(last - 1, 1, 0, 0)
-  }
+  if first < last { keeps_to_row(lattice, first, last - 1) }
 }
 
 spec fn Extent.is_grown(self, was: Extent, run: Run, lattice: Lattice) -> Bool {
@@ -88,19 +85,4 @@ proof fn takes_in(
 
   if not found.is_inner(number, lattice) { return }
   keeps_to_row(lattice, run.start, run.end - 1)
-  prove every axis in 0..3 {
-    spans(box.low[axis], box.high[axis], found, number, run.end, lattice, axis)
-  } by {
-    prove every cell in Int(run.start)..Int(run.end) {
-      lattice.place(run.start, axis)
-        <= lattice.place(cell, axis)
-        <= lattice.place(run.end - 1, axis)
-    } by {
-      keeps_to_row(lattice, run.start, cell)
-    }
-
-    prove found.label(run.start) == number and found.label(run.end - 1) == number
-    prove was.cells == 0
-      or spans(was.low[axis], was.high[axis], found, number, run.start, lattice, axis)
-  }
 }

@@ -76,12 +76,6 @@ proof fn Field.starts_blank(self, model: Model) {
     }
 
   claim @has_reached(0, [], model)
-
-  prove every cell in 0..cells.size() {
-    if cells.is_inner(cell) { brick.number_of(cell, cells) >= 0 }
-  } by {
-    brick.has_number(cell, cells)
-  }
 }
 
 proof fn Field.is_finished(self, count: Int, model: Model) {

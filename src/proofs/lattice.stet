@@ -13,15 +13,6 @@ pub proof fn Lattice.places_number(self, x: Int, y: Int, z: Int) {
 
   spec cell = x + @sides[0] * (y + @sides[1] * z)
   claim cell >= 0, @place(cell, 0) == x, @place(cell, 1) == y, @place(cell, 2) == z
-
-  divides(@sides[0], y + @sides[1] * z, x)
-  divides(@sides[1], z, y)
-}
-
-proof fn divides(divisor: Int, quotient: Int, remainder: Int) {
-  require 0 <= remainder < divisor, 0 <= quotient
-  claim (remainder + divisor * quotient) / divisor == quotient
-  claim (remainder + divisor * quotient) % divisor == remainder
 }
 
 // A move that stays in the lattice adds the same to any cell's number.
@@ -33,6 +24,5 @@ pub proof fn Lattice.moves(self, cell: Int, x: Int, y: Int, z: Int) {
   claim next >= 0, @place(next, 0) == @place(cell, 0) + x
   claim @place(next, 1) == @place(cell, 1) + y, @place(next, 2) == @place(cell, 2) + z
 
-  @numbers_places(cell)
   @places_number(@place(cell, 0) + x, @place(cell, 1) + y, @place(cell, 2) + z)
 }

@@ -31,10 +31,6 @@ proof fn connects_to_first(groups: Forest, runs: [Run], graph: Graph, at: Int, c
   claim graph.connects(runs[groups.first(at)].start, cell)
   claim graph.connects(cell, runs[groups.first(at)].start)
 
-  prove every other in Int(runs[at].start)..cell + 1 {
-    marks.cover(runs, other) and graph.cells.contains(other)
-  }
-
   graph.connects_row(runs[at].start, cell)
   graph.connects_through(runs[groups.first(at)].start, runs[at].start, cell)
   graph.connects_back(runs[groups.first(at)].start, cell)
@@ -65,13 +61,9 @@ proof fn meeting_connects(
     cell = max(Int(runs[moved].start), runs[other].start - step)
     connects_to_first(groups, runs, graph, moved, cell)
     connects_to_first(groups, runs, graph, other, cell + step)
-    prove marks.cover(runs, cell) and marks.cover(runs, cell + step)
     graph.connects_neighbors(cell, cell + step)
     graph.connects_through(runs[a].start, cell, cell + step)
-    graph.connects_through(runs[a].start, cell + step, runs[b].start)
     graph.connects_back(runs[a].start, runs[b].start)
-    graph.connects_itself(runs[min(a, b)].start)
-    graph.connects_through(runs[min(a, b)].start, runs[groups.first(i)].start, runs[i].start)
   }
 }
 
@@ -98,20 +90,6 @@ spec fn Regions.run_of(self, cell: Int) -> Int {
   @runs.find_where(run => run.start <= cell < run.end) else 0
 }
 
-proof fn Regions.join_neighbors(self, groups: Forest, graph: Graph, a: Int, b: Int) {
-  require @follow(groups, graph), graph.are_neighbors(a, b), a <= b
-  claim @label(a) == @label(b)
-
-  prove @label(a) != 0 and @label(b) != 0
-
-  if b - a > 1 {
-    prove joins_all(groups, @runs, b - a)
-    prove meet(@runs[@run_of(a)], b - a, @runs[@run_of(b)])
-  } else {
-    prove @run_of(a) == @run_of(b)
-  }
-}
-
 proof fn Regions.hold_together(self, groups: Forest, graph: Graph, a: Int, b: Int) {
   require @follow(groups, graph), @label(a) == @label(b), @label(a) != 0
   claim graph.connects(a, b)
@@ -129,8 +107,6 @@ proof fn Regions.match_graph(self, groups: Forest, graph: Graph) {
     every b in 0..@size {
       if graph.are_neighbors(a, b) { @label(a) == @label(b) }
     }
-  } by {
-    @join_neighbors(groups, graph, min(a, b), max(a, b))
   }
 
   prove every a in 0..@size {

@@ -32,10 +32,7 @@ proof fn totals_edges(facets: [Facet], from: Spot, to: Spot) {
   claim Measure.edge(from, to).total(facets)
     == facets.sum(facet => facet.edges(from, to)) - facets.sum(facet => facet.edges(to, from))
 
-  if facets.last() is some(facet) {
-    prove Measure.edge(from, to).of(facet) == facet.edges(from, to) - facet.edges(to, from)
-    totals_edges(facets[..facets.size - 1], from, to)
-  }
+  if facets.last() is some(facet) { totals_edges(facets[..facets.size - 1], from, to) }
 }
 
 proof fn totals_crossings(facets: [Facet], low: Spot) {
@@ -141,10 +138,8 @@ proof fn Solid.splits_cubes(self, measure: Measure, end: Int) {
 proof fn Solid.pair_cancels(self, measure: Measure, cell: Int, axis: Int) {
   require @lattice.surrounds(@cells), 0 <= axis < 3
   claim @hidden(measure, cell, 2 * axis + 1)
-        + @hidden(measure, cell + @lattice.stride(axis), 2 * axis)
-      == 0 by {
-    cases axis
-  }
+      + @hidden(measure, cell + @lattice.stride(axis), 2 * axis)
+    == 0
 
   if @cells.contains(cell) {
     @lattice.moves(cell, 1, 0, 0)
@@ -176,7 +171,6 @@ proof fn Solid.all_cancel(self, measure: Measure, axis: Int) {
 
   @hidden_cancel(measure, @cells.size, axis)
   start = @cells.size - @lattice.stride(axis)
-  prove @lattice.face_steps()[2 * axis + 1] == @lattice.stride(axis)
   prove every end in start..@cells.size + 1 {
     @all_hidden(measure, end, 2 * axis + 1) == @all_hidden(measure, start, 2 * axis + 1)
   }
@@ -196,14 +190,7 @@ proof fn Solid.cubes_are_closed(self, from: Spot, to: Spot, end: Int) {
   decreases end
   claim @cubes(:edge(from, to), end) == 0
 
-  if end > 0 {
-    @cubes_are_closed(from, to, end - 1)
-    cube_is_closed(from, to, @corner(end - 1))
-  }
-}
-
-proof fn cube_is_closed(from: Spot, to: Spot, low: Spot) {
-  claim Measure.edge(from, to).cube(low) == 0
+  if end > 0 { @cubes_are_closed(from, to, end - 1) }
 }
 
 proof fn Solid.cubes_enclose(self, cell: Int, end: Int) {
@@ -214,7 +201,6 @@ proof fn Solid.cubes_enclose(self, cell: Int, end: Int) {
   if end > 0 {
     @cubes_enclose(cell, end - 1)
     cube_encloses(@corner(cell), @corner(end - 1))
-    @lattice.numbers_places(cell)
     @lattice.numbers_places(end - 1)
   }
 }
@@ -223,8 +209,4 @@ proof fn cube_encloses(start: Spot, low: Spot) {
   claim Measure.ray(start).cube(low) == Int(start == low)
 
   ray_meets_side(start, low, 0)
-  ray_meets_side(start, low, 1)
-  prove every side in 2..6 { Measure.ray(start).side(low, side) == 0 } by {
-    ray_meets_side(start, low, side)
-  }
 }

@@ -21,22 +21,12 @@ spec fn between(solid: Solid, from: Int, to: Int) -> [Facet] {
   if to <= from { [] } else { between(solid, from, to - 1) + solid.squares(to - 1, 6) }
 }
 
-proof fn has_no_squares(solid: Solid, cell: Int) {
-  require not has_open_side(solid, cell)
-  claim solid.squares(cell, 6) == []
-
-  prove every count in 0..7 { solid.squares(cell, count) == [] }
-}
-
 proof fn passes_over(solid: Solid, from: Int, to: Int) {
   require solid.cells.size <= from <= to
   decreases to - from
   claim solid.mesh_before(to) == solid.mesh_before(from)
 
-  if from < to {
-    has_no_squares(solid, to - 1)
-    passes_over(solid, from, to - 1)
-  }
+  if from < to { passes_over(solid, from, to - 1) }
 }
 
 proof fn skips_bits(solid: Solid, rest: u64, first: Int, from: Int, to: Int) {
@@ -45,28 +35,7 @@ proof fn skips_bits(solid: Solid, rest: u64, first: Int, from: Int, to: Int) {
   decreases to - from
   claim between(solid, first, first + to) == between(solid, first, first + from)
 
-  if from < to {
-    prove not has_bit(rest, to - 1)
-    has_no_squares(solid, first + to - 1)
-    skips_bits(solid, rest, first, from, to - 1)
-  }
-}
-
-proof fn has_any_side(open: [u64; 6], first: Int, solid: Solid) {
-  require are_open(open, first, solid)
-
-  spec all = open[0] | open[1] | open[2] | open[3] | open[4] | open[5]
-  claim every k in 0..64 { has_bit(all, k) == has_open_side(solid, first + k) }
-
-  unites(open[0], open[1])
-  unites(open[0] | open[1], open[2])
-  unites(open[0] | open[1] | open[2], open[3])
-  unites(open[0] | open[1] | open[2] | open[3], open[4])
-  unites(open[0] | open[1] | open[2] | open[3] | open[4], open[5])
-}
-
-proof fn unites(a: u64, b: u64) {
-  claim every k in 0..64 { has_bit(a | b, k) == (has_bit(a, k) or has_bit(b, k)) }
+  if from < to { skips_bits(solid, rest, first, from, to - 1) }
 }
 
 proof fn encodes_pair(facets: [Facet], grid: Grid) {
@@ -82,28 +51,7 @@ spec fn ones_before(word: u64, end: Int) -> Int {
   if end <= 0 { 0 } else { ones_before(word, end - 1) + Int(has_bit(word, end - 1)) }
 }
 
-proof fn counts_lowest(word: u64) {
-  claim word.count_ones() == (word >> 1).count_ones() + (word & 1) by bits
-}
-
-proof fn counts_ones_from(word: u64, from: Int) {
-  require 0 <= from < 64
-  decreases from
-  claim word.count_ones() == ones_before(word, from) + (word >> from).count_ones()
-
-  if from > 0 {
-    counts_ones_from(word, from - 1)
-    counts_lowest(word >> (from - 1))
-    prove (word >> (from - 1)) >> 1 == word >> from by bits
-  }
-}
-
-proof fn counts_ones(word: u64) {
-  claim word.count_ones() == ones_before(word, 64)
-
-  counts_ones_from(word, 63)
-  prove (word >> 63).count_ones() == Int(has_bit(word, 63)) by bits
-}
+proof fn counts_ones(word: u64) { claim word.count_ones() == ones_before(word, 64) }
 
 proof fn counts_cells(open: [u64; 6], first: Int, solid: Solid, end: Int) {
   require first >= 0, are_open(open, first, solid), 0 <= end <= 64
@@ -117,10 +65,6 @@ proof fn counts_cells(open: [u64; 6], first: Int, solid: Solid, end: Int) {
   if end > 0 {
     counts_cells(open, first, solid, end - 1)
     counts_squares(solid, first + end - 1)
-    prove every side in 0..6 {
-      ones_before(open[side], end)
-        == ones_before(open[side], end - 1) + open_count(solid, first + end - 1, side)
-    }
   }
 }
 
@@ -136,11 +80,6 @@ proof fn counts_squares(solid: Solid, cell: Int) {
       open_count(solid, cell, 0) + open_count(solid, cell, 1) + open_count(solid, cell, 2)
         + open_count(solid, cell, 3) + open_count(solid, cell, 4) + open_count(solid, cell, 5)
     )
-
-  prove every side in 0..6 {
-    solid.squares(cell, side + 1).size
-      == solid.squares(cell, side).size + 2 * open_count(solid, cell, side)
-  }
 }
 
 proof fn counts_word(open: [u64; 6], first: Int, solid: Solid) {
