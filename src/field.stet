@@ -218,6 +218,9 @@ fn Field.record(
 fn precise_numbers(cells: [u32], model: Model) -> List<F64> {
   claim result.size == cells.size
 
+  // It asks for the precision that `verdict.is_precise` supposes.
+  claim before winding.numbers(_, _, _, _, tolerance) { tolerance <= 0.0091 }
+
   grid = model.grid
   points = cells.map(cell => grid.sample(grid.lattice.cell(cell)))
   winding.numbers(points, model.mesh, model.order, grid.bounds(), verdict.tolerance)

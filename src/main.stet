@@ -196,6 +196,14 @@ fn run(options: Options) {
       }
   }
 
+  // The model that was read is sampled, and its mesh is saved on the same grid.
+  claim before save(_, _, grid) {
+    last read_inputs returned model
+      and last field.sample(sampled_model, space) returned _
+      and identical(sampled_model, model)
+      and identical(space, grid)
+  }
+
   // The pieces are those of the solid cells.
   claim before pieces.find(cells, lattice) {
     last field.sample(_, space) returned decided
@@ -255,6 +263,8 @@ fn run(options: Options) {
 }
 
 fn main() -> u8 {
+  claim never uses files except [files.read, run]
+
   options = cli.read<Options>("onesolid") catch e { return cli.report(e) }
   run(options) catch failure {
     return io.report(failure.trouble.exit_code, "onesolid: {system.unquoted_line(failure.message)}")

@@ -32,8 +32,6 @@ pub spec fn is_within_limit(number: F32, error_limit: F32, plain: F64) -> Bool {
 
 pub spec fn is_precise(number: F64, plain: F64) -> Bool { (number - plain).abs() <= 0.0095 }
 
-claim tolerance <= 0.0091
-
 // It's none if the error leaves room for the cell to be in the band.
 pub inline fn of_estimate(number: F32, error_limit: F32) -> Verdict? {
   claim if result is some(found) {

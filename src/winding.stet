@@ -174,6 +174,7 @@ fn pack_run(mesh: Mesh, faces: [u32], space: Bounds) -> List<Tile> {
 }
 
 fn tally_blocks(points: [Point], mesh: Mesh, order: [u32], space: Bounds) -> List<Tally> {
+  claim result.size == points.size.ceil_div(block_size)
   claim every tally in result { tally.adds(Tally {}, mesh.triangles_at(order)) }
 
   var tallies = List.filled(points.size.ceil_div(block_size), Tally {}), done = 0
@@ -214,6 +215,7 @@ fn tally_within(
   tolerance: F64,
 ) -> List<Tally> {
   // Every triangle is added exactly once to every block.
+  claim result.size == points.size.ceil_div(block_size)
   claim every tally in result { tally.adds(Tally {}, mesh.triangles_at(order)) }
 
   var tallies = tally_blocks(points, mesh, order, space)
