@@ -41,6 +41,7 @@ test "the margin stays empty, though stacked open surfaces wind around it" {
   grid = grid_for(triangles)
   expect plain.is_inside(triangles, grid.sample([3, 3, 0]))
   expect not field_of(triangles).is_solid.has(grid.lattice.index([3, 3, 0]))
+  expect field_of(triangles).compare_with_plain(triangles, grid) == Differences {}
 }
 
 test "outside the band, leaky spheres match the plain version" (seed: u64) {

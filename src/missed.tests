@@ -34,3 +34,13 @@ test "a triangle with no area isn't surface" {
   spot = point(5.0, 5.0, 5.0)
   expect missed_in(cube(0.0, 2.0) + [Triangle { a: spot, b: spot, c: spot }]).is_empty()
 }
+
+test "every one of many specks is missed, whichever core gets it" {
+  specks = List.filled_by(2 * faces_for_a_core + 1, n => {
+    a = point(F64(n % 8), F64(n / 8 % 8), F64(n / 64)) * 2.0 + point(0.1, 0.1, 0.1)
+    Triangle { a, b: a + point(0.1, 0.0, 0.0), c: a + point(0.0, 0.1, 0.0) }
+  })
+
+  space = Grid.around(Bounds.around(specks), 1.0)
+  expect find(mesh_of(specks), Marks(space.lattice.count()), space).size == specks.size
+}

@@ -279,3 +279,33 @@ test "lumps, bores and crumbs have the same thin cells as in the plain version" 
   width = ball_width(F64(rng.between(1, 7)), 1.0, room)
   expect thin_flags(is_solid, room, width) == plain_thin.find(is_solid, room, width)
 }
+
+// Each layer is one word of cells.
+test "a neck is found wherever it falls among the cores' shares of a large lattice" {
+  neck = each(cells_for_a_core / 64, 4096) + each(-2..=1)
+  room = Lattice { sides: [8, 8, neck + 6] }
+  var is_solid = Marks(room.count())
+  for index in room.index([0, 0, neck - 3])..room.count() {
+    [x, y, z] = room.cell(index)
+    if room.is_within_margin([x, y, z]) and (not neck <= z <= neck + 1 or [x, y] == [3, 3]) {
+      is_solid.add(index)
+    }
+  }
+
+  expect parts(is_solid, room, 3)
+    == [Extent { cells: 2, low: [3, 3, neck], high: [3, 3, neck + 1] }]
+}
+
+test "a stub that meets a block at one corner is a neck, in all eight directions" {
+  pose = Pose {
+    axes: [0, 1, 2],
+    is_flipped: [each(false, true), each(false, true), each(false, true)],
+  }
+
+  room = Lattice { sides: [17, 6, 9] }
+  block = ([1, 1, 3], [2, 2, 4])
+  stub = ([3, 3, 5], [3, 3, 5])
+  staff = ([14, 1, 1], [15, 4, 7])
+  found = pose.thin_cells(floor_and_roof(room, 2) + [block, stub, staff], room, 2)
+  expect Set.of(found) == Set.of([[2, 2, 4], [3, 3, 5]])
+}
