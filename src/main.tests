@@ -209,6 +209,17 @@ test "a speck that's too small to become a piece is reported" with scenarios {
   })
 }
 
+test "an ankle or a web that lies between the samples is reported, despite a staff" with scenarios {
+  (end, expected) = each(
+    (2.08, "8 cells, 0.064 mm3, from (1.8, 1.8, 2) to (2.2, 2.2, 2.4)"),
+    (4.08, "48 cells, 0.384 mm3, from (1.8, 1.8, 2) to (4.2, 2.2, 2.4)"),
+  )
+  with_tool(() => {
+    write_file("model", as_obj(base_and_body + cuboid([1.92, 1.92, 1.0], [end, 2.08, 3.0]) + staff))
+    expect run_command("model").stdout.contains("to fill a cell: 1\n  - {expected}\n")
+  })
+}
+
 test "a mirrored part is kept, and reported as inside out" with scenarios {
   with_tool(() => {
     write_file("mirrored", as_obj(inside_out(cube(4.0, 6.0))))
