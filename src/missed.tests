@@ -1,6 +1,8 @@
+import random
 import ./field
 import ./geometry { Bounds }
 import ./shapes { box, cube, mesh_of, point, sphere }
+import ./thin
 
 fn missed_in(triangles: [Triangle]) -> List<Extent> {
   space = Grid.around(Bounds.around(triangles), 1.0)
@@ -43,4 +45,64 @@ test "every one of many specks is missed, whichever core gets it" {
 
   space = Grid.around(Bounds.around(specks), 1.0)
   expect find(mesh_of(specks), Marks(space.lattice.count()), space).size == specks.size
+}
+
+// Where a scene is put among the cells. Half of them are tilted.
+data Pose { origin: Point, axes: [Point; 3] }
+
+fn Pose.drawn(edit rng: random.Rng) -> Pose {
+  var ways: List<Point> = [point(1.0, 0.0, 0.0), point(0.0, 1.0, 0.0), point(0.0, 0.0, 1.0)]
+  rng.shuffle(edit ways)
+  if rng.chance(0.5) {
+    for edit way in ways { way = point(rng.normal(), rng.normal(), rng.normal()) }
+  }
+
+  (x, y) = (ways[0].normalize_or_zero(), ways[0].cross(ways[1]).normalize_or_zero())
+  Pose { origin: point(rng.float(), rng.float(), rng.float()), axes: [x, y, x.cross(y)] }
+}
+
+fn Pose.place(self, spot: Point) -> Point {
+  @origin + @axes[0] * spot.x + @axes[1] * spot.y + @axes[2] * spot.z
+}
+
+fn Pose.of(self, scene: [Triangle]) -> List<Triangle> {
+  scene.map(old_one => Triangle {
+    a: @place(old_one.a),
+    b: @place(old_one.b),
+    c: @place(old_one.c),
+  })
+}
+
+// Whether the finding's box comes within this many cells of the spot.
+fn is_near(finding: Extent, spot: Point, cells: F64, space: Grid) -> Bool {
+  [x, y, z] = finding.high
+  around = Bounds { low: space.corner(finding.low), high: space.corner([x + 1, y + 1, z + 1]) }
+  around.gap_squared(spot) <= cells * cells
+}
+
+// This begins with triangles, so that no neck can slip between `find` and thin.stet.
+test "a neck or a wall is either missed or thin, however fine it is and wherever it lies" (
+  seed: u64,
+) {
+  var rng = random.new(seed)
+  (pose, width) = (Pose.drawn(edit rng), rng.between(4, 5))
+  across = 0.01 + (F64(width) - 2.0) * rng.float().powi(3)
+  along = if rng.chance(0.5) { across } else { across + 6.0 * rng.float() }
+
+  // A narrower gap might hold no samples, and then the mesh is thick there.
+  (gap, depth) = (1.8 + 3.0 * rng.float().powi(3), F64(width) + 2.0)
+  staff_x = across + 3.0 * F64(width - 1) + 0.1
+  (low, high) = (point(-3.0, -3.0, -depth), point(staff_x + depth, along + 3.0, gap + depth))
+  triangles = pose.of(
+    box(low, point(high.x, high.y, 0.0))
+      + box(point(low.x, low.y, gap), high)
+      + box(point(staff_x, low.y, low.z), high)
+      + box(point(0.0, 0.0, -2.0), point(across, along, gap + 2.0))
+  )
+
+  (mesh, space) = (mesh_of(triangles), Grid.around(Bounds.around(triangles), 1.0))
+  is_solid = field.sample(mesh, space).is_solid
+  findings = find(mesh, is_solid, space) + thin.parts(is_solid, space.lattice, width)
+  middle = pose.place(point(across, along, gap) / 2.0)
+  expect findings.any(finding => is_near(finding, middle, 2.0 + along / 2.0, space))
 }
