@@ -26,6 +26,7 @@
 - `--thickness` is rounded up to whole cells. A slanted wall is measured to about a cell.
 - A short neck or wall is listed as the two layers of cells across its middle. Thin cells that touch are one finding.
 - Two cells of one piece that meet only at an edge or a corner can be a neck, as in a slanted wall. They aren't if each lies within its nearest ball, as where the steps of two thick parts brush. Two pieces that touch like that have no neck.
-- A very sharp tip is listed as missed surface. So may be the notch of a concave OBJ face, though the solid is right there.
+- A neck or a wall that fills no cell is listed as missed surface, and not as a thin part. Only a join in the next cell hides it.
+- A very sharp tip is listed as missed surface, more readily if it nearly touches another part. So may be the notch of a concave OBJ face, though the solid is right there.
 - A file's format is told from its contents. Stored normals are ignored, and an OBJ face may only name vertices that come before it. A file with no triangles is refused.
 - A grid is refused if it has over 2^31 cells, or if an STL's 32-bit numbers couldn't tell its planes apart.

@@ -1,25 +1,32 @@
 // Finds surface that left no solid behind, such as a blade or a speck that lies between the sample
 // points, or a flat sheet. Without this, the very thinnest parts would vanish unreported.
+//
+// Each point of the surface has an anchor, which is the solid cell that stands for it in the mesh.
+// A point is missed if:
+// - it has none, because its cell touches no solid cell.
+// - the next point's anchor isn't joined to its own. There the surface crosses a gap in the solid,
+//   as a neck or a wall does that's too short to get clear of both sides.
 import parallel
 import ./extent { Extent }
 import ./geometry { Point, Triangle }
 import ./grid { Grid }
-import ./marks { Marks }
+import ./lattice { Cell, Lattice }
+import ./marks { Marks, each_bit }
 import ./mesh { Mesh }
 
 const faces_for_a_core = 256
 
-// Groups the cells that the surface passes through, and that touch no solid cell.
+// The anchors on the two sides of a gap can be this many cells apart. With no more moves than that,
+// only a join that's right beside a neck hides it.
+const moves_to_join = 3
+
+// Groups the empty cells in which surface is missed.
 pub fn find(mesh: Mesh, is_solid: Marks, grid: Grid) -> List<Extent> {
-  cells = grid.lattice
-  touches_solid =
-    widened(widened(widened(is_solid, cells.stride(0)), cells.stride(1)), cells.stride(2))
   found = parallel.filled_by(mesh.faces.size.ceil_div(faces_for_a_core), part => {
     var missed = Set<u32>()
     for face in part * faces_for_a_core..min((part + 1) * faces_for_a_core, mesh.faces.size) {
-      each_point(mesh.triangle(face), grid.cell_size / 2.0, point => {
-        cell = cells.index(grid.cell_at(point))
-        if not touches_solid.has(cell) { missed.add(u32(cell)) }
+      each_line(mesh.triangle(face), spacing_in(grid), (from, to) => {
+        add_along(edit missed, from, to, is_solid, grid)
       })
     }
 
@@ -28,44 +35,84 @@ pub fn find(mesh: Mesh, is_solid: Marks, grid: Grid) -> List<Extent> {
 
   var is_missed = Marks(is_solid.size)
   for part in found {
-    for cell in part { is_missed.add(cell) }
+    for cell in part {
+      if not is_solid.has(cell) { is_missed.add(cell) }
+    }
   }
 
-  extent.of_touching(is_missed, cells)
+  extent.of_touching(is_missed, grid.lattice)
 }
 
-fn widened(cells: Marks, step: Int) -> Marks {
-  Marks.by_words(
-    cells.size,
-    first => cells.word_from(first - step) | cells.word_from(first) | cells.word_from(first + step),
-  )
-}
+fn spacing_in(grid: Grid) -> F64 { grid.cell_size / 2.0 }
 
-// Covers the triangle with columns of points that stand on its longest edge, so a sliver needs few.
-fn each_point(triangle: Triangle, spacing: F64, visit: fn(Point)) {
-  if triangle.normal().length() == 0.0 { return }
-  (corners, edges) = (triangle.corners(), triangle.opposite_edges())
-  apex = edges.find_max_by(edge => edge.length()) else panic("a triangle has edges")
-  (start, base) = (corners[(apex + 1) % 3], edges[apex])
-  peak = (corners[apex] - start).dot(base) / base.length_squared()
-  altitude = corners[apex] - (start + base * peak)
-
-  each_fraction(base, spacing, along => {
-    height = if along < peak {
-      along / peak
-    } else if along > peak {
-      (1.0 - along) / (1.0 - peak)
-    } else {
-      1.0
+fn add_along(edit missed: Set<u32>, from: Point, to: Point, is_solid: Marks, grid: Grid) {
+  var last_cell = 0, last_anchor: Cell? = none
+  each_fraction((to - from).length(), spacing_in(grid), along => {
+    point = from.mix(to, along)
+    place = grid.cell_at(point)
+    (cell, anchor) = (grid.lattice.index(place), anchor_of(point, place, is_solid, grid))
+    if anchor is none { missed.add(u32(cell)) }
+    if (last_anchor, anchor) is (some(a), some(b))
+        and not are_joined(a, b, moves_to_join, is_solid, grid.lattice) {
+      missed.extend([u32(last_cell), u32(cell)])
     }
 
-    column = altitude * height
-    each_fraction(column, spacing, up => visit(start + base * along + column * up))
+    (last_cell, last_anchor) = (cell, anchor)
   })
 }
 
-// Goes from 0 to 1 in steps that are shorter than `spacing` along the line.
-fn each_fraction(line: Point, spacing: F64, visit: fn(F64)) {
-  count = 1 + ((line.length() / spacing).floor().to_int() else panic("the grid holds the line"))
+// The solid cell with the nearest sample, of those that touch the point's own. The longest of the
+// three ways counts first, so that a box's corner keeps to its box, whatever is across from it.
+fn anchor_of(point: Point, place: Cell, is_solid: Marks, grid: Grid) -> Cell? {
+  if is_solid.has(grid.lattice.index(place)) { return place }
+  var anchor: Cell? = none, least = (F64.infinity(), 0.0)
+  each_solid_around(place, is_solid, grid.lattice, cell => {
+    way = grid.sample(cell) - point
+    remoteness = (way.max_abs_component(), way.length_squared())
+    if remoteness < least { (anchor, least) = (cell, remoteness) }
+  })
+
+  anchor
+}
+
+// Whether that many moves between solid cells that touch can lead from one to the other.
+fn are_joined(from: Cell, to: Cell, moves: Int, is_solid: Marks, lattice: Lattice) -> Bool {
+  fewest = max((from[0] - to[0]).abs(), max((from[1] - to[1]).abs(), (from[2] - to[2]).abs()))
+  if fewest <= 1 { return true }
+  if fewest > moves { return false }
+  var is_joined = false
+  each_solid_around(from, is_solid, lattice, next => {
+    is_joined = is_joined or are_joined(next, to, moves - 1, is_solid, lattice)
+  })
+
+  is_joined
+}
+
+inline fn each_solid_around(cell: Cell, is_solid: Marks, lattice: Lattice, visit: fn(Cell)) {
+  for z in cell[2] - 1..=cell[2] + 1 {
+    for y in cell[1] - 1..=cell[1] + 1 {
+      row = is_solid.word_from(lattice.index([cell[0] - 1, y, z])) & 0b111
+      each_bit(row, cell[0] - 1, x => visit([x, y, z]))
+    }
+  }
+}
+
+// Covers the triangle with lines that run parallel to each of its edges, so a sliver needs few, and
+// some of them cross any gap, whichever way that runs.
+fn each_line(triangle: Triangle, spacing: F64, visit: fn(Point, Point)) {
+  if triangle.normal().length() == 0.0 { return }
+  corners = triangle.corners()
+  for n, apex in corners {
+    (from, to) = (corners[(n + 1) % 3], corners[(n + 2) % 3])
+    height = (apex - from).cross((to - from).normalize_or_zero()).length()
+    each_fraction(height, spacing, up => {
+      if up < 1.0 { visit(from.mix(apex, up), to.mix(apex, up)) }
+    })
+  }
+}
+
+// Goes from 0 to 1 in steps that are shorter than `spacing` along a line of this length.
+fn each_fraction(length: F64, spacing: F64, visit: fn(F64)) {
+  count = 1 + ((length / spacing).floor().to_int() else panic("the grid holds the line"))
   for step in 0..=count { visit(F64(step) / F64(count)) }
 }

@@ -2,6 +2,7 @@ import random
 import ./field
 import ./geometry { Bounds }
 import ./shapes { box, cube, mesh_of, point, sphere }
+import ./solids
 import ./thin
 
 fn missed_in(triangles: [Triangle]) -> List<Extent> {
@@ -105,4 +106,51 @@ test "a neck or a wall is either missed or thin, however fine it is and wherever
   findings = find(mesh, is_solid, space) + thin.parts(is_solid, space.lattice, width)
   middle = pose.place(point(across, along, gap) / 2.0)
   expect findings.any(finding => is_near(finding, middle, 2.0 + along / 2.0, space))
+}
+
+test "nothing is missed where upright boxes come close, even corner to face" (seed: u64) {
+  var rng = random.new(seed), triangles = List<Triangle>()
+  for _ in 0..6 {
+    low = point(rng.float(), rng.float(), rng.float()) * 6.0
+    triangles.append(box(low, low + point(1.0 + rng.float(), 1.0 + rng.float(), 3.0)))
+  }
+
+  expect missed_in(triangles) == []
+}
+
+test "nothing is missed in a narrow gap or a crevice between flat faces, at any tilt" (seed: u64) {
+  var rng = random.new(seed)
+  (pose, gap, slope) = (Pose.drawn(edit rng), 3.0 * rng.float(), 0.3 * rng.float())
+  roof = box(point(-8.0, -8.0, gap), point(8.0, 8.0, gap + 4.0))
+  leaning = Pose {
+    origin: point(0.0, 0.0, 0.0),
+    axes: [point(1.0, 0.0, slope), point(0.0, 1.0, 0.0), point(0.0, 0.0, 1.0)],
+  }
+
+  triangles = pose.of(box(point(-8.0, -8.0, -4.0), point(8.0, 8.0, 0.0)) + leaning.of(roof))
+  space = Grid.around(Bounds.around(triangles), 1.0)
+
+  // The slabs' own corners may be sharp enough to be missed.
+  expect not missed_in(triangles).any(finding => is_near(finding, pose.origin, 4.0, space))
+}
+
+// The solid is a block from 0 to 40 on each side, less the cells from `low` to `high`.
+fn missed_in_block(sheet: Triangle, low: Cell, high: Cell) -> List<Extent> {
+  space = Grid.around(Bounds.around(cube(0.0, 39.9)), 1.0)
+  is_solid = solids.marked(space.lattice, cell => not solids.is_in_box(cell, low, high))
+  find(mesh_of([sheet]), Marks.of(is_solid), space)
+}
+
+test "a sheet is missed where it crosses a slot, though all its edges are buried" {
+  corners = [point(1.0, 1.0, 20.2), point(39.0, 1.0, 20.2), point(1.0, 39.0, 20.2)]
+  (first, high) = (each(0..3), each([16, 8, 30], [8, 16, 30]))
+  sheet = Triangle { a: corners[first], b: corners[(first + 1) % 3], c: corners[(first + 2) % 3] }
+  found = missed_in_block(sheet, [8, 8, 10], high)
+  expect found.size == 1 and found[0].low[2] == 21 and found[0].high[2] == 21
+}
+
+test "a join hides a neck that fills no cell only if it's in the next cell" {
+  (gap, away) = (each(1, 2), each(1..=3))
+  neck = Triangle { a: point(9.4, 9.4, 5.0), b: point(9.4, 9.3, 5.0), c: point(9.4, 9.4, 15.0) }
+  expect missed_in_block(neck, [1, 1, 10], [9 + away, 40, 9 + gap]).size == Int(away > 1)
 }
