@@ -55,6 +55,12 @@ test "an OBJ may have polygons, colors, textures, comments and relative corners"
     == quad(point(0.0, 0.0, 0.0), point(1.0, 0.0, 0.0), point(1.0, 1.0, 0.0), point(0.0, 1.0, 0.0))
 }
 
+test "an OBJ's face keeps the corners that follow a backslash with no space before it" {
+  text = "v 0 0 0\nv 1 0 0\nv 1 1 0\nv 0 1 0\nvt 0 0\nf 1/1 2/1 3/1\\\n4/1\n"
+  expect parse(text)
+    == quad(point(0.0, 0.0, 0.0), point(1.0, 0.0, 0.0), point(1.0, 1.0, 0.0), point(0.0, 1.0, 0.0))
+}
+
 test "a damaged binary STL is refused" {
   expect parse(binary_stl(0.0)[..133]) fails :wrong_size
   expect parse(binary_stl(0.0) + [0]) fails :wrong_size
