@@ -1,3 +1,4 @@
+import random
 import ./geometry { Triangle }
 import ./shapes { cube, point, quad }
 
@@ -59,6 +60,39 @@ test "an OBJ's face keeps the corners that follow a backslash with no space befo
   text = "v 0 0 0\nv 1 0 0\nv 1 1 0\nv 0 1 0\nvt 0 0\nf 1/1 2/1 3/1\\\n4/1\n"
   expect parse(text)
     == quad(point(0.0, 0.0, 0.0), point(1.0, 0.0, 0.0), point(1.0, 1.0, 0.0), point(0.0, 1.0, 0.0))
+}
+
+fn any_of(edit rng: random.Rng, choices: [Str]) -> Text { choices[rng.below(choices.size)] }
+
+// A statement with any spacing, wrapping and ending, and perhaps a line that doesn't matter.
+fn laid_out(edit rng: random.Rng, keyword: Str, words: [Text]) -> Text {
+  var text: Text = keyword
+  for word in words {
+    text.add(any_of(edit rng, [" ", "\t ", " \\\n", "\\\n", "\\\r\n  ", "\\ \n", "\\\n\\\n"]))
+    text.add(word)
+  }
+
+  text.add(any_of(edit rng, ["\n", " \r\n", "# f 1 2 3\n", " # in parts\\\n"]))
+  text + any_of(edit rng, ["", "\n", "vn 0 0 \\\n1\n", "o arm\\\n", "mtllib parts\\\r\n"])
+}
+
+test "an OBJ gives the same triangles however its lines are laid out" (seed: u64) {
+  var rng = random.new(seed), text = "", expected = List<Triangle>()
+  for _ in 0..3 {
+    corners = List.filled_by(rng.between(3, 6), _ => point(rng.normal(), rng.normal(), 1.0))
+    for spot in corners {
+      text.add(laid_out(edit rng, "v", ["{spot.x}", "{spot.y}", "1"]))
+    }
+
+    suffix = any_of(edit rng, ["", "/1", "//1", "/1/1"])
+    words = List.filled_by(corners.size, n => "{n - corners.size}{suffix}")
+    text.add(laid_out(edit rng, "f", words))
+    for n in 2..corners.size {
+      expected.push(Triangle { a: corners[0], b: corners[n - 1], c: corners[n] })
+    }
+  }
+
+  expect parse(text) == expected
 }
 
 test "a damaged binary STL is refused" {
