@@ -29,4 +29,5 @@
 - A neck or a wall that fills no cell is listed as missed surface, and not as a thin part. Only a join in the next cell hides it.
 - A very sharp tip is listed as missed surface, more readily if it nearly touches another part. So may be the notch of a concave OBJ face, though the solid is right there.
 - A file's format is told from its contents. Stored normals are ignored, and an OBJ face may only name vertices that come before it. A file with no triangles is refused.
+- In an OBJ file, a backslash at the end of a vertex's or a face's line joins the next line to it, as a space would. All other statements are passed over.
 - A grid is refused if it has over 2^31 cells, or if an STL's 32-bit numbers couldn't tell its planes apart.

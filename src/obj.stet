@@ -15,11 +15,12 @@ pub fn add_to(edit mesh: Mesh, text: [u8]) {
   first = mesh.corners.size
   var words = List<[u8]>()
   for index, line in text.split('\n') {
-    for word in line.cut('#').0.words() { words.push(word) }
-    if words.last() is some(last) and last == "\\".bytes {
-      _ = words.pop()  // The statement continues on the next line.
-      continue
-    }
+    content = line.cut('#').0.trim_end()
+    unfinished = content.strip_suffix("\\")
+    for word in (unfinished else content).words() { words.push(word) }
+
+    // A backslash continues a vertex or a face. Elsewhere it may just be the end of a name.
+    if unfinished is not none and words is ["v" | "f", ..] { continue }
 
     match words {
       ["v", ..] => {
