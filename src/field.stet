@@ -216,6 +216,7 @@ fn Field.record(
 }
 
 fn precise_numbers(cells: [u32], model: Model) -> List<F64> {
+  proved require model.is_whole()
   claim result.size == cells.size
 
   // It asks for the precision that `verdict.is_precise` supposes.

@@ -196,6 +196,16 @@ fn run(options: Options) {
       }
   }
 
+  // A floating piece that the command line named does go.
+  claim before save(_, saved, _) {
+    last pieces.find returned listed and every cell in 0..saved.size {
+      number = listed.number(cell)
+      if saved.contains(cell) and number != listed.main() {
+        not options.remove_floating and not options.remove.has(number)
+      }
+    }
+  }
+
   // The model that was read is sampled, and its mesh is saved on the same grid.
   claim before save(_, _, grid) {
     last read_inputs returned model

@@ -1,6 +1,7 @@
 // Precise winding numbers. Every triangle is added at every point, by one of two kernels.
 import math { pi }
 import parallel
+import ./arrangement
 import ./block { Block, Layers, block_size, lanes, layers }
 import ./far
 import ./geometry { Bounds, Point, Triangle }
@@ -215,6 +216,7 @@ fn tally_within(
   tolerance: F64,
 ) -> List<Tally> {
   // Every triangle is added exactly once to every block.
+  proved require arrangement.has_each_once(order, mesh.faces.size)
   claim result.size == points.size.ceil_div(block_size)
   claim every tally in result { tally.adds(Tally {}, mesh.triangles_at(order)) }
 
@@ -238,6 +240,8 @@ pub fn numbers(
   space: Bounds,
   tolerance: F64,
 ) -> List<F64> {
+  proved require arrangement.has_each_once(order, mesh.faces.size)
+
   tallies = tally_within(points, mesh, order, space, tolerance)
   List.filled_by(
     points.size,
