@@ -2,6 +2,12 @@
 
 ## Open questions about the spec
 - Must every triangle really be summed at every sample point? SPEC.md names that as the method, so I kept it, and only lowered the precision of each term. Time therefore grows with triangles times cells. If only the answers matter, merging distant triangles, or counting crossings and summing only the rims of holes, should be many times faster.
+- Should it be a neck wherever two thick parts meet only at their cells' edges or corners? If `--thickness` is three cells or less, it often isn't listed, so that parts which merely brush aren't either. That's an exception to rule 7: two bars that overlap by 0.1 mm along a 10 mm edge, and are joined at one end, get no finding with `--thickness 0.4`. Listing them all would add false alarms.
+- Should a near join hide a neck at all? By default, a pin 0.2 mm wide and 0.4 mm long isn't listed if a thick join is 1 mm away. Without that, more of the creases between round parts would be listed.
+- Should a speck or a flake be listed if it fills no cell, but lies within a cell of the solid? It's left out with no word, like any detail that's finer than a cell, even if it's detached. Telling the two apart would take a test for contact between triangles.
+- Should an inside-out part cancel what it overlaps? That's how hollows are modeled, but a mirrored rivet that's sunk in the body becomes a pit, and if it's under three cells wide, nothing may be reported. Deciding each part's facing by itself would fill the hollows that were meant.
+- Should an OBJ file with curved surfaces (`surf`) be refused? They're passed over, so if it has faces too, those parts are left out with no word. Refusing would also stop files in which they're only guides.
+- Should a concave OBJ face be cut up within its outline? It's cut as a fan, so a U-shaped plate has the right solid, but its notch is wrongly listed as missed surface.
 
 ## Rules that must always hold
 1. A cell is solid exactly when the plain version says so, unless it's in the band of uncertainty, and the report states that band and counts its cells.
@@ -17,13 +23,13 @@
 - Cells meet at whole multiples of `--cell`. Each is sampled under a thousandth of a cell off its center, so that a face at a round coordinate doesn't pass through a layer of samples.
 - Only cells that touch the model's bounding box can be solid, even if stacked open surfaces wind around points beyond it.
 - A cell in the band is still decided, by which side of the threshold its number falls on.
-- A speck that fills no cell is missed surface, and not a piece, so leaving it out needs no permission.
-- An inside-out part is solid, is warned of, and cancels an ordinary part where they overlap.
+- A speck that fills no cell isn't a piece, so leaving it out needs no permission. It's listed as missed surface, unless it's within a cell of the solid.
+- An inside-out part is solid and is warned of, except where it overlaps an ordinary part. There they cancel.
 - Pieces are numbered from the bottom up (by z, then y, then x). Of two equally large pieces, the first is the main one.
 - `--remove` with the main piece's number, or one that isn't listed, is refused, and nothing is written.
 - Hollows and thin parts describe what's left after removals. The lines above them describe the model before.
 - Hollows are never filled, and thin parts are never thickened. Findings don't change the exit code.
-- `--thickness` is rounded up to whole cells. A slanted wall is measured to about a cell.
+- `--thickness` is rounded up to whole cells. It's the cells that are measured, so a slanted wall is only right to about a cell, and a hair that catches a row of samples is a whole cell thick.
 - A short neck or wall is listed as the two layers of cells across its middle. Thin cells that touch are one finding.
 - Two cells of one piece that meet only at an edge or a corner can be a neck, as in a slanted wall. They aren't if each lies within its nearest ball, as where the steps of two thick parts brush. Two pieces that touch like that have no neck.
 - A neck or a wall that fills no cell is listed as missed surface, and not as a thin part. Only a join in the next cell hides it.
