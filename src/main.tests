@@ -201,6 +201,45 @@ test "a pin and a strap are both listed, though a grip joins the same two parts"
   )
 }
 
+// The first two overlap by 0.1 mm along an edge, and the others join them 8 mm away.
+const bars = cuboid([0.0, 0.0, 0.0], [12.0, 2.05, 2.05])
+  + cuboid([0.0, 1.95, 1.95], [2.0, 4.0, 4.0])
+  + cuboid([0.0, 3.2, 1.95], [12.0, 6.0, 4.0])
+  + cuboid([10.0, 0.0, 0.0], [12.0, 6.0, 4.0])
+
+test "a neck along an edge is listed with a small --thickness" with scenarios {
+  expect_report(
+    bars,
+    "61 x 31 x 21",
+    "18,600 cells, 148.8 mm3, from (0, 0, 0) to (12, 6, 4)",
+    ["20 cells, 0.16 mm3, from (0, 1.8, 1.8) to (2, 2.2, 2.2)"],
+    thickness: 0.4,
+  )
+}
+
+test "a neck along an edge is listed with a large --cell" with scenarios {
+  expect_report(
+    bars,
+    "31 x 16 x 11",
+    "2,325 cells, 148.8 mm3, from (0, 0, 0) to (12, 6, 4)",
+    ["10 cells, 0.64 mm3, from (0, 1.6, 1.6) to (2, 2.4, 2.4)"],
+    cell: 0.4,
+  )
+}
+
+test "a neck at a corner is listed with a --thickness of one cell or less" with scenarios {
+  blocks = cube(0.0, 2.05) + cube(1.95, 4.0)
+  arms = cuboid([0.0, -2.0, 0.0], [12.0, 1.0, 2.0]) + cuboid([2.0, 3.0, 2.0], [12.0, 6.0, 4.0])
+  expect_report(
+    blocks + arms + cuboid([10.0, -2.0, 0.0], [12.0, 6.0, 4.0]),
+    "25 x 17 x 9",
+    "1,440 cells, 180 mm3, from (0, -2, 0) to (12, 6, 4)",
+    ["2 cells, 0.25 mm3, from (1.5, 1.5, 1.5) to (2.5, 2.5, 2.5)"],
+    cell: 0.5,
+    thickness: each(0.5, 0.01),
+  )
+}
+
 test "a speck that's too small to become a piece is reported" with scenarios {
   with_tool(() => {
     write_file("speck", as_obj(cube(5.1, 5.2)))
