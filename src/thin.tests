@@ -163,6 +163,33 @@ test "any neck or wall is found, and a join over three thicknesses away changes 
   expect found == pose.thin_cells(figure, room, width)
 }
 
+// One block stands on the floor and the other hangs from the roof. Either may be thick or thin.
+test "both sides of any edge or corner contact are found, at any thickness, despite a distant join" (
+  seed: u64,
+) {
+  var rng = random.new(seed)
+  (pose, width) = (Pose.drawn(edit rng), rng.between(1, 5))
+  (lower, upper) = (any_sides(edit rng, width), any_sides(edit rng, width))
+  [x, y, z] = [lower[0], lower[1], width + lower[2]]
+
+  // The blocks have this many cells of an edge in common, or else a corner.
+  shared = if rng.chance(0.3) { 0 } else { rng.between(1, min(lower[0], upper[0])) }
+  far = [x - shared + upper[0], y + upper[1], z + upper[2] + width]
+  staff_x = max(x, far[0]) + 1 + 3 * (width - 1) + rng.between(1, 2)
+  room = Lattice { sides: [staff_x + width + 1, max(far[1], width) + 2, far[2] + 2] }
+  blocks: List<(Cell, Cell)> = [([1, 1, 1], [x, y, z]), ([x - shared + 1, y + 1, z + 1], far)]
+  staff = ([staff_x, 1, 1], [staff_x + width - 1, room.sides[1] - 2, far[2]])
+
+  var contact: List<Cell> = [[x, y, z], [x - shared + 1, y + 1, z + 1]]
+  for along in x - shared + 1..=x { contact.extend([[along, y, z], [along, y + 1, z + 1]]) }
+  found = pose.thin_cells(floor_and_roof(room, width) + blocks + [staff], room, width)
+  expect contact.filter(cell => not found.has(cell)) == []
+}
+
+fn any_sides(edit rng: random.Rng, width: Int) -> Cell {
+  [rng.between(1, 2 * width), rng.between(1, 2 * width), rng.between(1, 2 * width)]
+}
+
 test "a wall one cell thick is found at any slant, despite a distant join" (seed: u64) {
   var rng = random.new(seed)
   room = Lattice { sides: [44, 44, 8] }
