@@ -2,7 +2,6 @@
 
 ## Open questions about the spec
 - Must every triangle really be summed at every sample point? SPEC.md names that as the method, so I kept it, and only lowered the precision of each term. Time therefore grows with triangles times cells. If only the answers matter, merging distant triangles, or counting crossings and summing only the rims of holes, should be many times faster.
-- Should it be a neck wherever two thick parts meet only at their cells' edges or corners? If `--thickness` is three cells or less, it often isn't listed, so that parts which merely brush aren't either. That's an exception to rule 7: two bars that overlap by 0.1 mm along a 10 mm edge, and are joined at one end, get no finding with `--thickness 0.4`. Listing them all would add false alarms.
 - Should a near join hide a neck at all? By default, a pin 0.2 mm wide and 0.4 mm long isn't listed if a thick join is 1 mm away. Without that, more of the creases between round parts would be listed.
 - Should a speck or a flake be listed if it fills no cell, but lies within a cell of the solid? It's left out with no word, like any detail that's finer than a cell, even if it's detached. Telling the two apart would take a test for contact between triangles.
 - Should an inside-out part cancel what it overlaps? That's how hollows are modeled, but a mirrored rivet that's sunk in the body becomes a pit, and if it's under three cells wide, nothing may be reported. Deciding each part's facing by itself would fill the hollows that were meant.
@@ -16,7 +15,7 @@
 4. The mesh that I get is closed, faces outward, and encloses exactly the solid cells that were kept.
 5. I'm told of every floating piece, sealed hollow and part that's too thin to print.
 6. My input files are never changed, and a run that fails never leaves half a mesh.
-7. I'm told of a neck or wall that's too thin to print, however short it is, even if the model also holds together somewhere else. A thick join more than three times `--thickness` away never hides it.
+7. I'm told of a neck or wall that's too thin to print, however short it is, at every `--cell` and `--thickness`, even if the model also holds together somewhere else. A thick join more than three times `--thickness` away never hides it.
 8. Adding a thick part far from a thin place never takes that place off the report.
 
 ## Other rules
@@ -31,7 +30,7 @@
 - Hollows are never filled, and thin parts are never thickened. Findings don't change the exit code.
 - `--thickness` is rounded up to whole cells. It's the cells that are measured, so a slanted wall is only right to about a cell, and a hair that catches a row of samples is a whole cell thick.
 - A short neck or wall is listed as the two layers of cells across its middle. Thin cells that touch are one finding.
-- Two cells of one piece that meet only at an edge or a corner can be a neck, as in a slanted wall. They aren't if each lies within its nearest ball, as where the steps of two thick parts brush. Two pieces that touch like that have no neck.
+- An edge or a corner contact is always listed if the ball can't get near one of its two cells, since no join to that side is thick.
 - A neck or a wall that fills no cell is listed as missed surface, and not as a thin part. Only a join in the next cell hides it.
 - A very sharp tip is listed as missed surface, more readily if it nearly touches another part. So may be the notch of a concave OBJ face, though the solid is right there.
 - A file's format is told from its contents. Stored normals are ignored, and an OBJ face may only name vertices that come before it. A file with no triangles is refused.

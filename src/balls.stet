@@ -59,13 +59,6 @@ pub inline fn Balls.are_apart(self, from: Int, to: Int) -> Bool {
   (left > 1) & (from != 0) & (to != 0)
 }
 
-pub fn Balls.is_in_nearest(self, cell: Int) -> Bool {
-  // As in `centers`, this is in half cells.
-  (place, center) = (@lattice.cell(cell), @lattice.cell(@nearest(cell)))
-  to_corner = 1 - @width % 2
-  [0, 1, 2].sum(axis => (2 * (place[axis] - center[axis]) - to_corner).pow(2)) <= @width.pow(2)
-}
-
 // The solid cells that have no nearest ball.
 pub fn Balls.out_of_reach(self) -> Marks {
   Marks.by_words(@is_solid.size, first => {

@@ -86,7 +86,7 @@ test "a neck or a wall is either missed or thin, however fine it is and wherever
   seed: u64,
 ) {
   var rng = random.new(seed)
-  (pose, width) = (Pose.drawn(edit rng), rng.between(4, 5))
+  (pose, width) = (Pose.drawn(edit rng), rng.between(2, 5))
   across = 0.01 + (F64(width) - 2.0) * rng.float().powi(3)
   along = if rng.chance(0.5) { across } else { across + 6.0 * rng.float() }
 

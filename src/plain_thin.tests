@@ -10,7 +10,7 @@ pub fn find(is_solid: [Bool], lattice: Lattice, width: Int) -> List<Bool> {
   balls = Balls.inside(is_solid, lattice, width)
   var is_thin = List.filled_by(is_solid.size, cell => is_solid[cell] and balls.nearest[cell] == 0)
   necks = balls.without_near_join(balls.face_seams())
-  pinches = balls.without_near_join(balls.pinched_seams(is_solid))
+  pinches = balls.without_near_join(pinched_seams(is_solid, lattice))
   for seam in necks + within_one_piece(pinches, is_solid, lattice) {
     for cell in seam { is_thin[cell] = true }
   }
@@ -33,7 +33,7 @@ type Balls {
   nearest: List<u32>,  // For each cell, the center of its nearest ball, or 0 if none is near.
 }
 
-// Two neighboring cells whose nearest balls are more than one move apart.
+// Two solid cells that touch, and that the ball may not be able to pass between.
 type Seam = [u32; 2]
 
 fn Balls.inside(is_solid: [Bool], lattice: Lattice, width: Int) -> Balls {
@@ -63,17 +63,15 @@ fn Balls.face_seams(self) -> List<Seam> {
   seams
 }
 
-// Seams whose cells meet only at an edge or a corner, as those of a thin, slanted wall may. One has
-// to stick out of its ball, or else they're just the steps of two round parts that brush each
-// other.
-fn Balls.pinched_seams(self, is_solid: [Bool]) -> List<Seam> {
-  moves = @lattice.touching_steps()
+// Solid cells that meet only at an edge or a corner, wherever their balls are.
+fn pinched_seams(is_solid: [Bool], lattice: Lattice) -> List<Seam> {
+  moves = lattice.touching_steps().filter(step => step != 0)
   var seams = List<Seam>()
-  for cell, ball in @nearest {
-    if ball == 0 or @is_in_nearest(cell) { continue }
+  for cell, solid in is_solid {
+    if not solid { continue }
     for step in moves {
       next = cell + step
-      if @is_seam(cell, next, moves) and is_pinch(cell, next, is_solid, @lattice) {
+      if is_solid[next] and is_pinch(cell, next, is_solid, lattice) {
         seams.push([u32(cell), u32(next)])
       }
     }
@@ -82,21 +80,12 @@ fn Balls.pinched_seams(self, is_solid: [Bool]) -> List<Seam> {
   seams
 }
 
-fn Balls.is_in_nearest(self, cell: Int) -> Bool {
-  if @is_center[cell] { return true }
-
-  // As in `ball_centers`, this is in half cells.
-  (place, center) = (@lattice.cell(cell), @lattice.cell(@nearest[cell]))
-  to_corner = 1 - @width % 2
-  [0, 1, 2].sum(axis => (2 * (place[axis] - center[axis]) - to_corner).pow(2)) <= @width.pow(2)
-}
-
 fn Balls.without_near_join(self, seams: [Seam]) -> List<Seam> {
   is_center = Marks.of(@is_center)
   seams.filter(seam => {
     (from, to) = (@nearest[seam[0]], @nearest[seam[1]])
     limit = F64(longest_round_trip * @width) - distance(@lattice.cell(from), @lattice.cell(to))
-    not rolling.can_roll(is_center, @lattice, from, to, limit)
+    from == 0 or to == 0 or not rolling.can_roll(is_center, @lattice, @width, from, to, limit)
   })
 }
 

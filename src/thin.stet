@@ -4,6 +4,8 @@
 //   and rivets, which no ball fits into, and which print well.
 // - it's in the middle of a neck or a wall, however short. There the ball that's nearest to one
 //   cell would have to go a long way around to be nearest to the next.
+// - it meets another cell of its piece only at an edge or a corner, and the ball has no short way
+//   from one to the other.
 import parallel
 import ./balls { Balls }
 import ./extent { Extent }
@@ -37,7 +39,8 @@ pub fn find(is_solid: Marks, lattice: Lattice, width: Int) -> Marks {
   found = parallel.filled_by(is_solid.size.ceil_div(cells_for_a_core), part => {
     var seams = Seams {}
     for first in part * cells_for_a_core..(part + 1) * cells_for_a_core by 64 {
-      if balls.rim_from(first) != 0 { seams.add_from(first, balls) }
+      seams.add_necks(first, balls)
+      seams.add_pinches(first, is_solid, lattice)
     }
 
     seams.necks.retain(seam => not has_near_join(seam, balls))
@@ -61,16 +64,15 @@ fn within_one_piece(seams: [Seam], is_solid: Marks, lattice: Lattice) -> List<Se
   seams.filter(seam => pieces.label_of(seam[0]) == pieces.label_of(seam[1]))
 }
 
-// Two neighboring cells whose nearest balls are more than one move apart. They can't both be
-// centers.
+// Two solid cells that touch, and that the ball may not be able to pass between.
 type Seam = [u32; 2]
 
-// A neck's cells share a face. A pinch's meet only at an edge or a corner, as those of a thin,
-// slanted wall may.
+// A neck's cells share a face, and their nearest balls are more than one move apart, so they can't
+// both be centers. A pinch's meet only at an edge or a corner, with nothing solid beside the way.
 data Seams { necks: List<Seam> = [], pinches: List<Seam> = [] }
 
-// Adds the seams of the rim's cells among the 64 that begin with `first`.
-fn Seams.add_from(edit self, first: Int, balls: Balls) {
+// Adds the necks of the rim's cells among the 64 that begin with `first`.
+fn Seams.add_necks(edit self, first: Int, balls: Balls) {
   each_bit(balls.rim_from(first), first, cell => {
     ball = balls.nearest(cell)
     for axis in 0..3 {
@@ -81,45 +83,49 @@ fn Seams.add_from(edit self, first: Int, balls: Balls) {
       }
     }
   })
+}
 
-  for n in 0..27 {
+// Adds the pinches whose earlier cells are among the 64 that begin with `first`.
+fn Seams.add_pinches(edit self, first: Int, is_solid: Marks, lattice: Lattice) {
+  solid = is_solid.word_from(first)
+  if solid == 0 { return }
+
+  // Each diagonal move to a later cell goes forward along y or z, past an empty cell.
+  exposed = solid
+    & ~(is_solid.word_from(first + lattice.stride(1))
+      & is_solid.word_from(first + lattice.stride(2)))
+  if exposed == 0 { return }
+  for n in 15..27 {
     move = [n % 3 - 1, n / 3 % 3 - 1, n / 9 - 1]
-    each_bit(pinched_from(first, move, balls), first, cell => {
-      next = cell + balls.lattice.index(move)
-
-      // One has to stick out of its ball, or else they're just the steps of two round parts that
-      // brush each other.
-      if balls.are_apart(balls.nearest(cell), balls.nearest(next))
-          and not balls.is_in_nearest(cell) {
-        @pinches.push([u32(cell), u32(next)])
-      }
+    each_bit(exposed & pinched_from(first, move, is_solid, lattice), first, cell => {
+      @pinches.push([u32(cell), u32(cell + lattice.index(move))])
     })
   }
 }
 
-// Which of 64 cells are in the rim, and are a move from a solid cell with nothing solid beside the
-// way.
-fn pinched_from(first: Int, move: [Int; 3], balls: Balls) -> u64 {
-  whole = balls.lattice.index(move)
-  if whole == 0 { return 0 }
-  var pinched = balls.rim_from(first) & balls.is_solid.word_from(first + whole)
+// Which of 64 cells are a move from a solid cell, with nothing solid beside the way.
+fn pinched_from(first: Int, move: [Int; 3], is_solid: Marks, lattice: Lattice) -> u64 {
+  whole = lattice.index(move)
+  var pinched = is_solid.word_from(first + whole)
   for axis in 0..3 {
-    step = move[axis] * balls.lattice.stride(axis)
+    step = move[axis] * lattice.stride(axis)
     if step != 0 and pinched != 0 {
-      pinched &= ~(balls.is_solid.word_from(first + step)
-        | balls.is_solid.word_from(first + whole - step))
+      pinched &= ~(is_solid.word_from(first + step) | is_solid.word_from(first + whole - step))
     }
   }
 
   pinched
 }
 
+// No join is thick if the ball can't get near one of the two sides.
 fn has_near_join(seam: Seam, balls: Balls) -> Bool {
   (from, to) = (balls.nearest(seam[0]), balls.nearest(seam[1]))
+  if from == 0 or to == 0 { return false }
   jump = distance(balls.lattice.cell(from), balls.lattice.cell(to))
   rolling.can_roll(
     balls.is_center,
     balls.lattice,
+    balls.width,
     from,
     to,
     F64(longest_round_trip * balls.width) - jump,

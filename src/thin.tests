@@ -87,9 +87,11 @@ test "two pieces that only share an edge have no neck" {
   expect thin_cells([([1, 1, 1], [5, 5, 5]), ([6, 6, 1], [10, 10, 5])], each(1..=5)).cells == 0
 }
 
-test "two thick steps that brush each other aren't a neck" {
+test "two thick steps that brush each other are a neck, except near their join" {
+  (width, hidden) = each((1, 1), (2, 2), (3, 4))
   steps = [([1, 1, 1], [20, 4, 4]), ([1, 5, 5], [20, 8, 8]), ([1, 1, 1], [3, 8, 8])]
-  expect thin_cells(steps, 2).cells == 0
+  expect thin_cells(steps, width)
+    == Extent { cells: 2 * (17 - hidden), low: [4 + hidden, 4, 4], high: [20, 5, 5] }
 }
 
 test "a join hides a short neck from five cells away, but not from six" {
