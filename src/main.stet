@@ -141,8 +141,8 @@ fn report_check(differences: field.Differences) {
 
 fn report_printing_risks(kept: Marks, options: Options, grid: Grid) {
   print(report.findings("Sealed hollows", hollows.find(kept, grid.lattice), grid))
-  width = thin.ball_width(options.thickness, options.cell, grid.lattice)
-  print(report.findings(thin_title(options.thickness), thin.parts(kept, grid.lattice, width), grid))
+  thin_parts = thin.parts(kept, grid.lattice, options.thickness / options.cell)
+  print(report.findings(thin_title(options.thickness), thin_parts, grid))
 }
 
 fn thin_title(thickness: F64) -> Text { "Parts thinner than {thickness} mm" }

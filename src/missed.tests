@@ -103,7 +103,7 @@ test "a neck or a wall is either missed or thin, however fine it is and wherever
 
   (mesh, space) = (mesh_of(triangles), Grid.around(Bounds.around(triangles), 1.0))
   is_solid = field.sample(mesh, space).is_solid
-  findings = find(mesh, is_solid, space) + thin.parts(is_solid, space.lattice, width)
+  findings = find(mesh, is_solid, space) + thin.parts(is_solid, space.lattice, F64(width))
   middle = pose.place(point(across, along, gap) / 2.0)
   expect findings.any(finding => is_near(finding, middle, 2.0 + along / 2.0, space))
 }

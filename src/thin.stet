@@ -17,25 +17,32 @@ import ./rolling
 // A thick join hides a neck if the ball can roll from one side to the other by that join, and jump
 // straight back, in this many of its widths. Any more would take in joins three widths away, and
 // any fewer would list more of the creases where round parts meet.
-const longest_round_trip = 6
+const round_trip_widths = 6
+
+// Under a third of a cell, even the far side of a hole of one cell is over three thicknesses away.
+// The trip around that takes 5.7 cells, and one by a join that touches the neck takes 4.2.
+fn longest_round_trip(thickness: F64, width: Int) -> F64 {
+  if 3.0 * thickness < 1.0 { 5.0 } else { F64(round_trip_widths * width) }
+}
 
 // The ball's width in cells, rounded up. No ball fits that's as wide as the lattice, so any wider
 // one is as good as that.
-pub fn ball_width(thickness: F64, cell_size: F64, lattice: Lattice) -> Int {
+fn ball_width(thickness: F64, lattice: Lattice) -> Int {
   // Without the allowance for rounding, 0.07 / 0.01 would come to 8 cells.
-  (thickness / cell_size - 1e-9).ceil()
+  (thickness - 1e-9).ceil()
     .to_int_clamped(1, min(lattice.sides[0], min(lattice.sides[1], lattice.sides[2])))
 }
 
-// Thin cells that touch are one part.
-pub fn parts(is_solid: Marks, lattice: Lattice, width: Int) -> List<Extent> {
-  extent.of_touching(find(is_solid, lattice, width), lattice)
+// Thin cells that touch are one part. In this module, `thickness` is in cells.
+pub fn parts(is_solid: Marks, lattice: Lattice, thickness: F64) -> List<Extent> {
+  extent.of_touching(find(is_solid, lattice, thickness), lattice)
 }
 
 const cells_for_a_core = 1 << 15
 
-pub fn find(is_solid: Marks, lattice: Lattice, width: Int) -> Marks {
-  balls = Balls.inside(is_solid, lattice, width)
+pub fn find(is_solid: Marks, lattice: Lattice, thickness: F64) -> Marks {
+  balls = Balls.inside(is_solid, lattice, ball_width(thickness, lattice))
+  round_trip = longest_round_trip(thickness, balls.width)
   found = parallel.filled_by(is_solid.size.ceil_div(cells_for_a_core), part => {
     var seams = Seams {}
     for first in part * cells_for_a_core..(part + 1) * cells_for_a_core by 64 {
@@ -43,8 +50,8 @@ pub fn find(is_solid: Marks, lattice: Lattice, width: Int) -> Marks {
       seams.add_pinches(first, is_solid, lattice)
     }
 
-    seams.necks.retain(seam => not has_near_join(seam, balls))
-    seams.pinches.retain(seam => not has_near_join(seam, balls))
+    seams.necks.retain(seam => not has_near_join(seam, balls, round_trip))
+    seams.pinches.retain(seam => not has_near_join(seam, balls, round_trip))
     seams
   })
 
@@ -118,16 +125,9 @@ fn pinched_from(first: Int, move: [Int; 3], is_solid: Marks, lattice: Lattice) -
 }
 
 // No join is thick if the ball can't get near one of the two sides.
-fn has_near_join(seam: Seam, balls: Balls) -> Bool {
+fn has_near_join(seam: Seam, balls: Balls, round_trip: F64) -> Bool {
   (from, to) = (balls.nearest(seam[0]), balls.nearest(seam[1]))
   if from == 0 or to == 0 { return false }
   jump = distance(balls.lattice.cell(from), balls.lattice.cell(to))
-  rolling.can_roll(
-    balls.is_center,
-    balls.lattice,
-    balls.width,
-    from,
-    to,
-    F64(longest_round_trip * balls.width) - jump,
-  )
+  rolling.can_roll(balls.is_center, balls.lattice, balls.width, from, to, round_trip - jump)
 }

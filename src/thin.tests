@@ -7,12 +7,12 @@ import ./solids { is_in_box, marked }
 const space = Lattice { sides: [24, 14, 13] }
 
 fn thin_flags(is_solid: [Bool], lattice: Lattice, width: Int) -> List<Bool> {
-  find(Marks.of(is_solid), lattice, width).flags()
+  find(Marks.of(is_solid), lattice, F64(width)).flags()
 }
 
 fn thin_cells(boxes: [(Cell, Cell)], width: Int) -> extent.Extent {
   is_solid = marked(space, cell => boxes.any(((low, high)) => is_in_box(cell, low, high)))
-  extent.of_marked(find(Marks.of(is_solid), space, width), space)
+  extent.of_marked(find(Marks.of(is_solid), space, F64(width)), space)
 }
 
 test "a wall is thin exactly when it has too few cells, whichever way it faces" {
@@ -41,7 +41,7 @@ fn is_in_column(cell: Cell, x: F64, y: F64, diameter: F64) -> Bool {
 }
 
 fn thin_parts(is_solid: [Bool], lattice: Lattice, width: Int) -> List<extent.Extent> {
-  parts(Marks.of(is_solid), lattice, width)
+  parts(Marks.of(is_solid), lattice, F64(width))
 }
 
 test "a staff on the base changes nothing about two round ankles" {
@@ -99,6 +99,21 @@ test "a join hides a short neck from five cells away, but not from six" {
   figure = floor_and_roof(Lattice { sides: [24, 14, 12] }, 4) + [([4, 6, 1], [4, 6, 10])]
   found = thin_cells(figure + [([5 + gap, 1, 1], [22, 12, 10])], 4)
   expect found.cells == if gap <= 5 { 0 } else { 2 }
+}
+
+test "a join one cell away hides a neck only if that's within three thicknesses" {
+  (thickness, cells) = each((1.0, 0), (0.34, 0), (0.33, 2), (1e-9, 2))
+  ring = marked(space, cell => {
+    is_in_box(cell, [1, 1, 1], [3, 3, 1]) and cell != [2, 2, 1] and cell != [3, 3, 1]
+  })
+
+  expect parts(Marks.of(ring), space, thickness).sum(part => part.cells) == cells
+}
+
+test "a join that touches a neck hides it, however small the thickness" {
+  steps = marked(space, cell => cell[0] == 1 or (cell[1] <= 4) == (cell[2] <= 4))
+  expect parts(Marks.of(steps), space, each(1.0, 1e-9))
+    == [Extent { cells: 40, low: [3, 4, 4], high: [22, 5, 5] }]
 }
 
 test "a neck of no length is found, despite a distant join" {
@@ -287,9 +302,9 @@ test "the ball fits just where all the cells within its radius are solid" (seed:
 }
 
 test "a thickness is rounded up to whole cells" {
-  expect [0.07, 0.071, 1e-30].map(thickness => ball_width(thickness, 0.01, space)) == [7, 8, 1]
+  expect [0.07, 0.071, 1e-30].map(thickness => ball_width(thickness / 0.01, space)) == [7, 8, 1]
   everything = marked(space, _ => true)
-  expect thin_flags(everything, space, ball_width(1e300, 0.01, space)) == everything
+  expect thin_flags(everything, space, ball_width(1e300 / 0.01, space)) == everything
 }
 
 test "lumps, bores and crumbs have the same thin cells as in the plain version" (seed: u64) {
@@ -305,7 +320,7 @@ test "lumps, bores and crumbs have the same thin cells as in the plain version" 
       != rng.chance(crumbs)
   })
 
-  width = ball_width(F64(rng.between(1, 7)), 1.0, room)
+  width = ball_width(F64(rng.between(1, 7)), room)
   expect thin_flags(is_solid, room, width) == plain_thin.find(is_solid, room, width)
 }
 
@@ -321,7 +336,7 @@ test "a neck is found wherever it falls among the cores' shares of a large latti
     }
   }
 
-  expect parts(is_solid, room, 3)
+  expect parts(is_solid, room, 3.0)
     == [Extent { cells: 2, low: [3, 3, neck], high: [3, 3, neck + 1] }]
 }
 
