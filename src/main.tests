@@ -130,8 +130,20 @@ fn expect_report(
   cell: F64 = 0.2,
   thickness: F64 = 0.8,
 ) {
+  expect_file_report(as_obj(model), model.size, sides, solid, thin_parts, cell, thickness)
+}
+
+fn expect_file_report(
+  contents: Str,
+  triangles: Int,
+  sides: Str,
+  solid: Str,
+  thin_parts: [Str] = [],
+  cell: F64 = 0.2,
+  thickness: F64 = 0.8,
+) {
   expected = """
-    Triangles: {model.size}
+    Triangles: {triangles}
     Grid: {sides} cells of {cell} mm
     Solid: {solid}
     Band of uncertainty: winding numbers within 0.01 of 0.5 or -0.5
@@ -145,7 +157,7 @@ fn expect_report(
     {thin_parts.map(part => "  - {part}\n").join("")}
     """
   with_tool(() => {
-    write_file("model", as_obj(model))
+    write_file("model", contents)
     expect run_command("model --cell {cell} --thickness {thickness}")
       == CommandResult { stdout: expected }
   })
@@ -257,6 +269,34 @@ test "an ankle or a web that lies between the samples is reported, despite a sta
     write_file("model", as_obj(base_and_body + cuboid([1.92, 1.92, 1.0], [end, 2.08, 3.0]) + staff))
     expect run_command("model").stdout.contains("to fill a cell: 1\n  - {expected}\n")
   })
+}
+
+// Joins two outlines of eight vertices each.
+const plate_faces = "f 8 7 6 5 4 3 2 1\nf 9 10 11 12 13 14 15 16\n"
+  + "f 1 2 10 9\nf 2 3 11 10\nf 3 4 12 11\nf 4 5 13 12\n"
+  + "f 5 6 14 13\nf 6 7 15 14\nf 7 8 16 15\nf 8 1 9 16\n"
+
+test "nothing is missed in the notch of a U-shaped plate" with scenarios {
+  outline = ["0 0", "6 0", "6 6", "4 6", "4 2", "2 2", "2 6", "0 6"]
+  vertices = [0, 2].flat_map(z => outline.map(xy => "v {xy} {z}\n")).join("")
+  expect_file_report(
+    vertices + plate_faces,
+    28,
+    "31 x 31 x 11",
+    "7,000 cells, 56 mm3, from (0, 0, 0) to (6, 6, 2)",
+  )
+}
+
+test "nothing is missed in the slot of an upright fork, and its curve is passed over"
+    with scenarios {
+  outline = ["0 6", "0 0", "4.4 0", "4.4 6", "2.4 6", "2.4 2", "2 2", "2 6"]
+  vertices = [0, 2].flat_map(x => outline.map(yz => "v {x} {yz}\n")).join("")
+  expect_file_report(
+    vertices + plate_faces + "cstype bspline\ndeg 1\ncurv 0 1 1 2\nparm u 0 0 1 1\nend\n",
+    28,
+    "11 x 23 x 31",
+    "6,200 cells, 49.6 mm3, from (0, 0, 0) to (2, 4.4, 6)",
+  )
 }
 
 test "a mirrored part is kept, and reported as inside out" with scenarios {
