@@ -1,0 +1,133 @@
+// A face covers just what lies within its outline.
+import random
+import ./geometry { Point }
+import ./shapes { point }
+
+// A place on the sheet where an outline is drawn. Whole numbers make these tests exact.
+type Spot = (Int, Int)
+
+// It's positive if the way from `a` through `b` to `c` turns left.
+fn turn(a: Spot, b: Spot, c: Spot) -> Int { (b.0 - a.0) * (c.1 - a.1) - (b.1 - a.1) * (c.0 - a.0) }
+
+fn is_on(spot: Spot, from: Spot, to: Spot) -> Bool {
+  turn(from, to, spot) == 0
+    and (from.0 - spot.0) * (to.0 - spot.0) + (from.1 - spot.1) * (to.1 - spot.1) <= 0
+}
+
+fn edges_of(outline: [Spot]) -> List<(Spot, Spot)> {
+  List.filled_by(outline.size, n => (outline[n], outline[(n + 1) % outline.size]))
+}
+
+fn double_area(outline: [Spot]) -> Int { edges_of(outline).sum(((a, b)) => turn((0, 0), a, b)) }
+
+// Whether it neither crosses nor touches itself.
+fn is_simple(outline: [Spot]) -> Bool {
+  edges = edges_of(outline)
+  edges.all(((a, b)) => {
+    outline.count(spot => is_on(spot, a, b)) == 2
+      and edges.all(
+        ((c, d)) => turn(a, b, c) * turn(a, b, d) >= 0 or turn(c, d, a) * turn(c, d, b) >= 0
+      )
+  })
+}
+
+// Its corners are multiples of 12. On so small a sheet, many of them line up.
+fn any_outline(edit rng: random.Rng) -> List<Spot> {
+  var outline: List<Spot> = [(0, 0), (12, 0), (0, 12)]
+  reach = rng.between(1, 4)
+  for _ in 0..rng.between(5, 120) {
+    var grown = copy outline
+    spot = (12 * rng.between(-reach, reach), 12 * rng.between(-reach, reach))
+    grown.insert(rng.below(outline.size + 1), spot)
+    if is_simple(grown) { outline = grown }
+  }
+
+  outline
+}
+
+// Whether the spot is on the outline, or a ray from it crosses the outline an odd number of times.
+fn is_within(spot: Spot, outline: [Spot]) -> Bool {
+  edges = edges_of(outline)
+  crossings = edges.count(((a, b)) => {
+    (a.1 > spot.1) != (b.1 > spot.1) and (turn(a, b, spot) > 0) == (b.1 > a.1)
+  })
+
+  crossings % 2 == 1 or edges.any(((a, b)) => is_on(spot, a, b))
+}
+
+// Whether the triangles face the outline's way, keep within it, and cover all of it just once.
+fn fill(faces: [[u32; 3]], outline: [Spot]) -> Bool {
+  triangles = faces.map(face => face.map(corner => outline[corner]))
+  area = double_area(outline)
+
+  // Where no triangle is turned over, edges that cancel down to the outline leave no gap or
+  // overlap.
+  edges = triangles.flat_map(edges_of) + edges_of(outline.reversed())
+  triangles.all(triangle => double_area(triangle) * area >= 0)
+    and edges.all(
+      ((a, b)) => edges.count(edge => edge == (a, b)) == edges.count(edge => edge == (b, a))
+    )
+    and edges.all(((a, b)) => {
+      // Even a triangle with no area mustn't reach across a notch.
+      [3, 6, 9].all(
+        n => is_within((a.0 + (b.0 - a.0) * n / 12, a.1 + (b.1 - a.1) * n / 12), outline)
+      )
+    })
+}
+
+// Raises each corner off the sheet by about this much, with the average normal still upright.
+fn warped(edit rng: random.Rng, outline: [Spot], height: F64) -> List<Point> {
+  var corners = outline.map(((x, y)) => point(F64(x), F64(y), height * rng.normal()))
+  var normal = point(0.0, 0.0, 0.0)
+  for n, corner in corners {
+    normal = normal + corner.cross(corners[(n + 1) % corners.size])
+  }
+
+  for edit corner in corners {
+    corner.z += (normal.x * corner.x + normal.y * corner.y) / normal.z
+  }
+
+  corners
+}
+
+// Moves and scales the corners, and turns them at any angle or by right angles.
+fn posed(edit rng: random.Rng, corners: [Point]) -> List<Point> {
+  var ways: List<Point> = [point(1.0, 0.0, 0.0), point(0.0, 1.0, 0.0), point(0.0, 0.0, 1.0)]
+  rng.shuffle(edit ways)
+  if rng.chance(0.5) {
+    for edit way in ways { way = point(rng.normal(), rng.normal(), rng.normal()) }
+  }
+
+  (x, y) = (ways[0].normalize_or_zero(), ways[0].cross(ways[1]).normalize_or_zero())
+  origin = point(rng.normal(), rng.normal(), rng.normal()) * [0.0, 10.0, 1e4][rng.below(3)]
+  scale = [1e-20, 0.01, 1.0, 1e20][rng.below(4)]
+  corners.map(corner => (origin + x * corner.x + y * corner.y + x.cross(y) * corner.z) * scale)
+}
+
+// Reads a file that has just this face.
+fn cut(corners: [Point]) -> List<[u32; 3]> {
+  vertices = corners.map(corner => "v {corner.x} {corner.y} {corner.z}\n").join("")
+  var mesh = Mesh {}
+  add_to(edit mesh, vertices + "f" + List.filled_by(corners.size, n => " {n + 1}").join(""))
+  mesh.faces
+}
+
+fn fan(corners: Int) -> List<[u32; 3]> {
+  List.filled_by(corners - 2, n => [0, u32(n + 1), u32(n + 2)])
+}
+
+test "a flat or warped face fills its outline from any corner, and keeps a fan that does" (
+  seed: u64,
+) {
+  var rng = random.new(seed), outline = any_outline(edit rng)
+  if rng.chance(0.5) { outline.reverse() }
+  height = [0.0, 0.0, 5.0][rng.below(3)]
+  var corners = posed(edit rng, warped(edit rng, outline, height))
+  for _ in 0..outline.size {
+    faces = cut(corners)
+    expect faces.size == outline.size - 2 and fill(faces, outline)
+    expect faces == fan(outline.size) or not fill(fan(outline.size), outline)
+    outline.rotate_left(1)
+    corners.rotate_left(1)
+  }
+}
