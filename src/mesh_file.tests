@@ -1,5 +1,6 @@
 import random
 import ./geometry { Triangle }
+import ./polygon
 import ./shapes { cube, point, quad }
 
 fn parse(contents: [u8]) -> List<Triangle> {
@@ -87,8 +88,8 @@ test "an OBJ gives the same triangles however its lines are laid out" (seed: u64
     suffix = any_of(edit rng, ["", "/1", "//1", "/1/1"])
     words = List.filled_by(corners.size, n => "{n - corners.size}{suffix}")
     text.add(laid_out(edit rng, "f", words))
-    for n in 2..corners.size {
-      expected.push(Triangle { a: corners[0], b: corners[n - 1], c: corners[n] })
+    for [a, b, c] in polygon.cut(corners) {
+      expected.push(Triangle { a: corners[a], b: corners[b], c: corners[c] })
     }
   }
 

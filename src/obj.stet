@@ -2,6 +2,7 @@
 import ./geometry { parse_point }
 import ./mesh { Mesh }
 import ./mesh_file { Damage }
+import ./polygon
 
 // Looks up a corner such as `7`, `7/2/5` or `-1`, which counts back from the latest vertex. The
 // file's vertices so far are the mesh's corners from `first` up to `end`.
@@ -34,9 +35,9 @@ pub fn add_to(edit mesh: Mesh, text: [u8]) {
           word => find_corner(word, first, mesh.corners.size) else fail Damage.bad_face(index + 1)
         )
         if corners.size < 3 { fail Damage.bad_face(index + 1) }
-
-        // Where a fan spills out of a concave face, its triangles face both ways and cancel.
-        for i in 2..corners.size { mesh.faces.push([corners[0], corners[i - 1], corners[i]]) }
+        for [a, b, c] in polygon.cut(corners.map(corner => mesh.corners[corner])) {
+          mesh.faces.push([corners[a], corners[b], corners[c]])
+        }
       }
       else => {}
     }

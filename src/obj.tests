@@ -1,6 +1,7 @@
 // A face covers just what lies within its outline.
 import random
-import ./geometry { Point }
+import ./geometry { Point, Triangle }
+import ./plain
 import ./shapes { point }
 
 // A place on the sheet where an outline is drawn. Whole numbers make these tests exact.
@@ -130,4 +131,33 @@ test "a flat or warped face fills its outline from any corner, and keeps a fan t
     outline.rotate_left(1)
     corners.rotate_left(1)
   }
+}
+
+test "a corner that's given twice doesn't spoil the cut" (seed: u64) {
+  var rng = random.new(seed), outline = any_outline(edit rng)
+  var corners = posed(edit rng, warped(edit rng, outline, 0.0))
+  for _ in 0..3 {
+    place = rng.below(outline.size)
+    outline.insert(place, outline[place])
+    corners.insert(place, corners[place])
+  }
+
+  faces = cut(corners)
+  expect faces.size == outline.size - 2 and fill(faces, outline)
+}
+
+test "any flat face winds as its fan does, even if it crosses or touches itself" (seed: u64) {
+  var rng = random.new(seed)
+  corners =
+    List.filled_by(rng.between(3, 12), _ => point(F64(rng.below(4)), F64(rng.below(4)), 0.0))
+  eye = point(3.0 * rng.float(), 3.0 * rng.float(), 0.5)
+  faces = cut(corners)
+  numbers = [faces, fan(corners.size)].map(
+    triangles => plain.winding_number(
+      triangles.map(([a, b, c]) => Triangle { a: corners[a], b: corners[b], c: corners[c] }),
+      eye,
+    )
+  )
+
+  expect faces.size == corners.size - 2 and numbers[0].is_near(numbers[1], 1e-9)
 }

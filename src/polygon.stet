@@ -1,0 +1,160 @@
+// Cuts a face into triangles that keep within its outline, as seen along its average normal.
+import arrays
+import vectors { Vec3 }
+import ./geometry { Point }
+
+// A triangle's places in the face's list of corners.
+pub type Places = [Int; 3]
+
+// The triangles face the same way as the outline. One that crosses or touches itself may get a fan
+// that spills out of it.
+pub fn cut(corners: [Point]) -> List<Places> {
+  require corners.size >= 3
+  claim result.size == corners.size - 2
+
+  if corners.size > 3
+      and average_normal(corners) is some(normal)
+      and fan_spills(corners, normal)
+      and clip_ears(seen_along(normal, corners)) is some(triangles) {
+    return triangles
+  }
+
+  List.filled_by(corners.size - 2, n => [0, n + 1, n + 2])
+}
+
+// It's none if the outline encloses nothing on balance.
+fn average_normal(corners: [Point]) -> Point? {
+  var sum: Point = Vec3.zero()
+  for n in 2..corners.size { sum += fan_normal(corners, n) }
+  sum.normalize()
+}
+
+fn fan_normal(corners: [Point], last: Int) -> Point {
+  (corners[last - 1] - corners[0]).cross(corners[last] - corners[0])
+}
+
+// No corner is further than this from the first.
+fn reach_of(corners: [Point]) -> F64 {
+  var squared = 0.0
+  for corner in corners {
+    squared = max(squared, (corner - corners[0]).length_squared())
+  }
+
+  squared.sqrt()
+}
+
+// Where a fan spills, one of its triangles is turned over. One whose corners are in line may seem
+// so too, but by no more than rounding.
+fn fan_spills(corners: [Point], normal: Point) -> Bool {
+  reach = reach_of(corners)
+  rounding = 16.0 * F64.epsilon() * (corners[0].length() + reach) * reach
+  for n in 2..corners.size {
+    if fan_normal(corners, n).dot(normal) < -rounding { return true }
+  }
+
+  false
+}
+
+// A corner as it's seen. With whole numbers, the tests of which side it's on never disagree, as
+// rounded ones could where corners line up across a notch.
+type Spot = [Int; 2]
+
+const units_in_reach = F64(1 << 52)
+
+// The outline runs counterclockwise.
+fn seen_along(normal: Point, corners: [Point]) -> List<Spot> {
+  claim result.size == corners.size
+
+  across = normal.unit_perpendicular() else panic("the normal is a unit vector")
+  (up, reach) = (normal.cross(across), reach_of(corners))
+  corners.map(corner => arrays.map([across, up], way => {
+    ((corner - corners[0]).dot(way) / reach * units_in_reach).to_int()
+      else panic("each corner is within reach")
+  }))
+}
+
+// It's positive if the way from `a` through `b` to `c` turns left.
+fn turn(a: Spot, b: Spot, c: Spot) -> i128 {
+  i128(b[0] - a[0]) * (c[1] - a[1]) - i128(b[1] - a[1]) * (c[0] - a[0])
+}
+
+fn distance(a: Spot, b: Spot) -> F64 { F64(a[0] - b[0]).hypot(F64(a[1] - b[1])) }
+
+// Some files give a corner twice, perhaps rounded in two ways.
+fn is_repeat(a: Spot, b: Spot) -> Bool { (a[0] - b[0]).abs() + (a[1] - b[1]).abs() < 64 }
+
+// Three corners in a row, of which the middle one might be cut off, and the width of the circle
+// through them.
+data Ear { places: Places, width: F64 }
+
+// This order leaves slivers for last, so that the triangles follow a bent face.
+fn is_smaller(a: Ear, b: Ear) -> Bool { a.width < b.width }
+
+// What's left of the outline, as a ring of corners.
+type Ring {
+  spots: [Spot],
+  before: List<Int>,
+  after: List<Int>,
+  is_cut: List<Bool>,
+  ears: Heap<Ear> = Heap(),
+}
+
+// An outline that doesn't cross or touch itself always has an ear with no other corner in it. An
+// ear that's blocked stays so until one of its own corners is cut, so each is tried just once.
+fn clip_ears(spots: [Spot]) -> List<Places>? {
+  require spots.size >= 3
+  claim if result is some(triangles) { triangles.size == spots.size - 2 }
+
+  count = spots.size
+  var ring = Ring {
+    spots,
+    before: List.filled_by(count, n => (n + count - 1) % count),
+    after: List.filled_by(count, n => (n + 1) % count),
+    is_cut: List.filled(count, false),
+  }
+
+  for place in 0..count { ring.offer(place) }
+  var triangles = List<Places>()
+  while triangles.size < count - 2 {
+    ear = try ring.ears.pop(is_smaller)
+    if ring.can_cut(ear.places) {
+      ring.cut(ear.places)
+      triangles.push(ear.places)
+    }
+  }
+
+  triangles
+}
+
+// Adds the corner's ear, if it points outward or only repeats the corner before it.
+fn Ring.offer(edit self, place: Int) {
+  places = [@before[place], place, @after[place]]
+  [a, b, c] = arrays.map(places, n => @spots[n])
+  if is_repeat(a, b) {
+    @ears.push(Ear { places, width: 0.0 }, is_smaller)
+  } else if turn(a, b, c) > 0 {
+    width = distance(a, b) * distance(b, c) * distance(c, a) / F64(turn(a, b, c))
+    @ears.push(Ear { places, width }, is_smaller)
+  }
+}
+
+fn Ring.can_cut(self, places: Places) -> Bool {
+  if places.any(place => @is_cut[place]) { return false }
+  [a, b, c] = arrays.map(places, n => @spots[n])
+  if is_repeat(a, b) { return true }
+  for place, spot in @spots {
+    if @is_cut[place] or spot == a or spot == b or spot == c { continue }
+    if turn(a, b, spot) >= 0 and turn(b, c, spot) >= 0 and turn(c, a, spot) >= 0 { return false }
+  }
+
+  true
+}
+
+fn Ring.cut(edit self, places: Places) {
+  [first, middle, last] = places
+  @is_cut[middle] = true
+  @after[first] = last
+  @before[last] = first
+  @offer(first)
+  @offer(last)
+}
