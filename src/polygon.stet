@@ -2,6 +2,7 @@
 import arrays
 import vectors { Vec3 }
 import ./geometry { Point }
+import ./spots { Spot, SpotTree, turn }
 
 // A triangle's places in the face's list of corners.
 pub type Places = [Int; 3]
@@ -55,10 +56,7 @@ fn fan_spills(corners: [Point], normal: Point) -> Bool {
   false
 }
 
-// A corner as it's seen. With whole numbers, the tests of which side it's on never disagree, as
-// rounded ones could where corners line up across a notch.
-type Spot = [Int; 2]
-
+// A spot's whole numbers are as fine as the corner's own.
 const units_in_reach = F64(1 << 52)
 
 // The outline runs counterclockwise.
@@ -71,11 +69,6 @@ fn seen_along(normal: Point, corners: [Point]) -> List<Spot> {
     ((corner - corners[0]).dot(way) / reach * units_in_reach).to_int()
       else panic("each corner is within reach")
   }))
-}
-
-// It's positive if the way from `a` through `b` to `c` turns left.
-fn turn(a: Spot, b: Spot, c: Spot) -> i128 {
-  i128(b[0] - a[0]) * (c[1] - a[1]) - i128(b[1] - a[1]) * (c[0] - a[0])
 }
 
 fn distance(a: Spot, b: Spot) -> F64 { F64(a[0] - b[0]).hypot(F64(a[1] - b[1])) }
@@ -93,6 +86,7 @@ fn is_smaller(a: Ear, b: Ear) -> Bool { a.width < b.width }
 // What's left of the outline, as a ring of corners.
 type Ring {
   spots: [Spot],
+  tree: SpotTree,
   before: List<Int>,
   after: List<Int>,
   is_cut: List<Bool>,
@@ -101,13 +95,14 @@ type Ring {
 
 // An outline that doesn't cross or touch itself always has an ear with no other corner in it. An
 // ear that's blocked stays so until one of its own corners is cut, so each is tried just once.
-fn clip_ears(spots: [Spot]) -> List<Places>? {
-  require spots.size >= 3
-  claim if result is some(triangles) { triangles.size == spots.size - 2 }
+fn clip_ears(outline: [Spot]) -> List<Places>? {
+  require outline.size >= 3
+  claim if result is some(triangles) { triangles.size == outline.size - 2 }
 
-  count = spots.size
+  count = outline.size
   var ring = Ring {
-    spots,
+    spots: outline,
+    tree: SpotTree(outline),
     before: List.filled_by(count, n => (n + count - 1) % count),
     after: List.filled_by(count, n => (n + 1) % count),
     is_cut: List.filled(count, false),
@@ -140,14 +135,9 @@ fn Ring.offer(edit self, place: Int) {
 
 fn Ring.can_cut(self, places: Places) -> Bool {
   if places.any(place => @is_cut[place]) { return false }
-  [a, b, c] = arrays.map(places, n => @spots[n])
-  if is_repeat(a, b) { return true }
-  for place, spot in @spots {
-    if @is_cut[place] or spot == a or spot == b or spot == c { continue }
-    if turn(a, b, spot) >= 0 and turn(b, c, spot) >= 0 and turn(c, a, spot) >= 0 { return false }
-  }
-
-  true
+  triangle = arrays.map(places, n => @spots[n])
+  is_repeat(triangle[0], triangle[1])
+    or not @tree.any_in(triangle, place => not @is_cut[place] and not triangle.has(@spots[place]))
 }
 
 fn Ring.cut(edit self, places: Places) {
