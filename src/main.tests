@@ -6,18 +6,8 @@ import server/scenarios {
 import ./geometry { Triangle }
 import ./lattice { Cell, Lattice }
 import ./plain
-import ./shapes { box, cube, inside_out, point }
+import ./shapes { as_obj, as_text_stl, box, cube, inside_out, point }
 import ./solids { reachable, speckled }
-
-fn as_obj(triangles: [Triangle]) -> Text {
-  var text = ""
-  for triangle in triangles {
-    for corner in triangle.corners() { text.add("v {corner.x} {corner.y} {corner.z}\n") }
-    text.add("f -3 -2 -1\n")
-  }
-
-  text
-}
 
 // The arm has a hole and overlaps the body, and the gem floats above them.
 fn with_tool(scene: fn()) {
@@ -296,6 +286,54 @@ test "nothing is missed in the slot of an upright fork, and its curve is passed 
     28,
     "11 x 23 x 31",
     "6,200 cells, 49.6 mm3, from (0, 0, 0) to (2, 4.4, 6)",
+  )
+}
+
+// A box with four corners to each face, as lines of an OBJ file.
+fn box_lines(low: [Int; 3], high: [Int; 3]) -> Text {
+  var text = ""
+  for z in [low[2], high[2]] {
+    for y in [low[1], high[1]] { text.add("v {low[0]} {y} {z}\nv {high[0]} {y} {z}\n") }
+  }
+
+  text
+    + "f -8 -6 -5 -7\nf -4 -3 -1 -2\nf -8 -7 -3 -4\nf -6 -2 -1 -5\nf -8 -4 -2 -6\nf -7 -5 -1 -3\n"
+}
+
+const torso = box_lines([0, 0, 0], [4, 4, 4])
+
+test "an OBJ with a curved surface is refused" with scenarios {
+  cloak = "v 0 0 6\nv 4 0 6\nv 0 4 6\nv 4 4 6\ncstype bspline\ndeg 1 1\n"
+    + "surf 0 1 0 1 9 10 11 12\nparm u 0 0 1 1\nparm v 0 0 1 1\nend\n"
+  with_tool(() => {
+    write_file("cloak.obj", torso + cloak)
+    expect_refusal(
+      "cloak.obj -o out",
+      1,
+      "\"cloak.obj\": line 21: a curved surface can't be read, so export it as a mesh",
+    )
+  })
+}
+
+test "an OBJ with a text STL after it is refused" with scenarios {
+  with_tool(() => {
+    write_file("joined.obj", torso + as_text_stl(cuboid([3.0, 1.0, 1.0], [8.0, 3.0, 3.0])))
+    expect_refusal(
+      "joined.obj -o out",
+      1,
+      "\"joined.obj\": line 16: the file mixes OBJ and STL, so give each part its own file",
+    )
+  })
+}
+
+test "an OBJ's later lines are read if they end in a carriage return, or follow a byte-order mark"
+    with scenarios {
+  arm = box_lines([3, 1, 1], [8, 3, 3])
+  expect_file_report(
+    torso.replace("\n", "\r\n") + each("# arm\n{arm}".replace("\n", "\r"), "\u{feff}{arm}"),
+    24,
+    "41 x 21 x 21",
+    "10,000 cells, 80 mm3, from (0, 0, 0) to (8, 4, 4)",
   )
 }
 

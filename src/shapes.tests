@@ -55,3 +55,24 @@ pub fn mesh_of(triangles: [Triangle]) -> Mesh {
   for triangle in triangles { mesh.add(triangle, edit recent) }
   mesh
 }
+
+pub fn as_obj(triangles: [Triangle]) -> Text {
+  var text = ""
+  for triangle in triangles {
+    for corner in triangle.corners() { text.add("v {corner.x} {corner.y} {corner.z}\n") }
+    text.add("f -3 -2 -1\n")
+  }
+
+  text
+}
+
+pub fn as_text_stl(triangles: [Triangle]) -> Text {
+  var text = "solid part\n"
+  for triangle in triangles {
+    text.add("facet normal 0 0 0\nouter loop\n")
+    for corner in triangle.corners() { text.add("vertex {corner.x} {corner.y} {corner.z}\n") }
+    text.add("endloop\nendfacet\n")
+  }
+
+  text + "endsolid part\n"
+}
