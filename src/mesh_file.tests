@@ -1,7 +1,7 @@
 import random
 import ./geometry { Triangle }
 import ./polygon
-import ./shapes { cube, point, quad }
+import ./shapes { as_obj, as_text_stl, cube, point, quad }
 
 fn parse(contents: [u8]) -> List<Triangle> {
   var mesh = Mesh {}
@@ -94,6 +94,65 @@ test "an OBJ gives the same triangles however its lines are laid out" (seed: u64
   }
 
   expect parse(text) == expected
+}
+
+// What a file's parts may be. Guides are curves, lines and points, which aren't surface.
+type Part = obj_faces | stl_solid | guides | curved_surface
+
+fn text_of(part: Part, triangles: [Triangle]) -> Text {
+  match part {
+    :obj_faces => as_obj(triangles)
+    :stl_solid => as_text_stl(triangles)
+    :guides => obj_vertices + "curv 0 1 -1 -2\ncurv2 1 2\nl -1 -2\np -1\ng surf facet\n# vertex\n"
+    :curved_surface => obj_vertices + "surf 0 1 0 1 -1 -2 -3 -1\n"
+  }
+}
+
+// Begins and ends each line in any of the ways that a file might.
+fn restyled(edit rng: random.Rng, text: Str) -> Text {
+  var styled = ""
+  for line in text.lines() {
+    styled.add(any_of(edit rng, ["", "", "\t", "\u{feff}", " \u{feff}\u{feff} "]) + line)
+    styled.add(any_of(edit rng, ["\n", "\r\n", "\r", "\n\r", "\r\r\n"]))
+  }
+
+  styled
+}
+
+test "files that are joined in any way are read whole, or else refused" (seed: u64) {
+  var rng = random.new(seed), text = each("", "\n"), expected = List<Triangle>()
+  parts = List.filled_by(rng.between(1, 3), _ => Part.all[[0, 0, 1, 1, 2, 3][rng.below(6)]])
+  for part in parts {
+    triangles = cube(rng.normal(), 9.0)[..rng.between(1, 3)]
+    text.add(restyled(edit rng, text_of(part, triangles)))
+    if part is :obj_faces | :stl_solid { expected.extend(triangles) }
+  }
+
+  is_mixed = parts.has(:stl_solid) and parts.any(part => part != :stl_solid)
+  if is_mixed or parts.has(:curved_surface) or expected.is_empty() {
+    expect parse(text) fails _
+  } else {
+    expect parse(text) == expected
+  }
+}
+
+test "a line that's broken in two, or a facet that's run together, loses nothing with no word" {
+  square = "v 0 0 0\nv 1 0 0\nv 1 1 0\nv 0 1 0\nf 1 2 3 4\nf 4/1 3/1 2/1 \\\n-4/1\n"
+  ending = each("\r", "\n", "\r\r\n")
+  var damaged: List<(Text, Text)> = [
+    (square, square.replace("\n", ending)),
+    (text_stl + text_stl, "solid\n{text_stl.lines()[1..8].join(" ")}\nendsolid\n{text_stl}"),
+  ]
+  for at, byte in square.bytes {
+    if byte == ' ' {
+      damaged.push((square, "{square[..at]}{ending}{square[at + 1..]}"))
+    }
+  }
+
+  for (whole, text) in damaged {
+    triangles = parse(text) catch _ { continue }
+    expect triangles == parse(whole)
+  }
 }
 
 test "a damaged binary STL is refused" {
