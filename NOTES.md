@@ -5,7 +5,6 @@
 - Should a near join hide a neck at all? By default, a pin 0.2 mm wide and 0.4 mm long isn't listed if a thick join is 1 mm away. Without that, more of the creases between round parts would be listed.
 - Should a speck or a flake be listed if it fills no cell, but lies within a cell of the solid? It's left out with no word, like any detail that's finer than a cell, even if it's detached. Telling the two apart would take a test for contact between triangles.
 - Should an inside-out part cancel what it overlaps? That's how hollows are modeled, but a mirrored rivet that's sunk in the body becomes a pit, and if it's under three cells wide, nothing may be reported. Deciding each part's facing by itself would fill the hollows that were meant.
-- Should an OBJ file with curved surfaces (`surf`) be refused? They're passed over, so if it has faces too, those parts are left out with no word. Refusing would also stop files in which they're only guides.
 
 ## Rules that must always hold
 1. A cell is solid exactly when the plain version says so, unless it's in the band of uncertainty, and the report states that band and counts its cells.
@@ -17,6 +16,7 @@
 7. I'm told of a neck or wall that's too thin to print, however short it is, at every `--cell` and `--thickness`, even if the model also holds together somewhere else. A thick join more than three times `--thickness` away never hides it.
 8. Adding a thick part far from a thin place never takes that place off the report.
 9. A concave face that's flat, and doesn't cross or touch itself, adds no surface outside its outline and loses none inside.
+10. A file's faces and surfaces are all read, or the file is refused.
 
 ## Other rules
 - Cells meet at whole multiples of `--cell`. Each is sampled under a thousandth of a cell off its center, so that a face at a round coordinate doesn't pass through a layer of samples.
@@ -35,5 +35,7 @@
 - A very sharp tip is listed as missed surface, more readily if it nearly touches another part.
 - A file's format is told from its contents. Stored normals are ignored, and an OBJ face may only name vertices that come before it. A file with no triangles is refused.
 - A face is cut as a fan from its first corner if that stays within its outline. So a warped face's shape may depend on where its list of corners begins.
-- In an OBJ file, a backslash at the end of a vertex's or a face's line joins the next line to it, as a space would. All other statements are passed over.
+- In an OBJ file, a backslash at the end of a vertex's or a face's line joins the next line to it, as a space would. No other statement continues.
+- OBJ's older `fo` is read as a face, and its older patches (`bsp`, `bzp` and `cdp`) are refused as curved surfaces.
+- A file is refused if a line that begins with a number follows an OBJ face, since that's a corner which was cut off. So is a text STL with a `facet` line that has no `endfacet` line.
 - A grid is refused if it has over 2^31 cells, or if an STL's 32-bit numbers couldn't tell its planes apart.

@@ -1,4 +1,5 @@
 // Reads the triangles of a mesh file, in whichever format its contents show it to be.
+import ./lines { Lines }
 import ./mesh { Mesh }
 import ./obj
 import ./stl
@@ -8,6 +9,8 @@ pub type Damage =
   | bad_triangle(number: Int)
   | bad_vertex(line: Int)
   | bad_face(line: Int)
+  | curved_surface(line: Int)
+  | mixed_formats(line: Int)
   | cut_short
   | no_triangles
 
@@ -17,9 +20,20 @@ pub fn Damage.message(self) -> Text {
     :bad_triangle(number) => "triangle {number} has a coordinate that isn't finite"
     :bad_vertex(line) => "line {line}: a vertex needs three finite numbers"
     :bad_face(line) => "line {line}: a face has the wrong number of vertices, or an unknown one"
+    :curved_surface(line) => "line {line}: a curved surface can't be read, so export it as a mesh"
+    :mixed_formats(line) =>
+      "line {line}: the file mixes OBJ and STL, so give each part its own file"
     :cut_short => "it ends too soon"
     :no_triangles => "it has no triangles in STL or OBJ format"
   }
+}
+
+fn begins_as_text_stl(text: [u8]) -> Bool {
+  for line in Lines(text) {
+    if line.words().first() is some(word) { return word.equals_no_case_ascii("solid") }
+  }
+
+  false
 }
 
 // Adds the file's triangles to the mesh.
@@ -27,15 +41,14 @@ pub fn add_to(edit mesh: Mesh, contents: [u8]) {
   claim if succeeds { mesh.faces.size > old mesh.faces.size }
 
   earlier = mesh.faces.size
-  text = contents.strip_prefix("\u{feff}") else contents
 
   // A binary file's header may begin with "solid" too, so its size is asked first.
   if stl.has_binary_size(contents) or contents.has(0) {
     stl.add_binary(edit mesh, contents)
-  } else if text.words().first() is some(word) and word.equals_no_case_ascii("solid") {
-    stl.add_text(edit mesh, text)
+  } else if begins_as_text_stl(contents) {
+    stl.add_text(edit mesh, contents)
   } else {
-    obj.add_to(edit mesh, text)
+    obj.add_to(edit mesh, contents)
   }
 
   if mesh.faces.size <= earlier { fail Damage.no_triangles }

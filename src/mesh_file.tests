@@ -155,6 +155,28 @@ test "a line that's broken in two, or a facet that's run together, loses nothing
   }
 }
 
+test "each kind of line ending counts as one line" {
+  ending = each("\n", "\r", "\r\n")
+  expect parse((obj_vertices + "\nf 1 2").replace("\n", ending)) fails :bad_face(5)
+  expect parse(text_stl.replace("-2", "two").replace("\n", ending)) fails :bad_vertex(6)
+}
+
+test "a line of the other format is refused" {
+  expect parse(obj_vertices + each("facet normal 0 0 1", "  VERTEX 0 0 0")) fails :mixed_formats(4)
+  expect parse(text_stl + each("v 0 0 0\n", "f 1 2 3\n") + text_stl) fails :mixed_formats(10)
+}
+
+test "an OBJ's older faces are read, and its older patches are refused" {
+  expect parse(obj_vertices + "fo 1 2 3") == [corner]
+  expect parse(obj_vertices + each("bsp", "bzp", "cdp") + " 1 2 3") fails :curved_surface(4)
+}
+
+test "a facet that never ends is refused" {
+  unended = text_stl.replace("endsolid", "facet normal 0 0 1\nendsolid")
+  expect parse(unended) fails :cut_short
+  expect parse(unended + text_stl) fails :bad_face(12)
+}
+
 test "a damaged binary STL is refused" {
   expect parse(binary_stl(0.0)[..133]) fails :wrong_size
   expect parse(binary_stl(0.0) + [0]) fails :wrong_size

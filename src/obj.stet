@@ -1,8 +1,16 @@
-// Wavefront OBJ files. Only vertices and faces matter to a solid, so other lines are passed over.
+// Wavefront OBJ files. Only vertices and faces matter to a solid, so other lines are passed over,
+// unless they hold surface that would be lost.
 import ./geometry { parse_point }
+import ./lines { Lines }
 import ./mesh { Mesh }
 import ./mesh_file { Damage }
 import ./polygon
+import ./stl
+
+// `fo` is an old spelling of `f`.
+fn is_face(keyword: [u8]) -> Bool { keyword is "f" | "fo" }
+
+pub fn is_mesh_keyword(word: [u8]) -> Bool { word == "v" or is_face(word) }
 
 // Looks up a corner such as `7`, `7/2/5` or `-1`, which counts back from the latest vertex. The
 // file's vertices so far are the mesh's corners from `first` up to `end`.
@@ -14,23 +22,24 @@ fn find_corner(word: [u8], first: Size, end: Size) -> u32? {
 
 pub fn add_to(edit mesh: Mesh, text: [u8]) {
   first = mesh.corners.size
-  var words = List<[u8]>()
-  for index, line in text.split('\n') {
+  var words = List<[u8]>(), follows_face = false
+  for index, line in Lines(text) {
     content = line.cut('#').0.trim_end()
     unfinished = content.strip_suffix("\\")
     for word in (unfinished else content).words() { words.push(word) }
+    keyword = words.first() else continue
 
     // A backslash continues a vertex or a face. Elsewhere it may just be the end of a name.
-    if unfinished is not none and words is ["v" | "f", ..] { continue }
+    if unfinished is not none and is_mesh_keyword(keyword) { continue }
 
-    match words {
-      ["v", ..] => {
+    match keyword {
+      "v" => {
         // A weight or a color may follow the position.
         mesh.corners.push(
           parse_point(words[1..].first_items(3)) else fail Damage.bad_vertex(index + 1)
         )
       }
-      ["f", ..] => {
+      _ if is_face(keyword) => {
         corners = words[1..].map(
           word => find_corner(word, first, mesh.corners.size) else fail Damage.bad_face(index + 1)
         )
@@ -39,9 +48,18 @@ pub fn add_to(edit mesh: Mesh, text: [u8]) {
           mesh.faces.push([corners[a], corners[b], corners[c]])
         }
       }
+
+      // The last three are the older kinds of patch.
+      "surf" | "bsp" | "bzp" | "cdp" => fail Damage.curved_surface(index + 1)
+      _ if stl.is_mesh_keyword(keyword) => fail Damage.mixed_formats(index + 1)
+
+      // A stray line ending has cut this corner off from its face.
+      _ if follows_face and keyword.cut('/').0.to_int() is not none =>
+        fail Damage.bad_face(index + 1)
       else => {}
     }
 
+    follows_face = is_face(keyword)
     words.clear()
   }
 

@@ -1,8 +1,10 @@
 // STL files. The order of a triangle's corners says which way it faces, so normals aren't read.
 import vectors { vec3 }
 import ./geometry { Point, Triangle, fits_single_precision, parse_point }
+import ./lines { Lines }
 import ./mesh { Mesh, Recent }
 import ./mesh_file { Damage }
+import ./obj
 
 const title_bytes = 80
 const header_bytes = title_bytes + 4
@@ -42,9 +44,13 @@ pub fn add_binary(edit mesh: Mesh, contents: [u8]) {
   }
 }
 
+pub fn is_mesh_keyword(word: [u8]) -> Bool {
+  word.equals_no_case_ascii("facet") or word.equals_no_case_ascii("vertex")
+}
+
 pub fn add_text(edit mesh: Mesh, text: [u8]) {
-  var recent = Recent(), corners = List<Point>(), is_ended = false
-  for index, line in text.split('\n') {
+  var recent = Recent(), corners = List<Point>(), is_in_facet = false, is_ended = false
+  for index, line in Lines(text) {
     words = line.words().list()
     keyword = words.first() else continue
     is_ended = keyword.equals_no_case_ascii("endsolid")
@@ -54,10 +60,16 @@ pub fn add_text(edit mesh: Mesh, text: [u8]) {
       [a, b, c] = corners else fail Damage.bad_face(index + 1)
       mesh.add(Triangle { a, b, c }, edit recent)
       corners.clear()
+      is_in_facet = false
+    } else if keyword.equals_no_case_ascii("facet") {
+      if is_in_facet { fail Damage.bad_face(index + 1) }
+      is_in_facet = true
+    } else if obj.is_mesh_keyword(keyword) {
+      fail Damage.mixed_formats(index + 1)
     }
   }
 
-  if not is_ended or not corners.is_empty() { fail Damage.cut_short }
+  if not is_ended or is_in_facet or not corners.is_empty() { fail Damage.cut_short }
 }
 
 // The start of a binary file, which `count` triangles have to follow.
