@@ -1,10 +1,8 @@
 # Notes
 
 ## Open questions about the spec
-- Must every triangle really be summed at every sample point? SPEC.md names that as the method, so I kept it, and only lowered the precision of each term. Time therefore grows with triangles times cells. If only the answers matter, merging distant triangles, or counting crossings and summing only the rims of holes, should be many times faster.
-- Should a near join hide a neck at all? By default, a pin 0.2 mm wide and 0.4 mm long isn't listed if a thick join is 1 mm away. Without that, more of the creases between round parts would be listed.
-- Should a speck or a flake be listed if it fills no cell, but lies within a cell of the solid? It's left out with no word, like any detail that's finer than a cell, even if it's detached. Telling the two apart would take a test for contact between triangles.
-- Should an inside-out part cancel what it overlaps? That's how hollows are modeled, but a mirrored rivet that's sunk in the body becomes a pit, and if it's under three cells wide, nothing may be reported. Deciding each part's facing by itself would fill the hollows that were meant.
+- Should a slanted neck be listed if it's only about a cell thinner than `--thickness`? Rule 7 only holds to that tolerance. If two bars' overlap along an edge catches a row of samples, they share a whole cell, which is 1.4 cells across, and a ball of two cells passes. So the bars that overlap by 0.1 mm still get no finding with `--thickness 0.4` if they're moved by half a cell. In cells, that neck looks just like a sound wall at 45 degrees that's 2.1 cells thick, so listing it would list those too.
+- Should an OBJ's `call`, which names another file to read, be refused? It's passed over, so that file's parts are left out unless it's on the command line too.
 
 ## Rules that must always hold
 1. A cell is solid exactly when the plain version says so, unless it's in the band of uncertainty, and the report states that band and counts its cells.
@@ -22,8 +20,7 @@
 - Cells meet at whole multiples of `--cell`. Each is sampled under a thousandth of a cell off its center, so that a face at a round coordinate doesn't pass through a layer of samples.
 - Only cells that touch the model's bounding box can be solid, even if stacked open surfaces wind around points beyond it.
 - A cell in the band is still decided, by which side of the threshold its number falls on.
-- A speck that fills no cell isn't a piece, so leaving it out needs no permission. It's listed as missed surface, unless it's within a cell of the solid.
-- An inside-out part is solid and is warned of, except where it overlaps an ordinary part. There they cancel.
+- A speck that fills no cell isn't a piece, so leaving it out needs no permission.
 - Pieces are numbered from the bottom up (by z, then y, then x). Of two equally large pieces, the first is the main one.
 - `--remove` with the main piece's number, or one that isn't listed, is refused, and nothing is written.
 - Hollows and thin parts describe what's left after removals. The lines above them describe the model before.
