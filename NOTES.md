@@ -27,7 +27,7 @@
 - Hollows are never filled, and thin parts are never thickened. Findings don't change the exit code.
 - `--thickness` is rounded up to whole cells. It's the cells that are measured, so a slanted wall is only right to about a cell, and a hair that catches a row of samples is a whole cell thick.
 - A short neck or wall is listed as the two layers of cells across its middle. Thin cells that touch are one finding.
-- An edge or a corner contact is always listed if the ball can't get near one of its two cells, since no join to that side is thick.
+- The two sides of an edge or a corner contact are its cells' nearest balls. So a contact between rivets on one thick part is hidden by that part, and one whose cell has no ball near is always listed.
 - A neck or a wall that fills no cell is listed as missed surface, and not as a thin part. Only a join in the next cell hides it.
 - A very sharp tip is listed as missed surface, more readily if it nearly touches another part.
 - A file's format is told from its contents. Stored normals are ignored, and an OBJ face may only name vertices that come before it. A file with no triangles is refused.

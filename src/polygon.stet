@@ -1,5 +1,4 @@
 // Cuts a face into triangles that keep within its outline, as seen along its average normal.
-import arrays
 import vectors { Vec3 }
 import ./geometry { Point }
 import ./spots { Spot, SpotTree, turn }
@@ -56,8 +55,10 @@ fn fan_spills(corners: [Point], normal: Point) -> Bool {
   false
 }
 
-// A spot's whole numbers are as fine as the corner's own.
-const units_in_reach = F64(1 << 52)
+// Turns a share of the face's reach into a whole number, which is as fine as the share itself.
+fn in_units(share: F64) -> Int {
+  (share * F64(1 << 52)).to_int() else panic("each corner is within reach")
+}
 
 // The outline runs counterclockwise.
 fn seen_along(normal: Point, corners: [Point]) -> List<Spot> {
@@ -65,10 +66,10 @@ fn seen_along(normal: Point, corners: [Point]) -> List<Spot> {
 
   across = normal.unit_perpendicular() else panic("the normal is a unit vector")
   (up, reach) = (normal.cross(across), reach_of(corners))
-  corners.map(corner => arrays.map([across, up], way => {
-    ((corner - corners[0]).dot(way) / reach * units_in_reach).to_int()
-      else panic("each corner is within reach")
-  }))
+  corners.map(corner => {
+    offset = (corner - corners[0]) / reach
+    [in_units(offset.dot(across)), in_units(offset.dot(up))]
+  })
 }
 
 fn distance(a: Spot, b: Spot) -> F64 { F64(a[0] - b[0]).hypot(F64(a[1] - b[1])) }
@@ -121,10 +122,14 @@ fn clip_ears(outline: [Spot]) -> List<Places>? {
   triangles
 }
 
+fn Ring.spots_at(self, places: Places) -> [Spot; 3] {
+  [@spots[places[0]], @spots[places[1]], @spots[places[2]]]
+}
+
 // Adds the corner's ear, if it points outward or only repeats the corner before it.
 fn Ring.offer(edit self, place: Int) {
   places = [@before[place], place, @after[place]]
-  [a, b, c] = arrays.map(places, n => @spots[n])
+  [a, b, c] = @spots_at(places)
   if is_repeat(a, b) {
     @ears.push(Ear { places, width: 0.0 }, is_smaller)
   } else if turn(a, b, c) > 0 {
@@ -135,7 +140,7 @@ fn Ring.offer(edit self, place: Int) {
 
 fn Ring.can_cut(self, places: Places) -> Bool {
   if places.any(place => @is_cut[place]) { return false }
-  triangle = arrays.map(places, n => @spots[n])
+  triangle = @spots_at(places)
   is_repeat(triangle[0], triangle[1])
     or not @tree.any_in(triangle, place => not @is_cut[place] and not triangle.has(@spots[place]))
 }

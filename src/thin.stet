@@ -102,6 +102,8 @@ fn Seams.add_pinches(edit self, first: Int, is_solid: Marks, lattice: Lattice) {
     & ~(is_solid.word_from(first + lattice.stride(1))
       & is_solid.word_from(first + lattice.stride(2)))
   if exposed == 0 { return }
+
+  // The moves before these go to earlier cells, or straight along x.
   for n in 15..27 {
     move = [n % 3 - 1, n / 3 % 3 - 1, n / 9 - 1]
     each_bit(exposed & pinched_from(first, move, is_solid, lattice), first, cell => {

@@ -181,7 +181,7 @@ test "any neck or wall is found, and a join over three thicknesses away changes 
 }
 
 // One block stands on the floor and the other hangs from the roof. Either may be thick or thin.
-test "both sides of any edge or corner contact are found, at any thickness, despite a distant join" (
+test "both sides of an edge or corner contact are found at any thickness, despite a far join" (
   seed: u64,
 ) {
   var rng = random.new(seed)
