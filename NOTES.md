@@ -1,30 +1,39 @@
 # Notes
 
 ## Open questions about the spec
-- Should a slanted neck be listed if it's only about a cell thinner than `--thickness`? Rule 7 only holds to that tolerance. If two bars' overlap along an edge catches a row of samples, they share a whole cell, which is 1.4 cells across, and a ball of two cells passes. So the bars that overlap by 0.1 mm still get no finding with `--thickness 0.4` if they're moved by half a cell. In cells, that neck looks just like a sound wall at 45 degrees that's 2.1 cells thick, so listing it would list those too.
-- Should an OBJ's `call`, which names another file to read, be refused? It's passed over, so that file's parts are left out unless it's on the command line too.
+- Should a missed surface come back if it only nears the model from below? The cells that link it are then under the lowest kept cell, and can't be added. They still count as a link, so the rest of the surface comes back, and may be listed as floating.
+- May a repair add cells where a removed piece was? It may, since repairs only see what's left. So `--fill` fills the place of a bead that was removed from a hollow, and lists it as filled.
 
 ## Rules that must always hold
-1. A cell is solid exactly when the plain version says so, unless it's in the band of uncertainty, and the report states that band and counts its cells.
+1. Before repairs, a cell is solid exactly when the plain version says so, unless it's in the band of uncertainty, and the report states that band and counts its cells.
 2. Every solid cell belongs to exactly one listed piece.
 3. No piece is removed unless I asked for that.
-4. The mesh that I get is closed, faces outward, and encloses exactly the solid cells that were kept.
+4. The mesh that I get is closed, faces outward, and encloses exactly the solid cells that were kept, and those that repairs added.
 5. I'm told of every floating piece, sealed hollow and part that's too thin to print.
 6. My input files are never changed, and a run that fails never leaves half a mesh.
-7. I'm told of a neck or wall that's too thin to print, however short it is, at every `--cell` and `--thickness`, even if the model also holds together somewhere else. A thick join more than three times `--thickness` away never hides it.
+7. I'm told of a neck or wall that's too thin to print, however short it is, at every `--cell` and `--thickness`, even if the model also holds together somewhere else. A thick join more than three times `--thickness` away never hides it. A slanted one is only measured to about a cell.
 8. Adding a thick part far from a thin place never takes that place off the report.
 9. A concave face that's flat, and doesn't cross or touch itself, adds no surface outside its outline and loses none inside.
 10. A file's faces and surfaces are all read, or the file is refused.
+11. Repairs only add cells, only when I ask, and each added cell is in exactly one listed repair.
+12. I'm told of every floating piece, hollow and thin part in the repaired solid, even one that a repair made.
+13. Repairs end, and then none that I asked for could add another cell.
+14. Nothing is added below the lowest kept cell.
 
 ## Other rules
 - Cells meet at whole multiples of `--cell`. Each is sampled under a thousandth of a cell off its center, so that a face at a round coordinate doesn't pass through a layer of samples.
-- Only cells that touch the model's bounding box can be solid, even if stacked open surfaces wind around points beyond it.
+- Only cells that touch the model's bounding box are sampled as solid, even if stacked open surfaces wind around points beyond it.
 - A cell in the band is still decided, by which side of the threshold its number falls on.
 - A speck that fills no cell isn't a piece, so leaving it out needs no permission.
 - Pieces are numbered from the bottom up (by z, then y, then x). Of two equally large pieces, the first is the main one.
 - `--remove` with the main piece's number, or one that isn't listed, is refused, and nothing is written.
-- Hollows and thin parts describe what's left after removals. The lines above them describe the model before.
-- Hollows are never filled, and thin parts are never thickened. Findings don't change the exit code.
+- Up to the end of the list of pieces, the report describes the model before removals and repairs. Hollows and thin parts describe it after both. Findings don't change the exit code.
+- `--fill` fills each sealed hollow of at most that volume. That's its exact volume, which the report rounds to about seven digits.
+- `--join` joins each floating piece to the nearest other piece, or to all that tie, if the gap is at most that long. Every cell on any shortest way becomes solid.
+- `--thicken` lays a ball of 2 to 32 cells over each thin cell, at the places that add the fewest cells, but at least one. A wider ball is refused before any output.
+- A ball's place doesn't count if it reaches below the lowest kept cell, or more than the ball's width beyond the grid that the report gives.
+- Before any other repair, `--thicken` brings back each listed missed surface that some cell links to a kept cell, by touching both. All such cells are added too, even just beyond the grid.
+- Each round makes the first of fill, join and thicken that was asked for and adds a cell, everywhere at once. The main piece stays the one that holds the listed main piece, even if another outgrows it.
 - `--thickness` is rounded up to whole cells. It's the cells that are measured, so a slanted wall is only right to about a cell, and a hair that catches a row of samples is a whole cell thick.
 - A short neck or wall is listed as the two layers of cells across its middle. Thin cells that touch are one finding.
 - The two sides of an edge or a corner contact are its cells' nearest balls. So a contact between rivets on one thick part is hidden by that part, and one whose cell has no ball near is always listed.
@@ -33,6 +42,6 @@
 - A file's format is told from its contents. Stored normals are ignored, and an OBJ face may only name vertices that come before it. A file with no triangles is refused.
 - A face is cut as a fan from its first corner if that stays within its outline. So a warped face's shape may depend on where its list of corners begins.
 - In an OBJ file, a backslash at the end of a vertex's or a face's line joins the next line to it, as a space would. No other statement continues.
-- OBJ's older `fo` is read as a face, and its older patches (`bsp`, `bzp` and `cdp`) are refused as curved surfaces.
+- OBJ's older `fo` is read as a face, and its older patches (`bsp`, `bzp` and `cdp`) are refused as curved surfaces. Its `call` of another file is refused as damage.
 - A file is refused if a line that begins with a number follows an OBJ face, since that's a corner which was cut off. So is a text STL with a `facet` line that has no `endfacet` line.
-- A grid is refused if it has over 2^31 cells, or if an STL's 32-bit numbers couldn't tell its planes apart.
+- A grid is refused if it has over 2^31 cells, or if an STL's 32-bit numbers couldn't tell its planes apart. With `--thicken`, that includes a ball's width of room on each side.
