@@ -315,6 +315,18 @@ test "an OBJ with a curved surface is refused" with scenarios {
   })
 }
 
+test "an OBJ that calls another file is refused" with scenarios {
+  with_tool(() => {
+    write_file("whole.obj", torso + each("call arm\n", "  call arm.obj 1 2 # its parts"))
+    expect_refusal(
+      "whole.obj -o out",
+      1,
+      "\"whole.obj\": line 15: a call of another file can't be read, "
+        + "so name that file on the command line",
+    )
+  })
+}
+
 test "an OBJ with a text STL after it is refused" with scenarios {
   with_tool(() => {
     write_file("joined.obj", torso + as_text_stl(cuboid([3.0, 1.0, 1.0], [8.0, 3.0, 3.0])))

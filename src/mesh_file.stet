@@ -10,6 +10,7 @@ pub type Damage =
   | bad_vertex(line: Int)
   | bad_face(line: Int)
   | curved_surface(line: Int)
+  | calls_file(line: Int)
   | mixed_formats(line: Int)
   | cut_short
   | no_triangles
@@ -21,6 +22,8 @@ pub fn Damage.message(self) -> Text {
     :bad_vertex(line) => "line {line}: a vertex needs three finite numbers"
     :bad_face(line) => "line {line}: a face has the wrong number of vertices, or an unknown one"
     :curved_surface(line) => "line {line}: a curved surface can't be read, so export it as a mesh"
+    :calls_file(line) =>
+      "line {line}: a call of another file can't be read, so name that file on the command line"
     :mixed_formats(line) =>
       "line {line}: the file mixes OBJ and STL, so give each part its own file"
     :cut_short => "it ends too soon"

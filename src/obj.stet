@@ -51,6 +51,7 @@ pub fn add_to(edit mesh: Mesh, text: [u8]) {
 
       // The last three are the older kinds of patch.
       "surf" | "bsp" | "bzp" | "cdp" => fail Damage.curved_surface(index + 1)
+      "call" => fail Damage.calls_file(index + 1)
       _ if stl.is_mesh_keyword(keyword) => fail Damage.mixed_formats(index + 1)
 
       // A stray line ending has cut this corner off from its face.
