@@ -60,3 +60,15 @@ pub fn find(is_solid: Marks, lattice: Lattice) -> List<Extent> {
 
   sealed
 }
+
+// Marks each hollow that has no more than this many cells.
+pub fn up_to(most_cells: Int, is_solid: Marks, lattice: Lattice) -> Marks {
+  spaces = regions.find(is_solid.opposite(), lattice.face_steps())
+  extents = extent.of_each(spaces, lattice)
+  var cells = Marks(is_solid.size)
+  for index, space in spaces.labels {
+    if space > 1 and extents[space - 1].cells <= most_cells { cells.add_run(spaces.runs[index]) }
+  }
+
+  cells
+}

@@ -20,3 +20,15 @@ test "the hollows hold every empty cell that the open air can't reach" (seed: u6
   sealed = is_empty.count(empty => empty) - reachable(space, is_empty, space.count() - 1).size
   expect find(Marks.of(is_solid), space).sum(hollow => hollow.cells) == sealed
 }
+
+test "the hollows up to a size are those that a flood finds" (seed: u64, most_cells: u8) {
+  is_solid = speckled(space, seed)
+  (is_empty, limit) = (is_solid.map(solid => not solid), Int(most_cells) % 5)
+  air = reachable(space, is_empty, 0)
+  expected = marked(space, place => {
+    cell = space.index(place)
+    is_empty[cell] and not air.has(cell) and reachable(space, is_empty, cell).size <= limit
+  })
+
+  expect up_to(limit, Marks.of(is_solid), space).flags() == expected
+}

@@ -10,7 +10,9 @@ import ./marks { Marks }
 import ./mesh { Mesh }
 import ./mesh_file
 import ./missed
+import ./patched { Patched }
 import ./pieces { Permission, Pieces }
+import ./repair { Figure, Repair }
 import ./report
 import ./skin { Solid }
 import ./surface
@@ -18,6 +20,7 @@ import ./thin
 
 type Inputs = List<cli.File> where it.size > 0
 type Length = F64 where it > 0.0 and it.is_finite(), "has to be more than 0"
+type Volume = Length
 
 // Joins overlapping, leaky meshes into one closed solid, and reports what may not print.
 data Options {
@@ -27,6 +30,7 @@ data Options {
   thickness: Length = 0.8,  // the least that the printer can make
   remove: List<Int>,        // leave out the floating piece with this number
   remove_floating: Bool,    // leave out every piece but the largest
+  fill: Volume?,            // fill each sealed hollow of at most this volume
   check: Bool,              // compare every cell with the plain version, which is far slower
 }
 
@@ -35,11 +39,22 @@ Options is cli.Cli {
   out as "-o --out FILE",
   cell as "--cell MM",
   thickness as "--thickness MM",
-  remove as "--remove PIECE"
+  remove as "--remove PIECE",
+  fill as "--fill MM3"
 }
 
 fn Options.permission(self) -> Permission {
   Permission { all_floating: @remove_floating, named: @remove }
+}
+
+// In the order that each round tries them.
+fn Options.repairs(self) -> List<Repair> {
+  var repairs = List<Repair>()
+  if @fill is some(volume) {
+    repairs.push(:fill(repair.whole_cells(volume / @cell.powi(3))))
+  }
+
+  repairs
 }
 
 table Trouble | exit_code: u8 {
@@ -166,6 +181,23 @@ fn choose_cells(found: Pieces, options: Options, grid: Grid) -> Marks {
   found.kept_cells(permission)
 }
 
+// Makes the repairs, and lists what each added and what still floats.
+fn repair_and_report(repairs: [Repair], figure: Figure, grid: Grid) -> Patched {
+  solid = repair.make(repairs, figure)
+  for n, made in repairs {
+    print(report.findings(made.title(), extent.of_touching(solid.added[n], grid.lattice), grid))
+  }
+
+  floating = repair.floating(solid.is_solid, grid.lattice, figure.main_cell)
+  print(report.findings("Floating after repairs", floating, grid))
+  solid
+}
+
+fn finish(is_solid: Marks, options: Options, grid: Grid) {
+  report_printing_risks(is_solid, options, grid)
+  if options.out is some(out) { save(out.path(), is_solid, grid) }
+}
+
 spec fn has_listed(found: Pieces, options: Options, grid: Grid) -> Bool {
   any print(text) returned _ { report.lists_pieces(text, found, options.permission(), grid) }
 }
@@ -268,8 +300,13 @@ fn run(options: Options) {
 
   found = pieces.find(sampled.is_solid, grid.lattice)
   kept = choose_cells(found, options, grid)
-  report_printing_risks(kept, options, grid)
-  if options.out is some(out) { save(out.path(), kept, grid) }
+  repairs = options.repairs()
+  if repairs.is_empty() {
+    finish(kept, options, grid)
+  } else {
+    figure = Figure { lattice: grid.lattice, kept, main_cell: found.main_cell() }
+    finish(repair_and_report(repairs, figure, grid).is_solid, options, grid)
+  }
 }
 
 fn main() -> u8 {

@@ -290,7 +290,7 @@ test "nothing is missed in the slot of an upright fork, and its curve is passed 
 }
 
 // A box with four corners to each face, as lines of an OBJ file.
-fn box_lines(low: [Int; 3], high: [Int; 3]) -> Text {
+fn box_lines(low: [F64; 3], high: [F64; 3]) -> Text {
   var text = ""
   for z in [low[2], high[2]] {
     for y in [low[1], high[1]] { text.add("v {low[0]} {y} {z}\nv {high[0]} {y} {z}\n") }
@@ -515,5 +515,69 @@ test "a sponge's pieces, hollows and mesh are those of a plain model" (seed: u64
       [x, y, z] = corner_of(sponge.cell(cell), 0.5)
       expect plain.winding_number(saved, point(x, y, z)).is_near(F64(Int(kept)), 1e-9)
     }
+  })
+}
+
+// Checks the whole report on a model with no cell in the band and no inside-out part.
+fn expect_repairs(command: Str, triangles: Int, grid: Str, solid: Str, rest: Str) {
+  expected = """
+    Triangles: {triangles.with_commas()}
+    Grid: {grid}
+    Solid: {solid}
+    Band of uncertainty: winding numbers within 0.01 of 0.5 or -0.5
+    In the band: 0 cells
+    Inside-out parts: 0
+    {rest}
+
+    """
+  expect run_command(command) == CommandResult { stdout: expected }
+}
+
+// Its three hollows have one, two and three cells.
+const pockets = box_lines([0, 0, 0], [8, 4, 4])
+  + box_lines([2.2, 2, 2], [2, 2.2, 2.2])
+  + box_lines([4.2, 2, 2], [4, 2.4, 2.2])
+  + box_lines([6.2, 2, 2], [6, 2.6, 2.2])
+
+test "--fill fills the hollows up to its limit, and a larger one stays" with scenarios {
+  solid = "15,994 cells, 127.952 mm3, from (0, 0, 0) to (8, 4, 4)"
+  rest = """
+    Missed surfaces, too thin to fill a cell: 0
+    Pieces: 1
+      1. main: {solid}
+    Filled: 2
+      - 2 cells, 0.016 mm3, from (4, 2, 2) to (4.2, 2.4, 2.2)
+      - 1 cell, 0.008 mm3, from (2, 2, 2) to (2.2, 2.2, 2.2)
+    Floating after repairs: 0
+    Sealed hollows: 1
+      - 3 cells, 0.024 mm3, from (6, 2, 2) to (6.2, 2.6, 2.2)
+    Parts thinner than 0.8 mm: 0
+    """
+  with_tool(() => {
+    write_file("pockets.obj", pockets)
+    expect_repairs("pockets.obj --fill 0.016", 48, "41 x 21 x 21 cells of 0.2 mm", solid, rest)
+  })
+}
+
+test "--fill measures a hollow after removals, and the mesh is filled too" with scenarios {
+  (options, floating, volume) = each(
+    ("--fill 25.9", 1, 99.0),
+    ("--fill 26", 0, 125.0),
+    ("--fill 26 --remove 2", 0, 98.0),
+    ("--fill 27 --remove 2", 0, 125.0),
+  )
+  with_tool(() => {
+    write_file("rattle", as_obj(cube(0.0, 5.0) + inside_out(cube(1.0, 4.0)) + cube(2.0, 3.0)))
+    expect run_command("rattle --cell 1 -o out {options}").stdout
+      .contains("Floating after repairs: {floating}\n")
+    expect volume_of("out") == volume
+  })
+}
+
+test "a repair's limit has to be more than 0" with scenarios {
+  (option, limit) = ("--fill", each("0", "-1", "nan"))
+  with_tool(() => {
+    outcome = run_command("body {option} {limit}")
+    expect (outcome.exit_code, outcome.stdout) == (2, "") and outcome.stderr.contains(option)
   })
 }

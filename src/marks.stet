@@ -224,6 +224,24 @@ pub fn Marks.opposite(self) -> Marks {
   Marks.by_words(@size, first => ~@words[first / 64])
 }
 
+pub fn Marks.is_empty(self) -> Bool { @words.all(word => word == 0) }
+
+pub fn Marks.shared_with(self, other: Marks) -> Marks {
+  Marks.by_words(@size, first => @words[first / 64] & other.words[first / 64])
+}
+
+pub fn Marks.add_all(edit self, other: Marks) {
+  require other.size == @size
+
+  for n, word in other.words { @words[n] |= word }
+}
+
+pub fn Marks.remove_all(edit self, other: Marks) {
+  require other.size == @size
+
+  for n, word in other.words { @words[n] &= ~word }
+}
+
 // The runs are in order, and none is empty or touches the next.
 pub spec fn are_apart(runs: [Run]) -> Bool {
   (every run in runs { run.start < run.end }) and every j in 0..runs.size {

@@ -43,6 +43,12 @@ pub fn Pieces.main(self) -> Int? {
   (try @list.find_max_by(piece => piece.cells)) + 1
 }
 
+// The first cell of the main piece.
+pub fn Pieces.main_cell(self) -> Int {
+  main = @main() else panic("there's a piece")
+  @regions.runs[@regions.labels.find(u32(main)) else panic("no piece is empty")].start
+}
+
 // Which floating pieces the sculptor has said may go.
 pub data Permission { all_floating: Bool = false, named: List<Int> = [] }
 
