@@ -31,6 +31,7 @@ data Options {
   remove: List<Int>,        // leave out the floating piece with this number
   remove_floating: Bool,    // leave out every piece but the largest
   fill: Volume?,            // fill each sealed hollow of at most this volume
+  join: Length?,            // join each floating piece to the nearest, across at most this gap
   check: Bool,              // compare every cell with the plain version, which is far slower
 }
 
@@ -40,7 +41,8 @@ Options is cli.Cli {
   cell as "--cell MM",
   thickness as "--thickness MM",
   remove as "--remove PIECE",
-  fill as "--fill MM3"
+  fill as "--fill MM3",
+  join as "--join MM"
 }
 
 fn Options.permission(self) -> Permission {
@@ -54,6 +56,7 @@ fn Options.repairs(self) -> List<Repair> {
     repairs.push(:fill(repair.whole_cells(volume / @cell.powi(3))))
   }
 
+  if @join is some(gap) { repairs.push(:join(repair.whole_cells(gap / @cell))) }
   repairs
 }
 

@@ -575,9 +575,57 @@ test "--fill measures a hollow after removals, and the mesh is filled too" with 
 }
 
 test "a repair's limit has to be more than 0" with scenarios {
-  (option, limit) = ("--fill", each("0", "-1", "nan"))
+  (option, limit) = (each("--fill", "--join"), each("0", "-1", "nan"))
   with_tool(() => {
     outcome = run_command("body {option} {limit}")
     expect (outcome.exit_code, outcome.stdout) == (2, "") and outcome.stderr.contains(option)
+  })
+}
+
+test "--join bridges the gaps up to its limit, but not by way of a removed piece" with scenarios {
+  loose = torso
+    + box_lines([4.6, 1, 1], [6.6, 3, 3])
+    + box_lines([6.8, 1.4, 1.4], [9, 2.6, 2.6])
+    + box_lines([-2.2, -2.2, 0], [-0.2, -0.2, 2])
+    + box_lines([1, 1, 4.2], [3, 3, 4.6])
+    + box_lines([1, 1, 4.8], [3, 3, 6.8])
+  rest = """
+    Missed surfaces, too thin to fill a cell: 0
+    Pieces: 6
+      1. floating, kept: 1,000 cells, 8 mm3, from (-2.2, -2.2, 0) to (-0.2, -0.2, 2)
+      2. main: 8,000 cells, 64 mm3, from (0, 0, 0) to (4, 4, 4)
+      3. floating, kept: 1,000 cells, 8 mm3, from (4.6, 1, 1) to (6.6, 3, 3)
+      4. floating, kept: 396 cells, 3.168 mm3, from (6.8, 1.4, 1.4) to (9, 2.6, 2.6)
+      5. floating, removed: 200 cells, 1.6 mm3, from (1, 1, 4.2) to (3, 3, 4.6)
+      6. floating, kept: 1,000 cells, 8 mm3, from (1, 1, 4.8) to (3, 3, 6.8)
+    Joined: 3
+      - 300 cells, 2.4 mm3, from (4, 1, 1) to (4.6, 3, 3)
+      - 70 cells, 0.56 mm3, from (-0.4, -0.4, 0) to (0.2, 0.2, 2)
+      - 36 cells, 0.288 mm3, from (6.6, 1.4, 1.4) to (6.8, 2.6, 2.6)
+    Floating after repairs: 1
+      - 1,000 cells, 8 mm3, from (1, 1, 4.8) to (3, 3, 6.8)
+    Sealed hollows: 0
+    Parts thinner than 0.8 mm: 1
+      - 50 cells, 0.4 mm3, from (-0.4, -0.4, 0) to (0.2, 0.2, 2)
+    """
+  with_tool(() => {
+    write_file("loose.obj", loose)
+    expect_repairs(
+      "loose.obj --join 0.6 --remove 5",
+      72,
+      "57 x 32 x 35 cells of 0.2 mm",
+      "11,596 cells, 92.768 mm3, from (-2.2, -2.2, 0) to (9, 4, 6.8)",
+      rest,
+    )
+  })
+}
+
+test "the main piece stays the main one, though two others are joined into a larger one"
+    with scenarios {
+  with_tool(() => {
+    write_file("pair", box_lines([6, 0, 0], [8, 3, 3]) + box_lines([9, 0, 0], [11, 3, 3]))
+    expect run_command("body pair --cell 1 --join 2.9").stdout
+      .contains("Floating after repairs: 1\n  - 45 cells, 45 mm3, from (6, 0, 0) to (11, 3, 3)\n")
+    expect run_command("body pair --cell 1 --join 3").stdout.contains("Floating after repairs: 0\n")
   })
 }

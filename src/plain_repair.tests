@@ -1,0 +1,80 @@
+// The plain version of the repairs, from the sculptor's words. It knows no lattice, just places.
+import ./lattice { Cell, Lattice }
+
+pub type Cells = Set<Cell>
+
+pub fn places_of(is_marked: [Bool], lattice: Lattice) -> Cells {
+  var places = Set<Cell>()
+  for index, marked in is_marked {
+    if marked { places.add(lattice.cell(index)) }
+  }
+
+  places
+}
+
+fn beside(cell: Cell) -> List<Cell> {
+  [x, y, z] = cell
+  [[x - 1, y, z], [x + 1, y, z], [x, y - 1, z], [x, y + 1, z], [x, y, z - 1], [x, y, z + 1]]
+}
+
+// The cells that hold together by their faces.
+pub fn groups(cells: Cells) -> List<Cells> {
+  var found = List<Cells>()
+  for start in cells {
+    if found.any(group => group.has(start)) { continue }
+    var group = Set.of([start]), waiting: List<Cell> = [start]
+    while waiting.pop() is some(cell) {
+      for next in beside(cell) {
+        if cells.has(next) and not group.has(next) {
+          group.add(next)
+          waiting.push(next)
+        }
+      }
+    }
+
+    found.push(group)
+  }
+
+  found
+}
+
+// For the empty cells near a piece, the fewest that lead there from it, counting the last.
+fn distances(piece: Cells, solid: Cells, furthest: Int) -> Map<Cell, Int> {
+  var found = Map<Cell, Int>(), front = piece.keys()
+  for distance in 1..=furthest {
+    for cell in replace(edit front, []).flat_map(earlier => beside(earlier)) {
+      if not solid.has(cell) and not found.has(cell) {
+        found[cell] = distance
+        front.push(cell)
+      }
+    }
+  }
+
+  found
+}
+
+pub fn joined(solid: Cells, main_cell: Cell, longest_gap: Int) -> Cells {
+  pieces = groups(solid)
+  from_each = pieces.map(piece => distances(piece, solid, longest_gap))
+  var added = Set<Cell>()
+  for n, piece in pieces {
+    if piece.has(main_cell) { continue }
+
+    // The length of the shortest way through each cell to each other piece.
+    var ways = List<(Cell, Int)>()
+    for cell, distance in from_each[n] {
+      for other, from_other in from_each {
+        if other != n and from_other.get(cell) is some(rest) {
+          ways.push((cell, distance + rest - 1))
+        }
+      }
+    }
+
+    gap = ways.map(way => way.1).min() else continue
+    for (cell, length) in ways {
+      if length == gap and gap <= longest_gap { added.add(cell) }
+    }
+  }
+
+  added
+}
