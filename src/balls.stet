@@ -85,6 +85,20 @@ pub fn centers(is_solid: Marks, lattice: Lattice, width: Int) -> Marks {
   is_center
 }
 
+// A row of the ball's cells, as the steps from its center, from `start` up to `end`.
+pub data Rod { start: Int, end: Int }
+
+pub fn rods(lattice: Lattice, width: Int) -> List<Rod> {
+  var all = List<Rod>()
+  for n, steps in rods_by_length(lattice, width) {
+    for step in steps {
+      all.push(Rod { start: step - n, end: step + n + 2 - width % 2 })
+    }
+  }
+
+  all
+}
+
 // The steps from the ball's center to its rods. Each list's are two cells longer than the last's.
 // Distances are in half cells, so `width` is also the ball's radius.
 fn rods_by_length(lattice: Lattice, width: Int) -> List<List<Int>> {

@@ -1,5 +1,6 @@
 // The plain version of the repairs, from the sculptor's words. It knows no lattice, just places.
 import ./lattice { Cell, Lattice }
+import ./solids { is_in_box }
 
 pub type Cells = Set<Cell>
 
@@ -73,6 +74,51 @@ pub fn joined(solid: Cells, main_cell: Cell, longest_gap: Int) -> Cells {
     gap = ways.map(way => way.1).min() else continue
     for (cell, length) in ways {
       if length == gap and gap <= longest_gap { added.add(cell) }
+    }
+  }
+
+  added
+}
+
+fn box(low: Cell, high: Cell) -> List<Cell> {
+  var cells = List<Cell>()
+  for z in low[2]..=high[2] {
+    for y in low[1]..=high[1] {
+      for x in low[0]..=high[0] { cells.push([x, y, z]) }
+    }
+  }
+
+  cells
+}
+
+fn moved(cell: Cell, way: Cell, times: Int = 1) -> Cell {
+  [cell[0] + times * way[0], cell[1] + times * way[1], cell[2] + times * way[2]]
+}
+
+// The cells of a cube whose centers are in the ball that fills it.
+pub fn ball(width: Int) -> List<Cell> {
+  box([0; 3], [width - 1; 3])
+    .filter(cell => cell.sum(place => (2 * place + 1 - width).pow(2)) <= width.pow(2))
+}
+
+// The first and last cells that a ball may reach.
+pub data Room { low: Cell, high: Cell }
+
+pub fn thickened(solid: Cells, thin_cells: Cells, room: Room, width: Int) -> Cells {
+  shape = ball(width)
+  var added = Set<Cell>(), at_place = Map<Cell, List<Cell>>()
+  for cell in thin_cells {
+    places = shape.map(part => moved(cell, part, -1))
+    for place in places {
+      if at_place.has(place) { continue }
+      covered = shape.map(part => moved(place, part))
+      has_room = covered.all(part => is_in_box(part, room.low, room.high))
+      at_place[place] = covered.filter(part => has_room and not solid.has(part))
+    }
+
+    fewest = places.map(place => at_place[place].size).filter(size => size > 0).min()
+    for place in places {
+      if at_place[place].size == fewest { added.extend(at_place[place]) }
     }
   }
 

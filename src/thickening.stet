@@ -1,0 +1,117 @@
+// Lays a ball over each thin cell, at the places where it adds the fewest cells, but at least one.
+// A place is a ball's center, as in balls.stet. Each place's cost is counted once, however many
+// thin cells it covers.
+import parallel
+import ./balls { Rod }
+import ./lattice { Lattice }
+import ./marks { Marks, Run, each_bit }
+
+// A rod of this ball fits in a word, and its count of cells in a u16.
+pub const widest_ball = 32
+pub type Width = Int where 2 <= it <= widest_ball
+
+// The cost of a place that doesn't count.
+const unfit = u16.max_value()
+
+// Marks the cells of all the balls. Each keeps within the margin, and doesn't reach below `floor`.
+pub fn find(is_thin: Marks, is_solid: Marks, lattice: Lattice, floor: Int, width: Width) -> Marks {
+  rods = balls.rods(lattice, width)
+  rods_back = rods.map(rod => Rod { start: 1 - rod.end, end: 1 - rod.start })
+  places = swept(is_thin, rods_back)
+  costs = Numbers.of(places, place => {
+    if has_room(place, lattice, floor, width) { cost_of(place, rods, is_solid) } else { unfit }
+  })
+
+  least_costs = Numbers.of(is_thin, cell => {
+    var least = unfit
+    for rod in rods_back {
+      for cost in costs.along(cell, rod) { least = min(least, cost) }
+    }
+
+    least
+  })
+
+  cheapest = filter_map(places, place => {
+    cost = costs.at(place)
+    is_cheapest = cost != unfit and rods.any(rod => least_costs.along(place, rod).has(cost))
+    if is_cheapest { u32(place) } else { none }
+  })
+
+  var chosen = Marks(is_thin.size)
+  for place in cheapest { chosen.add(place) }
+  swept(chosen, rods)
+}
+
+// The cells that the rods cover from any of the marked cells.
+fn swept(from: Marks, rods: [Rod]) -> Marks {
+  var covered = Marks(from.size)
+  for run in from.runs() {
+    for rod in rods {
+      // A place beyond the lattice has no room for a ball.
+      (start, end) = (max(run.start + rod.start, 0), min(run.end - 1 + rod.end, from.size))
+      if start < end { covered.add_run(Run { start: u32(start), end: u32(end) }) }
+    }
+  }
+
+  covered
+}
+
+fn has_room(place: Int, lattice: Lattice, floor: Int, width: Width) -> Bool {
+  [x, y, z] = lattice.cell(place)
+  (back, forth) = ((width - 1) / 2, width / 2)
+  z - back >= floor
+    and lattice.is_within_margin([x - back, y - back, z - back])
+    and lattice.is_within_margin([x + forth, y + forth, z + forth])
+}
+
+fn cost_of(place: Int, rods: [Rod], is_solid: Marks) -> u16 {
+  added = rods.sum(rod => {
+    (~is_solid.word_from(place + rod.start) & ((u64(1) << (rod.end - rod.start)) - 1)).count_ones()
+  })
+
+  if added == 0 { unfit } else { u16(added) }
+}
+
+const cells_for_a_core = 1 << 13
+
+// What `item_for` gives for each marked cell, in order, on all cores.
+fn filter_map<T: Plain>(cells: Marks, item_for: pure fn(Int) -> T?) -> List<T> {
+  parts = parallel.filled_by(cells.size.ceil_div(cells_for_a_core), part => {
+    var items = List<T>()
+    for first in part * cells_for_a_core..(part + 1) * cells_for_a_core by 64 {
+      each_bit(cells.word_from(first), first, cell => {
+        if item_for(cell) is some(item) { items.push(item) }
+      })
+    }
+
+    items
+  })
+
+  parts.flat_map(items => items)
+}
+
+// A number for each marked cell. `earlier` has, for each word of cells, how many come before it.
+type Numbers { cells: read Marks, earlier: List<u32>, numbers: List<u16> }
+
+fn Numbers.of(cells: Marks, number_for: pure fn(Int) -> u16) -> Numbers {
+  var earlier = List.filled(cells.words.size, u32(0)), count = 0
+  for n, word in cells.words {
+    earlier[n] = u32(count)
+    count += word.count_ones()
+  }
+
+  Numbers { cells, earlier, numbers: filter_map<u16>(cells, cell => number_for(cell)) }
+}
+
+inline fn Numbers.count_before(self, cell: Int) -> Int {
+  if cell < 0 { return 0 }
+  if cell >= @cells.size { return @numbers.size }
+  @earlier[cell >> 6] + (@cells.words[cell >> 6] & ((u64(1) << (cell & 63)) - 1)).count_ones()
+}
+
+inline fn Numbers.at(self, cell: Int) -> u16 { @numbers[@count_before(cell)] }
+
+// The numbers of the marked cells that a rod covers, from this cell.
+inline fn Numbers.along(self, cell: Int, rod: Rod) -> [u16] {
+  @numbers[@count_before(cell + rod.start)..@count_before(cell + rod.end)]
+}
