@@ -2,6 +2,7 @@
 import vectors { Axis, vec3 }
 import ./geometry { Bounds, Point }
 import ./lattice { Cell, Lattice, Side, max_cells }
+import ./marks { Marks, Run }
 
 // Each sample is a hair off its cell's center, by a different amount on each axis. Otherwise a face
 // at a round coordinate could pass through a whole layer of samples, and leave them all undecided.
@@ -35,6 +36,44 @@ pub fn Grid.around(bounds: Bounds, cell_size: F64) -> Grid {
   grid = Grid { lattice: Lattice { sides }, cell_size, start }
   if not grid.fits_single_precision() { fail Unfit.beyond_precision }
   grid
+}
+
+// The same cells, with this many more on every side.
+pub fn Grid.widened(self, extra: Size) -> Grid {
+  claim if succeeds { result.keeps_planes_apart() }
+
+  var grid = self, count = 1
+  for axis in 0..3 {
+    side = Side.of(@lattice.sides[axis] + 2 * extra) else fail Unfit.too_many_cells
+    grid.lattice.sides[axis] = side
+    grid.start[axis] -= extra
+    count *= side
+    if count > max_cells { fail Unfit.too_many_cells }
+  }
+
+  if not grid.fits_single_precision() { fail Unfit.beyond_precision }
+  grid
+}
+
+// The number that one of this grid's cells has in a wider grid.
+pub fn Grid.number_in(self, wider: Grid, cell: Int) -> Int {
+  [x, y, z] = @lattice.cell(cell)
+  wider.lattice.index([
+    x + @start[0] - wider.start[0],
+    y + @start[1] - wider.start[1],
+    z + @start[2] - wider.start[2],
+  ])
+}
+
+// The same for marked cells.
+pub fn Grid.marks_in(self, wider: Grid, cells: Marks) -> Marks {
+  var moved = Marks(wider.lattice.count())
+  for run in cells.runs() {
+    start = u32(@number_in(wider, run.start))
+    moved.add_run(Run { start, end: start + (run.end - run.start) })
+  }
+
+  moved
 }
 
 // An STL file holds F32s, and a mesh wouldn't be sound if two planes were rounded to the same one.

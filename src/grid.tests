@@ -1,4 +1,6 @@
+import ./plain_repair { places_of }
 import ./shapes { cube, point }
+import ./solids { speckled }
 
 fn around_cube(low: F64, high: F64, cell_size: F64) -> Grid {
   Grid.around(Bounds.around(cube(low, high)), cell_size)
@@ -20,4 +22,21 @@ test "a grid that an STL file can't hold is refused" {
   expect around_cube(1e8, 1e8 + 8.0, 1.0) fails :beyond_precision
   expect around_cube(1e30, 1e30, 1.0) fails :beyond_precision
   expect around_cube(0.0, 1.0, 1e300) fails :beyond_precision
+}
+
+test "a wider grid has the same cells in the same places" (seed: u64, extra: u8) {
+  grid = Grid.around(Bounds { low: point(-0.7, 0.1, 2.1), high: point(0.7, 1.1, 3.4) }, 0.5)
+  wider = grid.widened(Int(extra) % 4)
+  cells = Marks.of(speckled(grid.lattice, seed))
+  expect corners_of(grid.marks_in(wider, cells), wider) == corners_of(cells, grid)
+}
+
+fn corners_of(cells: Marks, grid: Grid) -> List<Point> {
+  places_of(cells.flags(), grid.lattice).map(cell => grid.corner(cell))
+}
+
+test "a wider grid has the same limits" {
+  expect around_cube(0.0, 1280.0, 1.0).widened(3).lattice.sides == [1289; 3]
+  expect around_cube(0.0, 1280.0, 1.0).widened(4) fails :too_many_cells
+  expect around_cube(16_777_210.0, 16_777_212.0, 1.0).widened(4) fails :beyond_precision
 }

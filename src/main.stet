@@ -4,7 +4,7 @@ import io
 import system
 import ./extent
 import ./field { Field }
-import ./grid { Grid }
+import ./grid { Grid, Unfit }
 import ./hollows
 import ./marks { Marks }
 import ./mesh { Mesh }
@@ -16,6 +16,7 @@ import ./repair { Figure, Repair }
 import ./report
 import ./skin { Solid }
 import ./surface
+import ./thickening
 import ./thin
 
 type Inputs = List<cli.File> where it.size > 0
@@ -32,6 +33,7 @@ data Options {
   remove_floating: Bool,    // leave out every piece but the largest
   fill: Volume?,            // fill each sealed hollow of at most this volume
   join: Length?,            // join each floating piece to the nearest, across at most this gap
+  thicken: Bool,            // build up thin parts, and bring back missed surfaces
   check: Bool,              // compare every cell with the plain version, which is far slower
 }
 
@@ -57,6 +59,14 @@ fn Options.repairs(self) -> List<Repair> {
   }
 
   if @join is some(gap) { repairs.push(:join(repair.whole_cells(gap / @cell))) }
+  if @thicken {
+    repairs.push(
+      repair.thickening_to(@thickness / @cell) else fail Trouble.bad_request.saying(
+        "--thickness can't be over {thickening.widest_ball} times --cell with --thicken"
+      )
+    )
+  }
+
   repairs
 }
 
@@ -111,13 +121,11 @@ fn protect_inputs(options: Options) {
   }
 }
 
-fn grid_around(mesh: Mesh, cell_size: Length) -> Grid {
-  Grid.around(mesh.bounds(), cell_size) catch unfit {
-    fail Trouble.bad_request.saying(match unfit {
-      :too_many_cells => "that would take over 2 billion cells, so choose a larger --cell"
-      :beyond_precision => "an STL file can't hold cells of this size so far from the origin"
-    })
-  }
+fn refusal(unfit: Unfit) -> Failure {
+  Trouble.bad_request.saying(match unfit {
+    :too_many_cells => "that would take over 2 billion cells, so choose a larger --cell"
+    :beyond_precision => "an STL file can't hold cells of this size so far from the origin"
+  })
 }
 
 fn save(out: Path, is_solid: Marks, grid: Grid) {
@@ -185,8 +193,8 @@ fn choose_cells(found: Pieces, options: Options, grid: Grid) -> Marks {
 }
 
 // Makes the repairs, and lists what each added and what still floats.
-fn repair_and_report(repairs: [Repair], figure: Figure, grid: Grid) -> Patched {
-  solid = repair.make(repairs, figure)
+fn repair_and_report(repairs: [Repair], figure: Figure) -> Patched {
+  (solid, grid) = (repair.make(repairs, figure), figure.grid)
   for n, made in repairs {
     print(report.findings(made.title(), extent.of_touching(solid.added[n], grid.lattice), grid))
   }
@@ -290,9 +298,11 @@ fn run(options: Options) {
       and every input in options.inputs { are_different(input.path(), path) }
   }
 
+  repairs = options.repairs()
   mesh = read_inputs(options)
   protect_inputs(options)
-  grid = grid_around(mesh, options.cell)
+  grid = Grid.around(mesh.bounds(), options.cell) catch unfit { fail refusal(unfit) }
+  room = grid.widened(repair.reach(repairs)) catch unfit { fail refusal(unfit) }
   print(report.plan(mesh.faces.size, grid))
 
   sampled = field.sample(mesh, grid)
@@ -303,12 +313,11 @@ fn run(options: Options) {
 
   found = pieces.find(sampled.is_solid, grid.lattice)
   kept = choose_cells(found, options, grid)
-  repairs = options.repairs()
   if repairs.is_empty() {
     finish(kept, options, grid)
   } else {
-    figure = Figure { lattice: grid.lattice, kept, main_cell: found.main_cell() }
-    finish(repair_and_report(repairs, figure, grid).is_solid, options, grid)
+    figure = Figure { grid, kept, main_cell: found.main_cell() }.moved_to(room)
+    finish(repair_and_report(repairs, figure).is_solid, options, room)
   }
 }
 

@@ -629,3 +629,126 @@ test "the main piece stays the main one, though two others are joined into a lar
     expect run_command("body pair --cell 1 --join 3").stdout.contains("Floating after repairs: 0\n")
   })
 }
+
+test "--thicken builds up a lance beyond the grid, and its mesh needs no more repairs"
+    with scenarios {
+  (before, after) = (
+    "8,100 cells, 64.8 mm3, from (0, 0, 0) to (4, 4, 9)",
+    "8,304 cells, 66.432 mm3, from (0, 0, 0) to (4.2, 4, 9)",
+  )
+  first = """
+    Missed surfaces, too thin to fill a cell: 0
+    Pieces: 1
+      1. main: {before}
+    Thickened: 1
+      - 204 cells, 1.632 mm3, from (3.2, 1.6, 3.6) to (4.2, 2.4, 8.8)
+    Floating after repairs: 0
+    Sealed hollows: 0
+    Parts thinner than 0.8 mm: 0
+    Wrote: 5,612 triangles
+    """
+  second = """
+    Missed surfaces, too thin to fill a cell: 0
+    Pieces: 1
+      1. main: {after}
+    Filled: 0
+    Joined: 0
+    Thickened: 0
+    Floating after repairs: 0
+    Sealed hollows: 0
+    Parts thinner than 0.8 mm: 0
+    """
+  grid = "21 x 21 x 46 cells of 0.2 mm"
+  with_tool(() => {
+    write_file("lance.obj", torso + box_lines([3.6, 1.8, 3], [4, 2.2, 9]))
+    expect_repairs("lance.obj --thicken -o lance.stl", 24, grid, before, first)
+    expect_repairs("lance.stl --thicken --join 1 --fill 1", 5612, grid, after, second)
+  })
+}
+
+test "a pocket that thickening seals is listed" with scenarios {
+  pot = box_lines([0, 0, 0], [6, 6, 2])
+    + box_lines([0, 0, 0], [2, 6, 4])
+    + box_lines([4, 0, 0], [6, 6, 4])
+    + box_lines([0, 0, 0], [6, 2, 4])
+    + box_lines([0, 4, 0], [6, 6, 4])
+  rest = """
+    Missed surfaces, too thin to fill a cell: 0
+    Pieces: 2
+      1. main: 17,000 cells, 136 mm3, from (0, 0, 0) to (6, 6, 4)
+      2. floating, kept: 400 cells, 3.2 mm3, from (1, 1, 4.2) to (5, 5, 4.4)
+    Thickened: 2
+      - 584 cells, 4.672 mm3, from (0.8, 0.8, 3.6) to (5.2, 5.2, 4.2)
+      - 288 cells, 2.304 mm3, from (1.6, 1.6, 4.4) to (4.4, 4.4, 4.8)
+    Floating after repairs: 0
+    Sealed hollows: 1
+      - 896 cells, 7.168 mm3, from (2, 2, 2) to (4, 4, 3.8)
+    Parts thinner than 0.8 mm: 0
+    """
+  with_tool(() => {
+    write_file("lid.obj", pot + box_lines([1, 1, 4.2], [5, 5, 4.4]))
+    expect_repairs(
+      "lid.obj --thicken",
+      72,
+      "31 x 31 x 23 cells of 0.2 mm",
+      "17,400 cells, 139.2 mm3, from (0, 0, 0) to (6, 6, 4.4)",
+      rest,
+    )
+  })
+}
+
+test "rounds fill, then join, then thicken, whatever the order of the options" with scenarios {
+  chest = box_lines([0, 0, 0], [8, 4, 4])
+    + box_lines([7.5, 0.5, 0.5], [4, 3.5, 3.5])
+    + box_lines([-3, 1, 4.5], [0, 3, 7])
+  rest = """
+    Missed surfaces, too thin to fill a cell: 0
+    Pieces: 2
+      1. main: 772 cells, 96.5 mm3, from (0, 0, 0) to (8, 4, 4)
+      2. floating, kept: 120 cells, 15 mm3, from (-3, 1, 4.5) to (0, 3, 7)
+    Filled: 1
+      - 252 cells, 31.5 mm3, from (4, 0.5, 0.5) to (7.5, 3.5, 3.5)
+    Joined: 1
+      - 16 cells, 2 mm3, from (-0.5, 1, 3.5) to (0.5, 3, 5)
+    Thickened: 2
+      - 14 cells, 1.75 mm3, from (-1.5, 1, 2.5) to (0, 3, 4.5)
+      - 14 cells, 1.75 mm3, from (0, 1, 4) to (1.5, 3, 6)
+    Floating after repairs: 0
+    Sealed hollows: 0
+    Parts thinner than 1.5 mm: 0
+    """
+  with_tool(() => {
+    write_file("chest.obj", chest)
+    expect_repairs(
+      "chest.obj --cell 0.5 --thickness 1.5 --thicken --join 1 --fill 40",
+      36,
+      "23 x 9 x 15 cells of 0.5 mm",
+      "892 cells, 111.5 mm3, from (-3, 0, 0) to (8, 4, 7)",
+      rest,
+    )
+  })
+}
+
+test "a ball of over 32 cells is refused before any output, but only with --thicken"
+    with scenarios {
+  command = "cube.obj --thickness {each("6.6", "6.41", "1e308")}"
+  with_tool(() => {
+    write_file("cube.obj", torso)
+    expect run_command("{command} --thicken") == CommandResult {
+      exit_code: 2,
+      stderr: "onesolid: --thickness can't be over 32 times --cell with --thicken\n",
+    }
+
+    expect run_command("{command} --fill 1 --join 1").exit_code == 0
+  })
+}
+
+test "a grid with no room for the ball is refused before any output" with scenarios {
+  with_tool(() => {
+    write_file("vast", as_obj(cube(0.0, 1280.0)))
+    expect run_command("vast --cell 1 --thickness 4 --thicken") == CommandResult {
+      exit_code: 2,
+      stderr: "onesolid: that would take over 2 billion cells, so choose a larger --cell\n",
+    }
+  })
+}

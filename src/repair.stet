@@ -1,20 +1,41 @@
 // Makes the repairs that the sculptor asked for, in rounds, since one can call for another.
 import ./extent { Extent }
+import ./grid { Grid }
 import ./hollows
 import ./joins
 import ./lattice { Lattice, max_cells }
 import ./marks { Marks }
 import ./patched { Patched }
 import ./pieces
+import ./thickening { Width }
+import ./thin
 
 // Sizes are in cells.
-pub type Repair = fill(largest_hollow: Int) | join(longest_gap: Int)
+pub type Repair =
+  | fill(largest_hollow: Int)
+  | join(longest_gap: Int)
+  | thicken(thickness: F64, width: Width)
 
 pub fn Repair.title(self) -> Str {
   match self {
     :fill(_) => "Filled"
     :join(_) => "Joined"
+    :thicken(_, _) => "Thickened"
   }
+}
+
+// It's none if the ball would be too wide.
+pub fn thickening_to(thickness: F64) -> Repair? {
+  :thicken(thickness, try Width.of(max(thin.whole_width(thickness), 2)))
+}
+
+// How many cells the repairs may reach beyond the grid that was sampled.
+pub fn reach(repairs: [Repair]) -> Size {
+  for repair in repairs {
+    if repair is :thicken(_, width) { return width }
+  }
+
+  0
 }
 
 // How many whole cells fit in a limit that's given in cells.
@@ -24,7 +45,15 @@ pub fn whole_cells(limit: F64) -> Int {
 }
 
 // What's left after removals. `main_cell` is any cell of the listed main piece.
-pub data Figure { lattice: Lattice, kept: Marks, main_cell: Int }
+pub data Figure { grid: Grid, kept: Marks, main_cell: Int }
+
+pub fn Figure.moved_to(self, room: Grid) -> Figure {
+  Figure {
+    grid: room,
+    kept: @grid.marks_in(room, @kept),
+    main_cell: @grid.number_in(room, @main_cell),
+  }
+}
 
 // The cells that the repair would make solid, everywhere at once.
 fn Repair.cells_for(self, solid: Patched, main_cell: Int) -> Marks {
@@ -32,11 +61,16 @@ fn Repair.cells_for(self, solid: Patched, main_cell: Int) -> Marks {
     :fill(largest_hollow) => hollows.up_to(largest_hollow, solid.is_solid, solid.lattice)
     :join(longest_gap) =>
       joins.find(solid.is_solid, solid.is_open, solid.lattice, main_cell, longest_gap)
+    :thicken(thickness, width) => {
+      is_thin = thin.find(solid.is_solid, solid.lattice, thickness)
+      thickening.find(is_thin, solid.is_solid, solid.lattice, solid.floor, width)
+    }
   }
 }
 
+// The figure's grid has to have room for the repairs' reach.
 pub fn make(repairs: [Repair], figure: Figure) -> Patched {
-  var solid = Patched(figure.kept, figure.lattice, repairs.size)
+  var solid = Patched(figure.kept, figure.grid.lattice, repairs.size)
   while make_round(edit solid, repairs, figure.main_cell) {}
   solid
 }

@@ -8,3 +8,9 @@ test "exactly at the limit counts, however the division rounds" {
 }
 
 expect whole_cells(each(1e300, F64.infinity())) == max_cells
+
+test "the ball that thickens is from 2 to 32 cells wide" {
+  (thickness, width) = each((0.01, 2), (1.0, 2), (2.01, 3), (6.4 / 0.2, 32), (2.24 / 0.07, 32))
+  expect thickening_to(thickness) == :thicken(thickness, width)
+  expect thickening_to(32.001) is none
+}

@@ -25,12 +25,15 @@ fn longest_round_trip(thickness: F64, width: Int) -> F64 {
   if 3.0 * thickness < 1.0 { 5.0 } else { F64(round_trip_widths * width) }
 }
 
-// The ball's width in cells, rounded up. No ball fits that's as wide as the lattice, so any wider
-// one is as good as that.
-fn ball_width(thickness: F64, lattice: Lattice) -> Int {
+// The ball's width in cells, rounded up.
+pub fn whole_width(thickness: F64) -> Int {
   // Without the allowance for rounding, 0.07 / 0.01 would come to 8 cells.
-  (thickness - 1e-9).ceil()
-    .to_int_clamped(1, min(lattice.sides[0], min(lattice.sides[1], lattice.sides[2])))
+  (thickness - 1e-9).ceil().to_int_clamped(1)
+}
+
+// No ball fits that's as wide as the lattice, so any wider one is as good as that.
+fn ball_width(thickness: F64, lattice: Lattice) -> Int {
+  min(whole_width(thickness), min(lattice.sides[0], min(lattice.sides[1], lattice.sides[2])))
 }
 
 // Thin cells that touch are one part. In this module, `thickness` is in cells.
