@@ -150,12 +150,15 @@ fn save(out: Path, is_solid: Marks, grid: Grid) {
   print("Wrote: {Int(count).with_commas()} triangles\n")
 }
 
-fn report_sampling(mesh: Mesh, sampled: Field, grid: Grid) {
+// Returns the cells of the missed surfaces that it lists.
+fn report_sampling(mesh: Mesh, sampled: Field, grid: Grid) -> Marks {
   print(report.sampling(sampled, grid))
   inside_out = extent.of_connected(sampled.is_inside_out, grid.lattice)
   print(report.findings("Inside-out parts", inside_out, grid))
-  too_fine = missed.find(mesh, sampled.is_solid, grid)
+  is_missed = missed.find(mesh, sampled.is_solid, grid)
+  too_fine = extent.of_touching(is_missed, grid.lattice)
   print(report.findings("Missed surfaces, too thin to fill a cell", too_fine, grid))
+  is_missed
 }
 
 fn report_check(differences: field.Differences) {
@@ -306,7 +309,7 @@ fn run(options: Options) {
   print(report.plan(mesh.faces.size, grid))
 
   sampled = field.sample(mesh, grid)
-  report_sampling(mesh, sampled, grid)
+  is_missed = report_sampling(mesh, sampled, grid)
   if options.check {
     report_check(sampled.compare_with_plain(mesh.triangles(), grid))
   }
@@ -316,7 +319,7 @@ fn run(options: Options) {
   if repairs.is_empty() {
     finish(kept, options, grid)
   } else {
-    figure = Figure { grid, kept, main_cell: found.main_cell() }.moved_to(room)
+    figure = Figure { grid, kept, main_cell: found.main_cell(), is_missed }.moved_to(room)
     finish(repair_and_report(repairs, figure).is_solid, options, room)
   }
 }

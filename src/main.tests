@@ -752,3 +752,36 @@ test "a grid with no room for the ball is refused before any output" with scenar
     }
   })
 }
+
+test "--thicken brings back a missed blade, but not a distant speck" with scenarios {
+  blade = torso
+    + box_lines([3, 2.02, 0.05], [6.9, 2.06, 2.9])
+    + box_lines([1.02, 1.02, 6.02], [1.06, 1.06, 6.06])
+  solid = "8,000 cells, 64 mm3, from (0, 0, 0) to (4, 4, 4)"
+  rest = """
+    Missed surfaces, too thin to fill a cell: 2
+      - 210 cells, 1.68 mm3, from (4.2, 2, 0) to (7, 2.2, 3)
+      - 1 cell, 0.008 mm3, from (1, 1, 6) to (1.2, 1.2, 6.2)
+    Pieces: 1
+      1. main: {solid}
+    Thickened: 1
+      - 1,062 cells, 8.496 mm3, from (4, 1.6, 0) to (7.2, 2.6, 3.2)
+    Floating after repairs: 0
+    Sealed hollows: 0
+    Parts thinner than 0.8 mm: 0
+    """
+  with_tool(() => {
+    write_file("blade.obj", blade)
+    expect_repairs("blade.obj --thicken", 36, "35 x 21 x 31 cells of 0.2 mm", solid, rest)
+    expect run_command("blade.obj --fill 9 --join 9").stdout.contains("Filled: 0\nJoined: 0\n")
+  })
+}
+
+test "a removed piece brings back no blade, and doesn't lower the floor" with scenarios {
+  stand = box_lines([0, 0, -6], [2, 2, -4]) + box_lines([1, 1.1, -5.9], [6.9, 1.2, -4.1])
+  with_tool(() => {
+    write_file("stand", stand + box_lines([2, 1.1, -0.9], [6.9, 1.2, 0.9]))
+    expect run_command("body stand --cell 1 --thicken --remove 1").stdout
+      .contains("Thickened: 1\n  - 9 cells, 9 mm3, from (3, 0, 0) to (7, 3, 2)\n")
+  })
+}

@@ -230,6 +230,15 @@ pub fn Marks.shared_with(self, other: Marks) -> Marks {
   Marks.by_words(@size, first => @words[first / 64] & other.words[first / 64])
 }
 
+// The cells that one of the steps leads to, from a marked cell.
+pub fn Marks.spread(self, steps: [Int]) -> Marks {
+  Marks.by_words(@size, first => {
+    var word: u64 = 0
+    for step in steps { word |= @word_from(first - step) }
+    word
+  })
+}
+
 pub fn Marks.add_all(edit self, other: Marks) {
   require other.size == @size
 

@@ -7,12 +7,12 @@
 // - the next point's anchor isn't joined to its own. There the surface crosses a gap in the solid,
 //   as a neck or a wall does that's too short to get clear of both sides.
 import parallel
-import ./extent { Extent }
 import ./geometry { Point, Triangle }
 import ./grid { Grid }
 import ./lattice { Cell, Lattice }
 import ./marks { Marks, each_bit }
 import ./mesh { Mesh }
+import ./regions
 
 const faces_for_a_core = 256
 
@@ -20,8 +20,8 @@ const faces_for_a_core = 256
 // only a join that's right beside a neck hides it.
 const moves_to_join = 3
 
-// Groups the empty cells in which surface is missed.
-pub fn find(mesh: Mesh, is_solid: Marks, grid: Grid) -> List<Extent> {
+// Marks the empty cells in which surface is missed. Those that touch are one surface.
+pub fn find(mesh: Mesh, is_solid: Marks, grid: Grid) -> Marks {
   found = parallel.filled_by(mesh.faces.size.ceil_div(faces_for_a_core), part => {
     var missed = Set<u32>()
     for face in part * faces_for_a_core..min((part + 1) * faces_for_a_core, mesh.faces.size) {
@@ -40,7 +40,22 @@ pub fn find(mesh: Mesh, is_solid: Marks, grid: Grid) -> List<Extent> {
     }
   }
 
-  extent.of_touching(is_missed, grid.lattice)
+  is_missed
+}
+
+// Marks the links, which are the cells that touch both a missed surface and a kept cell, and each
+// surface that has one. The lattice needs a cell to spare on each side, within its margin.
+pub fn with_links(is_missed: Marks, kept: Marks, lattice: Lattice) -> Marks {
+  steps = lattice.touching_steps()
+  var cells = is_missed.spread(steps).shared_with(kept.spread(steps))
+  (surfaces, is_by_link) = (regions.find(is_missed, steps), cells.spread(steps))
+  var linked = Set<u32>()
+  for run in is_missed.shared_with(is_by_link).runs() { linked.add(surfaces.label_of(run.start)) }
+  for index, surface in surfaces.labels {
+    if linked.has(surface) { cells.add_run(surfaces.runs[index]) }
+  }
+
+  cells
 }
 
 fn spacing_in(grid: Grid) -> F64 { grid.cell_size / 2.0 }

@@ -1,14 +1,20 @@
 import random
+import ./extent { Extent }
 import ./field
 import ./geometry { Bounds }
+import ./plain_repair { places_of }
 import ./shapes { box, cube, mesh_of, point, sphere }
 import ./solids
 import ./thin
 
+fn surfaces_in(mesh: Mesh, is_solid: Marks, space: Grid) -> List<Extent> {
+  extent.of_touching(find(mesh, is_solid, space), space.lattice)
+}
+
 fn missed_in(triangles: [Triangle]) -> List<Extent> {
   space = Grid.around(Bounds.around(triangles), 1.0)
   mesh = mesh_of(triangles)
-  find(mesh, field.sample(mesh, space).is_solid, space)
+  surfaces_in(mesh, field.sample(mesh, space).is_solid, space)
 }
 
 test "nothing is missed of thick parts" {
@@ -45,7 +51,7 @@ test "every one of many specks is missed, whichever core gets it" {
   })
 
   space = Grid.around(Bounds.around(specks), 1.0)
-  expect find(mesh_of(specks), Marks(space.lattice.count()), space).size == specks.size
+  expect surfaces_in(mesh_of(specks), Marks(space.lattice.count()), space).size == specks.size
 }
 
 // Where a scene is put among the cells. Half of them are tilted.
@@ -103,7 +109,7 @@ test "a neck or a wall is either missed or thin, however fine it is and wherever
 
   (mesh, space) = (mesh_of(triangles), Grid.around(Bounds.around(triangles), 1.0))
   is_solid = field.sample(mesh, space).is_solid
-  findings = find(mesh, is_solid, space) + thin.parts(is_solid, space.lattice, F64(width))
+  findings = surfaces_in(mesh, is_solid, space) + thin.parts(is_solid, space.lattice, F64(width))
   middle = pose.place(point(across, along, gap) / 2.0)
   expect findings.any(finding => is_near(finding, middle, 2.0 + along / 2.0, space))
 }
@@ -138,7 +144,7 @@ test "nothing is missed in a narrow gap or a crevice between flat faces, at any 
 fn missed_in_block(sheet: Triangle, low: Cell, high: Cell) -> List<Extent> {
   space = Grid.around(Bounds.around(cube(0.0, 39.9)), 1.0)
   is_solid = solids.marked(space.lattice, cell => not solids.is_in_box(cell, low, high))
-  find(mesh_of([sheet]), Marks.of(is_solid), space)
+  surfaces_in(mesh_of([sheet]), Marks.of(is_solid), space)
 }
 
 test "a sheet is missed where it crosses a slot, though all its edges are buried" {
@@ -153,4 +159,20 @@ test "a join hides a neck that fills no cell only if it's in the next cell" {
   (gap, away) = (each(1, 2), each(1..=3))
   neck = Triangle { a: point(9.4, 9.4, 5.0), b: point(9.4, 9.3, 5.0), c: point(9.4, 9.4, 15.0) }
   expect missed_in_block(neck, [1, 1, 10], [9 + away, 40, 9 + gap]).size == Int(away > 1)
+}
+
+test "the surfaces with links are those of the plain version" (seed: u64) {
+  var rng = random.new(seed)
+  space = Lattice { sides: [14, 9, 8] }
+  (few, many) = (rng.float() / 30.0, rng.float() / 8.0)
+  is_kept =
+    solids.marked(space, cell => solids.is_in_box(cell, [2; 3], [11, 6, 5]) and rng.chance(few))
+  is_missed = solids.marked(space, cell => {
+    solids.is_in_box(cell, [2; 3], [11, 6, 5])
+      and not is_kept[space.index(cell)]
+      and rng.chance(many)
+  })
+
+  expect places_of(with_links(Marks.of(is_missed), Marks.of(is_kept), space).flags(), space)
+    == plain_repair.brought_back(places_of(is_missed, space), places_of(is_kept, space))
 }

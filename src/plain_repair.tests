@@ -18,14 +18,15 @@ fn beside(cell: Cell) -> List<Cell> {
   [[x - 1, y, z], [x + 1, y, z], [x, y - 1, z], [x, y + 1, z], [x, y, z - 1], [x, y, z + 1]]
 }
 
-// The cells that hold together by their faces.
-pub fn groups(cells: Cells) -> List<Cells> {
+fn touching(cell: Cell) -> List<Cell> { box(moved(cell, [-1; 3]), moved(cell, [1; 3])) }
+
+fn groups(cells: Cells, neighbors: fn(Cell) -> List<Cell>) -> List<Cells> {
   var found = List<Cells>()
   for start in cells {
     if found.any(group => group.has(start)) { continue }
     var group = Set.of([start]), waiting: List<Cell> = [start]
     while waiting.pop() is some(cell) {
-      for next in beside(cell) {
+      for next in neighbors(cell) {
         if cells.has(next) and not group.has(next) {
           group.add(next)
           waiting.push(next)
@@ -55,7 +56,7 @@ fn distances(piece: Cells, solid: Cells, furthest: Int) -> Map<Cell, Int> {
 }
 
 pub fn joined(solid: Cells, main_cell: Cell, longest_gap: Int) -> Cells {
-  pieces = groups(solid)
+  pieces = groups(solid, beside)
   from_each = pieces.map(piece => distances(piece, solid, longest_gap))
   var added = Set<Cell>()
   for n, piece in pieces {
@@ -120,6 +121,17 @@ pub fn thickened(solid: Cells, thin_cells: Cells, room: Room, width: Int) -> Cel
     for place in places {
       if at_place[place].size == fewest { added.extend(at_place[place]) }
     }
+  }
+
+  added
+}
+
+pub fn brought_back(missed: Cells, kept: Cells) -> Cells {
+  var added = Set<Cell>()
+  for surface in groups(missed, touching) {
+    links =
+      surface.keys().flat_map(touching).filter(cell => touching(cell).any(next => kept.has(next)))
+    if not links.is_empty() { added.extend(links + surface.keys()) }
   }
 
   added

@@ -5,6 +5,7 @@ import ./hollows
 import ./joins
 import ./lattice { Lattice, max_cells }
 import ./marks { Marks }
+import ./missed
 import ./patched { Patched }
 import ./pieces
 import ./thickening { Width }
@@ -45,13 +46,14 @@ pub fn whole_cells(limit: F64) -> Int {
 }
 
 // What's left after removals. `main_cell` is any cell of the listed main piece.
-pub data Figure { grid: Grid, kept: Marks, main_cell: Int }
+pub data Figure { grid: Grid, kept: Marks, main_cell: Int, is_missed: Marks }
 
 pub fn Figure.moved_to(self, room: Grid) -> Figure {
   Figure {
     grid: room,
     kept: @grid.marks_in(room, @kept),
     main_cell: @grid.number_in(room, @main_cell),
+    is_missed: @grid.marks_in(room, @is_missed),
   }
 }
 
@@ -71,6 +73,10 @@ fn Repair.cells_for(self, solid: Patched, main_cell: Int) -> Marks {
 // The figure's grid has to have room for the repairs' reach.
 pub fn make(repairs: [Repair], figure: Figure) -> Patched {
   var solid = Patched(figure.kept, figure.grid.lattice, repairs.size)
+  if repairs.find_where(repair => repair is :thicken(_, _)) is some(n) {
+    _ = solid.add(n, missed.with_links(figure.is_missed, figure.kept, solid.lattice))
+  }
+
   while make_round(edit solid, repairs, figure.main_cell) {}
   solid
 }
