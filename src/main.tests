@@ -785,3 +785,60 @@ test "a removed piece brings back no blade, and doesn't lower the floor" with sc
       .contains("Thickened: 1\n  - 9 cells, 9 mm3, from (3, 0, 0) to (7, 3, 2)\n")
   })
 }
+
+// The lines under a heading of the report, each from its count of cells on.
+fn listed_under(heading: Str, stdout: Str) -> List<Text> {
+  var listed = List<Text>(), is_under = false
+  for line in stdout.lines() {
+    if not line.starts_with(" ") {
+      is_under = line.starts_with(heading)
+    } else if is_under and not line.contains("removed") {
+      listed.push(line.cut(':').1?.trim() else line.trim_prefix("  - "))
+    }
+  }
+
+  listed
+}
+
+fn cells_under(heading: Str, stdout: Str) -> Int {
+  listed_under(heading, stdout).sum(line => {
+    line.cut(' ').0.replace(",", "").to_int() else panic("it begins with a count")
+  })
+}
+
+test "a repaired sponge's mesh has just the listed cells and troubles, and stands as before" (
+  seed: u64,
+  asked: [Bool; 4],
+) with scenarios {
+  var is_solid = speckled(sponge, seed), model = List<Triangle>()
+  is_solid[sponge.index([1, 1, 1])] = true
+  for cell, solid in is_solid {
+    if solid {
+      model.append(cuboid(corner_of(sponge.cell(cell), 0.1), corner_of(sponge.cell(cell), 0.9)))
+    }
+  }
+
+  sizes = "--cell 0.5 --thickness {["0.5", "1", "1.5"][Int(seed % 3)]}"
+  var command = "model {sizes} -o out"
+  for n, option in ["--fill 0.25", "--join 1", "--thicken", "--remove-floating"] {
+    if asked[n] or n == 0 and not asked[1] and not asked[2] { command.add(" {option}") }
+  }
+
+  with_tool(() => {
+    write_file("model", as_obj(model))
+    (first, second) = (run_command(command).stdout, run_command("out {sizes}").stdout)
+    expect cells_under("Pieces", second)
+      == ["Pieces", "Filled", "Joined", "Thickened"].sum(heading => cells_under(heading, first))
+    for heading in ["Sealed hollows", "Parts thinner"] {
+      expect listed_under(heading, second) == listed_under(heading, first)
+    }
+
+    (floating, all) = (listed_under("Floating after", first), listed_under("Pieces", second))
+    expect all.size == floating.size + 1 and floating.all(piece => all.has(piece))
+    expect lowest(all) == lowest(listed_under("Pieces", first))
+  })
+}
+
+fn lowest(listed: [Text]) -> F64? {
+  listed.filter_map(line => line.cut(')').0.cut_last(' ').1?.to_float()).min()
+}

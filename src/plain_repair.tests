@@ -1,6 +1,7 @@
-// The plain version of the repairs, from the sculptor's words. It knows no lattice, just places.
+// The plain version of the repairs, from the sculptor's words. It works on sets of places.
 import ./lattice { Cell, Lattice }
-import ./solids { is_in_box }
+import ./plain_thin
+import ./solids { is_in_box, marked }
 
 pub type Cells = Set<Cell>
 
@@ -135,4 +136,53 @@ pub fn brought_back(missed: Cells, kept: Cells) -> Cells {
   }
 
   added
+}
+
+fn filled(solid: Cells, room: Room, largest_hollow: Int) -> Cells {
+  outside = moved(room.low, [-1; 3])
+  empty = Set.of(box(outside, moved(room.high, [1; 3]))).difference(solid)
+  small =
+    groups(empty, beside).filter(space => not space.has(outside) and space.size <= largest_hollow)
+  Set.of(small.flat_map(hollow => hollow.keys()))
+}
+
+fn thin_cells(solid: Cells, room: Room, width: Int) -> Cells {
+  origin = moved(room.low, [-1; 3])
+  [x, y, z] = moved(room.high, origin, -1)
+  lattice = Lattice { sides: [x + 2, y + 2, z + 2] }
+  is_thin = plain_thin.find(marked(lattice, cell => solid.has(moved(cell, origin))), lattice, width)
+  Set.of(places_of(is_thin, lattice).map(cell => moved(cell, origin)))
+}
+
+// Sizes are in cells.
+pub data Request { fill: Int?, join: Int?, thickness: Int? }
+
+// The cells that are filled, joined and thickened. `sampled` is the grid that the report gives.
+pub fn all(
+  request: Request,
+  kept: Cells,
+  missed: Cells,
+  main_cell: Cell,
+  sampled: Room,
+) -> List<Cells> {
+  width = max(request.thickness else 0, 2)
+  var room = Room { low: moved(sampled.low, [-width; 3]), high: moved(sampled.high, [width; 3]) }
+  room.low[2] = kept.map(cell => cell[2]).min() else panic("a cell is kept")
+  var added = List.filled(3, Set<Cell>())
+  if request.thickness is not none {
+    added[2].add_all(
+      brought_back(missed, kept).filter(cell => cell[2] >= room.low[2] and not kept.has(cell))
+    )
+  }
+
+  loop {
+    solid = kept.union(added[0]).union(added[1]).union(added[2])
+    repairs = [
+      request.fill.map(limit => filled(solid, room, limit)),
+      request.join.map(limit => joined(solid, main_cell, limit)),
+      request.thickness.map(least => thickened(solid, thin_cells(solid, room, least), room, width)),
+    ].map(cells => cells else Set<Cell>())
+    first = repairs.find_where(cells => not cells.is_empty()) else return added
+    added[first].add_all(repairs[first])
+  }
 }
