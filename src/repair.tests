@@ -80,3 +80,14 @@ test "each repair adds just the cells that the plain version's rounds do" (seed:
 
   expect places_in(room, solid.is_solid) == everything
 }
+
+test "a ball may reach its whole width beyond the grid, and has no more room than that" {
+  (space, repairs) = (sampled.lattice, [Repair.thicken(2.0, 2)])
+  specks: List<Cell> = [[6, 5, 2], [3, 3, 3], [5, 3, 5], [3, 5, 5], [6, 5, 6]]
+  (kept, main_cell) = (Marks.of(marked(space, cell => specks.has(cell))), space.index(specks[0]))
+  figure = Figure { grid: sampled, kept, main_cell, is_missed: Marks(kept.size) }
+  room = sampled.widened(reach(repairs))
+  expect room.start == [-2; 3] and room.lattice.sides == [14, 11, 12]
+  expect places_in(room, make(repairs, figure.moved_to(room)).is_solid)
+    .any(cell => cell[1] == 5 + 2 or cell[2] == 6 + 2)
+}
