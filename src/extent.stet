@@ -1,6 +1,7 @@
 // How large a set of cells is, and where.
 part proofs/extent
 
+import ./graph { Graph }
 import ./lattice { Cell, Lattice }
 import ./marks { Marks, Run }
 import ./regions { Regions }
@@ -126,7 +127,20 @@ pub fn of_connected(is_marked: Marks, lattice: Lattice) -> List<Extent> {
 
 // Groups the marked cells that share so much as a corner, as those along a slanted rim do.
 pub fn of_touching(is_marked: Marks, lattice: Lattice) -> List<Extent> {
+  claim if lattice.surrounds(is_marked) { lists_touching(result, is_marked, lattice) }
+
   of_each(regions.find(is_marked, lattice.touching_steps()), lattice)
+}
+
+// Each group of touching cells is listed once, with its box and the count of its cells.
+pub spec fn lists_touching(listed: [Extent], is_marked: Marks, lattice: Lattice) -> Bool {
+  opaque
+
+  any groups: Regions {
+    groups.are_those_of(Graph { cells: is_marked, steps: lattice.touching_steps() })
+      and counts_cells(listed, groups)
+      and every i, group in listed { group.is_around(groups, i + 1, lattice) }
+  }
 }
 
 test "a diagonal line of cells is touching, but isn't connected" {

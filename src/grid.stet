@@ -1,4 +1,6 @@
 // Places a lattice of cubic cells around a model, and says where each cell is sampled.
+part proofs/grid
+
 import vectors { Axis, vec3 }
 import ./geometry { Bounds, Point }
 import ./lattice { Cell, Lattice, Side, max_cells }
@@ -40,7 +42,7 @@ pub fn Grid.around(bounds: Bounds, cell_size: F64) -> Grid {
 
 // The same cells, with this many more on every side.
 pub fn Grid.widened(self, extra: Size) -> Grid {
-  claim if succeeds { result.keeps_planes_apart() }
+  claim if succeeds { result.keeps_planes_apart() and result.includes(self) }
 
   var grid = self, count = 1
   for axis in 0..3 {
@@ -55,8 +57,44 @@ pub fn Grid.widened(self, extra: Size) -> Grid {
   grid
 }
 
+pub spec fn Grid.includes(self, other: Grid) -> Bool {
+  identical(@cell_size, other.cell_size) and every axis in 0..3 {
+    @start[axis] <= other.start[axis]
+      and other.start[axis] + other.lattice.sides[axis] <= @start[axis] + @lattice.sides[axis]
+  }
+}
+
+// The two cells are in the same place in the model.
+pub spec fn Grid.is_same_cell(self, cell: Int, other: Grid, other_cell: Int) -> Bool {
+  cell >= 0 and other_cell >= 0 and every axis in 0..3 {
+    @start[axis] + @lattice.place(cell, axis)
+      == other.start[axis] + other.lattice.place(other_cell, axis)
+  }
+}
+
+// Each marked cell of either grid is in the same place as a marked cell of the other.
+pub spec fn Grid.has_same_marks(self, cells: Marks, other: Grid, other_cells: Marks) -> Bool {
+  opaque
+
+  identical(@cell_size, other.cell_size)
+    and (every a in 0..cells.size {
+      if cells.contains(a) {
+        any b in 0..other_cells.size { other_cells.contains(b) and @is_same_cell(a, other, b) }
+      }
+    })
+    and every b in 0..other_cells.size {
+      if other_cells.contains(b) {
+        any a in 0..cells.size { cells.contains(a) and @is_same_cell(a, other, b) }
+      }
+    }
+}
+
 // The number that one of this grid's cells has in a wider grid.
 pub fn Grid.number_in(self, wider: Grid, cell: Int) -> Int {
+  claim result == @image_in(wider, cell)
+  claim if wider.includes(self) and @lattice.is_inner(cell) { @is_same_cell(cell, wider, result) }
+
+  proof if wider.includes(self) and @lattice.is_inner(cell) { @keeps_place(wider, cell) }
   [x, y, z] = @lattice.cell(cell)
   wider.lattice.index([
     x + @start[0] - wider.start[0],
@@ -67,10 +105,23 @@ pub fn Grid.number_in(self, wider: Grid, cell: Int) -> Int {
 
 // The same for marked cells.
 pub fn Grid.marks_in(self, wider: Grid, cells: Marks) -> Marks {
+  claim if wider.includes(self) and @lattice.surrounds(cells) {
+    wider.lattice.surrounds(result) and @has_same_marks(cells, wider, result)
+  }
+
   var moved = Marks(wider.lattice.count())
-  for run in cells.runs() {
+  runs = cells.runs()
+  for done, run in runs {
+    invariant moved.size == wider.lattice.size() and every cell in 0..moved.size {
+      moved.contains(cell) == any i in 0..done { @moves_run_over(wider, runs[i], cell) }
+    }
+
     start = u32(@number_in(wider, run.start))
     moved.add_run(Run { start, end: start + (run.end - run.start) })
+  }
+
+  proof if wider.includes(self) and @lattice.surrounds(cells) {
+    @moves_runs(wider, cells, runs, moved)
   }
 
   moved

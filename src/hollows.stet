@@ -61,14 +61,48 @@ pub fn find(is_solid: Marks, lattice: Lattice) -> List<Extent> {
   sealed
 }
 
+// The cells are just the empty ones that don't drain, and whose space has no more than this many.
+spec fn are_small_hollows(
+  cells: Marks,
+  most_cells: Int,
+  is_solid: Marks,
+  lattice: Lattice,
+) -> Bool {
+  opaque
+
+  any is_empty: Marks {
+    any spaces: Regions {
+      is_empty.is_opposite_of(is_solid)
+        and spaces.are_those_of(lattice.by_faces(is_empty))
+        and every cell in 0..is_empty.size {
+          cells.contains(cell)
+            == (is_empty.contains(cell)
+              and not drains(cell, is_empty, lattice)
+              and spaces.cells_in(spaces.label(cell), spaces.size) <= most_cells)
+        }
+    }
+  }
+}
+
 // Marks each hollow that has no more than this many cells.
 pub fn up_to(most_cells: Int, is_solid: Marks, lattice: Lattice) -> Marks {
-  spaces = regions.find(is_solid.opposite(), lattice.face_steps())
+  claim if lattice.surrounds(is_solid) { are_small_hollows(result, most_cells, is_solid, lattice) }
+
+  is_empty = is_solid.opposite()
+  spaces = regions.find(is_empty, lattice.face_steps())
   extents = extent.of_each(spaces, lattice)
   var cells = Marks(is_solid.size)
   for index, space in spaces.labels {
+    invariant cells.size == is_solid.size and every cell in 0..cells.size {
+      cells.contains(cell)
+        == ((any i in 0..index { spaces.runs[i].start <= cell < spaces.runs[i].end })
+          and spaces.label(cell) > 1
+          and extents[spaces.label(cell) - 1].cells <= most_cells)
+    }
+
     if space > 1 and extents[space - 1].cells <= most_cells { cells.add_run(spaces.runs[index]) }
   }
 
+  proof if lattice.surrounds(is_solid) { first_space_drains(spaces, is_empty, lattice) }
   cells
 }

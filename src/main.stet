@@ -51,8 +51,24 @@ fn Options.permission(self) -> Permission {
   Permission { all_floating: @remove_floating, named: @remove }
 }
 
+spec fn Options.asks_for(self, made: Repair) -> Bool {
+  match made {
+    :fill(_) => @fill is not none
+    :join(_) => @join is not none
+    :thicken(_, _) => @thicken
+  }
+}
+
+spec fn Options.repair_count(self) -> Int {
+  Int(@fill is not none) + Int(@join is not none) + Int(@thicken)
+}
+
 // In the order that each round tries them.
 fn Options.repairs(self) -> List<Repair> {
+  claim if succeeds {
+    result.size == @repair_count() and every made in result { @asks_for(made) }
+  }
+
   var repairs = List<Repair>()
   if @fill is some(volume) {
     repairs.push(:fill(repair.whole_cells(volume / @cell.powi(3))))
@@ -156,8 +172,7 @@ fn report_sampling(mesh: Mesh, sampled: Field, grid: Grid) -> Marks {
   inside_out = extent.of_connected(sampled.is_inside_out, grid.lattice)
   print(report.findings("Inside-out parts", inside_out, grid))
   is_missed = missed.find(mesh, sampled.is_solid, grid)
-  too_fine = extent.of_touching(is_missed, grid.lattice)
-  print(report.findings("Missed surfaces, too thin to fill a cell", too_fine, grid))
+  print(report.touching("Missed surfaces, too thin to fill a cell", is_missed, grid))
   is_missed
 }
 
@@ -195,11 +210,42 @@ fn choose_cells(found: Pieces, options: Options, grid: Grid) -> Marks {
   found.kept_cells(permission)
 }
 
+spec fn has_listed_cells(title: Str, cells: Marks, grid: Grid) -> Bool {
+  any print(text) returned _ { report.lists_cells(text, title, cells, grid) }
+}
+
 // Makes the repairs, and lists what each added and what still floats.
 fn repair_and_report(repairs: [Repair], figure: Figure) -> Patched {
+  proved require figure.grid.lattice.surrounds(figure.kept)
+  claim if succeeds {
+    last repair.make(made, start) returned solid
+      and identical(made, repairs)
+      and identical(start, figure)
+      and identical(result, solid)
+  }
+
+  claim if succeeds {
+    identical(result.kept, figure.kept) and result.lattice == figure.grid.lattice
+  }
+
+  claim if succeeds {
+    result.added.size == repairs.size
+      and every n, made in repairs { has_listed_cells(made.title(), result.added[n], figure.grid) }
+  }
+
+  claim if succeeds {
+    last repair.floating returned found
+      and repair.lists_floating(found, result.is_solid, result.lattice, figure.main_cell)
+      and any print(text) returned _ {
+        report.lists_findings(text, "Floating after repairs", found, figure.grid)
+      }
+  }
+
   (solid, grid) = (repair.make(repairs, figure), figure.grid)
   for n, made in repairs {
-    print(report.findings(made.title(), extent.of_touching(solid.added[n], grid.lattice), grid))
+    invariant every i in 0..n { has_listed_cells(repairs[i].title(), solid.added[i], grid) }
+
+    print(report.touching(made.title(), solid.added[n], grid))
   }
 
   floating = repair.floating(solid.is_solid, grid.lattice, figure.main_cell)
@@ -208,6 +254,8 @@ fn repair_and_report(repairs: [Repair], figure: Figure) -> Patched {
 }
 
 fn finish(is_solid: Marks, options: Options, grid: Grid) {
+  proved require grid.lattice.surrounds(is_solid), grid.keeps_planes_apart()
+
   report_printing_risks(is_solid, options, grid)
   if options.out is some(out) { save(out.path(), is_solid, grid) }
 }
@@ -228,36 +276,62 @@ spec fn has_listed_risks(kept: Marks, options: Options, grid: Grid) -> Bool {
     }
 }
 
+// These are the kept cells, on the grid that was sampled. Or if the command line asked for repairs,
+// they're what those made of the kept cells (patched.stet), and the repairs have been listed.
+spec fn is_outcome(is_solid: Marks, grid: Grid, options: Options) -> Bool {
+  last field.sample(_, space) returned _
+    and last pieces.find returned listed
+    and last Pieces.kept_cells returned kept
+    and if options.repair_count() == 0 {
+      identical(is_solid, kept) and identical(grid, space)
+    } else {
+      last repair_and_report(repairs, figure) returned solid
+        and repairs.size == options.repair_count()
+        and (every made in repairs { options.asks_for(made) })
+        and space.has_same_marks(kept, grid, solid.kept)
+        and (any cell in 0..kept.size {
+          listed.number(cell) == listed.main() and space.is_same_cell(cell, grid, figure.main_cell)
+        })
+        and identical(is_solid, solid.is_solid)
+        and identical(grid, figure.grid)
+    }
+}
+
 fn run(options: Options) {
-  // Every solid cell is saved, unless the command line said that its piece may go, and no other is.
-  claim before save(_, saved, _) {
+  // What's saved is the kept cells, with no repair that the command line didn't ask for.
+  claim before save(_, saved, grid) { is_outcome(saved, grid, options) }
+
+  // Every solid cell is kept, unless the command line said that its piece may go, and no other is.
+  claim before save(_, _, _) {
     last field.sample returned decided
       and last pieces.find returned listed
-      and saved.size == decided.is_solid.size
-      and saved.size == listed.regions.size
-      and every cell in 0..saved.size {
-        saved.contains(cell) == decided.is_solid.contains(cell)
-          or (not saved.contains(cell)
+      and last Pieces.kept_cells returned kept
+      and kept.size == decided.is_solid.size
+      and kept.size == listed.regions.size
+      and every cell in 0..kept.size {
+        kept.contains(cell) == decided.is_solid.contains(cell)
+          or (not kept.contains(cell)
             and (options.remove_floating or options.remove.has(listed.number(cell))))
       }
   }
 
   // A floating piece that the command line named does go.
-  claim before save(_, saved, _) {
-    last pieces.find returned listed and every cell in 0..saved.size {
-      number = listed.number(cell)
-      if saved.contains(cell) and number != listed.main() {
-        not options.remove_floating and not options.remove.has(number)
+  claim before save(_, _, _) {
+    last pieces.find returned listed
+      and last Pieces.kept_cells returned kept
+      and every cell in 0..kept.size {
+        number = listed.number(cell)
+        if kept.contains(cell) and number != listed.main() {
+          not options.remove_floating and not options.remove.has(number)
+        }
       }
-    }
   }
 
-  // The model that was read is sampled, and its mesh is saved on the same grid.
-  claim before save(_, _, grid) {
+  // The model that was read is sampled.
+  claim before save(_, _, _) {
     last read_inputs returned model
-      and last field.sample(sampled_model, space) returned _
+      and last field.sample(sampled_model, _) returned _
       and identical(sampled_model, model)
-      and identical(space, grid)
   }
 
   // The pieces are those of the solid cells.
@@ -267,18 +341,20 @@ fn run(options: Options) {
       and lattice == space.lattice
   }
 
-  // The list has been printed first, and the mesh has just the pieces that it doesn't call removed.
-  claim before save(_, saved, grid) {
-    last pieces.find returned listed
-      and has_listed(listed, options, grid)
-      and every cell in 0..saved.size {
-        saved.contains(cell)
+  // The list has been printed first, and just the pieces that it doesn't call removed are kept.
+  claim before save(_, _, _) {
+    last field.sample(_, space) returned _
+      and last pieces.find returned listed
+      and has_listed(listed, options, space)
+      and last Pieces.kept_cells returned kept
+      and every cell in 0..kept.size {
+        kept.contains(cell)
           == (listed.number(cell) != 0
             and not listed.is_removed(listed.number(cell), options.permission()))
       }
   }
 
-  // Its hollows and thin parts have been printed too.
+  // The hollows and thin parts of what's saved have been printed too.
   claim before save(_, saved, grid) { has_listed_risks(saved, options, grid) }
 
   // A run that succeeds has printed all that, with or without a mesh, and has stated the band.
@@ -287,8 +363,9 @@ fn run(options: Options) {
       and (any print(text) returned _ { report.states_band(text, decided.is_uncertain) })
       and last pieces.find returned listed
       and has_listed(listed, options, space)
-      and last Pieces.kept_cells returned kept
-      and has_listed_risks(kept, options, space)
+      and last finish(is_solid, _, within) returned _
+      and is_outcome(is_solid, within, options)
+      and has_listed_risks(is_solid, options, within)
   }
 
   claim if succeeds and options.out is not none { save returned _ }

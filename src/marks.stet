@@ -224,9 +224,18 @@ pub fn Marks.opposite(self) -> Marks {
   Marks.by_words(@size, first => ~@words[first / 64])
 }
 
-pub fn Marks.is_empty(self) -> Bool { @words.all(word => word == 0) }
+pub fn Marks.is_empty(self) -> Bool {
+  claim result == every cell in 0..@size { not @contains(cell) }
+
+  @words.all(word => word == 0)
+}
 
 pub fn Marks.shared_with(self, other: Marks) -> Marks {
+  claim result.size == @size,
+    every cell in 0..@size {
+      result.contains(cell) == (@contains(cell) and other.contains(cell))
+    }
+
   Marks.by_words(@size, first => @words[first / 64] & other.words[first / 64])
 }
 
@@ -241,12 +250,20 @@ pub fn Marks.spread(self, steps: [Int]) -> Marks {
 
 pub fn Marks.add_all(edit self, other: Marks) {
   require other.size == @size
+  claim @size == old @size,
+    every cell in 0..@size {
+      @contains(cell) == ((old self).contains(cell) or other.contains(cell))
+    }
 
   for n, word in other.words { @words[n] |= word }
 }
 
 pub fn Marks.remove_all(edit self, other: Marks) {
   require other.size == @size
+  claim @size == old @size,
+    every cell in 0..@size {
+      @contains(cell) == ((old self).contains(cell) and not other.contains(cell))
+    }
 
   for n, word in other.words { @words[n] &= ~word }
 }

@@ -45,6 +45,8 @@ pub fn Pieces.main(self) -> Int? {
 
 // The first cell of the main piece.
 pub fn Pieces.main_cell(self) -> Int {
+  claim @number(result) == @main()
+
   main = @main() else panic("there's a piece")
   @regions.runs[@regions.labels.find(u32(main)) else panic("no piece is empty")].start
 }

@@ -7,7 +7,7 @@ import ./lattice { Lattice, max_cells }
 import ./marks { Marks }
 import ./missed
 import ./patched { Patched }
-import ./pieces
+import ./regions { Regions }
 import ./thickening { Width }
 import ./thin
 
@@ -72,6 +72,15 @@ fn Repair.cells_for(self, solid: Patched, main_cell: Int) -> Marks {
 
 // The figure's grid has to have room for the repairs' reach.
 pub fn make(repairs: [Repair], figure: Figure) -> Patched {
+  proved require figure.grid.lattice.surrounds(figure.kept)
+  claim identical(result.kept, figure.kept), result.lattice == figure.grid.lattice
+  claim result.added.size == repairs.size
+
+  // None of the repairs could add another cell.
+  claim every repair in repairs {
+    not result.has_room_for(repair.cells_for(result, figure.main_cell))
+  }
+
   var solid = Patched(figure.kept, figure.grid.lattice, repairs.size)
   if repairs.find_where(repair => repair is :thicken(_, _)) is some(n) {
     _ = solid.add(n, missed.with_links(figure.is_missed, figure.kept, solid.lattice))
@@ -83,6 +92,16 @@ pub fn make(repairs: [Repair], figure: Figure) -> Patched {
 
 // Makes the first repair that adds a cell, and returns whether there was one.
 fn make_round(edit solid: Patched, repairs: [Repair], main_cell: Int) -> Bool {
+  claim identical(solid.kept, old solid.kept), solid.lattice == old solid.lattice
+  claim solid.added.size == old solid.added.size
+
+  // Each round but the last uses up some of the lattice, so there's a last one.
+  claim if result {
+    solid.room_left() < (old solid).room_left()
+  } else {
+    every repair in repairs { not solid.has_room_for(repair.cells_for(solid, main_cell)) }
+  }
+
   for n, repair in repairs {
     cells = repair.cells_for(solid, main_cell)
     if solid.add(n, cells) { return true }
@@ -91,9 +110,33 @@ fn make_round(edit solid: Patched, repairs: [Repair], main_cell: Int) -> Bool {
   false
 }
 
-// Every piece but the one that holds `main_cell`.
+// Every piece but the one that holds `main_cell` is listed, with its box and the count of its
+// cells.
+pub spec fn lists_floating(
+  listed: [Extent],
+  is_solid: Marks,
+  lattice: Lattice,
+  main_cell: Int,
+) -> Bool {
+  opaque
+
+  any pieces: Regions {
+    pieces.are_those_of(lattice.by_faces(is_solid))
+      and is_solid.contains(main_cell)
+      and listed.size == pieces.count - 1
+      and every i, piece in listed {
+        number = if i + 1 < pieces.label(main_cell) { i + 1 } else { i + 2 }
+        piece.is_around(pieces, number, lattice)
+          and piece.cells == pieces.cells_in(number, pieces.size)
+      }
+  }
+}
+
 pub fn floating(is_solid: Marks, lattice: Lattice, main_cell: Int) -> List<Extent> {
-  found = pieces.find(is_solid, lattice)
-  main = Int(found.regions.label_of(main_cell))
-  found.list[..main - 1] + found.list[main..]
+  claim if lattice.surrounds(is_solid) { lists_floating(result, is_solid, lattice, main_cell) }
+
+  pieces = regions.find(is_solid, lattice.face_steps())
+  var listed = extent.of_each(pieces, lattice)
+  _ = listed.remove(Int(pieces.label_of(main_cell)) - 1)
+  listed
 }

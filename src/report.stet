@@ -148,3 +148,19 @@ pub fn findings(title: Str, found: [Extent], grid: Grid) -> Text {
 
   text
 }
+
+// The text has a line for each group of the cells that touch.
+pub spec fn lists_cells(text: [u8], title: [u8], is_marked: Marks, grid: Grid) -> Bool {
+  opaque
+
+  any found: List<Extent> {
+    extent.lists_touching(found, is_marked, grid.lattice)
+      and lists_findings(text, title, found, grid)
+  }
+}
+
+pub fn touching(title: Str, is_marked: Marks, grid: Grid) -> Text {
+  claim if grid.lattice.surrounds(is_marked) { lists_cells(result, title, is_marked, grid) }
+
+  findings(title, extent.of_touching(is_marked, grid.lattice), grid)
+}

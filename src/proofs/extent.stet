@@ -21,16 +21,6 @@ proof fn counts_marked(is_marked: Marks, from: Int, to: Int, are_marked: Bool) {
   if from < to { counts_marked(is_marked, from, to - 1, are_marked) }
 }
 
-proof fn keeps_to_row(lattice: Lattice, first: Int, last: Int) {
-  require 0 <= first <= last, every cell in first..last { lattice.is_inner(cell) }
-  decreases last - first
-  claim lattice.place(last, 0) == lattice.place(first, 0) + last - first
-  claim lattice.place(last, 1) == lattice.place(first, 1),
-    lattice.place(last, 2) == lattice.place(first, 2)
-
-  if first < last { keeps_to_row(lattice, first, last - 1) }
-}
-
 spec fn Extent.is_grown(self, was: Extent, run: Run, lattice: Lattice) -> Bool {
   every axis in 0..3 {
     (first, last) = (
@@ -84,5 +74,5 @@ proof fn takes_in(
   claim box.spans_before(found, number, run.end, lattice)
 
   if not found.is_inner(number, lattice) { return }
-  keeps_to_row(lattice, run.start, run.end - 1)
+  lattice.keeps_to_row(run.start, run.end - 1)
 }

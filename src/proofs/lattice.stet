@@ -26,3 +26,12 @@ pub proof fn Lattice.moves(self, cell: Int, x: Int, y: Int, z: Int) {
 
   @places_number(@place(cell, 0) + x, @place(cell, 1) + y, @place(cell, 2) + z)
 }
+
+pub proof fn Lattice.keeps_to_row(self, first: Int, last: Int) {
+  require 0 <= first <= last, every cell in first..last { @is_inner(cell) }
+  decreases last - first
+  claim @place(last, 0) == @place(first, 0) + last - first
+  claim @place(last, 1) == @place(first, 1), @place(last, 2) == @place(first, 2)
+
+  if first < last { @keeps_to_row(first, last - 1) }
+}
