@@ -112,6 +112,7 @@ pub fn Grid.marks_in(self, wider: Grid, cells: Marks) -> Marks {
   var moved = Marks(wider.lattice.count())
   runs = cells.runs()
   for done, run in runs {
+    // Just the earlier runs have been moved, each as a whole.
     invariant moved.size == wider.lattice.size() and every cell in 0..moved.size {
       moved.contains(cell) == any i in 0..done { @moves_run_over(wider, runs[i], cell) }
     }

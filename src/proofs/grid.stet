@@ -30,7 +30,6 @@ proof fn Grid.keeps_place(self, wider: Grid, cell: Int) {
     @place_in(wider, cell, 1),
     @place_in(wider, cell, 2),
   )
-  wider.lattice.numbers_places(image)
 }
 
 proof fn Grid.keeps_run(self, wider: Grid, first: Int, last: Int) {
@@ -56,10 +55,6 @@ proof fn Grid.moves_runs(self, wider: Grid, cells: Marks, runs: [Run], moved: Ma
         and @image_in(wider, cell) == @image_in(wider, run.start) + cell - run.start
     }
   } by {
-    prove every other in Int(run.start)..Int(run.end) {
-      cells.contains(other) and @lattice.is_inner(other)
-    }
-
     @keeps_run(wider, run.start, cell)
   }
 
@@ -80,6 +75,5 @@ proof fn Grid.moves_runs(self, wider: Grid, cells: Marks, runs: [Run], moved: Ma
     run = runs[runs.find_where(each_run => @moves_run_over(wider, each_run, image)) else 0]
     cell = run.start + image - @image_in(wider, run.start)
     prove cells.contains(cell) and @image_in(wider, cell) == image
-    @keeps_place(wider, cell)
   }
 }
