@@ -27,7 +27,7 @@ pub fn find(
       for cell in run.start..run.end { piece.push(cell) }
     }
 
-    for cell in search.shortest_ways(piece, longest_gap) { joins.add(cell) }
+    search.add_shortest_ways(edit joins, piece, longest_gap)
   }
 
   joins
@@ -37,7 +37,7 @@ pub fn find(
 // visits.
 type Search { steps: [Int; 6], is_goal: Marks, is_unvisited: Marks }
 
-fn Search.shortest_ways(edit self, piece: [u32], longest_gap: Int) -> List<u32> {
+fn Search.add_shortest_ways(edit self, edit joins: Marks, piece: [u32], longest_gap: Int) {
   for cell in piece { @is_goal.remove(cell) }
 
   // Each layer is one cell further from the piece.
@@ -50,18 +50,18 @@ fn Search.shortest_ways(edit self, piece: [u32], longest_gap: Int) -> List<u32> 
   }
 
   // Going back, a cell is on a way if it's beside another piece, or a later cell that's on one.
-  var ways = List<u32>()
-  for _, layer in reverse layers {
+  var later = List<u32>()
+  while layers.pop() is some(layer) {
     for cell in layer { @is_unvisited.add(cell) }
     if not has_arrived { continue }
+    for cell in later { @is_goal.add(cell) }
     on_way = layer.filter(cell => @is_beside_goal(cell))
-    for cell in on_way { @is_goal.add(cell) }
-    ways.extend(on_way)
+    for cell in later { @is_goal.remove(cell) }
+    for cell in on_way { joins.add(cell) }
+    later = on_way
   }
 
-  for cell in ways { @is_goal.remove(cell) }
   for cell in piece { @is_goal.add(cell) }
-  ways
 }
 
 fn Search.is_beside_goal(self, cell: Int) -> Bool { @steps.any(step => @is_goal.has(cell + step)) }
