@@ -49,6 +49,20 @@ for finding in [
     assert re.search(finding, report), (finding, report)
 assert round(enclosed_volume("knight.stl") / 0.2**3) == number_after("Solid:", report)
 
+# One run mends them all but the chest, and the mesh has just the cells that the report lists.
+report = solidify(12, "--fill", "1", "--join", "1", "--thicken", "-o", "repaired.stl")
+assert re.search(
+    r"Filled: 6\n(.*\n){6}Joined: 1\n.*\nThickened: 2\n.*from \(-9.6, .*\n.*\n"
+    r"Floating after repairs: 0\nSealed hollows: 1\n.*\nParts thinner than 0.8 mm: 0\n", report), report
+repairs = report[report.index("Filled:"):report.index("Floating after")]
+added = sum(number_after("-", line) for line in repairs.splitlines() if line.startswith("  - "))
+assert round(enclosed_volume("repaired.stl") / 0.2**3) == number_after("Solid:", report) + added
+
+# The widest ball swallows the whole knight, who still stands on the same layer.
+report = solidify(12, "--cell", "0.5", "--thickness", "16", "--thicken", "-o", "stout.stl")
+assert re.search(r"Thickened: \d+\n.*, 0\) to", report) and "16 mm: 0\n" in report, report
+assert enclosed_volume("stout.stl") > 16**3 / 2
+
 # The real vector instructions agree with the plain version, and only the main piece is left.
 report = solidify(12, "--cell", "1", "--check", "--remove-floating", "-o", "coarse.stl")
 assert "in the band, 0 outside it" in report, report
