@@ -1,16 +1,16 @@
 # Notes
 
 ## Open questions about the spec
-- Should a missed surface come back if it only nears the model from below? The cells that link it are then under the lowest kept cell, and can't be added. They still count as a link, so the rest of the surface comes back, and may be listed as floating.
-- May a repair add cells where a removed piece was? It may, since repairs only see what's left. So `--fill` fills the place of a bead that was removed from a hollow, and lists it as filled.
+- What if a piece's file would be one of the inputs, as with `knight-2.stl -o knight.stl --split`? Rule 6 outranks replacing it, so the run is refused after the report, with exit 2, and no file is written.
+- Should a split that fails partway put the older files back? It doesn't. Each file is replaced whole, in the order of the `Wrote` lines, and the run stops at the first that can't be. So those that have a line are new, and the rest are as they were.
 
 ## Rules that must always hold
 1. Before repairs, a cell is solid exactly when the plain version says so, unless it's in the band of uncertainty, and the report states that band and counts its cells.
 2. Every solid cell belongs to exactly one listed piece.
 3. No piece is removed unless I asked for that.
-4. The mesh that I get is closed, faces outward, and encloses exactly the solid cells that were kept, and those that repairs added.
+4. The mesh that I get is closed, faces outward, and encloses exactly the solid cells that were kept, and those that repairs added. With `--split`, the files together enclose just those cells, and each cell is in exactly one file.
 5. I'm told of every floating piece, sealed hollow and part that's too thin to print.
-6. My input files are never changed, and a run that fails never leaves half a mesh.
+6. My input files are never changed, and a run that fails never leaves half a mesh in a file.
 7. I'm told of a neck or wall that's too thin to print, however short it is, at every `--cell` and `--thickness`, even if the model also holds together somewhere else. A thick join more than three times `--thickness` away never hides it. A slanted one is only measured to about a cell.
 8. Adding a thick part far from a thin place never takes that place off the report.
 9. A concave face that's flat, and doesn't cross or touch itself, adds no surface outside its outline and loses none inside.
@@ -19,6 +19,7 @@
 12. I'm told of every floating piece, hollow and thin part in the repaired solid, even one that a repair made.
 13. Repairs end, and then none that I asked for could add another cell.
 14. Nothing is added below the lowest kept cell.
+15. With `--split`, each file is one piece, closed and facing outward.
 
 ## Other rules
 - Cells meet at whole multiples of `--cell`. Each is sampled under a thousandth of a cell off its center, so that a face at a round coordinate doesn't pass through a layer of samples.
@@ -32,8 +33,12 @@
 - `--join` joins each floating piece to the nearest other piece, or to all that tie, if the gap is at most that long. Every cell on any shortest way becomes solid.
 - `--thicken` lays a ball of 2 to 32 cells over each thin cell, at the places that add the fewest cells, but at least one. A wider ball is refused before any output.
 - A ball's place doesn't count if it reaches below the lowest kept cell, or more than the ball's width beyond the grid that the report gives.
-- Before any other repair, `--thicken` brings back each listed missed surface that some cell links to a kept cell, by touching both. All such cells are added too, even just beyond the grid.
+- Before any other repair, `--thicken` brings back each listed missed surface that some cell links to a kept cell, by touching both. All such cells are added too, even just beyond the grid. A link below the lowest kept cell counts but isn't added, so the surface still comes back above it, and may float.
+- Repairs only see what's left after removals, so they may add cells where a removed piece was.
 - Each round makes the first of fill, join and thicken that was asked for and adds a cell, everywhere at once. The main piece stays the one that holds the listed main piece, even if another outgrows it.
+- `--split` needs `-o`, which gets the main piece of the repaired solid. Each other piece gets that name with a dash and its number, before the last dot of the file's own name, even if that dot comes first, or else at the end.
+- A piece's file has the lowest number of the kept pieces in it. One that has only added cells takes the next number after the list's last, from the bottom up, even if it's where a removed piece was.
+- A piece's file replaces an older one as `-o`'s does, so a link is followed. If that leads to a file which this run has written, it counts as a file that can't be written. Files from an earlier run with other numbers are left alone.
 - `--thickness` is rounded up to whole cells. It's the cells that are measured, so a slanted wall is only right to about a cell, and a hair that catches a row of samples is a whole cell thick.
 - A short neck or wall is listed as the two layers of cells across its middle. Thin cells that touch are one finding.
 - The two sides of an edge or a corner contact are its cells' nearest balls. So a contact between rivets on one thick part is hidden by that part, and one whose cell has no ball near is always listed.
