@@ -57,6 +57,17 @@ pub fn Grid.widened(self, extra: Size) -> Grid {
   grid
 }
 
+// Just the cells from `low` to `high`, and a margin.
+pub fn Grid.narrowed(self, low: Cell, high: Cell) -> Grid {
+  var grid = self
+  for axis in 0..3 {
+    grid.lattice.sides[axis] = high[axis] - low[axis] + 3
+    grid.start[axis] += low[axis] - 1
+  }
+
+  grid
+}
+
 pub spec fn Grid.includes(self, other: Grid) -> Bool {
   identical(@cell_size, other.cell_size) and every axis in 0..3 {
     @start[axis] <= other.start[axis]
@@ -89,17 +100,17 @@ pub spec fn Grid.has_same_marks(self, cells: Marks, other: Grid, other_cells: Ma
     }
 }
 
-// The number that one of this grid's cells has in a wider grid.
-pub fn Grid.number_in(self, wider: Grid, cell: Int) -> Int {
-  claim result == @image_in(wider, cell)
-  claim if wider.includes(self) and @lattice.is_inner(cell) { @is_same_cell(cell, wider, result) }
+// The number that one of this grid's cells has in another grid.
+pub fn Grid.number_in(self, other: Grid, cell: Int) -> Int {
+  claim result == @image_in(other, cell)
+  claim if other.includes(self) and @lattice.is_inner(cell) { @is_same_cell(cell, other, result) }
 
-  proof if wider.includes(self) and @lattice.is_inner(cell) { @keeps_place(wider, cell) }
+  proof if other.includes(self) and @lattice.is_inner(cell) { @keeps_place(other, cell) }
   [x, y, z] = @lattice.cell(cell)
-  wider.lattice.index([
-    x + @start[0] - wider.start[0],
-    y + @start[1] - wider.start[1],
-    z + @start[2] - wider.start[2],
+  other.lattice.index([
+    x + @start[0] - other.start[0],
+    y + @start[1] - other.start[1],
+    z + @start[2] - other.start[2],
   ])
 }
 
@@ -109,20 +120,26 @@ pub fn Grid.marks_in(self, wider: Grid, cells: Marks) -> Marks {
     wider.lattice.surrounds(result) and @has_same_marks(cells, wider, result)
   }
 
-  var moved = Marks(wider.lattice.count())
   runs = cells.runs()
-  for done, run in runs {
-    // Just the earlier runs have been moved, each as a whole.
-    invariant moved.size == wider.lattice.size() and every cell in 0..moved.size {
-      moved.contains(cell) == any i in 0..done { @moves_run_over(wider, runs[i], cell) }
-    }
-
-    start = u32(@number_in(wider, run.start))
-    moved.add_run(Run { start, end: start + (run.end - run.start) })
-  }
-
+  moved = @runs_in(wider, runs)
   proof if wider.includes(self) and @lattice.surrounds(cells) {
     @moves_runs(wider, cells, runs, moved)
+  }
+
+  moved
+}
+
+// The same for runs of cells, which have to lie within both grids' margins.
+pub fn Grid.runs_in(self, other: Grid, runs: [Run]) -> Marks {
+  var moved = Marks(other.lattice.count())
+  for done, run in runs {
+    // Just the earlier runs have been moved, each as a whole.
+    invariant moved.size == other.lattice.size() and every cell in 0..moved.size {
+      moved.contains(cell) == any i in 0..done { @moves_run_over(other, runs[i], cell) }
+    }
+
+    start = u32(@number_in(other, run.start))
+    moved.add_run(Run { start, end: start + (run.end - run.start) })
   }
 
   moved
