@@ -63,6 +63,19 @@ pub spec fn Pieces.is_removed(self, number: Int, permission: Permission) -> Bool
   (permission.all_floating or permission.named.has(number)) and number != @main()
 }
 
+// The first cell of each piece in the list, or none for one that's removed.
+pub fn Pieces.first_cells(self, permission: Permission) -> List<Int?> {
+  main = @main()
+  var cells: List<Int?> = List.filled(@list.size, none)
+  for index, number in @regions.labels {
+    if cells[number - 1] is none and not permission.removes(number, main) {
+      cells[number - 1] = Int(@regions.runs[index].start)
+    }
+  }
+
+  cells
+}
+
 // Marks the cells that go into the mesh.
 pub fn Pieces.kept_cells(self, permission: Permission) -> Marks {
   claim result.size == @regions.size
