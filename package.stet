@@ -3,5 +3,7 @@ stet 55 sha384:26ddffcae810c9e652173bd82c143449b901fbec22662ef3d37be99e9c436ea6b
 // All that this program may access. If its code needs more, stet check says what to add.
 limits src/main.stet
   may read args
-  may edit $--out
+  // A limit can't name the files that --split writes beside --out. `run` claims which are written.
+  may edit anything
   only src/main may use files
+  only src/main may use system.Path.any_links

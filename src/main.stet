@@ -15,6 +15,7 @@ import ./pieces { Permission, Pieces }
 import ./repair { Figure, Repair }
 import ./report
 import ./skin { Solid }
+import ./split { Listed, Split }
 import ./surface
 import ./thickening
 import ./thin
@@ -27,6 +28,7 @@ type Volume = Length
 data Options {
   inputs: Inputs,           // STL or OBJ files, in millimeters
   out: cli.File?,           // write the solid to this file, as binary STL
+  split: Bool,              // put each floating piece in its own file, beside that one
   cell: Length = 0.2,       // the size of a cell
   thickness: Length = 0.8,  // the least that the printer can make
   remove: List<Int>,        // leave out the floating piece with this number
@@ -120,20 +122,27 @@ spec fn are_different(input: Path, out: Path) -> Bool {
   any io.is_same_file(first, second) returned false { first == input and second == out }
 }
 
-fn protect_inputs(options: Options) {
-  claim if succeeds and options.out is some(out) {
-    every input in options.inputs { are_different(input.path(), out.path()) }
+spec fn is_no_input(path: Path, options: Options) -> Bool {
+  every input in options.inputs { are_different(input.path(), path) }
+}
+
+fn is_input(path: Path, options: Options) -> Bool {
+  claim if succeeds and not result { is_no_input(path, options) }
+
+  for input in options.inputs {
+    if io.is_same_file(input.path(), path) { return true }
   }
 
-  out = options.out else return
-  for input in options.inputs {
-    is_same = io.is_same_file(input.path(), out.path()) catch e {
-      fail Trouble.bad_request.saying("{e}")
-    }
+  false
+}
 
-    if is_same {
-      fail Trouble.bad_request.saying("--out is one of the inputs")
-    }
+fn protect_inputs(options: Options) {
+  claim if succeeds and options.out is some(out) { is_no_input(out.path(), options) }
+
+  out = options.out else return
+  is_taken = is_input(out.path(), options) catch e { fail Trouble.bad_request.saying("{e}") }
+  if is_taken {
+    fail Trouble.bad_request.saying("--out is one of the inputs")
   }
 }
 
@@ -144,7 +153,7 @@ fn refusal(unfit: Unfit) -> Failure {
   })
 }
 
-fn save(out: Path, is_solid: Marks, grid: Grid) {
+fn save_mesh(out: Path, is_solid: Marks, grid: Grid, number: Int?) {
   // With these, the mesh is closed and encloses just these cells (skin.stet).
   proved require grid.lattice.surrounds(is_solid), grid.keeps_planes_apart()
   claim before surface.write(cells, within, count, _) {
@@ -163,7 +172,43 @@ fn save(out: Path, is_solid: Marks, grid: Grid) {
     fail Trouble.lost_output.saying("{e}")
   }
 
-  print("Wrote: {Int(count).with_commas()} triangles\n")
+  print(report.written(number, count))
+}
+
+// The main piece has no number, and goes into --out itself.
+fn path_of(out: cli.File, number: Int?) -> Path {
+  n = number else return out.path()
+  (start, end) = out.setting().path_text().cut_last('/')
+  beside: Path = "{out.setting().parent_folder()}/{split.numbered_name(end else start, n)}"
+  beside.any_links()  // A link is followed, as one at --out is.
+}
+
+fn save_pieces(out: cli.File, solid: Split, listed: Listed, options: Options) {
+  parts = solid.parts(listed)
+  for part in parts {
+    path = path_of(out, part.number)
+    is_taken = is_input(path, options) catch e { fail Trouble.lost_output.saying("{e}") }
+    if is_taken {
+      fail Trouble.bad_request.saying(
+        "--split would replace \"{path}\", which is one of the inputs"
+      )
+    }
+  }
+
+  for part in parts {
+    (cells, grid) = solid.cut_out(part.region)
+    save_mesh(path_of(out, part.number), cells, grid, part.number)
+  }
+}
+
+fn save(out: cli.File, is_solid: Marks, grid: Grid, listed: Listed, options: Options) {
+  proved require grid.lattice.surrounds(is_solid), grid.keeps_planes_apart()
+
+  if options.split {
+    save_pieces(out, Split(is_solid, grid), listed, options)
+  } else {
+    save_mesh(out.path(), is_solid, grid, none)
+  }
 }
 
 // Returns the cells of the missed surfaces that it lists.
@@ -253,11 +298,11 @@ fn repair_and_report(repairs: [Repair], figure: Figure) -> Patched {
   solid
 }
 
-fn finish(is_solid: Marks, options: Options, grid: Grid) {
+fn finish(is_solid: Marks, listed: Listed, options: Options, grid: Grid) {
   proved require grid.lattice.surrounds(is_solid), grid.keeps_planes_apart()
 
   report_printing_risks(is_solid, options, grid)
-  if options.out is some(out) { save(out.path(), is_solid, grid) }
+  if options.out is some(out) { save(out, is_solid, grid, listed, options) }
 }
 
 spec fn has_listed(found: Pieces, options: Options, grid: Grid) -> Bool {
@@ -299,10 +344,10 @@ spec fn is_outcome(is_solid: Marks, grid: Grid, options: Options) -> Bool {
 
 fn run(options: Options) {
   // What's saved is the kept cells, with no repair that the command line didn't ask for.
-  claim before save(_, saved, grid) { is_outcome(saved, grid, options) }
+  claim before save(_, saved, grid, _, _) { is_outcome(saved, grid, options) }
 
   // Every solid cell is kept, unless the command line said that its piece may go, and no other is.
-  claim before save(_, _, _) {
+  claim before save(_, _, _, _, _) {
     last field.sample returned decided
       and last pieces.find returned listed
       and last Pieces.kept_cells returned kept
@@ -316,7 +361,7 @@ fn run(options: Options) {
   }
 
   // A floating piece that the command line named does go.
-  claim before save(_, _, _) {
+  claim before save(_, _, _, _, _) {
     last pieces.find returned listed
       and last Pieces.kept_cells returned kept
       and every cell in 0..kept.size {
@@ -328,7 +373,7 @@ fn run(options: Options) {
   }
 
   // The model that was read is sampled.
-  claim before save(_, _, _) {
+  claim before save(_, _, _, _, _) {
     last read_inputs returned model
       and last field.sample(sampled_model, _) returned _
       and identical(sampled_model, model)
@@ -342,7 +387,7 @@ fn run(options: Options) {
   }
 
   // The list has been printed first, and just the pieces that it doesn't call removed are kept.
-  claim before save(_, _, _) {
+  claim before save(_, _, _, _, _) {
     last field.sample(_, space) returned _
       and last pieces.find returned listed
       and has_listed(listed, options, space)
@@ -355,7 +400,7 @@ fn run(options: Options) {
   }
 
   // The hollows and thin parts of what's saved have been printed too.
-  claim before save(_, saved, grid) { has_listed_risks(saved, options, grid) }
+  claim before save(_, saved, grid, _, _) { has_listed_risks(saved, options, grid) }
 
   // A run that succeeds has printed all that, with or without a mesh, and has stated the band.
   claim if succeeds {
@@ -363,19 +408,23 @@ fn run(options: Options) {
       and (any print(text) returned _ { report.states_band(text, decided.is_uncertain) })
       and last pieces.find returned listed
       and has_listed(listed, options, space)
-      and last finish(is_solid, _, within) returned _
+      and last finish(is_solid, _, _, within) returned _
       and is_outcome(is_solid, within, options)
       and has_listed_risks(is_solid, options, within)
   }
 
   claim if succeeds and options.out is not none { save returned _ }
 
-  // Only --out is written, and it's none of the inputs.
-  claim never uses files except [files.read, save]
-  claim before save(path, _, _) {
+  // Only --out is written, or with --split a piece's file, and it's none of the inputs.
+  claim never uses files except [files.read, save_mesh]
+  claim before save_mesh(path, _, _, number) {
     options.out is some(out)
-      and path == out.path()
-      and every input in options.inputs { are_different(input.path(), path) }
+      and (path == out.path() or options.split and path == path_of(out, number))
+      and is_no_input(path, options)
+  }
+
+  if options.split and options.out is none {
+    fail Trouble.bad_request.saying("--split needs -o, to name the files")
   }
 
   repairs = options.repairs()
@@ -393,11 +442,12 @@ fn run(options: Options) {
 
   found = pieces.find(sampled.is_solid, grid.lattice)
   kept = choose_cells(found, options, grid)
+  listed = Listed(found, options.permission(), grid, room)
   if repairs.is_empty() {
-    finish(kept, options, grid)
+    finish(kept, listed, options, grid)
   } else {
     figure = Figure { grid, kept, main_cell: found.main_cell(), is_missed }.moved_to(room)
-    finish(repair_and_report(repairs, figure).is_solid, options, room)
+    finish(repair_and_report(repairs, figure).is_solid, listed, options, room)
   }
 }
 

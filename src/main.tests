@@ -842,3 +842,157 @@ test "a repaired sponge's mesh has just the listed cells and troubles, and stand
 fn lowest(listed: [Text]) -> F64? {
   listed.filter_map(line => line.cut(')').0.cut_last(' ').1?.to_float()).min()
 }
+
+// Checks the whole report on a saved mesh, which has to be one piece with no faults.
+fn expect_one_piece(command: Str, triangles: Int, grid: Str, solid: Str, ending: Str) {
+  rest = """
+    Missed surfaces, too thin to fill a cell: 0
+    Pieces: 1
+      1. main: {solid}
+    Sealed hollows: 0
+    {ending}
+    """
+  expect_repairs(command, triangles, grid, solid, rest)
+}
+
+const none_thin = "Parts thinner than 0.8 mm: 0"
+
+test "--split gives each floating piece its own file, at its own coordinates" with scenarios {
+  parts = box_lines([0, 0, 1], [4, 4, 5])
+    + box_lines([5, 0, 0], [7, 1, 3])
+    + box_lines([1, 1, 6], [3, 3, 7])
+  (body, plume) = (
+    "8,000 cells, 64 mm3, from (0, 0, 1) to (4, 4, 5)",
+    "500 cells, 4 mm3, from (1, 1, 6) to (3, 3, 7)",
+  )
+  rest = """
+    Missed surfaces, too thin to fill a cell: 0
+    Pieces: 3
+      1. floating, kept: 750 cells, 6 mm3, from (5, 0, 0) to (7, 1, 3)
+      2. main: {body}
+      3. floating, kept: {plume}
+    Sealed hollows: 0
+    Parts thinner than 0.8 mm: 0
+    Wrote: 4,800 triangles
+    Wrote piece 1: 1,100 triangles
+    Wrote piece 3: 800 triangles
+    """
+  with_tool(() => {
+    write_file("parts.obj", parts)
+    expect_repairs(
+      "parts.obj -o knight.v2.stl --split",
+      36,
+      "36 x 21 x 36 cells of 0.2 mm",
+      "9,250 cells, 74 mm3, from (0, 0, 0) to (7, 4, 7)",
+      rest,
+    )
+    expect_one_piece("knight.v2-3.stl", 800, "11 x 11 x 6 cells of 0.2 mm", plume, none_thin)
+    expect_one_piece(
+      "knight.v2.stl -o again.stl --split",
+      4800,
+      "21 x 21 x 21 cells of 0.2 mm",
+      body,
+      "{none_thin}\nWrote: 4,800 triangles",
+    )
+    expect read_file_bytes("again.stl") == read_file_bytes("knight.v2.stl")
+  })
+}
+
+test "a removed piece gets no file, and a folder's dots don't count" with scenarios {
+  shield = "64 cells, 8 mm3, from (4, 1, 4) to (6, 3, 6)"
+  rest = """
+    Missed surfaces, too thin to fill a cell: 0
+    Pieces: 3
+      1. main: 512 cells, 64 mm3, from (0, 0, 0) to (4, 4, 4)
+      2. floating, removed: 64 cells, 8 mm3, from (-3, 0, 1) to (-1, 2, 3)
+      3. floating, kept: {shield}
+    Sealed hollows: 0
+    Parts thinner than 1 mm: 0
+    Wrote: 768 triangles
+    Wrote piece 3: 192 triangles
+    """
+  with_tool(() => {
+    write_file(
+      "v1.2/parts.obj",
+      torso + box_lines([-3, 0, 1], [-1, 2, 3]) + box_lines([4, 1, 4], [6, 3, 6]),
+    )
+    expect_repairs(
+      "v1.2/parts.obj --cell 0.5 --thickness 1 --remove 2 -o v1.2/figure --split",
+      36,
+      "19 x 9 x 13 cells of 0.5 mm",
+      "640 cells, 80 mm3, from (-3, 0, 0) to (6, 4, 6)",
+      rest,
+    )
+    expect read_file_bytes("v1.2/figure-2") is none
+    expect_one_piece(
+      "v1.2/figure-3 --cell 0.5 --thickness 1",
+      192,
+      "5 x 5 x 5 cells of 0.5 mm",
+      shield,
+      "Parts thinner than 1 mm: 0",
+    )
+  })
+}
+
+test "it's the repaired solid that's split, and joined pieces take their lowest number"
+    with scenarios {
+  loose = torso
+    + box_lines([-2.2, 1, 1], [-0.2, 3, 3])
+    + box_lines([6, 1, 2], [7, 3, 3])
+    + box_lines([1, 1, 6], [3, 3, 6.4])
+    + box_lines([6, 1, 3.4], [8, 3, 5.4])
+  pair = "1,350 cells, 10.8 mm3, from (6, 1, 2) to (8, 3, 5.4)"
+  rest = """
+    Missed surfaces, too thin to fill a cell: 0
+    Pieces: 5
+      1. main: 8,000 cells, 64 mm3, from (0, 0, 0) to (4, 4, 4)
+      2. floating, kept: 1,000 cells, 8 mm3, from (-2.2, 1, 1) to (-0.2, 3, 3)
+      3. floating, kept: 250 cells, 2 mm3, from (6, 1, 2) to (7, 3, 3)
+      4. floating, kept: 1,000 cells, 8 mm3, from (6, 1, 3.4) to (8, 3, 5.4)
+      5. floating, kept: 200 cells, 1.6 mm3, from (1, 1, 6) to (3, 3, 6.4)
+    Joined: 2
+      - 100 cells, 0.8 mm3, from (-0.2, 1, 1) to (0, 3, 3)
+      - 100 cells, 0.8 mm3, from (6, 1, 3) to (7, 3, 3.4)
+    Thickened: 1
+      - 192 cells, 1.536 mm3, from (0.8, 0.8, 5.8) to (3.2, 3.2, 6.6)
+    Floating after repairs: 2
+      - {pair}
+      - 392 cells, 3.136 mm3, from (0.8, 0.8, 5.8) to (3.2, 3.2, 6.6)
+    Sealed hollows: 0
+    Parts thinner than 0.8 mm: 0
+    Wrote: 5,680 triangles
+    Wrote piece 3: 1,620 triangles
+    Wrote piece 5: 880 triangles
+    """
+  with_tool(() => {
+    write_file("loose.obj", loose)
+    expect_repairs(
+      "loose.obj --join 0.4 --thicken -o mended.stl --split",
+      60,
+      "52 x 21 x 33 cells of 0.2 mm",
+      "10,450 cells, 83.6 mm3, from (-2.2, 0, 0) to (8, 4, 6.4)",
+      rest,
+    )
+    expect_one_piece("mended-3.stl", 1620, "11 x 11 x 18 cells of 0.2 mm", pair, none_thin)
+  })
+}
+
+test "--split without -o is refused before any output" with scenarios {
+  with_tool(() => {
+    write_file("cube.obj", torso)
+    expect run_command("cube.obj --split")
+      == CommandResult { exit_code: 2, stderr: "onesolid: --split needs -o, to name the files\n" }
+  })
+}
+
+test "nothing is written if a piece's file would be an input" with scenarios {
+  with_tool(() => {
+    write_file("out-2", as_obj(cube(0.0, 3.0)))
+    expect_refusal(
+      "out-2 gem --cell 1 -o out --split",
+      2,
+      "--split would replace \"./out-2\", which is one of the inputs",
+    )
+    expect read_file("out-2") == as_obj(cube(0.0, 3.0))
+  })
+}

@@ -164,3 +164,9 @@ pub fn touching(title: Str, is_marked: Marks, grid: Grid) -> Text {
 
   findings(title, extent.of_touching(is_marked, grid.lattice), grid)
 }
+
+// The file that --out names has no number.
+pub fn written(number: Int?, triangle_count: Int) -> Text {
+  title = if number is some(n) { "Wrote piece {n}" } else { "Wrote" }
+  "{title}: {triangle_count.with_commas()} triangles\n"
+}
