@@ -183,6 +183,10 @@ fn path_of(out: cli.File, number: Int?) -> Path {
   beside.any_links()  // A link is followed, as one at --out is.
 }
 
+fn stat(path: Path) -> io.Stat? {
+  io.stat(path) catch e { fail Trouble.lost_output.saying("{e}") }
+}
+
 fn save_pieces(out: cli.File, solid: Split, listed: Listed, options: Options) {
   parts = solid.parts(listed)
   for part in parts {
@@ -195,9 +199,17 @@ fn save_pieces(out: cli.File, solid: Split, listed: Listed, options: Options) {
     }
   }
 
+  // Links can lead two names to one file, even one that isn't there until it's been written.
+  var written = Set<io.Stat>()
   for part in parts {
+    path = path_of(out, part.number)
+    if stat(path) is some(file) and written.has(file) {
+      fail Trouble.lost_output.saying("\"{path}\" leads to another piece's file")
+    }
+
     (cells, grid) = solid.cut_out(part.region)
-    save_mesh(path_of(out, part.number), cells, grid, part.number)
+    save_mesh(path, cells, grid, part.number)
+    if stat(path) is some(file) { written.add(file) }
   }
 }
 

@@ -996,3 +996,74 @@ test "nothing is written if a piece's file would be an input" with scenarios {
     expect read_file("out-2") == as_obj(cube(0.0, 3.0))
   })
 }
+
+test "a piece's file replaces an older one, and other files are left alone" with scenarios {
+  with_tool(() => {
+    for name in ["out", "out-1", "out-2", "out-3"] { write_file(name, "older") }
+    expect run_command("body gem --cell 1 -o out --split").exit_code == 0
+    expect (volume_of("out"), volume_of("out-2")) == (27.0, 2.0)
+    expect read_file("out-1") == "older" and read_file("out-3") == "older"
+  })
+}
+
+test "a split stops at a file that can't be written, and lists only those that were"
+    with scenarios {
+  with_tool(() => {
+    write_file("bead", as_obj(cube(6.0, 7.0)))
+    write_file("out-2/notes", "This makes it a folder.")
+    outcome = run_command("body gem bead --cell 1 -o out --split")
+    expect outcome.exit_code == 3 and outcome.stderr.contains("out-2")
+    expect outcome.stdout.ends_with("Wrote: 108 triangles\n")
+    expect volume_of("out") == 27.0 and read_file_bytes("out-3") is none
+  })
+}
+
+test "whatever fails, each file of a split is the old one or the whole new one" with scenarios {
+  (shown, other) = each(("out", "out-2"), ("out-2", "out"))
+  with_tool(() => {
+    for name in [shown, other] { write_file(name, "an earlier mesh") }
+    check_all_or_nothing("body gem --cell 1 -o out --split", ignored_files: [other])
+  })
+}
+
+test "a split sponge's files are one piece each, and share out the one mesh's cells" (
+  seed: u64,
+  asked: [Bool; 4],
+) with scenarios {
+  var is_solid = speckled(sponge, seed), model = List<Triangle>()
+  is_solid[sponge.index([1, 1, 1])] = true
+  for cell, solid in is_solid {
+    if solid {
+      model.append(cuboid(corner_of(sponge.cell(cell), 0.1), corner_of(sponge.cell(cell), 0.9)))
+    }
+  }
+
+  var command = "model --cell 0.5 --thickness 1"
+  for n, option in ["--fill 0.25", "--join 0.5", "--thicken", "--remove-floating"] {
+    if asked[n] { command.add(" {option}") }
+  }
+
+  with_tool(() => {
+    write_file("model", as_obj(model))
+    (whole, apart) = (run_command("{command} -o whole"), run_command("{command} -o out --split"))
+    (before, some(wrote)) = apart.stdout.cut_text("Wrote") else panic("a mesh was saved")
+    expect apart.exit_code == 0 and before == whole.stdout.cut_text("Wrote").0
+
+    var together = List<Triangle>(), volume = 0.0
+    for line in "Wrote{wrote}".lines() {
+      name = line.cut(':').0.replace("Wrote", "out").replace(" piece ", "-")
+      expect line.ends_with(": {saved_triangles(name).size.with_commas()} triangles")
+      alone = run_command("{name} --cell 0.5").stdout
+      expect alone.contains("Inside-out parts: 0\n") and alone.contains("Pieces: 1\n")
+      together.append(saved_triangles(name))
+      volume += F64(cells_under("Pieces", alone)) / 8.0
+    }
+
+    expect in_order(together) == in_order(saved_triangles("whole"))
+      and volume.is_near(volume_of("whole"), 1e-9)
+  })
+}
+
+fn in_order(triangles: [Triangle]) -> List<Text> {
+  triangles.map(triangle => as_obj([triangle])).sorted()
+}
