@@ -59,6 +59,12 @@ pub fn Grid.widened(self, extra: Size) -> Grid {
 
 // Just the cells from `low` to `high`, and a margin.
 pub fn Grid.narrowed(self, low: Cell, high: Cell) -> Grid {
+  claim identical(result.cell_size, @cell_size),
+    every axis in 0..3 {
+      result.start[axis] == @start[axis] + low[axis] - 1
+        and result.lattice.sides[axis] == high[axis] - low[axis] + 3
+    }
+
   var grid = self
   for axis in 0..3 {
     grid.lattice.sides[axis] = high[axis] - low[axis] + 3
@@ -100,6 +106,37 @@ pub spec fn Grid.has_same_marks(self, cells: Marks, other: Grid, other_cells: Ma
     }
 }
 
+// The same, for the cells of some runs.
+pub spec fn Grid.has_same_runs(self, runs: [Run], other: Grid, other_cells: Marks) -> Bool {
+  opaque
+
+  identical(@cell_size, other.cell_size)
+    and (every a in 0..@lattice.size() {
+      if marks.cover(runs, a) {
+        any b in 0..other_cells.size { other_cells.contains(b) and @is_same_cell(a, other, b) }
+      }
+    })
+    and every b in 0..other_cells.size {
+      if other_cells.contains(b) {
+        any a in 0..@lattice.size() { marks.cover(runs, a) and @is_same_cell(a, other, b) }
+      }
+    }
+}
+
+// The cell is within both grids' margins.
+pub spec fn Grid.shares(self, cell: Int, other: Grid) -> Bool {
+  @lattice.is_inner(cell) and every axis in 0..3 {
+    0 < @place_in(other, cell, axis) < other.lattice.sides[axis] - 1
+  }
+}
+
+pub spec fn Grid.shares_runs(self, runs: [Run], other: Grid) -> Bool {
+  identical(@cell_size, other.cell_size) and every run in runs {
+    run.end <= @lattice.size()
+      and every cell in Int(run.start)..Int(run.end) { @shares(cell, other) }
+  }
+}
+
 // The number that one of this grid's cells has in another grid.
 pub fn Grid.number_in(self, other: Grid, cell: Int) -> Int {
   claim result == @image_in(other, cell)
@@ -121,16 +158,16 @@ pub fn Grid.marks_in(self, wider: Grid, cells: Marks) -> Marks {
   }
 
   runs = cells.runs()
-  moved = @runs_in(wider, runs)
-  proof if wider.includes(self) and @lattice.surrounds(cells) {
-    @moves_runs(wider, cells, runs, moved)
-  }
-
-  moved
+  prove if wider.includes(self) and @lattice.surrounds(cells) { @shares_runs(runs, wider) }
+  @runs_in(wider, runs)
 }
 
-// The same for runs of cells, which have to lie within both grids' margins.
+// The same for runs of cells.
 pub fn Grid.runs_in(self, other: Grid, runs: [Run]) -> Marks {
+  claim if @shares_runs(runs, other) {
+    other.lattice.surrounds(result) and @has_same_runs(runs, other, result)
+  }
+
   var moved = Marks(other.lattice.count())
   for done, run in runs {
     // Just the earlier runs have been moved, each as a whole.
@@ -142,6 +179,7 @@ pub fn Grid.runs_in(self, other: Grid, runs: [Run]) -> Marks {
     moved.add_run(Run { start, end: start + (run.end - run.start) })
   }
 
+  proof if @shares_runs(runs, other) { @moves_runs(other, runs, moved) }
   moved
 }
 
@@ -174,6 +212,20 @@ pub spec fn Grid.coordinate(self, axis: Axis, place: Int) -> F32 {
 // No cell is flattened or turned over by that rounding.
 pub spec fn Grid.keeps_planes_apart(self) -> Bool {
   every axis in 0..3 { @is_in_order(axis, @lattice.sides[axis]) }
+}
+
+pub proof fn Grid.keeps_planes_of(self, smaller: Grid) {
+  require @keeps_planes_apart(), @includes(smaller)
+  claim smaller.keeps_planes_apart()
+
+  prove every axis in 0..3 {
+    every place in 0..smaller.lattice.sides[axis] + 1 {
+      identical(
+        smaller.coordinate(axis, place),
+        @coordinate(axis, place + smaller.start[axis] - @start[axis]),
+      )
+    }
+  }
 }
 
 spec fn Grid.is_in_order(self, axis: Axis, end: Int) -> Bool {

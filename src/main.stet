@@ -188,8 +188,27 @@ fn stat(path: Path) -> io.Stat? {
 }
 
 fn save_pieces(out: cli.File, solid: Split, listed: Listed, options: Options) {
+  // Each part is saved in turn, with just its own cells, and under its own number.
+  claim before save_mesh(path, cells, grid, number) {
+    last Split.parts returned parts
+      and solid.is_shared_among(parts)
+      and parts.get(save_mesh.calls.size) is some(part)
+      and solid.is_region(part.region, cells, grid)
+      and number == part.number
+      and path == path_of(out, number)
+      and is_no_input(path, options)
+  }
+
+  claim if succeeds {
+    last Split.parts returned parts
+      and save_mesh.calls.size == parts.size
+      and save_mesh never failed
+  }
+
   parts = solid.parts(listed)
-  for part in parts {
+  for done, part in parts {
+    invariant every i in 0..done { is_no_input(path_of(out, parts[i].number), options) }
+
     path = path_of(out, part.number)
     is_taken = is_input(path, options) catch e { fail Trouble.lost_output.saying("{e}") }
     if is_taken {
@@ -201,7 +220,9 @@ fn save_pieces(out: cli.File, solid: Split, listed: Listed, options: Options) {
 
   // Links can lead two names to one file, even one that isn't there until it's been written.
   var written = Set<io.Stat>()
-  for part in parts {
+  for done, part in parts {
+    invariant save_mesh.calls.size == done
+
     path = path_of(out, part.number)
     if stat(path) is some(file) and written.has(file) {
       fail Trouble.lost_output.saying("\"{path}\" leads to another piece's file")
@@ -215,6 +236,25 @@ fn save_pieces(out: cli.File, solid: Split, listed: Listed, options: Options) {
 
 fn save(out: cli.File, is_solid: Marks, grid: Grid, listed: Listed, options: Options) {
   proved require grid.lattice.surrounds(is_solid), grid.keeps_planes_apart()
+
+  // These cells are saved in one mesh, or they're what's split.
+  claim if succeeds {
+    if options.split {
+      save_pieces returned _
+        and last Split.parts returned parts
+        and save_mesh.calls.size == parts.size
+    } else {
+      save_mesh returned _
+    }
+  }
+
+  claim before save_mesh(_, cells, within, _) {
+    options.split or identical(cells, is_solid) and identical(within, grid)
+  }
+
+  claim before save_pieces(_, solid, _, _) {
+    identical(solid.is_solid, is_solid) and identical(solid.grid, grid)
+  }
 
   if options.split {
     save_pieces(out, Split(is_solid, grid), listed, options)
@@ -357,6 +397,8 @@ spec fn is_outcome(is_solid: Marks, grid: Grid, options: Options) -> Bool {
 fn run(options: Options) {
   // What's saved is the kept cells, with no repair that the command line didn't ask for.
   claim before save(_, saved, grid, _, _) { is_outcome(saved, grid, options) }
+  claim before save(_, _, _, _, asked) { asked.split == options.split }
+  claim never uses save_mesh except [save]
 
   // Every solid cell is kept, unless the command line said that its piece may go, and no other is.
   claim before save(_, _, _, _, _) {

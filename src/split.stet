@@ -1,26 +1,78 @@
 // Takes the finished solid apart, so that each piece can have a file of its own.
+import ./extent { Extent }
 import ./grid { Grid }
 import ./marks { Marks, Run }
 import ./pieces { Permission, Pieces }
+import ./regions { Regions }
 
 // These pieces are numbered afresh, from the bottom up, so the code calls them regions.
 pub type Split {
+  pub readonly is_solid: ProofOnly<Marks>,
   pub readonly grid: Grid,
-  pub readonly pieces: Pieces,
-  runs: List<List<Run>>,  // Those of region n are at n - 1.
+  regions: Regions,
+  boxes: List<Extent>,  // Region n's box and runs are at n - 1.
+  runs: List<List<Run>>,
+}
+  claim @grid.lattice.surrounds(@is_solid), @grid.keeps_planes_apart()
+
+  // Each solid cell is in one region, and each region is one piece.
+  claim @regions.are_those_of(@grid.lattice.by_faces(@is_solid))
+  claim @boxes.size == @regions.count
+  claim every i, box in @boxes { box.is_around(@regions, i + 1, @grid.lattice) }
+  claim are_grouped(@runs, @regions, @regions.runs.size)
+
+// Each of the first `count` runs is in its own region's group, and nothing else is in any.
+spec fn are_grouped(groups: [List<Run>], found: Regions, count: Int) -> Bool {
+  groups.size == found.count
+    and 0 <= count <= found.runs.size
+    and (every at in 0..count { groups[found.labels[at] - 1].has(found.runs[at]) })
+    and every i, group in groups {
+      every run in group {
+        any at in 0..count { found.runs[at] == run and found.labels[at] == i + 1 }
+      }
+    }
 }
 
 pub fn Split.new(is_solid: Marks, grid: Grid) -> Split {
-  found = pieces.find(is_solid, grid.lattice)
-  var runs = List.filled(found.list.size, List<Run>())
-  for index, run in found.regions.runs { runs[found.regions.labels[index] - 1].push(run) }
-  Split { grid, pieces: found, runs }
+  proved require grid.lattice.surrounds(is_solid), grid.keeps_planes_apart()
+  claim identical(result.is_solid, is_solid), identical(result.grid, grid)
+
+  found = regions.find(is_solid, grid.lattice.face_steps())
+  boxes = extent.of_each(found, grid.lattice)
+  var runs = List.filled(found.count, List<Run>())
+  for index, run in found.runs {
+    invariant are_grouped(runs, found, index)
+
+    runs[found.labels[index] - 1].push(run)
+  }
+
+  Split { is_solid: proof_only(is_solid), grid, regions: found, boxes, runs }
+}
+
+// These cells are in just the places of the region's.
+pub spec fn Split.is_region(self, region: Int, cells: Marks, grid: Grid) -> Bool {
+  opaque
+
+  any runs: List<Run> {
+    (every cell in 0..@is_solid.size {
+      marks.cover(runs, cell) == (@regions.label(cell) == region)
+    }) and @grid.has_same_runs(runs, grid, cells)
+  }
 }
 
 // The region's cells, on a grid that just fits them, so that a speck costs little in a large model.
 pub fn Split.cut_out(self, region: Int) -> (Marks, Grid) {
-  box = @pieces.list[region - 1]
+  claim result.1.lattice.surrounds(result.0), result.1.keeps_planes_apart()
+  claim @is_region(region, result.0, result.1)
+
+  box = @boxes[region - 1]
   snug = @grid.narrowed(box.low, box.high)
+  prove every cell in 0..@is_solid.size {
+    marks.cover(@runs[region - 1], cell) == (@regions.label(cell) == region)
+  }
+
+  prove @grid.shares_runs(@runs[region - 1], snug)
+  proof @grid.keeps_planes_of(snug)
   (@grid.runs_in(snug, @runs[region - 1]), snug)
 }
 
@@ -42,14 +94,55 @@ pub fn Listed.new(found: Pieces, permission: Permission, sampled: Grid, room: Gr
 // The main piece's file has no number.
 pub data Part { region: Int, number: Int? }
 
+// Each region is in exactly one part.
+pub spec fn Split.is_shared_among(self, parts: [Part]) -> Bool {
+  (every part in parts { 1 <= part.region <= @regions.count })
+    and (every i in 0..Int(@regions.count) {
+      any part in parts { part.region == i + 1 }
+    })
+    and every j, part in parts {
+      every i in 0..j { parts[i].region != part.region }
+    }
+}
+
+// Each marked region is in exactly one part, and no other is in any.
+spec fn are_marked(parts: [Part], has_part: [Bool]) -> Bool {
+  (every part in parts {
+    1 <= part.region <= has_part.size and has_part[part.region - 1]
+  })
+    and (every i, is_marked in has_part {
+      if is_marked {
+        any part in parts { part.region == i + 1 }
+      }
+    })
+    and every j, part in parts {
+      every i in 0..j { parts[i].region != part.region }
+    }
+}
+
+// Only the first has no number, and the others' rise, up to `last`.
+spec fn numbers_rise(parts: [Part], last: Int) -> Bool {
+  parts.size > 0 and parts[0].number is none and every j in 1..parts.size {
+    parts[j].number is some(n)
+      and 1 <= n <= last
+      and every i in 1..j { (parts[i].number else 0) < n }
+  }
+}
+
 // A part for each region: the main one, and then the others by rising number.
 pub fn Split.parts(self, listed: Listed) -> List<Part> {
-  regions = @pieces.regions
-  main = Int(regions.label_of(listed.main_cell))
+  claim @is_shared_among(result)
+  claim numbers_rise(result, listed.cells.size + result.size)
+  claim result[0].region == @regions.label(listed.main_cell)
+
+  main = Int(@regions.label_of(listed.main_cell))
   var parts: List<Part> = [Part { region: main, number: none }]
-  var has_part = List.filled_by(@pieces.list.size, index => index + 1 == main)
+  var has_part = List.filled(@boxes.size, false)
+  has_part[main - 1] = true
   for index, kept in listed.cells {
-    region = Int(regions.label_of(kept else continue))
+    invariant are_marked(parts, has_part) and numbers_rise(parts, index) and parts[0].region == main
+
+    region = Int(@regions.label_of(kept else continue))
     if not has_part[region - 1] {
       has_part[region - 1] = true
       parts.push(Part { region, number: index + 1 })
@@ -58,8 +151,15 @@ pub fn Split.parts(self, listed: Listed) -> List<Part> {
 
   // What's left is made only of added cells.
   var number = listed.cells.size
-  for index, is_done in has_part {
-    if not is_done {
+  for index in 0..has_part.size {
+    invariant are_marked(parts, has_part)
+      and numbers_rise(parts, number)
+      and parts[0].region == main
+    invariant listed.cells.size <= number <= listed.cells.size + parts.size
+      and every i in 0..index { has_part[i] }
+
+    if not has_part[index] {
+      has_part[index] = true
       number += 1
       parts.push(Part { region: index + 1, number })
     }

@@ -49,7 +49,7 @@ fn parts_of_row(row: Str) -> List<(Int?, Int)> {
     .map(piece => Int(found.regions.label_of(grid.lattice.index(piece.low))))
   solid = Split(Marks.of(marked(grid.lattice, cell => row[cell[0] - 1] != ' ')), grid)
   solid.parts(Listed(found, Permission { named }, grid, grid))
-    .map(part => (part.number, solid.pieces.list[part.region - 1].low[0] - 1))
+    .map(part => (part.number, solid.boxes[part.region - 1].low[0] - 1))
 }
 
 test "what's joined to the main piece goes with it, even if another has outgrown it" {
