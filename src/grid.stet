@@ -157,9 +157,7 @@ pub fn Grid.marks_in(self, wider: Grid, cells: Marks) -> Marks {
     wider.lattice.surrounds(result) and @has_same_marks(cells, wider, result)
   }
 
-  runs = cells.runs()
-  prove if wider.includes(self) and @lattice.surrounds(cells) { @shares_runs(runs, wider) }
-  @runs_in(wider, runs)
+  @runs_in(wider, cells.runs())
 }
 
 // The same for runs of cells.
@@ -217,15 +215,6 @@ pub spec fn Grid.keeps_planes_apart(self) -> Bool {
 pub proof fn Grid.keeps_planes_of(self, smaller: Grid) {
   require @keeps_planes_apart(), @includes(smaller)
   claim smaller.keeps_planes_apart()
-
-  prove every axis in 0..3 {
-    every place in 0..smaller.lattice.sides[axis] + 1 {
-      identical(
-        smaller.coordinate(axis, place),
-        @coordinate(axis, place + smaller.start[axis] - @start[axis]),
-      )
-    }
-  }
 }
 
 spec fn Grid.is_in_order(self, axis: Axis, end: Int) -> Bool {
