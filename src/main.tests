@@ -977,6 +977,18 @@ test "it's the repaired solid that's split, and joined pieces take their lowest 
   })
 }
 
+test "a blade that comes back floating gets the number after a removed piece's" with scenarios {
+  with_tool(() => {
+    write_file(
+      "blade",
+      box_lines([1, 1.1, -1.4], [8.9, 1.2, -1.3]) + box_lines([7.1, 1.1, -1.4], [8.9, 1.2, 2.9]),
+    )
+    expect run_command("body gem blade --cell 1 --thicken --remove 2 -o out --split").stdout
+      .ends_with("Wrote: 108 triangles\nWrote piece 3: 44 triangles\n")
+    expect volume_of("out-3") == 6.0 and read_file_bytes("out-2") is none
+  })
+}
+
 test "--split without -o is refused before any output" with scenarios {
   with_tool(() => {
     write_file("cube.obj", torso)

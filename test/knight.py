@@ -49,6 +49,11 @@ for finding in [
     assert re.search(finding, report), (finding, report)
 assert round(enclosed_volume("knight.stl") / 0.2**3) == number_after("Solid:", report)
 
+# Split, the plume has a closed mesh of its own, and the knight has the rest.
+report = solidify(12, "-o", "apart.stl", "--split")
+assert round(enclosed_volume("apart.stl") / 0.2**3) == number_after("main:", report)
+assert round(enclosed_volume("apart-2.stl") / 0.2**3) == number_after("kept:", report)
+
 # One run mends them all but the chest, and the mesh has just the cells that the report lists.
 report = solidify(12, "--fill", "1", "--join", "1", "--thicken", "-o", "repaired.stl")
 assert re.search(
