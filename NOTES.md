@@ -38,7 +38,7 @@
 - Each round makes the first of fill, join and thicken that was asked for and adds a cell, everywhere at once. The main piece stays the one that holds the listed main piece, even if another outgrows it.
 - `--split` needs `-o`, which gets the main piece of the repaired solid. Each other piece gets that name with a dash and its number, before the last dot of the file's own name, even if that dot comes first, or else at the end.
 - A piece's file has the lowest number of the kept pieces in it. One that has only added cells takes the next number after the list's last, from the bottom up, even if it's where a removed piece was.
-- A piece's file replaces an older one as `-o`'s does, so a link is followed. If that leads to a file which this run has written, it counts as a file that can't be written. Files from an earlier run with other numbers are left alone.
+- A piece's file replaces an older one as `-o`'s does, so a link is followed. If that leads to a file which this run has written, it counts as a file that can't be written. Files from an earlier run with other numbers are left alone. Two runs at once with the same `-o` may each leave some of the files.
 - `--thickness` is rounded up to whole cells. It's the cells that are measured, so a slanted wall is only right to about a cell, and a hair that catches a row of samples is a whole cell thick.
 - A short neck or wall is listed as the two layers of cells across its middle. Thin cells that touch are one finding.
 - The two sides of an edge or a corner contact are its cells' nearest balls. So a contact between rivets on one thick part is hidden by that part, and one whose cell has no ball near is always listed.

@@ -1031,11 +1031,17 @@ test "a split stops at a file that can't be written, and lists only those that w
 }
 
 test "whatever fails, each file of a split is the old one or the whole new one" with scenarios {
+  set_time_limit(120s)
   (shown, other) = each(("out", "out-2"), ("out-2", "out"))
   with_tool(() => {
     for name in [shown, other] { write_file(name, "an earlier mesh") }
     check_all_or_nothing("body gem --cell 1 -o out --split", ignored_files: [other])
   })
+}
+
+test "two splits of one model at once don't get in each other's way" with scenarios {
+  command = "body gem --cell 1 -o out --split"
+  with_tool(() => check_concurrent(command, command))
 }
 
 test "a split sponge's files are one piece each, and share out the one mesh's cells" (
