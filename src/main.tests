@@ -289,6 +289,10 @@ test "nothing is missed in the slot of an upright fork, and its curve is passed 
   )
 }
 
+// Joins the latest eight vertices into a box, which may lean.
+const box_faces =
+  "f -8 -6 -5 -7\nf -4 -3 -1 -2\nf -8 -7 -3 -4\nf -6 -2 -1 -5\nf -8 -4 -2 -6\nf -7 -5 -1 -3\n"
+
 // A box with four corners to each face, as lines of an OBJ file.
 fn box_lines(low: [F64; 3], high: [F64; 3]) -> Text {
   var text = ""
@@ -296,8 +300,7 @@ fn box_lines(low: [F64; 3], high: [F64; 3]) -> Text {
     for y in [low[1], high[1]] { text.add("v {low[0]} {y} {z}\nv {high[0]} {y} {z}\n") }
   }
 
-  text
-    + "f -8 -6 -5 -7\nf -4 -3 -1 -2\nf -8 -7 -3 -4\nf -6 -2 -1 -5\nf -8 -4 -2 -6\nf -7 -5 -1 -3\n"
+  text + box_faces
 }
 
 const torso = box_lines([0, 0, 0], [4, 4, 4])
@@ -663,6 +666,42 @@ test "--thicken builds up a lance beyond the grid, and its mesh needs no more re
     write_file("lance.obj", torso + box_lines([3.6, 1.8, 3], [4, 2.2, 9]))
     expect_repairs("lance.obj --thicken -o lance.stl", 24, grid, before, first)
     expect_repairs("lance.stl --thicken --join 1 --fill 1", 5612, grid, after, second)
+  })
+}
+
+test "a slanted pin that's a block's only join is listed, and --thicken builds it up"
+    with scenarios {
+  pin = "v 2.05 2.95 3\nv 2.35 2.95 3\nv 2.05 3.25 3\nv 2.35 3.25 3\n"
+    + "v 4.05 2.95 5\nv 4.35 2.95 5\nv 4.05 3.25 5\nv 4.35 3.25 5\n{box_faces}"
+  listed = """
+    Missed surfaces, too thin to fill a cell: 0
+    Pieces: 2
+      1. main: 18,001 cells, 144.008 mm3, from (0, 0, 0) to (6, 6, 4.2)
+      2. floating, kept: 11,701 cells, 93.608 mm3, from (0, 0, 4.2) to (6, 6, 7)
+    """
+  as_modeled = """
+    Sealed hollows: 0
+    Parts thinner than 0.8 mm: 1
+      - 2 cells, 0.016 mm3, from (3.2, 3, 4) to (3.6, 3.2, 4.4)
+    """
+  thickened = """
+    Thickened: 1
+      - 34 cells, 0.272 mm3, from (3, 2.6, 4) to (3.8, 3.6, 4.4)
+    Floating after repairs: 0
+    Sealed hollows: 0
+    Parts thinner than 0.8 mm: 0
+    Wrote: 15,128 triangles
+    """
+  (command, rest) = each(("pin.obj", as_modeled), ("pin.obj --thicken -o pin.stl", thickened))
+  with_tool(() => {
+    write_file("pin.obj", box_lines([0, 0, 0], [6, 6, 4]) + box_lines([0, 0, 4.4], [6, 6, 7]) + pin)
+    expect_repairs(
+      command,
+      36,
+      "31 x 31 x 36 cells of 0.2 mm",
+      "29,702 cells, 237.616 mm3, from (0, 0, 0) to (6, 6, 7)",
+      "{listed}\n{rest}",
+    )
   })
 }
 
