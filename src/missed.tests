@@ -114,6 +114,32 @@ test "a neck or a wall is either missed or thin, however fine it is and wherever
   expect findings.any(finding => is_near(finding, middle, 2.0 + along / 2.0, space))
 }
 
+test "so is a neck or a wall at any slant, that's all that holds two parts together" (seed: u64) {
+  var rng = random.new(seed)
+  (pose, width) = (Pose.drawn(edit rng), rng.between(3, 5))
+  across = 0.01 + (F64(width) - 2.0) * rng.float()
+  along = if rng.chance(0.5) { across } else { across + 4.0 * rng.float() }
+  (gap, depth) = (1.8 + 3.0 * rng.float(), F64(width) + 2.0)
+  slant = point(3.0 * rng.float() - 1.5, if rng.chance(0.5) { 0.0 } else { rng.float() }, 1.0)
+  leaning = Pose {
+    origin: slant * (-gap / 2.0),
+    axes: [point(1.0, 0.0, 0.0), point(0.0, 1.0, 0.0), slant],
+  }
+
+  neck = box(point(-across, -along, -2.0) / 2.0, point(across / 2.0, along / 2.0, gap + 1.0))
+  triangles = pose.of(
+    box(point(-9.0, -9.0, -gap / 2.0 - depth), point(9.0, 9.0, -gap / 2.0))
+      + box(point(-9.0, -9.0, gap / 2.0), point(9.0, 9.0, gap / 2.0 + depth))
+      + leaning.of(neck)
+  )
+
+  (mesh, space) = (mesh_of(triangles), Grid.around(Bounds.around(triangles), 1.0))
+  is_solid = field.sample(mesh, space).is_solid
+  findings = surfaces_in(mesh, is_solid, space) + thin.parts(is_solid, space.lattice, F64(width))
+  reach = 2.0 + (along + gap * slant.length()) / 2.0
+  expect findings.any(finding => is_near(finding, pose.origin, reach, space))
+}
+
 test "nothing is missed where upright boxes come close, even corner to face" (seed: u64) {
   var rng = random.new(seed), triangles = List<Triangle>()
   for _ in 0..6 {

@@ -1,6 +1,8 @@
+import arrays
 import random
 import vectors { vec3 }
 import ./lattice { Cell }
+import ./plain_regions
 import ./plain_thin
 import ./solids { is_in_box, marked }
 
@@ -201,6 +203,25 @@ test "both sides of an edge or corner contact are found at any thickness, despit
   for along in x - shared + 1..=x { contact.extend([[along, y, z], [along, y + 1, z + 1]]) }
   found = pose.thin_cells(floor_and_roof(room, width) + blocks + [staff], room, width)
   expect contact.filter(cell => not found.has(cell)) == []
+}
+
+// missed.stet sees no gap between cells that touch, so it relies on this.
+test "wherever two pieces touch, each has a thin cell there" (seed: u64) {
+  var rng = random.new(seed)
+  (room, width) = (Lattice { sides: [14, 11, 11] }, rng.between(1, 3))
+
+  // Blocks that the ball fits in, on a grid of their own, so that many share an edge or a corner.
+  is_block = List.filled_by(room.count(), _ => rng.chance(0.3))
+  is_solid =
+    marked(room, cell => is_block[room.index(arrays.map(cell, place => (place - 1) / width))])
+  (pieces, is_thin) =
+    (plain_regions.labels(is_solid, room.face_steps()), thin_flags(is_solid, room, width))
+  steps = room.touching_steps()
+  for cell, solid in is_solid {
+    if solid and steps.any(step => is_solid[cell + step] and pieces[cell + step] != pieces[cell]) {
+      expect steps.any(step => is_thin[cell + step] and pieces[cell + step] == pieces[cell])
+    }
+  }
 }
 
 fn any_sides(edit rng: random.Rng, width: Int) -> Cell {
