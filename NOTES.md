@@ -1,8 +1,7 @@
 # Notes
 
 ## Open questions about the spec
-- What if a piece's file would be one of the inputs, as with `knight-2.stl -o knight.stl --split`? Rule 6 outranks replacing it, so the run is refused after the report, with exit 2, and no file is written.
-- Should a split that fails partway put the older files back? It doesn't. Each file is replaced whole, in the order of the `Wrote` lines, and the run stops at the first that can't be. So those that have a line are new, and the rest are as they were.
+None.
 
 ## Rules that must always hold
 1. Before repairs, a cell is solid exactly when the plain version says so, unless it's in the band of uncertainty, and the report states that band and counts its cells.
@@ -11,7 +10,7 @@
 4. The mesh that I get is closed, faces outward, and encloses exactly the solid cells that were kept, and those that repairs added. With `--split`, the files together enclose just those cells, and each cell is in exactly one file.
 5. I'm told of every floating piece, sealed hollow and part that's too thin to print.
 6. My input files are never changed, and a run that fails never leaves half a mesh in a file.
-7. I'm told of a neck or wall that's too thin to print, however short it is, at every `--cell` and `--thickness`, even if the model also holds together somewhere else. A thick join more than three times `--thickness` away never hides it. A slanted one is only measured to about a cell.
+7. I'm told of a neck or wall that's too thin to print, however short it is, at every `--cell` and `--thickness`, at any slant, whether it's a part's only join or the model also holds together somewhere else. A thick join more than three times `--thickness` away never hides it. A slanted one is only measured to about a cell.
 8. Adding a thick part far from a thin place never takes that place off the report.
 9. A concave face that's flat, and doesn't cross or touch itself, adds no surface outside its outline and loses none inside.
 10. A file's faces and surfaces are all read, or the file is refused.
@@ -41,7 +40,7 @@
 - A piece's file replaces an older one as `-o`'s does, so a link is followed. If that leads to a file which this run has written, it counts as a file that can't be written. Files from an earlier run with other numbers are left alone. Two runs at once with the same `-o` may each leave some of the files.
 - `--thickness` is rounded up to whole cells. It's the cells that are measured, so a slanted wall is only right to about a cell, and a hair that catches a row of samples is a whole cell thick.
 - A short neck or wall is listed as the two layers of cells across its middle. Thin cells that touch are one finding.
-- The two sides of an edge or a corner contact are its cells' nearest balls. So a contact between rivets on one thick part is hidden by that part, and one whose cell has no ball near is always listed.
+- The two sides of an edge or a corner contact are its cells' nearest balls. So a contact between rivets on one thick part is hidden by that part. One between two pieces, or whose cell has no ball near, is always listed.
 - A neck or a wall that fills no cell is listed as missed surface, and not as a thin part. Only a join in the next cell hides it.
 - A very sharp tip is listed as missed surface, more readily if it nearly touches another part.
 - A file's format is told from its contents. Stored normals are ignored, and an OBJ face may only name vertices that come before it. A file with no triangles is refused.

@@ -100,6 +100,15 @@ test "thin parts are reported, unless they were removed" with scenarios {
   })
 }
 
+test "a loose part that touches the body has a neck, unless it was removed" with scenarios {
+  with_tool(() => {
+    write_file("bead", as_obj(cube(3.0, 5.0)))
+    expect run_command("body bead --cell 1").stdout
+      .ends_with("0.8 mm: 1\n  - 2 cells, 2 mm3, from (2, 2, 2) to (4, 4, 4)\n")
+    expect run_command("body bead --cell 1 --remove 2").stdout.ends_with("0.8 mm: 0\n")
+  })
+}
+
 fn cuboid(low: [F64; 3], high: [F64; 3]) -> List<Triangle> {
   box(point(low[0], low[1], low[2]), point(high[0], high[1], high[2]))
 }
@@ -946,7 +955,8 @@ test "a removed piece gets no file, and a folder's dots don't count" with scenar
       2. floating, removed: 64 cells, 8 mm3, from (-3, 0, 1) to (-1, 2, 3)
       3. floating, kept: {shield}
     Sealed hollows: 0
-    Parts thinner than 1 mm: 0
+    Parts thinner than 1 mm: 1
+      - 8 cells, 1 mm3, from (3.5, 1, 3.5) to (4.5, 3, 4.5)
     Wrote: 768 triangles
     Wrote piece 3: 192 triangles
     """

@@ -1,7 +1,6 @@
 // The plain version of thin.stet, which keeps a few numbers for every cell.
 import ./lattice { Lattice, distance }
 import ./marks { Marks }
-import ./plain_regions
 import ./rolling
 
 const longest_round_trip = 6
@@ -9,20 +8,11 @@ const longest_round_trip = 6
 pub fn find(is_solid: [Bool], lattice: Lattice, width: Int) -> List<Bool> {
   balls = Balls.inside(is_solid, lattice, width)
   var is_thin = List.filled_by(is_solid.size, cell => is_solid[cell] and balls.nearest[cell] == 0)
-  necks = balls.without_near_join(balls.face_seams())
-  pinches = balls.without_near_join(pinched_seams(is_solid, lattice))
-  for seam in necks + within_one_piece(pinches, is_solid, lattice) {
+  for seam in balls.without_near_join(balls.face_seams() + pinched_seams(is_solid, lattice)) {
     for cell in seam { is_thin[cell] = true }
   }
 
   is_thin
-}
-
-// Two pieces that only touch have no neck between them, and one is already listed as floating.
-fn within_one_piece(seams: [Seam], is_solid: [Bool], lattice: Lattice) -> List<Seam> {
-  if seams.is_empty() { return [] }
-  pieces = plain_regions.labels(is_solid, lattice.face_steps())
-  seams.filter(seam => pieces[seam[0]] == pieces[seam[1]])
 }
 
 // All the places where the ball fits.

@@ -4,14 +4,13 @@
 //   and rivets, which no ball fits into, and which print well.
 // - it's in the middle of a neck or a wall, however short. There the ball that's nearest to one
 //   cell would have to go a long way around to be nearest to the next.
-// - it meets another cell of its piece only at an edge or a corner, and the ball has no short way
-//   from one to the other.
+// - it meets another solid cell only at an edge or a corner, and the ball has no short way from one
+//   to the other. That holds between two pieces too, since a slanted pin leaves just such cells.
 import parallel
 import ./balls { Balls }
 import ./extent { Extent }
 import ./lattice { Lattice, distance }
 import ./marks { Marks, each_bit }
-import ./regions
 import ./rolling
 
 // A thick join hides a neck if the ball can roll from one side to the other by that join, and jump
@@ -47,56 +46,44 @@ pub fn find(is_solid: Marks, lattice: Lattice, thickness: F64) -> Marks {
   balls = Balls.inside(is_solid, lattice, ball_width(thickness, lattice))
   round_trip = longest_round_trip(thickness, balls.width)
   found = parallel.filled_by(is_solid.size.ceil_div(cells_for_a_core), part => {
-    var seams = Seams {}
+    var seams = List<Seam>()
     for first in part * cells_for_a_core..(part + 1) * cells_for_a_core by 64 {
-      seams.add_necks(first, balls)
-      seams.add_pinches(first, is_solid, lattice)
+      add_necks(edit seams, first, balls)
+      add_pinches(edit seams, first, is_solid, lattice)
     }
 
-    seams.necks.retain(seam => not has_near_join(seam, balls, round_trip))
-    seams.pinches.retain(seam => not has_near_join(seam, balls, round_trip))
-    seams
+    seams.filter(seam => not has_near_join(seam, balls, round_trip))
   })
 
   var is_thin = balls.out_of_reach()
-  (necks, pinches) = (found.flat_map(seams => seams.necks), found.flat_map(seams => seams.pinches))
-  for seam in necks + within_one_piece(pinches, is_solid, lattice) {
+  for seam in found.flat_map(seams => seams) {
     for cell in seam { is_thin.add(cell) }
   }
 
   is_thin
 }
 
-// Two pieces that only touch have no neck between them, and one is already listed as floating.
-fn within_one_piece(seams: [Seam], is_solid: Marks, lattice: Lattice) -> List<Seam> {
-  if seams.is_empty() { return [] }
-  pieces = regions.find(is_solid, lattice.face_steps())
-  seams.filter(seam => pieces.label_of(seam[0]) == pieces.label_of(seam[1]))
-}
-
-// Two solid cells that touch, and that the ball may not be able to pass between.
+// Two solid cells that touch, and that the ball may not be able to pass between. A neck's cells
+// share a face, and their nearest balls are more than one move apart, so they can't both be
+// centers. A pinch's meet only at an edge or a corner, with nothing solid beside the way.
 type Seam = [u32; 2]
 
-// A neck's cells share a face, and their nearest balls are more than one move apart, so they can't
-// both be centers. A pinch's meet only at an edge or a corner, with nothing solid beside the way.
-data Seams { necks: List<Seam> = [], pinches: List<Seam> = [] }
-
 // Adds the necks of the rim's cells among the 64 that begin with `first`.
-fn Seams.add_necks(edit self, first: Int, balls: Balls) {
+fn add_necks(edit seams: List<Seam>, first: Int, balls: Balls) {
   each_bit(balls.rim_from(first), first, cell => {
     ball = balls.nearest(cell)
     for axis in 0..3 {
       (before, after) = (cell - balls.lattice.stride(axis), cell + balls.lattice.stride(axis))
-      if balls.are_apart(ball, balls.nearest(after)) { @necks.push([u32(cell), u32(after)]) }
+      if balls.are_apart(ball, balls.nearest(after)) { seams.push([u32(cell), u32(after)]) }
       if balls.is_center.has(before) and balls.are_apart(before, ball) {
-        @necks.push([u32(before), u32(cell)])
+        seams.push([u32(before), u32(cell)])
       }
     }
   })
 }
 
 // Adds the pinches whose earlier cells are among the 64 that begin with `first`.
-fn Seams.add_pinches(edit self, first: Int, is_solid: Marks, lattice: Lattice) {
+fn add_pinches(edit seams: List<Seam>, first: Int, is_solid: Marks, lattice: Lattice) {
   solid = is_solid.word_from(first)
   if solid == 0 { return }
 
@@ -110,7 +97,7 @@ fn Seams.add_pinches(edit self, first: Int, is_solid: Marks, lattice: Lattice) {
   for n in 15..27 {
     move = [n % 3 - 1, n / 3 % 3 - 1, n / 9 - 1]
     each_bit(exposed & pinched_from(first, move, is_solid, lattice), first, cell => {
-      @pinches.push([u32(cell), u32(cell + lattice.index(move))])
+      seams.push([u32(cell), u32(cell + lattice.index(move))])
     })
   }
 }

@@ -85,8 +85,9 @@ test "the skin over a bore is thin even at a slant, where its cells only meet at
   expect thin_parts(block, room, 4).size == 1
 }
 
-test "two pieces that only share an edge have no neck" {
-  expect thin_cells([([1, 1, 1], [5, 5, 5]), ([6, 6, 1], [10, 10, 5])], each(1..=5)).cells == 0
+test "two pieces that only share an edge have a neck all along it" {
+  expect thin_cells([([1, 1, 1], [5, 5, 5]), ([6, 6, 1], [10, 10, 5])], each(1..=5))
+    == Extent { cells: 10, low: [5, 5, 1], high: [6, 6, 5] }
 }
 
 test "two thick steps that brush each other are a neck, except near their join" {
