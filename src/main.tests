@@ -714,6 +714,41 @@ test "a slanted pin that's a block's only join is listed, and --thicken builds i
   })
 }
 
+// A U-shaped plate, 2 mm thick, whose outline goes astray at a corner that's far from its slot.
+fn slotted_plate(left: F64, stray_y: F64) -> Text {
+  xs = [0.0, 12.01, 12.0, 12.0, 9.0, 9.0, 3.0, 3.0, 0.0]
+  ys = [0.0, 0.0, stray_y, 12.0, 12.0, 3.0, 3.0, 12.0, 12.0]
+  vertices = [0, 2].flat_map(z => List.filled_by(9, n => "v {left + xs[n]} {ys[n]} {z}\n"))
+  walls = List.filled_by(9, n => "f {n + 1} {(n + 1) % 9 + 1} {(n + 1) % 9 + 10} {n + 10}\n")
+  vertices.join("") + "f 10 11 12 13 14 15 16 17 18\nf 9 8 7 6 5 4 3 2 1\n" + walls.join("")
+}
+
+test "a slot stays open, though its plate's outline overshoots or crosses itself" with scenarios {
+  rest = """
+    Missed surfaces, too thin to fill a cell: 0
+    Pieces: 2
+      1. main: 22,500 cells, 180 mm3, from (0, 0, 0) to (12, 12, 2)
+      2. floating, kept: 22,500 cells, 180 mm3, from (14, 0, 0) to (26, 12, 2)
+    Thickened: 0
+    Floating after repairs: 1
+      - 22,500 cells, 180 mm3, from (14, 0, 0) to (26, 12, 2)
+    Sealed hollows: 0
+    Parts thinner than 0.8 mm: 0
+    Wrote: 31,200 triangles
+    """
+  with_tool(() => {
+    write_file("overshoot.obj", slotted_plate(0.0, 0.0))
+    write_file("crossing.obj", slotted_plate(14.0, -0.01))
+    expect_repairs(
+      "overshoot.obj crossing.obj --thicken -o plates.stl",
+      64,
+      "131 x 62 x 11 cells of 0.2 mm",
+      "45,000 cells, 360 mm3, from (0, 0, 0) to (26, 12, 2)",
+      rest,
+    )
+  })
+}
+
 test "a pocket that thickening seals is listed" with scenarios {
   pot = box_lines([0, 0, 0], [6, 6, 2])
     + box_lines([0, 0, 0], [2, 6, 4])
