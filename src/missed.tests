@@ -1,7 +1,9 @@
+import math { tau }
 import random
 import ./extent { Extent }
 import ./field
 import ./geometry { Bounds }
+import ./obj
 import ./plain_repair { places_of }
 import ./shapes { box, cube, mesh_of, point, sphere }
 import ./solids
@@ -164,6 +166,57 @@ test "nothing is missed in a narrow gap or a crevice between flat faces, at any 
 
   // The slabs' own corners may be sharp enough to be missed.
   expect not missed_in(triangles).any(finding => is_near(finding, pose.origin, 4.0, space))
+}
+
+// How often a level outline winds around a spot, by the angles that its edges fill.
+fn turns_around(spot: Point, outline: [Point]) -> F64 {
+  var angle = 0.0
+  for n, corner in outline {
+    (from, to) = (corner - spot, outline[(n + 1) % outline.size] - spot)
+    angle += from.cross(to).z.atan2(from.dot(to))
+  }
+
+  (angle / tau).round()
+}
+
+// Spots that the outline winds around, all over it and on both sides of each edge.
+fn wound_spots(outline: [Point]) -> List<Point> {
+  var spots = List.filled_by(16 * 16, n => point(F64(n % 16) + 0.013, F64(n / 16) + 0.0071, 0.0))
+  for n, from in outline {
+    way = outline[(n + 1) % outline.size] - from
+    if way.length() == 0.0 { continue }
+    aside = point(-way.y, way.x, 0.0) * 1e-7
+    for step in 0..40 {
+      along = from + way * ((F64(step) + 0.4321) / 40.0)
+      spots.extend([along + aside, along - aside])
+    }
+  }
+
+  spots.filter(spot => turns_around(spot, outline) != 0.0)
+}
+
+// With so few places for its corners, an outline often crosses, touches or retraces itself.
+test "a flat sheet is missed just where its outline winds around, at any tilt" (seed: u64) {
+  var rng = random.new(seed)
+  (pose, places, is_rounded) = (Pose.drawn(edit rng), rng.between(2, 4), rng.chance(0.5))
+  outline = List.filled_by(rng.between(4, 10), _ => {
+    point(F64(rng.below(places)), F64(rng.below(places)), 0.0) * 5.0
+  })
+
+  var text = "", mesh = Mesh {}
+  for corner in outline.map(spot => pose.place(spot)) {
+    numbers =
+      [corner.x, corner.y, corner.z].map(n => if is_rounded { n.to_fixed(6) } else { "{n}" })
+    text.add("v {numbers.join(" ")}\n")
+  }
+
+  obj.add_to(edit mesh, text + "f" + List.filled_by(outline.size, n => " {n + 1}").join(""))
+  space = Grid.around(mesh.bounds(), 1.0)
+  is_missed = find(mesh, Marks(space.lattice.count()), space)
+  middles = places_of(is_missed.flags(), space.lattice).map(cell => space.sample(cell))
+  wound = wound_spots(outline).map(spot => pose.place(spot))
+  expect middles.filter(middle => wound.all(spot => (spot - middle).length() > 1.6)) == []
+  expect wound.filter(spot => middles.all(middle => (spot - middle).length() > 1.3)) == []
 }
 
 // The solid is a block from 0 to 40 on each side, less the cells from `low` to `high`.
