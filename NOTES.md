@@ -12,7 +12,7 @@ None.
 6. My input files are never changed, and a run that fails never leaves half a mesh in a file.
 7. I'm told of a neck or wall that's too thin to print, however short it is, at every `--cell` and `--thickness`, at any slant, whether it's a part's only join or the model also holds together somewhere else. A thick join more than three times `--thickness` away never hides it. A slanted one is only measured to about a cell.
 8. Adding a thick part far from a thin place never takes that place off the report.
-9. A concave face that's flat, and doesn't cross or touch itself, adds no surface outside its outline and loses none inside.
+9. A flat face has surface just where its outline winds around, in either direction, even if it crosses or touches itself. None is listed or built beyond that, and none is lost within it.
 10. A file's faces and surfaces are all read, or the file is refused.
 11. Repairs only add cells, only when I ask, and each added cell is in exactly one listed repair.
 12. I'm told of every floating piece, hollow and thin part in the repaired solid, even one that a repair made.
@@ -45,6 +45,7 @@ None.
 - A very sharp tip is listed as missed surface, more readily if it nearly touches another part.
 - A file's format is told from its contents. Stored normals are ignored, and an OBJ face may only name vertices that come before it. A file with no triangles is refused.
 - A face is cut as a fan from its first corner if that stays within its outline. So a warped face's shape may depend on where its list of corners begins.
+- A face counts as flat if it keeps within a thousandth of its length from a plane. Where its outline comes back along itself, to within a hundred-thousandth of the face's breadth, it has no surface. Both allow for a file's rounding.
 - In an OBJ file, a backslash at the end of a vertex's or a face's line joins the next line to it, as a space would. No other statement continues.
 - OBJ's older `fo` is read as a face, and its older patches (`bsp`, `bzp` and `cdp`) are refused as curved surfaces. Its `call` of another file is refused as damage.
 - A file is refused if a line that begins with a number follows an OBJ face, since that's a corner which was cut off. So is a text STL with a `facet` line that has no `endfacet` line.

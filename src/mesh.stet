@@ -1,8 +1,30 @@
 // The sculptor's triangles. They share their corners, which takes a third of the memory.
 import vectors { vec3 }
 import ./geometry { Bounds, Point, Triangle }
+import ./polygon
+import ./tangle { Tangle }
 
-pub data Mesh { corners: List<Point> = [], faces: List<[u32; 3]> = [] }
+pub data Mesh { corners: List<Point> = [], faces: List<[u32; 3]> = [], tangled: List<Tangled> = [] }
+
+// The faces from `first` up to `end` were cut from this outline. They're in the order of the faces.
+pub data Tangled { first: Int, end: Int, outline: Tangle }
+
+pub fn Mesh.tangled_at(self, face: Int) -> read Tangled? {
+  found = try @tangled.get(@tangled.partition_point(cut => cut.end <= face))
+  if found.first <= face { found } else { none }
+}
+
+// For formats in which a face names any number of the mesh's corners.
+pub fn Mesh.add_polygon(edit self, corners: [u32]) {
+  require corners.size >= 3
+
+  (first, points) = (@faces.size, corners.map(corner => @corners[corner]))
+  triangles = polygon.cut(points)
+  for [a, b, c] in triangles { @faces.push([corners[a], corners[b], corners[c]]) }
+  if Tangle.of(points, triangles) is some(outline) {
+    @tangled.push(Tangled { first, end: @faces.size, outline })
+  }
+}
 
 pub fn Mesh.triangle(self, index: Int) -> Triangle {
   claim identical(result, @triangle_at(index))

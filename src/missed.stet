@@ -25,7 +25,7 @@ pub fn find(mesh: Mesh, is_solid: Marks, grid: Grid) -> Marks {
   found = parallel.filled_by(mesh.faces.size.ceil_div(faces_for_a_core), part => {
     var missed = Set<u32>()
     for face in part * faces_for_a_core..min((part + 1) * faces_for_a_core, mesh.faces.size) {
-      each_line(mesh.triangle(face), spacing_in(grid), (from, to) => {
+      each_line(mesh, face, spacing_in(grid), (from, to) => {
         add_along(edit missed, from, to, is_solid, grid)
       })
     }
@@ -112,9 +112,18 @@ inline fn each_solid_around(cell: Cell, is_solid: Marks, lattice: Lattice, visit
   }
 }
 
+// Covers a face with lines. A tangled outline stands for all the faces that were cut from it.
+fn each_line(mesh: Mesh, face: Int, spacing: F64, visit: fn(Point, Point)) {
+  if mesh.tangled_at(face) is some(tangled) {
+    if face == tangled.first { tangled.outline.each_line(spacing, visit) }
+  } else {
+    each_line_in(mesh.triangle(face), spacing, visit)
+  }
+}
+
 // Covers the triangle with lines that run parallel to each of its edges, so a sliver needs few, and
 // some of them cross any gap, whichever way that runs.
-fn each_line(triangle: Triangle, spacing: F64, visit: fn(Point, Point)) {
+fn each_line_in(triangle: Triangle, spacing: F64, visit: fn(Point, Point)) {
   if triangle.normal().length() == 0.0 { return }
   corners = triangle.corners()
   for n, apex in corners {

@@ -198,9 +198,14 @@ fn wound_spots(outline: [Point]) -> List<Point> {
 // With so few places for its corners, an outline often crosses, touches or retraces itself.
 test "a flat sheet is missed just where its outline winds around, at any tilt" (seed: u64) {
   var rng = random.new(seed)
-  (pose, places, is_rounded) = (Pose.drawn(edit rng), rng.between(2, 4), rng.chance(0.5))
+  (pose, places) = (Pose.drawn(edit rng), rng.between(2, 4))
   outline = List.filled_by(rng.between(4, 10), _ => {
     point(F64(rng.below(places)), F64(rng.below(places)), 0.0) * 5.0
+  })
+
+  // Rounding would turn corners that are all in line into a hair, which does have surface.
+  is_rounded = rng.chance(0.5) and outline.any(a => {
+    outline.any(b => (a - outline[0]).cross(b - outline[0]).z != 0.0)
   })
 
   var text = "", mesh = Mesh {}
@@ -232,6 +237,22 @@ test "a sheet is missed where it crosses a slot, though all its edges are buried
   sheet = Triangle { a: corners[first], b: corners[(first + 1) % 3], c: corners[(first + 2) % 3] }
   found = missed_in_block(sheet, [8, 8, 10], high)
   expect found.size == 1 and found[0].low[2] == 21 and found[0].high[2] == 21
+}
+
+test "a tangled sheet is missed across a narrow slot, unless its outline goes around that" {
+  (slot, surfaces) = each((["8.8 30", "8.8 5", "9.2 5", "9.2 30"], 0), (["9 30"; 4], 1))
+  var corners: List<Str> = ["1 1", "1 30"] + slot + ["17 30", "17 0.99", "17.01 1"]
+  corners.rotate_left(each(0..9))
+  var mesh = Mesh {}
+  axes = each([0, 1], [1, 0])
+  vertices = corners.map(xy => "v {xy.words().list()[axes[0]]} {xy.words().list()[axes[1]]} 20.2\n")
+  obj.add_to(edit mesh, vertices.join("") + "f 1 2 3 4 5 6 7 8 9")
+  space = Grid.around(Bounds.around(cube(0.0, 31.0)), 1.0)
+  is_solid = solids.marked(space.lattice, cell => {
+    not (9 <= cell[axes[0]] <= 10 and 8 <= cell[axes[1]] <= 25)
+  })
+
+  expect surfaces_in(mesh, Marks.of(is_solid), space).size == surfaces
 }
 
 test "a join hides a neck that fills no cell only if it's in the next cell" {

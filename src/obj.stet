@@ -4,7 +4,6 @@ import ./geometry { parse_point }
 import ./lines { Lines }
 import ./mesh { Mesh }
 import ./mesh_file { Damage }
-import ./polygon
 import ./stl
 
 // `fo` is an old spelling of `f`.
@@ -44,9 +43,7 @@ pub fn add_to(edit mesh: Mesh, text: [u8]) {
           word => find_corner(word, first, mesh.corners.size) else fail Damage.bad_face(index + 1)
         )
         if corners.size < 3 { fail Damage.bad_face(index + 1) }
-        for [a, b, c] in polygon.cut(corners.map(corner => mesh.corners[corner])) {
-          mesh.faces.push([corners[a], corners[b], corners[c]])
-        }
+        mesh.add_polygon(corners)
       }
 
       // The last three are the older kinds of patch.

@@ -1,13 +1,13 @@
 // Cuts a face into triangles that keep within its outline, as seen along its average normal.
 import vectors { Vec3 }
 import ./geometry { Point }
-import ./spots { Spot, SpotTree, turn }
+import ./spots { Spot, SpotTree, distance, turn }
 
 // A triangle's places in the face's list of corners.
 pub type Places = [Int; 3]
 
 // The triangles face the same way as the outline. One that crosses or touches itself may get a fan
-// that spills out of it.
+// that spills out of it (tangle.stet).
 pub fn cut(corners: [Point]) -> List<Places> {
   require corners.size >= 3
   claim result.size == corners.size - 2
@@ -34,7 +34,7 @@ fn fan_normal(corners: [Point], last: Int) -> Point {
 }
 
 // No corner is further than this from the first.
-fn reach_of(corners: [Point]) -> F64 {
+pub fn reach_of(corners: [Point]) -> F64 {
   var squared = 0.0
   for corner in corners {
     squared = max(squared, (corner - corners[0]).length_squared())
@@ -43,11 +43,15 @@ fn reach_of(corners: [Point]) -> F64 {
   squared.sqrt()
 }
 
+// Arithmetic moves no corner by more than this.
+pub fn rounding_of(corners: [Point]) -> F64 {
+  16.0 * F64.epsilon() * (corners[0].length() + reach_of(corners))
+}
+
 // Where a fan spills, one of its triangles is turned over. One whose corners are in line may seem
 // so too, but by no more than rounding.
 fn fan_spills(corners: [Point], normal: Point) -> Bool {
-  reach = reach_of(corners)
-  rounding = 16.0 * F64.epsilon() * (corners[0].length() + reach) * reach
+  rounding = rounding_of(corners) * reach_of(corners)
   for n in 2..corners.size {
     if fan_normal(corners, n).dot(normal) < -rounding { return true }
   }
@@ -56,12 +60,12 @@ fn fan_spills(corners: [Point], normal: Point) -> Bool {
 }
 
 // Turns a share of the face's reach into a whole number, which is as fine as the share itself.
-fn in_units(share: F64) -> Int {
+pub fn in_units(share: F64) -> Int {
   (share * F64(1 << 52)).to_int() else panic("each corner is within reach")
 }
 
-// The outline runs counterclockwise.
-fn seen_along(normal: Point, corners: [Point]) -> List<Spot> {
+// An outline that's counterclockwise around the normal stays so.
+pub fn seen_along(normal: Point, corners: [Point]) -> List<Spot> {
   claim result.size == corners.size
 
   across = normal.unit_perpendicular() else panic("the normal is a unit vector")
@@ -71,8 +75,6 @@ fn seen_along(normal: Point, corners: [Point]) -> List<Spot> {
     [in_units(offset.dot(across)), in_units(offset.dot(up))]
   })
 }
-
-fn distance(a: Spot, b: Spot) -> F64 { F64(a[0] - b[0]).hypot(F64(a[1] - b[1])) }
 
 // Some files give a corner twice, perhaps rounded in two ways.
 fn is_repeat(a: Spot, b: Spot) -> Bool { (a[0] - b[0]).abs() + (a[1] - b[1]).abs() < 64 }

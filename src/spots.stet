@@ -1,11 +1,15 @@
 // Points on a plane, and a search for those in a triangle. With whole numbers, the tests of which
 // side a point is on never disagree, as rounded ones could where points line up.
+import arrays
+
 pub type Spot = [Int; 2]
 
 // It's positive if the way from `a` through `b` to `c` turns left.
 pub fn turn(a: Spot, b: Spot, c: Spot) -> i128 {
   i128(b[0] - a[0]) * (c[1] - a[1]) - i128(b[1] - a[1]) * (c[0] - a[0])
 }
+
+pub fn distance(a: Spot, b: Spot) -> F64 { F64(a[0] - b[0]).hypot(F64(a[1] - b[1])) }
 
 data Rectangle { low: Spot, high: Spot }
 
@@ -64,15 +68,46 @@ fn arrange(edit nodes: [Node]) {
 // Whether `counts` is true of the place of any spot that's in a counterclockwise triangle, or on
 // its edge.
 pub fn SpotTree.any_in(self, triangle: [Spot; 3], counts: fn(Int) -> Bool) -> Bool {
-  search(@nodes, triangle, counts)
+  search(@nodes, triangle, node => counts(node.place))
 }
 
-fn search(nodes: [Node], triangle: [Spot; 3], counts: fn(Int) -> Bool) -> Bool {
+// The places of the spots that lie between two others, within `width` of the straight way, in
+// order.
+pub fn SpotTree.along(self, from: Spot, to: Spot, width: Int) -> List<Int> {
+  if from == to { return [] }
+  (x, y, length) = (to[0] - from[0], to[1] - from[1], distance(from, to))
+
+  // This triangle is twice as long as the way, and is still wide enough where that ends.
+  aside = arrays.map([-y, x], n => {
+    (F64(n) / length * F64(2 * width + 4)).to_int() else panic("it's about twice the width")
+  })
+
+  around = [
+    [from[0] + aside[0], from[1] + aside[1]],
+    [from[0] - aside[0], from[1] - aside[1]],
+    [to[0] + x, to[1] + y],
+  ]
+
+  var found = List<(i128, Int)>()
+  _ = search(@nodes, around, node => {
+    progress = i128(node.spot[0] - from[0]) * x + i128(node.spot[1] - from[1]) * y
+    if 0 < progress < i128(x) * x + i128(y) * y
+        and F64(turn(from, to, node.spot).abs()) <= F64(width) * length {
+      found.push((progress, node.place))
+    }
+
+    false
+  })
+
+  found.sorted().map(((_, place)) => place)
+}
+
+fn search(nodes: [Node], triangle: [Spot; 3], counts: fn(Node) -> Bool) -> Bool {
   if nodes.is_empty() { return false }
   middle = nodes.size / 2
   node = nodes[middle]
   node.box.meets(triangle)
-    and (Rectangle.around([node.spot]).meets(triangle) and counts(node.place)
+    and (Rectangle.around([node.spot]).meets(triangle) and counts(node)
       or search(nodes[..middle], triangle, counts)
       or search(nodes[middle + 1..], triangle, counts))
 }

@@ -31,7 +31,12 @@ angles = [25 * n / (CORNERS // 2) for n in range(CORNERS // 2)]
 spiral = ([polar(4 + 0.6 * angle, angle) for angle in angles]
           + [polar(2 + 0.6 * angle, angle) for angle in reversed(angles)])
 
-for outline in gear, spiral:
+# Two corners of its outer end have changed places, so that it crosses itself.
+tangled = list(spiral)
+end = CORNERS // 2
+tangled[end - 1], tangled[end] = spiral[end], spiral[end - 1]
+
+for outline in gear, spiral, tangled:
     report = report_on(outline)
     assert f"Triangles: {4 * CORNERS - 4:,}\n" in report, report
     assert "too thin to fill a cell: 0\n" in report, report
