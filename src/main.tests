@@ -350,6 +350,22 @@ test "an OBJ with a text STL after it is refused" with scenarios {
   })
 }
 
+test "a text STL on one line is refused, if it's joined to another or to an OBJ" with scenarios {
+  small = as_text_stl(cuboid([8.0, 0.0, 0.0], [10.0, 2.0, 2.0])).replace("\n", " ") + "\n"
+  (name, contents, line) = each(
+    ("both.stl", small + as_text_stl(cube(0.0, 6.0)), 1),
+    ("both.obj", box_lines([0, 0, 0], [6, 6, 6]) + small, 15),
+  )
+  with_tool(() => {
+    write_file(name, contents)
+    expect_refusal(
+      "{name} -o out",
+      1,
+      "\"{name}\": line {line}: a facet is run together, so give each of its statements its own line",
+    )
+  })
+}
+
 test "an OBJ's later lines are read if they end in a carriage return, or follow a byte-order mark"
     with scenarios {
   arm = box_lines([3, 1, 1], [8, 3, 3])
