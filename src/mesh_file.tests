@@ -136,6 +136,33 @@ test "files that are joined in any way are read whole, or else refused" (seed: u
   }
 }
 
+// STL only needs some space between its words, so a line may end before any but a solid's name.
+fn rewrapped(edit rng: random.Rng, text: Str) -> Text {
+  (kept, broken) = ([0.0, 0.1, 0.9][rng.below(3)], [0.0, 0.0, 0.05][rng.below(3)])
+  before = any_of(edit rng, ["none", "none", "facet", "outer", "endloop", "endfacet", "endsolid"])
+  var wrapped = ""
+  for line in text.lines() {
+    for n, word in line.words().list() {
+      is_break = word == before or word != "part" and rng.chance(if n == 0 { kept } else { broken })
+      wrapped.add((if is_break { "\n" } else { any_of(edit rng, [" ", "\t"]) }) + word)
+    }
+  }
+
+  (if rng.chance(0.2) { wrapped.upper_ascii() } else { wrapped }) + "\n"
+}
+
+test "a joined text STL is read whole or refused, wherever its lines end" (seed: u64) {
+  var rng = random.new(seed)
+  (triangles, other) = (cube(0.0, 1.0)[..rng.between(1, 3)], cube(2.0, 3.0)[..1])
+  name = any_of(edit rng, ["part", "part#1", "part #1"])
+  wrapped = rewrapped(edit rng, as_text_stl(triangles)).replace("part", name)
+  whole = text_of(each(Part.obj_faces, Part.stl_solid), other)
+  (text, expected) =
+    each((wrapped + whole, triangles + other), (whole + wrapped, other + triangles))
+  found = parse(text) catch _ { return }
+  expect found == expected
+}
+
 test "a line that's broken in two, or a facet that's run together, loses nothing with no word" {
   square = "v 0 0 0\nv 1 0 0\nv 1 1 0\nv 0 1 0\nf 1 2 3 4\nf 4/1 3/1 2/1 \\\n-4/1\n"
   ending = each("\r", "\n", "\r\r\n")
