@@ -49,4 +49,5 @@ None.
 - In an OBJ file, a backslash at the end of a vertex's or a face's line joins the next line to it, as a space would. No other statement continues.
 - OBJ's older `fo` is read as a face, and its older patches (`bsp`, `bzp` and `cdp`) are refused as curved surfaces. Its `call` of another file is refused as damage.
 - A file is refused if a line that begins with a number follows an OBJ face, since that's a corner which was cut off. So is a text STL with a `facet` line that has no `endfacet` line.
+- `endfacet` counts in capitals too. A comment that may hold it runs from `#` to the end of the line, in either format, but a `#` on a `solid` or `endsolid` line is part of the name.
 - A grid is refused if it has over 2^31 cells, or if an STL's 32-bit numbers couldn't tell its planes apart. With `--thicken`, that includes a ball's width of room on each side.

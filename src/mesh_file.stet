@@ -12,6 +12,7 @@ pub type Damage =
   | curved_surface(line: Int)
   | calls_file(line: Int)
   | mixed_formats(line: Int)
+  | run_together(line: Int)
   | cut_short
   | no_triangles
 
@@ -26,6 +27,8 @@ pub fn Damage.message(self) -> Text {
       "line {line}: a call of another file can't be read, so name that file on the command line"
     :mixed_formats(line) =>
       "line {line}: the file mixes OBJ and STL, so give each part its own file"
+    :run_together(line) =>
+      "line {line}: a facet is run together, so give each of its statements its own line"
     :cut_short => "it ends too soon"
     :no_triangles => "it has no triangles in STL or OBJ format"
   }
@@ -39,6 +42,15 @@ fn begins_as_text_stl(text: [u8]) -> Bool {
   false
 }
 
+fn add_text(edit mesh: Mesh, text: [u8]) {
+  // Both readers go by a line's first word, so either could pass over such a facet.
+  for index, line in Lines(text) {
+    if stl.buries_facet(line) { fail Damage.run_together(index + 1) }
+  }
+
+  if begins_as_text_stl(text) { stl.add_text(edit mesh, text) } else { obj.add_to(edit mesh, text) }
+}
+
 // Adds the file's triangles to the mesh.
 pub fn add_to(edit mesh: Mesh, contents: [u8]) {
   claim if succeeds { mesh.faces.size > old mesh.faces.size }
@@ -48,10 +60,8 @@ pub fn add_to(edit mesh: Mesh, contents: [u8]) {
   // A binary file's header may begin with "solid" too, so its size is asked first.
   if stl.has_binary_size(contents) or contents.has(0) {
     stl.add_binary(edit mesh, contents)
-  } else if begins_as_text_stl(contents) {
-    stl.add_text(edit mesh, contents)
   } else {
-    obj.add_to(edit mesh, contents)
+    add_text(edit mesh, contents)
   }
 
   if mesh.faces.size <= earlier { fail Damage.no_triangles }

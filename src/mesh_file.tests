@@ -189,8 +189,24 @@ test "each kind of line ending counts as one line" {
 }
 
 test "a line of the other format is refused" {
-  expect parse(obj_vertices + each("facet normal 0 0 1", "  VERTEX 0 0 0")) fails :mixed_formats(4)
+  expect parse(
+    obj_vertices + each("facet normal 0 0 1", "  VERTEX 0 0 0", "endfacet")
+  ) fails :mixed_formats(4)
   expect parse(text_stl + each("v 0 0 0\n", "f 1 2 3\n") + text_stl) fails :mixed_formats(10)
+}
+
+test "`endfacet` after a line's first word is refused, unless it's in a comment" {
+  (text, line) = each((text_stl, 10), (obj_vertices + "f 1 2 3\n", 5))
+  buried = each("g endfacet", "endloop\tENDFACET# x", "endfacet endfacet", "solid #1 endfacet")
+  expect parse("{text}{buried}\nendsolid") fails :run_together(line)
+  for harmless in [
+    "# endfacet",
+    "#endfacet endfacet",
+    "g arm # endfacet",
+    "g endfacets x_endfacet",
+  ] {
+    expect parse("{text}{harmless}\nendsolid") == [corner]
+  }
 }
 
 test "an OBJ's older faces are read, and its older patches are refused" {

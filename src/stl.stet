@@ -45,7 +45,24 @@ pub fn add_binary(edit mesh: Mesh, contents: [u8]) {
 }
 
 pub fn is_mesh_keyword(word: [u8]) -> Bool {
-  word.equals_no_case_ascii("facet") or word.equals_no_case_ascii("vertex")
+  ["facet", "vertex", "endfacet"].any(keyword => word.equals_no_case_ascii(keyword))
+}
+
+const letter_f = ascii_set("fF")
+
+// Whether `endfacet` comes after the line's first word, outside a comment.
+pub fn buries_facet(line: [u8]) -> Bool {
+  // Nearly every line has just numbers there, and isn't worth splitting into words.
+  keyword = line.words().first() else return false
+  if line[keyword.size..].find_in(letter_f) is none { return false }
+
+  // A # in a solid's name doesn't begin a comment.
+  has_name = keyword.equals_no_case_ascii("solid") or keyword.equals_no_case_ascii("endsolid")
+  for n, word in (if has_name { line } else { line.cut('#').0 }).words() {
+    if n > 0 and word.equals_no_case_ascii("endfacet") { return true }
+  }
+
+  false
 }
 
 pub fn add_text(edit mesh: Mesh, text: [u8]) {
