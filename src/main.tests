@@ -876,6 +876,59 @@ test "--thicken brings back a missed blade, but not a distant speck" with scenar
   })
 }
 
+test "a turned cube's corner isn't missed, so --thicken doesn't weld it to a block" with scenarios {
+  turned = "v 3.15 3 2.4\nv 5.15 1 3.4\nv 4.15 5 4.4\nv 6.15 3 5.4\n"
+    + "v 1.15 2 4.4\nv 3.15 0 5.4\nv 2.15 4 6.4\nv 4.15 2 7.4\n{box_faces}"
+  loose = "3,375 cells, 27 mm3, from (1.2, 0.2, 2.6) to (6, 5, 7.4)"
+  rest = """
+    Missed surfaces, too thin to fill a cell: 0
+    Pieces: 2
+      1. main: 9,000 cells, 72 mm3, from (0, 0, 0) to (6, 6, 2)
+      2. floating, kept: {loose}
+    Thickened: 0
+    Floating after repairs: 1
+      - {loose}
+    Sealed hollows: 0
+    Parts thinner than 0.8 mm: 0
+    Wrote: 10,340 triangles
+    """
+  with_tool(() => {
+    write_file("corner.obj", box_lines([0, 0, 0], [6, 6, 2]) + turned)
+    expect_repairs(
+      "corner.obj --thicken -o corner.stl",
+      24,
+      "31 x 31 x 38 cells of 0.2 mm",
+      "12,375 cells, 99 mm3, from (0, 0, 0) to (6, 6, 7.4)",
+      rest,
+    )
+  })
+}
+
+test "a hair across a gap is missed, though that's just one cell near the solid" with scenarios {
+  hair = box_lines([0, 0, 0], [4, 4, 2])
+    + box_lines([0, 0, 2.6], [4, 4, 4])
+    + box_lines([2.02, 2.02, 1], [2.08, 2.08, 3])
+  rest = """
+    Missed surfaces, too thin to fill a cell: 1
+      - 1 cell, 0.008 mm3, from (2, 2, 2.2) to (2.2, 2.2, 2.4)
+    Pieces: 2
+      1. main: 4,000 cells, 32 mm3, from (0, 0, 0) to (4, 4, 2)
+      2. floating, kept: 2,800 cells, 22.4 mm3, from (0, 0, 2.6) to (4, 4, 4)
+    Sealed hollows: 0
+    Parts thinner than 0.8 mm: 0
+    """
+  with_tool(() => {
+    write_file("hair.obj", hair)
+    expect_repairs(
+      "hair.obj",
+      36,
+      "21 x 21 x 21 cells of 0.2 mm",
+      "6,800 cells, 54.4 mm3, from (0, 0, 0) to (4, 4, 4)",
+      rest,
+    )
+  })
+}
+
 test "a removed piece brings back no blade, and doesn't lower the floor" with scenarios {
   stand = box_lines([0, 0, -6], [2, 2, -4]) + box_lines([1, 1.1, -5.9], [6.9, 1.2, -4.1])
   with_tool(() => {
