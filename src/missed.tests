@@ -152,6 +152,14 @@ test "nothing is missed where upright boxes come close, even corner to face" (se
   expect missed_in(triangles) == []
 }
 
+test "nothing is missed of a thick box, however it's turned" (seed: u64) {
+  var rng = random.new(seed)
+  for _ in 0..4 {
+    high = point(rng.float(), rng.float(), rng.float()) * 2.0 + point(4.0, 4.0, 4.0)
+    expect missed_in(Pose.drawn(edit rng).of(box(point(0.0, 0.0, 0.0), high))) == []
+  }
+}
+
 test "nothing is missed in a narrow gap or a crevice between flat faces, at any tilt" (seed: u64) {
   var rng = random.new(seed)
   (pose, gap, slope) = (Pose.drawn(edit rng), 3.0 * rng.float(), 0.3 * rng.float())
