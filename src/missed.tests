@@ -34,6 +34,19 @@ test "a speck that holds no sample is missed" {
     == [Extent { cells: 1, low: [5, 5, 5], high: [5, 5, 5] }]
 }
 
+test "a spike is missed only if it has a cell that's over two from the solid" {
+  (end, cells) = each((3.9, 0), (4.1, 2))
+  spike = box(point(1.0, 0.1, 0.1), point(end, 0.2, 0.2))
+  expect missed_in(cube(0.0, 2.0) + spike).sum(surface => surface.cells) == cells
+}
+
+test "a flake that's two cells from the solid is missed only if it has three cells or more" {
+  (low, high, cells) = each((0.1, 1.9, 0), (-1.9, -0.1, 0), (0.1, 2.1, 3))
+  side = each(3.1, -1.9)
+  flake = box(point(side, low, side), point(side + 0.1, high, side + 0.1))
+  expect missed_in(cube(0.0, 2.0) + flake).sum(surface => surface.cells) == cells
+}
+
 test "all of a flat sheet is missed, whichever corner comes first" {
   corners = [point(0.1, 0.1, 0.2), point(5.8, 0.1, 0.2), point(0.1, 5.8, 0.2)]
   first = each(0..3)
@@ -233,17 +246,17 @@ test "a flat sheet is missed just where its outline winds around, at any tilt" (
 }
 
 // The solid is a block from 0 to 40 on each side, less the cells from `low` to `high`.
-fn missed_in_block(sheet: Triangle, low: Cell, high: Cell) -> List<Extent> {
+fn missed_in_block(triangles: [Triangle], low: Cell, high: Cell) -> List<Extent> {
   space = Grid.around(Bounds.around(cube(0.0, 39.9)), 1.0)
   is_solid = solids.marked(space.lattice, cell => not solids.is_in_box(cell, low, high))
-  surfaces_in(mesh_of([sheet]), Marks.of(is_solid), space)
+  surfaces_in(mesh_of(triangles), Marks.of(is_solid), space)
 }
 
 test "a sheet is missed where it crosses a slot, though all its edges are buried" {
   corners = [point(1.0, 1.0, 20.2), point(39.0, 1.0, 20.2), point(1.0, 39.0, 20.2)]
   (first, high) = (each(0..3), each([16, 8, 30], [8, 16, 30]))
   sheet = Triangle { a: corners[first], b: corners[(first + 1) % 3], c: corners[(first + 2) % 3] }
-  found = missed_in_block(sheet, [8, 8, 10], high)
+  found = missed_in_block([sheet], [8, 8, 10], high)
   expect found.size == 1 and found[0].low[2] == 21 and found[0].high[2] == 21
 }
 
@@ -266,7 +279,21 @@ test "a tangled sheet is missed across a narrow slot, unless its outline goes ar
 test "a join hides a neck that fills no cell only if it's in the next cell" {
   (gap, away) = (each(1, 2), each(1..=3))
   neck = Triangle { a: point(9.4, 9.4, 5.0), b: point(9.4, 9.3, 5.0), c: point(9.4, 9.4, 15.0) }
-  expect missed_in_block(neck, [1, 1, 10], [9 + away, 40, 9 + gap]).size == Int(away > 1)
+  expect missed_in_block([neck], [1, 1, 10], [9 + away, 40, 9 + gap]).size == Int(away > 1)
+}
+
+test "a neck of one or two missed cells is listed, even if no triangle goes all the way across" {
+  (gap, away, joint) = (each(3, 4), each(2, 9), each(9.5, 10.0, 10.5, 11.0, 11.5))
+  neck = box(point(9.3, 9.3, 5.0), point(9.4, 9.4, joint))
+    + box(point(9.3, 9.3, joint), point(9.4, 9.4, 15.0))
+  expect missed_in_block(neck, [1, 1, 10], [9 + away, 40, 9 + gap])
+    == [Extent { cells: gap - 2, low: [10, 10, 11], high: [10, 10, 8 + gap] }]
+}
+
+test "a wall of one missed cell is listed, though the solid goes all around it" {
+  wall = Triangle { a: point(1.0, 1.0, 20.2), b: point(39.0, 1.0, 20.2), c: point(1.0, 39.0, 20.2) }
+  expect missed_in_block([wall], [8, 8, 10], [10, 10, 30])
+    == [Extent { cells: 1, low: [9, 9, 21], high: [9, 9, 21] }]
 }
 
 test "the surfaces with links are those of the plain version" (seed: u64) {
