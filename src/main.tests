@@ -212,6 +212,23 @@ test "a pin and a strap are both listed, though a grip joins the same two parts"
   )
 }
 
+test "each rib of a plate is listed under a thick limit" with scenarios {
+  set_time_limit(120s)
+  var plate =
+    cuboid([0.0, 0.0, 0.0], [30.0, 30.0, 3.0]) + cuboid([0.0, 0.0, 4.0], [30.0, 30.0, 7.0])
+  lefts = List.filled_by(8, n => F64(1 + 4 * n))
+  for x in lefts { plate.append(cuboid([x, 0.0, 1.0], [x + 1.0, 30.0, 6.0])) }
+  ribs = lefts.map(x => "960 cells, 15 mm3, from ({x}, 0, 3.25) to ({x + 1.0}, 30, 3.75)")
+  expect_report(
+    plate,
+    "121 x 121 x 29",
+    "360,960 cells, 5640 mm3, from (0, 0, 0) to (30, 30, 7)",
+    ribs.map(rib => rib[..]),
+    cell: 0.25,
+    thickness: 2.0,
+  )
+}
+
 // The first two overlap by 0.1 mm along an edge, and the others join them 8 mm away.
 const bars = cuboid([0.0, 0.0, 0.0], [12.0, 2.05, 2.05])
   + cuboid([0.0, 1.95, 1.95], [2.0, 4.0, 4.0])
