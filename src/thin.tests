@@ -346,6 +346,23 @@ test "lumps, bores and crumbs have the same thin cells as in the plain version" 
   expect thin_flags(is_solid, room, width) == plain_thin.find(is_solid, room, width)
 }
 
+// The ways around run from short to endless, and those of neighboring cells are much alike.
+test "walls between thick joins have the same thin cells as in the plain version" (seed: u64) {
+  set_time_limit(120s)
+  var rng = random.new(seed)
+  width = rng.between(3, 8)
+  room = Lattice { sides: [6 * width, 3 * width, 2 * width + rng.between(3, 6)] }
+  (slant, across) = (rng.float() / 3.0, 1.0 + F64(width - 3) * rng.float())
+  (post_x, post_y) = (F64(6 * width) * rng.float(), F64(3 * width) * rng.float())
+  is_solid = marked(room, cell => {
+    not width < cell[2] < room.sides[2] - 1 - width
+      or (F64(cell[1] - width) - slant * F64(cell[0])).abs() < across / 2.0
+      or is_in_column(cell, post_x, post_y, F64(width + 2))
+  })
+
+  expect thin_flags(is_solid, room, width) == plain_thin.find(is_solid, room, width)
+}
+
 // Each layer is one word of cells.
 test "a neck is found wherever it falls among the cores' shares of a large lattice" {
   neck = each(cells_for_a_core / 64, 4096) + each(-2..=1)
