@@ -1,7 +1,7 @@
 // The plain version of thin.stet, which keeps a few numbers for every cell.
 import ./lattice { Lattice, distance }
 import ./marks { Marks }
-import ./rolling
+import ./plain_rolling
 
 const longest_round_trip = 6
 
@@ -75,7 +75,7 @@ fn Balls.without_near_join(self, seams: [Seam]) -> List<Seam> {
   seams.filter(seam => {
     (from, to) = (@nearest[seam[0]], @nearest[seam[1]])
     limit = F64(longest_round_trip * @width) - distance(@lattice.cell(from), @lattice.cell(to))
-    from == 0 or to == 0 or not rolling.can_roll(is_center, @lattice, @width, from, to, limit)
+    from == 0 or to == 0 or not plain_rolling.can_roll(is_center, @lattice, @width, from, to, limit)
   })
 }
 

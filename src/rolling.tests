@@ -1,5 +1,11 @@
 import random
+import ./plain_rolling
 import ./solids { marked, reachable, speckled }
+
+fn can_roll(is_center: Marks, room: Lattice, width: Int, from: Int, to: Int, limit: F64) -> Bool {
+  (track, trip) = (Track(is_center, room, width), Trip { from: u32(from), to: u32(to) })
+  track.too_long([trip], limit + track.jump(trip)).is_empty()
+}
 
 test "the ball rolls around the end of a slit, and cuts its corners" {
   room = Lattice { sides: [8, 5, 3] }
@@ -64,4 +70,27 @@ test "the ball can roll just as far as the shortest route allows" (seed: u64) {
   expect places.map(to => can_roll(Marks.of(is_center), room, width, places[start], to, limit))
     == lengths_from(start, places.map(index => room.cell(index)), width)
       .map(length => length <= limit)
+}
+
+test "trips that are taken together are too long just when each is by itself" (seed: u64) {
+  var rng = random.new(seed)
+  (room, density) = (Lattice { sides: [20, 20, 3] }, 0.4 + 0.4 * rng.float())
+  is_center = Marks.of(marked(room, _ => rng.chance(density)))
+  places = List.filled_by(room.count(), index => u32(index)).filter(index => is_center.has(index))
+  (width, limit) = (rng.between(1, 12), F64(rng.between(5, 50)))
+
+  // They run between two spots, so that many are alike.
+  ends = List.filled_by(2, _ => {
+    spot = room.cell(places[rng.below(places.size)])
+    places.filter(place => distance(room.cell(place), spot) < 4.0)
+  })
+
+  trips = List.filled_by(40, _ => {
+    Trip { from: ends[0][rng.below(ends[0].size)], to: ends[1][rng.below(ends[1].size)] }
+  })
+
+  expect Track(is_center, room, width).too_long(trips, limit) == Set.of(trips.filter(trip => {
+    jump = distance(room.cell(trip.from), room.cell(trip.to))
+    not plain_rolling.can_roll(is_center, room, width, trip.from, trip.to, limit - jump)
+  }))
 }

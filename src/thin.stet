@@ -9,9 +9,9 @@
 import parallel
 import ./balls { Balls }
 import ./extent { Extent }
-import ./lattice { Lattice, distance }
+import ./lattice { Lattice }
 import ./marks { Marks, each_bit }
-import ./rolling
+import ./rolling { Track, Trip }
 
 // A thick join hides a neck if the ball can roll from one side to the other by that join, and jump
 // straight back, in this many of its widths. Any more would take in joins three widths away, and
@@ -44,7 +44,6 @@ const cells_for_a_core = 1 << 15
 
 pub fn find(is_solid: Marks, lattice: Lattice, thickness: F64) -> Marks {
   balls = Balls.inside(is_solid, lattice, ball_width(thickness, lattice))
-  round_trip = longest_round_trip(thickness, balls.width)
   found = parallel.filled_by(is_solid.size.ceil_div(cells_for_a_core), part => {
     var seams = List<Seam>()
     for first in part * cells_for_a_core..(part + 1) * cells_for_a_core by 64 {
@@ -52,11 +51,21 @@ pub fn find(is_solid: Marks, lattice: Lattice, thickness: F64) -> Marks {
       add_pinches(edit seams, first, is_solid, lattice)
     }
 
-    seams.filter(seam => not has_near_join(seam, balls, round_trip))
+    seams
+  })
+
+  trips =
+    parallel.map(found, seams => Set.of(seams.filter_map(seam => trip_for(seam, balls))).keys())
+  too_long = Track(balls.is_center, lattice, balls.width)
+    .too_long(trips.flat_map(part => part), longest_round_trip(thickness, balls.width))
+
+  // No join is thick if the ball can't get near one of the two sides.
+  necks = parallel.map(found, seams => {
+    seams.filter(seam => trip_for(seam, balls).map(trip => too_long.has(trip)) else true)
   })
 
   var is_thin = balls.out_of_reach()
-  for seam in found.flat_map(seams => seams) {
+  for seam in necks.flat_map(seams => seams) {
     for cell in seam { is_thin.add(cell) }
   }
 
@@ -116,10 +125,9 @@ fn pinched_from(first: Int, move: [Int; 3], is_solid: Marks, lattice: Lattice) -
   pinched
 }
 
-// No join is thick if the ball can't get near one of the two sides.
-fn has_near_join(seam: Seam, balls: Balls, round_trip: F64) -> Bool {
-  (from, to) = (balls.nearest(seam[0]), balls.nearest(seam[1]))
-  if from == 0 or to == 0 { return false }
-  jump = distance(balls.lattice.cell(from), balls.lattice.cell(to))
-  rolling.can_roll(balls.is_center, balls.lattice, balls.width, from, to, round_trip - jump)
+// The trip between the two sides' nearest balls, if both have one. It's as long in either
+// direction.
+fn trip_for(seam: Seam, balls: Balls) -> Trip? {
+  (a, b) = (u32(balls.nearest(seam[0])), u32(balls.nearest(seam[1])))
+  if a == 0 or b == 0 { none } else { Trip { from: min(a, b), to: max(a, b) } }
 }

@@ -1,7 +1,7 @@
 import arrays
 import random
 import vectors { vec3 }
-import ./lattice { Cell }
+import ./lattice { Cell, distance }
 import ./plain_regions
 import ./plain_thin
 import ./solids { is_in_box, marked }
