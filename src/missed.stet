@@ -64,11 +64,11 @@ fn remove_corners(edit is_missed: Marks, leads: [Lead], is_solid: Marks, lattice
     }
   }
 
-  anchors_by = leads.group_by(lead => surfaces.label_of(lead.cell))
+  leads_of = leads.group_by(lead => surfaces.label_of(lead.cell))
   for n, cells in cells_of {
     if cells.size <= 2
         and cells.all(cell => is_within_two_of_solid(lattice.cell(cell), is_solid, lattice))
-        and not (anchors_by.get(u32(n + 1)) is some(own) and spans_gap(own, is_solid, lattice)) {
+        and not (leads_of.get(u32(n + 1)) is some(own) and spans_gap(own, is_solid, lattice)) {
       for cell in cells { is_missed.remove(cell) }
     }
   }

@@ -1,7 +1,5 @@
 // Points on a plane, and a search for those in a triangle. With whole numbers, the tests of which
 // side a point is on never disagree, as rounded ones could where points line up.
-import arrays
-
 pub type Spot = [Int; 2]
 
 // It's positive if the way from `a` through `b` to `c` turns left.
@@ -78,7 +76,7 @@ pub fn SpotTree.along(self, from: Spot, to: Spot, width: Int) -> List<Int> {
   (x, y, length) = (to[0] - from[0], to[1] - from[1], distance(from, to))
 
   // This triangle is twice as long as the way, and is still wide enough where that ends.
-  aside = arrays.map([-y, x], n => {
+  aside = [-y, x].map(n => {
     (F64(n) / length * F64(2 * width + 4)).to_int() else panic("it's about twice the width")
   })
 

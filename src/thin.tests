@@ -1,4 +1,3 @@
-import arrays
 import random
 import vectors { vec3 }
 import ./lattice { Cell, distance }
@@ -213,8 +212,10 @@ test "wherever two pieces touch, each has a thin cell there" (seed: u64) {
 
   // Blocks that the ball fits in, on a grid of their own, so that many share an edge or a corner.
   is_block = List.filled_by(room.count(), _ => rng.chance(0.3))
-  is_solid =
-    marked(room, cell => is_block[room.index(arrays.map(cell, place => (place - 1) / width))])
+  is_solid = marked(room, ([x, y, z]) => {
+    is_block[room.index([(x - 1) / width, (y - 1) / width, (z - 1) / width])]
+  })
+
   (pieces, is_thin) =
     (plain_regions.labels(is_solid, room.face_steps()), thin_flags(is_solid, room, width))
   steps = room.touching_steps()
