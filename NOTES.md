@@ -42,7 +42,8 @@ None.
 - A short neck or wall is listed as the two layers of cells across its middle. Thin cells that touch are one finding.
 - The two sides of an edge or a corner contact are its cells' nearest balls. So a contact between rivets on one thick part is hidden by that part. One between two pieces, or whose cell has no ball near, is always listed.
 - A neck or a wall that fills no cell is listed as missed surface, and not as a thin part. Only a join in the next cell hides it.
-- A missed surface crosses a gap if it leads to two solid cells that are over three moves apart, going between solid cells that touch. So two tips that meet in one missed surface are listed, as a neck would be. A tiny loose speck within two cells of the solid isn't, and removed pieces count as solid for that.
+- A missed surface crosses a gap if it leads to two solid cells that are over three moves apart, going between solid cells that touch. So two tips that meet in one missed surface are listed, as a neck would be.
+- A loose speck of one or two missed cells, within two cells of the solid, isn't listed, just as a corner isn't. Pieces that will be removed count as solid for that.
 - A file's format is told from its contents. Stored normals are ignored, and an OBJ face may only name vertices that come before it. A file with no triangles is refused.
 - A face is cut as a fan from its first corner if that stays within its outline. So a warped face's shape may depend on where its list of corners begins.
 - A face counts as flat if it keeps within a thousandth of its length from a plane. Where its outline comes back along itself, to within a hundred-thousandth of the face's breadth, it has no surface. Both allow for a file's rounding.
