@@ -39,6 +39,62 @@ fn expect_refusal(command: Str, exit_code: u8, message: Str) {
   expect read_file_bytes("out") is none
 }
 
+// A whole report. By default, it's on one piece with no faults, and nothing is repaired or saved.
+data Report {
+  triangles: Int,
+  grid: Text,
+  solid: Text,
+  missed: List<Text> = [],
+  pieces: List<Text>? = none,  // Without this, the whole solid is the main piece.
+
+  // A repair's list is none if the repair wasn't asked for.
+  filled: List<Text>? = none,
+  joined: List<Text>? = none,
+  thickened: List<Text>? = none,
+  floating: List<Text> = [],
+
+  hollows: List<Text> = [],
+  thickness: F64 = 0.8,
+  thin_parts: List<Text> = [],
+  wrote: List<Text> = [],
+}
+
+fn section(title: Str, findings: [Text]) -> Text {
+  "{title}: {findings.size}\n" + findings.map(finding => "  - {finding}\n").join("")
+}
+
+fn Report.text(self) -> Text {
+  var text = """
+    Triangles: {@triangles.with_commas()}
+    Grid: {@grid}
+    Solid: {@solid}
+    Band of uncertainty: winding numbers within 0.01 of 0.5 or -0.5
+    In the band: 0 cells
+    Inside-out parts: 0
+
+    """
+  text.add(section("Missed surfaces, too thin to fill a cell", @missed))
+  piece_lines: List<Text> = @pieces else ["main: {@solid}"]
+  text.add("Pieces: {piece_lines.size}\n")
+  for n, line in piece_lines { text.add("  {n + 1}. {line}\n") }
+
+  repairs = [("Filled", @filled), ("Joined", @joined), ("Thickened", @thickened)].filter_map(
+    ((title, added)) => section(title, try added)
+  )
+  if not repairs.is_empty() {
+    text.add(repairs.join("") + section("Floating after repairs", @floating))
+  }
+
+  text.add(section("Sealed hollows", @hollows))
+  text.add(section("Parts thinner than {@thickness} mm", @thin_parts))
+  text + @wrote.map(line => "{line}\n").join("")
+}
+
+// The command succeeds, and prints just this.
+fn expect_report(command: Str, expected: Report) {
+  expect run_command(command) == CommandResult { stdout: expected.text() }
+}
+
 test "parts are joined into one mesh, and a floating one is reported and kept" with scenarios {
   expected = """
     Triangles: 35
@@ -120,77 +176,52 @@ const base_and_body =
 const ankle = cuboid([2.0, 2.0, 1.0], [2.2, 2.2, 3.0])
 const staff = cuboid([9.0, 1.0, 1.0], [11.0, 3.0, 3.0])
 
-// Checks the whole report on a model of one piece, whose only faults are thin parts.
-fn expect_report(
-  model: [Triangle],
-  sides: Str,
-  solid: Str,
-  thin_parts: [Str],
-  cell: F64 = 0.2,
-  thickness: F64 = 0.8,
-) {
-  expect_file_report(as_obj(model), model.size, sides, solid, thin_parts, cell, thickness)
-}
-
-fn expect_file_report(
-  contents: Str,
-  triangles: Int,
-  sides: Str,
-  solid: Str,
-  thin_parts: [Str] = [],
-  cell: F64 = 0.2,
-  thickness: F64 = 0.8,
-) {
-  expected = """
-    Triangles: {triangles}
-    Grid: {sides} cells of {cell} mm
-    Solid: {solid}
-    Band of uncertainty: winding numbers within 0.01 of 0.5 or -0.5
-    In the band: 0 cells
-    Inside-out parts: 0
-    Missed surfaces, too thin to fill a cell: 0
-    Pieces: 1
-      1. main: {solid}
-    Sealed hollows: 0
-    Parts thinner than {thickness} mm: {thin_parts.size}
-    {thin_parts.map(part => "  - {part}\n").join("")}
-    """
-  with_tool(() => {
-    write_file("model", contents)
-    expect run_command("model --cell {cell} --thickness {thickness}")
-      == CommandResult { stdout: expected }
-  })
-}
-
 test "a short, thin ankle is listed, with or without a staff on the base" with scenarios {
   has_staff = each(true, false)
   size = if has_staff { "27,802 cells, 222.416 mm3" } else { "27,602 cells, 220.816 mm3" }
-  expect_report(
-    if has_staff { base_and_body + ankle + staff } else { base_and_body + ankle },
-    "61 x 21 x 26",
-    "{size}, from (0, 0, 0) to (12, 4, 5)",
-    ["2 cells, 0.016 mm3, from (2, 2, 2) to (2.2, 2.2, 2.4)"],
-  )
+  model = if has_staff { base_and_body + ankle + staff } else { base_and_body + ankle }
+  expected = Report {
+    triangles: model.size,
+    grid: "61 x 21 x 26 cells of 0.2 mm",
+    solid: "{size}, from (0, 0, 0) to (12, 4, 5)",
+    thin_parts: ["2 cells, 0.016 mm3, from (2, 2, 2) to (2.2, 2.2, 2.4)"],
+  }
+
+  with_tool(() => {
+    write_file("model", as_obj(model))
+    expect_report("model", expected)
+  })
 }
 
 test "a low, thin web is listed despite a staff" with scenarios {
-  expect_report(
-    base_and_body + cuboid([1.0, 2.0, 1.0], [5.0, 2.2, 3.0]) + staff,
-    "61 x 21 x 26",
-    "27,840 cells, 222.72 mm3, from (0, 0, 0) to (12, 4, 5)",
-    ["40 cells, 0.32 mm3, from (1, 2, 2) to (5, 2.2, 2.4)"],
-  )
+  model = base_and_body + cuboid([1.0, 2.0, 1.0], [5.0, 2.2, 3.0]) + staff
+  expected = Report {
+    triangles: model.size,
+    grid: "61 x 21 x 26 cells of 0.2 mm",
+    solid: "27,840 cells, 222.72 mm3, from (0, 0, 0) to (12, 4, 5)",
+    thin_parts: ["40 cells, 0.32 mm3, from (1, 2, 2) to (5, 2.2, 2.4)"],
+  }
+
+  with_tool(() => {
+    write_file("model", as_obj(model))
+    expect_report("model", expected)
+  })
 }
 
 test "a thick ankle, a staff and a rivet aren't listed" with scenarios {
   thick_ankle = cuboid([2.0, 1.4, 1.0], [3.2, 2.6, 3.0])
   rivet = cuboid([6.0, 2.0, 4.0], [6.4, 2.4, 5.4])
-  expect_report(
-    base_and_body + thick_ankle + staff + rivet,
-    "61 x 21 x 28",
-    "27,880 cells, 223.04 mm3, from (0, 0, 0) to (12, 4, 5.4)",
-    [],
-  )
+  model = base_and_body + thick_ankle + staff + rivet
+  expected = Report {
+    triangles: model.size,
+    grid: "61 x 21 x 28 cells of 0.2 mm",
+    solid: "27,880 cells, 223.04 mm3, from (0, 0, 0) to (12, 4, 5.4)",
+  }
+
+  with_tool(() => {
+    write_file("model", as_obj(model))
+    expect_report("model", expected)
+  })
 }
 
 test "a pin and a strap are both listed, though a grip joins the same two parts" with scenarios {
@@ -199,17 +230,22 @@ test "a pin and a strap are both listed, though a grip joins the same two parts"
   grip = cuboid([-2.0, 1.0, 19.0], [1.0, 5.0, 23.0])
   pin = cuboid([-2.0, 3.0, 2.0], [1.0, 3.5, 2.5])
   strap = cuboid([-2.0, 2.0, 9.0], [1.0, 4.0, 9.5])
-  expect_report(
-    left + right + grip + pin + strap,
-    "19 x 13 x 49",
-    "9,354 cells, 1169.25 mm3, from (-5, 0, 0) to (4, 6, 24)",
-    [
+  model = left + right + grip + pin + strap
+  expected = Report {
+    triangles: model.size,
+    grid: "19 x 13 x 49 cells of 0.5 mm",
+    solid: "9,354 cells, 1169.25 mm3, from (-5, 0, 0) to (4, 6, 24)",
+    thickness: 1.5,
+    thin_parts: [
       "8 cells, 1 mm3, from (-1, 2, 9) to (0, 4, 9.5)",
       "2 cells, 0.25 mm3, from (-1, 3, 2) to (0, 3.5, 2.5)",
     ],
-    cell: 0.5,
-    thickness: 1.5,
-  )
+  }
+
+  with_tool(() => {
+    write_file("model", as_obj(model))
+    expect_report("model --cell 0.5 --thickness 1.5", expected)
+  })
 }
 
 test "each rib of a plate is listed under a thick limit" with scenarios {
@@ -219,14 +255,18 @@ test "each rib of a plate is listed under a thick limit" with scenarios {
   lefts = List.filled_by(8, n => F64(1 + 4 * n))
   for x in lefts { plate.append(cuboid([x, 0.0, 1.0], [x + 1.0, 30.0, 6.0])) }
   ribs = lefts.map(x => "960 cells, 15 mm3, from ({x}, 0, 3.25) to ({x + 1.0}, 30, 3.75)")
-  expect_report(
-    plate,
-    "121 x 121 x 29",
-    "360,960 cells, 5640 mm3, from (0, 0, 0) to (30, 30, 7)",
-    ribs.map(rib => rib[..]),
-    cell: 0.25,
+  expected = Report {
+    triangles: plate.size,
+    grid: "121 x 121 x 29 cells of 0.25 mm",
+    solid: "360,960 cells, 5640 mm3, from (0, 0, 0) to (30, 30, 7)",
     thickness: 2.0,
-  )
+    thin_parts: ribs,
+  }
+
+  with_tool(() => {
+    write_file("model", as_obj(plate))
+    expect_report("model --cell 0.25 --thickness 2", expected)
+  })
 }
 
 // The first two overlap by 0.1 mm along an edge, and the others join them 8 mm away.
@@ -236,36 +276,51 @@ const bars = cuboid([0.0, 0.0, 0.0], [12.0, 2.05, 2.05])
   + cuboid([10.0, 0.0, 0.0], [12.0, 6.0, 4.0])
 
 test "a neck along an edge is listed with a small --thickness" with scenarios {
-  expect_report(
-    bars,
-    "61 x 31 x 21",
-    "18,600 cells, 148.8 mm3, from (0, 0, 0) to (12, 6, 4)",
-    ["20 cells, 0.16 mm3, from (0, 1.8, 1.8) to (2, 2.2, 2.2)"],
+  expected = Report {
+    triangles: bars.size,
+    grid: "61 x 31 x 21 cells of 0.2 mm",
+    solid: "18,600 cells, 148.8 mm3, from (0, 0, 0) to (12, 6, 4)",
     thickness: 0.4,
-  )
+    thin_parts: ["20 cells, 0.16 mm3, from (0, 1.8, 1.8) to (2, 2.2, 2.2)"],
+  }
+
+  with_tool(() => {
+    write_file("model", as_obj(bars))
+    expect_report("model --thickness 0.4", expected)
+  })
 }
 
 test "a neck along an edge is listed with a large --cell" with scenarios {
-  expect_report(
-    bars,
-    "31 x 16 x 11",
-    "2,325 cells, 148.8 mm3, from (0, 0, 0) to (12, 6, 4)",
-    ["10 cells, 0.64 mm3, from (0, 1.6, 1.6) to (2, 2.4, 2.4)"],
-    cell: 0.4,
-  )
+  expected = Report {
+    triangles: bars.size,
+    grid: "31 x 16 x 11 cells of 0.4 mm",
+    solid: "2,325 cells, 148.8 mm3, from (0, 0, 0) to (12, 6, 4)",
+    thin_parts: ["10 cells, 0.64 mm3, from (0, 1.6, 1.6) to (2, 2.4, 2.4)"],
+  }
+
+  with_tool(() => {
+    write_file("model", as_obj(bars))
+    expect_report("model --cell 0.4", expected)
+  })
 }
 
 test "a neck at a corner is listed with a --thickness of one cell or less" with scenarios {
   blocks = cube(0.0, 2.05) + cube(1.95, 4.0)
   arms = cuboid([0.0, -2.0, 0.0], [12.0, 1.0, 2.0]) + cuboid([2.0, 3.0, 2.0], [12.0, 6.0, 4.0])
-  expect_report(
-    blocks + arms + cuboid([10.0, -2.0, 0.0], [12.0, 6.0, 4.0]),
-    "25 x 17 x 9",
-    "1,440 cells, 180 mm3, from (0, -2, 0) to (12, 6, 4)",
-    ["2 cells, 0.25 mm3, from (1.5, 1.5, 1.5) to (2.5, 2.5, 2.5)"],
-    cell: 0.5,
-    thickness: each(0.5, 0.01),
-  )
+  model = blocks + arms + cuboid([10.0, -2.0, 0.0], [12.0, 6.0, 4.0])
+  thickness = each(0.5, 0.01)
+  expected = Report {
+    triangles: model.size,
+    grid: "25 x 17 x 9 cells of 0.5 mm",
+    solid: "1,440 cells, 180 mm3, from (0, -2, 0) to (12, 6, 4)",
+    thickness,
+    thin_parts: ["2 cells, 0.25 mm3, from (1.5, 1.5, 1.5) to (2.5, 2.5, 2.5)"],
+  }
+
+  with_tool(() => {
+    write_file("model", as_obj(model))
+    expect_report("model --cell 0.5 --thickness {thickness}", expected)
+  })
 }
 
 test "a speck that's too small to become a piece is reported" with scenarios {
@@ -295,24 +350,35 @@ const plate_faces = "f 8 7 6 5 4 3 2 1\nf 9 10 11 12 13 14 15 16\n"
 test "nothing is missed in the notch of a U-shaped plate" with scenarios {
   outline = ["0 0", "6 0", "6 6", "4 6", "4 2", "2 2", "2 6", "0 6"]
   vertices = [0, 2].flat_map(z => outline.map(xy => "v {xy} {z}\n")).join("")
-  expect_file_report(
-    vertices + plate_faces,
-    28,
-    "31 x 31 x 11",
-    "7,000 cells, 56 mm3, from (0, 0, 0) to (6, 6, 2)",
-  )
+  expected = Report {
+    triangles: 28,
+    grid: "31 x 31 x 11 cells of 0.2 mm",
+    solid: "7,000 cells, 56 mm3, from (0, 0, 0) to (6, 6, 2)",
+  }
+
+  with_tool(() => {
+    write_file("model", vertices + plate_faces)
+    expect_report("model", expected)
+  })
 }
 
 test "nothing is missed in the slot of an upright fork, and its curve is passed over"
     with scenarios {
   outline = ["0 6", "0 0", "4.4 0", "4.4 6", "2.4 6", "2.4 2", "2 2", "2 6"]
   vertices = [0, 2].flat_map(x => outline.map(yz => "v {x} {yz}\n")).join("")
-  expect_file_report(
-    vertices + plate_faces + "cstype bspline\ndeg 1\ncurv 0 1 1 2\nparm u 0 0 1 1\nend\n",
-    28,
-    "11 x 23 x 31",
-    "6,200 cells, 49.6 mm3, from (0, 0, 0) to (2, 4.4, 6)",
-  )
+  expected = Report {
+    triangles: 28,
+    grid: "11 x 23 x 31 cells of 0.2 mm",
+    solid: "6,200 cells, 49.6 mm3, from (0, 0, 0) to (2, 4.4, 6)",
+  }
+
+  with_tool(() => {
+    write_file(
+      "model",
+      vertices + plate_faces + "cstype bspline\ndeg 1\ncurv 0 1 1 2\nparm u 0 0 1 1\nend\n",
+    )
+    expect_report("model", expected)
+  })
 }
 
 // Joins the latest eight vertices into a box, which may lean.
@@ -386,12 +452,17 @@ test "a text STL on one line is refused, if it's joined to another or to an OBJ"
 test "an OBJ's later lines are read if they end in a carriage return, or follow a byte-order mark"
     with scenarios {
   arm = box_lines([3, 1, 1], [8, 3, 3])
-  expect_file_report(
-    torso.replace("\n", "\r\n") + each("# arm\n{arm}".replace("\n", "\r"), "\u{feff}{arm}"),
-    24,
-    "41 x 21 x 21",
-    "10,000 cells, 80 mm3, from (0, 0, 0) to (8, 4, 4)",
-  )
+  contents = torso.replace("\n", "\r\n") + each("# arm\n{arm}".replace("\n", "\r"), "\u{feff}{arm}")
+  expected = Report {
+    triangles: 24,
+    grid: "41 x 21 x 21 cells of 0.2 mm",
+    solid: "10,000 cells, 80 mm3, from (0, 0, 0) to (8, 4, 4)",
+  }
+
+  with_tool(() => {
+    write_file("model", contents)
+    expect_report("model", expected)
+  })
 }
 
 test "a mirrored part is kept, and reported as inside out" with scenarios {
@@ -563,21 +634,6 @@ test "a sponge's pieces, hollows and mesh are those of a plain model" (seed: u64
   })
 }
 
-// Checks the whole report on a model with no cell in the band and no inside-out part.
-fn expect_repairs(command: Str, triangles: Int, grid: Str, solid: Str, rest: Str) {
-  expected = """
-    Triangles: {triangles.with_commas()}
-    Grid: {grid}
-    Solid: {solid}
-    Band of uncertainty: winding numbers within 0.01 of 0.5 or -0.5
-    In the band: 0 cells
-    Inside-out parts: 0
-    {rest}
-
-    """
-  expect run_command(command) == CommandResult { stdout: expected }
-}
-
 // Its three hollows have one, two and three cells.
 const pockets = box_lines([0, 0, 0], [8, 4, 4])
   + box_lines([2.2, 2, 2], [2, 2.2, 2.2])
@@ -586,21 +642,20 @@ const pockets = box_lines([0, 0, 0], [8, 4, 4])
 
 test "--fill fills the hollows up to its limit, and a larger one stays" with scenarios {
   solid = "15,994 cells, 127.952 mm3, from (0, 0, 0) to (8, 4, 4)"
-  rest = """
-    Missed surfaces, too thin to fill a cell: 0
-    Pieces: 1
-      1. main: {solid}
-    Filled: 2
-      - 2 cells, 0.016 mm3, from (4, 2, 2) to (4.2, 2.4, 2.2)
-      - 1 cell, 0.008 mm3, from (2, 2, 2) to (2.2, 2.2, 2.2)
-    Floating after repairs: 0
-    Sealed hollows: 1
-      - 3 cells, 0.024 mm3, from (6, 2, 2) to (6.2, 2.6, 2.2)
-    Parts thinner than 0.8 mm: 0
-    """
+  expected = Report {
+    triangles: 48,
+    grid: "41 x 21 x 21 cells of 0.2 mm",
+    solid,
+    filled: [
+      "2 cells, 0.016 mm3, from (4, 2, 2) to (4.2, 2.4, 2.2)",
+      "1 cell, 0.008 mm3, from (2, 2, 2) to (2.2, 2.2, 2.2)",
+    ],
+    hollows: ["3 cells, 0.024 mm3, from (6, 2, 2) to (6.2, 2.6, 2.2)"],
+  }
+
   with_tool(() => {
     write_file("pockets.obj", pockets)
-    expect_repairs("pockets.obj --fill 0.016", 48, "41 x 21 x 21 cells of 0.2 mm", solid, rest)
+    expect_report("pockets.obj --fill 0.016", expected)
   })
 }
 
@@ -634,34 +689,30 @@ test "--join bridges the gaps up to its limit, but not by way of a removed piece
     + box_lines([-2.2, -2.2, 0], [-0.2, -0.2, 2])
     + box_lines([1, 1, 4.2], [3, 3, 4.6])
     + box_lines([1, 1, 4.8], [3, 3, 6.8])
-  rest = """
-    Missed surfaces, too thin to fill a cell: 0
-    Pieces: 6
-      1. floating, kept: 1,000 cells, 8 mm3, from (-2.2, -2.2, 0) to (-0.2, -0.2, 2)
-      2. main: 8,000 cells, 64 mm3, from (0, 0, 0) to (4, 4, 4)
-      3. floating, kept: 1,000 cells, 8 mm3, from (4.6, 1, 1) to (6.6, 3, 3)
-      4. floating, kept: 396 cells, 3.168 mm3, from (6.8, 1.4, 1.4) to (9, 2.6, 2.6)
-      5. floating, removed: 200 cells, 1.6 mm3, from (1, 1, 4.2) to (3, 3, 4.6)
-      6. floating, kept: 1,000 cells, 8 mm3, from (1, 1, 4.8) to (3, 3, 6.8)
-    Joined: 3
-      - 300 cells, 2.4 mm3, from (4, 1, 1) to (4.6, 3, 3)
-      - 70 cells, 0.56 mm3, from (-0.4, -0.4, 0) to (0.2, 0.2, 2)
-      - 36 cells, 0.288 mm3, from (6.6, 1.4, 1.4) to (6.8, 2.6, 2.6)
-    Floating after repairs: 1
-      - 1,000 cells, 8 mm3, from (1, 1, 4.8) to (3, 3, 6.8)
-    Sealed hollows: 0
-    Parts thinner than 0.8 mm: 1
-      - 50 cells, 0.4 mm3, from (-0.4, -0.4, 0) to (0.2, 0.2, 2)
-    """
+  expected = Report {
+    triangles: 72,
+    grid: "57 x 32 x 35 cells of 0.2 mm",
+    solid: "11,596 cells, 92.768 mm3, from (-2.2, -2.2, 0) to (9, 4, 6.8)",
+    pieces: [
+      "floating, kept: 1,000 cells, 8 mm3, from (-2.2, -2.2, 0) to (-0.2, -0.2, 2)",
+      "main: 8,000 cells, 64 mm3, from (0, 0, 0) to (4, 4, 4)",
+      "floating, kept: 1,000 cells, 8 mm3, from (4.6, 1, 1) to (6.6, 3, 3)",
+      "floating, kept: 396 cells, 3.168 mm3, from (6.8, 1.4, 1.4) to (9, 2.6, 2.6)",
+      "floating, removed: 200 cells, 1.6 mm3, from (1, 1, 4.2) to (3, 3, 4.6)",
+      "floating, kept: 1,000 cells, 8 mm3, from (1, 1, 4.8) to (3, 3, 6.8)",
+    ],
+    joined: [
+      "300 cells, 2.4 mm3, from (4, 1, 1) to (4.6, 3, 3)",
+      "70 cells, 0.56 mm3, from (-0.4, -0.4, 0) to (0.2, 0.2, 2)",
+      "36 cells, 0.288 mm3, from (6.6, 1.4, 1.4) to (6.8, 2.6, 2.6)",
+    ],
+    floating: ["1,000 cells, 8 mm3, from (1, 1, 4.8) to (3, 3, 6.8)"],
+    thin_parts: ["50 cells, 0.4 mm3, from (-0.4, -0.4, 0) to (0.2, 0.2, 2)"],
+  }
+
   with_tool(() => {
     write_file("loose.obj", loose)
-    expect_repairs(
-      "loose.obj --join 0.6 --remove 5",
-      72,
-      "57 x 32 x 35 cells of 0.2 mm",
-      "11,596 cells, 92.768 mm3, from (-2.2, -2.2, 0) to (9, 4, 6.8)",
-      rest,
-    )
+    expect_report("loose.obj --join 0.6 --remove 5", expected)
   })
 }
 
@@ -681,33 +732,21 @@ test "--thicken builds up a lance beyond the grid, and its mesh needs no more re
     "8,100 cells, 64.8 mm3, from (0, 0, 0) to (4, 4, 9)",
     "8,304 cells, 66.432 mm3, from (0, 0, 0) to (4.2, 4, 9)",
   )
-  first = """
-    Missed surfaces, too thin to fill a cell: 0
-    Pieces: 1
-      1. main: {before}
-    Thickened: 1
-      - 204 cells, 1.632 mm3, from (3.2, 1.6, 3.6) to (4.2, 2.4, 8.8)
-    Floating after repairs: 0
-    Sealed hollows: 0
-    Parts thinner than 0.8 mm: 0
-    Wrote: 5,612 triangles
-    """
-  second = """
-    Missed surfaces, too thin to fill a cell: 0
-    Pieces: 1
-      1. main: {after}
-    Filled: 0
-    Joined: 0
-    Thickened: 0
-    Floating after repairs: 0
-    Sealed hollows: 0
-    Parts thinner than 0.8 mm: 0
-    """
   grid = "21 x 21 x 46 cells of 0.2 mm"
+  first = Report {
+    triangles: 24,
+    grid,
+    solid: before,
+    thickened: ["204 cells, 1.632 mm3, from (3.2, 1.6, 3.6) to (4.2, 2.4, 8.8)"],
+    wrote: ["Wrote: 5,612 triangles"],
+  }
+
+  second = Report { triangles: 5612, grid, solid: after, filled: [], joined: [], thickened: [] }
+
   with_tool(() => {
     write_file("lance.obj", torso + box_lines([3.6, 1.8, 3], [4, 2.2, 9]))
-    expect_repairs("lance.obj --thicken -o lance.stl", 24, grid, before, first)
-    expect_repairs("lance.stl --thicken --join 1 --fill 1", 5612, grid, after, second)
+    expect_report("lance.obj --thicken -o lance.stl", first)
+    expect_report("lance.stl --thicken --join 1 --fill 1", second)
   })
 }
 
@@ -715,35 +754,28 @@ test "a slanted pin that's a block's only join is listed, and --thicken builds i
     with scenarios {
   pin = "v 2.05 2.95 3\nv 2.35 2.95 3\nv 2.05 3.25 3\nv 2.35 3.25 3\n"
     + "v 4.05 2.95 5\nv 4.35 2.95 5\nv 4.05 3.25 5\nv 4.35 3.25 5\n{box_faces}"
-  listed = """
-    Missed surfaces, too thin to fill a cell: 0
-    Pieces: 2
-      1. main: 18,001 cells, 144.008 mm3, from (0, 0, 0) to (6, 6, 4.2)
-      2. floating, kept: 11,701 cells, 93.608 mm3, from (0, 0, 4.2) to (6, 6, 7)
-    """
-  as_modeled = """
-    Sealed hollows: 0
-    Parts thinner than 0.8 mm: 1
-      - 2 cells, 0.016 mm3, from (3.2, 3, 4) to (3.6, 3.2, 4.4)
-    """
-  thickened = """
-    Thickened: 1
-      - 34 cells, 0.272 mm3, from (3, 2.6, 4) to (3.8, 3.6, 4.4)
-    Floating after repairs: 0
-    Sealed hollows: 0
-    Parts thinner than 0.8 mm: 0
-    Wrote: 15,128 triangles
-    """
-  (command, rest) = each(("pin.obj", as_modeled), ("pin.obj --thicken -o pin.stl", thickened))
+  as_modeled = Report {
+    triangles: 36,
+    grid: "31 x 31 x 36 cells of 0.2 mm",
+    solid: "29,702 cells, 237.616 mm3, from (0, 0, 0) to (6, 6, 7)",
+    pieces: [
+      "main: 18,001 cells, 144.008 mm3, from (0, 0, 0) to (6, 6, 4.2)",
+      "floating, kept: 11,701 cells, 93.608 mm3, from (0, 0, 4.2) to (6, 6, 7)",
+    ],
+    thin_parts: ["2 cells, 0.016 mm3, from (3.2, 3, 4) to (3.6, 3.2, 4.4)"],
+  }
+
+  built_up = Report {
+    ..as_modeled,
+    thickened: ["34 cells, 0.272 mm3, from (3, 2.6, 4) to (3.8, 3.6, 4.4)"],
+    thin_parts: [],
+    wrote: ["Wrote: 15,128 triangles"],
+  }
+
+  (command, expected) = each(("pin.obj", as_modeled), ("pin.obj --thicken -o pin.stl", built_up))
   with_tool(() => {
     write_file("pin.obj", box_lines([0, 0, 0], [6, 6, 4]) + box_lines([0, 0, 4.4], [6, 6, 7]) + pin)
-    expect_repairs(
-      command,
-      36,
-      "31 x 31 x 36 cells of 0.2 mm",
-      "29,702 cells, 237.616 mm3, from (0, 0, 0) to (6, 6, 7)",
-      "{listed}\n{rest}",
-    )
+    expect_report(command, expected)
   })
 }
 
@@ -757,28 +789,23 @@ fn slotted_plate(left: F64, stray_y: F64) -> Text {
 }
 
 test "a slot stays open, though its plate's outline overshoots or crosses itself" with scenarios {
-  rest = """
-    Missed surfaces, too thin to fill a cell: 0
-    Pieces: 2
-      1. main: 22,500 cells, 180 mm3, from (0, 0, 0) to (12, 12, 2)
-      2. floating, kept: 22,500 cells, 180 mm3, from (14, 0, 0) to (26, 12, 2)
-    Thickened: 0
-    Floating after repairs: 1
-      - 22,500 cells, 180 mm3, from (14, 0, 0) to (26, 12, 2)
-    Sealed hollows: 0
-    Parts thinner than 0.8 mm: 0
-    Wrote: 31,200 triangles
-    """
+  expected = Report {
+    triangles: 64,
+    grid: "131 x 62 x 11 cells of 0.2 mm",
+    solid: "45,000 cells, 360 mm3, from (0, 0, 0) to (26, 12, 2)",
+    pieces: [
+      "main: 22,500 cells, 180 mm3, from (0, 0, 0) to (12, 12, 2)",
+      "floating, kept: 22,500 cells, 180 mm3, from (14, 0, 0) to (26, 12, 2)",
+    ],
+    thickened: [],
+    floating: ["22,500 cells, 180 mm3, from (14, 0, 0) to (26, 12, 2)"],
+    wrote: ["Wrote: 31,200 triangles"],
+  }
+
   with_tool(() => {
     write_file("overshoot.obj", slotted_plate(0.0, 0.0))
     write_file("crossing.obj", slotted_plate(14.0, -0.01))
-    expect_repairs(
-      "overshoot.obj crossing.obj --thicken -o plates.stl",
-      64,
-      "131 x 62 x 11 cells of 0.2 mm",
-      "45,000 cells, 360 mm3, from (0, 0, 0) to (26, 12, 2)",
-      rest,
-    )
+    expect_report("overshoot.obj crossing.obj --thicken -o plates.stl", expected)
   })
 }
 
@@ -788,28 +815,24 @@ test "a pocket that thickening seals is listed" with scenarios {
     + box_lines([4, 0, 0], [6, 6, 4])
     + box_lines([0, 0, 0], [6, 2, 4])
     + box_lines([0, 4, 0], [6, 6, 4])
-  rest = """
-    Missed surfaces, too thin to fill a cell: 0
-    Pieces: 2
-      1. main: 17,000 cells, 136 mm3, from (0, 0, 0) to (6, 6, 4)
-      2. floating, kept: 400 cells, 3.2 mm3, from (1, 1, 4.2) to (5, 5, 4.4)
-    Thickened: 2
-      - 584 cells, 4.672 mm3, from (0.8, 0.8, 3.6) to (5.2, 5.2, 4.2)
-      - 288 cells, 2.304 mm3, from (1.6, 1.6, 4.4) to (4.4, 4.4, 4.8)
-    Floating after repairs: 0
-    Sealed hollows: 1
-      - 896 cells, 7.168 mm3, from (2, 2, 2) to (4, 4, 3.8)
-    Parts thinner than 0.8 mm: 0
-    """
+  expected = Report {
+    triangles: 72,
+    grid: "31 x 31 x 23 cells of 0.2 mm",
+    solid: "17,400 cells, 139.2 mm3, from (0, 0, 0) to (6, 6, 4.4)",
+    pieces: [
+      "main: 17,000 cells, 136 mm3, from (0, 0, 0) to (6, 6, 4)",
+      "floating, kept: 400 cells, 3.2 mm3, from (1, 1, 4.2) to (5, 5, 4.4)",
+    ],
+    thickened: [
+      "584 cells, 4.672 mm3, from (0.8, 0.8, 3.6) to (5.2, 5.2, 4.2)",
+      "288 cells, 2.304 mm3, from (1.6, 1.6, 4.4) to (4.4, 4.4, 4.8)",
+    ],
+    hollows: ["896 cells, 7.168 mm3, from (2, 2, 2) to (4, 4, 3.8)"],
+  }
+
   with_tool(() => {
     write_file("lid.obj", pot + box_lines([1, 1, 4.2], [5, 5, 4.4]))
-    expect_repairs(
-      "lid.obj --thicken",
-      72,
-      "31 x 31 x 23 cells of 0.2 mm",
-      "17,400 cells, 139.2 mm3, from (0, 0, 0) to (6, 6, 4.4)",
-      rest,
-    )
+    expect_report("lid.obj --thicken", expected)
   })
 }
 
@@ -817,31 +840,26 @@ test "rounds fill, then join, then thicken, whatever the order of the options" w
   chest = box_lines([0, 0, 0], [8, 4, 4])
     + box_lines([7.5, 0.5, 0.5], [4, 3.5, 3.5])
     + box_lines([-3, 1, 4.5], [0, 3, 7])
-  rest = """
-    Missed surfaces, too thin to fill a cell: 0
-    Pieces: 2
-      1. main: 772 cells, 96.5 mm3, from (0, 0, 0) to (8, 4, 4)
-      2. floating, kept: 120 cells, 15 mm3, from (-3, 1, 4.5) to (0, 3, 7)
-    Filled: 1
-      - 252 cells, 31.5 mm3, from (4, 0.5, 0.5) to (7.5, 3.5, 3.5)
-    Joined: 1
-      - 16 cells, 2 mm3, from (-0.5, 1, 3.5) to (0.5, 3, 5)
-    Thickened: 2
-      - 14 cells, 1.75 mm3, from (-1.5, 1, 2.5) to (0, 3, 4.5)
-      - 14 cells, 1.75 mm3, from (0, 1, 4) to (1.5, 3, 6)
-    Floating after repairs: 0
-    Sealed hollows: 0
-    Parts thinner than 1.5 mm: 0
-    """
+  expected = Report {
+    triangles: 36,
+    grid: "23 x 9 x 15 cells of 0.5 mm",
+    solid: "892 cells, 111.5 mm3, from (-3, 0, 0) to (8, 4, 7)",
+    pieces: [
+      "main: 772 cells, 96.5 mm3, from (0, 0, 0) to (8, 4, 4)",
+      "floating, kept: 120 cells, 15 mm3, from (-3, 1, 4.5) to (0, 3, 7)",
+    ],
+    filled: ["252 cells, 31.5 mm3, from (4, 0.5, 0.5) to (7.5, 3.5, 3.5)"],
+    joined: ["16 cells, 2 mm3, from (-0.5, 1, 3.5) to (0.5, 3, 5)"],
+    thickened: [
+      "14 cells, 1.75 mm3, from (-1.5, 1, 2.5) to (0, 3, 4.5)",
+      "14 cells, 1.75 mm3, from (0, 1, 4) to (1.5, 3, 6)",
+    ],
+    thickness: 1.5,
+  }
+
   with_tool(() => {
     write_file("chest.obj", chest)
-    expect_repairs(
-      "chest.obj --cell 0.5 --thickness 1.5 --thicken --join 1 --fill 40",
-      36,
-      "23 x 9 x 15 cells of 0.5 mm",
-      "892 cells, 111.5 mm3, from (-3, 0, 0) to (8, 4, 7)",
-      rest,
-    )
+    expect_report("chest.obj --cell 0.5 --thickness 1.5 --thicken --join 1 --fill 40", expected)
   })
 }
 
@@ -874,21 +892,20 @@ test "--thicken brings back a missed blade, but not a distant speck" with scenar
     + box_lines([3, 2.02, 0.05], [6.9, 2.06, 2.9])
     + box_lines([1.02, 1.02, 6.02], [1.06, 1.06, 6.06])
   solid = "8,000 cells, 64 mm3, from (0, 0, 0) to (4, 4, 4)"
-  rest = """
-    Missed surfaces, too thin to fill a cell: 2
-      - 210 cells, 1.68 mm3, from (4.2, 2, 0) to (7, 2.2, 3)
-      - 1 cell, 0.008 mm3, from (1, 1, 6) to (1.2, 1.2, 6.2)
-    Pieces: 1
-      1. main: {solid}
-    Thickened: 1
-      - 1,062 cells, 8.496 mm3, from (4, 1.6, 0) to (7.2, 2.6, 3.2)
-    Floating after repairs: 0
-    Sealed hollows: 0
-    Parts thinner than 0.8 mm: 0
-    """
+  expected = Report {
+    triangles: 36,
+    grid: "35 x 21 x 31 cells of 0.2 mm",
+    solid,
+    missed: [
+      "210 cells, 1.68 mm3, from (4.2, 2, 0) to (7, 2.2, 3)",
+      "1 cell, 0.008 mm3, from (1, 1, 6) to (1.2, 1.2, 6.2)",
+    ],
+    thickened: ["1,062 cells, 8.496 mm3, from (4, 1.6, 0) to (7.2, 2.6, 3.2)"],
+  }
+
   with_tool(() => {
     write_file("blade.obj", blade)
-    expect_repairs("blade.obj --thicken", 36, "35 x 21 x 31 cells of 0.2 mm", solid, rest)
+    expect_report("blade.obj --thicken", expected)
     expect run_command("blade.obj --fill 9 --join 9").stdout.contains("Filled: 0\nJoined: 0\n")
   })
 }
@@ -897,27 +914,19 @@ test "a turned cube's corner isn't missed, so --thicken doesn't weld it to a blo
   turned = "v 3.15 3 2.4\nv 5.15 1 3.4\nv 4.15 5 4.4\nv 6.15 3 5.4\n"
     + "v 1.15 2 4.4\nv 3.15 0 5.4\nv 2.15 4 6.4\nv 4.15 2 7.4\n{box_faces}"
   loose = "3,375 cells, 27 mm3, from (1.2, 0.2, 2.6) to (6, 5, 7.4)"
-  rest = """
-    Missed surfaces, too thin to fill a cell: 0
-    Pieces: 2
-      1. main: 9,000 cells, 72 mm3, from (0, 0, 0) to (6, 6, 2)
-      2. floating, kept: {loose}
-    Thickened: 0
-    Floating after repairs: 1
-      - {loose}
-    Sealed hollows: 0
-    Parts thinner than 0.8 mm: 0
-    Wrote: 10,340 triangles
-    """
+  expected = Report {
+    triangles: 24,
+    grid: "31 x 31 x 38 cells of 0.2 mm",
+    solid: "12,375 cells, 99 mm3, from (0, 0, 0) to (6, 6, 7.4)",
+    pieces: ["main: 9,000 cells, 72 mm3, from (0, 0, 0) to (6, 6, 2)", "floating, kept: {loose}"],
+    thickened: [],
+    floating: [loose],
+    wrote: ["Wrote: 10,340 triangles"],
+  }
+
   with_tool(() => {
     write_file("corner.obj", box_lines([0, 0, 0], [6, 6, 2]) + turned)
-    expect_repairs(
-      "corner.obj --thicken -o corner.stl",
-      24,
-      "31 x 31 x 38 cells of 0.2 mm",
-      "12,375 cells, 99 mm3, from (0, 0, 0) to (6, 6, 7.4)",
-      rest,
-    )
+    expect_report("corner.obj --thicken -o corner.stl", expected)
   })
 }
 
@@ -925,24 +934,20 @@ test "a hair across a gap is missed, though that's just one cell near the solid"
   hair = box_lines([0, 0, 0], [4, 4, 2])
     + box_lines([0, 0, 2.6], [4, 4, 4])
     + box_lines([2.02, 2.02, 1], [2.08, 2.08, 3])
-  rest = """
-    Missed surfaces, too thin to fill a cell: 1
-      - 1 cell, 0.008 mm3, from (2, 2, 2.2) to (2.2, 2.2, 2.4)
-    Pieces: 2
-      1. main: 4,000 cells, 32 mm3, from (0, 0, 0) to (4, 4, 2)
-      2. floating, kept: 2,800 cells, 22.4 mm3, from (0, 0, 2.6) to (4, 4, 4)
-    Sealed hollows: 0
-    Parts thinner than 0.8 mm: 0
-    """
+  expected = Report {
+    triangles: 36,
+    grid: "21 x 21 x 21 cells of 0.2 mm",
+    solid: "6,800 cells, 54.4 mm3, from (0, 0, 0) to (4, 4, 4)",
+    missed: ["1 cell, 0.008 mm3, from (2, 2, 2.2) to (2.2, 2.2, 2.4)"],
+    pieces: [
+      "main: 4,000 cells, 32 mm3, from (0, 0, 0) to (4, 4, 2)",
+      "floating, kept: 2,800 cells, 22.4 mm3, from (0, 0, 2.6) to (4, 4, 4)",
+    ],
+  }
+
   with_tool(() => {
     write_file("hair.obj", hair)
-    expect_repairs(
-      "hair.obj",
-      36,
-      "21 x 21 x 21 cells of 0.2 mm",
-      "6,800 cells, 54.4 mm3, from (0, 0, 0) to (4, 4, 4)",
-      rest,
-    )
+    expect_report("hair.obj", expected)
   })
 }
 
@@ -1012,20 +1017,6 @@ fn lowest(listed: [Text]) -> F64? {
   listed.filter_map(line => line.cut(')').0.cut_last(' ').1?.to_float()).min()
 }
 
-// Checks the whole report on a saved mesh, which has to be one piece with no faults.
-fn expect_one_piece(command: Str, triangles: Int, grid: Str, solid: Str, ending: Str) {
-  rest = """
-    Missed surfaces, too thin to fill a cell: 0
-    Pieces: 1
-      1. main: {solid}
-    Sealed hollows: 0
-    {ending}
-    """
-  expect_repairs(command, triangles, grid, solid, rest)
-}
-
-const none_thin = "Parts thinner than 0.8 mm: 0"
-
 test "--split gives each floating piece its own file, at its own coordinates" with scenarios {
   parts = box_lines([0, 0, 1], [4, 4, 5])
     + box_lines([5, 0, 0], [7, 1, 3])
@@ -1034,73 +1025,74 @@ test "--split gives each floating piece its own file, at its own coordinates" wi
     "8,000 cells, 64 mm3, from (0, 0, 1) to (4, 4, 5)",
     "500 cells, 4 mm3, from (1, 1, 6) to (3, 3, 7)",
   )
-  rest = """
-    Missed surfaces, too thin to fill a cell: 0
-    Pieces: 3
-      1. floating, kept: 750 cells, 6 mm3, from (5, 0, 0) to (7, 1, 3)
-      2. main: {body}
-      3. floating, kept: {plume}
-    Sealed hollows: 0
-    Parts thinner than 0.8 mm: 0
-    Wrote: 4,800 triangles
-    Wrote piece 1: 1,100 triangles
-    Wrote piece 3: 800 triangles
-    """
+  expected = Report {
+    triangles: 36,
+    grid: "36 x 21 x 36 cells of 0.2 mm",
+    solid: "9,250 cells, 74 mm3, from (0, 0, 0) to (7, 4, 7)",
+    pieces: [
+      "floating, kept: 750 cells, 6 mm3, from (5, 0, 0) to (7, 1, 3)",
+      "main: {body}",
+      "floating, kept: {plume}",
+    ],
+    wrote: [
+      "Wrote: 4,800 triangles",
+      "Wrote piece 1: 1,100 triangles",
+      "Wrote piece 3: 800 triangles",
+    ],
+  }
+
+  plume_alone = Report { triangles: 800, grid: "11 x 11 x 6 cells of 0.2 mm", solid: plume }
+
+  body_alone = Report {
+    triangles: 4800,
+    grid: "21 x 21 x 21 cells of 0.2 mm",
+    solid: body,
+    wrote: ["Wrote: 4,800 triangles"],
+  }
+
   with_tool(() => {
     write_file("parts.obj", parts)
-    expect_repairs(
-      "parts.obj -o knight.v2.stl --split",
-      36,
-      "36 x 21 x 36 cells of 0.2 mm",
-      "9,250 cells, 74 mm3, from (0, 0, 0) to (7, 4, 7)",
-      rest,
-    )
-    expect_one_piece("knight.v2-3.stl", 800, "11 x 11 x 6 cells of 0.2 mm", plume, none_thin)
-    expect_one_piece(
-      "knight.v2.stl -o again.stl --split",
-      4800,
-      "21 x 21 x 21 cells of 0.2 mm",
-      body,
-      "{none_thin}\nWrote: 4,800 triangles",
-    )
+    expect_report("parts.obj -o knight.v2.stl --split", expected)
+    expect_report("knight.v2-3.stl", plume_alone)
+    expect_report("knight.v2.stl -o again.stl --split", body_alone)
     expect read_file_bytes("again.stl") == read_file_bytes("knight.v2.stl")
   })
 }
 
 test "a removed piece gets no file, and a folder's dots don't count" with scenarios {
   shield = "64 cells, 8 mm3, from (4, 1, 4) to (6, 3, 6)"
-  rest = """
-    Missed surfaces, too thin to fill a cell: 0
-    Pieces: 3
-      1. main: 512 cells, 64 mm3, from (0, 0, 0) to (4, 4, 4)
-      2. floating, removed: 64 cells, 8 mm3, from (-3, 0, 1) to (-1, 2, 3)
-      3. floating, kept: {shield}
-    Sealed hollows: 0
-    Parts thinner than 1 mm: 1
-      - 8 cells, 1 mm3, from (3.5, 1, 3.5) to (4.5, 3, 4.5)
-    Wrote: 768 triangles
-    Wrote piece 3: 192 triangles
-    """
+  expected = Report {
+    triangles: 36,
+    grid: "19 x 9 x 13 cells of 0.5 mm",
+    solid: "640 cells, 80 mm3, from (-3, 0, 0) to (6, 4, 6)",
+    pieces: [
+      "main: 512 cells, 64 mm3, from (0, 0, 0) to (4, 4, 4)",
+      "floating, removed: 64 cells, 8 mm3, from (-3, 0, 1) to (-1, 2, 3)",
+      "floating, kept: {shield}",
+    ],
+    thickness: 1.0,
+    thin_parts: ["8 cells, 1 mm3, from (3.5, 1, 3.5) to (4.5, 3, 4.5)"],
+    wrote: ["Wrote: 768 triangles", "Wrote piece 3: 192 triangles"],
+  }
+
+  shield_alone = Report {
+    triangles: 192,
+    grid: "5 x 5 x 5 cells of 0.5 mm",
+    solid: shield,
+    thickness: 1.0,
+  }
+
   with_tool(() => {
     write_file(
       "v1.2/parts.obj",
       torso + box_lines([-3, 0, 1], [-1, 2, 3]) + box_lines([4, 1, 4], [6, 3, 6]),
     )
-    expect_repairs(
+    expect_report(
       "v1.2/parts.obj --cell 0.5 --thickness 1 --remove 2 -o v1.2/figure --split",
-      36,
-      "19 x 9 x 13 cells of 0.5 mm",
-      "640 cells, 80 mm3, from (-3, 0, 0) to (6, 4, 6)",
-      rest,
+      expected,
     )
     expect read_file_bytes("v1.2/figure-2") is none
-    expect_one_piece(
-      "v1.2/figure-3 --cell 0.5 --thickness 1",
-      192,
-      "5 x 5 x 5 cells of 0.5 mm",
-      shield,
-      "Parts thinner than 1 mm: 0",
-    )
+    expect_report("v1.2/figure-3 --cell 0.5 --thickness 1", shield_alone)
   })
 }
 
@@ -1112,38 +1104,36 @@ test "it's the repaired solid that's split, and joined pieces take their lowest 
     + box_lines([1, 1, 6], [3, 3, 6.4])
     + box_lines([6, 1, 3.4], [8, 3, 5.4])
   pair = "1,350 cells, 10.8 mm3, from (6, 1, 2) to (8, 3, 5.4)"
-  rest = """
-    Missed surfaces, too thin to fill a cell: 0
-    Pieces: 5
-      1. main: 8,000 cells, 64 mm3, from (0, 0, 0) to (4, 4, 4)
-      2. floating, kept: 1,000 cells, 8 mm3, from (-2.2, 1, 1) to (-0.2, 3, 3)
-      3. floating, kept: 250 cells, 2 mm3, from (6, 1, 2) to (7, 3, 3)
-      4. floating, kept: 1,000 cells, 8 mm3, from (6, 1, 3.4) to (8, 3, 5.4)
-      5. floating, kept: 200 cells, 1.6 mm3, from (1, 1, 6) to (3, 3, 6.4)
-    Joined: 2
-      - 100 cells, 0.8 mm3, from (-0.2, 1, 1) to (0, 3, 3)
-      - 100 cells, 0.8 mm3, from (6, 1, 3) to (7, 3, 3.4)
-    Thickened: 1
-      - 192 cells, 1.536 mm3, from (0.8, 0.8, 5.8) to (3.2, 3.2, 6.6)
-    Floating after repairs: 2
-      - {pair}
-      - 392 cells, 3.136 mm3, from (0.8, 0.8, 5.8) to (3.2, 3.2, 6.6)
-    Sealed hollows: 0
-    Parts thinner than 0.8 mm: 0
-    Wrote: 5,680 triangles
-    Wrote piece 3: 1,620 triangles
-    Wrote piece 5: 880 triangles
-    """
+  expected = Report {
+    triangles: 60,
+    grid: "52 x 21 x 33 cells of 0.2 mm",
+    solid: "10,450 cells, 83.6 mm3, from (-2.2, 0, 0) to (8, 4, 6.4)",
+    pieces: [
+      "main: 8,000 cells, 64 mm3, from (0, 0, 0) to (4, 4, 4)",
+      "floating, kept: 1,000 cells, 8 mm3, from (-2.2, 1, 1) to (-0.2, 3, 3)",
+      "floating, kept: 250 cells, 2 mm3, from (6, 1, 2) to (7, 3, 3)",
+      "floating, kept: 1,000 cells, 8 mm3, from (6, 1, 3.4) to (8, 3, 5.4)",
+      "floating, kept: 200 cells, 1.6 mm3, from (1, 1, 6) to (3, 3, 6.4)",
+    ],
+    joined: [
+      "100 cells, 0.8 mm3, from (-0.2, 1, 1) to (0, 3, 3)",
+      "100 cells, 0.8 mm3, from (6, 1, 3) to (7, 3, 3.4)",
+    ],
+    thickened: ["192 cells, 1.536 mm3, from (0.8, 0.8, 5.8) to (3.2, 3.2, 6.6)"],
+    floating: [pair, "392 cells, 3.136 mm3, from (0.8, 0.8, 5.8) to (3.2, 3.2, 6.6)"],
+    wrote: [
+      "Wrote: 5,680 triangles",
+      "Wrote piece 3: 1,620 triangles",
+      "Wrote piece 5: 880 triangles",
+    ],
+  }
+
+  pair_alone = Report { triangles: 1620, grid: "11 x 11 x 18 cells of 0.2 mm", solid: pair }
+
   with_tool(() => {
     write_file("loose.obj", loose)
-    expect_repairs(
-      "loose.obj --join 0.4 --thicken -o mended.stl --split",
-      60,
-      "52 x 21 x 33 cells of 0.2 mm",
-      "10,450 cells, 83.6 mm3, from (-2.2, 0, 0) to (8, 4, 6.4)",
-      rest,
-    )
-    expect_one_piece("mended-3.stl", 1620, "11 x 11 x 18 cells of 0.2 mm", pair, none_thin)
+    expect_report("loose.obj --join 0.4 --thicken -o mended.stl --split", expected)
+    expect_report("mended-3.stl", pair_alone)
   })
 }
 
