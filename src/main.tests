@@ -564,6 +564,26 @@ fn corner_of(cell: Cell, further: F64) -> [F64; 3] {
   corner
 }
 
+// At least one of its cells is solid.
+fn any_sponge(seed: u64) -> List<Bool> {
+  var is_solid = speckled(sponge, seed)
+  is_solid[sponge.index([1, 1, 1])] = true
+  is_solid
+}
+
+// A box for each solid cell, which reaches this much of a cell beyond it on every side.
+fn boxes_for(is_solid: [Bool], overlap: F64) -> List<Triangle> {
+  var model = List<Triangle>()
+  for index, solid in is_solid {
+    cell = sponge.cell(index)
+    if solid {
+      model.append(cuboid(corner_of(cell, -overlap), corner_of(cell, 1.0 + overlap)))
+    }
+  }
+
+  model
+}
+
 fn groups_of(is_marked: [Bool]) -> List<Set<Int>> {
   var groups = List<Set<Int>>()
   for cell, is_member in is_marked {
@@ -590,14 +610,8 @@ fn described(group: Set<Int>) -> Text {
 
 test "a sponge's pieces, hollows and mesh are those of a plain model" (seed: u64, to_remove: u8)
     with scenarios {
-  var is_kept = speckled(sponge, seed), model = List<Triangle>()
-  is_kept[sponge.index([1, 1, 1])] = true
-  for cell, is_solid in is_kept {
-    if is_solid {
-      model.append(cuboid(corner_of(sponge.cell(cell), -0.1), corner_of(sponge.cell(cell), 1.1)))
-    }
-  }
-
+  var is_kept = any_sponge(seed)
+  model = boxes_for(is_kept, overlap: 0.1)
   groups = groups_of(is_kept)
   largest = groups.find_where(group => groups.all(other => other.size <= group.size))
   var command = "model --cell 0.5 -o out", expected = "Pieces: {groups.size}\n"
@@ -984,14 +998,7 @@ test "a repaired sponge's mesh has just the listed cells and troubles, and stand
   seed: u64,
   asked: [Bool; 4],
 ) with scenarios {
-  var is_solid = speckled(sponge, seed), model = List<Triangle>()
-  is_solid[sponge.index([1, 1, 1])] = true
-  for cell, solid in is_solid {
-    if solid {
-      model.append(cuboid(corner_of(sponge.cell(cell), 0.1), corner_of(sponge.cell(cell), 0.9)))
-    }
-  }
-
+  model = boxes_for(any_sponge(seed), overlap: -0.1)
   sizes = "--cell 0.5 --thickness {["0.5", "1", "1.5"][Int(seed % 3)]}"
   var command = "model {sizes} -o out"
   for n, option in ["--fill 0.25", "--join 1", "--thicken", "--remove-floating"] {
@@ -1208,14 +1215,7 @@ test "a split sponge's files are one piece each, and share out the one mesh's ce
   seed: u64,
   asked: [Bool; 4],
 ) with scenarios {
-  var is_solid = speckled(sponge, seed), model = List<Triangle>()
-  is_solid[sponge.index([1, 1, 1])] = true
-  for cell, solid in is_solid {
-    if solid {
-      model.append(cuboid(corner_of(sponge.cell(cell), 0.1), corner_of(sponge.cell(cell), 0.9)))
-    }
-  }
-
+  model = boxes_for(any_sponge(seed), overlap: -0.1)
   var command = "model --cell 0.5 --thickness 1"
   for n, option in ["--fill 0.25", "--join 0.5", "--thicken", "--remove-floating"] {
     if asked[n] { command.add(" {option}") }
