@@ -3,10 +3,12 @@ import server/scenarios {
   CommandResult, check_all_or_nothing, check_concurrent, read_file, read_file_bytes, run_command,
   write_file,
 }
+import ./features/models { base_and_body, staff, torso }
+import ./features/outcomes { Report, expect_refusal, expect_report, saved_triangles, volume_of }
 import ./geometry { Triangle }
 import ./lattice { Cell, Lattice }
 import ./plain
-import ./shapes { as_obj, as_text_stl, box, cube, inside_out, point }
+import ./shapes { as_obj, as_text_stl, box, box_faces, box_lines, cube, cuboid, inside_out, point }
 import ./solids { reachable, speckled }
 
 // The arm has a hole and overlaps the body, and the gem floats above them.
@@ -17,82 +19,6 @@ fn with_tool(scene: fn()) {
     ("gem", as_obj(box(point(0.0, 0.0, 4.0), point(1.0, 2.0, 5.0)))),
   ]
   scenarios.run(main, autostart: false, files: files.map(file => (file.0, file.1.bytes)), scene)
-}
-
-fn saved_triangles(name: Str) -> List<Triangle> {
-  contents = read_file_bytes(name) else panic("no mesh was saved")
-  var saved = Mesh {}
-  mesh_file.add_to(edit saved, contents) catch _ { panic("the saved mesh is damaged") }
-  saved.triangles()
-}
-
-// The volume that a saved mesh encloses, by the divergence theorem.
-fn volume_of(name: Str) -> F64 {
-  var total = 0.0
-  for triangle in saved_triangles(name) { total += triangle.a.dot(triangle.b.cross(triangle.c)) }
-  total / 6.0
-}
-
-fn expect_refusal(command: Str, exit_code: u8, message: Str) {
-  outcome = run_command(command)
-  expect (outcome.exit_code, outcome.stderr) == (exit_code, "onesolid: {message}\n")
-  expect read_file_bytes("out") is none
-}
-
-// A whole report. By default, it's on one piece with no faults, and nothing is repaired or saved.
-data Report {
-  triangles: Int,
-  grid: Text,
-  solid: Text,
-  missed: List<Text> = [],
-  pieces: List<Text>? = none,  // Without this, the whole solid is the main piece.
-
-  // A repair's list is none if the repair wasn't asked for.
-  filled: List<Text>? = none,
-  joined: List<Text>? = none,
-  thickened: List<Text>? = none,
-  floating: List<Text> = [],
-
-  hollows: List<Text> = [],
-  thickness: F64 = 0.8,
-  thin_parts: List<Text> = [],
-  wrote: List<Text> = [],
-}
-
-fn section(title: Str, findings: [Text]) -> Text {
-  "{title}: {findings.size}\n" + findings.map(finding => "  - {finding}\n").join("")
-}
-
-fn Report.text(self) -> Text {
-  var text = """
-    Triangles: {@triangles.with_commas()}
-    Grid: {@grid}
-    Solid: {@solid}
-    Band of uncertainty: winding numbers within 0.01 of 0.5 or -0.5
-    In the band: 0 cells
-    Inside-out parts: 0
-
-    """
-  text.add(section("Missed surfaces, too thin to fill a cell", @missed))
-  piece_lines: List<Text> = @pieces else ["main: {@solid}"]
-  text.add("Pieces: {piece_lines.size}\n")
-  for n, line in piece_lines { text.add("  {n + 1}. {line}\n") }
-
-  repairs = [("Filled", @filled), ("Joined", @joined), ("Thickened", @thickened)].filter_map(
-    ((title, added)) => section(title, try added)
-  )
-  if not repairs.is_empty() {
-    text.add(repairs.join("") + section("Floating after repairs", @floating))
-  }
-
-  text.add(section("Sealed hollows", @hollows))
-  text.add(section("Parts thinner than {@thickness} mm", @thin_parts))
-  text + @wrote.map(line => "{line}\n").join("")
-}
-
-// The command succeeds, and prints just this.
-fn expect_report(command: Str, expected: Report) {
-  expect run_command(command) == CommandResult { stdout: expected.text() }
 }
 
 test "parts are joined into one mesh, and a floating one is reported and kept" with scenarios {
@@ -165,18 +91,8 @@ test "a loose part that touches the body has a neck, unless it was removed" with
   })
 }
 
-fn cuboid(low: [F64; 3], high: [F64; 3]) -> List<Triangle> {
-  box(point(low[0], low[1], low[2]), point(high[0], high[1], high[2]))
-}
-
-// The body is 0.4 mm above the base.
-const base_and_body =
-  cuboid([0.0, 0.0, 0.0], [12.0, 4.0, 2.0]) + cuboid([0.0, 0.0, 2.4], [12.0, 4.0, 5.0])
-
-const ankle = cuboid([2.0, 2.0, 1.0], [2.2, 2.2, 3.0])
-const staff = cuboid([9.0, 1.0, 1.0], [11.0, 3.0, 3.0])
-
 test "a short, thin ankle is listed, with or without a staff on the base" with scenarios {
+  ankle = cuboid([2.0, 2.0, 1.0], [2.2, 2.2, 3.0])
   has_staff = each(true, false)
   size = if has_staff { "27,802 cells, 222.416 mm3" } else { "27,602 cells, 220.816 mm3" }
   model = if has_staff { base_and_body + ankle + staff } else { base_and_body + ankle }
@@ -380,22 +296,6 @@ test "nothing is missed in the slot of an upright fork, and its curve is passed 
     expect_report("model", expected)
   })
 }
-
-// Joins the latest eight vertices into a box, which may lean.
-const box_faces =
-  "f -8 -6 -5 -7\nf -4 -3 -1 -2\nf -8 -7 -3 -4\nf -6 -2 -1 -5\nf -8 -4 -2 -6\nf -7 -5 -1 -3\n"
-
-// A box with four corners to each face, as lines of an OBJ file.
-fn box_lines(low: [F64; 3], high: [F64; 3]) -> Text {
-  var text = ""
-  for z in [low[2], high[2]] {
-    for y in [low[1], high[1]] { text.add("v {low[0]} {y} {z}\nv {high[0]} {y} {z}\n") }
-  }
-
-  text + box_faces
-}
-
-const torso = box_lines([0, 0, 0], [4, 4, 4])
 
 test "an OBJ with a curved surface is refused" with scenarios {
   cloak = "v 0 0 6\nv 4 0 6\nv 0 4 6\nv 4 4 6\ncstype bspline\ndeg 1 1\n"

@@ -24,6 +24,10 @@ pub fn box(low: Point, high: Point) -> List<Triangle> {
   faces.flat_map(((a, b, c, d)) => quad(corners[a], corners[b], corners[c], corners[d]))
 }
 
+pub fn cuboid(low: [F64; 3], high: [F64; 3]) -> List<Triangle> {
+  box(point(low[0], low[1], low[2]), point(high[0], high[1], high[2]))
+}
+
 pub fn cube(low: F64, high: F64) -> List<Triangle> {
   box(point(low, low, low), point(high, high, high))
 }
@@ -75,4 +79,18 @@ pub fn as_text_stl(triangles: [Triangle]) -> Text {
   }
 
   text + "endsolid part\n"
+}
+
+// Joins the latest eight vertices into a box, which may lean.
+pub const box_faces =
+  "f -8 -6 -5 -7\nf -4 -3 -1 -2\nf -8 -7 -3 -4\nf -6 -2 -1 -5\nf -8 -4 -2 -6\nf -7 -5 -1 -3\n"
+
+// A box with four corners to each face, as lines of an OBJ file.
+pub fn box_lines(low: [F64; 3], high: [F64; 3]) -> Text {
+  var text = ""
+  for z in [low[2], high[2]] {
+    for y in [low[1], high[1]] { text.add("v {low[0]} {y} {z}\nv {high[0]} {y} {z}\n") }
+  }
+
+  text + box_faces
 }
