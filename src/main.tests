@@ -3,391 +3,22 @@ import server/scenarios {
   CommandResult, check_all_or_nothing, check_concurrent, read_file, read_file_bytes, run_command,
   write_file,
 }
-import ./features/models { base_and_body, staff, torso }
+import ./features/models { torso }
 import ./features/outcomes { Report, expect_refusal, expect_report, saved_triangles, volume_of }
 import ./geometry { Triangle }
 import ./lattice { Cell, Lattice }
 import ./plain
-import ./shapes { as_obj, as_text_stl, box, box_faces, box_lines, cube, cuboid, inside_out, point }
+import ./shapes { as_obj, box, box_lines, cube, cuboid, inside_out, point }
 import ./solids { reachable, speckled }
 
 // The arm has a hole and overlaps the body, and the gem floats above them.
-fn with_tool(scene: fn()) {
+pub fn with_tool(scene: fn()) {
   files = [
     ("body", as_obj(cube(0.0, 3.0))),
     ("arm", as_obj(box(point(2.0, 1.0, 1.0), point(5.0, 2.0, 2.0))[..11])),
     ("gem", as_obj(box(point(0.0, 0.0, 4.0), point(1.0, 2.0, 5.0)))),
   ]
   scenarios.run(main, autostart: false, files: files.map(file => (file.0, file.1.bytes)), scene)
-}
-
-test "parts are joined into one mesh, and a floating one is reported and kept" with scenarios {
-  expected = """
-    Triangles: 35
-    Grid: 6 x 4 x 6 cells of 1 mm
-    Solid: 31 cells, 31 mm3, from (0, 0, 0) to (5, 3, 5)
-    Band of uncertainty: winding numbers within 0.01 of 0.5 or -0.5
-    In the band: 0 cells
-    Inside-out parts: 0
-    Missed surfaces, too thin to fill a cell: 0
-    Pieces: 2
-      1. main: 29 cells, 29 mm3, from (0, 0, 0) to (5, 3, 3)
-      2. floating, kept: 2 cells, 2 mm3, from (0, 0, 4) to (1, 2, 5)
-    Sealed hollows: 0
-    Parts thinner than 0.8 mm: 0
-    Wrote: 144 triangles
-
-    """
-  with_tool(() => {
-    expect run_command("body arm gem --cell 1 -o out") == CommandResult { stdout: expected }
-    expect volume_of("out") == 31.0
-  })
-}
-
-test "a floating piece is removed by permission, and is still listed" with scenarios {
-  with_tool(() => {
-    outcome = run_command("body arm gem --cell 1 -o out {each("--remove 2", "--remove-floating")}")
-    expect outcome.stdout.contains("2. floating, removed: 2 cells")
-    expect volume_of("out") == 29.0
-  })
-}
-
-test "nothing is written if --remove names anything but a floating piece" with scenarios {
-  number = each(-1, 0, 1, 3)
-  with_tool(() => {
-    expect_refusal(
-      "body gem --cell 1 -o out --remove 2 --remove {number}",
-      2,
-      "--remove {number} doesn't name a floating piece",
-    )
-  })
-}
-
-test "a sealed hollow is measured after the bead inside it is removed" with scenarios {
-  with_tool(() => {
-    write_file("rattle", as_obj(cube(0.0, 5.0) + inside_out(cube(1.0, 4.0)) + cube(2.0, 3.0)))
-    expect run_command("rattle --cell 1").stdout
-      .contains("Sealed hollows: 1\n  - 26 cells, 26 mm3, from (1, 1, 1) to (4, 4, 4)\n")
-    expect run_command("rattle --cell 1 --remove 2").stdout
-      .contains("Sealed hollows: 1\n  - 27 cells")
-  })
-}
-
-test "thin parts are reported, unless they were removed" with scenarios {
-  with_tool(() => {
-    command = "body gem --cell 1 --thickness 1.5"
-    expect run_command(command).stdout
-      .contains("Parts thinner than 1.5 mm: 1\n  - 2 cells, 2 mm3, from (0, 0, 4) to (1, 2, 5)\n")
-    expect run_command("{command} --remove 2").stdout.contains("Parts thinner than 1.5 mm: 0\n")
-  })
-}
-
-test "a loose part that touches the body has a neck, unless it was removed" with scenarios {
-  with_tool(() => {
-    write_file("bead", as_obj(cube(3.0, 5.0)))
-    expect run_command("body bead --cell 1").stdout
-      .ends_with("0.8 mm: 1\n  - 2 cells, 2 mm3, from (2, 2, 2) to (4, 4, 4)\n")
-    expect run_command("body bead --cell 1 --remove 2").stdout.ends_with("0.8 mm: 0\n")
-  })
-}
-
-test "a short, thin ankle is listed, with or without a staff on the base" with scenarios {
-  ankle = cuboid([2.0, 2.0, 1.0], [2.2, 2.2, 3.0])
-  has_staff = each(true, false)
-  size = if has_staff { "27,802 cells, 222.416 mm3" } else { "27,602 cells, 220.816 mm3" }
-  model = if has_staff { base_and_body + ankle + staff } else { base_and_body + ankle }
-  expected = Report {
-    triangles: model.size,
-    grid: "61 x 21 x 26 cells of 0.2 mm",
-    solid: "{size}, from (0, 0, 0) to (12, 4, 5)",
-    thin_parts: ["2 cells, 0.016 mm3, from (2, 2, 2) to (2.2, 2.2, 2.4)"],
-  }
-
-  with_tool(() => {
-    write_file("model", as_obj(model))
-    expect_report("model", expected)
-  })
-}
-
-test "a low, thin web is listed despite a staff" with scenarios {
-  model = base_and_body + cuboid([1.0, 2.0, 1.0], [5.0, 2.2, 3.0]) + staff
-  expected = Report {
-    triangles: model.size,
-    grid: "61 x 21 x 26 cells of 0.2 mm",
-    solid: "27,840 cells, 222.72 mm3, from (0, 0, 0) to (12, 4, 5)",
-    thin_parts: ["40 cells, 0.32 mm3, from (1, 2, 2) to (5, 2.2, 2.4)"],
-  }
-
-  with_tool(() => {
-    write_file("model", as_obj(model))
-    expect_report("model", expected)
-  })
-}
-
-test "a thick ankle, a staff and a rivet aren't listed" with scenarios {
-  thick_ankle = cuboid([2.0, 1.4, 1.0], [3.2, 2.6, 3.0])
-  rivet = cuboid([6.0, 2.0, 4.0], [6.4, 2.4, 5.4])
-  model = base_and_body + thick_ankle + staff + rivet
-  expected = Report {
-    triangles: model.size,
-    grid: "61 x 21 x 28 cells of 0.2 mm",
-    solid: "27,880 cells, 223.04 mm3, from (0, 0, 0) to (12, 4, 5.4)",
-  }
-
-  with_tool(() => {
-    write_file("model", as_obj(model))
-    expect_report("model", expected)
-  })
-}
-
-test "a pin and a strap are both listed, though a grip joins the same two parts" with scenarios {
-  left = cuboid([-5.0, 0.0, 0.0], [-1.0, 6.0, 24.0])
-  right = cuboid([0.0, 0.0, 0.0], [4.0, 6.0, 24.0])
-  grip = cuboid([-2.0, 1.0, 19.0], [1.0, 5.0, 23.0])
-  pin = cuboid([-2.0, 3.0, 2.0], [1.0, 3.5, 2.5])
-  strap = cuboid([-2.0, 2.0, 9.0], [1.0, 4.0, 9.5])
-  model = left + right + grip + pin + strap
-  expected = Report {
-    triangles: model.size,
-    grid: "19 x 13 x 49 cells of 0.5 mm",
-    solid: "9,354 cells, 1169.25 mm3, from (-5, 0, 0) to (4, 6, 24)",
-    thickness: 1.5,
-    thin_parts: [
-      "8 cells, 1 mm3, from (-1, 2, 9) to (0, 4, 9.5)",
-      "2 cells, 0.25 mm3, from (-1, 3, 2) to (0, 3.5, 2.5)",
-    ],
-  }
-
-  with_tool(() => {
-    write_file("model", as_obj(model))
-    expect_report("model --cell 0.5 --thickness 1.5", expected)
-  })
-}
-
-test "each rib of a plate is listed under a thick limit" with scenarios {
-  set_time_limit(120s)
-  var plate =
-    cuboid([0.0, 0.0, 0.0], [30.0, 30.0, 3.0]) + cuboid([0.0, 0.0, 4.0], [30.0, 30.0, 7.0])
-  lefts = List.filled_by(8, n => F64(1 + 4 * n))
-  for x in lefts { plate.append(cuboid([x, 0.0, 1.0], [x + 1.0, 30.0, 6.0])) }
-  ribs = lefts.map(x => "960 cells, 15 mm3, from ({x}, 0, 3.25) to ({x + 1.0}, 30, 3.75)")
-  expected = Report {
-    triangles: plate.size,
-    grid: "121 x 121 x 29 cells of 0.25 mm",
-    solid: "360,960 cells, 5640 mm3, from (0, 0, 0) to (30, 30, 7)",
-    thickness: 2.0,
-    thin_parts: ribs,
-  }
-
-  with_tool(() => {
-    write_file("model", as_obj(plate))
-    expect_report("model --cell 0.25 --thickness 2", expected)
-  })
-}
-
-// The first two overlap by 0.1 mm along an edge, and the others join them 8 mm away.
-const bars = cuboid([0.0, 0.0, 0.0], [12.0, 2.05, 2.05])
-  + cuboid([0.0, 1.95, 1.95], [2.0, 4.0, 4.0])
-  + cuboid([0.0, 3.2, 1.95], [12.0, 6.0, 4.0])
-  + cuboid([10.0, 0.0, 0.0], [12.0, 6.0, 4.0])
-
-test "a neck along an edge is listed with a small --thickness" with scenarios {
-  expected = Report {
-    triangles: bars.size,
-    grid: "61 x 31 x 21 cells of 0.2 mm",
-    solid: "18,600 cells, 148.8 mm3, from (0, 0, 0) to (12, 6, 4)",
-    thickness: 0.4,
-    thin_parts: ["20 cells, 0.16 mm3, from (0, 1.8, 1.8) to (2, 2.2, 2.2)"],
-  }
-
-  with_tool(() => {
-    write_file("model", as_obj(bars))
-    expect_report("model --thickness 0.4", expected)
-  })
-}
-
-test "a neck along an edge is listed with a large --cell" with scenarios {
-  expected = Report {
-    triangles: bars.size,
-    grid: "31 x 16 x 11 cells of 0.4 mm",
-    solid: "2,325 cells, 148.8 mm3, from (0, 0, 0) to (12, 6, 4)",
-    thin_parts: ["10 cells, 0.64 mm3, from (0, 1.6, 1.6) to (2, 2.4, 2.4)"],
-  }
-
-  with_tool(() => {
-    write_file("model", as_obj(bars))
-    expect_report("model --cell 0.4", expected)
-  })
-}
-
-test "a neck at a corner is listed with a --thickness of one cell or less" with scenarios {
-  blocks = cube(0.0, 2.05) + cube(1.95, 4.0)
-  arms = cuboid([0.0, -2.0, 0.0], [12.0, 1.0, 2.0]) + cuboid([2.0, 3.0, 2.0], [12.0, 6.0, 4.0])
-  model = blocks + arms + cuboid([10.0, -2.0, 0.0], [12.0, 6.0, 4.0])
-  thickness = each(0.5, 0.01)
-  expected = Report {
-    triangles: model.size,
-    grid: "25 x 17 x 9 cells of 0.5 mm",
-    solid: "1,440 cells, 180 mm3, from (0, -2, 0) to (12, 6, 4)",
-    thickness,
-    thin_parts: ["2 cells, 0.25 mm3, from (1.5, 1.5, 1.5) to (2.5, 2.5, 2.5)"],
-  }
-
-  with_tool(() => {
-    write_file("model", as_obj(model))
-    expect_report("model --cell 0.5 --thickness {thickness}", expected)
-  })
-}
-
-test "a speck that's too small to become a piece is reported" with scenarios {
-  with_tool(() => {
-    write_file("speck", as_obj(cube(5.1, 5.2)))
-    expect run_command("body speck --cell 1").stdout
-      .contains("to fill a cell: 1\n  - 1 cell, 1 mm3, from (5, 5, 5) to (6, 6, 6)\n")
-  })
-}
-
-test "an ankle or a web that lies between the samples is reported, despite a staff" with scenarios {
-  (end, expected) = each(
-    (2.08, "8 cells, 0.064 mm3, from (1.8, 1.8, 2) to (2.2, 2.2, 2.4)"),
-    (4.08, "48 cells, 0.384 mm3, from (1.8, 1.8, 2) to (4.2, 2.2, 2.4)"),
-  )
-  with_tool(() => {
-    write_file("model", as_obj(base_and_body + cuboid([1.92, 1.92, 1.0], [end, 2.08, 3.0]) + staff))
-    expect run_command("model").stdout.contains("to fill a cell: 1\n  - {expected}\n")
-  })
-}
-
-// Joins two outlines of eight vertices each.
-const plate_faces = "f 8 7 6 5 4 3 2 1\nf 9 10 11 12 13 14 15 16\n"
-  + "f 1 2 10 9\nf 2 3 11 10\nf 3 4 12 11\nf 4 5 13 12\n"
-  + "f 5 6 14 13\nf 6 7 15 14\nf 7 8 16 15\nf 8 1 9 16\n"
-
-test "nothing is missed in the notch of a U-shaped plate" with scenarios {
-  outline = ["0 0", "6 0", "6 6", "4 6", "4 2", "2 2", "2 6", "0 6"]
-  vertices = [0, 2].flat_map(z => outline.map(xy => "v {xy} {z}\n")).join("")
-  expected = Report {
-    triangles: 28,
-    grid: "31 x 31 x 11 cells of 0.2 mm",
-    solid: "7,000 cells, 56 mm3, from (0, 0, 0) to (6, 6, 2)",
-  }
-
-  with_tool(() => {
-    write_file("model", vertices + plate_faces)
-    expect_report("model", expected)
-  })
-}
-
-test "nothing is missed in the slot of an upright fork, and its curve is passed over"
-    with scenarios {
-  outline = ["0 6", "0 0", "4.4 0", "4.4 6", "2.4 6", "2.4 2", "2 2", "2 6"]
-  vertices = [0, 2].flat_map(x => outline.map(yz => "v {x} {yz}\n")).join("")
-  expected = Report {
-    triangles: 28,
-    grid: "11 x 23 x 31 cells of 0.2 mm",
-    solid: "6,200 cells, 49.6 mm3, from (0, 0, 0) to (2, 4.4, 6)",
-  }
-
-  with_tool(() => {
-    write_file(
-      "model",
-      vertices + plate_faces + "cstype bspline\ndeg 1\ncurv 0 1 1 2\nparm u 0 0 1 1\nend\n",
-    )
-    expect_report("model", expected)
-  })
-}
-
-test "an OBJ with a curved surface is refused" with scenarios {
-  cloak = "v 0 0 6\nv 4 0 6\nv 0 4 6\nv 4 4 6\ncstype bspline\ndeg 1 1\n"
-    + "surf 0 1 0 1 9 10 11 12\nparm u 0 0 1 1\nparm v 0 0 1 1\nend\n"
-  with_tool(() => {
-    write_file("cloak.obj", torso + cloak)
-    expect_refusal(
-      "cloak.obj -o out",
-      1,
-      "\"cloak.obj\": line 21: a curved surface can't be read, so export it as a mesh",
-    )
-  })
-}
-
-test "an OBJ that calls another file is refused" with scenarios {
-  with_tool(() => {
-    write_file("whole.obj", torso + each("call arm\n", "  call arm.obj 1 2 # its parts"))
-    expect_refusal(
-      "whole.obj -o out",
-      1,
-      "\"whole.obj\": line 15: a call of another file can't be read, "
-        + "so name that file on the command line",
-    )
-  })
-}
-
-test "an OBJ with a text STL after it is refused" with scenarios {
-  with_tool(() => {
-    write_file("joined.obj", torso + as_text_stl(cuboid([3.0, 1.0, 1.0], [8.0, 3.0, 3.0])))
-    expect_refusal(
-      "joined.obj -o out",
-      1,
-      "\"joined.obj\": line 16: the file mixes OBJ and STL, so give each part its own file",
-    )
-  })
-}
-
-test "a text STL on one line is refused, if it's joined to another or to an OBJ" with scenarios {
-  small = as_text_stl(cuboid([8.0, 0.0, 0.0], [10.0, 2.0, 2.0])).replace("\n", " ") + "\n"
-  (name, contents, line) = each(
-    ("both.stl", small + as_text_stl(cube(0.0, 6.0)), 1),
-    ("both.obj", box_lines([0, 0, 0], [6, 6, 6]) + small, 15),
-  )
-  with_tool(() => {
-    write_file(name, contents)
-    expect_refusal(
-      "{name} -o out",
-      1,
-      "\"{name}\": line {line}: a facet is run together, so give each of its statements its own line",
-    )
-  })
-}
-
-test "an OBJ's later lines are read if they end in a carriage return, or follow a byte-order mark"
-    with scenarios {
-  arm = box_lines([3, 1, 1], [8, 3, 3])
-  contents = torso.replace("\n", "\r\n") + each("# arm\n{arm}".replace("\n", "\r"), "\u{feff}{arm}")
-  expected = Report {
-    triangles: 24,
-    grid: "41 x 21 x 21 cells of 0.2 mm",
-    solid: "10,000 cells, 80 mm3, from (0, 0, 0) to (8, 4, 4)",
-  }
-
-  with_tool(() => {
-    write_file("model", contents)
-    expect_report("model", expected)
-  })
-}
-
-test "a mirrored part is kept, and reported as inside out" with scenarios {
-  with_tool(() => {
-    write_file("mirrored", as_obj(inside_out(cube(4.0, 6.0))))
-    expect run_command("body mirrored --cell 1 -o out").stdout
-      .contains("Inside-out parts: 1\n  - 8 cells")
-    expect volume_of("out") == 35.0
-  })
-}
-
-test "the cells in the band are counted and located" with scenarios {
-  with_tool(() => {
-    write_file("cup", as_obj(box(point(0.0, 0.0, 0.5), point(3.0, 3.0, 3.0))[2..]))
-    expect run_command("cup --cell 1").stdout
-      .contains("In the band: 9 cells, 9 mm3, from (0, 0, 0) to (3, 3, 1)\n")
-  })
-}
-
-test "--check compares with the plain version" with scenarios {
-  with_tool(() => {
-    outcome = run_command("body arm --cell 1 --check")
-    expect outcome.exit_code == 0
-    expect outcome.stdout.contains("plain version: 0 in the band, 0 outside it\n")
-  })
 }
 
 test "only a difference outside the band fails the check" with Stdout = system.FakeStdout.new() {
@@ -444,15 +75,6 @@ test "whatever fails, the output is the old file or the whole new one" with scen
 
 test "two runs that write one file act as if one ran after the other" with scenarios {
   with_tool(() => check_concurrent("gem --cell 1 -o out", "arm --cell 1 -o out"))
-}
-
-test "a wall is thin just when --thickness is more than its own" with scenarios {
-  (thickness, count) = each((0.7, 0), (0.8, 0), (0.81, 1), (1.0, 1))
-  with_tool(() => {
-    write_file("wall", as_obj(cuboid([0.0, 0.0, 0.0], [2.0, 0.8, 2.0])))
-    expect run_command("wall --thickness {thickness}").stdout
-      .contains("Parts thinner than {thickness} mm: {count}\n")
-  })
 }
 
 // A plain model of a sponge's report. Its cells are 0.5 mm wide, and begin at (-1, -1, -1).
@@ -664,65 +286,6 @@ test "--thicken builds up a lance beyond the grid, and its mesh needs no more re
   })
 }
 
-test "a slanted pin that's a block's only join is listed, and --thicken builds it up"
-    with scenarios {
-  pin = "v 2.05 2.95 3\nv 2.35 2.95 3\nv 2.05 3.25 3\nv 2.35 3.25 3\n"
-    + "v 4.05 2.95 5\nv 4.35 2.95 5\nv 4.05 3.25 5\nv 4.35 3.25 5\n{box_faces}"
-  as_modeled = Report {
-    triangles: 36,
-    grid: "31 x 31 x 36 cells of 0.2 mm",
-    solid: "29,702 cells, 237.616 mm3, from (0, 0, 0) to (6, 6, 7)",
-    pieces: [
-      "main: 18,001 cells, 144.008 mm3, from (0, 0, 0) to (6, 6, 4.2)",
-      "floating, kept: 11,701 cells, 93.608 mm3, from (0, 0, 4.2) to (6, 6, 7)",
-    ],
-    thin_parts: ["2 cells, 0.016 mm3, from (3.2, 3, 4) to (3.6, 3.2, 4.4)"],
-  }
-
-  built_up = Report {
-    ..as_modeled,
-    thickened: ["34 cells, 0.272 mm3, from (3, 2.6, 4) to (3.8, 3.6, 4.4)"],
-    thin_parts: [],
-    wrote: ["Wrote: 15,128 triangles"],
-  }
-
-  (command, expected) = each(("pin.obj", as_modeled), ("pin.obj --thicken -o pin.stl", built_up))
-  with_tool(() => {
-    write_file("pin.obj", box_lines([0, 0, 0], [6, 6, 4]) + box_lines([0, 0, 4.4], [6, 6, 7]) + pin)
-    expect_report(command, expected)
-  })
-}
-
-// A U-shaped plate, 2 mm thick, whose outline goes astray at a corner that's far from its slot.
-fn slotted_plate(left: F64, stray_y: F64) -> Text {
-  xs = [0.0, 12.01, 12.0, 12.0, 9.0, 9.0, 3.0, 3.0, 0.0]
-  ys = [0.0, 0.0, stray_y, 12.0, 12.0, 3.0, 3.0, 12.0, 12.0]
-  vertices = [0, 2].flat_map(z => List.filled_by(9, n => "v {left + xs[n]} {ys[n]} {z}\n"))
-  walls = List.filled_by(9, n => "f {n + 1} {(n + 1) % 9 + 1} {(n + 1) % 9 + 10} {n + 10}\n")
-  vertices.join("") + "f 10 11 12 13 14 15 16 17 18\nf 9 8 7 6 5 4 3 2 1\n" + walls.join("")
-}
-
-test "a slot stays open, though its plate's outline overshoots or crosses itself" with scenarios {
-  expected = Report {
-    triangles: 64,
-    grid: "131 x 62 x 11 cells of 0.2 mm",
-    solid: "45,000 cells, 360 mm3, from (0, 0, 0) to (26, 12, 2)",
-    pieces: [
-      "main: 22,500 cells, 180 mm3, from (0, 0, 0) to (12, 12, 2)",
-      "floating, kept: 22,500 cells, 180 mm3, from (14, 0, 0) to (26, 12, 2)",
-    ],
-    thickened: [],
-    floating: ["22,500 cells, 180 mm3, from (14, 0, 0) to (26, 12, 2)"],
-    wrote: ["Wrote: 31,200 triangles"],
-  }
-
-  with_tool(() => {
-    write_file("overshoot.obj", slotted_plate(0.0, 0.0))
-    write_file("crossing.obj", slotted_plate(14.0, -0.01))
-    expect_report("overshoot.obj crossing.obj --thicken -o plates.stl", expected)
-  })
-}
-
 test "a pocket that thickening seals is listed" with scenarios {
   pot = box_lines([0, 0, 0], [6, 6, 2])
     + box_lines([0, 0, 0], [2, 6, 4])
@@ -821,47 +384,6 @@ test "--thicken brings back a missed blade, but not a distant speck" with scenar
     write_file("blade.obj", blade)
     expect_report("blade.obj --thicken", expected)
     expect run_command("blade.obj --fill 9 --join 9").stdout.contains("Filled: 0\nJoined: 0\n")
-  })
-}
-
-test "a turned cube's corner isn't missed, so --thicken doesn't weld it to a block" with scenarios {
-  turned = "v 3.15 3 2.4\nv 5.15 1 3.4\nv 4.15 5 4.4\nv 6.15 3 5.4\n"
-    + "v 1.15 2 4.4\nv 3.15 0 5.4\nv 2.15 4 6.4\nv 4.15 2 7.4\n{box_faces}"
-  loose = "3,375 cells, 27 mm3, from (1.2, 0.2, 2.6) to (6, 5, 7.4)"
-  expected = Report {
-    triangles: 24,
-    grid: "31 x 31 x 38 cells of 0.2 mm",
-    solid: "12,375 cells, 99 mm3, from (0, 0, 0) to (6, 6, 7.4)",
-    pieces: ["main: 9,000 cells, 72 mm3, from (0, 0, 0) to (6, 6, 2)", "floating, kept: {loose}"],
-    thickened: [],
-    floating: [loose],
-    wrote: ["Wrote: 10,340 triangles"],
-  }
-
-  with_tool(() => {
-    write_file("corner.obj", box_lines([0, 0, 0], [6, 6, 2]) + turned)
-    expect_report("corner.obj --thicken -o corner.stl", expected)
-  })
-}
-
-test "a hair across a gap is missed, though that's just one cell near the solid" with scenarios {
-  hair = box_lines([0, 0, 0], [4, 4, 2])
-    + box_lines([0, 0, 2.6], [4, 4, 4])
-    + box_lines([2.02, 2.02, 1], [2.08, 2.08, 3])
-  expected = Report {
-    triangles: 36,
-    grid: "21 x 21 x 21 cells of 0.2 mm",
-    solid: "6,800 cells, 54.4 mm3, from (0, 0, 0) to (4, 4, 4)",
-    missed: ["1 cell, 0.008 mm3, from (2, 2, 2.2) to (2.2, 2.2, 2.4)"],
-    pieces: [
-      "main: 4,000 cells, 32 mm3, from (0, 0, 0) to (4, 4, 2)",
-      "floating, kept: 2,800 cells, 22.4 mm3, from (0, 0, 2.6) to (4, 4, 4)",
-    ],
-  }
-
-  with_tool(() => {
-    write_file("hair.obj", hair)
-    expect_report("hair.obj", expected)
   })
 }
 
