@@ -2,7 +2,7 @@
 import server/scenarios { run_command, write_file }
 import ../main { with_tool }
 import ../shapes { as_obj, box_faces, box_lines, cube, cuboid }
-import ./models { base_and_body, staff }
+import ./models { base_and_body, staff, torso }
 import ./outcomes { Report, expect_report }
 
 test "a speck that's too small to become a piece is reported" with scenarios {
@@ -62,6 +62,37 @@ test "a turned cube's corner isn't missed, so --thicken doesn't weld it to a blo
   with_tool(() => {
     write_file("corner.obj", box_lines([0, 0, 0], [6, 6, 2]) + turned)
     expect_report("corner.obj --thicken -o corner.stl", expected)
+  })
+}
+
+test "of two fine spikes, only the one that reaches a third cell is missed" with scenarios {
+  spikes = box_lines([3, 0.1, 0.1], [5.9, 0.2, 0.2]) + box_lines([3, 3.1, 3.1], [6.1, 3.2, 3.2])
+  expected = Report {
+    triangles: 36,
+    grid: "7 x 5 x 5 cells of 1 mm",
+    solid: "64 cells, 64 mm3, from (0, 0, 0) to (4, 4, 4)",
+    missed: ["2 cells, 2 mm3, from (5, 3, 3) to (7, 4, 4)"],
+  }
+
+  with_tool(() => {
+    write_file("spikes.obj", torso + spikes)
+    expect_report("spikes.obj --cell 1", expected)
+  })
+}
+
+test "both loops of a flat bow are missed, though they wind opposite ways" with scenarios {
+  outline = ["0.5 0.5", "2.5 0.5", "2.5 4.5", "4.5 4.5", "4.5 2.5", "0.5 2.5"]
+  bow = outline.map(xy => "v {xy} 7.2\n").join("") + "f -6 -5 -4 -3 -2 -1\n"
+  expected = Report {
+    triangles: 16,
+    grid: "5 x 5 x 8 cells of 1 mm",
+    solid: "64 cells, 64 mm3, from (0, 0, 0) to (4, 4, 4)",
+    missed: ["17 cells, 17 mm3, from (0, 0, 7) to (5, 5, 8)"],
+  }
+
+  with_tool(() => {
+    write_file("bow.obj", torso + bow)
+    expect_report("bow.obj --cell 1", expected)
   })
 }
 

@@ -9,7 +9,10 @@ pub data Report {
   triangles: Int,
   grid: Text,
   solid: Text,
+  in_band: Text = "0 cells",
+  inside_out: List<Text> = [],
   missed: List<Text> = [],
+  differences: Text? = none,   // What --check found.
   pieces: List<Text>? = none,  // Without this, the whole solid is the main piece.
 
   // A repair's list is none if the repair wasn't asked for.
@@ -34,11 +37,15 @@ pub fn Report.text(self) -> Text {
     Grid: {@grid}
     Solid: {@solid}
     Band of uncertainty: winding numbers within 0.01 of 0.5 or -0.5
-    In the band: 0 cells
-    Inside-out parts: 0
+    In the band: {@in_band}
 
     """
+  text.add(section("Inside-out parts", @inside_out))
   text.add(section("Missed surfaces, too thin to fill a cell", @missed))
+  if @differences is some(counts) {
+    text.add("Cells that differ from the plain version: {counts}\n")
+  }
+
   piece_lines: List<Text> = @pieces else ["main: {@solid}"]
   text.add("Pieces: {piece_lines.size}\n")
   for n, line in piece_lines { text.add("  {n + 1}. {line}\n") }

@@ -1,8 +1,9 @@
 // Floating pieces, their removal, and sealed hollows.
-import server/scenarios { CommandResult, run_command, write_file }
+import server/scenarios { CommandResult, read_file, read_file_bytes, run_command, write_file }
 import ../main { with_tool }
-import ../shapes { as_obj, cube, inside_out }
-import ./outcomes { expect_refusal, volume_of }
+import ../shapes { as_obj, box_lines, cube, inside_out }
+import ./models { crest, report_with_crest, torso }
+import ./outcomes { Report, expect_refusal, expect_report, volume_of }
 
 test "parts are joined into one mesh, and a floating one is reported and kept" with scenarios {
   expected = """
@@ -53,5 +54,38 @@ test "a sealed hollow is measured after the bead inside it is removed" with scen
       .contains("Sealed hollows: 1\n  - 26 cells, 26 mm3, from (1, 1, 1) to (4, 4, 4)\n")
     expect run_command("rattle --cell 1 --remove 2").stdout
       .contains("Sealed hollows: 1\n  - 27 cells")
+  })
+}
+
+test "a mirrored piece that's removed is still listed as inside out" with scenarios {
+  mirrored = "1,000 cells, 8 mm3, from (-3, 1, 1) to (-1, 3, 3)"
+  expected = Report {
+    triangles: 24,
+    grid: "36 x 21 x 21 cells of 0.2 mm",
+    solid: "9,000 cells, 72 mm3, from (-3, 0, 0) to (4, 4, 4)",
+    inside_out: [mirrored],
+    pieces: [
+      "main: 8,000 cells, 64 mm3, from (0, 0, 0) to (4, 4, 4)",
+      "floating, removed: {mirrored}",
+    ],
+    wrote: ["Wrote: 4,800 triangles"],
+  }
+
+  with_tool(() => {
+    write_file("mirrored.obj", torso + box_lines([-1, 1, 1], [-3, 3, 3]))
+    expect_report("mirrored.obj --remove-floating -o body.stl", expected)
+  })
+}
+
+test "the report ends with the list of pieces if --remove names the main one" with scenarios {
+  with_tool(() => {
+    write_file("gem.obj", torso + crest)
+    expect run_command("gem.obj --remove 1 -o out.stl") == CommandResult {
+      exit_code: 2,
+      stdout: report_with_crest.text().cut_text("Sealed hollows").0,
+      stderr: "onesolid: --remove 1 doesn't name a floating piece\n",
+    }
+
+    expect read_file_bytes("out.stl") is none and read_file("gem.obj") == torso + crest
   })
 }

@@ -5,7 +5,7 @@ import server/scenarios {
 }
 import ../main { with_tool }
 import ../shapes { as_obj, box_lines, cube }
-import ./models { torso }
+import ./models { crest, report_with_crest, torso }
 import ./outcomes { Report, expect_refusal, expect_report, volume_of }
 
 test "--split gives each floating piece its own file, at its own coordinates" with scenarios {
@@ -157,6 +157,21 @@ test "nothing is written if a piece's file would be an input" with scenarios {
       "--split would replace \"./out-2\", which is one of the inputs",
     )
     expect read_file("out-2") == as_obj(cube(0.0, 3.0))
+  })
+}
+
+test "the report is still printed if a piece's file would be an input" with scenarios {
+  with_tool(() => {
+    write_file("body.obj", torso)
+    write_file("gem-2.obj", crest)
+    expect run_command("body.obj gem-2.obj -o gem.obj --split") == CommandResult {
+      exit_code: 2,
+      stdout: report_with_crest.text(),
+      stderr: "onesolid: --split would replace \"./gem-2.obj\", which is one of the inputs\n",
+    }
+
+    expect read_file_bytes("gem.obj") is none
+    expect read_file("body.obj") == torso and read_file("gem-2.obj") == crest
   })
 }
 
