@@ -90,21 +90,6 @@ fn spans_gap(leads: [Lead], is_solid: Marks, lattice: Lattice) -> Bool {
   anchors.any(a => anchors.any(b => not are_joined(a, b, moves_to_join, is_solid, lattice)))
 }
 
-// Marks the links, which are the cells that touch both a missed surface and a kept cell, and each
-// surface that has one. The lattice needs a cell to spare on each side, within its margin.
-pub fn with_links(is_missed: Marks, kept: Marks, lattice: Lattice) -> Marks {
-  steps = lattice.touching_steps()
-  var cells = is_missed.spread(steps).shared_with(kept.spread(steps))
-  (surfaces, is_by_link) = (regions.find(is_missed, steps), cells.spread(steps))
-  var linked = Set<u32>()
-  for run in is_missed.shared_with(is_by_link).runs() { linked.add(surfaces.label_of(run.start)) }
-  for index, surface in surfaces.labels {
-    if linked.has(surface) { cells.add_run(surfaces.runs[index]) }
-  }
-
-  cells
-}
-
 fn spacing_in(grid: Grid) -> F64 { grid.cell_size / 2.0 }
 
 fn Missed.add_along(edit self, from: Point, to: Point, is_solid: Marks, grid: Grid) {

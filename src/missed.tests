@@ -295,19 +295,3 @@ test "a wall of one missed cell is listed, though the solid goes all around it" 
   expect missed_in_block([wall], [8, 8, 10], [10, 10, 30])
     == [Extent { cells: 1, low: [9, 9, 21], high: [9, 9, 21] }]
 }
-
-test "the surfaces with links are those of the plain version" (seed: u64) {
-  var rng = random.new(seed)
-  space = Lattice { sides: [14, 9, 8] }
-  (few, many) = (rng.float() / 30.0, rng.float() / 8.0)
-  is_kept =
-    solids.marked(space, cell => solids.is_in_box(cell, [2; 3], [11, 6, 5]) and rng.chance(few))
-  is_missed = solids.marked(space, cell => {
-    solids.is_in_box(cell, [2; 3], [11, 6, 5])
-      and not is_kept[space.index(cell)]
-      and rng.chance(many)
-  })
-
-  expect places_of(with_links(Marks.of(is_missed), Marks.of(is_kept), space).flags(), space)
-    == plain_repair.brought_back(places_of(is_missed, space), places_of(is_kept, space))
-}

@@ -5,8 +5,8 @@ import ./hollows
 import ./joins
 import ./lattice { Lattice, max_cells }
 import ./marks { Marks }
-import ./missed
 import ./patched { Patched }
+import ./recovery
 import ./regions { Regions }
 import ./thickening { Width }
 import ./thin
@@ -83,7 +83,7 @@ pub fn make(repairs: [Repair], figure: Figure) -> Patched {
 
   var solid = Patched(figure.kept, figure.grid.lattice, repairs.size)
   if repairs.find_where(repair => repair is :thicken(_, _)) is some(n) {
-    _ = solid.add(n, missed.with_links(figure.is_missed, figure.kept, solid.lattice))
+    _ = solid.add(n, recovery.find(figure.is_missed, figure.kept, solid.lattice))
   }
 
   while make_round(edit solid, repairs, figure.main_cell) {}
