@@ -9,8 +9,9 @@
 //
 // A plain corner can poke out that far too, so a surface that could be one is left out.
 import parallel
-import ./geometry { Point, Triangle }
+import ./geometry { Point }
 import ./grid { Grid }
+import ./hatching
 import ./lattice { Cell, Lattice }
 import ./marks { Marks, each_bit }
 import ./mesh { Mesh }
@@ -31,7 +32,7 @@ pub fn find(mesh: Mesh, is_solid: Marks, grid: Grid) -> Marks {
   found = parallel.filled_by(mesh.faces.size.ceil_div(faces_for_a_core), part => {
     var missed = Missed {}
     for face in part * faces_for_a_core..min((part + 1) * faces_for_a_core, mesh.faces.size) {
-      each_line(mesh, face, spacing_in(grid), (from, to) => {
+      hatching.cover_face(mesh, face, spacing_in(grid), (from, to) => {
         missed.add_along(from, to, is_solid, grid)
       })
     }
@@ -94,7 +95,7 @@ fn spacing_in(grid: Grid) -> F64 { grid.cell_size / 2.0 }
 
 fn Missed.add_along(edit self, from: Point, to: Point, is_solid: Marks, grid: Grid) {
   var last: (u32, Cell?)? = none
-  each_fraction((to - from).length(), spacing_in(grid), along => {
+  hatching.each_fraction((to - from).length(), spacing_in(grid), along => {
     point = from.mix(to, along)
     place = grid.cell_at(point)
     (cell, anchor) = (u32(grid.lattice.index(place)), anchor_of(point, place, is_solid, grid))
@@ -154,33 +155,4 @@ inline fn each_solid_around(cell: Cell, is_solid: Marks, lattice: Lattice, visit
       each_bit(row, cell[0] - 1, x => visit([x, y, z]))
     }
   }
-}
-
-// Covers a face with lines. A tangled outline stands for all the faces that were cut from it.
-fn each_line(mesh: Mesh, face: Int, spacing: F64, visit: fn(Point, Point)) {
-  if mesh.tangled_at(face) is some(tangled) {
-    if face == tangled.first { tangled.outline.each_line(spacing, visit) }
-  } else {
-    each_line_in(mesh.triangle(face), spacing, visit)
-  }
-}
-
-// Covers the triangle with lines that run parallel to each of its edges, so a sliver needs few, and
-// some of them cross any gap, whichever way that runs.
-fn each_line_in(triangle: Triangle, spacing: F64, visit: fn(Point, Point)) {
-  if triangle.normal().length() == 0.0 { return }
-  corners = triangle.corners()
-  for n, apex in corners {
-    (from, to) = (corners[(n + 1) % 3], corners[(n + 2) % 3])
-    height = (apex - from).cross((to - from).normalize_or_zero()).length()
-    each_fraction(height, spacing, up => {
-      if up < 1.0 { visit(from.mix(apex, up), to.mix(apex, up)) }
-    })
-  }
-}
-
-// Goes from 0 to 1 in steps that are shorter than `spacing` along a line of this length.
-fn each_fraction(length: F64, spacing: F64, visit: fn(F64)) {
-  count = 1 + ((length / spacing).floor().to_int() else panic("the grid holds the line"))
-  for step in 0..=count { visit(F64(step) / F64(count)) }
 }

@@ -2,7 +2,7 @@ import math { tau }
 import random
 import ./extent { Extent }
 import ./field
-import ./geometry { Bounds }
+import ./geometry { Bounds, Triangle }
 import ./obj
 import ./plain_repair { places_of }
 import ./shapes { box, cube, mesh_of, point, sphere }

@@ -11,13 +11,13 @@ const most_warp = 1e-3
 const least_width = 1e-5
 
 // A corner of the face, and where it is on the face's plane.
-data Corner { point: Point, spot: Spot }
+pub data Corner { point: Point, spot: Spot }
 
 // The outline goes this way `times` more often than it comes back.
-data Edge { from: Corner, to: Corner, times: Int }
+pub data Edge { from: Corner, to: Corner, times: Int }
 
 // The outline winds around just what the edges do, and each of them has surface beside it.
-pub type Tangle { edges: List<Edge>, reach: F64 }
+pub type Tangle { pub readonly edges: List<Edge>, reach: F64 }
 
 // It's none if the face is warped, or if the triangles that it was cut into are its surface.
 pub fn Tangle.of(corners: [Point], triangles: [Places]) -> Tangle? {
@@ -90,26 +90,16 @@ fn split_edges(points: [Point], outline: [Spot], width: Int) -> List<Edge> {
   edges.values()
 }
 
-// Covers the surface with its edges, and with lines in two directions that are under `spacing`
-// apart. So some of them cross any gap, whichever way that runs.
-pub fn Tangle.each_line(self, spacing: F64, visit: fn(Point, Point)) {
-  for edge in @edges { visit(edge.from.point, edge.to.point) }
-  for axis in 0..2 {
-    levels = @edges.map(edge => edge.from.spot[axis])
-    (some(low), some(high)) = (levels.min(), levels.max()) else return
-    length = F64(high - low) / F64(polygon.in_units(1.0)) * @reach
-    count = 1 + ((length / spacing).floor().to_int() else panic("the grid holds the face"))
-    for row in 0..count {
-      @each_stretch(axis, F64(low) + F64(high - low) * (F64(row) + 0.5) / F64(count), visit)
-    }
-  }
+// How long this many of its spots' units are, in millimeters.
+pub fn Tangle.length_of(self, units: Int) -> F64 {
+  F64(units) / F64(polygon.in_units(1.0)) * @reach
 }
 
 // Where an edge crosses a line, how far along the line that is, and which way the edge goes.
 data Crossing { point: Point, along: F64, turns: Int }
 
 // Visits each stretch that the outline winds around, of the line that's at this level on one axis.
-fn Tangle.each_stretch(self, axis: Int, level: F64, visit: fn(Point, Point)) {
+pub fn Tangle.each_stretch(self, axis: Int, level: F64, visit: fn(Point, Point)) {
   var crossings = List<Crossing>()
   for Edge { from, to, times } in @edges {
     (start, end) = (F64(from.spot[axis]), F64(to.spot[axis]))
