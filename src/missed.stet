@@ -13,7 +13,7 @@ import ./geometry { Point }
 import ./grid { Grid }
 import ./hatching
 import ./lattice { Cell, Lattice }
-import ./marks { Marks, each_bit }
+import ./marks { Marks, Run, each_bit }
 import ./mesh { Mesh }
 import ./regions
 
@@ -23,56 +23,59 @@ const faces_for_a_core = 256
 // only a join that's right beside a neck hides it.
 const moves_to_join = 3
 
-// The surface goes from a point with this anchor straight into a cell where it's missed.
-data Lead { cell: u32, anchor: Cell }
-data Missed { cells: Set<u32> = Set(), leads: Set<Lead> = Set() }
-
 // Marks the empty cells in which surface is missed. Those that touch are one surface.
 pub fn find(mesh: Mesh, is_solid: Marks, grid: Grid) -> Marks {
-  found = parallel.filled_by(mesh.faces.size.ceil_div(faces_for_a_core), part => {
-    var missed = Missed {}
-    for face in part * faces_for_a_core..min((part + 1) * faces_for_a_core, mesh.faces.size) {
-      hatching.cover_face(mesh, face, spacing_in(grid), (from, to) => {
-        missed.add_along(from, to, is_solid, grid)
-      })
-    }
-
-    (missed.cells.keys(), missed.leads.keys())
-  })
-
+  surfaces = surfaces_from(trace_faces(mesh, is_solid, grid), is_solid, grid.lattice)
   var is_missed = Marks(is_solid.size)
-  for (cells, _) in found {
-    for cell in cells {
-      if not is_solid.has(cell) { is_missed.add(cell) }
+  for surface in surfaces {
+    if surface.could_be_corner(is_solid, grid.lattice) { continue }
+    for run in surface.runs { is_missed.add_run(run) }
+  }
+
+  is_missed
+}
+
+// Missed cells that touch, and the anchors from which the mesh leads into them. Those may be from
+// different triangles, since a neck can have corners in its middle.
+data Surface { runs: List<Run> = [], anchors: List<Cell> = [] }
+
+// Only empty cells count, since a solid one is in the mesh anyway.
+fn surfaces_from(traces: [Trace], is_solid: Marks, lattice: Lattice) -> List<Surface> {
+  var is_traced = Marks(is_solid.size)
+  for found in traces {
+    for cell in found.cells {
+      if not is_solid.has(cell) { is_traced.add(cell) }
     }
   }
 
-  remove_corners(edit is_missed, found.flat_map(((_, leads)) => leads), is_solid, grid.lattice)
-  is_missed
+  groups = regions.find(is_traced, lattice.touching_steps())
+  var surfaces = List.filled(Int(groups.count), Surface {})
+  for n, run in groups.runs { surfaces[groups.labels[n] - 1].runs.push(run) }
+  for found in traces {
+    for Lead { cell, anchor } in found.leads {
+      if is_traced.has(cell) { surfaces[groups.label_of(cell) - 1].anchors.push(anchor) }
+    }
+  }
+
+  surfaces
 }
 
 // Cells can't tell a corner from a tiny spike. Either is a surface of one or two cells that are
 // close to the solid, and that crosses no gap in it.
-fn remove_corners(edit is_missed: Marks, leads: [Lead], is_solid: Marks, lattice: Lattice) {
-  surfaces = regions.find(is_missed, lattice.touching_steps())
-
-  // Three cells are enough to show that a surface is too large.
-  var cells_of = List.filled(Int(surfaces.count), List<Int>())
-  for n, run in surfaces.runs {
-    edit cells = cells_of[surfaces.labels[n] - 1]
+fn Surface.could_be_corner(self, is_solid: Marks, lattice: Lattice) -> Bool {
+  if @runs.sum(run => Int(run.end - run.start)) > 2 { return false }
+  for run in @runs {
     for cell in run.start..run.end {
-      if cells.size < 3 { cells.push(cell) }
+      if not is_within_two_of_solid(lattice.cell(cell), is_solid, lattice) { return false }
     }
   }
 
-  leads_of = leads.group_by(lead => surfaces.label_of(lead.cell))
-  for n, cells in cells_of {
-    if cells.size <= 2
-        and cells.all(cell => is_within_two_of_solid(lattice.cell(cell), is_solid, lattice))
-        and not (leads_of.get(u32(n + 1)) is some(own) and spans_gap(own, is_solid, lattice)) {
-      for cell in cells { is_missed.remove(cell) }
-    }
-  }
+  not @crosses_gap(is_solid, lattice)
+}
+
+fn Surface.crosses_gap(self, is_solid: Marks, lattice: Lattice) -> Bool {
+  anchors = Set.of(@anchors)
+  anchors.any(a => anchors.any(b => not are_joined(a, b, moves_to_join, is_solid, lattice)))
 }
 
 fn is_within_two_of_solid(cell: Cell, is_solid: Marks, lattice: Lattice) -> Bool {
@@ -85,15 +88,29 @@ fn is_within_two_of_solid(cell: Cell, is_solid: Marks, lattice: Lattice) -> Bool
   false
 }
 
-// The leads may be from different triangles, since a neck can have corners in its middle.
-fn spans_gap(leads: [Lead], is_solid: Marks, lattice: Lattice) -> Bool {
-  anchors = Set.of(leads.map(lead => lead.anchor))
-  anchors.any(a => anchors.any(b => not are_joined(a, b, moves_to_join, is_solid, lattice)))
+// What one core finds along its share of the faces: the cells of missed points, and the ways into
+// them.
+data Trace { cells: Set<u32> = Set(), leads: Set<Lead> = Set() }
+
+// The surface goes from a point with this anchor straight into a cell where it's missed.
+data Lead { cell: u32, anchor: Cell }
+
+fn trace_faces(mesh: Mesh, is_solid: Marks, grid: Grid) -> List<Trace> {
+  parallel.filled_by(mesh.faces.size.ceil_div(faces_for_a_core), share => {
+    var found = Trace {}
+    for face in share * faces_for_a_core..min((share + 1) * faces_for_a_core, mesh.faces.size) {
+      hatching.cover_face(mesh, face, spacing_in(grid), (from, to) => {
+        found.add_along(from, to, is_solid, grid)
+      })
+    }
+
+    found
+  })
 }
 
 fn spacing_in(grid: Grid) -> F64 { grid.cell_size / 2.0 }
 
-fn Missed.add_along(edit self, from: Point, to: Point, is_solid: Marks, grid: Grid) {
+fn Trace.add_along(edit self, from: Point, to: Point, is_solid: Marks, grid: Grid) {
   var last: (u32, Cell?)? = none
   hatching.each_fraction((to - from).length(), spacing_in(grid), along => {
     point = from.mix(to, along)
@@ -116,7 +133,7 @@ fn Missed.add_along(edit self, from: Point, to: Point, is_solid: Marks, grid: Gr
   })
 }
 
-fn Missed.add(edit self, cell: u32, anchors: [Cell]) {
+fn Trace.add(edit self, cell: u32, anchors: [Cell]) {
   @cells.add(cell)
   for anchor in anchors { @leads.add(Lead { cell, anchor }) }
 }
