@@ -3,7 +3,7 @@ part proofs/lattice
 
 import vectors { Axis }
 import ./graph { Graph }
-import ./marks { Marks }
+import ./marks { Marks, each_bit }
 
 // This lets a u32 number the cells, and the regions that they form.
 pub const max_cells = 1 << 31
@@ -42,6 +42,16 @@ pub fn Lattice.face_steps(self) -> [Int; 6] {
 // The same for all 27 cells that share at least a corner with a cell, including itself.
 pub fn Lattice.touching_steps(self) -> List<Int> {
   List.filled_by(27, n => @index([n % 3 - 1, n / 3 % 3 - 1, n / 9 - 1]))
+}
+
+// Visits those of the 27 that are marked, in order. It reads each row of three at once.
+pub inline fn Lattice.each_touching(self, cell: Cell, is_marked: Marks, visit: fn(Cell)) {
+  for z in cell[2] - 1..=cell[2] + 1 {
+    for y in cell[1] - 1..=cell[1] + 1 {
+      row = is_marked.row_from(@index([cell[0] - 1, y, z]), count: 3)
+      each_bit(row, cell[0] - 1, x => visit([x, y, z]))
+    }
+  }
 }
 
 // The outermost cells are a margin that's never solid. So a solid cell always has neighbors, and a

@@ -195,6 +195,11 @@ pub inline fn Marks.word_from(self, cell: Int) -> u64 {
   spliced(@words.get(cell >> 6) else 0, @words.get((cell >> 6) + 1) else 0, cell & 63)
 }
 
+// The same for just the first `count` of those cells.
+pub inline fn Marks.row_from(self, cell: Int, count: Int) -> u64 {
+  @word_from(cell) & ((u64(1) << count) - 1)
+}
+
 // The 64 bits that follow the first `skipped` of two words.
 inline fn spliced(low: u64, high: u64, skipped: Int) -> u64 {
   require 0 <= skipped < 64

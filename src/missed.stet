@@ -13,7 +13,7 @@ import ./geometry { Point }
 import ./grid { Grid }
 import ./hatching
 import ./lattice { Cell, Lattice }
-import ./marks { Marks, Run, each_bit }
+import ./marks { Marks, Run }
 import ./mesh { Mesh }
 import ./regions
 
@@ -81,7 +81,7 @@ fn Surface.crosses_gap(self, is_solid: Marks, lattice: Lattice) -> Bool {
 fn is_within_two_of_solid(cell: Cell, is_solid: Marks, lattice: Lattice) -> Bool {
   for z in cell[2] - 2..=cell[2] + 2 {
     for y in cell[1] - 2..=cell[1] + 2 {
-      if is_solid.word_from(lattice.index([cell[0] - 2, y, z])) & 0b11111 != 0 { return true }
+      if is_solid.row_from(lattice.index([cell[0] - 2, y, z]), count: 5) != 0 { return true }
     }
   }
 
@@ -143,7 +143,7 @@ fn Trace.add(edit self, cell: u32, anchors: [Cell]) {
 fn anchor_of(point: Point, place: Cell, is_solid: Marks, grid: Grid) -> Cell? {
   if is_solid.has(grid.lattice.index(place)) { return place }
   var anchor: Cell? = none, least = (F64.infinity(), 0.0)
-  each_solid_around(place, is_solid, grid.lattice, cell => {
+  grid.lattice.each_touching(place, is_solid, cell => {
     way = grid.sample(cell) - point
     remoteness = (way.max_abs_component(), way.length_squared())
     if remoteness < least { (anchor, least) = (cell, remoteness) }
@@ -158,18 +158,9 @@ fn are_joined(from: Cell, to: Cell, moves: Int, is_solid: Marks, lattice: Lattic
   if fewest <= 1 { return true }
   if fewest > moves { return false }
   var is_joined = false
-  each_solid_around(from, is_solid, lattice, next => {
+  lattice.each_touching(from, is_solid, next => {
     is_joined = is_joined or are_joined(next, to, moves - 1, is_solid, lattice)
   })
 
   is_joined
-}
-
-inline fn each_solid_around(cell: Cell, is_solid: Marks, lattice: Lattice, visit: fn(Cell)) {
-  for z in cell[2] - 1..=cell[2] + 1 {
-    for y in cell[1] - 1..=cell[1] + 1 {
-      row = is_solid.word_from(lattice.index([cell[0] - 1, y, z])) & 0b111
-      each_bit(row, cell[0] - 1, x => visit([x, y, z]))
-    }
-  }
 }

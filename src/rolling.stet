@@ -1,7 +1,7 @@
 // How far a ball has to roll inside the solid, to get from one place where it fits to another.
 import parallel
 import ./lattice { Cell, Lattice, distance }
-import ./marks { Marks, each_bit }
+import ./marks { Marks }
 
 // The ball moves between places that touch. It keeps to the solid's surface, so a search covers an
 // area and not a volume.
@@ -102,17 +102,10 @@ fn Track.search(self, from: u32, goal: u32?, limit: F64) -> Map<u32, F64> {
 }
 
 inline fn Track.each_move(self, here: Cell, visit: fn(Cell)) {
-  for z in here[2] - 1..=here[2] + 1 {
-    for y in here[1] - 1..=here[1] + 1 {
-      row = @is_on_surface.word_from(@lattice.index([here[0] - 1, y, z])) & 0b111
-      each_bit(row, here[0] - 1, x => {
-        // A wider ball overlaps itself as it moves, but this one could slip through a pinch.
-        if @width > 1 or is_joined_by_faces(here, [x, y, z], @is_center, @lattice) {
-          visit([x, y, z])
-        }
-      })
-    }
-  }
+  @lattice.each_touching(here, @is_on_surface, there => {
+    // A wider ball overlaps itself as it moves, but this one could slip through a pinch.
+    if @width > 1 or is_joined_by_faces(here, there, @is_center, @lattice) { visit(there) }
+  })
 }
 
 // Whether marked cells lead from one cell to another that it touches, along one axis at a time.
