@@ -1,10 +1,10 @@
 // Lays a ball over each thin cell, at the places where it adds the fewest cells, but at least one.
 // A place is a ball's center, as in balls.stet. Each place's cost is counted once, however many
 // thin cells it covers.
-import parallel
 import ./balls { Rod }
 import ./lattice { Lattice }
-import ./marks { Marks, Run, each_bit }
+import ./marks { Marks, Run }
+import ./shares
 
 // A rod of this ball fits in a word, and its count of cells in a u16.
 pub const widest_ball = 32
@@ -31,7 +31,7 @@ pub fn find(is_thin: Marks, is_solid: Marks, lattice: Lattice, floor: Int, width
     least
   })
 
-  cheapest = filter_map(places, place => {
+  cheapest = shares.filter_map(places, place => {
     cost = costs.at(place)
     is_cheapest = cost != unfit and rods.any(rod => least_costs.along(place, rod).has(cost))
     if is_cheapest { u32(place) } else { none }
@@ -72,24 +72,6 @@ fn cost_of(place: Int, rods: [Rod], is_solid: Marks) -> u16 {
   if added == 0 { unfit } else { u16(added) }
 }
 
-const cells_for_a_core = 1 << 13
-
-// What `item_for` gives for each marked cell, in order, on all cores.
-fn filter_map<T: Plain>(cells: Marks, item_for: pure fn(Int) -> T?) -> List<T> {
-  parts = parallel.filled_by(cells.size.ceil_div(cells_for_a_core), part => {
-    var items = List<T>()
-    for first in part * cells_for_a_core..(part + 1) * cells_for_a_core by 64 {
-      each_bit(cells.word_from(first), first, cell => {
-        if item_for(cell) is some(item) { items.push(item) }
-      })
-    }
-
-    items
-  })
-
-  parts.flat_map(items => items)
-}
-
 // A number for each marked cell. `earlier` has, for each word of cells, how many come before it.
 type Numbers { cells: read Marks, earlier: List<u32>, numbers: List<u16> }
 
@@ -100,7 +82,7 @@ fn Numbers.of(cells: Marks, number_for: pure fn(Int) -> u16) -> Numbers {
     count += word.count_ones()
   }
 
-  Numbers { cells, earlier, numbers: filter_map<u16>(cells, cell => number_for(cell)) }
+  Numbers { cells, earlier, numbers: shares.filter_map<u16>(cells, cell => number_for(cell)) }
 }
 
 inline fn Numbers.count_before(self, cell: Int) -> Int {

@@ -12,6 +12,7 @@ import ./extent { Extent }
 import ./lattice { Lattice }
 import ./marks { Marks, each_bit }
 import ./rolling { Track, Trip }
+import ./shares
 
 // A thick join hides a neck if the ball can roll from one side to the other by that join, and jump
 // straight back, in this many of its widths. Any more would take in joins three widths away, and
@@ -44,14 +45,9 @@ const cells_for_a_core = 1 << 15
 
 pub fn find(is_solid: Marks, lattice: Lattice, thickness: F64) -> Marks {
   balls = Balls.inside(is_solid, lattice, ball_width(thickness, lattice))
-  found = parallel.filled_by(is_solid.size.ceil_div(cells_for_a_core), part => {
-    var seams = List<Seam>()
-    for first in part * cells_for_a_core..(part + 1) * cells_for_a_core by 64 {
-      add_necks(edit seams, first, balls)
-      add_pinches(edit seams, first, is_solid, lattice)
-    }
-
-    seams
+  found = shares.gather<Seam>(is_solid.size, cells_for_a_core, (edit seams, first) => {
+    add_necks(edit seams, first, balls)
+    add_pinches(edit seams, first, is_solid, lattice)
   })
 
   trips =
