@@ -1,4 +1,5 @@
 // All the places where a ball fits in the solid, and which of them is nearest to each cell.
+import ./cell_values { CellValues }
 import ./lattice { Lattice }
 import ./marks { Marks, each_bit }
 
@@ -8,27 +9,13 @@ pub type Balls {
   pub readonly width: Int,
   pub readonly is_solid: read Marks,
   pub readonly is_center: Marks,
-  rim_before: List<u32>,  // For each word of cells, how many earlier cells are in the rim.
-  rim_balls: List<u32>,
+  rim: CellValues<u32>,
 }
 
 pub fn Balls.inside(is_solid: Marks, lattice: Lattice, width: Int) -> Balls {
   is_center = centers(is_solid, lattice, width)
-  var rim_before = List.filled(is_solid.words.size, u32(0)), count = 0
-  for n, word in is_solid.words {
-    rim_before[n] = u32(count)
-    count += (word & ~is_center.words[n]).count_ones()
-  }
-
-  var balls = Balls {
-    lattice,
-    width,
-    is_solid,
-    is_center,
-    rim_before,
-    rim_balls: List.filled(count, u32(0)),
-  }
-
+  rim = CellValues.filled(is_solid.without(is_center), u32(0))
+  var balls = Balls { lattice, width, is_solid, is_center, rim }
   if width % 2 == 0 { balls.surround_corners() }
   radius = (width - 1) / 2
   balls.grow(radius + width)
@@ -36,19 +23,12 @@ pub fn Balls.inside(is_solid: Marks, lattice: Lattice, width: Int) -> Balls {
 }
 
 // Which of the 64 cells that begin with `first` are in the rim.
-pub inline fn Balls.rim_from(self, first: Int) -> u64 {
-  @is_solid.word_from(first) & ~@is_center.word_from(first)
-}
-
-inline fn Balls.place_in_rim(self, cell: Int) -> Int {
-  rim = @is_solid.words[cell >> 6] & ~@is_center.words[cell >> 6]
-  @rim_before[cell >> 6] + (rim & ((u64(1) << (cell & 63)) - 1)).count_ones()
-}
+pub inline fn Balls.rim_from(self, first: Int) -> u64 { @rim.cells.word_from(first) }
 
 // The center of the cell's nearest ball, or 0 if none is near.
 pub inline fn Balls.nearest(self, cell: Int) -> Int {
   if @is_center.has(cell) { return cell }
-  if @is_solid.has(cell) { @rim_balls[@place_in_rim(cell)] } else { 0 }
+  if @rim.cells.has(cell) { @rim.at(cell) } else { 0 }
 }
 
 // Whether both are centers, and are more than one move apart.
@@ -60,17 +40,7 @@ pub inline fn Balls.are_apart(self, from: Int, to: Int) -> Bool {
 }
 
 // The solid cells that have no nearest ball.
-pub fn Balls.out_of_reach(self) -> Marks {
-  Marks.by_words(@is_solid.size, first => {
-    var word: u64 = 0, place = Int(@rim_before[first / 64])
-    each_bit(@rim_from(first), 0, bit => {
-      word |= u64(@rim_balls[place] == 0) << bit
-      place += 1
-    })
-
-    word
-  })
-}
+pub fn Balls.out_of_reach(self) -> Marks { @rim.cells_where(ball => ball == 0) }
 
 // Marks where the ball fits. One of odd width is centered on the cell, and one of even width on the
 // cell's highest corner. The ball is taken as rods along x, from the shortest to the longest.
@@ -125,7 +95,7 @@ fn Balls.surround_corners(edit self) {
     for step in steps[1..] {
       if waiting == 0 { break }
       found = waiting & @is_center.word_from(first - step)
-      each_bit(found, first, cell => { @rim_balls[@place_in_rim(cell)] = u32(cell - step) })
+      each_bit(found, first, cell => @rim.set(cell, u32(cell - step)))
       waiting ^= found
     }
   }
@@ -152,7 +122,7 @@ fn Balls.grow(edit self, rounds: Int) {
       each_bit(open_steps, 0, n => {
         next = cell + steps[n]
         is_waiting.remove(next)
-        @rim_balls[@place_in_rim(next)] = ball
+        @rim.set(next, ball)
         front.push(u32(next))
       })
     }

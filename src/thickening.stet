@@ -2,6 +2,7 @@
 // A place is a ball's center, as in balls.stet. Each place's cost is counted once, however many
 // thin cells it covers.
 import ./balls { Rod }
+import ./cell_values { CellValues }
 import ./lattice { Lattice }
 import ./marks { Marks, Run }
 import ./shares
@@ -14,30 +15,36 @@ pub type Width = Int where 2 <= it <= widest_ball
 const unfit = u16.max_value()
 
 // Marks the cells of all the balls. Each keeps within the margin, and doesn't reach below `floor`.
-pub fn find(is_thin: Marks, is_solid: Marks, lattice: Lattice, floor: Int, width: Width) -> Marks {
+pub fn find(
+  take is_thin: Marks,
+  is_solid: Marks,
+  lattice: Lattice,
+  floor: Int,
+  width: Width,
+) -> Marks {
   rods = balls.rods(lattice, width)
   rods_back = rods.map(rod => Rod { start: 1 - rod.end, end: 1 - rod.start })
-  places = swept(is_thin, rods_back)
-  costs = Numbers.of(places, place => {
+  costs = CellValues.filled_by<u16>(swept(is_thin, rods_back), place => {
     if has_room(place, lattice, floor, width) { cost_of(place, rods, is_solid) } else { unfit }
   })
 
-  least_costs = Numbers.of(is_thin, cell => {
+  least_costs = CellValues.filled_by<u16>(is_thin, cell => {
     var least = unfit
     for rod in rods_back {
-      for cost in costs.along(cell, rod) { least = min(least, cost) }
+      for cost in costs.between(cell + rod.start, cell + rod.end) { least = min(least, cost) }
     }
 
     least
   })
 
-  cheapest = shares.filter_map(places, place => {
+  cheapest = shares.filter_map(costs.cells, place => {
     cost = costs.at(place)
-    is_cheapest = cost != unfit and rods.any(rod => least_costs.along(place, rod).has(cost))
+    is_cheapest = cost != unfit
+      and rods.any(rod => least_costs.between(place + rod.start, place + rod.end).has(cost))
     if is_cheapest { u32(place) } else { none }
   })
 
-  var chosen = Marks(is_thin.size)
+  var chosen = Marks(is_solid.size)
   for place in cheapest { chosen.add(place) }
   swept(chosen, rods)
 }
@@ -70,30 +77,4 @@ fn cost_of(place: Int, rods: [Rod], is_solid: Marks) -> u16 {
   })
 
   if added == 0 { unfit } else { u16(added) }
-}
-
-// A number for each marked cell. `earlier` has, for each word of cells, how many come before it.
-type Numbers { cells: read Marks, earlier: List<u32>, numbers: List<u16> }
-
-fn Numbers.of(cells: Marks, number_for: pure fn(Int) -> u16) -> Numbers {
-  var earlier = List.filled(cells.words.size, u32(0)), count = 0
-  for n, word in cells.words {
-    earlier[n] = u32(count)
-    count += word.count_ones()
-  }
-
-  Numbers { cells, earlier, numbers: shares.filter_map<u16>(cells, cell => number_for(cell)) }
-}
-
-inline fn Numbers.count_before(self, cell: Int) -> Int {
-  if cell < 0 { return 0 }
-  if cell >= @cells.size { return @numbers.size }
-  @earlier[cell >> 6] + (@cells.words[cell >> 6] & ((u64(1) << (cell & 63)) - 1)).count_ones()
-}
-
-inline fn Numbers.at(self, cell: Int) -> u16 { @numbers[@count_before(cell)] }
-
-// The numbers of the marked cells that a rod covers, from this cell.
-inline fn Numbers.along(self, cell: Int, rod: Rod) -> [u16] {
-  @numbers[@count_before(cell + rod.start)..@count_before(cell + rod.end)]
 }
