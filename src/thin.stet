@@ -10,9 +10,9 @@ import parallel
 import ./balls { Balls }
 import ./extent { Extent }
 import ./lattice { Lattice }
-import ./marks { Marks, each_bit }
+import ./marks { Marks }
 import ./rolling { Track, Trip }
-import ./shares
+import ./seams { Seam }
 
 // A thick join hides a neck if the ball can roll from one side to the other by that join, and jump
 // straight back, in this many of its widths. Any more would take in joins three widths away, and
@@ -41,84 +41,35 @@ pub fn parts(is_solid: Marks, lattice: Lattice, thickness: F64) -> List<Extent> 
   extent.of_touching(find(is_solid, lattice, thickness), lattice)
 }
 
-const cells_for_a_core = 1 << 15
-
 pub fn find(is_solid: Marks, lattice: Lattice, thickness: F64) -> Marks {
   balls = Balls.inside(is_solid, lattice, ball_width(thickness, lattice))
-  found = shares.gather<Seam>(is_solid.size, cells_for_a_core, (edit seams, first) => {
-    add_necks(edit seams, first, balls)
-    add_pinches(edit seams, first, is_solid, lattice)
-  })
-
-  trips =
-    parallel.map(found, seams => Set.of(seams.filter_map(seam => trip_for(seam, balls))).keys())
-  too_long = Track(balls.is_center, lattice, balls.width)
-    .too_long(trips.flat_map(part => part), longest_round_trip(thickness, balls.width))
-
-  // No join is thick if the ball can't get near one of the two sides.
-  necks = parallel.map(found, seams => {
-    seams.filter(seam => trip_for(seam, balls).map(trip => too_long.has(trip)) else true)
-  })
-
+  necks = impassable(seams.find(balls), balls, longest_round_trip(thickness, balls.width))
   var is_thin = balls.out_of_reach()
-  for seam in necks.flat_map(seams => seams) {
+  for seam in necks {
     for cell in seam { is_thin.add(cell) }
   }
 
   is_thin
 }
 
-// Two solid cells that touch, and that the ball may not be able to pass between. A neck's cells
-// share a face, and their nearest balls are more than one move apart, so they can't both be
-// centers. A pinch's meet only at an edge or a corner, with nothing solid beside the way.
-type Seam = [u32; 2]
+// The seams that the ball has no short way around. Many seams have the same trip, so the different
+// trips are searched first, and then each seam looks up its own. It's worked out again for that,
+// since that takes only two lookups, and keeping it would double the memory that the seams take.
+fn impassable(by_share: [List<Seam>], balls: Balls, longest_trip: F64) -> List<Seam> {
+  trips = parallel.map(by_share, share => trips_for(share, balls)).flat_map(share => share)
+  too_long = Track(balls.is_center, balls.lattice, balls.width).too_long(trips, longest_trip)
 
-// Adds the necks of the rim's cells among the 64 that begin with `first`.
-fn add_necks(edit seams: List<Seam>, first: Int, balls: Balls) {
-  each_bit(balls.rim_from(first), first, cell => {
-    ball = balls.nearest(cell)
-    for axis in 0..3 {
-      (before, after) = (cell - balls.lattice.stride(axis), cell + balls.lattice.stride(axis))
-      if balls.are_apart(ball, balls.nearest(after)) { seams.push([u32(cell), u32(after)]) }
-      if balls.is_center.has(before) and balls.are_apart(before, ball) {
-        seams.push([u32(before), u32(cell)])
-      }
-    }
+  // No join is thick if the ball can't get near one of the two sides.
+  found = parallel.map(by_share, share => {
+    share.filter(seam => trip_for(seam, balls).map(trip => too_long.has(trip)) else true)
   })
+
+  found.flat_map(share => share)
 }
 
-// Adds the pinches whose earlier cells are among the 64 that begin with `first`.
-fn add_pinches(edit seams: List<Seam>, first: Int, is_solid: Marks, lattice: Lattice) {
-  solid = is_solid.word_from(first)
-  if solid == 0 { return }
-
-  // Each diagonal move to a later cell goes forward along y or z, past an empty cell.
-  exposed = solid
-    & ~(is_solid.word_from(first + lattice.stride(1))
-      & is_solid.word_from(first + lattice.stride(2)))
-  if exposed == 0 { return }
-
-  // The moves before these go to earlier cells, or straight along x.
-  for n in 15..27 {
-    move = [n % 3 - 1, n / 3 % 3 - 1, n / 9 - 1]
-    each_bit(exposed & pinched_from(first, move, is_solid, lattice), first, cell => {
-      seams.push([u32(cell), u32(cell + lattice.index(move))])
-    })
-  }
-}
-
-// Which of 64 cells are a move from a solid cell, with nothing solid beside the way.
-fn pinched_from(first: Int, move: [Int; 3], is_solid: Marks, lattice: Lattice) -> u64 {
-  whole = lattice.index(move)
-  var pinched = is_solid.word_from(first + whole)
-  for axis in 0..3 {
-    step = move[axis] * lattice.stride(axis)
-    if step != 0 and pinched != 0 {
-      pinched &= ~(is_solid.word_from(first + step) | is_solid.word_from(first + whole - step))
-    }
-  }
-
-  pinched
+// Each trip is given just once.
+fn trips_for(share: [Seam], balls: Balls) -> List<Trip> {
+  Set.of(share.filter_map(seam => trip_for(seam, balls))).keys()
 }
 
 // The trip between the two sides' nearest balls, if both have one. It's as long in either

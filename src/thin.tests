@@ -366,7 +366,7 @@ test "walls between thick joins have the same thin cells as in the plain version
 
 // Each layer is one word of cells.
 test "a neck is found wherever it falls among the cores' shares of a large lattice" {
-  neck = each(cells_for_a_core / 64, 4096) + each(-2..=1)
+  neck = each(seams.cells_for_a_core / 64, 4096) + each(-2..=1)
   room = Lattice { sides: [8, 8, neck + 6] }
   var is_solid = Marks(room.count())
   for index in room.index([0, 0, neck - 3])..room.count() {
