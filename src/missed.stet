@@ -25,9 +25,9 @@ const moves_to_join = 3
 
 // Marks the empty cells in which surface is missed. Those that touch are one surface.
 pub fn find(mesh: Mesh, is_solid: Marks, grid: Grid) -> Marks {
-  surfaces = surfaces_from(trace_faces(mesh, is_solid, grid), is_solid, grid.lattice)
+  // This is made first, so that it gets fresh memory, which takes no room until a cell is marked.
   var is_missed = Marks(is_solid.size)
-  for surface in surfaces {
+  for surface in surfaces_from(trace_faces(mesh, is_solid, grid), is_solid, grid.lattice) {
     if surface.could_be_corner(is_solid, grid.lattice) { continue }
     for run in surface.runs { is_missed.add_run(run) }
   }
