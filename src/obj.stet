@@ -1,15 +1,10 @@
 // Wavefront OBJ files. Only vertices and faces matter to a solid, so other lines are passed over,
 // unless they hold surface that would be lost.
+import ./damage { Damage }
+import ./formats { Format, is_obj_face }
 import ./geometry { parse_point }
 import ./lines { Lines }
 import ./mesh { Mesh }
-import ./mesh_file { Damage }
-import ./stl
-
-// `fo` is an old spelling of `f`.
-fn is_face(keyword: [u8]) -> Bool { keyword is "f" | "fo" }
-
-pub fn is_mesh_keyword(word: [u8]) -> Bool { word == "v" or is_face(word) }
 
 // Looks up a corner such as `7`, `7/2/5` or `-1`, which counts back from the latest vertex. The
 // file's vertices so far are the mesh's corners from `first` up to `end`.
@@ -29,7 +24,7 @@ pub fn add_to(edit mesh: Mesh, text: [u8]) {
     keyword = words.first() else continue
 
     // A backslash continues a vertex or a face. Elsewhere it may just be the end of a name.
-    if unfinished is not none and is_mesh_keyword(keyword) { continue }
+    if unfinished is not none and Format.obj.has_mesh_keyword(keyword) { continue }
 
     match keyword {
       "v" => {
@@ -38,7 +33,7 @@ pub fn add_to(edit mesh: Mesh, text: [u8]) {
           parse_point(words[1..].first_items(3)) else fail Damage.bad_vertex(index + 1)
         )
       }
-      _ if is_face(keyword) => {
+      _ if is_obj_face(keyword) => {
         corners = words[1..].map(
           word => find_corner(word, first, mesh.corners.size) else fail Damage.bad_face(index + 1)
         )
@@ -49,15 +44,14 @@ pub fn add_to(edit mesh: Mesh, text: [u8]) {
       // The last three are the older kinds of patch.
       "surf" | "bsp" | "bzp" | "cdp" => fail Damage.curved_surface(index + 1)
       "call" => fail Damage.calls_file(index + 1)
-      _ if stl.is_mesh_keyword(keyword) => fail Damage.mixed_formats(index + 1)
 
       // A stray line ending has cut this corner off from its face.
       _ if follows_face and keyword.cut('/').0.to_int() is not none =>
         fail Damage.bad_face(index + 1)
-      else => {}
+      else => Format.obj.refuse_foreign(keyword, index + 1)
     }
 
-    follows_face = is_face(keyword)
+    follows_face = is_obj_face(keyword)
     words.clear()
   }
 

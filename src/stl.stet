@@ -1,10 +1,10 @@
 // STL files. The order of a triangle's corners says which way it faces, so normals aren't read.
 import vectors { vec3 }
+import ./damage { Damage }
+import ./formats { Format }
 import ./geometry { Point, Triangle, fits_single_precision, parse_point }
 import ./lines { Lines }
 import ./mesh { Mesh, Recent }
-import ./mesh_file { Damage }
-import ./obj
 
 const title_bytes = 80
 const header_bytes = title_bytes + 4
@@ -44,27 +44,6 @@ pub fn add_binary(edit mesh: Mesh, contents: [u8]) {
   }
 }
 
-pub fn is_mesh_keyword(word: [u8]) -> Bool {
-  ["facet", "vertex", "endfacet"].any(keyword => word.equals_no_case_ascii(keyword))
-}
-
-const letter_f = ascii_set("fF")
-
-// Whether `endfacet` comes after the line's first word, outside a comment.
-pub fn buries_facet(line: [u8]) -> Bool {
-  // Nearly every line has just numbers there, and isn't worth splitting into words.
-  keyword = line.words().first() else return false
-  if line[keyword.size..].find_in(letter_f) is none { return false }
-
-  // A # in a solid's name doesn't begin a comment.
-  has_name = keyword.equals_no_case_ascii("solid") or keyword.equals_no_case_ascii("endsolid")
-  for n, word in (if has_name { line } else { line.cut('#').0 }).words() {
-    if n > 0 and word.equals_no_case_ascii("endfacet") { return true }
-  }
-
-  false
-}
-
 pub fn add_text(edit mesh: Mesh, text: [u8]) {
   var recent = Recent(), corners = List<Point>(), is_in_facet = false, is_ended = false
   for index, line in Lines(text) {
@@ -81,8 +60,8 @@ pub fn add_text(edit mesh: Mesh, text: [u8]) {
     } else if keyword.equals_no_case_ascii("facet") {
       if is_in_facet { fail Damage.bad_face(index + 1) }
       is_in_facet = true
-    } else if obj.is_mesh_keyword(keyword) {
-      fail Damage.mixed_formats(index + 1)
+    } else {
+      Format.text_stl.refuse_foreign(keyword, index + 1)
     }
   }
 
