@@ -33,7 +33,7 @@ fn cover_tangle(tangle: Tangle, spacing: F64, visit: fn(Point, Point)) {
   for axis in 0..2 {
     levels = tangle.edges.map(edge => edge.from.spot[axis])
     (some(low), some(high)) = (levels.min(), levels.max()) else return
-    count = step_count(tangle.length_of(high - low), spacing)
+    count = step_count(F64(high - low) * tangle.unit, spacing)
     for row in 0..count {
       tangle.each_stretch(axis, F64(low) + F64(high - low) * (F64(row) + 0.5) / F64(count), visit)
     }

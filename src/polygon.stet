@@ -1,6 +1,7 @@
 // Cuts a face into triangles that keep within its outline, as seen along its average normal.
 import vectors { Vec3 }
 import ./geometry { Point }
+import ./outline { Outline }
 import ./spots { Spot, SpotTree, distance, turn }
 
 // A triangle's places in the face's list of corners.
@@ -12,11 +13,11 @@ pub fn cut(corners: [Point]) -> List<Places> {
   require corners.size >= 3
   claim result.size == corners.size - 2
 
-  if corners.size > 3
-      and average_normal(corners) is some(normal)
-      and fan_spills(corners, normal)
-      and clip_ears(seen_along(normal, corners)) is some(triangles) {
-    return triangles
+  if corners.size > 3 and average_normal(corners) is some(normal) {
+    outline = Outline(corners)
+    if fan_spills(outline, normal) and clip_ears(outline.seen_along(normal)) is some(triangles) {
+      return triangles
+    }
   }
 
   List.filled_by(corners.size - 2, n => [0, n + 1, n + 2])
@@ -33,47 +34,15 @@ fn fan_normal(corners: [Point], last: Int) -> Point {
   (corners[last - 1] - corners[0]).cross(corners[last] - corners[0])
 }
 
-// No corner is further than this from the first.
-pub fn reach_of(corners: [Point]) -> F64 {
-  var squared = 0.0
-  for corner in corners {
-    squared = max(squared, (corner - corners[0]).length_squared())
-  }
-
-  squared.sqrt()
-}
-
-// Arithmetic moves no corner by more than this.
-pub fn rounding_of(corners: [Point]) -> F64 {
-  16.0 * F64.epsilon() * (corners[0].length() + reach_of(corners))
-}
-
 // Where a fan spills, one of its triangles is turned over. One whose corners are in line may seem
 // so too, but by no more than rounding.
-fn fan_spills(corners: [Point], normal: Point) -> Bool {
-  rounding = rounding_of(corners) * reach_of(corners)
-  for n in 2..corners.size {
-    if fan_normal(corners, n).dot(normal) < -rounding { return true }
+fn fan_spills(outline: Outline, normal: Point) -> Bool {
+  rounding = outline.rounding * outline.reach
+  for n in 2..outline.corners.size {
+    if fan_normal(outline.corners, n).dot(normal) < -rounding { return true }
   }
 
   false
-}
-
-// Turns a share of the face's reach into a whole number, which is as fine as the share itself.
-pub fn in_units(share: F64) -> Int {
-  (share * F64(1 << 52)).to_int() else panic("each corner is within reach")
-}
-
-// An outline that's counterclockwise around the normal stays so.
-pub fn seen_along(normal: Point, corners: [Point]) -> List<Spot> {
-  claim result.size == corners.size
-
-  across = normal.unit_perpendicular() else panic("the normal is a unit vector")
-  (up, reach) = (normal.cross(across), reach_of(corners))
-  corners.map(corner => {
-    offset = (corner - corners[0]) / reach
-    [in_units(offset.dot(across)), in_units(offset.dot(up))]
-  })
 }
 
 // Some files give a corner twice, perhaps rounded in two ways.

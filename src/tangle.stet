@@ -2,6 +2,7 @@
 // harmless to a winding number, since the spills cancel, but its surface is only where the outline
 // winds around.
 import ./geometry { Point, Triangle }
+import ./outline { Outline }
 import ./polygon { Places }
 import ./spots { Spot, SpotTree }
 
@@ -17,36 +18,72 @@ pub data Corner { point: Point, spot: Spot }
 pub data Edge { from: Corner, to: Corner, times: Int }
 
 // The outline winds around just what the edges do, and each of them has surface beside it.
-pub type Tangle { pub readonly edges: List<Edge>, reach: F64 }
+pub type Tangle {
+  pub readonly edges: List<Edge>,
+  pub readonly unit: F64,  // The length of one of its spots' units, in millimeters.
+}
 
 // It's none if the face is warped, or if the triangles that it was cut into are its surface.
 pub fn Tangle.of(corners: [Point], triangles: [Places]) -> Tangle? {
-  reach = polygon.reach_of(corners)
-  if corners.size == 3 or reach == 0.0 { return none }
-  (across, rounding) = (widest_turn(corners) / reach, polygon.rounding_of(corners))
-  if across.length() <= rounding { return Tangle { edges: [], reach } }
-  normal = try across.normalize()
+  if corners.size == 3 { return none }
+  outline = Outline(corners)
+  match shape_of(outline) {
+    :point | :warped => none
+    :line => Tangle { edges: [], unit: outline.unit() }
+    :flat(plane) => Tangle.on(plane, outline, triangles)
+  }
+}
+
+type Shape = point | line | flat(Plane) | warped
+
+// Two edges run together if they're within `width`.
+data Plane { normal: Point, width: F64 }
+
+fn shape_of(outline: Outline) -> Shape {
+  (corners, reach) = (outline.corners, outline.reach)
+  if reach == 0.0 { return :point }
+  across = widest_turn(corners) / reach
+  breadth = across.length()
+  if breadth <= outline.rounding { return :line }
+  normal = across.normalize() else return :warped
   if corners.any(corner => (corner - corners[0]).dot(normal).abs() > most_warp * reach) {
-    return none
+    return :warped
   }
 
+  :flat(Plane { normal, width: max(least_width * breadth, outline.rounding) })
+}
+
+fn Tangle.on(plane: Plane, outline: Outline, triangles: [Places]) -> Tangle? {
   // Triangles that all face one way can't cancel, so only a sliver could be out of place.
-  width = max(least_width * across.length(), rounding)
-  var faces_front = false, faces_back = false, has_sliver = false
-  for [a, b, c] in triangles {
-    height = Triangle { a: corners[a], b: corners[b], c: corners[c] }.normal().dot(normal) / reach
-    faces_front |= height > rounding
-    faces_back |= height < -rounding
-    has_sliver |= height.abs() <= 2.0 * width
-  }
-
-  is_folded = faces_front and faces_back
-  if not is_folded and not has_sliver { return none }
-  all = split_edges(corners, polygon.seen_along(normal, corners), polygon.in_units(width / reach))
+  is_folded = plane.is_folded(outline, triangles)
+  if not is_folded and not plane.has_sliver(outline, triangles) { return none }
+  all = split_edges(
+    outline.corners,
+    outline.seen_along(plane.normal),
+    outline.in_units(plane.width),
+  )
 
   // Where the outline goes out and comes back the same way, it winds around nothing.
   edges = all.filter(edge => edge.times != 0)
-  if is_folded or edges.size < all.size { Tangle { edges, reach } } else { none }
+  if is_folded or edges.size < all.size { Tangle { edges, unit: outline.unit() } } else { none }
+}
+
+// Whether some of the triangles face each way.
+fn Plane.is_folded(self, outline: Outline, triangles: [Places]) -> Bool {
+  triangles.any(places => @height(outline, places) < -outline.rounding)
+    and triangles.any(places => @height(outline, places) > outline.rounding)
+}
+
+fn Plane.has_sliver(self, outline: Outline, triangles: [Places]) -> Bool {
+  triangles.any(places => @height(outline, places).abs() <= 2.0 * @width)
+}
+
+// How high a triangle of this area would be, if it were as long as the outline's reach. It's
+// negative for one that faces backward.
+fn Plane.height(self, outline: Outline, places: Places) -> F64 {
+  [a, b, c] = places
+  triangle = Triangle { a: outline.corners[a], b: outline.corners[b], c: outline.corners[c] }
+  triangle.normal().dot(@normal) / outline.reach
 }
 
 // The largest cross product of the way to the furthest corner with the way to another. Unlike the
@@ -68,14 +105,14 @@ fn widest_turn(corners: [Point]) -> Point {
 
 // The outline's edges, each split at every corner that's within `width` of it. So where two run
 // together, they have the same ends, and become one.
-fn split_edges(points: [Point], outline: [Spot], width: Int) -> List<Edge> {
-  tree = SpotTree(outline)
+fn split_edges(points: [Point], spots: [Spot], width: Int) -> List<Edge> {
+  tree = SpotTree(spots)
   var edges = Map<(Spot, Spot), Edge>()
-  for n, spot in outline {
-    next = (n + 1) % outline.size
+  for n, spot in spots {
+    next = (n + 1) % spots.size
     var from = Corner { point: points[n], spot }
-    for place in tree.along(spot, outline[next], width) + [next] {
-      to = Corner { point: points[place], spot: outline[place] }
+    for place in tree.along(spot, spots[next], width) + [next] {
+      to = Corner { point: points[place], spot: spots[place] }
       if to.spot == from.spot { continue }
       if edit edges.get((to.spot, from.spot)) is some(opposite) {
         opposite.times -= 1
@@ -88,11 +125,6 @@ fn split_edges(points: [Point], outline: [Spot], width: Int) -> List<Edge> {
   }
 
   edges.values()
-}
-
-// How long this many of its spots' units are, in millimeters.
-pub fn Tangle.length_of(self, units: Int) -> F64 {
-  F64(units) / F64(polygon.in_units(1.0)) * @reach
 }
 
 // Where an edge crosses a line, how far along the line that is, and which way the edge goes.
