@@ -7,8 +7,8 @@ import ./tangle { Tangle }
 // Covers one of the mesh's faces in the way that suits it. A tangle stands for all the faces that
 // were cut from it, so it's covered once, for the first of them.
 pub fn cover_face(mesh: Mesh, face: Int, spacing: F64, visit: fn(Point, Point)) {
-  if mesh.tangled_at(face) is some(tangled) {
-    if face == tangled.first { cover_tangle(tangled.outline, spacing, visit) }
+  if mesh.range_of(face) is some(cut) {
+    if face == cut.first { cover_tangle(cut.tangle, spacing, visit) }
   } else {
     cover_triangle(mesh.triangle(face), spacing, visit)
   }

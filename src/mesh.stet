@@ -4,13 +4,18 @@ import ./geometry { Bounds, Point, Triangle }
 import ./polygon
 import ./tangle { Tangle }
 
-pub data Mesh { corners: List<Point> = [], faces: List<[u32; 3]> = [], tangled: List<Tangled> = [] }
+pub data Mesh {
+  corners: List<Point> = [],
+  faces: List<[u32; 3]> = [],
+  cut_from_tangles: List<FaceRange> = [],  // In the order of the faces.
+}
 
-// The faces from `first` up to `end` were cut from this outline. They're in the order of the faces.
-pub data Tangled { first: Int, end: Int, outline: Tangle }
+// The faces from `first` up to `end`, and the tangle that they were cut from.
+pub data FaceRange { first: Int, end: Int, tangle: Tangle }
 
-pub fn Mesh.tangled_at(self, face: Int) -> read Tangled? {
-  found = try @tangled.get(@tangled.partition_point(cut => cut.end <= face))
+// It's none unless the face was cut from a tangle.
+pub fn Mesh.range_of(self, face: Int) -> read FaceRange? {
+  found = try @cut_from_tangles.get(@cut_from_tangles.partition_point(cut => cut.end <= face))
   if found.first <= face { found } else { none }
 }
 
@@ -21,8 +26,8 @@ pub fn Mesh.add_polygon(edit self, corners: [u32]) {
   (first, points) = (@faces.size, corners.map(corner => @corners[corner]))
   triangles = polygon.cut(points)
   for [a, b, c] in triangles { @faces.push([corners[a], corners[b], corners[c]]) }
-  if Tangle.of(points, triangles) is some(outline) {
-    @tangled.push(Tangled { first, end: @faces.size, outline })
+  if Tangle.of(points, triangles) is some(tangle) {
+    @cut_from_tangles.push(FaceRange { first, end: @faces.size, tangle })
   }
 }
 
