@@ -1,6 +1,5 @@
-import ./plain_repair { places_of }
 import ./shapes { cube, point }
-import ./solids { speckled }
+import ./solids { points_of, speckled }
 
 fn around_cube(low: F64, high: F64, cell_size: F64) -> Grid {
   Grid.around(Bounds.around(cube(low, high)), cell_size)
@@ -28,11 +27,7 @@ test "a wider grid has the same cells in the same places" (seed: u64, extra: u8)
   grid = Grid.around(Bounds { low: point(-0.7, 0.1, 2.1), high: point(0.7, 1.1, 3.4) }, 0.5)
   wider = grid.widened(Int(extra) % 4)
   cells = Marks.of(speckled(grid.lattice, seed))
-  expect corners_of(grid.marks_in(wider, cells), wider) == corners_of(cells, grid)
-}
-
-fn corners_of(cells: Marks, grid: Grid) -> List<Point> {
-  places_of(cells.flags(), grid.lattice).map(cell => grid.corner(cell))
+  expect points_of(grid.marks_in(wider, cells).flags(), wider) == points_of(cells.flags(), grid)
 }
 
 test "a wider grid has the same limits" {

@@ -1,7 +1,7 @@
 import random
 import ./lattice { Cell }
-import ./plain_repair { places_of }
-import ./solids { is_in_box, marked }
+import ./plain_repair
+import ./solids { is_in_box, marked, places_of }
 
 const space = Lattice { sides: [11, 8, 7] }
 

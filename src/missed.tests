@@ -4,9 +4,8 @@ import ./extent { Extent }
 import ./field
 import ./geometry { Bounds, Triangle }
 import ./obj
-import ./plain_repair { places_of }
 import ./shapes { box, cube, mesh_of, point, sphere }
-import ./solids
+import ./solids { places_of }
 import ./thin
 
 fn surfaces_in(mesh: Mesh, is_solid: Marks, space: Grid) -> List<Extent> {

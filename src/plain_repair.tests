@@ -1,18 +1,9 @@
 // The plain version of the repairs, from the sculptor's words. It works on sets of places.
 import ./lattice { Cell, Lattice }
 import ./plain_thin
-import ./solids { is_in_box, marked }
+import ./solids { is_in_box, marked, places_of }
 
 pub type Cells = Set<Cell>
-
-pub fn places_of(is_marked: [Bool], lattice: Lattice) -> Cells {
-  var places = Set<Cell>()
-  for index, marked in is_marked {
-    if marked { places.add(lattice.cell(index)) }
-  }
-
-  places
-}
 
 fn beside(cell: Cell) -> List<Cell> {
   [x, y, z] = cell

@@ -8,7 +8,7 @@ data Route { at: Int, rolled: F64, least_total: F64 }
 fn is_shorter(a: Route, b: Route) -> Bool { a.least_total < b.least_total }
 
 // `is_center` marks where the ball fits, and the ball moves between such cells that touch. This is
-// an A* search that keeps only what it visits, since it runs many times in a large lattice.
+// an A* search.
 pub fn can_roll(
   is_center: Marks,
   lattice: Lattice,

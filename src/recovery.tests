@@ -1,6 +1,6 @@
 import random
-import ./plain_repair { places_of }
-import ./solids { is_in_box, marked }
+import ./plain_repair
+import ./solids { is_in_box, marked, places_of }
 
 test "the surfaces with links are those of the plain version" (seed: u64) {
   var rng = random.new(seed)

@@ -1,7 +1,7 @@
 import random
 import ./lattice { Cell }
-import ./plain_repair { Request, Room, places_of }
-import ./solids { marked }
+import ./plain_repair { Request, Room }
+import ./solids { marked, places_of }
 
 test "exactly at the limit counts, however the division rounds" {
   (cell, micrometers) = each((0.2, 200), (0.1, 100), (0.07, 70), (0.035, 35), (1.3, 1300))

@@ -1,5 +1,7 @@
 // Lattices of solid cells for the tests to share.
 import random
+import ./geometry { Point }
+import ./grid { Grid }
 import ./lattice { Cell, Lattice }
 
 // Marks the cells within the margin that pass a test.
@@ -12,6 +14,20 @@ pub fn marked(lattice: Lattice, is_marked: fn(Cell) -> Bool) -> List<Bool> {
 
 pub fn is_in_box(cell: Cell, low: Cell, high: Cell) -> Bool {
   [0, 1, 2].all(axis => low[axis] <= cell[axis] <= high[axis])
+}
+
+pub fn places_of(is_marked: [Bool], lattice: Lattice) -> Set<Cell> {
+  var places = Set<Cell>()
+  for index, marked in is_marked {
+    if marked { places.add(lattice.cell(index)) }
+  }
+
+  places
+}
+
+// Where the marked cells are in the model, by their lowest corners.
+pub fn points_of(is_marked: [Bool], grid: Grid) -> List<Point> {
+  places_of(is_marked, grid.lattice).map(cell => grid.corner(cell))
 }
 
 // Anything from a few scattered cells to a sponge.

@@ -1,15 +1,9 @@
 import random
-import ./geometry { Point }
 import ./lattice { Lattice }
 import ./plain_regions
-import ./plain_repair { places_of }
-import ./solids { marked, speckled }
+import ./solids { marked, places_of, points_of, speckled }
 
 const space = Grid { lattice: Lattice { sides: [7, 5, 6] }, cell_size: 0.3, start: [-4, 0, 7] }
-
-fn corners_of(is_marked: [Bool], grid: Grid) -> List<Point> {
-  places_of(is_marked, grid.lattice).map(cell => grid.corner(cell))
-}
 
 test "each piece of a sponge is cut out whole and alone, and stays in its place" (seed: u64) {
   is_solid = speckled(space.lattice, seed)
@@ -17,7 +11,7 @@ test "each piece of a sponge is cut out whole and alone, and stays in its place"
   parts = Split(Marks.of(is_solid), space)
   for region in 1..=Int(labels.max() else 0) {
     (cells, grid) = parts.cut_out(region)
-    expect corners_of(cells.flags(), grid) == corners_of(labels.map(n => n == region), space)
+    expect points_of(cells.flags(), grid) == points_of(labels.map(n => n == region), space)
   }
 }
 

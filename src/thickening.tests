@@ -1,7 +1,7 @@
 import random
 import ./lattice { Cell }
-import ./plain_repair { Room, places_of }
-import ./solids { marked, speckled }
+import ./plain_repair { Room }
+import ./solids { marked, places_of, speckled }
 
 fn added_by(
   is_thin: [Bool],
