@@ -1,7 +1,7 @@
 import random
 import ./geometry { Point }
 import ./plain
-import ./shapes { point }
+import ./shapes { point, scatter }
 
 test "the angle matches atan2 all the way around" {
   for step in -999..=999 {
@@ -14,7 +14,7 @@ test "the angle matches atan2 all the way around" {
 // With whole numbers, or nearly, the points are often on the triangle's face, edge or corner.
 fn any_corner(edit rng: random.Rng, reach: Int, jitter: F64) -> Point {
   point(F64(rng.between(-reach, reach)), F64(rng.between(-reach, reach)), F64(rng.below(2)))
-    + point(rng.normal(), rng.normal(), rng.normal()) * jitter
+    + scatter(edit rng) * jitter
     + point(2.0, 2.0, 2.0)
 }
 

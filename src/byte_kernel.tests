@@ -2,14 +2,10 @@ import math { pi }
 import random
 import ./geometry { Point, Triangle }
 import ./plain
-import ./scenes { bundled, space }
-import ./shapes { point }
+import ./scenes { brick_at_origin, bundled, origin, space }
+import ./shapes { point, scatter }
 
-// It's often flat or straight, as the parts of a base are.
-fn scatter(edit rng: random.Rng, shape: Point) -> Point {
-  point(rng.normal(), rng.normal(), rng.normal()).times(shape)
-}
-
+// How far points spread along each axis. It's often flat or straight, as the parts of a base are.
 fn any_shape(edit rng: random.Rng, size: F64) -> Point {
   point(F64(rng.below(3)), F64(rng.below(3)), F64(rng.below(3))) * size
 }
@@ -17,22 +13,17 @@ fn any_shape(edit rng: random.Rng, size: F64) -> Point {
 // Random errors mostly cancel in a sum, so this looks at each triangle's own bytes too.
 test "each triangle's bytes, and their sum, are as close as the limits assume" (seed: u64) {
   var rng = random.new(seed), triangles = List<Triangle>()
-  center = scatter(edit rng, point(1.0, 1.0, 1.0)) * F64(3).powi(rng.between(2, 7))
+  center = scatter(edit rng) * F64(3).powi(rng.between(2, 7))
   spread = any_shape(edit rng, F64(3).powi(rng.between(-3, 1)))
   size = point(1.0, 1.0, F64(rng.below(2))) * F64(3).powi(rng.between(-4, 0))
   for _ in 0..if rng.chance(0.7) { 64 } else { rng.between(1, 64) } {
-    middle = center + scatter(edit rng, spread)
-    (a, b) = (scatter(edit rng, size), scatter(edit rng, size))
+    middle = center + scatter(edit rng).times(spread)
+    (a, b) = (scatter(edit rng).times(size), scatter(edit rng).times(size))
     triangles.push(Triangle { a: middle + a, b: middle + b, c: middle - a - b })
   }
 
   side = 4 << rng.below(3)
-  points = Brick {
-    low: [497; 3],
-    sizes: [rng.between(1, side), rng.between(1, side), rng.between(1, side)],
-    side,
-  }
-
+  points = brick_at_origin([rng.between(1, side), rng.between(1, side), rng.between(1, side)], side)
   bundle = bundled(triangles)[0]
   from = Viewpoints(points)
   seen = from.view(bundle) else return
@@ -52,7 +43,8 @@ test "each triangle's bytes, and their sum, are as close as the limits assume" (
       F64(from.errors(bundle, seen)[number]),
     )
 
-    (x, y, z) = (batch[0][cell[0] - 497][0], batch[1][cell[1] - 497][0], batch[2][cell[2] - 497][0])
+    (x, y, z) =
+      (batch[0][cell[0] - origin][0], batch[1][cell[1] - origin][0], batch[2][cell[2] - origin][0])
     (places, level_rises) = (mean(x.distances, y.distances), mean(x.rises, y.rises))
     off = F64(
       view.steps_off * step_size(seen.step_rank)

@@ -2,11 +2,12 @@ import random
 import ./arrangement
 import ./geometry { Point, Triangle }
 import ./plain
-import ./scenes { any_triangle, any_way, bundled, corners_of, in_order, space }
-import ./shapes { mesh_of, point, sphere }
+import ./scenes {
+  any_triangle, any_way, brick_at_origin, bundled, corners_of, in_order, origin, space,
+}
+import ./shapes { mesh_of, point, scatter, sphere }
 
-// Its first cell is just above the origin.
-fn brick_of(sizes: [Int; 3]) -> Brick { Brick { low: [497; 3], sizes, side: largest_side } }
+fn brick_of(sizes: [Int; 3]) -> Brick { brick_at_origin(sizes, largest_side) }
 
 // Compares the brick's corners and some other points, and returns the largest of their limits.
 fn expect_within_limits(triangles: [Triangle], points: Brick, edit rng: random.Rng) -> F32 {
@@ -29,8 +30,6 @@ fn expect_within_limits(triangles: [Triangle], points: Brick, edit rng: random.R
 
   largest
 }
-
-fn scatter(edit rng: random.Rng) -> Point { point(rng.normal(), rng.normal(), rng.normal()) }
 
 test "a leaky sphere is estimated well enough to decide, from inside, across and outside it" {
   var rng = random.new(1)
@@ -75,7 +74,7 @@ const distant = List.filled(2 * bundle_size, Triangle {
 test "a point's limit has all that was spent before, and all of the byte kernel's" {
   (mesh, order, packed) = (mesh_of(distant), in_order(distant), bundled(distant))
   side = each(4, 8, 16)
-  points = Brick { low: [497; 3], sizes: [side; 3], side }
+  points = brick_at_origin([side; 3], side)
   var sums = [[F32(0); 16]; slots], limits = [F32(0); slots], batch = byte_kernel.blank_batch()
   var added: ProofOnly<Ledger> = proof_only(Ledger {})
   model = Model { mesh, order, bundles: packed, grid: space }
@@ -90,7 +89,7 @@ test "a point's limit has all that was spent before, and all of the byte kernel'
 
 test "it has all of the float kernel's too" {
   (mesh, order, packed) = (mesh_of(distant), in_order(distant), bundled(distant))
-  points = Brick { low: [497; 3], sizes: [4; 3], side: 4 }
+  points = brick_at_origin([4; 3], 4)
   var sums = [[F32(0); 16]; slots], limits = [F32(0); slots]
   var added: ProofOnly<Ledger> = proof_only(Ledger {})
   model = Model { mesh, order, bundles: packed, grid: space }
@@ -117,7 +116,8 @@ test "every point is within its limit, whatever the cells' size and however far 
   var sizes = [rng.between(1, 16), rng.between(1, 9), rng.between(1, 5)]
   rng.shuffle(edit sizes)
   triangles = List.filled_by(rng.between(1, 3), _ => {
-    middle = grid.sample([499; 3]) + any_way(edit rng, grid.cell_size * F64(3).powi(rng.below(5)))
+    middle =
+      grid.sample([origin + 2; 3]) + any_way(edit rng, grid.cell_size * F64(3).powi(rng.below(5)))
     any_triangle(edit rng, middle, grid.cell_size * F64(3).powi(rng.between(-2, 3)))
   })
 
@@ -128,7 +128,7 @@ test "every point is within its limit, whatever the cells' size and however far 
     (x, y, z) = (n % sizes[0], n / sizes[0] % sizes[1], n / sizes[0] / sizes[1])
     (number, limit) =
       (found.numbers[brick.slot_step(x, y, z)], found.error_limits[brick.slot_step(x, y, z)])
-    expected = plain.winding_number(triangles, grid.sample([497 + x, 497 + y, 497 + z]))
+    expected = plain.winding_number(triangles, grid.sample([origin + x, origin + y, origin + z]))
     expect limit == F32.infinity() or F64(number).is_near(expected, F64(limit))
   }
 }

@@ -1,7 +1,7 @@
 import random
 import ./geometry { Triangle }
 import ./plain
-import ./scenes { any_brick, any_triangle, any_way, bundled, corners_of, space }
+import ./scenes { any_brick, any_triangle, any_way, brick_at_origin, bundled, corners_of, space }
 import ./shapes { point }
 
 test "the falloff is within its limit" {
@@ -46,7 +46,7 @@ test "so it does for many fixed pairs" {
   for _ in 0..400 { expect_pair_within_limit(edit rng) }
 }
 
-const one_point = Brick { low: [497; 3], sizes: [1; 3], side: smallest_side }
+const one_point = brick_at_origin([1; 3], smallest_side)
 
 // An equilateral triangle that faces the point from straight above.
 fn overhead(height: F64, radius: F64) -> Triangle {

@@ -5,15 +5,27 @@ import ./bundles { Bundle }
 import ./geometry { Point, Triangle }
 import ./grid { Grid }
 import ./lattice { Cell, Lattice }
-import ./shapes { mesh_of, point }
+import ./shapes { mesh_of, point, scatter }
 
-pub const space = Grid { lattice: Lattice { sides: [1000; 3] }, cell_size: 1.0, start: [-497; 3] }
+// On each axis, the cell at this place is just above the origin, so the space goes far on all
+// sides.
+pub const origin = 497
 
-// Its first cell is just above the origin. The limits are tightest where it's one point wide.
+pub const space = Grid {
+  lattice: Lattice { sides: [1000; 3] },
+  cell_size: 1.0,
+  start: [-origin; 3],
+}
+
+pub fn brick_at_origin(sizes: [Int; 3], side: Int) -> Brick {
+  Brick { low: [origin; 3], sizes, side }
+}
+
+// The limits are tightest where it's one point wide.
 pub fn any_brick(edit rng: random.Rng, side: Int) -> Brick {
   var sizes = [1; 3]
   for edit size in sizes { size = [1, 1, side, rng.between(1, side)][rng.below(4)] }
-  Brick { low: [497; 3], sizes, side }
+  brick_at_origin(sizes, side)
 }
 
 pub fn corners_of(points: Brick) -> List<Cell> {
@@ -30,9 +42,7 @@ pub fn corners_of(points: Brick) -> List<Cell> {
 // A move of about this length, which is often along one axis.
 pub fn any_way(edit rng: random.Rng, length: F64) -> Point {
   axis = rng.below(5)
-  if axis > 2 {
-    return point(rng.normal(), rng.normal(), rng.normal()) * length
-  }
+  if axis > 2 { return scatter(edit rng) * length }
 
   point(F64(Int(axis == 0)), F64(Int(axis == 1)), F64(Int(axis == 2))) * (length * rng.normal())
 }

@@ -1,10 +1,14 @@
 // Meshes for the tests to share.
 import math { pi, tau }
+import random
 import vectors { vec3 }
 import ./geometry { Point, Triangle }
 import ./mesh { Mesh, Recent }
 
 pub fn point(x: F64, y: F64, z: F64) -> Point { vec3(x, y, z) }
+
+// A random point about the origin, which is as likely to be in any direction.
+pub fn scatter(edit rng: random.Rng) -> Point { point(rng.normal(), rng.normal(), rng.normal()) }
 
 pub fn quad(a: Point, b: Point, c: Point, d: Point) -> List<Triangle> {
   [Triangle { a, b, c }, Triangle { a, b: c, c: d }]

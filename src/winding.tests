@@ -2,7 +2,7 @@ import random
 import ./arrangement
 import ./geometry { Triangle }
 import ./plain
-import ./shapes { mesh_of, point, sphere }
+import ./shapes { mesh_of, point, scatter, sphere }
 
 fn block_at(low: Point, step: F64) -> List<Point> {
   List.filled_by(64, n => low + point(F64(n % 4), F64(n / 4 % 4), F64(n / 16)) * step)
@@ -42,8 +42,6 @@ fn error_limit(block: [Point], triangles: [Triangle]) -> F64 {
 fn expect_within_limit(block: [Point], triangles: [Triangle]) {
   expect_plain_numbers(block, triangles, error_limit(block, triangles) / 4.0 + 1e-10)
 }
-
-fn scatter(edit rng: random.Rng) -> Point { point(rng.normal(), rng.normal(), rng.normal()) }
 
 test "it matches the plain version inside, across and outside a leaky sphere" {
   triangles = copy sphere(point(0.0, 0.0, 0.0), 10.0, 12)[51..]
