@@ -4,6 +4,7 @@ import ./extent { Extent }
 import ./field
 import ./geometry { Bounds, Triangle }
 import ./obj
+import ./poses { Pose }
 import ./shapes { box, cube, mesh_of, point, sphere }
 import ./solids { places_of }
 import ./thin
@@ -66,32 +67,6 @@ test "every one of many specks is missed, whichever core gets it" {
 
   space = Grid.around(Bounds.around(specks), 1.0)
   expect surfaces_in(mesh_of(specks), Marks(space.lattice.count()), space).size == specks.size
-}
-
-// Where a scene is put among the cells. Half of them are tilted.
-data Pose { origin: Point, axes: [Point; 3] }
-
-fn Pose.drawn(edit rng: random.Rng) -> Pose {
-  var ways: List<Point> = [point(1.0, 0.0, 0.0), point(0.0, 1.0, 0.0), point(0.0, 0.0, 1.0)]
-  rng.shuffle(edit ways)
-  if rng.chance(0.5) {
-    for edit way in ways { way = point(rng.normal(), rng.normal(), rng.normal()) }
-  }
-
-  (x, y) = (ways[0].normalize_or_zero(), ways[0].cross(ways[1]).normalize_or_zero())
-  Pose { origin: point(rng.float(), rng.float(), rng.float()), axes: [x, y, x.cross(y)] }
-}
-
-fn Pose.place(self, spot: Point) -> Point {
-  @origin + @axes[0] * spot.x + @axes[1] * spot.y + @axes[2] * spot.z
-}
-
-fn Pose.of(self, scene: [Triangle]) -> List<Triangle> {
-  scene.map(old_one => Triangle {
-    a: @place(old_one.a),
-    b: @place(old_one.b),
-    c: @place(old_one.c),
-  })
 }
 
 // Whether the finding's box comes within this many cells of the spot.

@@ -2,7 +2,8 @@
 import random
 import ./geometry { Point, Triangle }
 import ./plain
-import ./shapes { point }
+import ./poses { Pose, any_axes }
+import ./shapes { point, scatter }
 
 // A place on the sheet where an outline is drawn. Whole numbers make these tests exact.
 type Spot = (Int, Int)
@@ -93,16 +94,10 @@ fn warped(edit rng: random.Rng, outline: [Spot], height: F64) -> List<Point> {
 
 // Moves and scales the corners, and turns them at any angle or by right angles.
 fn posed(edit rng: random.Rng, corners: [Point]) -> List<Point> {
-  var ways: List<Point> = [point(1.0, 0.0, 0.0), point(0.0, 1.0, 0.0), point(0.0, 0.0, 1.0)]
-  rng.shuffle(edit ways)
-  if rng.chance(0.5) {
-    for edit way in ways { way = point(rng.normal(), rng.normal(), rng.normal()) }
-  }
-
-  (x, y) = (ways[0].normalize_or_zero(), ways[0].cross(ways[1]).normalize_or_zero())
-  origin = point(rng.normal(), rng.normal(), rng.normal()) * [0.0, 10.0, 1e4][rng.below(3)]
+  axes = any_axes(edit rng)
+  pose = Pose { origin: scatter(edit rng) * [0.0, 10.0, 1e4][rng.below(3)], axes }
   scale = [1e-20, 0.01, 1.0, 1e20][rng.below(4)]
-  corners.map(corner => (origin + x * corner.x + y * corner.y + x.cross(y) * corner.z) * scale)
+  corners.map(corner => pose.place(corner) * scale)
 }
 
 // Reads a file that has just this face.

@@ -127,30 +127,30 @@ test "a neck of no length is found, despite a distant join" {
 }
 
 // One of the 48 ways to turn or mirror a lattice, since ties are broken by the cells' order.
-data Pose { axes: [Int; 3], is_flipped: [Bool; 3] }
+data Symmetry { axes: [Int; 3], is_flipped: [Bool; 3] }
 
-fn Pose.drawn(edit rng: random.Rng) -> Pose {
+fn Symmetry.drawn(edit rng: random.Rng) -> Symmetry {
   var axes = [0, 1, 2]
   rng.shuffle(edit axes)
-  Pose { axes, is_flipped: [rng.chance(0.5), rng.chance(0.5), rng.chance(0.5)] }
+  Symmetry { axes, is_flipped: [rng.chance(0.5), rng.chance(0.5), rng.chance(0.5)] }
 }
 
-// The thin cells of these boxes in this pose, each turned back to where it was in `room`.
-fn Pose.thin_cells(self, boxes: [(Cell, Cell)], room: Lattice, width: Int) -> List<Cell> {
-  posed = Lattice { sides: [room.sides[@axes[0]], room.sides[@axes[1]], room.sides[@axes[2]]] }
-  unposed = List.filled_by(posed.count(), index => {
+// The thin cells of these boxes under this symmetry, each turned back to where it was in `room`.
+fn Symmetry.thin_cells(self, boxes: [(Cell, Cell)], room: Lattice, width: Int) -> List<Cell> {
+  turned = Lattice { sides: [room.sides[@axes[0]], room.sides[@axes[1]], room.sides[@axes[2]]] }
+  originals = List.filled_by(turned.count(), index => {
     var cell = [0; 3]
-    for n, place in posed.cell(index) {
-      cell[@axes[n]] = if @is_flipped[n] { posed.sides[n] - 1 - place } else { place }
+    for n, place in turned.cell(index) {
+      cell[@axes[n]] = if @is_flipped[n] { turned.sides[n] - 1 - place } else { place }
     }
 
     cell
   })
 
-  is_solid = unposed.map(cell => boxes.any(((low, high)) => is_in_box(cell, low, high)))
+  is_solid = originals.map(cell => boxes.any(((low, high)) => is_in_box(cell, low, high)))
   var found = List<Cell>()
-  for index, is_thin in thin_flags(is_solid, posed, width) {
-    if is_thin { found.push(unposed[index]) }
+  for index, is_thin in thin_flags(is_solid, turned, width) {
+    if is_thin { found.push(originals[index]) }
   }
 
   found
@@ -166,7 +166,7 @@ test "any neck or wall is found, and a join over three thicknesses away changes 
   seed: u64,
 ) {
   var rng = random.new(seed)
-  (pose, width) = (Pose.drawn(edit rng), rng.between(2, 5))
+  (symmetry, width) = (Symmetry.drawn(edit rng), rng.between(2, 5))
   var sides = [rng.between(1, width - 1), rng.between(1, 2 * width)]
   rng.shuffle(edit sides)
   top = 2 * width + rng.between(1, 3 * width)
@@ -177,9 +177,9 @@ test "any neck or wall is found, and a join over three thicknesses away changes 
   figure = floor_and_roof(room, width) + [([1, 1, 1], [sides[0], sides[1], top])]
   staff = ([staff_x, 1, 1], [staff_x + width - 1, rng.between(width, 2 * width), top])
 
-  found = pose.thin_cells(figure + [staff], room, width)
+  found = symmetry.thin_cells(figure + [staff], room, width)
   expect found.any(cell => is_in_box(cell, [1, 1, width + 1], [sides[0], sides[1], top - width]))
-  expect found == pose.thin_cells(figure, room, width)
+  expect found == symmetry.thin_cells(figure, room, width)
 }
 
 // One block stands on the floor and the other hangs from the roof. Either may be thick or thin.
@@ -187,7 +187,7 @@ test "both sides of an edge or corner contact are found at any thickness, despit
   seed: u64,
 ) {
   var rng = random.new(seed)
-  (pose, width) = (Pose.drawn(edit rng), rng.between(1, 5))
+  (symmetry, width) = (Symmetry.drawn(edit rng), rng.between(1, 5))
   (lower, upper) = (any_sides(edit rng, width), any_sides(edit rng, width))
   [x, y, z] = [lower[0], lower[1], width + lower[2]]
 
@@ -201,7 +201,7 @@ test "both sides of an edge or corner contact are found at any thickness, despit
 
   var contact: List<Cell> = [[x, y, z], [x - shared + 1, y + 1, z + 1]]
   for along in x - shared + 1..=x { contact.extend([[along, y, z], [along, y + 1, z + 1]]) }
-  found = pose.thin_cells(floor_and_roof(room, width) + blocks + [staff], room, width)
+  found = symmetry.thin_cells(floor_and_roof(room, width) + blocks + [staff], room, width)
   expect contact.filter(cell => not found.has(cell)) == []
 }
 
@@ -249,7 +249,7 @@ test "a wall one cell thick is found at any slant, despite a distant join" (seed
 
 test "whatever is thin stays so when a thick part is added far away" (seed: u64) {
   var rng = random.new(seed)
-  (pose, width) = (Pose.drawn(edit rng), rng.between(2, 4))
+  (symmetry, width) = (Symmetry.drawn(edit rng), rng.between(2, 4))
   top = 2 * width + rng.between(1, 2 * width)
   room = Lattice { sides: [9 * width + 2, top + 2, top + 2] }
   var clutter = floor_and_roof(room, width)
@@ -264,8 +264,8 @@ test "whatever is thin stays so when a thick part is added far away" (seed: u64)
   }
 
   far_part = ([8 * width + 1, 1, 1], [9 * width, top, top])
-  after = pose.thin_cells(clutter + [far_part], room, width)
-  expect pose.thin_cells(clutter, room, width).filter(cell => not after.has(cell)) == []
+  after = symmetry.thin_cells(clutter + [far_part], room, width)
+  expect symmetry.thin_cells(clutter, room, width).filter(cell => not after.has(cell)) == []
 }
 
 test "a thin cloak isn't excused by the body beside it" {
@@ -381,7 +381,7 @@ test "a neck is found wherever it falls among the cores' shares of a large latti
 }
 
 test "a stub that meets a block at one corner is a neck, in all eight directions" {
-  pose = Pose {
+  symmetry = Symmetry {
     axes: [0, 1, 2],
     is_flipped: [each(false, true), each(false, true), each(false, true)],
   }
@@ -390,6 +390,6 @@ test "a stub that meets a block at one corner is a neck, in all eight directions
   block = ([1, 1, 3], [2, 2, 4])
   stub = ([3, 3, 5], [3, 3, 5])
   staff = ([14, 1, 1], [15, 4, 7])
-  found = pose.thin_cells(floor_and_roof(room, 2) + [block, stub, staff], room, 2)
+  found = symmetry.thin_cells(floor_and_roof(room, 2) + [block, stub, staff], room, 2)
   expect Set.of(found) == Set.of([[2, 2, 4], [3, 3, 5]])
 }
