@@ -188,28 +188,28 @@ fn stat(path: Path) -> io.Stat? {
 }
 
 fn save_pieces(out: cli.File, solid: Split, listed: Listed, options: Options) {
-  // Each part is saved in turn, with just its own cells, and under its own number.
+  // Each piece is saved in turn, with just its own cells, and under its own number.
   claim before save_mesh(path, cells, grid, number) {
-    last Split.parts returned parts
-      and solid.is_shared_among(parts)
-      and parts.get(save_mesh.calls.size) is some(part)
-      and solid.is_region(part.region, cells, grid)
-      and number == part.number
+    last Split.outputs returned outputs
+      and solid.is_shared_among(outputs)
+      and outputs.get(save_mesh.calls.size) is some(output)
+      and solid.is_region(output.region, cells, grid)
+      and number == output.number
       and path == path_of(out, number)
       and is_no_input(path, options)
   }
 
   claim if succeeds {
-    last Split.parts returned parts
-      and save_mesh.calls.size == parts.size
+    last Split.outputs returned outputs
+      and save_mesh.calls.size == outputs.size
       and save_mesh never failed
   }
 
-  parts = solid.parts(listed)
-  for done, part in parts {
-    invariant every i in 0..done { is_no_input(path_of(out, parts[i].number), options) }
+  outputs = solid.outputs(listed)
+  for done, output in outputs {
+    invariant every i in 0..done { is_no_input(path_of(out, outputs[i].number), options) }
 
-    path = path_of(out, part.number)
+    path = path_of(out, output.number)
     is_taken = is_input(path, options) catch e { fail Trouble.lost_output.saying("{e}") }
     if is_taken {
       fail Trouble.bad_request.saying(
@@ -220,17 +220,17 @@ fn save_pieces(out: cli.File, solid: Split, listed: Listed, options: Options) {
 
   // Links can lead two names to one file, even one that isn't there until it's been written.
   var written = Set<io.Stat>()
-  for done, part in parts {
+  for done, output in outputs {
     invariant save_mesh.calls.size == done
 
-    path = path_of(out, part.number)
-    if stat(path) is some(file) and written.has(file) {
+    path = path_of(out, output.number)
+    if stat(path) is some(found) and written.has(found) {
       fail Trouble.lost_output.saying("\"{path}\" leads to another piece's file")
     }
 
-    (cells, grid) = solid.cut_out(part.region)
-    save_mesh(path, cells, grid, part.number)
-    if stat(path) is some(file) { written.add(file) }
+    (cells, grid) = solid.cut_out(output.region)
+    save_mesh(path, cells, grid, output.number)
+    if stat(path) is some(found) { written.add(found) }
   }
 }
 
@@ -241,8 +241,8 @@ fn save(out: cli.File, is_solid: Marks, grid: Grid, listed: Listed, options: Opt
   claim if succeeds {
     if options.split {
       save_pieces returned _
-        and last Split.parts returned parts
-        and save_mesh.calls.size == parts.size
+        and last Split.outputs returned outputs
+        and save_mesh.calls.size == outputs.size
     } else {
       save_mesh returned _
     }

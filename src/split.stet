@@ -91,81 +91,83 @@ pub fn Listed.new(found: Pieces, permission: Permission, sampled: Grid, room: Gr
   }
 }
 
-// The main piece's file has no number.
-pub data Part { region: Int, number: Int? }
+// A region, and the number of the file that it goes into. The main piece's file has no number.
+pub data Output { region: Int, number: Int? }
 
-// Each region is in exactly one part.
-pub spec fn Split.is_shared_among(self, parts: [Part]) -> Bool {
-  (every part in parts { 1 <= part.region <= @regions.count })
+// Each region is in exactly one output.
+pub spec fn Split.is_shared_among(self, outputs: [Output]) -> Bool {
+  (every output in outputs { 1 <= output.region <= @regions.count })
     and (every i in 0..Int(@regions.count) {
-      any part in parts { part.region == i + 1 }
+      any output in outputs { output.region == i + 1 }
     })
-    and every j, part in parts {
-      every i in 0..j { parts[i].region != part.region }
+    and every j, output in outputs {
+      every i in 0..j { outputs[i].region != output.region }
     }
 }
 
-// Each marked region is in exactly one part, and no other is in any.
-spec fn are_marked(parts: [Part], has_part: [Bool]) -> Bool {
-  (every part in parts {
-    1 <= part.region <= has_part.size and has_part[part.region - 1]
+// Each marked region is in exactly one output, and no other is in any.
+spec fn are_marked(outputs: [Output], has_output: [Bool]) -> Bool {
+  (every output in outputs {
+    1 <= output.region <= has_output.size and has_output[output.region - 1]
   })
-    and (every i, is_marked in has_part {
+    and (every i, is_marked in has_output {
       if is_marked {
-        any part in parts { part.region == i + 1 }
+        any output in outputs { output.region == i + 1 }
       }
     })
-    and every j, part in parts {
-      every i in 0..j { parts[i].region != part.region }
+    and every j, output in outputs {
+      every i in 0..j { outputs[i].region != output.region }
     }
 }
 
 // Only the first has no number, and the others' rise, up to `last`.
-spec fn numbers_rise(parts: [Part], last: Int) -> Bool {
-  parts.size > 0 and parts[0].number is none and every j in 1..parts.size {
-    parts[j].number is some(n)
+spec fn numbers_rise(outputs: [Output], last: Int) -> Bool {
+  outputs.size > 0 and outputs[0].number is none and every j in 1..outputs.size {
+    outputs[j].number is some(n)
       and 1 <= n <= last
-      and every i in 1..j { (parts[i].number else 0) < n }
+      and every i in 1..j { (outputs[i].number else 0) < n }
   }
 }
 
-// A part for each region: the main one, and then the others by rising number.
-pub fn Split.parts(self, listed: Listed) -> List<Part> {
+// An output for each region: the main one, and then the others by rising number.
+pub fn Split.outputs(self, listed: Listed) -> List<Output> {
   claim @is_shared_among(result)
   claim numbers_rise(result, listed.cells.size + result.size)
   claim result[0].region == @regions.label(listed.main_cell)
 
   main = Int(@regions.label_of(listed.main_cell))
-  var parts: List<Part> = [Part { region: main, number: none }]
-  var has_part = List.filled(@boxes.size, false)
-  has_part[main - 1] = true
+  var outputs: List<Output> = [Output { region: main, number: none }]
+  var has_output = List.filled(@boxes.size, false)
+  has_output[main - 1] = true
   for index, kept in listed.cells {
-    invariant are_marked(parts, has_part) and numbers_rise(parts, index) and parts[0].region == main
+    invariant are_marked(outputs, has_output)
+      and numbers_rise(outputs, index)
+      and outputs[0].region == main
 
     region = Int(@regions.label_of(kept else continue))
-    if not has_part[region - 1] {
-      has_part[region - 1] = true
-      parts.push(Part { region, number: index + 1 })
+    if not has_output[region - 1] {
+      has_output[region - 1] = true
+      outputs.push(Output { region, number: index + 1 })
     }
   }
 
   // What's left is made only of added cells.
   var number = listed.cells.size
-  for index in 0..has_part.size {
-    invariant are_marked(parts, has_part)
-      and numbers_rise(parts, number)
-      and parts[0].region == main
-    invariant listed.cells.size <= number <= listed.cells.size + parts.size
-      and every i in 0..index { has_part[i] }
+  for index in 0..has_output.size {
+    invariant are_marked(outputs, has_output)
+      and numbers_rise(outputs, number)
+      and outputs[0].region == main
+    invariant listed.cells.size <= number <= listed.cells.size + outputs.size
+      and every i in 0..index { has_output[i] }
 
-    if not has_part[index] {
-      has_part[index] = true
+    if not has_output[index] {
+      has_output[index] = true
       number += 1
-      parts.push(Part { region: index + 1, number })
+      outputs.push(Output { region: index + 1, number })
     }
   }
 
-  parts
+  outputs
 }
 
 // A file's own name, with the number before its last dot, or at the end if it has none.

@@ -8,9 +8,9 @@ const space = Grid { lattice: Lattice { sides: [7, 5, 6] }, cell_size: 0.3, star
 test "each piece of a sponge is cut out whole and alone, and stays in its place" (seed: u64) {
   is_solid = speckled(space.lattice, seed)
   labels = plain_regions.labels(is_solid, space.lattice.face_steps())
-  parts = Split(Marks.of(is_solid), space)
+  solid = Split(Marks.of(is_solid), space)
   for region in 1..=Int(labels.max() else 0) {
-    (cells, grid) = parts.cut_out(region)
+    (cells, grid) = solid.cut_out(region)
     expect points_of(cells.flags(), grid) == points_of(labels.map(n => n == region), space)
   }
 }
@@ -33,8 +33,8 @@ test "a number goes before the last dot, or at the end" {
 }
 
 // Each letter is a cell of a row: `#` is listed as solid, `+` is added, and `x` is both, since its
-// piece was removed. Returns each part's number and the place of its first cell.
-fn parts_of_row(row: Str) -> List<(Int?, Int)> {
+// piece was removed. Returns each output's number and the place of its first cell.
+fn outputs_of_row(row: Str) -> List<(Int?, Int)> {
   grid = Grid { ..space, lattice: Lattice { sides: [row.size + 2, 3, 3] } }
   found =
     pieces.find(Marks.of(marked(grid.lattice, cell => row[cell[0] - 1] is '#' | 'x')), grid.lattice)
@@ -42,20 +42,20 @@ fn parts_of_row(row: Str) -> List<(Int?, Int)> {
     .filter(piece => row[piece.low[0] - 1] == 'x')
     .map(piece => Int(found.regions.label_of(grid.lattice.index(piece.low))))
   solid = Split(Marks.of(marked(grid.lattice, cell => row[cell[0] - 1] != ' ')), grid)
-  solid.parts(Listed(found, Permission { named }, grid, grid))
-    .map(part => (part.number, solid.boxes[part.region - 1].low[0] - 1))
+  solid.outputs(Listed(found, Permission { named }, grid, grid))
+    .map(output => (output.number, solid.boxes[output.region - 1].low[0] - 1))
 }
 
 test "what's joined to the main piece goes with it, even if another has outgrown it" {
-  expect parts_of_row("#+## #+++#") == [(none, 0), (3, 5)]
+  expect outputs_of_row("#+## #+++#") == [(none, 0), (3, 5)]
 }
 
 test "a removed piece's number isn't used, even where cells were added in its place" {
-  expect parts_of_row("## x+#+# x") == [(none, 0), (3, 3), (6, 9)]
+  expect outputs_of_row("## x+#+# x") == [(none, 0), (3, 3), (6, 9)]
 }
 
 test "pieces of added cells are numbered after the list's last, in their order" {
-  expect parts_of_row("+ # ++ ##") == [(none, 7), (1, 2), (3, 0), (4, 4)]
+  expect outputs_of_row("+ # ++ ##") == [(none, 7), (1, 2), (3, 0), (4, 4)]
 }
 
 test "a grown sponge's pieces have the numbers that a plain version gives" (seed: u64) {
@@ -69,16 +69,16 @@ test "a grown sponge's pieces have the numbers that a plain version gives" (seed
   is_solid = marked(room.lattice, cell => kept.has(room.lattice.index(cell)) or rng.chance(0.12))
   labels = plain_regions.labels(is_solid, room.lattice.face_steps())
 
-  var expected = List<Part>(), last = found.list.size
+  var expected = List<Output>(), last = found.list.size
   for region in 1..=Int(labels.max() else 0) {
     held = places_of(labels.map(label => label == region), room.lattice)
       .filter(cell => kept.has(room.lattice.index(cell)))
       .map(cell => Int(numbers[space.lattice.index([cell[0] - 1, cell[1] - 1, cell[2] - 1])]))
     if held.is_empty() { last += 1 }
     is_main = held.any(number => number == found.main())
-    expected.push(Part { region, number: if is_main { none } else { held.min() else last } })
+    expected.push(Output { region, number: if is_main { none } else { held.min() else last } })
   }
 
-  expect Split(Marks.of(is_solid), room).parts(Listed(found, permission, space, room))
-    == expected.sorted_by(part => part.number else 0)
+  expect Split(Marks.of(is_solid), room).outputs(Listed(found, permission, space, room))
+    == expected.sorted_by(output => output.number else 0)
 }
