@@ -14,8 +14,9 @@ import ./patched { Patched }
 import ./pieces { Permission, Pieces }
 import ./repair { Figure, Repair }
 import ./report
+import ./selection { Selection }
 import ./skin { Solid }
-import ./split { Listed, Split }
+import ./split { Split }
 import ./surface
 import ./thickening
 import ./thin
@@ -187,7 +188,7 @@ fn stat(path: Path) -> io.Stat? {
   io.stat(path) catch e { fail Trouble.lost_output.saying("{e}") }
 }
 
-fn save_pieces(out: cli.File, solid: Split, listed: Listed, options: Options) {
+fn save_pieces(out: cli.File, solid: Split, selection: Selection, options: Options) {
   // Each piece is saved in turn, with just its own cells, and under its own number.
   claim before save_mesh(path, cells, grid, number) {
     last Split.outputs returned outputs
@@ -205,7 +206,7 @@ fn save_pieces(out: cli.File, solid: Split, listed: Listed, options: Options) {
       and save_mesh never failed
   }
 
-  outputs = solid.outputs(listed)
+  outputs = solid.outputs(selection)
   for done, output in outputs {
     invariant every i in 0..done { is_no_input(path_of(out, outputs[i].number), options) }
 
@@ -234,7 +235,7 @@ fn save_pieces(out: cli.File, solid: Split, listed: Listed, options: Options) {
   }
 }
 
-fn save(out: cli.File, is_solid: Marks, grid: Grid, listed: Listed, options: Options) {
+fn save(out: cli.File, is_solid: Marks, grid: Grid, selection: Selection, options: Options) {
   proved require grid.lattice.surrounds(is_solid), grid.keeps_planes_apart()
 
   // These cells are saved in one mesh, or they're what's split.
@@ -257,7 +258,7 @@ fn save(out: cli.File, is_solid: Marks, grid: Grid, listed: Listed, options: Opt
   }
 
   if options.split {
-    save_pieces(out, Split(is_solid, grid), listed, options)
+    save_pieces(out, Split(is_solid, grid), selection, options)
   } else {
     save_mesh(out.path(), is_solid, grid, none)
   }
@@ -289,20 +290,20 @@ fn report_printing_risks(kept: Marks, options: Options, grid: Grid) {
 fn thin_title(thickness: F64) -> Text { "Parts thinner than {thickness} mm" }
 
 // Lists the pieces, and returns the cells that go into the mesh.
-fn choose_cells(found: Pieces, options: Options, grid: Grid) -> Marks {
+fn choose_cells(selection: Selection) -> Marks {
+  Selection { pieces: found, permission, grid } = selection
   main_piece = found.main() else fail Trouble.bad_model.saying(
     "no cell is solid: the model is flat, or thinner than --cell"
   )
 
   // A wrong number probably comes from a report on another model, so the others can't be trusted.
-  for number in options.remove {
+  for number in permission.named {
     if number == main_piece or not 1 <= number <= found.list.size {
       print(report.piece_list(found, Permission {}, grid))
       fail Trouble.bad_request.saying("--remove {number} doesn't name a floating piece")
     }
   }
 
-  permission = options.permission()
   print(report.piece_list(found, permission, grid))
   found.kept_cells(permission)
 }
@@ -348,13 +349,6 @@ fn repair_and_report(repairs: [Repair], figure: Figure) -> Patched {
   floating = repair.floating(solid.is_solid, grid.lattice, figure.main_cell)
   print(report.findings("Floating after repairs", floating, grid))
   solid
-}
-
-fn finish(is_solid: Marks, listed: Listed, options: Options, grid: Grid) {
-  proved require grid.lattice.surrounds(is_solid), grid.keeps_planes_apart()
-
-  report_printing_risks(is_solid, options, grid)
-  if options.out is some(out) { save(out, is_solid, grid, listed, options) }
 }
 
 spec fn has_listed(found: Pieces, options: Options, grid: Grid) -> Bool {
@@ -462,7 +456,7 @@ fn run(options: Options) {
       and (any print(text) returned _ { report.states_band(text, decided.is_uncertain) })
       and last pieces.find returned listed
       and has_listed(listed, options, space)
-      and last finish(is_solid, _, _, within) returned _
+      and last report_printing_risks(is_solid, _, within) returned _
       and is_outcome(is_solid, within, options)
       and has_listed_risks(is_solid, options, within)
   }
@@ -495,14 +489,17 @@ fn run(options: Options) {
   }
 
   found = pieces.find(sampled.is_solid, grid.lattice)
-  kept = choose_cells(found, options, grid)
-  listed = Listed(found, options.permission(), grid, room)
-  if repairs.is_empty() {
-    finish(kept, listed, options, grid)
+  selection = Selection { pieces: found, permission: options.permission(), grid }
+  kept = choose_cells(selection)
+  (finished, finished_grid) = if repairs.is_empty() {
+    (kept, grid)
   } else {
-    figure = Figure { grid, kept, main_cell: found.main_cell(), is_missed }.moved_to(room)
-    finish(repair_and_report(repairs, figure).is_solid, listed, options, room)
+    (repair_and_report(repairs, Figure(selection, kept, is_missed, room)).is_solid, room)
   }
+
+  prove is_outcome(finished, finished_grid, options)
+  report_printing_risks(finished, options, finished_grid)
+  if options.out is some(out) { save(out, finished, finished_grid, selection, options) }
 }
 
 fn main() -> u8 {

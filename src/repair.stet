@@ -8,6 +8,7 @@ import ./marks { Marks }
 import ./patched { Patched }
 import ./recovery
 import ./regions { Regions }
+import ./selection { Selection }
 import ./thickening { Width }
 import ./thin
 
@@ -48,12 +49,18 @@ pub fn whole_cells(limit: F64) -> Int {
 // What's left after removals. `main_cell` is any cell of the listed main piece.
 pub data Figure { grid: Grid, kept: Marks, main_cell: Int, is_missed: Marks }
 
-pub fn Figure.moved_to(self, room: Grid) -> Figure {
+// The marks are on the selection's grid, and the figure is on `room`.
+pub fn Figure.new(
+  selection: Selection,
+  take kept: Marks,
+  take is_missed: Marks,
+  room: Grid,
+) -> Figure {
   Figure {
     grid: room,
-    kept: @grid.marks_in(room, @kept),
-    main_cell: @grid.number_in(room, @main_cell),
-    is_missed: @grid.marks_in(room, @is_missed),
+    kept: selection.grid.marks_in(room, kept),
+    main_cell: selection.main_cell_in(room),
+    is_missed: selection.grid.marks_in(room, is_missed),
   }
 }
 

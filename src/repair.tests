@@ -1,5 +1,6 @@
 import random
 import ./lattice { Cell }
+import ./pieces { Permission }
 import ./plain_repair { Request, Room }
 import ./solids { marked, places_of }
 
@@ -27,6 +28,17 @@ fn places_in(room: Grid, cells: Marks) -> Set<Cell> {
   [x, y, z] = room.start
   Set.of(places_of(cells.flags(), room.lattice)
     .map(cell => [cell[0] + x, cell[1] + y, cell[2] + z]))
+}
+
+// Any piece can be the main one here, and not just the largest.
+fn figure_in(room: Grid, is_kept: [Bool], is_missed: [Bool], main_cell: Cell) -> Figure {
+  kept = Marks.of(is_kept)
+  found = pieces.find(kept, sampled.lattice)
+  selection = Selection { pieces: found, permission: Permission {}, grid: sampled }
+  Figure {
+    ..Figure(selection, kept, Marks.of(is_missed), room),
+    main_cell: sampled.number_in(room, sampled.lattice.index(main_cell)),
+  }
 }
 
 fn maybe(edit rng: random.Rng, low: Int, high: Int) -> Int? {
@@ -62,14 +74,7 @@ test "each repair adds just the cells that the plain version's rounds do" (seed:
   }
 
   room = sampled.widened(reach(repairs))
-  figure = Figure {
-    grid: sampled,
-    kept: Marks.of(is_kept),
-    main_cell: space.index(main_cell),
-    is_missed: Marks.of(is_missed),
-  }
-
-  solid = make(repairs, figure.moved_to(room))
+  solid = make(repairs, figure_in(room, is_kept, is_missed, main_cell))
   var everything = places_of(is_kept, space)
   for n, repair in repairs {
     cells =
@@ -84,10 +89,9 @@ test "each repair adds just the cells that the plain version's rounds do" (seed:
 test "a ball may reach its whole width beyond the grid, and has no more room than that" {
   (space, repairs) = (sampled.lattice, [Repair.thicken(2.0, 2)])
   specks: List<Cell> = [[6, 5, 2], [3, 3, 3], [5, 3, 5], [3, 5, 5], [6, 5, 6]]
-  (kept, main_cell) = (Marks.of(marked(space, cell => specks.has(cell))), space.index(specks[0]))
-  figure = Figure { grid: sampled, kept, main_cell, is_missed: Marks(kept.size) }
+  (is_kept, is_missed) = (marked(space, cell => specks.has(cell)), marked(space, _ => false))
   room = sampled.widened(reach(repairs))
   expect room.start == [-2; 3] and room.lattice.sides == [14, 11, 12]
-  expect places_in(room, make(repairs, figure.moved_to(room)).is_solid)
+  expect places_in(room, make(repairs, figure_in(room, is_kept, is_missed, specks[0])).is_solid)
     .any(cell => cell[1] == 5 + 2 or cell[2] == 6 + 2)
 }

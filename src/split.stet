@@ -2,8 +2,8 @@
 import ./extent { Extent }
 import ./grid { Grid }
 import ./marks { Marks, Run }
-import ./pieces { Permission, Pieces }
 import ./regions { Regions }
+import ./selection { Selection }
 
 // These pieces are numbered afresh, from the bottom up, so the code calls them regions.
 pub type Split {
@@ -76,21 +76,6 @@ pub fn Split.cut_out(self, region: Int) -> (Marks, Grid) {
   (@grid.runs_in(snug, @runs[region - 1]), snug)
 }
 
-// Where the report's pieces are in the finished solid. Repairs only add, so one cell tells.
-pub data Listed {
-  main_cell: Int,
-  cells: List<Int?>,  // Piece n's is at n - 1, and is none if it was removed.
-}
-
-// The pieces were found on the grid that was sampled, and the solid is on `room`.
-pub fn Listed.new(found: Pieces, permission: Permission, sampled: Grid, room: Grid) -> Listed {
-  Listed {
-    main_cell: sampled.number_in(room, found.main_cell()),
-    cells: found.first_cells(permission)
-      .map(first => first.map(cell => sampled.number_in(room, cell))),
-  }
-}
-
 // A region, and the number of the file that it goes into. The main piece's file has no number.
 pub data Output { region: Int, number: Int? }
 
@@ -130,16 +115,17 @@ spec fn numbers_rise(outputs: [Output], last: Int) -> Bool {
 }
 
 // An output for each region: the main one, and then the others by rising number.
-pub fn Split.outputs(self, listed: Listed) -> List<Output> {
+pub fn Split.outputs(self, selection: Selection) -> List<Output> {
   claim @is_shared_among(result)
-  claim numbers_rise(result, listed.cells.size + result.size)
-  claim result[0].region == @regions.label(listed.main_cell)
+  claim numbers_rise(result, selection.pieces.list.size + result.size)
+  claim result[0].region == @regions.label(selection.main_cell_in(@grid))
 
-  main = Int(@regions.label_of(listed.main_cell))
+  main = Int(@regions.label_of(selection.main_cell_in(@grid)))
   var outputs: List<Output> = [Output { region: main, number: none }]
   var has_output = List.filled(@boxes.size, false)
   has_output[main - 1] = true
-  for index, kept in listed.cells {
+  first_cells = selection.first_cells_in(@grid)
+  for index, kept in first_cells {
     invariant are_marked(outputs, has_output)
       and numbers_rise(outputs, index)
       and outputs[0].region == main
@@ -152,12 +138,12 @@ pub fn Split.outputs(self, listed: Listed) -> List<Output> {
   }
 
   // What's left is made only of added cells.
-  var number = listed.cells.size
+  var number = first_cells.size
   for index in 0..has_output.size {
     invariant are_marked(outputs, has_output)
       and numbers_rise(outputs, number)
       and outputs[0].region == main
-    invariant listed.cells.size <= number <= listed.cells.size + outputs.size
+    invariant first_cells.size <= number <= first_cells.size + outputs.size
       and every i in 0..index { has_output[i] }
 
     if not has_output[index] {

@@ -1,5 +1,6 @@
 import random
 import ./lattice { Lattice }
+import ./pieces { Permission }
 import ./plain_regions
 import ./solids { marked, places_of, points_of, speckled }
 
@@ -42,7 +43,7 @@ fn outputs_of_row(row: Str) -> List<(Int?, Int)> {
     .filter(piece => row[piece.low[0] - 1] == 'x')
     .map(piece => Int(found.regions.label_of(grid.lattice.index(piece.low))))
   solid = Split(Marks.of(marked(grid.lattice, cell => row[cell[0] - 1] != ' ')), grid)
-  solid.outputs(Listed(found, Permission { named }, grid, grid))
+  solid.outputs(Selection { pieces: found, permission: Permission { named }, grid })
     .map(output => (output.number, solid.boxes[output.region - 1].low[0] - 1))
 }
 
@@ -79,6 +80,7 @@ test "a grown sponge's pieces have the numbers that a plain version gives" (seed
     expected.push(Output { region, number: if is_main { none } else { held.min() else last } })
   }
 
-  expect Split(Marks.of(is_solid), room).outputs(Listed(found, permission, space, room))
+  expect Split(Marks.of(is_solid), room)
+      .outputs(Selection { pieces: found, permission, grid: space })
     == expected.sorted_by(output => output.number else 0)
 }
