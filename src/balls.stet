@@ -1,20 +1,28 @@
 // All the places where a ball fits in the solid, and which of them is nearest to each cell.
-import ./cell_values { CellValues }
+import ./cell_values { CellSet, CellValues }
 import ./lattice { Lattice }
 import ./marks { Marks, each_bit }
 
-// A center is its own nearest ball. So balls are only stored for the other solid cells, the rim.
+// The rim is the solid cells that aren't centers. Storing it would take another bit for each cell.
+type Rim { is_solid: read Marks, is_center: read Marks }
+
+Rim is CellSet {
+  inline fn cell_count(self) -> Size { @is_solid.size }
+  inline fn word_at(self, n: Int) -> u64 { @is_solid.word(n) & ~@is_center.word(n) }
+}
+
+// A center is its own nearest ball, so balls are only stored for the rim.
 pub type Balls {
   pub readonly lattice: Lattice,
   pub readonly width: Int,
   pub readonly is_solid: read Marks,
-  pub readonly is_center: Marks,
-  rim: CellValues<u32>,
+  pub readonly is_center: read Marks,
+  rim: CellValues<Rim, u32>,
 }
 
-pub fn Balls.inside(is_solid: Marks, lattice: Lattice, width: Int) -> Balls {
-  is_center = centers(is_solid, lattice, width)
-  rim = CellValues.filled(is_solid.without(is_center), u32(0))
+// `is_center` is what `centers` gives for this solid and width.
+pub fn Balls.at(is_center: Marks, is_solid: Marks, lattice: Lattice, width: Int) -> Balls {
+  rim = CellValues.filled(Rim { is_solid, is_center }, u32(0))
   var balls = Balls { lattice, width, is_solid, is_center, rim }
   if width % 2 == 0 { balls.surround_corners() }
   radius = (width - 1) / 2
@@ -23,12 +31,14 @@ pub fn Balls.inside(is_solid: Marks, lattice: Lattice, width: Int) -> Balls {
 }
 
 // Which of the 64 cells that begin with `first` are in the rim.
-pub inline fn Balls.rim_from(self, first: Int) -> u64 { @rim.cells.word_from(first) }
+pub inline fn Balls.rim_from(self, first: Int) -> u64 {
+  @is_solid.word_from(first) & ~@is_center.word_from(first)
+}
 
 // The center of the cell's nearest ball, or 0 if none is near.
 pub inline fn Balls.nearest(self, cell: Int) -> Int {
   if @is_center.has(cell) { return cell }
-  if @rim.cells.has(cell) { @rim.at(cell) } else { 0 }
+  if @is_solid.has(cell) { @rim.at(cell) } else { 0 }
 }
 
 // Whether both are centers, and are more than one move apart.

@@ -244,10 +244,6 @@ pub fn Marks.shared_with(self, other: Marks) -> Marks {
   Marks.by_words(@size, first => @words[first / 64] & other.words[first / 64])
 }
 
-pub fn Marks.without(self, other: Marks) -> Marks {
-  Marks.by_words(@size, first => @words[first / 64] & ~other.words[first / 64])
-}
-
 // The cells that one of the steps leads to, from a marked cell.
 pub fn Marks.spread(self, steps: [Int]) -> Marks {
   Marks.by_words(@size, first => {

@@ -42,9 +42,11 @@ pub fn parts(is_solid: Marks, lattice: Lattice, thickness: F64) -> List<Extent> 
 }
 
 pub fn find(is_solid: Marks, lattice: Lattice, thickness: F64) -> Marks {
-  balls = Balls.inside(is_solid, lattice, ball_width(thickness, lattice))
-  necks = impassable(seams.find(balls), balls, longest_round_trip(thickness, balls.width))
-  var is_thin = balls.out_of_reach()
+  width = ball_width(thickness, lattice)
+  is_center = balls.centers(is_solid, lattice, width)
+  fitted = Balls.at(is_center, is_solid, lattice, width)
+  necks = impassable(seams.find(fitted), fitted, longest_round_trip(thickness, width))
+  var is_thin = fitted.out_of_reach()
   for seam in necks {
     for cell in seam { is_thin.add(cell) }
   }
