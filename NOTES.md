@@ -29,7 +29,6 @@ These are the rules that neither SPEC.md nor README.md gives.
 - `endfacet` counts in capitals too. A comment that may hold it runs from `#` to the end of the line, in either format, but a `#` on a `solid` or `endsolid` line is part of the name.
 
 ### Cells and pieces
-- A grid is refused if it has over 2^31 cells, or if an STL's 32-bit numbers couldn't tell its planes apart. With `--thicken`, that includes a ball's width of room on each side.
 - Cells meet at whole multiples of `--cell`. Each is sampled under a thousandth of a cell off its center, so that a face at a round coordinate doesn't pass through a layer of samples.
 - Only cells that touch the model's bounding box are sampled as solid, even if stacked open surfaces wind around points beyond it.
 - A cell in the band is still decided, by which side of the threshold its number falls on.
