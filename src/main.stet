@@ -497,6 +497,7 @@ fn run(options: Options) {
     (repair_and_report(repairs, Figure(selection, kept, is_missed, room)).is_solid, room)
   }
 
+  // Proving this once spares the claims above a search through the rest of the run.
   prove is_outcome(finished, finished_grid, options)
   report_printing_risks(finished, options, finished_grid)
   if options.out is some(out) { save(out, finished, finished_grid, selection, options) }

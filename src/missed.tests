@@ -6,7 +6,7 @@ import ./geometry { Bounds, Triangle }
 import ./obj
 import ./poses { Pose }
 import ./shapes { box, cube, mesh_of, point, sphere }
-import ./solids { places_of }
+import ./solids { is_in_box, marked, places_of }
 import ./thin
 
 fn surfaces_in(mesh: Mesh, is_solid: Marks, space: Grid) -> List<Extent> {
@@ -222,7 +222,7 @@ test "a flat sheet is missed just where its outline winds around, at any tilt" (
 // The solid is a block from 0 to 40 on each side, less the cells from `low` to `high`.
 fn missed_in_block(triangles: [Triangle], low: Cell, high: Cell) -> List<Extent> {
   space = Grid.around(Bounds.around(cube(0.0, 39.9)), 1.0)
-  is_solid = solids.marked(space.lattice, cell => not solids.is_in_box(cell, low, high))
+  is_solid = marked(space.lattice, cell => not is_in_box(cell, low, high))
   surfaces_in(mesh_of(triangles), Marks.of(is_solid), space)
 }
 
@@ -243,9 +243,8 @@ test "a tangled sheet is missed across a narrow slot, unless its outline goes ar
   vertices = corners.map(xy => "v {xy.words().list()[axes[0]]} {xy.words().list()[axes[1]]} 20.2\n")
   obj.add_to(edit mesh, vertices.join("") + "f 1 2 3 4 5 6 7 8 9")
   space = Grid.around(Bounds.around(cube(0.0, 31.0)), 1.0)
-  is_solid = solids.marked(space.lattice, cell => {
-    not (9 <= cell[axes[0]] <= 10 and 8 <= cell[axes[1]] <= 25)
-  })
+  is_solid =
+    marked(space.lattice, cell => { not (9 <= cell[axes[0]] <= 10 and 8 <= cell[axes[1]] <= 25) })
 
   expect surfaces_in(mesh, Marks.of(is_solid), space).size == surfaces
 }
